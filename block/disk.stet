@@ -1,0 +1,58 @@
+// The simulated disk: what survives a restart. It can lose power in the middle of a write.
+
+import ../errors { Error }
+import ./sectors { Sector, Write, blank, padded, sector_size }
+
+pub type Disk {
+  pub readonly sectors: List<Sector>,
+  pub readonly sectors_written: Int = 0,
+  power: Power = :steady,
+}
+
+// A failing supply lasts for that many more bytes.
+type Power = steady | failing(Size) | off
+
+pub fn Disk.new(sector_count: Size) -> Disk { Disk { sectors: List.filled(sector_count, blank) } }
+
+// Loads what `image` returned.
+pub fn Disk.from_image(image: [u8]) -> Disk fails Error {
+  if image.size % sector_size != 0 { fail :damaged("its image ends in the middle of a sector") }
+
+  Disk { sectors: image.chunks(sector_size).map(padded) }
+}
+
+// Returns all of the disk's bytes, to save in a file.
+pub fn Disk.image(self) -> List<u8> {
+  var image = List<u8>()
+  image.reserve_exact(@sectors.size * sector_size)
+  for sector in @sectors { image.extend(sector) }
+  image
+}
+
+pub fn Disk.has_power(self) -> Bool { @power is not :off }
+
+// Lets this many more bytes be written. The write that goes past them is torn: the start of its
+// sector is new and the rest is old. It fails, as does every write until the power is restored.
+pub fn Disk.cut_power_after(edit self, bytes: Size) {
+  if @has_power() { @power = :failing(bytes) }
+}
+
+pub fn Disk.restore_power(edit self) { @power = :steady }
+
+pub fn Disk.write(edit self, number: Int, bytes: Sector) fails Error {
+  require 0 <= number < @sectors.size
+
+  match @power {
+    :steady => {}
+    :failing(left) if left >= sector_size => @power = :failing(left - sector_size)
+    :failing(left) => {
+      @sectors[number][..left].copy_from(bytes[..left])
+      @power = :off
+      fail :power_lost
+    }
+    :off => fail :power_lost
+  }
+
+  @sectors[number] = bytes
+  @sectors_written += 1
+}

@@ -1,0 +1,38 @@
+// The units that every layer works in.
+
+pub const sector_size = 512
+
+pub type Sector = [u8; sector_size]
+
+pub const blank: Sector = [0; sector_size]
+
+// New contents for some sectors, by their numbers.
+pub type Patch = Map<Int, Sector>
+
+// New contents for one sector, for use where the order of writes matters.
+pub data Write { number: Int, bytes: Sector }
+
+// The sectors from start up to end, which is left out.
+pub data Run { start: Int, end: Int }
+
+pub fn Run.of_one(number: Int) -> Run { Run { start: number, end: number + 1 } }
+
+pub fn Run.count(self) -> Int { @end - @start }
+
+// Adds a run to a list, and joins it to the last one if they touch.
+pub fn add_run(edit runs: List<Run>, run: Run) {
+  if edit runs.last() is some(last) and last.end == run.start {
+    last.end = run.end
+  } else if run.count() > 0 {
+    runs.push(run)
+  }
+}
+
+// Returns a sector that begins with these bytes, and has zeros after them.
+pub fn padded(bytes: [u8]) -> Sector {
+  require bytes.size <= sector_size
+
+  var sector = blank
+  sector[..bytes.size].copy_from(bytes)
+  sector
+}
