@@ -1,0 +1,36 @@
+// The sectors that a session has changed, held in memory in front of a disk. This layer knows
+// nothing of files, so its caller says which sectors are free.
+
+import ../errors { Error }
+import ./disk { Disk }
+import ./sectors { Patch, Sector }
+
+pub type Overlay { pub readonly disk: Disk, pub readonly held: Patch, pub readonly limit: Size }
+
+pub fn Overlay.new(take disk: Disk, limit: Size) -> Overlay { Overlay { disk, held: Map(), limit } }
+
+// Returns a sector as the session sees it.
+pub fn Overlay.sector(self, number: Int) -> read Sector {
+  @held.get(number) else @disk.sectors[number]
+}
+
+// Takes all of the writes, and forgets the freed sectors, or else does nothing. Only the size at
+// the end has to be within the limit, so a full overlay can still take a change that makes room.
+pub fn Overlay.divert(edit self, writes: Patch, freed: Set<Int>) fails Error {
+  var dropped = freed.filter(number => @held.has(number)), changed = List<Int>(), added = 0
+  for number, bytes in writes {
+    if freed.has(number) { continue }
+
+    if bytes != @disk.sectors[number] {
+      changed.push(number)
+      if not @held.has(number) { added += 1 }
+    } else if @held.has(number) {
+      dropped.add(number)
+    }
+  }
+
+  if @held.size - dropped.size + added > @limit { fail :overlay_full }
+
+  for number in dropped { @held.swap_remove(number) }
+  for number in changed { @held[number] = writes[number] }
+}

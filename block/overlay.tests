@@ -1,0 +1,28 @@
+import ./sectors { blank, padded }
+
+fn patch(texts: [(Int, Str)]) -> Patch { Map.of(texts, ((number, text)) => (number, padded(text))) }
+
+test "a write is read back, and doesn't reach the disk" {
+  var overlay = Overlay.new(Disk.new(4), 2)
+  overlay.divert(patch([(1, "uno")]), Set())
+  expect overlay.sector(1) == padded("uno") and overlay.sector(2) == blank
+  expect overlay.disk.sectors_written == 0
+}
+
+test "a sector is dropped when it returns to its original bytes, or is freed" {
+  var overlay = Overlay.new(Disk.new(4), 2)
+  overlay.divert(patch([(1, "uno"), (2, "dos")]), Set())
+  overlay.divert(patch([(1, "")]), Set())
+  expect overlay.held.keys() == [2]
+  overlay.divert(patch([(3, "tres")]), Set.of([2, 3]))
+  expect overlay.held.is_empty()
+}
+
+test "a full overlay refuses all of a change, unless the change makes room" {
+  var overlay = Overlay.new(Disk.new(4), 2)
+  overlay.divert(patch([(1, "uno"), (2, "dos")]), Set())
+  expect overlay.divert(patch([(1, "otro"), (3, "tres")]), Set.of([0])) fails :overlay_full
+  expect overlay.held == patch([(1, "uno"), (2, "dos")])
+  overlay.divert(patch([(3, "tres"), (1, "")]), Set())
+  expect overlay.held == patch([(2, "dos"), (3, "tres")])
+}
