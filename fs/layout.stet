@@ -1,0 +1,44 @@
+// Where each part of a volume lies. FORMAT.md describes them.
+
+import ../block/sectors { Run, Sector, padded, sector_size }
+import ../errors { Error }
+
+const magic = "FROZENV1"
+
+pub const bitmap_start = 1
+pub const bits_per_sector = sector_size * 8
+
+// A volume needs a header, a bitmap and a root folder, and sectors' numbers are stored in 32 bits.
+pub type SectorCount = Int where 3 <= it < 1 << 32
+
+pub data Layout { sector_count: SectorCount }
+
+// Reads the header of a disk.
+pub fn Layout.of_disk(sectors: [Sector]) -> Layout fails Error {
+  if sectors.is_empty() or not sectors[0].starts_with(magic) { fail :damaged("it has no header") }
+
+  if SectorCount.of(sectors[0].load_le32(magic.size)) is some(sector_count) {
+    layout = Layout { sector_count }
+    if layout.disk_size() <= sectors.size { return layout }
+  }
+
+  fail :damaged("its header gives an impossible size")
+}
+
+pub fn Layout.header(self) -> Sector {
+  var header = padded(magic)
+  header.store_le32(magic.size, u32(@sector_count))
+  header
+}
+
+// The first sector of the root folder, which follows the bitmap.
+pub fn Layout.root(self) -> Int { bitmap_start + @sector_count.ceil_div(bits_per_sector) }
+
+// The sectors that can be allocated and freed.
+pub fn Layout.data_area(self) -> Run { Run { start: @root() + 1, end: @sector_count } }
+
+// How many sectors a disk needs for this volume.
+pub fn Layout.disk_size(self) -> Int { @sector_count }
+
+// Returns the sector of the bitmap that has this sector's bit.
+pub fn bitmap_sector_of(number: Int) -> Int { bitmap_start + number / bits_per_sector }

@@ -1,0 +1,19 @@
+// A volume's sectors as one operation sees them. The operation writes only to its own draft, so if
+// it fails partway, there's nothing to undo.
+
+import ../block/sectors { Patch, Sector }
+import ./layout { Layout }
+
+pub data View { layout: Layout, disk: [Sector], overlay: read Patch? = none, draft: Patch = Map() }
+
+pub fn View.sector(self, number: Int) -> read Sector {
+  if @draft.get(number) is some(bytes) { return bytes }
+  if @overlay is some(held) and held.get(number) is some(bytes) { return bytes }
+  @disk[number]
+}
+
+// Returns the draft's copy of a sector, to change in place.
+pub fn View.edit_sector(edit self, number: Int) -> edit Sector {
+  if not @draft.has(number) { @draft[number] = @sector(number) }
+  @draft[number]
+}
