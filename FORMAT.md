@@ -8,3 +8,9 @@ A sector has 512 bytes. Numbers are little-endian, and have 4 bytes unless a siz
 | From 1 | The bitmap. Bit `n % 8` of byte `n / 8` is set if sector `n` is in use |
 | The next one | The first sector of the root folder |
 | The rest of the volume | Files, folders and chains |
+
+## Chains
+Each sector of a chain begins with a link to the next. In a *chain of pairs*, a count follows, and then up to 63 pairs of numbers.
+
+## Files
+A file's bytes lie in runs of sectors. A run is stored as its first sector and the one after its last. A file's *location* is its size (8 bytes), its first run, and a link to a chain of pairs that has its other runs.

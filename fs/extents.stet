@@ -1,0 +1,113 @@
+// Where a file's bytes lie, and how to read, write and resize them.
+
+import ../block/sectors { Run, add_run, padded, sector_size }
+import ../errors { Error }
+import ./bitmap
+import ./chain
+import ./view { View }
+
+// What a folder's entry says of a file. Any runs after the first are in a chain of pairs.
+pub data Location {
+  size: Size = 0,
+  first: Run = Run { start: 0, end: 0 },
+  more: Int = chain.no_link,
+}
+
+// All of a file's runs in order, and the sectors of the chain that lists them.
+pub data Extents { size: Size = 0, runs: List<Run> = [], index: List<Int> = [] }
+
+pub fn Extents.load(view: View, location: Location) -> Extents fails Error {
+  var file = Extents { size: location.size, index: chain.follow(view, location.more) }
+  if location.size > 0 { file.runs.push(location.first) }
+  for (start, end) in chain.read_pairs(view, file.index) { file.runs.push(Run { start, end }) }
+
+  for run in file.owned() { bitmap.check_allocated(view, run) }
+
+  count = file.runs.sum(run => run.count())
+  if count != file.sector_count() or count > view.layout.sector_count {
+    fail :damaged("a file's size doesn't match its sectors")
+  }
+
+  file
+}
+
+// Writes the chain, and returns what the file's entry should say.
+pub fn Extents.store(self, edit view: View) -> Location {
+  first = @runs.first() else return Location {}
+  for write in chain.write_pairs(@runs[1..].map(run => (run.start, run.end)), @index) {
+    view.draft[write.number] = write.bytes
+  }
+
+  Location { size: @size, first, more: @index.first() else chain.no_link }
+}
+
+pub fn Extents.sector_count(self) -> Int { @size.ceil_div(sector_size) }
+
+pub fn Extents.index_needed(self) -> Int { chain.sectors_for_pairs(max(@runs.size - 1, 0)) }
+
+// Returns every sector that the file takes up.
+pub fn Extents.owned(self) -> List<Run> { @runs + @index.map(Run.of_one) }
+
+pub fn Extents.release(self, edit view: View) {
+  for run in @owned() { bitmap.mark(edit view, run, :free) }
+}
+
+pub fn Extents.contents(self, view: View) -> List<u8> {
+  var bytes = List<u8>()
+  bytes.reserve_exact(@sector_count() * sector_size)
+  for run in @runs {
+    for number in run.start..run.end { bytes.extend(view.sector(number)) }
+  }
+
+  bytes.truncate(@size)
+  bytes
+}
+
+// Replaces everything from the offset on. It writes in place, so that the sectors which stay the
+// same take no room in an overlay.
+pub fn Extents.replace_from(edit self, edit view: View, offset: Int, bytes: [u8]) fails Error {
+  require 0 <= offset <= @size
+
+  @resize(edit view, offset + bytes.size)
+
+  var skipped = offset / sector_size, kept = offset % sector_size, rest = bytes
+  for run in @runs {
+    for number in run.start + skipped..run.end {
+      piece = rest.first_items(sector_size - kept)
+      var sector = padded(view.sector(number)[..kept])
+      sector[kept..kept + piece.size].copy_from(piece)
+      view.draft[number] = sector
+      rest = rest[piece.size..]
+      kept = 0
+    }
+
+    skipped -= min(skipped, run.count())
+  }
+}
+
+fn Extents.resize(edit self, edit view: View, size: Size) fails Error {
+  growth = size.ceil_div(sector_size) - @sector_count()
+  if growth >= 0 {
+    for run in bitmap.allocate(edit view, growth, near: @runs.last()?.end else 0) {
+      add_run(edit @runs, run)
+    }
+  } else {
+    @release_last(edit view, -growth)
+  }
+
+  @size = size
+  needed = @index_needed()
+  while @index.size < needed { @index.push(bitmap.allocate_one(edit view)) }
+  for number in @index.split_off(needed) { bitmap.mark(edit view, Run.of_one(number), :free) }
+}
+
+fn Extents.release_last(edit self, edit view: View, count: Int) {
+  var left = count
+  while left > 0 {
+    run = @runs.remove(@runs.size - 1)
+    cut = max(run.start, run.end - left)
+    add_run(edit @runs, Run { start: run.start, end: cut })
+    bitmap.mark(edit view, Run { start: cut, end: run.end }, :free)
+    left -= run.end - cut
+  }
+}
