@@ -14,3 +14,13 @@ Each sector of a chain begins with a link to the next. In a *chain of pairs*, a 
 
 ## Files
 A file's bytes lie in runs of sectors. A run is stored as its first sector and the one after its last. A file's *location* is its size (8 bytes), its first run, and a link to a chain of pairs that has its other runs.
+
+## Folders
+A folder is a chain. Each of its sectors has four entries of 127 bytes after the link. A sector whose last entry is removed is freed, unless it's the folder's first.
+
+| Offset | Size | Field |
+|-|-|-|
+| 0 | 1 | The kind: 0 for a vacant slot, 1 for a file, 2 for a folder |
+| 1 | 20 | A file's location, or a folder's first sector |
+| 21 | 1 | The size of the name |
+| 22 | 105 | The name, in UTF-8 |
