@@ -1,0 +1,111 @@
+// The file system's driver. It runs on a bare disk or behind a filter, and can't tell which.
+
+import ../block/disk { Disk }
+import ../block/sectors { Patch, Run }
+import ../errors { Error }
+import ./bitmap
+import ./entry { Entry }
+import ./extents { Extents, Location }
+import ./folders { Found, Slot }
+import ./layout { Layout, SectorCount }
+import ./paths { Route }
+import ./view { View }
+
+// What the driver needs of the layer below it. Each operation stores all of its sectors at once, so
+// a filter can refuse it as a whole.
+pub trait Volume {
+  view(self) -> View fails Error
+  store(edit self, writes: Patch) fails Error
+}
+
+pub Disk is Volume {
+  fn view(self) -> View { View { layout: Layout.of_disk(@sectors), disk: @sectors } }
+
+  fn store(edit self, writes: Patch) {
+    for number, bytes in writes { @write(number, bytes) }
+  }
+}
+
+// One line of a folder's listing. A folder's size is 0.
+pub data Item { name: Text, is_folder: Bool, size: Int }
+
+// Returns a disk that holds an empty volume.
+pub fn format(sector_count: Int) -> Disk fails Error {
+  layout = Layout { sector_count: SectorCount.of(sector_count) else fail :out_of_range }
+  var disk = Disk.new(layout.disk_size())
+  var view = View { layout, disk: disk.sectors }
+  view.draft[0] = layout.header()
+  bitmap.mark(edit view, Run { start: 0, end: layout.data_area().start }, :used)
+  writes = take view.draft
+  disk.store(writes)
+  disk
+}
+
+pub fn Volume.read_file(self, path: Str) -> List<u8> fails Error {
+  (view, route) = (@view(), Route.parse_below_root(path))
+  found = paths.locate(view, route) else fail :missing("{route}")
+  load_file(view, found, route).contents(view)
+}
+
+// Returns what a folder holds, sorted by name. The root's path is "" or "/".
+pub fn Volume.list(self, path: Str) -> List<Item> fails Error {
+  view = @view()
+  folders.entries(view, paths.folder_at(view, Route.parse(path))).map(each => match each.node {
+    :file(location) => Item { name: each.name, is_folder: false, size: location.size }
+    :folder(_) => Item { name: each.name, is_folder: true, size: 0 }
+  })
+}
+
+// Creates a file or replaces its contents. Its folder has to exist.
+pub fn Volume.write_file(edit self, path: Str, bytes: [u8]) fails Error {
+  @edit_file(path, (edit view, edit file) => file.replace_from(edit view, 0, bytes))
+}
+
+// Adds to the end of a file, which is created if it's missing.
+pub fn Volume.append_file(edit self, path: Str, bytes: [u8]) fails Error {
+  @edit_file(path, (edit view, edit file) => file.replace_from(edit view, file.size, bytes))
+}
+
+// Creates one folder. Its parent has to exist.
+pub fn Volume.make_folder(edit self, path: Str) fails Error {
+  route = Route.parse_below_root(path)
+  @change((edit view) => {
+    slot = new_slot(edit view, route)
+    folder = folders.create(edit view)
+    folders.put(edit view, slot, Entry { name: route.name(), node: :folder(folder) })
+  })
+}
+
+// Runs an operation on a draft, and stores what it wrote if it succeeds.
+fn Volume.change(edit self, operation: fn(edit View) fails Error) fails Error {
+  var view = @view()
+  operation(edit view)
+  writes = take view.draft
+  @store(writes)
+}
+
+fn Volume.edit_file(edit self, path: Str, write: fn(edit View, edit Extents) fails Error)
+    fails Error {
+  route = Route.parse_below_root(path)
+  @change((edit view) => {
+    var (slot, file) = match paths.locate(view, route) {
+      some(found) => (found.slot, load_file(view, found, route))
+      none => (new_slot(edit view, route), Extents {})
+    }
+
+    write(edit view, edit file)
+    location = file.store(edit view)
+    folders.put(edit view, slot, Entry { name: route.name(), node: :file(location) })
+  })
+}
+
+fn load_file(view: View, found: Found, route: Route) -> Extents fails Error {
+  :file(location) = found.entry.node else fail :not_a_file("{route}")
+  Extents.load(view, location)
+}
+
+fn new_slot(edit view: View, route: Route) -> Slot fails Error {
+  folder = paths.folder_at(view, route.parent())
+  if folders.find(view, folder, route.name()) is not none { fail :exists("{route}") }
+  folders.make_room(edit view, folder)
+}
