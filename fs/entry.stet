@@ -25,6 +25,8 @@ pub type Node = file(Location) | folder(Int)
 
 pub data Entry { name: Text, node: Node }
 
+pub fn Entry.is_folder(self) -> Bool { @node is :folder(_) }
+
 pub fn is_name(name: Str) -> Bool {
   1 <= name.size <= max_name_size and name != "." and name != ".." and not name.has('/')
 }

@@ -76,6 +76,47 @@ pub fn Volume.make_folder(edit self, path: Str) fails Error {
   })
 }
 
+// Removes a file or an empty folder.
+pub fn Volume.remove(edit self, path: Str) fails Error {
+  route = Route.parse_below_root(path)
+  @change((edit view) => {
+    found = paths.locate(view, route) else fail :missing("{route}")
+    delete(edit view, found, route)
+  })
+}
+
+// Moves a file or a folder. A file replaces any file that's already there.
+pub fn Volume.rename(edit self, old_path: Str, new_path: Str) fails Error {
+  (source, target) = (Route.parse_below_root(old_path), Route.parse_below_root(new_path))
+  @change((edit view) => {
+    moved = paths.locate(view, source) else fail :missing("{source}")
+    if target == source { return }
+    if target.names.starts_with(source.names) { fail :bad_path(new_path) }
+
+    folders.remove(edit view, moved)
+    if paths.locate(view, target) is some(replaced) {
+      if moved.entry.is_folder() or replaced.entry.is_folder() { fail :exists("{target}") }
+      delete(edit view, replaced, target)
+    }
+
+    slot = new_slot(edit view, target)
+    folders.put(edit view, slot, Entry { name: target.name(), node: moved.entry.node })
+  })
+}
+
+// Removes the entry that was found at a route, and frees its sectors.
+pub fn delete(edit view: View, found: Found, route: Route) fails Error {
+  match found.entry.node {
+    :file(location) => Extents.load(view, location).release(edit view)
+    :folder(folder) => {
+      if not folders.entries(view, folder).is_empty() { fail :not_empty("{route}") }
+      for sector in folders.sectors_of(view, folder) { folders.release(edit view, sector) }
+    }
+  }
+
+  folders.remove(edit view, found)
+}
+
 // Runs an operation on a draft, and stores what it wrote if it succeeds.
 fn Volume.change(edit self, operation: fn(edit View) fails Error) fails Error {
   var view = @view()

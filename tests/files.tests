@@ -43,3 +43,32 @@ test "a volume's size has to fit the format" {
   expect frozen.format(3).list("").is_empty()
   expect frozen.format(each(-1, 2, 1 << 32)) fails :out_of_range
 }
+
+test "removing a file or an empty folder frees its sectors" {
+  var disk = frozen.format(10)
+  disk.make_folder("app")
+  disk.write_file("app/menu", "x".repeat(6 * 512))
+  expect disk.remove("app") fails :not_empty("app")
+  disk.remove("app/menu")
+  disk.remove("app")
+  expect disk.remove("app") fails :missing("app")
+  expect disk.write_file("all", "x".repeat(7 * 512)) succeeds
+}
+
+test "a rename moves a folder with its contents, and replaces only a file" {
+  var disk = frozen.format(20)
+  disk.make_folder("new")
+  disk.write_file("new/menu", "viejo")
+  disk.write_file("download", "nuevo")
+  disk.rename("new", "app")
+  disk.rename("app", "/app")
+
+  expect disk.rename("new", "other") fails :missing("new")
+  expect disk.rename("app", "app/inner") fails :bad_path("app/inner")
+  expect disk.rename("app", "download") fails :exists("download")
+  expect disk.rename("download", "app") fails :exists("app")
+
+  disk.rename("download", "app/menu")
+  expect disk.read_file("app/menu") == "nuevo".bytes
+  expect disk.list("").size == 1 and disk.list("app").size == 1
+}
