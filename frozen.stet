@@ -6,12 +6,14 @@ pub module
 import ./block/disk
 import ./block/sectors
 import ./errors
+import ./filter/filter
 import ./fs/volume
 
 pub const sector_size = sectors.sector_size
 
 pub type Disk = disk.Disk
 pub type Error = errors.Error
+pub type Filter = filter.Filter
 pub type Item = volume.Item
 
 // Import this by name to get the calls for files and folders, such as `write_file` and `list`.

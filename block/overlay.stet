@@ -34,3 +34,9 @@ pub fn Overlay.divert(edit self, writes: Patch, freed: Set<Int>) fails Error {
   for number in dropped { @held.swap_remove(number) }
   for number in changed { @held[number] = writes[number] }
 }
+
+// Forgets all that's held, and turns the power back on.
+pub fn Overlay.restart(edit self) {
+  @held = Map()
+  @disk.restore_power()
+}

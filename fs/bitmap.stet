@@ -1,8 +1,8 @@
 // The allocation bits, which are read and written 64 at a time.
 
-import ../block/sectors { Run, add_run }
+import ../block/sectors { Run, Sector, add_run, sector_size }
 import ../errors { Error }
-import ./layout { bitmap_sector_of, bits_per_sector }
+import ./layout { Layout, bitmap_sector_of, bitmap_start, bits_per_sector }
 import ./view { View }
 
 pub type State = free | used
@@ -82,5 +82,20 @@ pub fn check_allocated(view: View, run: Run) fails Error {
   area = view.layout.data_area()
   if not (area.start <= run.start < run.end <= area.end) or find(view, run, :free) < run.end {
     fail :damaged("something refers to unallocated space at sector {run.start}")
+  }
+}
+
+// Visits each sector of the data area that's freed by a change to the sector with this number.
+pub fn each_freed(layout: Layout, number: Int, before: Sector, after: Sector, visit: fn(Int)) {
+  if not (bitmap_start <= number < layout.root()) { return }
+
+  area = layout.data_area()
+  for offset in 0..sector_size by 8 {
+    var cleared = before.load_le64(offset) & ~after.load_le64(offset)
+    while cleared != 0 {
+      sector = (number - bitmap_start) * bits_per_sector + offset * 8 + cleared.trailing_zeros()
+      if area.start <= sector < area.end { visit(sector) }
+      cleared &= cleared - 1
+    }
   }
 }

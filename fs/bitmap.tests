@@ -1,5 +1,4 @@
 import ../block/sectors { blank }
-import ./layout { Layout }
 
 // The bits for these sectors lie on both sides of a boundary between two sectors of the bitmap.
 type Number = Int where 4000 <= it <= 4200

@@ -1,0 +1,78 @@
+// The write filter. It stands between the driver and the disk, and is only ever given sectors. The
+// time from one start to the next is a session.
+
+import ../block/disk { Disk }
+import ../block/overlay { Overlay }
+import ../block/sectors { Patch, padded, sector_size }
+import ../errors { Error }
+import ../fs/bitmap
+import ../fs/check { check_volume }
+import ../fs/layout { Layout }
+import ../fs/view { View }
+import ../fs/volume { Volume }
+
+pub type Filter { layout: Layout, overlay: Overlay }
+
+// Starts a session on a disk. The overlay holds at most `overlay_limit` sectors.
+pub fn Filter.start(take disk: Disk, overlay_limit: Size) -> Filter fails Error {
+  disk.restore_power()
+  layout = Layout.of_disk(disk.sectors)
+  check_volume(disk.view())
+  Filter { layout, overlay: Overlay.new(disk, overlay_limit) }
+}
+
+// Forgets every change that wasn't committed.
+pub fn Filter.restart(edit self) { @overlay.restart() }
+
+// The real volume, which a restart would show.
+pub fn Filter.disk(self) -> read Disk { @overlay.disk }
+
+// How many sectors the overlay holds now.
+pub fn Filter.overlay_size(self) -> Size { @overlay.held.size }
+
+pub fn Filter.sector_count(self) -> Int { @layout.sector_count }
+
+pub fn Filter.read_sectors(self, first: Int, count: Int) -> List<u8> fails Error {
+  @check_range(first, count)
+
+  view = @view()
+  var bytes = List<u8>()
+  bytes.reserve_exact(count * sector_size)
+  for number in first..first + count { bytes.extend(view.sector(number)) }
+  bytes
+}
+
+// Writes a whole number of sectors, for a caller that has its own driver.
+pub fn Filter.write_sectors(edit self, first: Int, bytes: [u8]) fails Error {
+  if bytes.size % sector_size != 0 { fail :out_of_range }
+  @check_range(first, bytes.size / sector_size)
+
+  var writes = Patch()
+  for i in 0..bytes.size / sector_size { writes[first + i] = padded(bytes.chunk(i, sector_size)) }
+  @store(writes)
+}
+
+pub Filter is Volume {
+  fn view(self) -> View {
+    View { layout: @layout, disk: @overlay.disk.sectors, overlay: @overlay.held }
+  }
+
+  fn store(edit self, writes: Patch) { @overlay.divert(writes, @freed_by(writes)) }
+}
+
+// Returns the sectors whose bits these writes clear, of those that the overlay would hold. One that
+// was free already isn't among them, since a driver may write a file's data before its bits.
+fn Filter.freed_by(self, writes: Patch) -> Set<Int> {
+  var freed = Set<Int>()
+  for number, bytes in writes {
+    bitmap.each_freed(@layout, number, @overlay.sector(number), bytes, sector => {
+      if @overlay.held.has(sector) or writes.has(sector) { freed.add(sector) }
+    })
+  }
+
+  freed
+}
+
+fn Filter.check_range(self, first: Int, count: Int) fails Error {
+  if first < 0 or count < 0 or count > @layout.sector_count - first { fail :out_of_range }
+}

@@ -1,0 +1,82 @@
+// A session's writes, and what the overlay keeps of them.
+
+import frozen { Disk, Filter, Volume }
+import ./kiosks { factory_disk, filler, new_kiosk, tree }
+
+test "a session sees its changes, and a restart forgets them" {
+  var kiosk = new_kiosk()
+  kiosk.write_file("app/theme", "rosa")
+  kiosk.remove("app/trailer")
+  kiosk.make_folder("cache")
+  expect kiosk.read_file("app/theme") == "rosa".bytes
+  expect kiosk.disk().image() == factory_disk().image()
+
+  kiosk.restart()
+  expect tree(kiosk) == tree(factory_disk()) and kiosk.overlay_size() == 0
+}
+
+test "only the sectors that differ from the original are held" {
+  var kiosk = new_kiosk()
+  kiosk.write_file("app/trailer", filler("trailer", 10).replace("trailer 7", "TRAILER 7"))
+  expect kiosk.overlay_size() == 1
+  kiosk.write_file("app/trailer", filler("trailer", 10))
+  expect kiosk.overlay_size() == 0
+}
+
+test "temporary files leave nothing behind" {
+  var kiosk = new_kiosk()
+  kiosk.make_folder("cache")
+  for i in 0..20 { kiosk.write_file("cache/{i}", filler("poster", 3)) }
+  for i in 0..20 { kiosk.remove("cache/{i}") }
+  kiosk.remove("cache")
+  expect kiosk.overlay_size() == 0
+}
+
+test "a full overlay refuses a whole write, and a removal makes room" {
+  // The file takes 8 sectors, and the folder and the bitmap take one each.
+  var kiosk = new_kiosk(10)
+  kiosk.write_file("poster", filler("poster", 8))
+  before = tree(kiosk)
+  expect kiosk.write_file("poster", filler("other", 9)) fails :overlay_full
+  expect tree(kiosk) == before
+
+  kiosk.remove("poster")
+  expect kiosk.write_file("app/poster", filler("other", 8)) succeeds
+}
+
+test "a sector that's written before its bit is set is held until the bit is cleared" {
+  var kiosk = new_kiosk()
+  original = kiosk.read_sectors(1, 1)
+  var bits = copy original
+  bits[20] = 1
+
+  kiosk.write_sectors(160, filler("early", 1))
+  kiosk.write_sectors(1, original)
+  kiosk.write_sectors(1, bits)
+  expect kiosk.read_sectors(160, 1) == filler("early", 1).bytes
+
+  kiosk.write_sectors(1, original)
+  expect kiosk.overlay_size() == 0
+}
+
+test "a session that overwrites the whole volume harms nothing" {
+  var kiosk = new_kiosk(200)
+  kiosk.write_sectors(0, filler("wiped", kiosk.sector_count()))
+  expect kiosk.list("") fails :damaged(_)
+  kiosk.restart()
+  expect kiosk.disk().image() == factory_disk().image()
+}
+
+test "sectors outside the volume are refused" {
+  var kiosk = new_kiosk()
+  expect kiosk.read_sectors(each(-1, 199, Int.max_value()), 2) fails :out_of_range
+  expect kiosk.read_sectors(1, each(-1, Int.max_value())) fails :out_of_range
+  expect kiosk.write_sectors(199, filler("x", 2)) fails :out_of_range
+  expect kiosk.write_sectors(0, "short") fails :out_of_range
+}
+
+test "a filter doesn't start on a volume whose bitmap is wrong" {
+  var image = factory_disk().image()
+  image[512 + 1] = 0
+  expect Filter.start(Disk.from_image(image), 10) fails :damaged(_)
+}
