@@ -3,7 +3,7 @@
 
 import ../errors { Error }
 import ./disk { Disk }
-import ./sectors { Patch, Sector }
+import ./sectors { Patch, Sector, Write }
 
 pub type Overlay { pub readonly disk: Disk, pub readonly held: Patch, pub readonly limit: Size }
 
@@ -33,6 +33,36 @@ pub fn Overlay.divert(edit self, writes: Patch, freed: Set<Int>) fails Error {
 
   for number in dropped { @held.swap_remove(number) }
   for number in changed { @held[number] = writes[number] }
+}
+
+// Writes to the disk itself, in order, without changing what the session sees in any sector that's
+// held or in use. If the power fails, the session is over, and nothing stays held.
+pub fn Overlay.pass_through(edit self, writes: [Write], in_use: Set<Int>) fails Error {
+  // A sector is dropped if the disk catches up with it, and rescued if the disk moves away from it.
+  // If it's written twice, the later write decides.
+  var dropped = Set<Int>(), rescued = Patch()
+  for write in writes {
+    number = write.number
+    if write.bytes == @sector(number) {
+      rescued.swap_remove(number)
+      if @held.has(number) { dropped.add(number) }
+    } else if @held.has(number) {
+      dropped.swap_remove(number)
+    } else if in_use.has(number) {
+      rescued[number] = @disk.sectors[number]
+    }
+  }
+
+  if @held.size - dropped.size + rescued.size > @limit { fail :overlay_full }
+
+  for number in dropped { @held.swap_remove(number) }
+  for number, bytes in rescued { @held[number] = bytes }
+  for write in writes {
+    @disk.write(write.number, write.bytes) catch error {
+      @held.clear()
+      fail error
+    }
+  }
 }
 
 // Forgets all that's held, and turns the power back on.

@@ -26,3 +26,18 @@ test "a full overlay refuses all of a change, unless the change makes room" {
   overlay.divert(patch([(3, "tres"), (1, "")]), Set())
   expect overlay.held == patch([(2, "dos"), (3, "tres")])
 }
+
+fn write(number: Int, text: Str) -> Write { Write { number, bytes: padded(text) } }
+
+test "passing writes through doesn't change what the session sees" {
+  var overlay = Overlay.new(Disk.new(4), 2)
+  overlay.divert(patch([(0, "cero"), (1, "uno")]), Set())
+  writes = [write(0, "cero"), write(1, "uno"), write(1, "otro"), write(2, "dos"), write(3, "tres")]
+
+  expect overlay.pass_through(writes, Set.of([2, 3])) fails :overlay_full
+  expect overlay.disk.sectors_written == 0
+
+  overlay.pass_through(writes, Set.of([2]))
+  expect overlay.disk.sectors == ["cero", "otro", "dos", "tres"].map(text => padded(text))
+  expect overlay.held == patch([(1, "uno"), (2, "")])
+}
