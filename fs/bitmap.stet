@@ -37,6 +37,17 @@ pub fn first_free_run(view: View, area: Run) -> Run {
   Run { start, end: find(view, Run { start, end: area.end }, :used) }
 }
 
+pub fn free_runs(view: View) -> List<Run> {
+  var runs = List<Run>(), rest = view.layout.data_area()
+  while rest.count() > 0 {
+    run = first_free_run(view, rest)
+    add_run(edit runs, run)
+    rest.start = run.end
+  }
+
+  runs
+}
+
 pub fn mark(edit view: View, run: Run, state: State) {
   var at = run.start
   while at < run.end {

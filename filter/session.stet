@@ -1,0 +1,60 @@
+// What a commit needs to know of the running session.
+
+import ../block/overlay { Overlay }
+import ../block/sectors { Run }
+import ../fs/bitmap
+import ../fs/layout { Layout, bitmap_sector_of }
+import ../fs/view { View }
+
+pub type Session { pub readonly view: View, overlay: read Overlay }
+
+// What it costs to allocate and overwrite a sector that's free on the real volume, cheapest first.
+pub type Cost =
+  | nothing
+  // The session has a changed file there, which would have to be moved if it were committed.
+  | a_later_move
+  // The overlay is nearly full, and would have to rescue a sector of the bitmap.
+  | rescuing_bits
+  // The session still reads the sector from the disk, so the overlay would have to rescue it.
+  | rescuing_data
+
+pub fn Session.new(layout: Layout, overlay: Overlay) -> Session {
+  Session { view: View { layout, disk: overlay.disk.sectors, overlay: overlay.held }, overlay }
+}
+
+// Whether the session cares what this sector holds.
+pub fn Session.is_using(self, number: Int) -> Bool {
+  area = @view.layout.data_area()
+  number < area.start or (number < area.end and bitmap.is_used(@view, number))
+}
+
+pub fn Session.reads_from_disk(self, number: Int) -> Bool {
+  @is_using(number) and not @overlay.held.has(number)
+}
+
+pub fn Session.cost_of(self, number: Int) -> Cost {
+  is_nearly_full = @overlay.limit - @overlay.held.size < @view.layout.bitmap_size()
+  if @reads_from_disk(number) {
+    :rescuing_data
+  } else if is_nearly_full and not @overlay.held.has(bitmap_sector_of(number)) {
+    :rescuing_bits
+  } else if @is_using(number) {
+    :a_later_move
+  } else {
+    :nothing
+  }
+}
+
+// Visits the sectors of a run that differ from the disk's. It searches the run or the overlay,
+// whichever is smaller, so a long log with a short new tail is quick to commit.
+pub fn Session.each_changed(self, run: Run, visit: fn(Int)) {
+  if run.count() <= @overlay.held.size {
+    for number in run.start..run.end {
+      if @overlay.held.has(number) { visit(number) }
+    }
+  } else {
+    for number, _ in @overlay.held {
+      if run.start <= number < run.end { visit(number) }
+    }
+  }
+}
