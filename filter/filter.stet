@@ -3,13 +3,16 @@
 
 import ../block/disk { Disk }
 import ../block/overlay { Overlay }
-import ../block/sectors { Patch, padded, sector_size }
+import ../block/sectors { Patch, Write, padded, sector_size }
 import ../errors { Error }
 import ../fs/bitmap
 import ../fs/check { check_volume }
 import ../fs/layout { Layout }
+import ../fs/paths { Route }
 import ../fs/view { View }
 import ../fs/volume { Volume }
+import ./commit { plan_commit }
+import ./session { Session }
 
 pub type Filter { layout: Layout, overlay: Overlay }
 
@@ -23,6 +26,21 @@ pub fn Filter.start(take disk: Disk, overlay_limit: Size) -> Filter fails Error 
 
 // Forgets every change that wasn't committed.
 pub fn Filter.restart(edit self) { @overlay.restart() }
+
+// Makes the real volume agree with the session about one path: a file's contents, a folder without
+// its contents, or the removal of either. Any folder that the path needs is created, empty.
+pub fn Filter.commit(edit self, path: Str) fails Error { @commit_all([path]) }
+
+// Commits several paths as one change. To commit a rename, give both the old path and the new.
+pub fn Filter.commit_all(edit self, chosen: [Text]) fails Error {
+  session = Session.new(@layout, @overlay)
+  var real = @overlay.disk.view()
+  plan_commit(edit real, session, chosen.map(path => Route.parse_below_root(path)))
+
+  writes = real.draft.map((number, bytes) => Write { number, bytes })
+  in_use = Set.of(writes.map(write => write.number).filter(number => session.is_using(number)))
+  @overlay.pass_through(writes, in_use)
+}
 
 // The real volume, which a restart would show.
 pub fn Filter.disk(self) -> read Disk { @overlay.disk }

@@ -4,10 +4,11 @@
 // the session may have reused the space of a file whose removal was never committed. That file is
 // still on the real volume, so the newcomer is moved to spare sectors.
 
-import ../block/sectors { Run, add_run }
+import ../block/sectors { Run, add_run, blank }
 import ../errors { Error }
 import ../fs/bitmap
 import ../fs/extents { Extents }
+import ../fs/folders { Found, Slot }
 import ../fs/view { View }
 import ./session { Cost, Session }
 
@@ -93,6 +94,39 @@ fn keep_earlier_moves(
   }
 
   refined
+}
+
+// Makes an empty folder on the real volume, to stand for one of the session's.
+pub fn place_folder(edit real: View, session: Session, folder: Int) -> Int fails Error {
+  placed = take_sectors(edit real, session, 1, preferred: [folder])[0]
+  real.draft[placed] = blank
+  placed
+}
+
+// Returns a vacant slot in a folder of the real volume, for one of the session's entries.
+pub fn place_entry(edit real: View, session: Session, folder: Int, source: Found) -> Slot
+    fails Error {
+  wanted = source.slot
+  linked = Set.of(folders.sectors_of(real, folder))
+  if linked.has(wanted.sector) and folders.is_slot_vacant(real, wanted) { return wanted }
+
+  if take_if_free(edit real, wanted.sector) {
+    // With the links in the session's order, the two chains match once all of it is committed.
+    var after = folder
+    for sector in folders.sectors_of(session.view, source.folder) {
+      if sector == wanted.sector { break }
+      if linked.has(sector) { after = sector }
+    }
+
+    folders.link(edit real, wanted.sector, after)
+    return wanted
+  }
+
+  if folders.find_vacant(real, folder) is some(slot) { return slot }
+
+  sector = take_spares(edit real, session, 1)[0]
+  folders.link(edit real, sector, after: folder)
+  Slot { sector, position: 0 }
 }
 
 fn take_if_free(edit real: View, number: Int) -> Bool {

@@ -39,6 +39,10 @@ pub fn find_vacant(view: View, folder: Int) -> Slot? fails Error {
   find_slot(view, folder, is_vacant)
 }
 
+pub fn is_slot_vacant(view: View, slot: Slot) -> Bool {
+  is_vacant(slot_bytes(view.sector(slot.sector), slot.position))
+}
+
 fn find_slot(view: View, folder: Int, matches: fn([u8]) -> Bool) -> Slot? fails Error {
   for sector in sectors_of(view, folder) {
     bytes = view.sector(sector)

@@ -1,0 +1,79 @@
+// What a commit keeps, and what it leaves behind.
+
+import frozen { Filter, Volume }
+import ./kiosks { Tree, factory_disk, filler, new_kiosk, tree }
+
+// The factory's files, with these files and folders added or replaced.
+fn original_with(files: [(Str, Str)], folders: [Str] = []) -> Tree {
+  var expected = tree(factory_disk())
+  for (path, text) in files { expected[path] = copy text.bytes }
+  for path in folders { expected[path] = none }
+  expected
+}
+
+// Commits, and returns what a restart would show.
+fn commit(edit kiosk: Filter, paths: [Text]) -> Tree {
+  before = tree(kiosk)
+  kiosk.commit_all(paths)
+  expect tree(kiosk) == before
+  tree(Filter.start(kiosk.disk(), 0))
+}
+
+test "a commit leaves out the neighbors that share its folder's sector and its bitmap's" {
+  var kiosk = new_kiosk()
+  kiosk.write_file("app/junk", filler("junk", 3))
+  kiosk.write_file("app/prices", filler("prices", 2))
+  kiosk.write_file("app/theme", "rosa")
+  kiosk.remove("app/trailer")
+  expect commit(edit kiosk, ["app/prices"]) == original_with([("app/prices", filler("prices", 2))])
+}
+
+test "a commit creates the folders that it needs, and nothing else in them" {
+  var kiosk = new_kiosk()
+  for folder in ["ventas", "ventas/tmp", "ventas/2027"] {
+    kiosk.make_folder(folder)
+    for i in 0..6 { kiosk.write_file("{folder}/junk {i}", "junk") }
+  }
+
+  kiosk.write_file("ventas/2027/log", "uno")
+  expect commit(edit kiosk, ["ventas/2027/log"])
+    == original_with([("ventas/2027/log", "uno")], ["ventas", "ventas/2027"])
+}
+
+test "a file that reused the space and the slot of a removed one doesn't overwrite it" {
+  var kiosk = new_kiosk()
+  kiosk.remove("app/trailer")
+  kiosk.write_file("app/log", filler("log", 12))
+  expect commit(edit kiosk, ["app/log"]) == original_with([("app/log", filler("log", 12))])
+}
+
+test "committing only the new name of a renamed folder's file makes a copy" {
+  var kiosk = new_kiosk()
+  kiosk.rename("app", "old")
+  expect commit(edit kiosk, ["old/theme"]) == original_with([("old/theme", "azul")], ["old"])
+}
+
+test "a commit that would remove something that wasn't chosen is refused" {
+  var kiosk = new_kiosk()
+  kiosk.remove("app/theme")
+  kiosk.make_folder("app/theme")
+  kiosk.write_file("app/theme/dark", "negro")
+  expect kiosk.commit("app/theme/dark") fails :not_a_folder("app/theme")
+  expect kiosk.commit_all(["app/theme", "typo"]) fails :missing("typo")
+  kiosk.rename("app", "old")
+  expect kiosk.commit_all(["app", "app/prices"]) fails :not_empty("app")
+  expect kiosk.disk().image() == factory_disk().image()
+}
+
+test "a commit makes room in a full overlay, and later edits are still forgotten" {
+  var kiosk = new_kiosk(10)
+  kiosk.make_folder("ventas")
+  kiosk.write_file("ventas/log", filler("log", 7))
+  expect kiosk.overlay_size() == 10
+  kiosk.commit("ventas/log")
+  expect kiosk.overlay_size() == 0
+
+  kiosk.write_file("ventas/log", "tampered")
+  kiosk.restart()
+  expect tree(kiosk) == original_with([("ventas/log", filler("log", 7))], ["ventas"])
+}
