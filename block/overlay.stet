@@ -65,6 +65,8 @@ pub fn Overlay.pass_through(edit self, writes: [Write], in_use: Set<Int>) fails 
   }
 }
 
+pub fn Overlay.cut_power_after(edit self, bytes: Size) { @disk.cut_power_after(bytes) }
+
 // Forgets all that's held, and turns the power back on.
 pub fn Overlay.restart(edit self) {
   @held = Map()

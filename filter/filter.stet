@@ -3,7 +3,7 @@
 
 import ../block/disk { Disk }
 import ../block/overlay { Overlay }
-import ../block/sectors { Patch, Write, padded, sector_size }
+import ../block/sectors { Patch, padded, sector_size }
 import ../errors { Error }
 import ../fs/bitmap
 import ../fs/check { check_volume }
@@ -12,20 +12,31 @@ import ../fs/paths { Route }
 import ../fs/view { View }
 import ../fs/volume { Volume }
 import ./commit { plan_commit }
+import ./journal
 import ./session { Session }
 
 pub type Filter { layout: Layout, overlay: Overlay }
 
 // Starts a session on a disk. The overlay holds at most `overlay_limit` sectors.
 pub fn Filter.start(take disk: Disk, overlay_limit: Size) -> Filter fails Error {
-  disk.restore_power()
   layout = Layout.of_disk(disk.sectors)
-  check_volume(disk.view())
-  Filter { layout, overlay: Overlay.new(disk, overlay_limit) }
+  var filter = Filter { layout, overlay: Overlay.new(disk, overlay_limit) }
+  filter.restart()
+  filter
 }
 
-// Forgets every change that wasn't committed.
-pub fn Filter.restart(edit self) { @overlay.restart() }
+// Forgets every change that wasn't committed, finishes any commit that a power cut interrupted, and
+// checks the volume.
+pub fn Filter.restart(edit self) fails Error {
+  @overlay.restart()
+  writes = journal.recovery_writes(@view())
+  @overlay.pass_through(writes, in_use: Set())
+  check_volume(@view())
+}
+
+// Simulates a power cut once this many more bytes have reached the disk. From then until a restart,
+// reads, writes and commits fail with :power_lost.
+pub fn Filter.cut_power_after(edit self, bytes: Size) { @overlay.cut_power_after(bytes) }
 
 // Makes the real volume agree with the session about one path: a file's contents, a folder without
 // its contents, or the removal of either. Any folder that the path needs is created, empty.
@@ -33,11 +44,13 @@ pub fn Filter.commit(edit self, path: Str) fails Error { @commit_all([path]) }
 
 // Commits several paths as one change. To commit a rename, give both the old path and the new.
 pub fn Filter.commit_all(edit self, chosen: [Text]) fails Error {
+  @check_power()
+
   session = Session.new(@layout, @overlay)
   var real = @overlay.disk.view()
   plan_commit(edit real, session, chosen.map(path => Route.parse_below_root(path)))
 
-  writes = real.draft.map((number, bytes) => Write { number, bytes })
+  writes = journal.safe_writes(real, session)
   in_use = Set.of(writes.map(write => write.number).filter(number => session.is_using(number)))
   @overlay.pass_through(writes, in_use)
 }
@@ -72,10 +85,14 @@ pub fn Filter.write_sectors(edit self, first: Int, bytes: [u8]) fails Error {
 
 pub Filter is Volume {
   fn view(self) -> View {
+    @check_power()
     View { layout: @layout, disk: @overlay.disk.sectors, overlay: @overlay.held }
   }
 
-  fn store(edit self, writes: Patch) { @overlay.divert(writes, @freed_by(writes)) }
+  fn store(edit self, writes: Patch) {
+    @check_power()
+    @overlay.divert(writes, @freed_by(writes))
+  }
 }
 
 // Returns the sectors whose bits these writes clear, of those that the overlay would hold. One that
@@ -89,6 +106,10 @@ fn Filter.freed_by(self, writes: Patch) -> Set<Int> {
   }
 
   freed
+}
+
+fn Filter.check_power(self) fails Error {
+  if not @overlay.disk.has_power() { fail :power_lost }
 }
 
 fn Filter.check_range(self, first: Int, count: Int) fails Error {

@@ -5,6 +5,9 @@ import ../errors { Error }
 
 const magic = "FROZENV1"
 
+// What the journal's head holds from when a commit is decided until all of it has been written.
+pub const commit_mark: Sector = padded("COMMIT")
+
 pub const bitmap_start = 1
 pub const bits_per_sector = sector_size * 8
 
@@ -39,8 +42,22 @@ pub fn Layout.root(self) -> Int { bitmap_start + @bitmap_size() }
 // The sectors that can be allocated and freed.
 pub fn Layout.data_area(self) -> Run { Run { start: @root() + 1, end: @sector_count } }
 
-// How many sectors a disk needs for this volume.
-pub fn Layout.disk_size(self) -> Int { @sector_count }
+// The journal follows the volume's last sector, where a session can't see it.
+pub fn Layout.journal_head(self) -> Int { @sector_count }
+
+// This has room to stage and list the whole bitmap and a few more sectors, so a removal or a small
+// edit can be committed even if the volume is full.
+pub fn Layout.journal_area(self) -> Run {
+  start = @journal_head() + 1
+  Run { start, end: start + 2 * @bitmap_size() + 16 }
+}
+
+// How many sectors a disk needs for this volume and its journal.
+pub fn Layout.disk_size(self) -> Int { @journal_area().end }
+
+pub fn Layout.has_unfinished_commit(self, sectors: [Sector]) -> Bool {
+  sectors[@journal_head()] == commit_mark
+}
 
 // Returns the sector of the bitmap that has this sector's bit.
 pub fn bitmap_sector_of(number: Int) -> Int { bitmap_start + number / bits_per_sector }

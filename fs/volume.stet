@@ -19,7 +19,11 @@ pub trait Volume {
 }
 
 pub Disk is Volume {
-  fn view(self) -> View { View { layout: Layout.of_disk(@sectors), disk: @sectors } }
+  fn view(self) -> View {
+    layout = Layout.of_disk(@sectors)
+    if layout.has_unfinished_commit(@sectors) { fail :power_lost }
+    View { layout, disk: @sectors }
+  }
 
   fn store(edit self, writes: Patch) {
     for number, bytes in writes { @write(number, bytes) }

@@ -1,0 +1,84 @@
+// Power cuts in the middle of a commit.
+
+import frozen { Disk, Filter, Volume, sector_size }
+import ./kiosks { factory_disk, filler, new_kiosk, tree }
+
+// The update overwrites more sectors than the journal's area holds, or one sector of its chain
+// lists.
+fn kiosk_with_update() -> Filter {
+  var disk = factory_disk()
+  disk.write_file("app/program", filler("version 1", 64))
+  var kiosk = Filter.start(disk, 100)
+  kiosk.write_file("junk", filler("junk", 3))
+  kiosk.remove("app/trailer")
+  kiosk.write_file("app/program", filler("version 2", 66))
+  kiosk.make_folder("ventas")
+  kiosk.write_file("ventas/log", filler("log", 9))
+  kiosk
+}
+
+const update: List<Text> = ["app/program", "app/trailer", "ventas/log"]
+
+test "wherever the power is cut, a restart finds all of a commit or none of it" {
+  ready = kiosk_with_update()
+  var finished = copy ready
+  finished.commit_all(update)
+  (before, after) = (tree(ready.disk()), tree(finished.disk()))
+  write_count = finished.disk().sectors_written - ready.disk().sectors_written
+
+  torn_at = each(0, 3, 200)
+  var is_decided = false
+  for whole in 0..write_count {
+    var kiosk = copy ready
+    kiosk.cut_power_after(whole * sector_size + torn_at)
+    expect kiosk.commit_all(update) fails :power_lost
+    kiosk.restart()
+
+    found = tree(kiosk)
+    is_decided = is_decided or found != before
+    expect found == if is_decided { after } else { before }
+  }
+
+  expect is_decided
+}
+
+// An edit to one sector takes a copy, a chain and the mark before the sector itself.
+fn interrupted_edit() -> Filter {
+  var kiosk = new_kiosk()
+  kiosk.write_file("app/theme", "rosa")
+  kiosk.cut_power_after(3 * sector_size + 2)
+  expect kiosk.commit("app/theme") fails :power_lost
+  kiosk
+}
+
+test "after a power cut, nobody can use the half-written volume until a restart" {
+  var kiosk = interrupted_edit()
+  expect kiosk.read_file("app/theme") fails :power_lost
+  expect kiosk.write_sectors(50, filler("late", 1)) fails :power_lost
+  expect kiosk.commit("app/theme") fails :power_lost
+
+  saved = Disk.from_image(kiosk.disk().image())
+  expect saved.read_file("app/theme") fails :power_lost
+  expect Filter.start(saved, 0).read_file("app/theme") == "rosa".bytes
+}
+
+test "a damaged journal is refused" {
+  var image = interrupted_edit().disk().image()
+  image.store_le32(201 * sector_size + each(0, 4, 8, 12), 9999)
+  expect Filter.start(Disk.from_image(image), 0) fails :damaged(_)
+}
+
+test "on a full volume, a large rewrite is refused, but a small edit or a removal is committed" {
+  var disk = frozen.format(43)
+  disk.write_file("film", filler("old", 40))
+  var kiosk = Filter.start(disk, 100)
+  kiosk.write_file("film", filler("new", 40))
+  expect kiosk.commit("film") fails :volume_full
+  expect kiosk.disk().image() == disk.image()
+
+  kiosk.write_file("film", filler("old", 40).replace("old 9", "new 9"))
+  expect kiosk.commit("film") succeeds
+  kiosk.remove("film")
+  kiosk.commit("film")
+  expect tree(kiosk.disk()).is_empty()
+}
