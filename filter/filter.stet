@@ -11,6 +11,7 @@ import ../fs/layout { Layout }
 import ../fs/paths { Route }
 import ../fs/view { View }
 import ../fs/volume { Volume }
+import ./changes { find_changes }
 import ./commit { plan_commit }
 import ./journal
 import ./session { Session }
@@ -44,15 +45,20 @@ pub fn Filter.commit(edit self, path: Str) fails Error { @commit_all([path]) }
 
 // Commits several paths as one change. To commit a rename, give both the old path and the new.
 pub fn Filter.commit_all(edit self, chosen: [Text]) fails Error {
-  @check_power()
-
-  session = Session.new(@layout, @overlay)
+  session = @session()
   var real = @overlay.disk.view()
   plan_commit(edit real, session, chosen.map(path => Route.parse_below_root(path)))
 
   writes = journal.safe_writes(real, session)
   in_use = Set.of(writes.map(write => write.number).filter(number => session.is_using(number)))
   @overlay.pass_through(writes, in_use)
+}
+
+// Returns the paths at or below this one that a restart would change, sorted. To keep all of a
+// folder, pass them to `commit_all`.
+pub fn Filter.uncommitted(self, path: Str) -> List<Text> fails Error {
+  session = @session()
+  find_changes(@overlay.disk.view(), session, Route.parse(path))
 }
 
 // The real volume, which a restart would show.
@@ -84,10 +90,7 @@ pub fn Filter.write_sectors(edit self, first: Int, bytes: [u8]) fails Error {
 }
 
 pub Filter is Volume {
-  fn view(self) -> View {
-    @check_power()
-    View { layout: @layout, disk: @overlay.disk.sectors, overlay: @overlay.held }
-  }
+  fn view(self) -> View { @session().view }
 
   fn store(edit self, writes: Patch) {
     @check_power()
@@ -106,6 +109,11 @@ fn Filter.freed_by(self, writes: Patch) -> Set<Int> {
   }
 
   freed
+}
+
+fn Filter.session(self) -> Session fails Error {
+  @check_power()
+  Session.new(@layout, @overlay)
 }
 
 fn Filter.check_power(self) fails Error {

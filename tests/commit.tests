@@ -77,3 +77,20 @@ test "a commit makes room in a full overlay, and later edits are still forgotten
   kiosk.restart()
   expect tree(kiosk) == original_with([("ventas/log", filler("log", 7))], ["ventas"])
 }
+
+test "all of a folder's changes can be listed and kept, and nothing outside it is" {
+  var kiosk = new_kiosk()
+  kiosk.write_file("apple", "junk")
+  kiosk.write_file("app/theme", "rosa")
+  kiosk.remove("app/prices")
+  kiosk.make_folder("app/es")
+  kiosk.rename("app/trailer", "app/es/trailer")
+  kiosk.write_file("app/prices", "adulto 90")  // It has moved, but its bytes are the same.
+
+  changed = kiosk.uncommitted("/app/")
+  expect changed == ["app/es", "app/es/trailer", "app/theme", "app/trailer"]
+  kiosk.commit_all(changed)
+  expect kiosk.uncommitted("") == ["apple"]
+  expect kiosk.commit_all(kiosk.uncommitted("app")) succeeds
+  expect kiosk.uncommitted("typo") fails :missing("typo")
+}
