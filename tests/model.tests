@@ -1,0 +1,193 @@
+// Random days at a kiosk, compared with a model that's just two maps of paths to contents.
+
+import frozen { Filter, Volume }
+import random { Rng }
+import ./audit { audit }
+import ./kiosks { Tree, filler, tree }
+
+type Step =
+  | write(Text, Text)
+  | append(Text, Text)
+  | make_folder(Text)
+  | remove(Text)
+  | rename(Text, Text)
+  | commit(List<Text>)
+  | restart
+
+data Model { session: Tree = Map(), saved: Tree = Map() }
+
+fn parent_of(path: Str) -> Str? { path[..try path.find_last('/')] }
+
+fn is_file(files: Tree, path: Str) -> Bool { files.get(path) is some(some(_)) }
+
+fn is_folder(files: Tree, path: Str) -> Bool { files.get(path) is some(none) }
+
+fn has_no_orphans(files: Tree) -> Bool {
+  files.all((path, _) => if parent_of(path) is some(parent) {
+    is_folder(files, parent)
+  } else {
+    true
+  })
+}
+
+// Returns the state after a step, or none if the step should be refused.
+fn Model.after(self, step: Step) -> Model? {
+  var session = copy @session, saved = copy @saved
+  match step {
+    :write(path, text) | :append(path, text) => {
+      if is_folder(session, path) { return none }
+      kept: List<u8> = if step is :append(_, _) and session.get(path) is some(some(bytes)) {
+        bytes
+      } else {
+        []
+      }
+
+      session[path] = concat([kept, text])
+    }
+    :make_folder(path) => if session.put(path, none) is not none { return none }
+    :remove(path) => if session.swap_remove(path) is none { return none }
+    :rename(source, target) => session = try renamed(session, source, target)
+    :commit(paths) => saved = try @committed(paths)
+    :restart => session = saved
+  }
+
+  if has_no_orphans(session) and has_no_orphans(saved) { Model { session, saved } } else { none }
+}
+
+fn renamed(files: Tree, source: Str, target: Str) -> Tree? {
+  if not files.has(source) { return none }
+  if source == target { return files }
+  if files.has(target) and not (is_file(files, source) and is_file(files, target)) { return none }
+
+  var moved = files.filter((path, _) => not "{path}/".starts_with("{source}/"))
+  for path, contents in files {
+    if "{path}/".starts_with("{source}/") { moved[target + path[source.size..]] = contents }
+  }
+
+  moved
+}
+
+fn Model.committed(self, paths: [Text]) -> Tree? {
+  var saved = @saved.filter((path, _) => not paths.has(path))
+  for path in paths {
+    if @session.get(path) is some(contents) {
+      saved[path] = contents
+      var above = path[..]
+      while parent_of(above) is some(parent) {
+        if not saved.has(parent) { saved[parent] = none }
+        above = parent
+      }
+    } else if not @saved.has(path) {
+      return none
+    }
+  }
+
+  saved
+}
+
+fn Model.paths(self) -> List<Text> { Set.of(@session.keys() + @saved.keys()).keys().sorted() }
+
+fn Model.uncommitted(self) -> List<Text> {
+  @paths().filter(path => @session.get(path) != @saved.get(path))
+}
+
+fn new_path(edit rng: Rng, model: Model) -> Text {
+  name = "n{rng.below(10)}"
+  folders = model.session.keys().filter(path => is_folder(model.session, path))
+  if rng.chance(0.5) and rng.choice(folders) is some(folder) { "{folder}/{name}" } else { name }
+}
+
+fn random_step(edit rng: Rng, model: Model) -> Step {
+  fresh = new_path(edit rng, model)
+  known = rng.choice(model.paths()) else fresh
+
+  // With only three texts, a sector often matches what's on the disk already.
+  text = filler("text {rng.below(3)}", 6)[..max(0, 256 * rng.below(13) - rng.below(2))]
+  match rng.below(40) {
+    0..=7 => :write(fresh, text)
+    8..=10 => :write(known, text)
+    11..=14 => :append(known, text)
+    15..=17 => :make_folder(fresh)
+    18..=25 => :remove(known)
+    26..=29 => :rename(known, fresh)
+    30..=37 =>
+      :commit(rng.sample(model.uncommitted(), min(1 + rng.below(3), model.uncommitted().size)))
+    38 => :commit([known, fresh, known])
+    else => if rng.chance(0.5) { :restart } else { :commit(model.uncommitted()) }
+  }
+}
+
+fn take_step(edit kiosk: Filter, step: Step) {
+  match step {
+    :write(path, text) => kiosk.write_file(path, text)
+    :append(path, text) => kiosk.append_file(path, text)
+    :make_folder(path) => kiosk.make_folder(path)
+    :remove(path) => kiosk.remove(path)
+    :rename(source, target) => kiosk.rename(source, target)
+    :commit(paths) => kiosk.commit_all(paths)
+    :restart => kiosk.restart()
+  }
+}
+
+type Outcome = done | refused | out_of_room
+
+fn outcome_of(edit kiosk: Filter, step: Step) -> Outcome {
+  take_step(edit kiosk, step) catch error {
+    expect error is not :damaged(_)
+    return if error is :volume_full | :overlay_full { :out_of_room } else { :refused }
+  }
+
+  :done
+}
+
+// Takes a step again, on a kiosk that loses power after this many bytes.
+fn expect_all_or_nothing(take kiosk: Filter, step: Step, bytes: Size, allowed: [Tree]) {
+  kiosk.cut_power_after(bytes)
+  expect take_step(edit kiosk, step) fails :power_lost
+  kiosk.restart()
+  expect allowed.has(tree(kiosk))
+  audit(kiosk)
+}
+
+fn run_day(seed: Int, sector_count: Int, overlay_limit: Size, may_run_out: Bool) {
+  var rng = random.new(seed), model = Model {}
+  var kiosk = Filter.start(frozen.format(sector_count), overlay_limit)
+  for _ in 0..120 {
+    step = random_step(edit rng, model)
+    before = copy kiosk
+    outcome = outcome_of(edit kiosk, step)
+    written = kiosk.disk().sectors_written - before.disk().sectors_written
+
+    match outcome {
+      :done => {
+        next = model.after(step) else panic("{step} should have been refused")
+        if written > 0 {
+          expect_all_or_nothing(before, step, rng.below(written * 512), [model.saved, next.saved])
+        }
+
+        model = next
+      }
+      :refused => expect model.after(step) is none
+      :out_of_room => expect may_run_out
+    }
+
+    expect written == 0 or (outcome is :done and step is :commit(_))
+    expect tree(kiosk) == model.session
+    expect tree(kiosk.disk()) == model.saved
+    expect kiosk.uncommitted("") == model.uncommitted()
+    expect kiosk.overlay_size() <= overlay_limit
+    audit(kiosk)
+  }
+}
+
+test "a kiosk with plenty of room does exactly what the model does" (seed: Int) {
+  run_day(seed, 400, 400, may_run_out: false)
+}
+
+test "on a crowded volume, a step does what the model does or nothing" (seed: Int) {
+  run_day(seed, 32, 32, may_run_out: true)
+}
+
+test "with a small overlay, a step does what the model does or nothing" (seed: Int) {
+  run_day(seed, 48, 12, may_run_out: true)
+}
