@@ -69,7 +69,7 @@ fn find_scratch(current: View, planned: View, session: Session, count: Int) -> L
   var scratch = List.filled_by(min(count, area.count()), i => area.start + i)
   if scratch.size == count { return scratch }
 
-  for run in bitmap.free_runs(planned) {
+  for run in bitmap.free_runs(planned, planned.layout.data_area()) {
     for number in run.start..run.end {
       if bitmap.is_used(current, number) or session.reads_from_disk(number) { continue }
 

@@ -148,13 +148,18 @@ fn take_spares(edit real: View, session: Session, count: Int) -> List<Int> fails
   if count == 0 { return spares }
 
   for cost in Cost.all {
-    for run in reverse bitmap.free_runs(real) {
-      for number in reverse run.start..run.end {
-        if session.cost_of(number) != cost { continue }
+    for zone in reverse real.layout.zones() {
+      // No sector of such a zone is this cheap, so they needn't be tried one by one.
+      if cost is :nothing | :a_later_move and session.has_costly_bit(zone.start) { continue }
 
-        bitmap.mark(edit real, Run.of_one(number), :used)
-        spares.push(number)
-        if spares.size == count { return spares }
+      for run in reverse bitmap.free_runs(real, zone) {
+        for number in reverse run.start..run.end {
+          if session.cost_of(number) != cost { continue }
+
+          bitmap.mark(edit real, Run.of_one(number), :used)
+          spares.push(number)
+          if spares.size == count { return spares }
+        }
       }
     }
   }

@@ -32,11 +32,16 @@ pub fn Session.reads_from_disk(self, number: Int) -> Bool {
   @is_using(number) and not @overlay.held.has(number)
 }
 
-pub fn Session.cost_of(self, number: Int) -> Cost {
+// Whether setting this sector's bit on the real volume would take room that the overlay may lack.
+pub fn Session.has_costly_bit(self, number: Int) -> Bool {
   is_nearly_full = @overlay.limit - @overlay.held.size < @view.layout.bitmap_size()
+  is_nearly_full and not @overlay.held.has(bitmap_sector_of(number))
+}
+
+pub fn Session.cost_of(self, number: Int) -> Cost {
   if @reads_from_disk(number) {
     :rescuing_data
-  } else if is_nearly_full and not @overlay.held.has(bitmap_sector_of(number)) {
+  } else if @has_costly_bit(number) {
     :rescuing_bits
   } else if @is_using(number) {
     :a_later_move

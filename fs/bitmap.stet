@@ -22,10 +22,14 @@ pub fn is_used(view: View, number: Int) -> Bool {
 pub fn find(view: View, area: Run, state: State) -> Int {
   var at = area.start
   while at < area.end {
-    word = load_word(view, at)
-    matches = (if state is :used { word } else { ~word }) >> (at % 64)
-    if matches != 0 { return min(at + matches.trailing_zeros(), area.end) }
-    at += 64 - at % 64
+    bits = view.sector(bitmap_sector_of(at))
+    end = min((at + 1).round_up(bits_per_sector), area.end)
+    while at < end {
+      word = bits.load_le64(word_offset(at))
+      matches = (if state is :used { word } else { ~word }) >> (at % 64)
+      if matches != 0 { return min(at + matches.trailing_zeros(), area.end) }
+      at += 64 - at % 64
+    }
   }
 
   area.end
@@ -37,8 +41,8 @@ pub fn first_free_run(view: View, area: Run) -> Run {
   Run { start, end: find(view, Run { start, end: area.end }, :used) }
 }
 
-pub fn free_runs(view: View) -> List<Run> {
-  var runs = List<Run>(), rest = view.layout.data_area()
+pub fn free_runs(view: View, area: Run) -> List<Run> {
+  var runs = List<Run>(), rest = area
   while rest.count() > 0 {
     run = first_free_run(view, rest)
     add_run(edit runs, run)

@@ -42,6 +42,17 @@ pub fn Layout.root(self) -> Int { bitmap_start + @bitmap_size() }
 // The sectors that can be allocated and freed.
 pub fn Layout.data_area(self) -> Run { Run { start: @root() + 1, end: @sector_count } }
 
+// Splits the data area into zones, each of which has its bits in one sector of the bitmap.
+pub fn Layout.zones(self) -> List<Run> {
+  area = @data_area()
+  var zones = List<Run>()
+  for start in area.start - area.start % bits_per_sector..area.end by bits_per_sector {
+    zones.push(Run { start: max(start, area.start), end: min(start + bits_per_sector, area.end) })
+  }
+
+  zones
+}
+
 // The journal follows the volume's last sector, where a session can't see it.
 pub fn Layout.journal_head(self) -> Int { @sector_count }
 

@@ -11,3 +11,5 @@ test "a header is read back, unless it's missing or the disk is cut short" {
 
 expect Layout { sector_count: 4096 }.root() == 2
 expect Layout { sector_count: 4097 }.root() == 3
+
+expect Layout { sector_count: 4097 }.zones() == [Run { start: 4, end: 4096 }, Run.of_one(4096)]
