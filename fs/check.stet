@@ -4,6 +4,7 @@
 import bitset { BitSet }
 import ../block/sectors { Run }
 import ../errors { Error }
+import ./bitmap
 import ./extents { Extents }
 import ./folders
 import ./view { View }
@@ -11,6 +12,11 @@ import ./view { View }
 // Fails unless every file and folder can be read, and has allocated sectors that nothing else
 // shares. A sector that's allocated to nothing harms nobody, and is accepted.
 pub fn check_volume(view: View) fails Error {
+  reserved = view.layout.reserved_area()
+  if bitmap.find(view, reserved, :free) < reserved.end {
+    fail :damaged("its header, bitmap or root folder is marked as free")
+  }
+
   var owned = BitSet.new(), waiting: List<Int> = [view.layout.root()]
   while waiting.pop() is some(folder) {
     add_owned(edit owned, folders.sectors_of(view, folder).map(Run.of_one))

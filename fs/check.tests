@@ -1,4 +1,3 @@
-import ./bitmap
 import ./entry { Entry }
 import ./extents { Location }
 import ./volume { Volume }

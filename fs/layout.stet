@@ -39,6 +39,9 @@ pub fn Layout.bitmap_size(self) -> Int { @sector_count.ceil_div(bits_per_sector)
 // The first sector of the root folder, which follows the bitmap.
 pub fn Layout.root(self) -> Int { bitmap_start + @bitmap_size() }
 
+// The sectors that are always in use.
+pub fn Layout.reserved_area(self) -> Run { Run { start: 0, end: @root() + 1 } }
+
 // The sectors that can be allocated and freed.
 pub fn Layout.data_area(self) -> Run { Run { start: @root() + 1, end: @sector_count } }
 

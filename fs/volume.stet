@@ -1,7 +1,7 @@
 // The file system's driver. It runs on a bare disk or behind a filter, and can't tell which.
 
 import ../block/disk { Disk }
-import ../block/sectors { Patch, Run }
+import ../block/sectors { Patch }
 import ../errors { Error }
 import ./bitmap
 import ./entry { Entry }
@@ -39,7 +39,7 @@ pub fn format(sector_count: Int) -> Disk fails Error {
   var disk = Disk.new(layout.disk_size())
   var view = View { layout, disk: disk.sectors }
   view.draft[0] = layout.header()
-  bitmap.mark(edit view, Run { start: 0, end: layout.data_area().start }, :used)
+  bitmap.mark(edit view, layout.reserved_area(), :used)
   writes = take view.draft
   disk.store(writes)
   disk

@@ -41,7 +41,7 @@ fn sectors_under(image: [u8], folder: Int) -> List<Int> {
 }
 
 // A bit is set for each sector that has one owner, and no sector has two.
-fn expect_exact_bitmap(image: [u8]) {
+pub fn expect_exact_bitmap(image: [u8]) {
   root = 1 + Int(image.load_le32(8)).ceil_div(4096)
   owned = List.filled_by(root, number => number) + sectors_under(image, root)
   expect owned.sorted() == marked_sectors(image)

@@ -77,6 +77,8 @@ test "sectors outside the volume are refused" {
 
 test "a filter doesn't start on a volume whose bitmap is wrong" {
   var image = factory_disk().image()
-  image[512 + 1] = 0
+
+  // This frees the header, the bitmap, the root, a folder or a file.
+  image[512] ^= u8(1) << each(0..8)
   expect Filter.start(Disk.from_image(image), 10) fails :damaged(_)
 }
