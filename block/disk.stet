@@ -1,7 +1,7 @@
 // The simulated disk: what survives a restart. It can lose power in the middle of a write.
 
 import ../errors { Error }
-import ./sectors { Sector, Write, blank, padded, sector_size }
+import ./sectors { Sector, Write, after_writes, blank, padded, sector_size }
 
 pub type Disk {
   pub readonly sectors: List<Sector>,
@@ -41,6 +41,11 @@ pub fn Disk.restore_power(edit self) { @power = :steady }
 
 pub fn Disk.write(edit self, number: Int, bytes: Sector) fails Error {
   require 0 <= number < @sectors.size
+  claim @sectors.size == old @sectors.size
+  claim if succeeds { @sectors[number] == bytes } else { fails :power_lost }
+  claim every other in 0..@sectors.size {
+    other == number or @sectors[other] == old @sectors[other]
+  }
 
   match @power {
     :steady => {}
@@ -55,4 +60,21 @@ pub fn Disk.write(edit self, number: Int, bytes: Sector) fails Error {
 
   @sectors[number] = bytes
   @sectors_written += 1
+}
+
+internal fn Disk.write_all(edit self, writes: [Write]) fails Error {
+  claim @sectors.size == old @sectors.size
+  claim succeeds or fails :power_lost
+  claim if succeeds {
+    every at in 0..@sectors.size { @sectors[at] == after_writes(writes, at, old @sectors[at]) }
+  }
+
+  for done, write in writes {
+    invariant @sectors.size == old @sectors.size
+    invariant every at in 0..@sectors.size {
+      @sectors[at] == after_writes(writes[..done], at, old @sectors[at])
+    }
+
+    @write(write.number, write.bytes)
+  }
 }

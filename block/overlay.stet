@@ -3,9 +3,13 @@
 
 import ../errors { Error }
 import ./disk { Disk }
-import ./sectors { Patch, Sector, Write }
+import ./sectors { Patch, Sector, Write, after_writes }
 
 pub type Overlay { pub readonly disk: Disk, pub readonly held: Patch, pub readonly limit: Size }
+  claim @held.size <= @limit
+  claim every number, bytes in @held {
+    0 <= number < @disk.sectors.size and bytes != @disk.sectors[number]
+  }
 
 pub fn Overlay.new(take disk: Disk, limit: Size) -> Overlay { Overlay { disk, held: Map(), limit } }
 
@@ -17,51 +21,58 @@ pub fn Overlay.sector(self, number: Int) -> read Sector {
 // Takes all of the writes, and forgets the freed sectors, or else does nothing. Only the size at
 // the end has to be within the limit, so a full overlay can still take a change that makes room.
 pub fn Overlay.divert(edit self, writes: Patch, freed: Set<Int>) fails Error {
-  var dropped = freed.filter(number => @held.has(number)), changed = List<Int>(), added = 0
-  for number, bytes in writes {
-    if freed.has(number) { continue }
+  claim identical(@disk, old @disk)
+  claim if fails {
+    identical(@held, old @held) and @held.size + writes.size > @limit
+  }
 
-    if bytes != @disk.sectors[number] {
-      changed.push(number)
-      if not @held.has(number) { added += 1 }
-    } else if @held.has(number) {
-      dropped.add(number)
+  claim if succeeds {
+    every number in freed { not @held.has(number) }
+  }
+
+  claim if succeeds {
+    every number in 0..@disk.sectors.size {
+      freed.has(number) or @sector(number) == (writes.get(number) else (old self).sector(number))
     }
   }
 
-  if @held.size - dropped.size + added > @limit { fail :overlay_full }
+  (dropped, updated, added) = @effect_of_diverting(writes, freed)
+  if @held.size - dropped.size + added.size > @limit { fail :overlay_full }
 
-  for number in dropped { @held.swap_remove(number) }
-  for number in changed { @held[number] = writes[number] }
+  drop_all(edit @held, dropped)
+  hold_all(edit @held, updated, writes)
+  hold_all(edit @held, added, writes)
 }
 
 // Writes to the disk itself, in order, without changing what the session sees in any sector that's
 // held or in use. If the power fails, the session is over, and nothing stays held.
 pub fn Overlay.pass_through(edit self, writes: [Write], in_use: Set<Int>) fails Error {
-  // A sector is dropped if the disk catches up with it, and rescued if the disk moves away from it.
-  // If it's written twice, the later write decides.
-  var dropped = Set<Int>(), rescued = Patch()
-  for write in writes {
-    number = write.number
-    if write.bytes == @sector(number) {
-      rescued.swap_remove(number)
-      if @held.has(number) { dropped.add(number) }
-    } else if @held.has(number) {
-      dropped.swap_remove(number)
-    } else if in_use.has(number) {
-      rescued[number] = @disk.sectors[number]
+  claim if fails :overlay_full {
+    identical(self, old self) and @held.size + writes.size > @limit
+  }
+
+  claim if succeeds {
+    every number in 0..@disk.sectors.size {
+      if in_use.has(number) or (old @held).has(number) {
+        @sector(number) == (old self).sector(number)
+      }
     }
   }
 
+  claim if succeeds {
+    every at in 0..@disk.sectors.size {
+      @disk.sectors[at] == after_writes(writes, at, old @disk.sectors[at])
+    }
+  }
+
+  (dropped, rescued) = @effect_of_passing(writes, in_use)
   if @held.size - dropped.size + rescued.size > @limit { fail :overlay_full }
 
-  for number in dropped { @held.swap_remove(number) }
-  for number, bytes in rescued { @held[number] = bytes }
-  for write in writes {
-    @disk.write(write.number, write.bytes) catch error {
-      @held.clear()
-      fail error
-    }
+  drop_all(edit @held, dropped)
+  rescue_all(edit @held, rescued, @disk.sectors)
+  @disk.write_all(writes) catch error {
+    @held = Map()
+    fail error
   }
 }
 
@@ -69,6 +80,106 @@ pub fn Overlay.cut_power_after(edit self, bytes: Size) { @disk.cut_power_after(b
 
 // Forgets all that's held, and turns the power back on.
 pub fn Overlay.restart(edit self) {
+  claim @held.is_empty() and @disk.sectors == old @disk.sectors
+
   @held = Map()
   @disk.restore_power()
+}
+
+// Returns the sectors that `divert` has to drop, those to update, and those to add.
+fn Overlay.effect_of_diverting(
+  self,
+  writes: Patch,
+  freed: Set<Int>,
+) -> (Set<Int>, Set<Int>, Set<Int>) {
+  var dropped = freed.filter(number => @held.has(number)), updated = Set<Int>(), added = Set<Int>()
+  for number, bytes in writes {
+    invariant every at: Int {
+      if freed.has(at) or not writes.has(at) or _rest.has(at) {
+        dropped.has(at) == (freed.has(at) and @held.has(at))
+          and not updated.has(at)
+          and not added.has(at)
+      } else {
+        0 <= at < @disk.sectors.size
+          and dropped.has(at) == (@held.has(at) and writes[at] == @disk.sectors[at])
+          and updated.has(at) == (@held.has(at) and writes[at] != @disk.sectors[at])
+          and added.has(at) == (not @held.has(at) and writes[at] != @disk.sectors[at])
+      }
+    }
+
+    if freed.has(number) { continue }
+
+    if bytes == @disk.sectors[number] {
+      if @held.has(number) { dropped.add(number) }
+    } else if @held.has(number) {
+      updated.add(number)
+    } else {
+      added.add(number)
+    }
+  }
+
+  (dropped, updated, added)
+}
+
+// Returns the sectors that `pass_through` has to drop, as the disk catches up with them, and those
+// to rescue, as the disk moves away from them. If one is written twice, the later write decides.
+fn Overlay.effect_of_passing(self, writes: [Write], in_use: Set<Int>) -> (Set<Int>, Set<Int>) {
+  var dropped = Set<Int>(), rescued = Set<Int>()
+  for done, write in writes {
+    invariant every at: Int {
+      dropped.has(at) == (@held.has(at) and not @would_differ(writes[..done], at))
+        and rescued.has(at)
+          == (not @held.has(at) and in_use.has(at) and @would_differ(writes[..done], at))
+    }
+
+    number = write.number
+    if write.bytes == @sector(number) {
+      rescued.swap_remove(number)
+      if @held.has(number) { dropped.add(number) }
+    } else if @held.has(number) {
+      dropped.swap_remove(number)
+    } else if in_use.has(number) {
+      rescued.add(number)
+    }
+  }
+
+  (dropped, rescued)
+}
+
+// Whether these writes would leave a sector of the disk unlike what the session sees now.
+spec fn Overlay.would_differ(self, writes: [Write], at: Int) -> Bool {
+  0 <= at < @disk.sectors.size and after_writes(writes, at, @disk.sectors[at]) != @sector(at)
+}
+
+fn drop_all(edit held: Patch, numbers: Set<Int>) {
+  proved require every number in numbers { held.has(number) }
+  claim held.size == old held.size - numbers.size
+  claim every number: Int {
+    held.get(number) == if numbers.has(number) { none } else { (old held).get(number) }
+  }
+
+  for number in numbers { held.swap_remove(number) }
+
+  // Give the memory back when most of it has emptied.
+  if numbers.size > held.size { held.shrink_to_fit() }
+}
+
+fn hold_all(edit held: Patch, numbers: Set<Int>, source: Patch) {
+  claim held.size <= old held.size + numbers.size
+  claim if every number in numbers { (old held).has(number) } { held.size == old held.size }
+  claim every number: Int {
+    held.get(number)
+      == if numbers.has(number) { source.get(number) } else { (old held).get(number) }
+  }
+
+  for number in numbers { held[number] = source[number] }
+}
+
+fn rescue_all(edit held: Patch, numbers: Set<Int>, disk: [Sector]) {
+  claim held.size <= old held.size + numbers.size
+  claim every at: Int {
+    held.get(at) == if numbers.has(at) { disk.get(at) } else { (old held).get(at) }
+  }
+
+  for number in numbers { held[number] = disk[number] }
 }

@@ -36,3 +36,13 @@ pub fn padded(bytes: [u8]) -> Sector {
   sector[..bytes.size].copy_from(bytes)
   sector
 }
+
+// What a sector holds after some writes, if it held `original` before them.
+pub spec fn after_writes(writes: [Write], number: Int, original: Sector) -> Sector {
+  last = writes.last() else return original
+  if last.number == number {
+    last.bytes
+  } else {
+    after_writes(writes[..writes.size - 1], number, original)
+  }
+}

@@ -14,9 +14,9 @@ fn load_word(view: View, number: Int) -> u64 {
   view.sector(bitmap_sector_of(number)).load_le64(word_offset(number))
 }
 
-pub fn is_used(view: View, number: Int) -> Bool {
-  ((load_word(view, number) >> (number % 64)) & 1) == 1
-}
+fn has_bit(word: u64, bit: Int) -> Bool { ((word >> bit) & 1) == 1 }
+
+pub fn is_used(view: View, number: Int) -> Bool { has_bit(load_word(view, number), number % 64) }
 
 // Returns the first sector of the area that's in this state, or the area's end if there's none.
 pub fn find(view: View, area: Run, state: State) -> Int {
@@ -64,6 +64,10 @@ pub fn mark(edit view: View, run: Run, state: State) {
 
 fn with_bits(word: u64, first: Int, count: Int, state: State) -> u64 {
   require 0 <= first < 64, 1 <= count <= 64 - first
+  claim every bit in 0..64 {
+    has_bit(result, bit)
+      == if first <= bit < first + count { state is :used } else { has_bit(word, bit) }
+  } by bits
 
   mask = (u64.max_value() >> (64 - count)) << first
   if state is :used { word | mask } else { word & ~mask }
