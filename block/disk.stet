@@ -69,12 +69,5 @@ internal fn Disk.write_all(edit self, writes: [Write]) fails Error {
     every at in 0..@sectors.size { @sectors[at] == after_writes(writes, at, old @sectors[at]) }
   }
 
-  for done, write in writes {
-    invariant @sectors.size == old @sectors.size
-    invariant every at in 0..@sectors.size {
-      @sectors[at] == after_writes(writes[..done], at, old @sectors[at])
-    }
-
-    @write(write.number, write.bytes)
-  }
+  for write in writes { @write(write.number, write.bytes) }
 }
