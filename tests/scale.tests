@@ -1,0 +1,41 @@
+// Work that's larger than the overlay, on a volume whose bitmap has several sectors.
+
+import frozen { Filter, Volume }
+import ./audit { audit }
+import ./kiosks { factory_disk, filler }
+
+test "an update far larger than the overlay is committed in pieces, and swapped in without a copy" {
+  var kiosk = Filter.start(factory_disk(10_000), 110), update = ""
+  for number in 0..45 {
+    piece = filler("piece {number}", 100)
+    update += piece
+    kiosk.append_file("download", piece)
+    kiosk.commit("download")
+  }
+
+  written = kiosk.disk().sectors_written
+  kiosk.rename("download", "app/trailer")
+  kiosk.commit_all(["download", "app/trailer"])
+  expect kiosk.disk().sectors_written - written < 10
+
+  kiosk.write_file("junk", filler("junk", 100))
+  kiosk.remove("junk")
+  expect kiosk.overlay_size() == 0
+  expect kiosk.disk().read_file("app/trailer") == update.bytes
+  audit(kiosk)
+}
+
+test "a log in a removed file's space can still be committed when the overlay is full" {
+  // The log and the junk take 8 sectors, and the bitmap and the folder take one each.
+  var kiosk = Filter.start(factory_disk(10_000), 10)
+  kiosk.remove("app/trailer")
+  kiosk.write_file("app/log", filler("log", 3))
+  kiosk.write_file("app/junk", filler("junk", 5))
+  expect kiosk.overlay_size() == 10
+
+  kiosk.commit("app/log")
+  audit(kiosk)
+  kiosk.restart()
+  expect kiosk.read_file("app/log") == filler("log", 3).bytes
+  expect kiosk.read_file("app/trailer") == filler("trailer", 10).bytes
+}
