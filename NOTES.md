@@ -12,3 +12,15 @@
 5. The overlay never outgrows its limit, and drops a sector that becomes free or returns to its original bytes.
 6. A write or a commit that's refused changes nothing.
 7. If the power fails during a commit, a restart finds all of that commit or none of it.
+
+## Other rules
+- A name has 1 to 105 bytes, which is what an entry holds, and can't be `.` or `..`. Names are compared byte for byte, so case and accents matter. Extra slashes in a path are ignored.
+- Committing a path that's in neither the session nor the real volume fails with `:missing`, so that a misspelled log isn't silently lost.
+- A commit never removes what wasn't chosen. It's refused if it would remove a folder that still has contents on the real volume, or if a file there stands where a parent folder is needed.
+- Committing only the new name of a renamed file makes a copy, and committing only the old name removes the file.
+- A removal frees no space on the real volume until it's committed. A file that reuses that space is committed to other sectors, so its own stay in the overlay until a restart, or until the removal is committed and the file is committed again.
+- A commit may need room in the overlay, to keep a sector that it changes as the session sees it. That's mostly after an uncommitted removal or rename. Without the room, it fails with `:overlay_full`.
+- Overwriting more sectors than the journal holds takes about as many free sectors during the commit. Without them, it fails with `:volume_full`.
+- A free sector's contents are unspecified, and a commit may change them. So a caller with its own driver commits only between that driver's operations.
+- A commit that fails with `:power_lost` may still count, if the cut came after it was decided.
+- Writes to a bare `Disk` are for installing the original files, and aren't safe against a power cut.
