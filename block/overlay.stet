@@ -7,6 +7,7 @@ import ./sectors { Patch, Sector, Write, after_writes }
 
 pub type Overlay { pub readonly disk: Disk, pub readonly held: Patch, pub readonly limit: Size }
   claim @held.size <= @limit
+  claim every method { @limit == old @limit }
   claim every number, bytes in @held {
     0 <= number < @disk.sectors.size and bytes != @disk.sectors[number]
   }
