@@ -36,7 +36,7 @@ demo/main.stet shows a whole day: `stet build demo/main.stet -o tmp/demo && tmp/
 | `restart()` | Forgets the rest |
 | `read_sectors(first, count)`, `write_sectors(first, bytes)` | The block interface, for a driver of your own. FORMAT.md describes the bytes |
 | `overlay_size()`, `sector_count()`, `disk()` | The sectors held, the volume's size, and the real volume |
-| `cut_power_after(bytes)` | Simulates a power cut in a later commit |
+| `cut_power_after(bytes)` | Simulates a power cut in a later commit. If the power is off already, it can cut the next restart short |
 
 A `Filter` and a bare `Disk` both have `read_file`, `write_file`, `append_file`, `make_folder`, `remove`, `rename` and `list`. To keep a volume between runs of your program, save `kiosk.disk().image()` and load it with `Disk.from_image`. Calls fail with an `Error` (errors.stet), such as `:overlay_full` or `:volume_full`. A write or a commit that's refused changes nothing.
 

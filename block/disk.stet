@@ -9,8 +9,9 @@ pub type Disk {
   power: Power = :steady,
 }
 
-// A failing supply lasts for that many more bytes.
-type Power = steady | failing(Size) | off
+// A failing supply lasts for that many more bytes. One that's off may be due to fail again, that
+// many bytes after it's restored.
+type Power = steady | failing(Size) | off(Size?)
 
 pub fn Disk.new(sector_count: Size) -> Disk { Disk { sectors: List.filled(sector_count, blank) } }
 
@@ -29,15 +30,18 @@ pub fn Disk.image(self) -> List<u8> {
   image
 }
 
-pub fn Disk.has_power(self) -> Bool { @power is not :off }
+pub fn Disk.has_power(self) -> Bool { @power is not :off(_) }
 
 // Lets this many more bytes be written. The write that goes past them is torn: the start of its
 // sector is new and the rest is old. It fails, as does every write until the power is restored.
+// If the power is off already, the bytes are counted from when it's restored.
 pub fn Disk.cut_power_after(edit self, bytes: Size) {
-  if @has_power() { @power = :failing(bytes) }
+  @power = if @has_power() { :failing(bytes) } else { :off(bytes) }
 }
 
-pub fn Disk.restore_power(edit self) { @power = :steady }
+pub fn Disk.restore_power(edit self) {
+  @power = if @power is :off(some(bytes)) { :failing(bytes) } else { :steady }
+}
 
 pub fn Disk.write(edit self, number: Int, bytes: Sector) fails Error {
   require 0 <= number < @sectors.size
@@ -52,10 +56,10 @@ pub fn Disk.write(edit self, number: Int, bytes: Sector) fails Error {
     :failing(left) if left >= sector_size => @power = :failing(left - sector_size)
     :failing(left) => {
       @sectors[number][..left].copy_from(bytes[..left])
-      @power = :off
+      @power = :off(none)
       fail :power_lost
     }
-    :off => fail :power_lost
+    :off(_) => fail :power_lost
   }
 
   @sectors[number] = bytes

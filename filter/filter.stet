@@ -36,7 +36,8 @@ pub fn Filter.restart(edit self) fails Error {
 }
 
 // Simulates a power cut once this many more bytes have reached the disk. From then until a restart,
-// reads, writes and commits fail with :power_lost.
+// reads, writes and commits fail with :power_lost. Call it while the power is off to cut it again,
+// during that restart or after it.
 pub fn Filter.cut_power_after(edit self, bytes: Size) { @overlay.cut_power_after(bytes) }
 
 // Makes the real volume agree with the session about one path: a file's contents, a folder without

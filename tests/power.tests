@@ -42,6 +42,42 @@ test "wherever the power is cut, a restart finds all of a commit or none of it" 
   expect is_decided
 }
 
+test "a restart that's itself cut short, again and again, still finishes the commit" {
+  var finished = kiosk_with_update(), kiosk = kiosk_with_update()
+  finished.commit_all(update)
+
+  // This is just past the mark, so nearly all of the 64 overwritten sectors are still to come.
+  kiosk.cut_power_after((finished.disk().sectors_written - kiosk.disk().sectors_written - 66) * 512)
+  expect kiosk.commit_all(update) fails :power_lost
+  var recovered = copy kiosk
+  recovered.restart()
+  write_count = recovered.disk().sectors_written - kiosk.disk().sectors_written
+  expect write_count > 64
+
+  // Each cut is tried alone, and also after all of the later ones.
+  torn_at = each(0, 3, 200)
+  for whole in reverse 0..write_count {
+    var once = copy kiosk
+    expect_restart_to_be_cut(edit once, whole * sector_size + torn_at)
+    once.restart()
+    expect tree(once) == tree(finished.disk())
+
+    // A torn write of the last sector, the head, may leave nothing to do again.
+    if whole < write_count - 1 {
+      expect_restart_to_be_cut(edit kiosk, whole * sector_size + torn_at)
+    }
+  }
+
+  kiosk.restart()
+  expect kiosk.disk().image() == finished.disk().image()
+}
+
+fn expect_restart_to_be_cut(edit kiosk: Filter, bytes: Size) {
+  kiosk.cut_power_after(bytes)
+  expect kiosk.restart() fails :power_lost
+  expect kiosk.list("") fails :power_lost
+}
+
 // An edit to one sector takes a copy, a chain and the mark before the sector itself.
 fn interrupted_edit() -> Filter {
   var kiosk = new_kiosk()
