@@ -140,12 +140,35 @@ fn outcome_of(edit kiosk: Filter, step: Step) -> Outcome {
   :done
 }
 
-// Takes a step again, on a kiosk that loses power after this many bytes.
-fn expect_all_or_nothing(take kiosk: Filter, step: Step, bytes: Size, allowed: [Tree]) {
-  kiosk.cut_power_after(bytes)
+// Takes a step again, and loses power during one of its writes. The restarts that follow may lose
+// it too. Returns the kiosk once it's running.
+fn after_power_cuts(edit rng: Rng, take kiosk: Filter, step: Step, write_count: Int) -> Filter {
+  kiosk.cut_power_after(random_cut(edit rng, write_count))
   expect take_step(edit kiosk, step) fails :power_lost
+
+  // The first cut alone decides whether the commit counts.
+  first_found = tree(Filter.start(kiosk.disk(), 0))
+  for _ in 0..rng.below(3) {
+    kiosk.cut_power_after(random_cut(edit rng, write_count))
+    kiosk.restart() catch :power_lost { continue }
+    break
+  }
+
   kiosk.restart()
-  expect allowed.has(tree(kiosk))
+  expect tree(kiosk) == first_found
+  audit(kiosk)
+  kiosk
+}
+
+// Half of the cuts come in a write's first bytes, where they can tear the journal's mark.
+fn random_cut(edit rng: Rng, write_count: Int) -> Size {
+  512 * rng.below(write_count) + rng.below(if rng.chance(0.5) { 8 } else { 512 })
+}
+
+fn expect_match(kiosk: Filter, model: Model) {
+  expect tree(kiosk) == model.session
+  expect tree(kiosk.disk()) == model.saved
+  expect kiosk.uncommitted("") == model.uncommitted()
   audit(kiosk)
 }
 
@@ -161,22 +184,27 @@ fn run_day(seed: Int, sector_count: Int, overlay_limit: Size, may_run_out: Bool)
     match outcome {
       :done => {
         next = model.after(step) else panic("{step} should have been refused")
+        earlier = replace(edit model, next).saved
         if written > 0 {
-          expect_all_or_nothing(before, step, rng.below(written * 512), [model.saved, next.saved])
-        }
+          recovered = after_power_cuts(edit rng, before, step, written)
+          found = tree(recovered)
+          expect found == earlier or found == model.saved
 
-        model = next
+          // Sometimes the day goes on from there, with whatever the cuts left on the disk.
+          if rng.chance(0.15) {
+            expect_match(kiosk, model)
+            kiosk = recovered
+            model = Model { session: found, saved: found }
+          }
+        }
       }
       :refused => expect model.after(step) is none
       :out_of_room => expect may_run_out
     }
 
     expect written == 0 or (outcome is :done and step is :commit(_))
-    expect tree(kiosk) == model.session
-    expect tree(kiosk.disk()) == model.saved
-    expect kiosk.uncommitted("") == model.uncommitted()
     expect kiosk.overlay_size() <= overlay_limit
-    audit(kiosk)
+    expect_match(kiosk, model)
   }
 }
 
