@@ -94,3 +94,31 @@ test "all of a folder's changes can be listed and kept, and nothing outside it i
   expect kiosk.commit_all(kiosk.uncommitted("app")) succeeds
   expect kiosk.uncommitted("typo") fails :missing("typo")
 }
+
+test "a commit can take the real volume's last free sector" {
+  // The factory's files take 16 sectors, and the trailer's stay taken on the real volume.
+  var kiosk = Filter.start(factory_disk(24), 100)
+  kiosk.remove("app/trailer")
+  kiosk.make_folder("ventas")
+  kiosk.write_file("ventas/log", filler("log", 8))
+  expect kiosk.commit("ventas/log") fails :volume_full
+
+  kiosk.write_file("ventas/log", filler("log", 7))
+  expect commit(edit kiosk, ["ventas/log"])
+    == original_with([("ventas/log", filler("log", 7))], ["ventas"])
+}
+
+test "a commit can take the overlay's last sector" {
+  // The rename changes one sector. The copy then changes the bitmap, which the session still reads.
+  (limit, fits) = each((1, false), (2, true))
+  var kiosk = new_kiosk(limit)
+  kiosk.rename("app/theme", "app/old")
+  if fits {
+    expect commit(edit kiosk, ["app/old"]) == original_with([("app/old", "azul")])
+  } else {
+    expect kiosk.commit("app/old") fails :overlay_full
+    expect kiosk.disk().image() == factory_disk().image()
+  }
+
+  expect kiosk.overlay_size() == limit
+}

@@ -4,19 +4,10 @@ import frozen { Filter, Volume }
 import random { Rng }
 import ./audit { audit }
 import ./kiosks { Tree, filler, tree }
-
-type Step =
-  | write(Text, Text)
-  | append(Text, Text)
-  | make_folder(Text)
-  | remove(Text)
-  | rename(Text, Text)
-  | commit(List<Text>)
-  | restart
+import ./room { may_fill_volume, overlay_after }
+import ./steps { Step, parent_of, take_step }
 
 data Model { session: Tree = Map(), saved: Tree = Map() }
-
-fn parent_of(path: Str) -> Str? { path[..try path.find_last('/')] }
 
 fn is_file(files: Tree, path: Str) -> Bool { files.get(path) is some(some(_)) }
 
@@ -117,24 +108,16 @@ fn random_step(edit rng: Rng, model: Model) -> Step {
   }
 }
 
-fn take_step(edit kiosk: Filter, step: Step) {
-  match step {
-    :write(path, text) => kiosk.write_file(path, text)
-    :append(path, text) => kiosk.append_file(path, text)
-    :make_folder(path) => kiosk.make_folder(path)
-    :remove(path) => kiosk.remove(path)
-    :rename(source, target) => kiosk.rename(source, target)
-    :commit(paths) => kiosk.commit_all(paths)
-    :restart => kiosk.restart()
-  }
-}
-
-type Outcome = done | refused | out_of_room
+type Outcome = done | refused | volume_full | overlay_full
 
 fn outcome_of(edit kiosk: Filter, step: Step) -> Outcome {
   take_step(edit kiosk, step) catch error {
     expect error is not :damaged(_)
-    return if error is :volume_full | :overlay_full { :out_of_room } else { :refused }
+    return match error {
+      :volume_full => :volume_full
+      :overlay_full => :overlay_full
+      else => :refused
+    }
   }
 
   :done
@@ -199,7 +182,14 @@ fn run_day(seed: Int, sector_count: Int, overlay_limit: Size, may_run_out: Bool)
         }
       }
       :refused => expect model.after(step) is none
-      :out_of_room => expect may_run_out
+      :volume_full => {
+        expect may_run_out
+        expect model.after(step) is none or may_fill_volume(before, step)
+      }
+      :overlay_full => {
+        expect may_run_out
+        expect overlay_after(before, step) > overlay_limit
+      }
     }
 
     expect written == 0 or (outcome is :done and step is :commit(_))
@@ -212,10 +202,10 @@ test "a kiosk with plenty of room does exactly what the model does" (seed: Int) 
   run_day(seed, 400, 400, may_run_out: false)
 }
 
-test "on a crowded volume, a step does what the model does or nothing" (seed: Int) {
+test "on a crowded volume, a step is refused only if it needs more room" (seed: Int) {
   run_day(seed, 32, 32, may_run_out: true)
 }
 
-test "with a small overlay, a step does what the model does or nothing" (seed: Int) {
+test "with a small overlay, a step is refused only if it needs more room" (seed: Int) {
   run_day(seed, 48, 12, may_run_out: true)
 }

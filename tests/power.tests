@@ -118,3 +118,14 @@ test "on a full volume, a large rewrite is refused, but a small edit or a remova
   kiosk.commit("film")
   expect tree(kiosk.disk()).is_empty()
 }
+
+test "a rewrite needs just the free sectors that the journal lacks" {
+  // It stages 40 sectors and lists them in one more, and the journal's area has 18.
+  (free, fits) = each((22, false), (23, true))
+  var disk = frozen.format(43 + free)
+  disk.write_file("film", filler("old", 40))
+  var kiosk = Filter.start(disk, 100)
+  kiosk.write_file("film", filler("new", 40))
+  kiosk.commit("film") catch :volume_full {}
+  expect kiosk.disk().read_file("film") == filler(if fits { "new" } else { "old" }, 40).bytes
+}
