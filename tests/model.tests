@@ -1,8 +1,8 @@
 // Random days at a kiosk, compared with a model that's just two maps of paths to contents.
 
-import frozen { Filter, Volume }
+import frozen { Disk, Filter, Volume }
 import random { Rng }
-import ./audit { audit }
+import ./audit { Space, audit, spaces }
 import ./kiosks { Tree, filler, tree }
 import ./room { may_fill_volume, overlay_after }
 import ./steps { Step, parent_of, take_step }
@@ -42,6 +42,7 @@ fn Model.after(self, step: Step) -> Model? {
     :restart => session = saved
   }
 
+  if session.any((path, _) => path.split('/').any(name => name.size > 105)) { return none }
   if has_no_orphans(session) and has_no_orphans(saved) { Model { session, saved } } else { none }
 }
 
@@ -82,18 +83,36 @@ fn Model.uncommitted(self) -> List<Text> {
   @paths().filter(path => @session.get(path) != @saved.get(path))
 }
 
+// Some begin with others, differ only in case or in their last byte, or sort before a slash. The
+// last three have 105 bytes, 105 and one too many.
+const names: List<Text> = [
+  "n0",
+  "n1",
+  "n2",
+  "n3",
+  "n",
+  "N1",
+  "n1.tmp",
+  "año",
+  "ñ".repeat(52),
+  "ñ".repeat(52) + "a",
+  "ñ".repeat(52) + "b",
+  "ñ".repeat(53),
+]
+
 fn new_path(edit rng: Rng, model: Model) -> Text {
-  name = "n{rng.below(10)}"
+  name = names[rng.below(names.size)]
   folders = model.session.keys().filter(path => is_folder(model.session, path))
   if rng.chance(0.5) and rng.choice(folders) is some(folder) { "{folder}/{name}" } else { name }
 }
 
-fn random_step(edit rng: Rng, model: Model) -> Step {
+fn random_step(edit rng: Rng, model: Model, largest_write: Int) -> Step {
   fresh = new_path(edit rng, model)
-  known = rng.choice(model.paths()) else fresh
+  known = rng.choice(model.paths().filter(path => path != ballast)) else fresh
 
   // With only three texts, a sector often matches what's on the disk already.
-  text = filler("text {rng.below(3)}", 6)[..max(0, 256 * rng.below(13) - rng.below(2))]
+  most = if rng.chance(0.2) { largest_write } else { 6 }
+  text = filler("text {rng.below(3)}", most)[..max(0, 256 * rng.below(2 * most + 1) - rng.below(2))]
   match rng.below(40) {
     0..=7 => :write(fresh, text)
     8..=10 => :write(known, text)
@@ -155,11 +174,20 @@ fn expect_match(kiosk: Filter, model: Model) {
   audit(kiosk)
 }
 
-fn run_day(seed: Int, sector_count: Int, overlay_limit: Size, may_run_out: Bool) {
-  var rng = random.new(seed), model = Model {}
-  var kiosk = Filter.start(frozen.format(sector_count), overlay_limit)
-  for _ in 0..120 {
-    step = random_step(edit rng, model)
+// The sizes are in sectors.
+data Day {
+  overlay_limit: Size,
+  may_run_out: Bool = false,
+  step_count: Int = 120,
+  largest_write: Int = 6,
+}
+
+// Returns where each file or folder that was committed went.
+fn run_day(seed: Int, disk: Disk, day: Day) -> List<Space> {
+  var rng = random.new(seed), model = Model { session: tree(disk), saved: tree(disk) }
+  var kiosk = Filter.start(disk, day.overlay_limit), committed = List<Space>()
+  for _ in 0..day.step_count {
+    step = random_step(edit rng, model, day.largest_write)
     before = copy kiosk
     outcome = outcome_of(edit kiosk, step)
     written = kiosk.disk().sectors_written - before.disk().sectors_written
@@ -168,7 +196,12 @@ fn run_day(seed: Int, sector_count: Int, overlay_limit: Size, may_run_out: Bool)
       :done => {
         next = model.after(step) else panic("{step} should have been refused")
         earlier = replace(edit model, next).saved
-        if written > 0 {
+        if written > 0 and step is :commit(paths) {
+          placed = spaces(kiosk.disk().image())
+          for path in paths {
+            if placed.get(path) is some(space) { committed.push(space) }
+          }
+
           recovered = after_power_cuts(edit rng, before, step, written)
           found = tree(recovered)
           expect found == earlier or found == model.saved
@@ -183,29 +216,70 @@ fn run_day(seed: Int, sector_count: Int, overlay_limit: Size, may_run_out: Bool)
       }
       :refused => expect model.after(step) is none
       :volume_full => {
-        expect may_run_out
+        expect day.may_run_out
         expect model.after(step) is none or may_fill_volume(before, step)
       }
       :overlay_full => {
-        expect may_run_out
-        expect overlay_after(before, step) > overlay_limit
+        expect day.may_run_out
+        expect overlay_after(before, step) > day.overlay_limit
       }
     }
 
     expect written == 0 or (outcome is :done and step is :commit(_))
-    expect kiosk.overlay_size() <= overlay_limit
+    expect kiosk.overlay_size() <= day.overlay_limit
     expect_match(kiosk, model)
   }
+
+  committed
 }
 
 test "a kiosk with plenty of room does exactly what the model does" (seed: Int) {
-  run_day(seed, 400, 400, may_run_out: false)
+  _ = run_day(seed, frozen.format(400), Day { overlay_limit: 400 })
 }
 
 test "on a crowded volume, a step is refused only if it needs more room" (seed: Int) {
-  run_day(seed, 32, 32, may_run_out: true)
+  _ = run_day(seed, frozen.format(32), Day { overlay_limit: 32, may_run_out: true })
 }
 
 test "with a small overlay, a step is refused only if it needs more room" (seed: Int) {
-  run_day(seed, 48, 12, may_run_out: true)
+  _ = run_day(seed, frozen.format(48), Day { overlay_limit: 12, may_run_out: true })
+}
+
+// A file that no step touches. It keeps the others near the end of the bitmap's first sector.
+const ballast = "ballast"
+
+// The first free sectors are 140 single ones, and the bitmap's second sector begins among them.
+// Those between them belong to n0, whose runs need a chain of three sectors.
+fn fragmented_disk(sector_count: Int) -> Disk {
+  var disk = frozen.format(sector_count)
+  disk.write_file(ballast, List.filled(4000 * 512, u8(7)))
+  for i in 0..140 {
+    for path in ["n0", "gaps"] { disk.append_file(path, filler("{path} {i}", 1)) }
+  }
+
+  disk.remove("gaps")
+  disk
+}
+
+const long_files = Day { overlay_limit: 2000, step_count: 40, largest_write: 150 }
+
+test "long files on a wide, fragmented volume do exactly what the model does" (seed: Int) {
+  set_time_limit(120s)
+  _ = run_day(seed, fragmented_disk(6000), long_files)
+}
+
+test "on a wide volume too, a step is refused only if it needs more room" (seed: Int) {
+  set_time_limit(120s)
+  (sector_count, overlay_limit) = [(4300, 300), (4400, 10), (4400, 100)][seed.floor_mod(3)]
+  day = Day { ..long_files, overlay_limit, may_run_out: true }
+  _ = run_day(seed, fragmented_disk(sector_count), day)
+}
+
+test "days of long files do commit one with over 64 runs, in both sectors of the bitmap" {
+  committed = [1, 2, 3].flat_map(seed => run_day(seed, fragmented_disk(6000), long_files))
+  expect committed.any(file => {
+    file.runs.size > 64
+      and file.sectors().any(at => at < 4096)
+      and file.sectors().any(at => at >= 4096)
+  })
 }
