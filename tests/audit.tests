@@ -80,12 +80,14 @@ pub fn expect_exact_bitmap(image: [u8]) {
   expect owned.sorted() == marked_sectors(image)
 }
 
-pub fn audit(kiosk: Filter) {
+// `scribbled` has the sectors that were written while they were free, and still are.
+pub fn audit(kiosk: Filter, scribbled: [Int] = []) {
   (session, real) = (kiosk.read_sectors(0, kiosk.sector_count()), kiosk.disk().image())
   expect_exact_bitmap(session)
   expect_exact_bitmap(real)
 
-  // The overlay holds nothing that's free or the same as on the disk.
-  changed = marked_sectors(session).count(at => sector(session, at) != sector(real, at))
+  // The overlay holds nothing else that's free, and nothing that's the same as on the disk.
+  changed =
+    (marked_sectors(session) + scribbled).count(at => sector(session, at) != sector(real, at))
   expect kiosk.overlay_size() == changed
 }

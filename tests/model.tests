@@ -1,11 +1,11 @@
 // Random days at a kiosk, compared with a model that's just two maps of paths to contents.
 
-import frozen { Disk, Filter, Volume }
+import frozen { Disk, Error, Filter, Volume }
 import random { Rng }
-import ./audit { Space, audit, spaces }
+import ./audit { Space, audit, free_sectors, spaces }
 import ./kiosks { Tree, filler, tree }
 import ./room { may_fill_volume, overlay_after }
-import ./steps { Step, parent_of, take_step }
+import ./steps { Step, parent_of, take_step, take_step_by_sectors }
 
 data Model { session: Tree = Map(), saved: Tree = Map() }
 
@@ -40,6 +40,7 @@ fn Model.after(self, step: Step) -> Model? {
     :rename(source, target) => session = try renamed(session, source, target)
     :commit(paths) => saved = try @committed(paths)
     :restart => session = saved
+    :scribble(_, _) => {}
   }
 
   if session.any((path, _) => path.split('/').any(name => name.size > 105)) { return none }
@@ -111,7 +112,7 @@ fn random_step(edit rng: Rng, model: Model, largest_write: Int) -> Step {
   known = rng.choice(model.paths().filter(path => path != ballast)) else fresh
 
   // With only three texts, a sector often matches what's on the disk already.
-  most = if rng.chance(0.2) { largest_write } else { 6 }
+  most = if rng.chance(0.5) { largest_write } else { 6 }
   text = filler("text {rng.below(3)}", most)[..max(0, 256 * rng.below(2 * most + 1) - rng.below(2))]
   match rng.below(40) {
     0..=7 => :write(fresh, text)
@@ -127,10 +128,20 @@ fn random_step(edit rng: Rng, model: Model, largest_write: Int) -> Step {
   }
 }
 
+fn free_in(kiosk: Filter) -> List<Int> { free_sectors(kiosk.read_sectors(0, 3)) }
+
+// The driver takes the first free sectors next, and a commit takes the last as spares.
+fn random_scribble(edit rng: Rng, kiosk: Filter) -> Step? {
+  if not rng.chance(0.05) { return none }
+  free = free_in(kiosk)
+  number = try rng.choice(free.first_items(6) + free.last_items(2))
+  Step.scribble(number, filler("text {rng.below(3)}", 1))
+}
+
 type Outcome = done | refused | volume_full | overlay_full
 
-fn outcome_of(edit kiosk: Filter, step: Step) -> Outcome {
-  take_step(edit kiosk, step) catch error {
+fn outcome_of(attempt: fn() fails Error) -> Outcome {
+  attempt() catch error {
     expect error is not :damaged(_)
     return match error {
       :volume_full => :volume_full
@@ -167,17 +178,18 @@ fn random_cut(edit rng: Rng, write_count: Int) -> Size {
   512 * rng.below(write_count) + rng.below(if rng.chance(0.5) { 8 } else { 512 })
 }
 
-fn expect_match(kiosk: Filter, model: Model) {
+fn expect_match(kiosk: Filter, model: Model, scribbled: [Int]) {
   expect tree(kiosk) == model.session
   expect tree(kiosk.disk()) == model.saved
   expect kiosk.uncommitted("") == model.uncommitted()
-  audit(kiosk)
+  audit(kiosk, scribbled)
 }
 
 // The sizes are in sectors.
 data Day {
   overlay_limit: Size,
   may_run_out: Bool = false,
+  has_own_driver: Bool = false,
   step_count: Int = 120,
   largest_write: Int = 6,
 }
@@ -186,10 +198,19 @@ data Day {
 fn run_day(seed: Int, disk: Disk, day: Day) -> List<Space> {
   var rng = random.new(seed), model = Model { session: tree(disk), saved: tree(disk) }
   var kiosk = Filter.start(disk, day.overlay_limit), committed = List<Space>()
+  var scribbled = List<Int>()
   for _ in 0..day.step_count {
-    step = random_step(edit rng, model, day.largest_write)
+    step = random_scribble(edit rng, kiosk) else random_step(edit rng, model, day.largest_write)
     before = copy kiosk
-    outcome = outcome_of(edit kiosk, step)
+    outcome = outcome_of(() => if day.has_own_driver {
+      take_step_by_sectors(edit rng, edit kiosk, step)
+    } else {
+      take_step(edit kiosk, step)
+    })
+
+    if outcome is :done and step is :scribble(number, _) { scribbled.push_unique(number) }
+    free = free_in(kiosk)
+    scribbled.retain(number => free.has(number))
     written = kiosk.disk().sectors_written - before.disk().sectors_written
 
     match outcome {
@@ -208,7 +229,7 @@ fn run_day(seed: Int, disk: Disk, day: Day) -> List<Space> {
 
           // Sometimes the day goes on from there, with whatever the cuts left on the disk.
           if rng.chance(0.15) {
-            expect_match(kiosk, model)
+            expect_match(kiosk, model, scribbled)
             kiosk = recovered
             model = Model { session: found, saved: found }
           }
@@ -227,7 +248,7 @@ fn run_day(seed: Int, disk: Disk, day: Day) -> List<Space> {
 
     expect written == 0 or (outcome is :done and step is :commit(_))
     expect kiosk.overlay_size() <= day.overlay_limit
-    expect_match(kiosk, model)
+    expect_match(kiosk, model, scribbled)
   }
 
   committed
@@ -235,6 +256,10 @@ fn run_day(seed: Int, disk: Disk, day: Day) -> List<Space> {
 
 test "a kiosk with plenty of room does exactly what the model does" (seed: Int) {
   _ = run_day(seed, frozen.format(400), Day { overlay_limit: 400 })
+}
+
+test "so does one whose driver writes a sector at a time, in any order" (seed: Int) {
+  _ = run_day(seed, frozen.format(400), Day { overlay_limit: 400, has_own_driver: true })
 }
 
 test "on a crowded volume, a step is refused only if it needs more room" (seed: Int) {
@@ -276,7 +301,12 @@ test "on a wide volume too, a step is refused only if it needs more room" (seed:
 }
 
 test "days of long files do commit one with over 64 runs, in both sectors of the bitmap" {
-  committed = [1, 2, 3].flat_map(seed => run_day(seed, fragmented_disk(6000), long_files))
+  set_time_limit(120s)
+  var committed = List<Space>()
+  for seed in 0..12 {
+    committed += run_day(seed, fragmented_disk(6000), long_files)
+  }
+
   expect committed.any(file => {
     file.runs.size > 64
       and file.sectors().any(at => at < 4096)

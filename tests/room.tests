@@ -7,7 +7,13 @@ import ./steps { Step, parent_of, take_step }
 // Returns how many sectors a kiosk would hold after a step, if its overlay had no limit.
 pub fn overlay_after(kiosk: Filter, step: Step) -> Int {
   var twin = Filter.start(kiosk.disk(), kiosk.sector_count())
-  twin.write_sectors(0, kiosk.read_sectors(0, kiosk.sector_count()))
+
+  // The first write drops any scribble on a removed file's sectors, since it also clears their
+  // bits.
+  for _ in 0..2 {
+    twin.write_sectors(0, kiosk.read_sectors(0, kiosk.sector_count()))
+  }
+
   expect twin.overlay_size() == kiosk.overlay_size()
 
   take_step(edit twin, step)
@@ -29,7 +35,7 @@ pub fn may_fill_volume(kiosk: Filter, step: Step) -> Bool {
     } else {
       needed_for_entry(session, target)
     }
-    :remove(_) | :restart => 0
+    :remove(_) | :restart | :scribble(_, _) => 0
     :commit(paths) => return may_commit_fill(kiosk.disk().image(), session, Set.of(paths))
   }
 

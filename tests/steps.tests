@@ -1,6 +1,7 @@
 // What a kiosk can be asked to do in a random day.
 
-import frozen { Filter, Volume }
+import frozen { Disk, Filter, Volume }
+import random { Rng }
 
 pub type Step =
   | write(Text, Text)
@@ -10,16 +11,40 @@ pub type Step =
   | rename(Text, Text)
   | commit(List<Text>)
   | restart
+  // Writes to a sector that the session has free, as a driver may before it sets the bit.
+  | scribble(Int, Text)
 
 pub fn take_step(edit kiosk: Filter, step: Step) {
   match step {
-    :write(path, text) => kiosk.write_file(path, text)
-    :append(path, text) => kiosk.append_file(path, text)
-    :make_folder(path) => kiosk.make_folder(path)
-    :remove(path) => kiosk.remove(path)
-    :rename(source, target) => kiosk.rename(source, target)
     :commit(paths) => kiosk.commit_all(paths)
     :restart => kiosk.restart()
+    :scribble(number, text) => kiosk.write_sectors(number, text)
+    else => edit_files(edit kiosk, step)
+  }
+}
+
+// Takes a step as a caller with a driver of its own would, one sector at a time and in any order.
+pub fn take_step_by_sectors(edit rng: Rng, edit kiosk: Filter, step: Step) {
+  if step is :commit(_) | :restart | :scribble(_, _) { return take_step(edit kiosk, step) }
+
+  seen = kiosk.read_sectors(0, kiosk.sector_count())
+  var scratch = Disk.from_image(concat([seen, kiosk.disk().image()[seen.size..]]))
+  edit_files(edit scratch, step)
+
+  var numbers = List.filled_by(kiosk.sector_count(), number => number)
+  numbers.retain(number => scratch.sectors[number][..] != seen.chunk(number, 512))
+  rng.shuffle(edit numbers)
+  for number in numbers { kiosk.write_sectors(number, scratch.sectors[number]) }
+}
+
+fn edit_files(edit volume: any Volume, step: Step) {
+  match step {
+    :write(path, text) => volume.write_file(path, text)
+    :append(path, text) => volume.append_file(path, text)
+    :make_folder(path) => volume.make_folder(path)
+    :remove(path) => volume.remove(path)
+    :rename(source, target) => volume.rename(source, target)
+    :commit(_) | :restart | :scribble(_, _) => panic("{step} needs a filter")
   }
 }
 
