@@ -1,6 +1,8 @@
 // The sectors that a session has changed, held in memory in front of a disk. This layer knows
 // nothing of files, so its caller says which sectors are free.
 
+part proofs/overlay
+
 import ../errors { Error }
 import ./disk { Disk }
 import ./sectors { Patch, Sector, Write, after_writes }
@@ -23,9 +25,8 @@ pub fn Overlay.sector(self, number: Int) -> read Sector {
 // the end has to be within the limit, so a full overlay can still take a change that makes room.
 pub fn Overlay.divert(edit self, writes: Patch, freed: Set<Int>) fails Error {
   claim identical(@disk, old @disk)
-  claim if fails {
-    identical(@held, old @held) and @held.size + writes.size > @limit
-  }
+  claim fails == ((old self).needed_to_divert(writes, freed) > @limit)
+  claim if fails { fails :overlay_full and identical(@held, old @held) }
 
   claim if succeeds {
     every number in freed { not @held.has(number) }
@@ -38,6 +39,13 @@ pub fn Overlay.divert(edit self, writes: Patch, freed: Set<Int>) fails Error {
   }
 
   (dropped, updated, added) = @effect_of_diverting(writes, freed)
+  proof size_after_change(
+    @held,
+    dropped,
+    added,
+    @disk.sectors.size,
+    at => @must_hold(writes, freed, at),
+  )
   if @held.size - dropped.size + added.size > @limit { fail :overlay_full }
 
   drop_all(edit @held, dropped)
@@ -48,9 +56,8 @@ pub fn Overlay.divert(edit self, writes: Patch, freed: Set<Int>) fails Error {
 // Writes to the disk itself, in order, without changing what the session sees in any sector that's
 // held or in use. If the power fails, the session is over, and nothing stays held.
 pub fn Overlay.pass_through(edit self, writes: [Write], in_use: Set<Int>) fails Error {
-  claim if fails :overlay_full {
-    identical(self, old self) and @held.size + writes.size > @limit
-  }
+  claim (fails :overlay_full) == ((old self).needed_to_pass(writes, in_use) > @limit)
+  claim if fails :overlay_full { identical(self, old self) }
 
   claim if succeeds {
     every number in 0..@disk.sectors.size {
@@ -67,6 +74,13 @@ pub fn Overlay.pass_through(edit self, writes: [Write], in_use: Set<Int>) fails 
   }
 
   (dropped, rescued) = @effect_of_passing(writes, in_use)
+  proof size_after_change(
+    @held,
+    dropped,
+    rescued,
+    @disk.sectors.size,
+    at => @must_keep(writes, in_use, at),
+  )
   if @held.size - dropped.size + rescued.size > @limit { fail :overlay_full }
 
   drop_all(edit @held, dropped)
@@ -145,6 +159,26 @@ fn Overlay.effect_of_passing(self, writes: [Write], in_use: Set<Int>) -> (Set<In
   }
 
   (dropped, rescued)
+}
+
+// How many sectors would be unlike the disk's after a session's writes, apart from the freed ones.
+pub spec fn Overlay.needed_to_divert(self, writes: Patch, freed: Set<Int>) -> Int {
+  range_list(0, @disk.sectors.size).count(at => @must_hold(writes, freed, at))
+}
+
+spec fn Overlay.must_hold(self, writes: Patch, freed: Set<Int>, at: Int) -> Bool {
+  0 <= at < @disk.sectors.size
+    and not freed.has(at)
+    and (writes.get(at) else @sector(at)) != @disk.sectors[at]
+}
+
+// How many of the sectors that are held or in use would be unlike the disk's after writes to it.
+pub spec fn Overlay.needed_to_pass(self, writes: [Write], in_use: Set<Int>) -> Int {
+  range_list(0, @disk.sectors.size).count(at => @must_keep(writes, in_use, at))
+}
+
+spec fn Overlay.must_keep(self, writes: [Write], in_use: Set<Int>, at: Int) -> Bool {
+  (@held.has(at) or in_use.has(at)) and @would_differ(writes, at)
 }
 
 // Whether these writes would leave a sector of the disk unlike what the session sees now.
