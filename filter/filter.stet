@@ -104,9 +104,9 @@ pub Filter is Volume {
 fn Filter.freed_by(self, writes: Patch) -> Set<Int> {
   var freed = Set<Int>()
   for number, bytes in writes {
-    bitmap.each_freed(@layout, number, @overlay.sector(number), bytes, sector => {
+    for sector in bitmap.freed_by(@layout, number, @overlay.sector(number), bytes) {
       if @overlay.held.has(sector) or writes.has(sector) { freed.add(sector) }
-    })
+    }
   }
 
   freed

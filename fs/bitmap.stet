@@ -7,6 +7,15 @@ import ./view { View }
 
 pub type State = free | used
 
+// Whether a sector's bit is set, read from one byte as FORMAT.md describes it.
+pub spec fn is_marked(view: View, number: Int) -> Bool {
+  number >= 0 and is_set(view.at(1 + number / 4096), number % 4096)
+}
+
+pub spec fn is_set(bits: Sector, position: Int) -> Bool {
+  0 <= position < 4096 and ((bits[position / 8] >> (position % 8)) & 1) == 1
+}
+
 // Where in its sector of the bitmap the word with this sector's bit begins.
 fn word_offset(number: Int) -> Int { number % bits_per_sector / 64 * 8 }
 
@@ -16,18 +25,37 @@ fn load_word(view: View, number: Int) -> u64 {
 
 fn has_bit(word: u64, bit: Int) -> Bool { ((word >> bit) & 1) == 1 }
 
-pub fn is_used(view: View, number: Int) -> Bool { has_bit(load_word(view, number), number % 64) }
+pub fn is_used(view: View, number: Int) -> Bool {
+  require number >= 0
+  claim result == is_marked(view, number)
+
+  proof word_has_bits(view.at(bitmap_sector_of(number)), word_offset(number))
+  has_bit(load_word(view, number), number % 64)
+}
 
 // Returns the first sector of the area that's in this state, or the area's end if there's none.
 pub fn find(view: View, area: Run, state: State) -> Int {
+  require area.start >= 0
+  claim min(area.start, area.end) <= result <= area.end
+  claim every number in area.start..result { is_marked(view, number) != (state is :used) }
+  claim result == area.end or is_marked(view, result) == (state is :used)
+
   var at = area.start
   while at < area.end {
+    invariant at >= area.start
+    invariant every number in area.start..at { is_marked(view, number) != (state is :used) }
+
     bits = view.sector(bitmap_sector_of(at))
     end = min((at + 1).round_up(bits_per_sector), area.end)
+    spec zone = at / 4096
     while at < end {
+      invariant at >= area.start and at >= zone * 4096
+      invariant every number in area.start..at { is_marked(view, number) != (state is :used) }
+
       word = bits.load_le64(word_offset(at))
-      matches = (if state is :used { word } else { ~word }) >> (at % 64)
-      if matches != 0 { return min(at + matches.trailing_zeros(), area.end) }
+      proof word_has_bits(bits, word_offset(at))
+      skipped = distance_to(word, at % 64, state)
+      if skipped < 64 - at % 64 { return min(at + skipped, area.end) }
       at += 64 - at % 64
     }
   }
@@ -35,15 +63,41 @@ pub fn find(view: View, area: Run, state: State) -> Int {
   area.end
 }
 
+// Returns how many bits from this one on aren't in the state. If none is in it, that's 64.
+inline fn distance_to(word: u64, first: Int, state: State) -> Int {
+  require 0 <= first < 64
+  claim result >= 0
+  claim every bit in 0..64 {
+    if first <= bit <= first + result {
+      (has_bit(word, bit) == (state is :used)) == (bit == first + result)
+    }
+  } by bits
+
+  ((if state is :used { word } else { ~word }) >> first).trailing_zeros()
+}
+
 // Returns the first free sectors of the area. If there are none, the run is empty and at its end.
 pub fn first_free_run(view: View, area: Run) -> Run {
+  claim min(area.start, area.end) <= result.start <= result.end <= area.end
+  claim every number in area.start..result.end {
+    is_marked(view, number) == (number < result.start)
+  }
+
+  claim result.end == area.end or (result.start < result.end and is_marked(view, result.end))
+
   start = find(view, area, :free)
   Run { start, end: find(view, Run { start, end: area.end }, :used) }
 }
 
 pub fn free_runs(view: View, area: Run) -> List<Run> {
+  claim are_free_and_in_order(view, area, result)
+
   var runs = List<Run>(), rest = area
   while rest.count() > 0 {
+    invariant rest.end == area.end and area.start <= rest.start
+    invariant are_free_and_in_order(view, Run { start: area.start, end: rest.start }, runs)
+    invariant runs.is_empty() or rest.start <= area.end
+
     run = first_free_run(view, rest)
     add_run(edit runs, run)
     rest.start = run.end
@@ -52,14 +106,58 @@ pub fn free_runs(view: View, area: Run) -> List<Run> {
   runs
 }
 
+pub spec fn are_free_and_in_order(view: View, area: Run, runs: [Run]) -> Bool {
+  (every run in runs { area.start <= run.start <= run.end <= area.end })
+    and (every run in runs {
+      every number in run.start..run.end { not is_marked(view, number) }
+    })
+    and every j in 0..runs.size {
+      every i in 0..j { runs[i].end <= runs[j].start }
+    }
+}
+
 pub fn mark(edit view: View, run: Run, state: State) {
+  require run.start >= 0
+  claim has_marked(old view, view, run, state)
+
   var at = run.start
   while at < run.end {
+    invariant at >= run.start and (at <= run.end or at == run.start)
+    invariant has_marked(old view, view, Run { start: run.start, end: at }, state)
+
     count = min(64 - at % 64, run.end - at)
-    word = with_bits(load_word(view, at), at % 64, count, state)
-    view.edit_sector(bitmap_sector_of(at)).store_le64(word_offset(at), word)
+    spec before = view
+    mark_in_word(edit view.edit_sector(bitmap_sector_of(at)), at % bits_per_sector, count, state)
+    prove has_marked(before, view, Run { start: at, end: at + count }, state)
     at += count
   }
+}
+
+// Whether all that has changed is the run's bits, which are now in this state.
+pub spec fn has_marked(before: View, after: View, run: Run, state: State) -> Bool {
+  after.has_base_of(before)
+    and (every number: Int {
+      is_marked(after, number)
+        == if run.start <= number < run.end { state is :used } else { is_marked(before, number) }
+    })
+    and every number: Int {
+      (run.start < run.end and 1 + run.start / 4096 <= number <= 1 + (run.end - 1) / 4096)
+        or after.draft.get(number) == before.draft.get(number)
+    }
+}
+
+inline fn mark_in_word(edit bits: Sector, first: Int, count: Int, state: State) {
+  require 0 <= first < bits_per_sector, 1 <= count <= 64 - first % 64
+  claim every position in 0..4096 {
+    is_set(bits, position)
+      == if first <= position < first + count { state is :used } else { is_set(old bits, position) }
+  }
+
+  offset = word_offset(first)
+  proof word_has_bits(bits, offset)
+  word = with_bits(bits.load_le64(offset), first % 64, count, state)
+  bits.store_le64(offset, word)
+  proof word_has_bits(bits, offset)
 }
 
 fn with_bits(word: u64, first: Int, count: Int, state: State) -> u64 {
@@ -104,17 +202,90 @@ pub fn check_allocated(view: View, run: Run) fails Error {
   }
 }
 
-// Visits each sector of the data area that's freed by a change to the sector with this number.
-pub fn each_freed(layout: Layout, number: Int, before: Sector, after: Sector, visit: fn(Int)) {
-  if not (bitmap_start <= number < layout.root()) { return }
+// Returns the sectors of the data area that are freed by a change to the sector with this number.
+pub fn freed_by(layout: Layout, number: Int, before: Sector, after: Sector) -> List<Int> {
+  claim every sector: Int {
+    result.has(sector) == frees(layout, number, before, after, sector)
+  }
+
+  var freed = List<Int>()
+  if not (bitmap_start <= number < layout.root()) { return freed }
 
   area = layout.data_area()
-  for offset in 0..sector_size by 8 {
-    var cleared = before.load_le64(offset) & ~after.load_le64(offset)
+  for word in 0..sector_size / 8 {
+    invariant every sector: Int {
+      freed.has(sector)
+        == (sector < (number - 1) * 4096 + word * 64
+          and frees(layout, number, before, after, sector))
+    }
+
+    first = (number - bitmap_start) * bits_per_sector + word * 64
+    var cleared = cleared_bits(before, after, word)
     while cleared != 0 {
-      sector = (number - bitmap_start) * bits_per_sector + offset * 8 + cleared.trailing_zeros()
-      if area.start <= sector < area.end { visit(sector) }
-      cleared &= cleared - 1
+      invariant every bit in 0..64 {
+        if has_bit(cleared, bit) {
+          is_set(before, word * 64 + bit) and not is_set(after, word * 64 + bit)
+        }
+      }
+
+      invariant every sector: Int {
+        freed.has(sector)
+          == (frees(layout, number, before, after, sector)
+            and (sector < first or (sector < first + 64 and not has_bit(cleared, sector - first))))
+      }
+
+      sector = first + take_lowest_bit(edit cleared)
+      if area.start <= sector < area.end { freed.push(sector) }
     }
   }
+
+  freed
+}
+
+pub spec fn frees(layout: Layout, number: Int, before: Sector, after: Sector, sector: Int) -> Bool {
+  layout.root() < sector < layout.sector_count
+    and number == 1 + sector / 4096
+    and is_set(before, sector % 4096)
+    and not is_set(after, sector % 4096)
+}
+
+inline fn cleared_bits(before: Sector, after: Sector, word: Int) -> u64 {
+  require 0 <= word < 64
+  claim every bit in 0..64 {
+    has_bit(result, bit) == (is_set(before, word * 64 + bit) and not is_set(after, word * 64 + bit))
+  }
+
+  (was, now) = (before.load_le64(word * 8), after.load_le64(word * 8))
+  proof word_has_bits(before, word * 8)
+  proof word_has_bits(after, word * 8)
+  prove every bit in 0..64 {
+    has_bit(was & ~now, bit) == (has_bit(was, bit) and not has_bit(now, bit))
+  } by bits
+
+  was & ~now
+}
+
+inline fn take_lowest_bit(edit word: u64) -> Int {
+  require word != 0
+  claim 0 <= result < 64 and has_bit(old word, result) by bits
+  claim every bit in 0..64 {
+    has_bit(word, bit) == (has_bit(old word, bit) and bit != result)
+  } by bits
+
+  lowest = word.trailing_zeros()
+  word &= word - 1
+  lowest
+}
+
+proof fn word_has_bits(bits: Sector, offset: Int) {
+  require 0 <= offset <= 504
+  claim every position in offset * 8..offset * 8 + 64 {
+    has_bit(bits.load_le64(offset), position - offset * 8) == is_set(bits, position)
+  }
+
+  word = bits.load_le64(offset)
+  loaded_word_has_bytes(bits, offset)
+  prove every bit in 0..64 {
+    has_bit(word, bit) == (((byte_of(word, bit / 8) >> (bit % 8)) & 1) == 1)
+  } by bits
 }

@@ -1,12 +1,26 @@
 // A volume's sectors as one operation sees them. The operation writes only to its own draft, so if
 // it fails partway, there's nothing to undo.
 
-import ../block/sectors { Patch, Sector }
+import ../block/sectors { Patch, Sector, blank }
 import ./layout { Layout }
 
 pub data View { layout: Layout, disk: [Sector], overlay: read Patch? = none, draft: Patch = Map() }
 
+// What `sector` returns, for claims. Off the disk it's blank.
+pub spec fn View.at(self, number: Int) -> Sector {
+  if @draft.get(number) is some(bytes) { return bytes }
+  if @overlay is some(held) and held.get(number) is some(bytes) { return bytes }
+  @disk.get(number) else blank
+}
+
+// Whether two views differ in nothing but their drafts.
+pub spec fn View.has_base_of(self, other: View) -> Bool {
+  @layout == other.layout and @disk == other.disk and identical(@overlay, other.overlay)
+}
+
 pub fn View.sector(self, number: Int) -> read Sector {
+  claim result == @at(number)
+
   if @draft.get(number) is some(bytes) { return bytes }
   if @overlay is some(held) and held.get(number) is some(bytes) { return bytes }
   @disk[number]
