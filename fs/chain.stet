@@ -1,5 +1,7 @@
 // Sectors that are linked into a list, and lists of pairs of numbers that are stored in them.
 
+part proofs/chain
+
 import ../block/sectors { Sector, Write, blank, sector_size }
 import ../errors { Error }
 import ./view { View }
@@ -11,6 +13,50 @@ const pairs_start = link_size + 4
 const pair_size = 8
 const pairs_per_sector = (sector_size - pairs_start) / pair_size
 
+// What the bytes mean, as FORMAT.md describes them.
+pub spec fn link_in(bytes: Sector) -> Int { bytes.load_le32(0) }
+
+pub spec fn count_in(bytes: Sector) -> Int { bytes.load_le32(4) }
+
+pub spec fn pairs_in(bytes: Sector) -> [(Int, Int)] {
+  range_list(0, min(count_in(bytes), 63)).map(i => pair_at(bytes, i))
+}
+
+spec fn pair_at(bytes: Sector, i: Int) -> (Int, Int) {
+  if 0 <= i < 63 { (bytes.load_le32(8 + 8 * i), bytes.load_le32(12 + 8 * i)) } else { (0, 0) }
+}
+
+// The sectors that the links lead through, up to this many.
+pub spec fn linked(view: View, first: Int, most: Int) -> [Int] {
+  decreases most
+
+  if first == 0 or most <= 0 {
+    []
+  } else {
+    [first] + linked(view, link_in(view.at(first)), most - 1)
+  }
+}
+
+pub spec fn chain_from(view: View, first: Int) -> [Int] { linked(view, first, view.disk.size) }
+
+// Whether these sectors are all of the chain that begins at `first`.
+pub spec fn is_chain(view: View, first: Int, numbers: [Int]) -> Bool {
+  numbers.size <= view.disk.size
+    and (numbers.get(0) else 0) == first
+    and every i, number in numbers {
+      0 < number < view.disk.size and link_in(view.at(number)) == (numbers.get(i + 1) else 0)
+    }
+}
+
+pub spec fn listed_in(view: View, numbers: [Int]) -> [(Int, Int)] {
+  numbers.flat_map(number => pairs_in(view.at(number)))
+}
+
+// Whether these sectors hold what `write_pairs` returned.
+pub spec fn has_writes(view: View, writes: [Write]) -> Bool {
+  every write in writes { view.at(write.number) == write.bytes }
+}
+
 pub fn next(view: View, number: Int) -> Int { view.sector(number).load_le32(0) }
 
 pub fn set_next(edit view: View, number: Int, link: Int) {
@@ -19,8 +65,18 @@ pub fn set_next(edit view: View, number: Int, link: Int) {
 
 // Returns the numbers of a chain's sectors, in order.
 pub fn follow(view: View, first: Int) -> List<Int> fails Error {
+  require first >= 0
+  claim succeeds == is_chain(view, first, chain_from(view, first))
+  claim if succeeds { result == chain_from(view, first) } else { fails :damaged(_) }
+
   var numbers = List<Int>(), at = first
   while at != no_link {
+    invariant at >= 0 and numbers.size <= view.disk.size and (numbers.get(0) else at) == first
+    invariant chain_from(view, first) == numbers + linked(view, at, view.disk.size - numbers.size)
+    invariant every i, number in numbers {
+      0 < number < view.disk.size and link_in(view.at(number)) == (numbers.get(i + 1) else at)
+    }
+
     if at >= view.disk.size { fail :damaged("a chain leads off the disk") }
     if numbers.size == view.disk.size { fail :damaged("a chain goes round in a circle") }
 
@@ -34,14 +90,22 @@ pub fn follow(view: View, first: Int) -> List<Int> fails Error {
 pub fn sectors_for_pairs(count: Int) -> Int { count.ceil_div(pairs_per_sector) }
 
 pub fn read_pairs(view: View, numbers: [Int]) -> List<(Int, Int)> fails Error {
+  claim fails == any number in numbers { count_in(view.at(number)) > 63 }
+  claim if succeeds { result == listed_in(view, numbers) } else { fails :damaged(_) }
+
   var pairs = List<(Int, Int)>()
-  for number in numbers {
+  for done, number in numbers {
+    invariant pairs == listed_in(view, numbers[..done])
+
     bytes = view.sector(number)
     count = bytes.load_le32(link_size)
     if count > pairs_per_sector { fail :damaged("sector {number} counts too many pairs") }
 
-    for pair in bytes[pairs_start..pairs_start + count * pair_size].chunks(pair_size) {
-      pairs.push((pair.load_le32(0), pair.load_le32(4)))
+    for position in 0..Int(count) {
+      invariant pairs == listed_in(view, numbers[..done]) + pairs_in(bytes)[..position]
+
+      at = pairs_start + position * pair_size
+      pairs.push((bytes.load_le32(at), bytes.load_le32(at + 4)))
     }
   }
 
@@ -51,6 +115,7 @@ pub fn read_pairs(view: View, numbers: [Int]) -> List<(Int, Int)> fails Error {
 // Returns the writes that store the pairs in these sectors.
 pub fn write_pairs(pairs: [(Int, Int)], numbers: [Int]) -> List<Write> {
   require numbers.size == sectors_for_pairs(pairs.size)
+  claim stores_pairs(result, pairs, numbers)
 
   List.filled_by(numbers.size, position => {
     group = pairs.chunk_up_to(position, pairs_per_sector)
@@ -59,11 +124,28 @@ pub fn write_pairs(pairs: [(Int, Int)], numbers: [Int]) -> List<Write> {
   })
 }
 
+pub spec fn stores_pairs(writes: [Write], pairs: [(Int, Int)], numbers: [Int]) -> Bool {
+  writes.size == numbers.size
+    and numbers.size == (pairs.size + 62) / 63
+    and every i, write in writes {
+      write.number == numbers[i]
+        and link_in(write.bytes) == (numbers.get(i + 1) else 0)
+        and count_in(write.bytes) <= 63
+        and pairs_in(write.bytes) == pairs[63 * i..min(63 * i + 63, pairs.size)]
+    }
+}
+
 fn encode(pairs: [(Int, Int)], link: Int) -> Sector {
+  require pairs.size <= pairs_per_sector
+  claim link_in(result) == link and count_in(result) == pairs.size and pairs_in(result) == pairs
+
   var bytes = blank
   bytes.store_le32(0, u32(link))
   bytes.store_le32(link_size, u32(pairs.size))
   for position, (first, second) in pairs {
+    invariant link_in(bytes) == link and count_in(bytes) == pairs.size
+    invariant every i in 0..position { pair_at(bytes, i) == pairs[i] }
+
     at = pairs_start + position * pair_size
     bytes.store_le32(at, u32(first))
     bytes.store_le32(at + 4, u32(second))
