@@ -1,7 +1,7 @@
 // The simulated disk: what survives a restart. It can lose power in the middle of a write.
 
 import ../errors { Error }
-import ./sectors { Sector, Write, after_writes, blank, padded, sector_size }
+import ./sectors { Sector, Write, after_writes, blank, is_cut_short, padded, sector_size }
 
 pub type Disk {
   pub readonly sectors: List<Sector>,
@@ -47,6 +47,8 @@ pub fn Disk.write(edit self, number: Int, bytes: Sector) fails Error {
   require 0 <= number < @sectors.size
   claim @sectors.size == old @sectors.size
   claim if succeeds { @sectors[number] == bytes } else { fails :power_lost }
+  claim @sectors_written == old @sectors_written + Int(succeeds) and @has_power() == succeeds
+  claim if succeeds { (old self).has_power() }
   claim every other in 0..@sectors.size {
     other == number or @sectors[other] == old @sectors[other]
   }
@@ -67,11 +69,22 @@ pub fn Disk.write(edit self, number: Int, bytes: Sector) fails Error {
 }
 
 internal fn Disk.write_all(edit self, writes: [Write]) fails Error {
-  claim @sectors.size == old @sectors.size
-  claim succeeds or fails :power_lost
+  claim is_cut_short(old @sectors, writes, @sectors_written - old @sectors_written, @sectors)
   claim if succeeds {
-    every at in 0..@sectors.size { @sectors[at] == after_writes(writes, at, old @sectors[at]) }
+    @sectors_written == old @sectors_written + writes.size
+      and @has_power() == (old self).has_power()
+  } else {
+    fails :power_lost and not @has_power()
   }
 
-  for write in writes { @write(write.number, write.bytes) }
+  for position, write in writes {
+    invariant @sectors_written == old @sectors_written + position
+    invariant @has_power() == (old self).has_power()
+    invariant @sectors.size == old @sectors.size
+    invariant every at in 0..@sectors.size {
+      @sectors[at] == after_writes(writes[..position], at, old @sectors[at])
+    }
+
+    @write(write.number, write.bytes)
+  }
 }

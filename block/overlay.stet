@@ -5,11 +5,13 @@ part proofs/overlay
 
 import ../errors { Error }
 import ./disk { Disk }
-import ./sectors { Patch, Sector, Write, after_writes }
+import ./sectors { Patch, Sector, Write, after_writes, is_cut_short }
 
 pub type Overlay { pub readonly disk: Disk, pub readonly held: Patch, pub readonly limit: Size }
   claim @held.size <= @limit
-  claim every method { @limit == old @limit }
+  claim every method {
+    @limit == old @limit and @disk.sectors.size == old @disk.sectors.size
+  }
   claim every number, bytes in @held {
     0 <= number < @disk.sectors.size and bytes != @disk.sectors[number]
   }
@@ -71,6 +73,19 @@ pub fn Overlay.pass_through(edit self, writes: [Write], in_use: Set<Int>) fails 
     every at in 0..@disk.sectors.size {
       @disk.sectors[at] == after_writes(writes, at, old @disk.sectors[at])
     }
+  }
+
+  // A power cut leaves the writes before it, in their order.
+  claim if succeeds { @disk.has_power() == (old @disk).has_power() }
+  claim if fails and not (fails :overlay_full) {
+    fails :power_lost
+      and not @disk.has_power()
+      and is_cut_short(
+        old @disk.sectors,
+        writes,
+        @disk.sectors_written - old @disk.sectors_written,
+        @disk.sectors,
+      )
   }
 
   (dropped, rescued) = @effect_of_passing(writes, in_use)

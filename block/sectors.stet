@@ -39,10 +39,35 @@ pub fn padded(bytes: [u8]) -> Sector {
 
 // What a sector holds after some writes, if it held `original` before them.
 pub spec fn after_writes(writes: [Write], number: Int, original: Sector) -> Sector {
+  claim if every write in writes { write.number != number } {
+    result == original
+  } else {
+    any write in writes { write.number == number and write.bytes == result }
+  }
+
   last = writes.last() else return original
   if last.number == number {
     last.bytes
   } else {
     after_writes(writes[..writes.size - 1], number, original)
   }
+}
+
+// Whether `after` is what's left when only the first `done` writes were finished. The next one may
+// have left any bytes at all in its sector.
+pub spec fn is_cut_short(before: [Sector], writes: [Write], done: Int, after: [Sector]) -> Bool {
+  0 <= done <= writes.size and after.size == before.size and every at in 0..before.size {
+    (done < writes.size and at == writes[done].number)
+      or after[at] == after_writes(writes[..done], at, before[at])
+  }
+}
+
+pub proof fn writes_join(first: [Write], second: [Write], at: Int, original: Sector) {
+  claim after_writes(first + second, at, original)
+    == after_writes(second, at, after_writes(first, at, original))
+}
+
+pub proof fn original_is_overwritten(writes: [Write], at: Int, one: Sector, other: Sector) {
+  require any write in writes { write.number == at }
+  claim after_writes(writes, at, one) == after_writes(writes, at, other)
 }

@@ -30,7 +30,7 @@ pub fn Filter.start(take disk: Disk, overlay_limit: Size) -> Filter fails Error 
 // checks the volume.
 pub fn Filter.restart(edit self) fails Error {
   @overlay.restart()
-  writes = journal.recovery_writes(@view())
+  writes = journal.recovery_writes(@layout, @overlay.disk.sectors)
   @overlay.pass_through(writes, in_use: Set())
   check_volume(@view())
 }

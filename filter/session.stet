@@ -23,10 +23,7 @@ pub fn Session.new(layout: Layout, overlay: Overlay) -> Session {
 }
 
 // Whether the session cares what this sector holds.
-pub fn Session.is_using(self, number: Int) -> Bool {
-  area = @view.layout.data_area()
-  number < area.start or (number < area.end and bitmap.is_used(@view, number))
-}
+pub fn Session.is_using(self, number: Int) -> Bool { bitmap.is_used(@view, number) }
 
 pub fn Session.reads_from_disk(self, number: Int) -> Bool {
   @is_using(number) and not @overlay.held.has(number)

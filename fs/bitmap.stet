@@ -12,6 +12,13 @@ pub spec fn is_marked(view: View, number: Int) -> Bool {
   number >= 0 and is_set(view.at(1 + number / 4096), number % 4096)
 }
 
+// Whether a sector is part of the volume's files or bookkeeping. The header, the bitmap and the
+// root always are, whatever their bits say.
+pub spec fn is_in_use(view: View, number: Int) -> Bool {
+  0 <= number < view.layout.sector_count
+    and (number <= view.layout.root() or is_marked(view, number))
+}
+
 pub spec fn is_set(bits: Sector, position: Int) -> Bool {
   0 <= position < 4096 and ((bits[position / 8] >> (position % 8)) & 1) == 1
 }
@@ -27,7 +34,10 @@ fn has_bit(word: u64, bit: Int) -> Bool { ((word >> bit) & 1) == 1 }
 
 pub fn is_used(view: View, number: Int) -> Bool {
   require number >= 0
-  claim result == is_marked(view, number)
+  claim result == is_in_use(view, number)
+
+  area = view.layout.data_area()
+  if not (area.start <= number < area.end) { return number < area.start }
 
   proof word_has_bits(view.at(bitmap_sector_of(number)), word_offset(number))
   has_bit(load_word(view, number), number % 64)

@@ -49,6 +49,8 @@ pub spec fn is_chain(view: View, first: Int, numbers: [Int]) -> Bool {
 }
 
 pub spec fn listed_in(view: View, numbers: [Int]) -> [(Int, Int)] {
+  claim every pair in result { 0 <= pair.0 < 1 << 32 and 0 <= pair.1 < 1 << 32 }
+
   numbers.flat_map(number => pairs_in(view.at(number)))
 }
 
