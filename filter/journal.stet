@@ -76,39 +76,119 @@ pub spec fn restart_alike(one: View, other: View) -> Bool {
   }
 }
 
+// The real volume as it is before a planned commit.
+pub spec fn unplanned(planned: View) -> View { View { layout: planned.layout, disk: planned.disk } }
+
+// Whether these writes carry out the plan, and wherever they're cut short, a restart finds all of
+// it or none.
+pub spec fn is_all_or_nothing(planned: View, writes: [Write]) -> Bool {
+  every done in 0..=writes.size {
+    every left: List<Sector> {
+      if is_cut_short(planned.disk, writes, done, left) {
+        is_fair_outcome(planned, View { layout: planned.layout, disk: left }, done == writes.size)
+      }
+    }
+  }
+}
+
+pub spec fn is_fair_outcome(planned: View, real: View, is_finished: Bool) -> Bool {
+  if is_finished {
+    restarts_as(real, planned) and not is_decided(real)
+  } else {
+    restarts_as(real, planned) or restarts_as(real, unplanned(planned))
+  }
+}
+
+// Whether a commit may borrow this sector, since nothing needs it before the commit or after.
+spec fn is_idle(planned: View, number: Int) -> Bool {
+  0 < number < planned.layout.disk_size()
+    and number != planned.layout.journal_head()
+    and not is_in_use(unplanned(planned), number)
+    and not is_in_use(planned, number)
+}
+
+// Whether a commit has any business writing this sector.
+pub spec fn may_write(planned: View, number: Int) -> Bool {
+  (planned.draft.has(number) and number > 0)
+    or number == planned.layout.journal_head()
+    or is_idle(planned, number)
+}
+
 // Returns the writes that carry out the draft of `planned`.
 pub fn safe_writes(planned: View, session: Session) -> List<Write> fails Error {
-  layout = planned.layout
-  current = View { layout, disk: planned.disk }
+  proved require planned.overlay is none, planned.layout.disk_size() <= planned.disk.size
+  proved require not is_decided(unplanned(planned))
+  claim if succeeds { is_all_or_nothing(planned, result) } else { fails :volume_full }
+  claim if succeeds {
+    every write in result { may_write(planned, write.number) }
+  }
 
-  // Nothing refers to a free sector yet, so it can be written at once.
-  var writes = List<Write>(), targets = List<Int>()
+  layout = planned.layout
+  var (writes, targets) = split_draft(planned)
+  spec fresh = writes
+  if targets.is_empty() {
+    proof needs_no_journal(planned, fresh)
+    return writes
+  }
+
+  index_size = chain.sectors_for_pairs(targets.size)
+  scratch = find_scratch(planned, session, index_size + targets.size)
+  pairs = List.filled_by(targets.size, i => (targets[i], scratch[index_size + i]))
+
+  add_copies(edit writes, planned, targets, scratch[index_size..])
+  spec staging = writes[fresh.size..]
+  index = chain.write_pairs(pairs, scratch[..index_size])
+  spec parts = Parts { fresh, targets, scratch, pairs, staging, index }
+  writes.append(index)
+  writes.push(Write { number: layout.journal_head(), bytes: commit_mark })
+  prove writes == parts.up_to_mark(layout)
+  add_copies(edit writes, planned, targets, targets)
+  spec copies = writes[parts.up_to_mark(layout).size..]
+  writes.push(Write { number: layout.journal_head(), bytes: blank })
+  proof journal_is_safe(planned, parts, copies, writes)
+  writes
+}
+
+// Returns the writes to free sectors, which can be made at once since nothing refers to them yet,
+// and the numbers of the draft's other sectors.
+fn split_draft(planned: View) -> (List<Write>, List<Int>) {
+  claim splits(planned, result.0, result.1)
+
+  current = View { layout: planned.layout, disk: planned.disk }
+  var fresh = List<Write>(), targets = List<Int>()
   for number, bytes in planned.draft {
+    invariant every write in fresh { is_fresh(planned, write) }
+    invariant every target in targets { is_target(planned, target) }
+    invariant every at, _ in planned.draft {
+      _rest.has(at) or targets.has(at) or any write in fresh { write.number == at }
+    }
+
+    if not (bitmap_start <= number < planned.layout.sector_count) {
+      panic("a plan changes neither the header nor the journal")
+    }
+
     if bitmap.is_used(current, number) {
       targets.push(number)
     } else {
-      writes.push(Write { number, bytes })
+      fresh.push(Write { number, bytes })
     }
   }
 
-  if targets.is_empty() { return writes }
+  (fresh, targets)
+}
 
-  index_size = chain.sectors_for_pairs(targets.size)
-  scratch = find_scratch(current, planned, session, index_size + targets.size)
-  pairs = List.filled_by(targets.size, i => (targets[i], scratch[index_size + i]))
+// Adds a write of each source's planned bytes to its destination.
+fn add_copies(edit writes: List<Write>, planned: View, sources: [Int], destinations: [Int]) {
+  require sources.size == destinations.size
+  claim writes.size == old writes.size + sources.size and writes[..old writes.size] == old writes
+  claim are_copies(planned, writes[old writes.size..], sources, destinations)
 
-  for (target, staged) in pairs {
-    writes.push(Write { number: staged, bytes: planned.draft[target] })
+  for i, source in sources {
+    invariant writes.size == old writes.size + i and writes[..old writes.size] == old writes
+    invariant are_copies(planned, writes[old writes.size..], sources[..i], destinations[..i])
+
+    writes.push(Write { number: destinations[i], bytes: planned.draft[source] })
   }
-
-  writes.append(chain.write_pairs(pairs, scratch[..index_size]))
-  writes.push(Write { number: layout.journal_head(), bytes: commit_mark })
-  for target in targets {
-    writes.push(Write { number: target, bytes: planned.draft[target] })
-  }
-
-  writes.push(Write { number: layout.journal_head(), bytes: blank })
-  writes
 }
 
 // Returns the writes that finish a commit which the power cut short, if there is one.
@@ -148,14 +228,30 @@ pub spec fn recovery(real: View) -> [Write] {
 
 // Returns sectors that nothing needs, before the commit or after it. The journal's own come first,
 // since recovery looks for the chain at the first of those.
-fn find_scratch(current: View, planned: View, session: Session, count: Int) -> List<Int>
-    fails Error {
+fn find_scratch(planned: View, session: Session, count: Int) -> List<Int> fails Error {
+  require count > 0
+  claim if succeeds {
+    result.size == count and is_scratch(planned, result)
+  } else {
+    fails :volume_full
+  }
+
+  current = View { layout: planned.layout, disk: planned.disk }
   area = current.layout.journal_area()
   var scratch = List.filled_by(min(count, area.count()), i => area.start + i)
   if scratch.size == count { return scratch }
 
-  for run in bitmap.free_runs(planned, planned.layout.data_area()) {
+  runs = bitmap.free_runs(planned, planned.layout.data_area())
+  for done, run in runs {
+    invariant is_scratch(planned, scratch)
+    invariant every taken in scratch {
+      taken >= area.start or every later in done..runs.size { taken < runs[later].start }
+    }
+
     for number in run.start..run.end {
+      invariant is_scratch(planned, scratch)
+      invariant every taken in scratch { taken >= area.start or taken < number }
+
       if bitmap.is_used(current, number) or session.reads_from_disk(number) { continue }
 
       scratch.push(number)
