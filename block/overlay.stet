@@ -69,23 +69,21 @@ pub fn Overlay.pass_through(edit self, writes: [Write], in_use: Set<Int>) fails 
     }
   }
 
-  claim if succeeds {
-    every at in 0..@disk.sectors.size {
-      @disk.sectors[at] == after_writes(writes, at, old @disk.sectors[at])
-    }
-  }
+  claim every number, _ in @held { (old @held).has(number) or in_use.has(number) }
 
   // A power cut leaves the writes before it, in their order.
-  claim if succeeds { @disk.has_power() == (old @disk).has_power() }
-  claim if fails and not (fails :overlay_full) {
-    fails :power_lost
-      and not @disk.has_power()
-      and is_cut_short(
-        old @disk.sectors,
-        writes,
-        @disk.sectors_written - old @disk.sectors_written,
-        @disk.sectors,
-      )
+  claim (fails :overlay_full)
+    or is_cut_short(
+      old @disk.sectors,
+      writes,
+      @disk.sectors_written - old @disk.sectors_written,
+      @disk.sectors,
+    )
+  claim if succeeds {
+    @disk.sectors_written == old @disk.sectors_written + writes.size
+      and @disk.has_power() == (old @disk).has_power()
+  } else {
+    fails :overlay_full or (fails :power_lost and not @disk.has_power())
   }
 
   (dropped, rescued) = @effect_of_passing(writes, in_use)

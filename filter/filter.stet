@@ -5,7 +5,7 @@ import ../block/disk { Disk }
 import ../block/overlay { Overlay }
 import ../block/sectors { Patch, padded, sector_size }
 import ../errors { Error }
-import ../fs/bitmap
+import ../fs/bitmap { is_in_use }
 import ../fs/check { check_volume }
 import ../fs/layout { Layout }
 import ../fs/paths { Route }
@@ -13,26 +13,67 @@ import ../fs/view { View }
 import ../fs/volume { Volume }
 import ./changes { find_changes }
 import ./commit { plan_commit }
-import ./journal
+import ./journal { has_recovered, is_decided, is_recoverable, restarts_as }
 import ./session { Session }
 
 pub type Filter { layout: Layout, overlay: Overlay }
+  claim @layout.disk_size() <= @overlay.disk.sectors.size
+  claim is_recoverable(@real())
+  claim if @has_power() { not is_decided(@real()) }
+  // Nothing that a session does reaches the disk, except a commit.
+  claim every pub method except [commit, commit_all, restart] {
+    @overlay.disk.sectors == old @overlay.disk.sectors
+  }
+
+// The real volume, and the one that the session sees.
+spec fn Filter.real(self) -> View { View { layout: @layout, disk: @overlay.disk.sectors } }
+
+spec fn Filter.seen(self) -> View { View { ..@real(), overlay: @overlay.held } }
 
 // Starts a session on a disk. The overlay holds at most `overlay_limit` sectors.
 pub fn Filter.start(take disk: Disk, overlay_limit: Size) -> Filter fails Error {
+  claim if succeeds {
+    result.overlay.limit == overlay_limit and result.overlay.held.is_empty() and result.has_power()
+  }
+
+  claim if succeeds {
+    has_recovered(View { layout: result.layout, disk: (old disk).sectors }, result.real())
+  }
+
   layout = Layout.of_disk(disk.sectors)
-  var filter = Filter { layout, overlay: Overlay.new(disk, overlay_limit) }
-  filter.restart()
-  filter
+  var overlay = Overlay.new(disk, overlay_limit)
+  recover(layout, edit overlay)
+  check_volume(View { layout, disk: overlay.disk.sectors })
+  Filter { layout, overlay }
 }
 
 // Forgets every change that wasn't committed, finishes any commit that a power cut interrupted, and
 // checks the volume.
 pub fn Filter.restart(edit self) fails Error {
-  @overlay.restart()
-  writes = journal.recovery_writes(@layout, @overlay.disk.sectors)
-  @overlay.pass_through(writes, in_use: Set())
+  claim @overlay.held.is_empty() and has_recovered((old self).real(), @real())
+  claim if succeeds { @has_power() }
+
+  recover(@layout, edit @overlay)
   check_volume(@view())
+}
+
+fn recover(layout: Layout, edit overlay: Overlay) fails Error {
+  spec before = View { layout, disk: (old overlay).disk.sectors }
+
+  require layout.disk_size() <= overlay.disk.sectors.size
+  claim overlay.held.is_empty() and overlay.limit == old overlay.limit
+  claim overlay.disk.sectors.size == old overlay.disk.sectors.size
+  claim has_recovered(before, View { layout, disk: overlay.disk.sectors })
+  claim if succeeds {
+    overlay.disk.has_power() and not is_decided(View { layout, disk: overlay.disk.sectors })
+  }
+
+  claim if fails and is_recoverable(before) { fails :power_lost and not overlay.disk.has_power() }
+
+  overlay.restart()
+  writes = journal.recovery_writes(layout, overlay.disk.sectors)
+  prove overlay.needed_to_pass(writes, Set()) == 0
+  overlay.pass_through(writes, in_use: Set())
 }
 
 // Simulates a power cut once this many more bytes have reached the disk. From then until a restart,
@@ -46,20 +87,64 @@ pub fn Filter.commit(edit self, path: Str) fails Error { @commit_all([path]) }
 
 // Commits several paths as one change. To commit a rename, give both the old path and the new.
 pub fn Filter.commit_all(edit self, chosen: [Text]) fails Error {
-  session = @session()
-  var real = @overlay.disk.view()
-  plan_commit(edit real, session, chosen.map(path => Route.parse_below_root(path)))
+  // A commit that's refused changes nothing.
+  claim if fails and @has_power() { identical(self, old self) }
+  claim if succeeds { sees_the_same((old self).seen(), @seen()) }
 
-  writes = journal.safe_writes(real, session)
+  // Wherever the power is cut, a restart finds all of the plan or none of it.
+  claim if (old self).plan(chosen) returns draft {
+    restarts_as(@real(), (old self).planned(draft))
+      or (fails and restarts_as(@real(), (old self).real()))
+  } else {
+    fails and identical(self, old self)
+  }
+
+  draft = @plan(chosen)
+  @carry_out(draft)
+}
+
+// Returns the sectors of the real volume that a commit has to change.
+fn Filter.plan(self, chosen: [Text]) -> Patch fails Error {
+  claim if succeeds { @has_power() }
+
+  session = @session()
+  var real = @real_view()
+  plan_commit(edit real, session, chosen.map(path => Route.parse_below_root(path)))
+  take real.draft
+}
+
+fn Filter.carry_out(edit self, take draft: Patch) fails Error {
+  require @has_power()
+  claim if fails and @has_power() { identical(self, old self) }
+  claim if succeeds { @has_power() and sees_the_same((old self).seen(), @seen()) }
+  claim restarts_as(@real(), (old self).planned(old draft))
+    or (fails and restarts_as(@real(), (old self).real()))
+
+  session = Session.new(@layout, @overlay)
+  writes = journal.safe_writes(View { ..@real_view(), draft }, session)
   in_use = Set.of(writes.map(write => write.number).filter(number => session.is_using(number)))
+  prove every write in writes { in_use.has(write.number) == is_in_use(@seen(), write.number) }
+  spec before = self
   @overlay.pass_through(writes, in_use)
+  prove writes[..writes.size] == writes
+  prove every at in 0..@layout.sector_count {
+    if is_in_use(before.seen(), at) { @overlay.sector(at) == before.overlay.sector(at) }
+  }
+}
+
+spec fn Filter.planned(self, draft: Patch) -> View { View { ..@real(), draft } }
+
+spec fn sees_the_same(before: View, after: View) -> Bool {
+  every number in 0..before.layout.sector_count {
+    if is_in_use(before, number) { after.at(number) == before.at(number) }
+  }
 }
 
 // Returns the paths at or below this one that a restart would change, sorted. To keep all of a
 // folder, pass them to `commit_all`.
 pub fn Filter.uncommitted(self, path: Str) -> List<Text> fails Error {
   session = @session()
-  find_changes(@overlay.disk.view(), session, Route.parse(path))
+  find_changes(@real_view(), session, Route.parse(path))
 }
 
 // The real volume, which a restart would show.
@@ -71,13 +156,26 @@ pub fn Filter.overlay_size(self) -> Size { @overlay.held.size }
 pub fn Filter.sector_count(self) -> Int { @layout.sector_count }
 
 pub fn Filter.read_sectors(self, first: Int, count: Int) -> List<u8> fails Error {
+  claim succeeds == (@has_power() and 0 <= first <= first + count <= @layout.sector_count)
+  claim if succeeds { holds_sectors(result, @seen(), first, count) }
+
   @check_range(first, count)
 
   view = @view()
   var bytes = List<u8>()
   bytes.reserve_exact(count * sector_size)
-  for number in first..first + count { bytes.extend(view.sector(number)) }
+  for number in first..first + count {
+    invariant holds_sectors(bytes, @seen(), first, number - first)
+
+    bytes.extend(view.sector(number))
+  }
+
   bytes
+}
+
+spec fn holds_sectors(bytes: [u8], view: View, first: Int, count: Int) -> Bool {
+  bytes.size == count * 512
+    and every at, byte in bytes { byte == view.at(first + at / 512)[at % 512] }
 }
 
 // Writes a whole number of sectors, for a caller that has its own driver.
@@ -93,18 +191,71 @@ pub fn Filter.write_sectors(edit self, first: Int, bytes: [u8]) fails Error {
 pub Filter is Volume {
   fn view(self) -> View { @session().view }
 
-  fn store(edit self, writes: Patch) {
-    @check_power()
-    @overlay.divert(writes, @freed_by(writes))
+  fn store(edit self, writes: Patch) { @divert(writes) }
+}
+
+// Every write of a session comes through here.
+fn Filter.divert(edit self, writes: Patch) fails Error {
+  claim identical(@overlay.disk, old @overlay.disk)
+  claim succeeds == (@has_power() and (old self).needed_for(writes) <= @overlay.limit)
+  claim if fails { identical(self, old self) }
+
+  // A sector that the writes free is dropped, and any other reads as it was last written.
+  claim if succeeds {
+    every number in 0..@layout.sector_count {
+      if (old self).is_freed(writes, number) {
+        not @overlay.held.has(number)
+      } else {
+        @seen().at(number) == (writes.get(number) else (old self).seen().at(number))
+      }
+    }
   }
+
+  @check_power()
+  freed = @freed_by(writes)
+  @overlay.divert(writes, freed)
+}
+
+spec fn Filter.is_freed(self, writes: Patch, number: Int) -> Bool {
+  is_in_use(@seen(), number) and not is_in_use(View { ..@seen(), draft: writes }, number)
+}
+
+// How many sectors would be unlike the disk's after these writes, apart from those that they free.
+spec fn Filter.needed_for(self, writes: Patch) -> Int {
+  after = View { ..@seen(), draft: writes }
+  range_list(0, @real().disk.size)
+    .count(at => not @is_freed(writes, at) and after.at(at) != @real().at(at))
 }
 
 // Returns the sectors whose bits these writes clear, of those that the overlay would hold. One that
 // was free already isn't among them, since a driver may write a file's data before its bits.
 fn Filter.freed_by(self, writes: Patch) -> Set<Int> {
+  claim every at: Int {
+    result.has(at) == (@is_freed(writes, at) and (@overlay.held.has(at) or writes.has(at)))
+  }
+
   var freed = Set<Int>()
   for number, bytes in writes {
-    for sector in bitmap.freed_by(@layout, number, @overlay.sector(number), bytes) {
+    invariant every at: Int {
+      freed.has(at)
+        == (@is_freed(writes, at)
+          and (@overlay.held.has(at) or writes.has(at))
+          and not _rest.has(1 + at / 4096))
+    }
+
+    cleared = bitmap.freed_by(@layout, number, @overlay.sector(number), bytes)
+    prove every at: Int {
+      cleared.has(at) == (@is_freed(writes, at) and number == 1 + at / 4096)
+    }
+
+    spec earlier = freed
+    for done, sector in cleared {
+      invariant every at: Int {
+        freed.has(at)
+          == (earlier.has(at)
+            or (cleared[..done].has(at) and (@overlay.held.has(at) or writes.has(at))))
+      }
+
       if @overlay.held.has(sector) or writes.has(sector) { freed.add(sector) }
     }
   }
@@ -112,13 +263,17 @@ fn Filter.freed_by(self, writes: Patch) -> Set<Int> {
   freed
 }
 
+fn Filter.real_view(self) -> View { View { layout: @layout, disk: @overlay.disk.sectors } }
+
+fn Filter.has_power(self) -> Bool { @overlay.disk.has_power() }
+
 fn Filter.session(self) -> Session fails Error {
   @check_power()
   Session.new(@layout, @overlay)
 }
 
 fn Filter.check_power(self) fails Error {
-  if not @overlay.disk.has_power() { fail :power_lost }
+  if not @has_power() { fail :power_lost }
 }
 
 fn Filter.check_range(self, first: Int, count: Int) fails Error {

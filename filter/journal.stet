@@ -70,10 +70,16 @@ pub spec fn restarts_as(real: View, volume: View) -> Bool {
 }
 
 // Whether a restart would make the same volume of both.
-pub spec fn restart_alike(one: View, other: View) -> Bool {
+spec fn restart_alike(one: View, other: View) -> Bool {
   is_recoverable(one) and is_recoverable(other) and every number in 0..one.layout.sector_count {
     after_restart(one, number) == after_restart(other, number)
   }
+}
+
+// Whether a restart, finished or not, has changed only what an interrupted commit had left to do.
+pub spec fn has_recovered(before: View, after: View) -> Bool {
+  (is_decided(before) or after.disk == before.disk)
+    and (not is_recoverable(before) or restart_alike(before, after))
 }
 
 // The real volume as it is before a planned commit.
@@ -197,9 +203,14 @@ pub fn recovery_writes(layout: Layout, disk: [Sector]) -> List<Write> fails Erro
   spec before = View { layout, disk }
 
   claim if is_recoverable(before) { succeeds }
-  claim if succeeds { result == recovery(before) } else { fails :damaged(_) }
+  claim if succeeds {
+    result == recovery(before) and can_be_repeated(before, result)
+  } else {
+    fails :damaged(_)
+  }
 
   real = View { layout, disk }
+  proof recovery_can_be_repeated(layout, disk)
   var writes = List<Write>()
   if not layout.has_unfinished_commit(disk) { return writes }
 
@@ -216,6 +227,18 @@ pub fn recovery_writes(layout: Layout, disk: [Sector]) -> List<Write> fails Erro
 
   writes.push(Write { number: layout.journal_head(), bytes: blank })
   writes
+}
+
+// Whether these writes finish a recovery, and wherever they're cut short, the next one can too.
+pub spec fn can_be_repeated(real: View, writes: [Write]) -> Bool {
+  every done in 0..=writes.size {
+    every left: List<Sector> {
+      if is_cut_short(real.disk, writes, done, left) {
+        has_recovered(real, View { layout: real.layout, disk: left })
+          and (done < writes.size or not is_decided(View { layout: real.layout, disk: left }))
+      }
+    }
+  }
 }
 
 pub spec fn recovery(real: View) -> [Write] {

@@ -1,7 +1,29 @@
 part of journal
 
+proof fn recovery_can_be_repeated(layout: Layout, disk: [Sector]) {
+  spec real = View { layout, disk }
+
+  require layout.disk_size() <= disk.size
+
+  claim can_be_repeated(real, recovery(real))
+
+  writes = recovery(real)
+  prove every done in 0..=writes.size {
+    every left: List<Sector> {
+      if is_cut_short(disk, writes, done, left) {
+        has_recovered(real, View { layout, disk: left })
+          and (done < writes.size or not is_decided(View { layout, disk: left }))
+      }
+    }
+  } by {
+    if is_recoverable(real) { recovery_can_be_cut(layout, disk, done, left) }
+    if not is_decided(real) { prove left == disk }
+    if is_decided(real) and done == writes.size { prove left[layout.journal_head()] == blank }
+  }
+}
+
 // Wherever a recovery is cut short, the next one reaches the same volume.
-pub proof fn recovery_can_be_cut(layout: Layout, disk: [Sector], done: Int, left: [Sector]) {
+proof fn recovery_can_be_cut(layout: Layout, disk: [Sector], done: Int, left: [Sector]) {
   spec before = View { layout, disk }
   spec after = View { layout, disk: left }
 
