@@ -19,8 +19,22 @@ pub fn Run.of_one(number: Int) -> Run { Run { start: number, end: number + 1 } }
 
 pub fn Run.count(self) -> Int { @end - @start }
 
+pub spec fn covers(runs: [Run], number: Int) -> Bool {
+  any run in runs { run.start <= number < run.end }
+}
+
+pub spec fn are_forward(runs: [Run]) -> Bool {
+  every run in runs { run.start <= run.end }
+}
+
 // Adds a run to a list, and joins it to the last one if they touch.
 pub fn add_run(edit runs: List<Run>, run: Run) {
+  claim if are_forward(old runs) and run.start <= run.end {
+    are_forward(runs) and every number: Int {
+      covers(runs, number) == (covers(old runs, number) or run.start <= number < run.end)
+    }
+  }
+
   if edit runs.last() is some(last) and last.end == run.start {
     last.end = run.end
   } else if run.count() > 0 {

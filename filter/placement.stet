@@ -4,9 +4,9 @@
 // the session may have reused the space of a file whose removal was never committed. That file is
 // still on the real volume, so the newcomer is moved to spare sectors.
 
-import ../block/sectors { Run, add_run, blank }
+import ../block/sectors { Run, add_run, are_forward, blank, covers }
 import ../errors { Error }
-import ../fs/bitmap
+import ../fs/bitmap { is_in_use }
 import ../fs/extents { Extents }
 import ../fs/folders { Found, Slot }
 import ../fs/view { View }
@@ -16,25 +16,86 @@ import ./session { Cost, Session }
 // been decided.
 data Piece { source: Run, target: Int? }
 
+// Whether every sector that was in use still is, and has the same bytes unless it's the bitmap's.
+pub spec fn only_takes(before: View, after: View) -> Bool {
+  after.has_base_of(before) and every number: Int {
+    if is_in_use(before, number) {
+      is_in_use(after, number)
+        and (1 <= number < before.layout.root() or after.at(number) == before.at(number))
+    }
+  }
+}
+
+pub spec fn is_taken(before: View, after: View, number: Int) -> Bool {
+  is_in_use(after, number) and not is_in_use(before, number)
+}
+
+spec fn Piece.targets(self, number: Int) -> Bool {
+  @target is some(start) and start <= number < start + @source.end - @source.start
+}
+
+// Whether the pieces' targets are just the sectors that have been taken.
+spec fn took_for(before: View, after: View, pieces: [Piece]) -> Bool {
+  only_takes(before, after)
+    and (every piece in pieces { piece.source.start <= piece.source.end })
+    and every number: Int {
+      is_taken(before, after, number) == any piece in pieces { piece.targets(number) }
+    }
+}
+
 // Copies a file of the session to the real volume, and returns where it went. `previous` is the
 // version that it replaces, whose sectors have already been freed.
 pub fn place_file(edit real: View, session: Session, file: Extents, previous: Extents) -> Extents
     fails Error {
+  claim only_takes(old real, real)
+  claim if succeeds {
+    result.size == file.size
+      and every number: Int { result.owns(number) == is_taken(old real, real, number) }
+  }
+
   var pieces = keep_in_place(edit real, file.runs)
   if pieces.any(piece => piece.target is none) {
     pieces = keep_earlier_moves(edit real, session, pieces, previous)
   }
 
-  homeless = pieces.sum(piece => if piece.target is none { piece.source.count() } else { 0 })
-  var spares = take_spares(edit real, session, homeless), placed = Extents { size: file.size }
-  for piece in pieces {
+  var spares = take_spares(edit real, session, pieces.sum(piece => piece.homeless_count()))
+  var placed = Extents { size: file.size }
+  spec reserved = real
+  for done, piece in pieces {
+    invariant fills(old real, reserved, real)
+      and are_forward(placed.runs)
+      and placed.size == file.size
+    invariant spares.size == pieces[done..].sum(later => later.homeless_count())
+    invariant every number: Int {
+      is_taken(old real, reserved, number)
+        == (covers(placed.runs, number)
+          or spares.has(number)
+          or any later in pieces[done..] { later.targets(number) })
+    }
+
     if piece.target is some(start) {
       add_run(edit placed.runs, Run { start, end: start + piece.source.count() })
       if start == piece.source.start {
-        session.each_changed(piece.source, at => real.draft[at] = session.view.sector(at))
+        session.each_changed(piece.source, at => {
+          invariant fills(old real, reserved, real)
+
+          real.draft[at] = session.view.sector(at)
+        })
       }
     } else {
       for source in piece.source.start..piece.source.end {
+        invariant fills(old real, reserved, real)
+          and are_forward(placed.runs)
+          and placed.size == file.size
+        invariant spares.size
+          == piece.source.end - source + pieces[done + 1..].sum(later => later.homeless_count())
+        invariant every number: Int {
+          is_taken(old real, reserved, number)
+            == (covers(placed.runs, number)
+              or spares.has(number)
+              or any later in pieces[done + 1..] { later.targets(number) })
+        }
+
         spare = spares.pop() else panic("a spare was taken for each homeless sector")
         real.draft[spare] = session.view.sector(source)
         add_run(edit placed.runs, Run.of_one(spare))
@@ -46,17 +107,37 @@ pub fn place_file(edit real: View, session: Session, file: Extents, previous: Ex
   placed
 }
 
+fn Piece.homeless_count(self) -> Int {
+  if @target is none { @source.count() } else { 0 }
+}
+
+// Whether all that has happened since sectors were reserved is that some of them were written.
+spec fn fills(before: View, reserved: View, after: View) -> Bool {
+  only_takes(before, after)
+    and every number: Int { is_in_use(after, number) == is_in_use(reserved, number) }
+}
+
 // Takes each part of the runs that's free on the real volume.
 fn keep_in_place(edit real: View, runs: [Run]) -> List<Piece> {
+  require runs.all(run => run.start > real.layout.root())
+  claim took_for(old real, real, result)
+
   var pieces = List<Piece>()
   for run in runs {
+    invariant took_for(old real, real, pieces)
+
     var at = run.start
     while at < run.end {
+      invariant took_for(old real, real, pieces) and at > real.layout.root()
+
       free = bitmap.first_free_run(real, Run { start: at, end: run.end })
-      bitmap.mark(edit real, free, :used)
       taken = Run { start: at, end: free.start }
       if taken.count() > 0 { pieces.push(Piece { source: taken, target: none }) }
-      if free.count() > 0 { pieces.push(Piece { source: free, target: free.start }) }
+      if free.count() > 0 {
+        take_run(edit real, free)
+        pieces.push(Piece { source: free, target: free.start })
+      }
+
       at = free.end
     }
   }
@@ -72,9 +153,26 @@ fn keep_earlier_moves(
   pieces: [Piece],
   previous: Extents,
 ) -> List<Piece> {
+  claim only_takes(old real, real)
+  claim if every piece in pieces { piece.source.start <= piece.source.end } {
+    every piece in result { piece.source.start <= piece.source.end }
+  }
+
+  claim every number: Int {
+    (any piece in result { piece.targets(number) })
+      == (is_taken(old real, real, number) or any piece in pieces { piece.targets(number) })
+  }
+
   earlier = previous.runs.flat_map(run => List.filled_by(run.count(), i => run.start + i))
   var refined = List<Piece>(), position = 0
-  for piece in pieces {
+  for done, piece in pieces {
+    invariant only_takes(old real, real)
+    invariant every each in refined { each.source.start <= each.source.end or pieces.has(each) }
+    invariant every number: Int {
+      (any each in refined { each.targets(number) })
+        == (is_taken(old real, real, number) or any each in pieces[..done] { each.targets(number) })
+    }
+
     if piece.target is not none {
       refined.push(piece)
       position += piece.source.count()
@@ -82,6 +180,14 @@ fn keep_earlier_moves(
     }
 
     for source in piece.source.start..piece.source.end {
+      invariant only_takes(old real, real)
+      invariant every each in refined { each.source.start <= each.source.end or pieces.has(each) }
+      invariant every number: Int {
+        (any each in refined { each.targets(number) })
+          == (is_taken(old real, real, number)
+            or any each in pieces[..done] { each.targets(number) })
+      }
+
       var target: Int? = none
       if earlier.get(position) is some(moved)
           and real.sector(moved) == session.view.sector(source) {
@@ -98,6 +204,12 @@ fn keep_earlier_moves(
 
 // Makes an empty folder on the real volume, to stand for one of the session's.
 pub fn place_folder(edit real: View, session: Session, folder: Int) -> Int fails Error {
+  claim only_takes(old real, real)
+  claim if succeeds {
+    real.at(result) == blank
+      and every number: Int { is_taken(old real, real, number) == (number == result) }
+  }
+
   // The session's number can't be trusted until `sectors_of` has checked it.
   preferred = folders.sectors_of(session.view, folder)
   placed = take_sectors(edit real, session, 1, preferred)[0]
@@ -131,35 +243,75 @@ pub fn place_entry(edit real: View, session: Session, folder: Int, source: Found
   Slot { sector, position: 0 }
 }
 
+// Every sector that a commit allocates is taken here.
+fn take_run(edit real: View, run: Run) {
+  require real.layout.root() < run.start <= run.end <= real.layout.sector_count
+  proved require every number in run.start..run.end { not is_in_use(real, number) }
+  claim only_takes(old real, real)
+  claim every number: Int {
+    is_taken(old real, real, number) == (run.start <= number < run.end)
+  }
+
+  bitmap.mark(edit real, run, :used)
+}
+
 fn take_if_free(edit real: View, number: Int) -> Bool {
+  claim only_takes(old real, real)
+  claim every at: Int { is_taken(old real, real, at) == (result and at == number) }
+
   if bitmap.is_used(real, number) { return false }
-  bitmap.mark(edit real, Run.of_one(number), :used)
+  take_run(edit real, Run.of_one(number))
   true
 }
 
 fn take_sectors(edit real: View, session: Session, count: Int, preferred: [Int]) -> List<Int>
     fails Error {
-  taken = preferred.first_items(count).filter(number => take_if_free(edit real, number))
+  require count >= 0
+  claim only_takes(old real, real)
+  claim if succeeds { result.size == count and took(old real, real, result) }
+
+  var taken = List<Int>()
+  for done, number in preferred.first_items(count) {
+    invariant taken.size <= done and took(old real, real, taken)
+
+    if take_if_free(edit real, number) { taken.push(number) }
+  }
+
   taken + take_spares(edit real, session, count - taken.size)
+}
+
+spec fn took(before: View, after: View, numbers: [Int]) -> Bool {
+  only_takes(before, after)
+    and every number: Int { is_taken(before, after, number) == numbers.has(number) }
 }
 
 // Takes the free sectors that cost the session least. Among equals it takes the last ones first,
 // since a driver fills a volume from the start, and so is slowest to want those.
 fn take_spares(edit real: View, session: Session, count: Int) -> List<Int> fails Error {
+  claim only_takes(old real, real)
+  claim if succeeds { result.size == count and took(old real, real, result) }
+
   var spares = List<Int>()
   if count == 0 { return spares }
 
   for cost in Cost.all {
+    invariant took(old real, real, spares)
+
     for zone in reverse real.layout.zones() {
+      invariant took(old real, real, spares)
+
       // No sector of such a zone is this cheap, so they needn't be tried one by one.
       if cost is :nothing | :a_later_move and session.has_costly_bit(zone.start) { continue }
 
       for run in reverse bitmap.free_runs(real, zone) {
+        invariant took(old real, real, spares)
+
         for number in reverse run.start..run.end {
+          invariant took(old real, real, spares)
+
           if session.cost_of(number) != cost { continue }
 
-          bitmap.mark(edit real, Run.of_one(number), :used)
-          spares.push(number)
+          if take_if_free(edit real, number) { spares.push(number) }
           if spares.size == count { return spares }
         }
       }

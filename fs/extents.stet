@@ -1,6 +1,6 @@
 // Where a file's bytes lie, and how to read, write and resize them.
 
-import ../block/sectors { Run, add_run, padded, sector_size }
+import ../block/sectors { Run, add_run, covers, padded, sector_size }
 import ../errors { Error }
 import ./bitmap
 import ./chain
@@ -44,6 +44,8 @@ pub fn Extents.store(self, edit view: View) -> Location {
 pub fn Extents.sector_count(self) -> Int { @size.ceil_div(sector_size) }
 
 pub fn Extents.index_needed(self) -> Int { chain.sectors_for_pairs(max(@runs.size - 1, 0)) }
+
+pub spec fn Extents.owns(self, number: Int) -> Bool { covers(@runs, number) or @index.has(number) }
 
 // Returns every sector that the file takes up.
 pub fn Extents.owned(self) -> List<Run> { @runs + @index.map(Run.of_one) }
