@@ -4,14 +4,18 @@
 // session. The plan starts from the real volume's own, and edits only the chosen paths' entries and
 // bits. All that crosses over is names, sizes and the chosen files' data.
 
+part proofs/commit
+
 import ../errors { Error }
-import ../fs/entry { Entry }
-import ../fs/extents { Extents }
-import ../fs/folders { Found }
+import ../fs/bitmap { is_in_use }
+import ../fs/chain { chain_from }
+import ../fs/entry { Entry, is_named }
+import ../fs/extents { Extents, Location }
+import ../fs/folders { Found, entry_at, is_vacant_at }
 import ../fs/paths { Route }
 import ../fs/view { View }
 import ../fs/volume
-import ./placement { place_entry, place_file, place_folder }
+import ./placement { only_takes, place_entry, place_file, place_folder }
 import ./session { Session }
 
 // Leaves the plan in the draft of `real`.
@@ -23,7 +27,7 @@ pub fn plan_commit(edit real: View, session: Session, chosen: [Route]) fails Err
   // All old versions go first, since any new one may want their space, as it does after a rename.
   var previous = List.filled(routes.size, Extents {})
   for i, route in reverse routes { previous[i] = clear_old_version(edit real, session, route) }
-  for i, route in routes { add_new_version(edit real, session, route, previous[i]) }
+  for i, route in routes { _ = add_new_version(edit real, session, route, previous[i]) }
 
   disk = real.disk
   real.draft.retain((number, bytes) => bytes != disk[number])
@@ -50,39 +54,124 @@ fn clear_old_version(edit real: View, session: Session, route: Route) -> Extents
   file
 }
 
-// Walks down a route in the session and the real volume together, and adds what's missing.
-fn add_new_version(edit real: View, session: Session, route: Route, previous: Extents) fails Error {
-  if paths.locate(session.view, route) is none { return }
+// Adds what the session has at a route, and any folders that it needs. Returns a file's sectors.
+fn add_new_version(edit real: View, session: Session, route: Route, previous: Extents) -> Extents
+    fails Error {
+  claim if succeeds { adds_only(old real, real, route.names, result) }
+
+  source = paths.locate(session.view, route) else return Extents {}
+  :file(location) = source.entry.node else {
+    _ = add_folders(edit real, session, route)
+    return Extents {}
+  }
+
+  parent = add_folders(edit real, session, route.parent())
+  spec with_folders = real
+  file = add_file(edit real, session, parent, source, location, previous)
+  proof name_is_among(old real, with_folders, route.parent().names, route.names)
+  proof additions_join(old real, with_folders, real, route.names, source.entry.name, file)
+  file
+}
+
+// Walks down a route of folders in the session and the real volume together, and adds those that
+// are missing. Returns the last, on the real volume.
+fn add_folders(edit real: View, session: Session, route: Route) -> Int fails Error {
+  claim if succeeds { adds_only(old real, real, route.names, Extents {}) }
 
   var source_folder = real.layout.root(), real_folder = real.layout.root()
   for depth, name in route.names {
+    invariant adds_only(old real, real, route.names, Extents {})
+
     source =
       folders.find(session.view, source_folder, name) else panic("the route was just followed")
-    stored = folders.find(real, real_folder, name)
-    match source.entry.node {
-      :folder(inner) => {
-        source_folder = inner
-        real_folder = match stored?.entry.node {
-          some(:folder(existing)) => existing
-          // Replacing this file would commit its removal, which nobody chose.
-          some(:file(_)) => fail :not_a_folder("{route.prefix(depth + 1)}")
-          none => add_folder(edit real, session, real_folder, source, inner)
-        }
-      }
-      :file(location) => {
-        file = place_file(edit real, session, Extents.load(session.view, location), previous)
-        slot = stored?.slot else { place_entry(edit real, session, real_folder, source) }
-        placed = file.store(edit real)
-        folders.put(edit real, slot, Entry { name, node: :file(placed) })
-      }
+    :folder(inner) = source.entry.node else panic("the route led through folders")
+    source_folder = inner
+    spec earlier = real
+    real_folder = match folders.find(real, real_folder, name)?.entry.node {
+      some(:folder(existing)) => existing
+      // Replacing this file would commit its removal, which nobody chose.
+      some(:file(_)) => fail :not_a_folder("{route.prefix(depth + 1)}")
+      none => add_folder(edit real, session, real_folder, source, inner)
     }
+
+    proof additions_join(old real, earlier, real, route.names, name, Extents {})
   }
+
+  real_folder
 }
 
 fn add_folder(edit real: View, session: Session, parent: Int, source: Found, folder: Int) -> Int
     fails Error {
+  proved require folders.is_folder(real, parent)
+  claim if succeeds { adds_only(old real, real, [source.entry.name], Extents {}) }
+  claim if succeeds { overwrites_only(old real, real, parent) }
+
   placed = place_folder(edit real, session, folder)
+  proof folder_is_kept(old real, real, parent)
+  spec with_folder = real
   slot = place_entry(edit real, session, parent, source)
+  spec with_room = real
   folders.put(edit real, slot, Entry { name: source.entry.name, node: :folder(placed) })
+  proof bitmap_is_kept(with_room, real)
   placed
+}
+
+// Copies a file of the session into a folder of the real volume, and returns where it went.
+fn add_file(
+  edit real: View,
+  session: Session,
+  parent: Int,
+  source: Found,
+  location: Location,
+  previous: Extents,
+) -> Extents fails Error {
+  claim if succeeds { adds_only(old real, real, [source.entry.name], result) }
+  claim if succeeds { overwrites_only(old real, real, parent) }
+
+  name = source.entry.name
+  stored = folders.find(real, parent, name)
+  file = place_file(edit real, session, Extents.load(session.view, location), previous)
+  spec with_data = real
+  placed = file.store(edit real)
+  proof bitmap_is_kept(with_data, real)
+  prove only_takes(old real, real)
+  proof folder_is_kept(old real, real, parent)
+  slot = stored?.slot else { place_entry(edit real, session, parent, source) }
+  spec with_room = real
+  folders.put(edit real, slot, Entry { name, node: :file(placed) })
+  proof bitmap_is_kept(with_room, real)
+  file
+}
+
+// Whether all that's new is this file's sectors, and entries with these names. Every sector stays
+// in use, every entry with another name stays as it is, and a folder's new sectors hold nothing
+// else.
+spec fn adds_only(before: View, after: View, names: [Str], file: Extents) -> Bool {
+  after.has_base_of(before) and every number in before.layout.root()..before.layout.sector_count {
+    if is_in_use(before, number) {
+      is_in_use(after, number) and every position in 0..4 {
+        entry_at(after, number, position) == entry_at(before, number, position)
+          or (is_open_to(before, number, position, names)
+            and is_open_to(after, number, position, names))
+      }
+    } else {
+      not is_in_use(after, number)
+        or file.owns(number)
+        or every position in 0..4 { is_open_to(after, number, position, names) }
+    }
+  }
+}
+
+spec fn is_open_to(view: View, sector: Int, position: Int, names: [Str]) -> Bool {
+  is_vacant_at(view, sector, position)
+    or any name in names { is_named(entry_at(view, sector, position), name) }
+}
+
+// Whether the only sectors in use that changed are the bitmap's and this folder's.
+spec fn overwrites_only(before: View, after: View, folder: Int) -> Bool {
+  every number in before.layout.root()..before.layout.sector_count {
+    not is_in_use(before, number)
+      or chain_from(before, folder).has(number)
+      or after.at(number) == before.at(number)
+  }
 }

@@ -8,7 +8,8 @@ import ../block/sectors { Run, add_run, are_forward, blank, covers }
 import ../errors { Error }
 import ../fs/bitmap { is_in_use }
 import ../fs/extents { Extents }
-import ../fs/folders { Found, Slot }
+import ../fs/chain { chain_from }
+import ../fs/folders { Found, Slot, entry_at, is_vacant_at }
 import ../fs/view { View }
 import ./session { Cost, Session }
 
@@ -220,6 +221,8 @@ pub fn place_folder(edit real: View, session: Session, folder: Int) -> Int fails
 // Returns a vacant slot in a folder of the real volume, for one of the session's entries.
 pub fn place_entry(edit real: View, session: Session, folder: Int, source: Found) -> Slot
     fails Error {
+  claim if succeeds { has_made_room(old real, real, folder, result) }
+
   wanted = source.slot
   linked = Set.of(folders.sectors_of(real, folder))
   if linked.has(wanted.sector) and folders.is_slot_vacant(real, wanted) { return wanted }
@@ -228,6 +231,8 @@ pub fn place_entry(edit real: View, session: Session, folder: Int, source: Found
     // With the links in the session's order, the two chains match once all of it is committed.
     var after = folder
     for sector in folders.sectors_of(session.view, source.folder) {
+      invariant chain_from(old real, folder).has(after)
+
       if sector == wanted.sector { break }
       if linked.has(sector) { after = sector }
     }
@@ -241,6 +246,27 @@ pub fn place_entry(edit real: View, session: Session, folder: Int, source: Found
   sector = take_spares(edit real, session, 1)[0]
   folders.link(edit real, sector, after: folder)
   Slot { sector, position: 0 }
+}
+
+// Whether the slot is vacant, and all that changed to make it is that the folder gained a sector.
+pub spec fn has_made_room(before: View, after: View, folder: Int, slot: Slot) -> Bool {
+  after.has_base_of(before)
+    and slot.sector >= before.layout.root()
+    and is_vacant_at(after, slot.sector, slot.position)
+    and (is_taken(before, after, slot.sector)
+      or (chain_from(before, folder).has(slot.sector) and is_in_use(before, slot.sector)))
+    and every number in before.layout.root()..before.layout.sector_count {
+      if is_in_use(before, number) {
+        is_in_use(after, number)
+          and (chain_from(before, folder).has(number) or after.at(number) == before.at(number))
+          and every position in 0..4 {
+            entry_at(after, number, position) == entry_at(before, number, position)
+          }
+      } else {
+        not is_in_use(after, number)
+          or every position in 0..4 { is_vacant_at(after, number, position) }
+      }
+    }
 }
 
 // Every sector that a commit allocates is taken here.

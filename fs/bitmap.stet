@@ -206,6 +206,10 @@ pub fn allocate_one(edit view: View) -> Int fails Error { allocate(edit view, 1)
 // Tests a run that was read from the volume. Free sectors are refused because the overlay may have
 // dropped their bytes.
 pub fn check_allocated(view: View, run: Run) fails Error {
+  claim succeeds
+    == (view.layout.root() < run.start < run.end
+      and every number in run.start..run.end { is_in_use(view, number) })
+
   area = view.layout.data_area()
   if not (area.start <= run.start < run.end <= area.end) or find(view, run, :free) < run.end {
     fail :damaged("something refers to unallocated space at sector {run.start}")

@@ -62,6 +62,9 @@ pub spec fn has_writes(view: View, writes: [Write]) -> Bool {
 pub fn next(view: View, number: Int) -> Int { view.sector(number).load_le32(0) }
 
 pub fn set_next(edit view: View, number: Int, link: Int) {
+  claim view.has_base_of(old view) and view.at(number)[4..] == (old view).at(number)[4..]
+  claim every other: Int { other == number or view.at(other) == (old view).at(other) }
+
   view.edit_sector(number).store_le32(0, u32(link))
 }
 

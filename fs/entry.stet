@@ -31,14 +31,28 @@ pub fn is_name(name: Str) -> Bool {
   1 <= name.size <= max_name_size and name != "." and name != ".." and not name.has('/')
 }
 
+// Whether these bytes are an entry with this name, as FORMAT.md describes it.
+pub spec fn is_named(bytes: [u8], name: [u8]) -> Bool {
+  bytes.size == 127
+    and bytes[0] != 0
+    and bytes[21] == name.size
+    and name.size <= 105
+    and bytes[22..22 + name.size] == name
+}
+
 pub fn is_vacant(bytes: [u8]) -> Bool { bytes[0] == Int(Kind.vacant) }
 
 // Lets a search pass over an entry without decoding it.
 pub fn has_name(bytes: [u8], name: Str) -> Bool {
+  require bytes.size == entry_size
+  claim result == is_named(bytes, name)
+
   bytes[name_size_at] == name.size and bytes[name_at..].starts_with(name) and not is_vacant(bytes)
 }
 
 pub fn Entry.encode(self) -> [u8; entry_size] {
+  claim is_named(result, @name)
+
   var bytes = [u8(0); entry_size]
   match @node {
     :file(location) => {
@@ -61,6 +75,7 @@ pub fn Entry.encode(self) -> [u8; entry_size] {
 
 pub fn Entry.decode(bytes: [u8]) -> Entry fails Error {
   require bytes.size == entry_size
+  claim if succeeds { is_named(bytes, result.name) }
 
   name = decode_name(bytes) else fail :damaged("an entry has a bad name")
   node: Node = match Kind.all.get(bytes[0]) {

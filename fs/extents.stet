@@ -33,6 +33,11 @@ pub fn Extents.load(view: View, location: Location) -> Extents fails Error {
 
 // Writes the chain, and returns what the file's entry should say.
 pub fn Extents.store(self, edit view: View) -> Location {
+  claim view.has_base_of(old view)
+  claim every number: Int {
+    @index.has(number) or view.at(number) == (old view).at(number)
+  }
+
   first = @runs.first() else return Location {}
   for write in chain.write_pairs(@runs[1..].map(run => (run.start, run.end)), @index) {
     view.draft[write.number] = write.bytes

@@ -2,15 +2,15 @@
 
 import ../block/sectors { Run, Sector, blank, sector_size }
 import ../errors { Error }
-import ./bitmap
-import ./chain { link_size }
-import ./entry { Entry, entry_size, has_name, is_vacant }
+import ./bitmap { is_in_use }
+import ./chain { chain_from, link_size }
+import ./entry { Entry, entry_size, has_name, is_named, is_vacant }
 import ./view { View }
 
 const slots_per_sector = (sector_size - link_size) / entry_size
 
 // A place for one entry.
-pub data Slot { sector: Int, position: Int }
+pub data Slot { sector: Int, position: Int } where 0 <= position < slots_per_sector
 
 // An entry, and where it is.
 pub data Found { folder: Int, slot: Slot, entry: Entry }
@@ -19,7 +19,45 @@ fn slot_bytes(sector: Sector, position: Int) -> edit [u8] {
   sector[link_size..].chunk(position, entry_size)
 }
 
+pub spec fn entry_at(view: View, sector: Int, position: Int) -> [u8] {
+  if 0 <= position < 4 { view.at(sector)[4 + 127 * position..131 + 127 * position] } else { [] }
+}
+
+pub spec fn is_vacant_at(view: View, sector: Int, position: Int) -> Bool {
+  entry_at(view, sector, position).get(0) == 0
+}
+
+// Whether a whole chain begins here, in sectors that a folder may have.
+pub spec fn is_folder(view: View, folder: Int) -> Bool {
+  folder != 0
+    and chain.is_chain(view, folder, chain_from(view, folder))
+    and every number in chain_from(view, folder) {
+      number >= view.layout.root() and is_in_use(view, number)
+    }
+}
+
+pub spec fn has_slot(view: View, folder: Int, slot: Slot) -> Bool {
+  chain_from(view, folder).has(slot.sector)
+}
+
+pub spec fn is_found(view: View, found: Found, name: [u8]) -> Bool {
+  is_folder(view, found.folder)
+    and has_slot(view, found.folder, found.slot)
+    and is_named(entry_at(view, found.slot.sector, found.slot.position), name)
+    and found.entry.name == name
+}
+
+// Whether the two views have the same bitmap and sectors, apart from this one.
+pub spec fn differs_only_in(before: View, after: View, sector: Int) -> Bool {
+  after.has_base_of(before)
+    and every number: Int { number == sector or after.at(number) == before.at(number) }
+}
+
 pub fn sectors_of(view: View, folder: Int) -> List<Int> fails Error {
+  claim if succeeds {
+    is_folder(view, folder) and result == chain_from(view, folder)
+  }
+
   if folder == chain.no_link { fail :damaged("a folder has no sectors") }
 
   numbers = chain.follow(view, folder)
@@ -31,15 +69,26 @@ pub fn sectors_of(view: View, folder: Int) -> List<Int> fails Error {
 }
 
 pub fn find(view: View, folder: Int, name: Str) -> Found? fails Error {
+  claim if succeeds { is_folder(view, folder) }
+  claim if succeeds and result is some(found) {
+    found.folder == folder and is_found(view, found, name)
+  }
+
   slot = try find_slot(view, folder, bytes => has_name(bytes, name))
   Found { folder, slot, entry: Entry.decode(slot_bytes(view.sector(slot.sector), slot.position)) }
 }
 
 pub fn find_vacant(view: View, folder: Int) -> Slot? fails Error {
+  claim if succeeds and result is some(slot) {
+    has_slot(view, folder, slot) and is_vacant_at(view, slot.sector, slot.position)
+  }
+
   find_slot(view, folder, is_vacant)
 }
 
 pub fn is_slot_vacant(view: View, slot: Slot) -> Bool {
+  claim result == is_vacant_at(view, slot.sector, slot.position)
+
   is_vacant(slot_bytes(view.sector(slot.sector), slot.position))
 }
 
@@ -73,6 +122,13 @@ pub fn create(edit view: View) -> Int fails Error {
 }
 
 pub fn put(edit view: View, slot: Slot, entry: Entry) {
+  claim differs_only_in(old view, view, slot.sector)
+  claim is_named(entry_at(view, slot.sector, slot.position), entry.name)
+  claim every other in 0..4 {
+    other == slot.position
+      or entry_at(view, slot.sector, other) == entry_at(old view, slot.sector, other)
+  }
+
   edit bytes = view.edit_sector(slot.sector)
   slot_bytes(edit bytes, slot.position).copy_from(entry.encode())
 }
@@ -88,6 +144,17 @@ pub fn make_room(edit view: View, folder: Int) -> Slot fails Error {
 
 // Empties a newly allocated sector, and adds it to a folder's chain.
 pub fn link(edit view: View, sector: Int, after: Int) {
+  require sector != after
+  claim view.has_base_of(old view)
+  claim every number: Int {
+    number == sector or number == after or view.at(number) == (old view).at(number)
+  }
+
+  claim every position in 0..4 {
+    is_vacant_at(view, sector, position)
+      and entry_at(view, after, position) == entry_at(old view, after, position)
+  }
+
   view.draft[sector] = blank
   chain.set_next(edit view, sector, chain.next(view, after))
   chain.set_next(edit view, after, sector)

@@ -34,6 +34,8 @@ pub fn Route.name(self) -> Str { @names[@names.size - 1] }
 
 // Returns the entry at the end of a route, which mustn't be the root's.
 pub fn locate(view: View, route: Route) -> Found? fails Error {
+  claim if succeeds and result is some(found) { folders.is_found(view, found, route.name()) }
+
   var folder = view.layout.root()
   for name in route.parent().names {
     :folder(inner) = (try folders.find(view, folder, name)).entry.node else return none
