@@ -14,7 +14,7 @@ import ../fs/extents { Extents, Location }
 import ../fs/folders { Found, entry_at, is_vacant_at }
 import ../fs/paths { Route }
 import ../fs/view { View }
-import ../fs/volume
+import ../fs/volume { removes_only }
 import ./placement { only_takes, place_entry, place_file, place_folder }
 import ./session { Session }
 
@@ -37,6 +37,18 @@ pub fn plan_commit(edit real: View, session: Session, chosen: [Route]) fails Err
 // Then a folder is left alone, and a file keeps its entry, while its extents are freed and
 // returned.
 fn clear_old_version(edit real: View, session: Session, route: Route) -> Extents fails Error {
+  claim if succeeds {
+    if paths.locate(old real, route) returns some(found) {
+      if found.entry.node is :file(location) {
+        Extents.load(old real, location) returns file and removes_only(old real, real, found, file)
+      } else {
+        removes_only(old real, real, found, Extents {})
+      }
+    } else {
+      identical(real, old real)
+    }
+  }
+
   current = paths.locate(session.view, route)
   stored = paths.locate(real, route) else {
     if current is none { fail :missing("{route}") }
@@ -112,7 +124,7 @@ fn add_folder(edit real: View, session: Session, parent: Int, source: Found, fol
   slot = place_entry(edit real, session, parent, source)
   spec with_room = real
   folders.put(edit real, slot, Entry { name: source.entry.name, node: :folder(placed) })
-  proof bitmap_is_kept(with_room, real)
+  proof bitmap.bitmap_is_kept(with_room, real)
   placed
 }
 
@@ -133,13 +145,13 @@ fn add_file(
   file = place_file(edit real, session, Extents.load(session.view, location), previous)
   spec with_data = real
   placed = file.store(edit real)
-  proof bitmap_is_kept(with_data, real)
+  proof bitmap.bitmap_is_kept(with_data, real)
   prove only_takes(old real, real)
   proof folder_is_kept(old real, real, parent)
   slot = stored?.slot else { place_entry(edit real, session, parent, source) }
   spec with_room = real
   folders.put(edit real, slot, Entry { name, node: :file(placed) })
-  proof bitmap_is_kept(with_room, real)
+  proof bitmap.bitmap_is_kept(with_room, real)
   file
 }
 

@@ -143,6 +143,15 @@ pub fn mark(edit view: View, run: Run, state: State) {
   }
 }
 
+// Whether every sector that's in use was before too, with the same bytes unless it's the bitmap's.
+pub spec fn only_frees(before: View, after: View) -> Bool {
+  after.has_base_of(before) and every number in before.layout.root()..before.layout.sector_count {
+    if is_in_use(after, number) {
+      is_in_use(before, number) and after.at(number) == before.at(number)
+    }
+  }
+}
+
 // Whether all that has changed is the run's bits, which are now in this state.
 pub spec fn has_marked(before: View, after: View, run: Run, state: State) -> Bool {
   after.has_base_of(before)
@@ -302,4 +311,10 @@ proof fn word_has_bits(bits: Sector, offset: Int) {
   prove every bit in 0..64 {
     has_bit(word, bit) == (((byte_of(word, bit / 8) >> (bit % 8)) & 1) == 1)
   } by bits
+}
+
+pub proof fn bitmap_is_kept(before: View, after: View) {
+  require after.has_base_of(before),
+    every number in 1..before.layout.root() { after.at(number) == before.at(number) }
+  claim every number: Int { is_in_use(after, number) == is_in_use(before, number) }
 }

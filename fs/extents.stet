@@ -2,7 +2,7 @@
 
 import ../block/sectors { Run, add_run, covers, padded, sector_size }
 import ../errors { Error }
-import ./bitmap
+import ./bitmap { is_in_use }
 import ./chain
 import ./view { View }
 
@@ -53,10 +53,28 @@ pub fn Extents.index_needed(self) -> Int { chain.sectors_for_pairs(max(@runs.siz
 pub spec fn Extents.owns(self, number: Int) -> Bool { covers(@runs, number) or @index.has(number) }
 
 // Returns every sector that the file takes up.
-pub fn Extents.owned(self) -> List<Run> { @runs + @index.map(Run.of_one) }
+pub fn Extents.owned(self) -> List<Run> {
+  claim every number: Int { covers(result, number) == @owns(number) }
+
+  @runs + @index.map(Run.of_one)
+}
 
 pub fn Extents.release(self, edit view: View) {
-  for run in @owned() { bitmap.mark(edit view, run, :free) }
+  claim bitmap.only_frees(old view, view)
+  claim every number in view.layout.root() + 1..view.layout.sector_count {
+    is_in_use(view, number) == (is_in_use(old view, number) and not @owns(number))
+  }
+
+  runs = @owned()
+  for done, run in runs {
+    invariant bitmap.only_frees(old view, view)
+    invariant every number in view.layout.root() + 1..view.layout.sector_count {
+      is_in_use(view, number) == (is_in_use(old view, number) and not covers(runs[..done], number))
+    }
+
+    if run.end > view.layout.sector_count { panic("a file's runs were checked when it was loaded") }
+    bitmap.mark(edit view, run, :free)
+  }
 }
 
 pub fn Extents.contents(self, view: View) -> List<u8> {

@@ -27,6 +27,10 @@ pub spec fn is_vacant_at(view: View, sector: Int, position: Int) -> Bool {
   entry_at(view, sector, position).get(0) == 0
 }
 
+pub spec fn is_unused(view: View, sector: Int) -> Bool {
+  every position in 0..4 { is_vacant_at(view, sector, position) }
+}
+
 // Whether a whole chain begins here, in sectors that a folder may have.
 pub spec fn is_folder(view: View, folder: Int) -> Bool {
   folder != 0
@@ -62,7 +66,10 @@ pub fn sectors_of(view: View, folder: Int) -> List<Int> fails Error {
 
   numbers = chain.follow(view, folder)
   for number in numbers {
-    if number != view.layout.root() { bitmap.check_allocated(view, Run.of_one(number)) }
+    // The root's first sector is never freed, so it can't be a later one of some other folder.
+    if number != folder or number != view.layout.root() {
+      bitmap.check_allocated(view, Run.of_one(number))
+    }
   }
 
   numbers
@@ -105,10 +112,23 @@ fn find_slot(view: View, folder: Int, matches: fn([u8]) -> Bool) -> Slot? fails 
 
 // Returns a folder's entries, sorted by name.
 pub fn entries(view: View, folder: Int) -> List<Entry> fails Error {
+  claim if succeeds {
+    result.is_empty() == every number in chain_from(view, folder) { is_unused(view, number) }
+  }
+
   var found = List<Entry>()
-  for sector in sectors_of(view, folder) {
-    for bytes in view.sector(sector)[link_size..].chunks(entry_size) {
-      if not is_vacant(bytes) { found.push(Entry.decode(bytes)) }
+  numbers = sectors_of(view, folder)
+  for done, sector in numbers {
+    invariant found.is_empty() == every number in numbers[..done] { is_unused(view, number) }
+
+    spec was_empty = found.is_empty()
+    bytes = view.sector(sector)
+    for position in 0..slots_per_sector {
+      invariant found.is_empty()
+        == (was_empty and every earlier in 0..position { is_vacant_at(view, sector, earlier) })
+
+      slot = slot_bytes(bytes, position)
+      if not is_vacant(slot) { found.push(Entry.decode(slot)) }
     }
   }
 
@@ -162,20 +182,104 @@ pub fn link(edit view: View, sector: Int, after: Int) {
 
 // Removes an entry, but not the file or folder that it leads to.
 pub fn remove(edit view: View, found: Found) fails Error {
-  sector = found.slot.sector
-  edit bytes = view.edit_sector(sector)
-  slot_bytes(edit bytes, found.slot.position).fill(0)
-  is_unused = bytes[link_size..].chunks(entry_size).all(is_vacant)
-  if sector == found.folder or not is_unused { return }
+  claim if succeeds and found.slot.sector >= view.layout.root() {
+    has_removed(old view, view, found)
+  }
 
+  sector = found.slot.sector
+  is_last = vacate(edit view, found.slot)
+  if sector == found.folder or not is_last { return }
+
+  spec vacated = view
   numbers = sectors_of(view, found.folder)
+  proof if sector >= view.layout.root() {
+    bitmap.bitmap_is_kept(old view, view)
+    links_are_kept(old view, view, found.folder)
+  }
+
   position = numbers.find(sector) else panic("an entry is in the folder where it was found")
   chain.set_next(edit view, numbers[position - 1], chain.next(view, sector))
+  proof bitmap.bitmap_is_kept(vacated, view)
+  prove every number in view.layout.root()..view.layout.sector_count {
+    every slot in 0..4 {
+      entry_at(view, number, slot) == entry_at(vacated, number, slot)
+    }
+  }
+
   release(edit view, sector)
+}
+
+// Whether no entry but this one has gone, and no sector but its own, which had no other. The only
+// other sector that may change is one that linked to it.
+pub spec fn has_removed(before: View, after: View, found: Found) -> Bool {
+  after.has_base_of(before) and every number in before.layout.root()..before.layout.sector_count {
+    if is_in_use(after, number) {
+      is_in_use(before, number)
+        and (number == found.slot.sector
+          or after.at(number) == before.at(number)
+          or (is_folder(before, found.folder) and chain_from(before, found.folder).has(number)))
+        and every position in 0..4 {
+          if found.slot.is_at(number, position) {
+            is_vacant_at(after, number, position)
+          } else {
+            entry_at(after, number, position) == entry_at(before, number, position)
+          }
+        }
+    } else {
+      not is_in_use(before, number)
+        or (number == found.slot.sector and every position in 0..4 {
+          position == found.slot.position or is_vacant_at(before, number, position)
+        })
+    }
+  }
+}
+
+pub spec fn Slot.is_at(self, sector: Int, position: Int) -> Bool {
+  @sector == sector and @position == position
+}
+
+// Returns whether that was the sector's last entry.
+fn vacate(edit view: View, slot: Slot) -> Bool {
+  claim differs_only_in(old view, view, slot.sector)
+  claim chain.link_in(view.at(slot.sector)) == chain.link_in((old view).at(slot.sector))
+  claim is_vacant_at(view, slot.sector, slot.position) and result == is_unused(view, slot.sector)
+  claim every other in 0..4 {
+    other == slot.position
+      or entry_at(view, slot.sector, other) == entry_at(old view, slot.sector, other)
+  }
+
+  edit bytes = view.edit_sector(slot.sector)
+  slot_bytes(edit bytes, slot.position).fill(0)
+  for position in 0..slots_per_sector {
+    if not is_vacant(slot_bytes(bytes, position)) { return false }
+  }
+
+  true
 }
 
 // Frees a folder's sector, and takes back the draft's changes to it.
 pub fn release(edit view: View, sector: Int) {
+  require view.layout.root() < sector < view.layout.sector_count
+  claim bitmap.only_frees(old view, view)
+  claim every number: Int {
+    is_in_use(view, number) == (is_in_use(old view, number) and number != sector)
+  }
+
   bitmap.mark(edit view, Run.of_one(sector), :free)
   view.draft.swap_remove(sector)
+}
+
+// If a folder is whole now, and no link in use has changed, then it had the same sectors before.
+pub proof fn links_are_kept(before: View, after: View, folder: Int) {
+  require is_folder(after, folder), after.has_base_of(before)
+  require every number in before.layout.root()..before.layout.sector_count {
+    if is_in_use(after, number) {
+      is_in_use(before, number)
+        and chain.link_in(before.at(number)) == chain.link_in(after.at(number))
+    }
+  }
+
+  claim is_folder(before, folder) and chain_from(before, folder) == chain_from(after, folder)
+
+  chain.chain_is_unique(before, folder, chain_from(after, folder))
 }

@@ -3,10 +3,11 @@
 import ../block/disk { Disk }
 import ../block/sectors { Patch }
 import ../errors { Error }
-import ./bitmap
+import ./bitmap { is_in_use }
+import ./chain { chain_from }
 import ./entry { Entry }
 import ./extents { Extents, Location }
-import ./folders { Found, Slot }
+import ./folders { Found, Slot, entry_at, is_vacant_at }
 import ./layout { Layout, SectorCount }
 import ./paths { Route }
 import ./view { View }
@@ -110,15 +111,58 @@ pub fn Volume.rename(edit self, old_path: Str, new_path: Str) fails Error {
 
 // Removes the entry that was found at a route, and frees its sectors.
 pub fn delete(edit view: View, found: Found, route: Route) fails Error {
+  claim if succeeds
+      and folders.is_folder(old view, found.folder)
+      and folders.has_slot(old view, found.folder, found.slot) {
+    if found.entry.node is :file(location) {
+      Extents.load(old view, location) returns file and removes_only(old view, view, found, file)
+    } else {
+      removes_only(old view, view, found, Extents {})
+    }
+  }
+
   match found.entry.node {
     :file(location) => Extents.load(view, location).release(edit view)
     :folder(folder) => {
       if not folders.entries(view, folder).is_empty() { fail :not_empty("{route}") }
-      for sector in folders.sectors_of(view, folder) { folders.release(edit view, sector) }
+      for sector in folders.sectors_of(view, folder) {
+        invariant bitmap.only_frees(old view, view)
+        invariant every number in view.layout.root()..view.layout.sector_count {
+          is_in_use(view, number)
+            or not is_in_use(old view, number)
+            or folders.is_unused(old view, number)
+        }
+
+        folders.release(edit view, sector)
+      }
     }
   }
 
+  proof if folders.is_folder(view, found.folder) {
+    folders.links_are_kept(old view, view, found.folder)
+  }
+
   folders.remove(edit view, found)
+}
+
+// Whether all that may have gone is this entry, this file's sectors, and sectors that had no other
+// entry. Nothing is new, and the only sectors in use that changed are the bitmap's and the
+// folder's.
+pub spec fn removes_only(before: View, after: View, found: Found, file: Extents) -> Bool {
+  after.has_base_of(before) and every number in before.layout.root()..before.layout.sector_count {
+    if is_in_use(after, number) {
+      is_in_use(before, number)
+        and (chain_from(before, found.folder).has(number) or after.at(number) == before.at(number))
+        and every position in 0..4 {
+          entry_at(after, number, position) == entry_at(before, number, position)
+            or (found.slot.is_at(number, position) and is_vacant_at(after, number, position))
+        }
+    } else {
+      not is_in_use(before, number) or file.owns(number) or every position in 0..4 {
+        found.slot.is_at(number, position) or is_vacant_at(before, number, position)
+      }
+    }
+  }
 }
 
 // Runs an operation on a draft, and stores what it wrote if it succeeds.

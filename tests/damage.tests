@@ -39,6 +39,13 @@ test "a folder that leads nowhere, or back to the root, is refused" {
   expect kiosk.uncommitted("") fails :damaged(_)
 }
 
+test "a folder whose chain runs on into the root is refused, so the root can't be freed" {
+  var kiosk = new_kiosk(), app = kiosk.read_sectors(3, 1)
+  app.store_le32(0, 2)
+  kiosk.write_sectors(3, app)
+  expect kiosk.rename("app/app", "other") fails :damaged(_)
+}
+
 test "a new folder whose entry points outside the volume isn't committed" {
   var kiosk = new_kiosk()
   kiosk.make_folder("ventas")

@@ -7,12 +7,6 @@ proof fn folder_is_kept(before: View, after: View, folder: Int) {
   chain.chain_is_kept(before, after, folder, chain_from(before, folder))
 }
 
-proof fn bitmap_is_kept(before: View, after: View) {
-  require after.has_base_of(before),
-    every number in 1..before.layout.root() { after.at(number) == before.at(number) }
-  claim every number: Int { is_in_use(after, number) == is_in_use(before, number) }
-}
-
 proof fn name_is_among(before: View, after: View, some_names: [Str], names: [Str]) {
   require adds_only(before, after, some_names, Extents {}),
     every name in some_names { names.has(name) }
