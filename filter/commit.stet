@@ -18,35 +18,101 @@ import ../fs/volume { removes_only }
 import ./placement { only_takes, place_entry, place_file, place_folder }
 import ./session { Session }
 
+// The sectors of the chosen files: those that they had, and those that they have now.
+pub spec data Versions { removed: List<Extents>, added: List<Extents> }
+
 // Leaves the plan in the draft of `real`.
-pub fn plan_commit(edit real: View, session: Session, chosen: [Route]) fails Error {
+pub fn plan_commit(edit real: View, session: Session, chosen: [Route]) -> ProofOnly<Versions>
+    fails Error {
+  proved require real.overlay is none
+
+  // No neighbor's entry is lost or changed, and none comes along from the session.
+  claim if succeeds {
+    has_other_entries_of(real, old real, names_in(chosen), result.removed)
+  }
+
+  claim if succeeds {
+    has_other_entries_of(old real, real, names_in(chosen), result.added)
+  }
+
   // In this order, a folder comes before what it holds.
   var routes = chosen.sorted_by(route => route.names[..])
   routes.dedup()
+  spec names = names_in(chosen)
+  prove every route in routes { chosen.has(route) }
+  prove every route in routes {
+    every name in route.names { names.has(name) }
+  }
 
   // All old versions go first, since any new one may want their space, as it does after a rename.
   var previous = List.filled(routes.size, Extents {})
-  for i, route in reverse routes { previous[i] = clear_old_version(edit real, session, route) }
-  for i, route in routes { _ = add_new_version(edit real, session, route, previous[i]) }
+  spec var versions = Versions { removed: [], added: [] }
+  for i, route in reverse routes {
+    invariant versions.agree(old real, real, names)
+
+    spec earlier = real
+    previous[i] = clear_old_version(edit real, session, route)
+    prove route.names.size > 0 and names.has(route.names[route.names.size - 1])
+    proof removal_is_added(old real, earlier, real, names, versions, route.name(), previous[i])
+    spec versions.removed += [previous[i]]
+  }
+
+  for i, route in routes {
+    invariant versions.agree(old real, real, names)
+
+    spec earlier = real
+    file = add_new_version(edit real, session, route, previous[i])
+    proof addition_is_added(old real, earlier, real, names, versions, route.names, file)
+    spec versions.added += [file]
+  }
+
+  spec planned = real
+  drop_unchanged(edit real)
+  proof bitmap.bitmap_is_kept(planned, real)
+  proof_only(versions)
+}
+
+pub spec fn names_in(routes: [Route]) -> [Str] { routes.flat_map(route => route.names) }
+
+// Whether a volume has each entry that another has under some other name than these, in the same
+// place. The sectors of these files hold data, and are left out.
+pub spec fn has_other_entries_of(view: View, other: View, names: [Str], files: [Extents]) -> Bool {
+  every number in other.layout.root()..other.layout.sector_count {
+    if is_in_use(other, number) and not any file in files { file.owns(number) } {
+      every position in 0..4 {
+        is_open_to(other, number, position, names)
+          or (is_in_use(view, number)
+            and entry_at(view, number, position) == entry_at(other, number, position))
+      }
+    }
+  }
+}
+
+fn drop_unchanged(edit real: View) {
+  proved require real.overlay is none
+  claim real.has_base_of(old real)
+    and every number: Int { real.at(number) == (old real).at(number) }
 
   disk = real.disk
-  real.draft.retain((number, bytes) => bytes != disk[number])
+  real.draft.retain((number, bytes) => disk.get(number) != bytes)
 }
 
 // Removes what the real volume has at a route, unless the session has the same kind of thing there.
-// Then a folder is left alone, and a file keeps its entry, while its extents are freed and
-// returned.
+// Then a folder is left alone, and a file keeps its entry. Returns a file's extents, which are
+// freed.
 fn clear_old_version(edit real: View, session: Session, route: Route) -> Extents fails Error {
   claim if succeeds {
     if paths.locate(old real, route) returns some(found) {
-      if found.entry.node is :file(location) {
-        Extents.load(old real, location) returns file and removes_only(old real, real, found, file)
-      } else {
-        removes_only(old real, real, found, Extents {})
-      }
+      removes_only(old real, real, found, result)
+        and volume.extents_of(old real, found) returns file
+        and result == file
     } else {
-      identical(real, old real)
+      identical(real, old real) and result == Extents {}
     }
+  }
+
+  claim if succeeds {
+    route.names.size > 0 and clears_only(old real, real, route.name(), result)
   }
 
   current = paths.locate(session.view, route)
@@ -55,14 +121,13 @@ fn clear_old_version(edit real: View, session: Session, route: Route) -> Extents
     return Extents {}
   }
 
+  file = volume.extents_of(real, stored)
   if current?.entry.is_folder() != stored.entry.is_folder() {
     volume.delete(edit real, stored, route)
-    return Extents {}
+  } else {
+    file.release(edit real)
   }
 
-  :file(location) = stored.entry.node else return Extents {}
-  file = Extents.load(real, location)
-  file.release(edit real)
   file
 }
 

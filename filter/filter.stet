@@ -109,7 +109,7 @@ fn Filter.plan(self, chosen: [Text]) -> Patch fails Error {
 
   session = @session()
   var real = @real_view()
-  plan_commit(edit real, session, chosen.map(path => Route.parse_below_root(path)))
+  _ = plan_commit(edit real, session, chosen.map(path => Route.parse_below_root(path)))
   take real.draft
 }
 

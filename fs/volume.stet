@@ -114,35 +114,52 @@ pub fn delete(edit view: View, found: Found, route: Route) fails Error {
   claim if succeeds
       and folders.is_folder(old view, found.folder)
       and folders.has_slot(old view, found.folder, found.slot) {
-    if found.entry.node is :file(location) {
-      Extents.load(old view, location) returns file and removes_only(old view, view, found, file)
-    } else {
-      removes_only(old view, view, found, Extents {})
+    extents_of(old view, found) returns file and removes_only(old view, view, found, file)
+  }
+
+  file = extents_of(view, found)
+  if found.entry.node is :folder(folder) {
+    if not folders.entries(view, folder).is_empty() { fail :not_empty("{route}") }
+    for sector in folders.sectors_of(view, folder) {
+      invariant has_freed(old view, view, file)
+
+      folders.release(edit view, sector)
     }
+  } else {
+    file.release(edit view)
   }
 
-  match found.entry.node {
-    :file(location) => Extents.load(view, location).release(edit view)
-    :folder(folder) => {
-      if not folders.entries(view, folder).is_empty() { fail :not_empty("{route}") }
-      for sector in folders.sectors_of(view, folder) {
-        invariant bitmap.only_frees(old view, view)
-        invariant every number in view.layout.root()..view.layout.sector_count {
-          is_in_use(view, number)
-            or not is_in_use(old view, number)
-            or folders.is_unused(old view, number)
-        }
-
-        folders.release(edit view, sector)
-      }
-    }
-  }
-
-  proof if folders.is_folder(view, found.folder) {
-    folders.links_are_kept(old view, view, found.folder)
-  }
-
+  spec released = view
   folders.remove(edit view, found)
+  proof removal_follows(old view, released, view, found, file)
+}
+
+// Whether all that has changed is that this file's sectors, or some with no entries, are free.
+spec fn has_freed(before: View, after: View, file: Extents) -> Bool {
+  bitmap.only_frees(before, after)
+    and every number in before.layout.root()..before.layout.sector_count {
+      is_in_use(after, number)
+        or not is_in_use(before, number)
+        or file.owns(number)
+        or folders.is_unused(before, number)
+    }
+}
+
+proof fn removal_follows(before: View, released: View, after: View, found: Found, file: Extents) {
+  require has_freed(before, released, file)
+  claim if folders.has_slot(before, found.folder, found.slot)
+      and folders.has_removed(released, after, found) {
+    removes_only(before, after, found, file)
+  }
+
+  if folders.is_folder(released, found.folder) {
+    folders.links_are_kept(before, released, found.folder)
+  }
+}
+
+// A folder has none.
+pub fn extents_of(view: View, found: Found) -> Extents fails Error {
+  if found.entry.node is :file(location) { Extents.load(view, location) } else { Extents {} }
 }
 
 // Whether all that may have gone is this entry, this file's sectors, and sectors that had no other
