@@ -1,9 +1,10 @@
 // A session can write any bytes to any sector, and that mustn't harm the real volume's other files.
 
-import frozen { Volume }
-import random
-import ./audit { expect_exact_bitmap }
+import frozen { Filter, Volume }
+import random { Rng }
+import ./audit { expect_exact_bitmap, spaces }
 import ./kiosks { factory_disk, filler, new_kiosk, tree }
+import ./steps { Step, take_step }
 
 test "a commit from a corrupted session changes nothing but the chosen path" (seed: Int) {
   var rng = random.new(seed), kiosk = new_kiosk()
@@ -28,6 +29,70 @@ test "a commit from a corrupted session changes nothing but the chosen path" (se
 
     others = tree(kiosk.disk()).filter((path, _) => path != "ventas" and path != "ventas/log")
     expect others == tree(factory_disk())
+    expect_exact_bitmap(kiosk.disk().image())
+  }
+}
+
+// It has a folder of two sectors, a folder in a folder, and a file with a chain.
+fn busy_kiosk() -> Filter {
+  var disk = factory_disk(64)
+  disk.make_folder("app/es")
+  for i in 0..3 {
+    for path in ["app/es/log", "app/films"] { disk.append_file(path, filler("{path} {i}", 1)) }
+  }
+
+  Filter.start(disk, 64)
+}
+
+const paths: List<Text> = [
+  "app", "app/es", "app/es/log", "app/films", "app/trailer", "app/app", "log", "app/es/app",
+]
+
+// Overwrites a link, a count, a bit or a field of an entry with a number that looks right.
+fn corrupt(edit rng: Rng, edit kiosk: Filter) {
+  chains = spaces(kiosk.disk().image()).values().flat_map(space => space.chain)
+  number = rng.choice(chains + [1]) else panic("there's always the bitmap")
+  var bytes = kiosk.read_sectors(number, 1)
+  at = if rng.chance(0.5) {
+    4 * rng.below(6)
+  } else {
+    4 + 127 * rng.below(4) + [0, 1, 2, 9, 13, 17, 21][rng.below(7)]
+  }
+
+  bytes[at] = u8(rng.below(if rng.chance(0.9) { 28 } else { 256 }))
+  kiosk.write_sectors(number, bytes)
+}
+
+test "a corrupted session can go on working and committing, and harms no other path" (seed: Int) {
+  var rng = random.new(seed), kiosk = busy_kiosk()
+  for _ in 0..60 {
+    (path, other) = (paths[rng.below(paths.size)], paths[rng.below(paths.size)])
+    if rng.chance(0.2) { corrupt(edit rng, edit kiosk) }
+    step: Step = match rng.below(12) {
+      0 => :write(path, filler("new", rng.below(4)))
+      1 => :append(path, filler("more", 1))
+      2 => :make_folder(path)
+      3 => :remove(path)
+      4 | 5 => :rename(path, other)
+      6 => :restart
+      7 | 8 => :commit([path, other])
+      else => :commit([path])
+    }
+
+    before = copy kiosk.disk()
+    chosen: List<Text> = if step is :commit(some_paths) { some_paths } else { [] }
+    take_step(edit kiosk, step) catch _ {
+      expect step is not :restart and kiosk.disk().sectors == before.sectors
+    }
+
+    _ = kiosk.uncommitted("") catch :damaged(_) { [] }
+
+    // All that may appear besides the chosen paths is the folders above them.
+    (earlier, now) = (tree(before), tree(kiosk.disk()))
+    expect earlier.all((each, contents) => chosen.has(each) or now.get(each) == some(contents))
+    expect now.all(
+      (each, _) => earlier.has(each) or chosen.any(below => "{below}/".starts_with("{each}/"))
+    )
     expect_exact_bitmap(kiosk.disk().image())
   }
 }
