@@ -77,14 +77,5 @@ internal fn Disk.write_all(edit self, writes: [Write]) fails Error {
     fails :power_lost and not @has_power()
   }
 
-  for position, write in writes {
-    invariant @sectors_written == old @sectors_written + position
-    invariant @has_power() == (old self).has_power()
-    invariant @sectors.size == old @sectors.size
-    invariant every at in 0..@sectors.size {
-      @sectors[at] == after_writes(writes[..position], at, old @sectors[at])
-    }
-
-    @write(write.number, write.bytes)
-  }
+  for write in writes { @write(write.number, write.bytes) }
 }

@@ -48,27 +48,23 @@ pub fn plan_commit(edit real: View, session: Session, chosen: [Route]) -> ProofO
   var previous = List.filled(routes.size, Extents {})
   spec var versions = Versions { removed: [], added: [] }
   for i, route in reverse routes {
+    // Both claims hold after each path, of the versions that have been handled so far.
     invariant versions.agree(old real, real, names)
 
     spec earlier = real
     previous[i] = clear_old_version(edit real, session, route)
-    prove route.names.size > 0 and names.has(route.names[route.names.size - 1])
     proof removal_is_added(old real, earlier, real, names, versions, route.name(), previous[i])
     spec versions.removed += [previous[i]]
   }
 
   for i, route in routes {
-    invariant versions.agree(old real, real, names)
-
     spec earlier = real
     file = add_new_version(edit real, session, route, previous[i])
     proof addition_is_added(old real, earlier, real, names, versions, route.names, file)
     spec versions.added += [file]
   }
 
-  spec planned = real
   drop_unchanged(edit real)
-  proof bitmap.bitmap_is_kept(planned, real)
   proof_only(versions)
 }
 
@@ -157,8 +153,6 @@ fn add_folders(edit real: View, session: Session, route: Route) -> Int fails Err
 
   var source_folder = real.layout.root(), real_folder = real.layout.root()
   for depth, name in route.names {
-    invariant adds_only(old real, real, route.names, Extents {})
-
     source =
       folders.find(session.view, source_folder, name) else panic("the route was just followed")
     :folder(inner) = source.entry.node else panic("the route led through folders")

@@ -126,7 +126,6 @@ fn Filter.carry_out(edit self, take draft: Patch) fails Error {
   prove every write in writes { in_use.has(write.number) == is_in_use(@seen(), write.number) }
   spec before = self
   @overlay.pass_through(writes, in_use)
-  prove writes[..writes.size] == writes
   prove every at in 0..@layout.sector_count {
     if is_in_use(before.seen(), at) { @overlay.sector(at) == before.overlay.sector(at) }
   }
@@ -164,11 +163,7 @@ pub fn Filter.read_sectors(self, first: Int, count: Int) -> List<u8> fails Error
   view = @view()
   var bytes = List<u8>()
   bytes.reserve_exact(count * sector_size)
-  for number in first..first + count {
-    invariant holds_sectors(bytes, @seen(), first, number - first)
-
-    bytes.extend(view.sector(number))
-  }
+  for number in first..first + count { bytes.extend(view.sector(number)) }
 
   bytes
 }

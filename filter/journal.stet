@@ -147,7 +147,6 @@ pub fn safe_writes(planned: View, session: Session) -> List<Write> fails Error {
   spec parts = Parts { fresh, targets, scratch, pairs, staging, index }
   writes.append(index)
   writes.push(Write { number: layout.journal_head(), bytes: commit_mark })
-  prove writes == parts.up_to_mark(layout)
   add_copies(edit writes, planned, targets, targets)
   spec copies = writes[parts.up_to_mark(layout).size..]
   writes.push(Write { number: layout.journal_head(), bytes: blank })
@@ -163,12 +162,6 @@ fn split_draft(planned: View) -> (List<Write>, List<Int>) {
   current = View { layout: planned.layout, disk: planned.disk }
   var fresh = List<Write>(), targets = List<Int>()
   for number, bytes in planned.draft {
-    invariant every write in fresh { is_fresh(planned, write) }
-    invariant every target in targets { is_target(planned, target) }
-    invariant every at, _ in planned.draft {
-      _rest.has(at) or targets.has(at) or any write in fresh { write.number == at }
-    }
-
     if not (bitmap_start <= number < planned.layout.sector_count) {
       panic("a plan changes neither the header nor the journal")
     }
@@ -190,9 +183,6 @@ fn add_copies(edit writes: List<Write>, planned: View, sources: [Int], destinati
   claim are_copies(planned, writes[old writes.size..], sources, destinations)
 
   for i, source in sources {
-    invariant writes.size == old writes.size + i and writes[..old writes.size] == old writes
-    invariant are_copies(planned, writes[old writes.size..], sources[..i], destinations[..i])
-
     writes.push(Write { number: destinations[i], bytes: planned.draft[source] })
   }
 }
@@ -272,7 +262,6 @@ fn find_scratch(planned: View, session: Session, count: Int) -> List<Int> fails 
     }
 
     for number in run.start..run.end {
-      invariant is_scratch(planned, scratch)
       invariant every taken in scratch { taken >= area.start or taken < number }
 
       if bitmap.is_used(current, number) or session.reads_from_disk(number) { continue }

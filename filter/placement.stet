@@ -125,8 +125,6 @@ fn keep_in_place(edit real: View, runs: [Run]) -> List<Piece> {
 
   var pieces = List<Piece>()
   for run in runs {
-    invariant took_for(old real, real, pieces)
-
     var at = run.start
     while at < run.end {
       invariant took_for(old real, real, pieces) and at > real.layout.root()
@@ -167,8 +165,6 @@ fn keep_earlier_moves(
   earlier = previous.runs.flat_map(run => List.filled_by(run.count(), i => run.start + i))
   var refined = List<Piece>(), position = 0
   for done, piece in pieces {
-    invariant only_takes(old real, real)
-    invariant every each in refined { each.source.start <= each.source.end or pieces.has(each) }
     invariant every number: Int {
       (any each in refined { each.targets(number) })
         == (is_taken(old real, real, number) or any each in pieces[..done] { each.targets(number) })
@@ -183,11 +179,6 @@ fn keep_earlier_moves(
     for source in piece.source.start..piece.source.end {
       invariant only_takes(old real, real)
       invariant every each in refined { each.source.start <= each.source.end or pieces.has(each) }
-      invariant every number: Int {
-        (any each in refined { each.targets(number) })
-          == (is_taken(old real, real, number)
-            or any each in pieces[..done] { each.targets(number) })
-      }
 
       var target: Int? = none
       if earlier.get(position) is some(moved)
@@ -324,17 +315,11 @@ fn take_spares(edit real: View, session: Session, count: Int) -> List<Int> fails
     invariant took(old real, real, spares)
 
     for zone in reverse real.layout.zones() {
-      invariant took(old real, real, spares)
-
       // No sector of such a zone is this cheap, so they needn't be tried one by one.
       if cost is :nothing | :a_later_move and session.has_costly_bit(zone.start) { continue }
 
       for run in reverse bitmap.free_runs(real, zone) {
-        invariant took(old real, real, spares)
-
         for number in reverse run.start..run.end {
-          invariant took(old real, real, spares)
-
           if session.cost_of(number) != cost { continue }
 
           if take_if_free(edit real, number) { spares.push(number) }

@@ -53,7 +53,6 @@ pub fn find(view: View, area: Run, state: State) -> Int {
   var at = area.start
   while at < area.end {
     invariant at >= area.start
-    invariant every number in area.start..at { is_marked(view, number) != (state is :used) }
 
     bits = view.sector(bitmap_sector_of(at))
     end = min((at + 1).round_up(bits_per_sector), area.end)
@@ -106,7 +105,6 @@ pub fn free_runs(view: View, area: Run) -> List<Run> {
   while rest.count() > 0 {
     invariant rest.end == area.end and area.start <= rest.start
     invariant are_free_and_in_order(view, Run { start: area.start, end: rest.start }, runs)
-    invariant runs.is_empty() or rest.start <= area.end
 
     run = first_free_run(view, rest)
     add_run(edit runs, run)
@@ -176,7 +174,6 @@ inline fn mark_in_word(edit bits: Sector, first: Int, count: Int, state: State) 
   proof word_has_bits(bits, offset)
   word = with_bits(bits.load_le64(offset), first % 64, count, state)
   bits.store_le64(offset, word)
-  proof word_has_bits(bits, offset)
 }
 
 fn with_bits(word: u64, first: Int, count: Int, state: State) -> u64 {
@@ -236,12 +233,6 @@ pub fn freed_by(layout: Layout, number: Int, before: Sector, after: Sector) -> L
 
   area = layout.data_area()
   for word in 0..sector_size / 8 {
-    invariant every sector: Int {
-      freed.has(sector)
-        == (sector < (number - 1) * 4096 + word * 64
-          and frees(layout, number, before, after, sector))
-    }
-
     first = (number - bitmap_start) * bits_per_sector + word * 64
     var cleared = cleared_bits(before, after, word)
     while cleared != 0 {

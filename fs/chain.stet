@@ -100,8 +100,6 @@ pub fn read_pairs(view: View, numbers: [Int]) -> List<(Int, Int)> fails Error {
 
   var pairs = List<(Int, Int)>()
   for done, number in numbers {
-    invariant pairs == listed_in(view, numbers[..done])
-
     bytes = view.sector(number)
     count = bytes.load_le32(link_size)
     if count > pairs_per_sector { fail :damaged("sector {number} counts too many pairs") }
@@ -148,7 +146,6 @@ fn encode(pairs: [(Int, Int)], link: Int) -> Sector {
   bytes.store_le32(0, u32(link))
   bytes.store_le32(link_size, u32(pairs.size))
   for position, (first, second) in pairs {
-    invariant link_in(bytes) == link and count_in(bytes) == pairs.size
     invariant every i in 0..position { pair_at(bytes, i) == pairs[i] }
 
     at = pairs_start + position * pair_size

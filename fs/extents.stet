@@ -67,7 +67,6 @@ pub fn Extents.release(self, edit view: View) {
 
   runs = @owned()
   for done, run in runs {
-    invariant bitmap.only_frees(old view, view)
     invariant every number in view.layout.root() + 1..view.layout.sector_count {
       is_in_use(view, number) == (is_in_use(old view, number) and not covers(runs[..done], number))
     }

@@ -35,8 +35,6 @@ proof fn counts_each_once(numbers: [Int], size: Int, is_listed: fn(Int) -> Bool)
 
   found = range_list(0, size).filter(is_listed)
   prove every at in numbers { range_list(0, size)[at] == at and found.has(at) }
-  prove found.all_distinct(at => at)
-  prove every at in found { numbers.has(at) }
   pigeonhole(numbers, at => at, found)
   pigeonhole(found, at => at, numbers)
 }

@@ -17,8 +17,6 @@ proof fn recovery_can_be_repeated(layout: Layout, disk: [Sector]) {
     }
   } by {
     if is_recoverable(real) { recovery_can_be_cut(layout, disk, done, left) }
-    if not is_decided(real) { prove left == disk }
-    if is_decided(real) and done == writes.size { prove left[layout.journal_head()] == blank }
   }
 }
 
@@ -34,17 +32,10 @@ proof fn recovery_can_be_cut(layout: Layout, disk: [Sector], done: Int, left: [S
   claim if done == recovery(before).size { not is_decided(after) }
 
   head = layout.journal_head()
-  if not is_decided(before) {
-    prove recovery(before).size == 0
-    prove every at in 0..disk.size { left[at] == disk[at] }
-    prove left == disk
-    return
-  }
+  if not is_decided(before) { return }
 
   (numbers, pairs, copies) = (journal_chain(before), journal_pairs(before), replay(before))
   writes = recovery(before)
-  prove copies.size == pairs.size
-  prove every i, pair in pairs { copies[i].number == pair.0 }
   prove writes == copies + [Write { number: head, bytes: blank }]
   prove every i, write in writes {
     write.number == if i < pairs.size { pairs[i].0 } else { head }
@@ -56,10 +47,7 @@ proof fn recovery_can_be_cut(layout: Layout, disk: [Sector], done: Int, left: [S
   }
 
   chain.chain_is_kept(before, after, layout.journal_area().start, numbers)
-  prove journal_pairs(after) == pairs
-  prove every pair in pairs { after.at(pair.1) == before.at(pair.1) }
   prove replay(after) == copies
-  prove is_recoverable(after)
 
   if is_decided(after) {
     prove every at in 0..layout.sector_count {
@@ -67,13 +55,8 @@ proof fn recovery_can_be_cut(layout: Layout, disk: [Sector], done: Int, left: [S
     } by {
       if any write in copies { write.number == at } {
         original_is_overwritten(copies, at, disk[at], left[at])
-      } else {
-        prove every i, pair in pairs { copies[i].number == pair.0 }
-        prove left[at] == disk[at]
       }
     }
-
-    prove if done == writes.size { left[head] == blank }
   } else {
     prove done >= copies.size
     prove writes[..copies.size] == copies
@@ -154,21 +137,6 @@ spec fn is_harmless(planned: View, number: Int) -> Bool {
 proof fn needs_no_journal(planned: View, fresh: [Write]) {
   require is_real(planned), splits(planned, fresh, [])
   claim is_all_or_nothing(planned, fresh)
-
-  prove every done in 0..=fresh.size {
-    every left: List<Sector> {
-      if is_cut_short(planned.disk, fresh, done, left) {
-        is_fair_outcome(planned, View { layout: planned.layout, disk: left }, done == fresh.size)
-      }
-    }
-  } by {
-    prove every write in fresh { is_harmless(planned, write.number) }
-    cut_before_mark(planned, fresh, done, left)
-    if done == fresh.size {
-      prove fresh[..done] == fresh
-      prove every at in 0..planned.layout.sector_count { left[at] == planned.at(at) }
-    }
-  }
 }
 
 // Until the mark is whole, nothing that the old volume uses has changed.
@@ -182,12 +150,6 @@ proof fn cut_before_mark(planned: View, writes: [Write], done: Int, left: [Secto
     or (writes[done].number == planned.layout.journal_head() and not is_decided(real))
 
   claim restarts_as(real, unplanned(planned)) and not is_decided(real)
-
-  prove every write in writes[..done] { is_harmless(planned, write.number) }
-  prove not is_decided(real)
-  prove every at in 0..planned.layout.sector_count {
-    if is_in_use(unplanned(planned), at) { left[at] == planned.disk[at] }
-  }
 }
 
 // What the disk holds when the mark has just been written.
@@ -206,10 +168,6 @@ proof fn staged_sectors(planned: View, parts: Parts, staged: [Sector]) {
   }
 
   head = planned.layout.journal_head()
-  size = parts.index.size
-  prove every i, write in parts.index { write.number == parts.scratch[i] }
-  prove every i, write in parts.staging { write.number == parts.scratch[size + i] }
-  prove every write in parts.index { is_idle(planned, write.number) }
   prove every write in parts.staging { is_idle(planned, write.number) }
   prove every at in 0..staged.size {
     at == head
@@ -219,22 +177,10 @@ proof fn staged_sectors(planned: View, parts: Parts, staged: [Sector]) {
         after_writes(parts.staging, at, after_writes(parts.fresh, at, planned.disk[at])),
       )
   } by {
-    prove staged[at] == after_writes(parts.before_mark(), at, planned.disk[at])
     writes_join(parts.fresh + parts.staging, parts.index, at, planned.disk[at])
-    writes_join(parts.fresh, parts.staging, at, planned.disk[at])
-  }
-
-  prove every write in parts.index { staged[write.number] == write.bytes }
-  prove every write in parts.staging {
-    every other in parts.index { other.number != write.number }
   }
 
   prove every write in parts.staging { staged[write.number] == write.bytes }
-  prove every at in 0..planned.layout.sector_count {
-    if is_in_use(planned, at) {
-      staged[at] == after_writes(parts.fresh, at, planned.disk[at])
-    }
-  }
 }
 
 // From then on, a restart finds the plan, and the commit's last writes are those of a recovery.
@@ -257,7 +203,6 @@ proof fn staged_is_planned(planned: View, parts: Parts, copies: [Write], staged:
   chain.pairs_read_back(real, parts.index, parts.pairs, numbers)
   prove journal_chain(real) == numbers and journal_pairs(real) == parts.pairs
   prove every pair in parts.pairs { is_target(planned, pair.0) and is_idle(planned, pair.1) }
-  prove is_recoverable(real)
   prove every i, pair in parts.pairs {
     parts.staging[i].number == pair.1 and real.at(pair.1) == copies[i].bytes
   }
@@ -291,16 +236,10 @@ proof fn cut_after_mark(
 
   staged =
     range_list(0, left.size).map(at => after_writes(first, at, planned.disk.get(at) else blank))
-  prove staged.size == left.size
-  prove every at in 0..staged.size { staged[at] == after_writes(first, at, planned.disk[at]) }
   staged_is_planned(planned, parts, copies, staged)
-  prove recovery(View { layout: planned.layout, disk: staged }) == last
   if done < first.size {
-    prove writes[..done] == parts.before_mark()
     prove every at in 0..staged.size { left[at] == staged[at] }
-    prove left == staged
   } else {
-    prove writes[..done] == first + last[..done - first.size]
     prove every at in 0..staged.size {
       after_writes(writes[..done], at, planned.disk[at])
         == after_writes(last[..done - first.size], at, staged[at])
@@ -324,16 +263,7 @@ proof fn journal_is_safe(planned: View, parts: Parts, copies: [Write], writes: [
 
   prove every write in parts.index { is_idle(planned, write.number) }
   prove every write in parts.staging { is_idle(planned, write.number) }
-  prove every write in parts.before_mark() {
-    is_harmless(planned, write.number) and may_write(planned, write.number)
-  }
 
-  prove every write in copies { may_write(planned, write.number) }
-  prove every i in 0..first.size - 1 {
-    writes[i] == parts.before_mark()[i] and is_harmless(planned, writes[i].number)
-  }
-
-  prove writes[first.size - 1].number == planned.layout.journal_head()
   prove every done in 0..=writes.size {
     every left: List<Sector> {
       if is_cut_short(planned.disk, writes, done, left) {

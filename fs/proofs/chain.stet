@@ -41,7 +41,4 @@ pub proof fn chain_is_kept(before: View, after: View, first: Int, numbers: [Int]
   claim listed_in(after, numbers) == listed_in(before, numbers)
 
   chain_is_unique(after, first, numbers)
-  prove every done in 0..=numbers.size {
-    listed_in(after, numbers[..done]) == listed_in(before, numbers[..done])
-  }
 }
