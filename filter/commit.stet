@@ -15,10 +15,10 @@ import ../fs/folders { Found, entry_at, is_vacant_at }
 import ../fs/paths { Route }
 import ../fs/view { View }
 import ../fs/volume { removes_only }
-import ./placement { only_takes, place_entry, place_file, place_folder }
+import ./placement { is_taken, only_takes, place_entry, place_file, place_folder }
 import ./session { Session }
 
-// The sectors of the chosen files: those that they had, and those that they have now.
+// The chosen files' sectors, as `clear_old_version` and `add_new_version` returned them.
 pub spec data Versions { removed: List<Extents>, added: List<Extents> }
 
 // Leaves the plan in the draft of `real`.
@@ -130,7 +130,9 @@ fn clear_old_version(edit real: View, session: Session, route: Route) -> Extents
 // Adds what the session has at a route, and any folders that it needs. Returns a file's sectors.
 fn add_new_version(edit real: View, session: Session, route: Route, previous: Extents) -> Extents
     fails Error {
-  claim if succeeds { adds_only(old real, real, route.names, result) }
+  claim if succeeds {
+    adds_only(old real, real, route.names, result) and is_new(old real, real, result)
+  }
 
   source = paths.locate(session.view, route) else return Extents {}
   :file(location) = source.entry.node else {
@@ -179,7 +181,6 @@ fn add_folder(edit real: View, session: Session, parent: Int, source: Found, fol
 
   placed = place_folder(edit real, session, folder)
   proof folder_is_kept(old real, real, parent)
-  spec with_folder = real
   slot = place_entry(edit real, session, parent, source)
   spec with_room = real
   folders.put(edit real, slot, Entry { name: source.entry.name, node: :folder(placed) })
@@ -196,7 +197,10 @@ fn add_file(
   location: Location,
   previous: Extents,
 ) -> Extents fails Error {
-  claim if succeeds { adds_only(old real, real, [source.entry.name], result) }
+  claim if succeeds {
+    adds_only(old real, real, [source.entry.name], result) and is_new(old real, real, result)
+  }
+
   claim if succeeds { overwrites_only(old real, real, parent) }
 
   name = source.entry.name
@@ -230,6 +234,13 @@ spec fn adds_only(before: View, after: View, names: [Str], file: Extents) -> Boo
         or file.owns(number)
         or every position in 0..4 { is_open_to(after, number, position, names) }
     }
+  }
+}
+
+// Whether each of a file's sectors was free, and is now in use.
+spec fn is_new(before: View, after: View, file: Extents) -> Bool {
+  every number: Int {
+    if file.owns(number) { is_taken(before, after, number) }
   }
 }
 
