@@ -11,7 +11,8 @@
 4. A commit doesn't change what the running kiosk sees.
 5. The overlay never outgrows its limit, and drops a sector that becomes free or returns to its original bytes.
 6. A write or a commit that's refused changes nothing.
-7. If the power fails during a commit, a restart finds all of that commit or none of it.
+7. If the power fails during a commit, a restart finds all of that commit or none of it, even if the power fails again during the restart.
+8. A write is refused for lack of room only if its result wouldn't fit.
 
 ## Other rules
 - A name has 1 to 105 bytes, which is what an entry holds, and can't be `.` or `..`. Names are compared byte for byte, so case and accents matter. Extra slashes in a path are ignored.
@@ -20,6 +21,7 @@
 - Committing only the new name of a renamed file makes a copy, and committing only the old name removes the file.
 - A removal frees no space on the real volume until it's committed. A file that reuses that space is committed to other sectors, so its own stay in the overlay until a restart, or until the removal is committed and the file is committed again.
 - A commit may need room in the overlay, to keep a sector that it changes as the session sees it. That's mostly after an uncommitted removal or rename. Without the room, it fails with `:overlay_full`.
+- A commit puts things where the session has them if it can, and doesn't pack them. So on a nearly full volume, it can fail with `:volume_full` when a tighter layout would fit. At worst, each new entry takes a sector, and each file needs a chain for a run in every sector.
 - Overwriting more sectors than the journal holds takes about as many free sectors during the commit. Without them, it fails with `:volume_full`.
 - A free sector's contents are unspecified, and a commit may change them. So a caller with its own driver commits only between that driver's operations.
 - A commit that fails with `:power_lost` may still count, if the cut came after it was decided.

@@ -41,14 +41,33 @@ demo/main.stet shows a whole day: `stet build demo/main.stet -o tmp/demo && tmp/
 A `Filter` and a bare `Disk` both have `read_file`, `write_file`, `append_file`, `make_folder`, `remove`, `rename` and `list`. To keep a volume between runs of your program, save `kiosk.disk().image()` and load it with `Disk.from_image`. Calls fail with an `Error` (errors.stet), such as `:overlay_full` or `:volume_full`. A write or a commit that's refused changes nothing.
 
 ## What's proved, and what's tested
-Proved of the overlay (block/overlay.stet), for calls that return:
-- It never holds more sectors than its limit, or a sector that's the same as the disk's.
-- A session's write leaves the disk alone. If it's accepted, the sectors that it frees are dropped, and every other sector reads as it was last written. If it's refused, nothing changes.
-- A commit that succeeds makes exactly its planned writes to the disk, and doesn't change what the session reads from any sector that's in use. One that the overlay has no room for changes nothing.
+The proofs cover calls that return or fail with an `Error`. They speak of sectors and folder entries, and not of paths and files' contents. A *plan* is the sectors that a commit has decided to change.
 
-Working out from the bitmap which sectors are freed or in use is only tested, apart from a proof that marking bits in a word leaves its other bits alone.
+**Proved of a session** (filter/filter.stet, block/overlay.stet)
+- Nothing but a commit, or a restart that finishes one, changes the disk. A restart empties the overlay.
+- The overlay never holds more sectors than its limit, or one that's the same as the disk's.
+- After a write of sectors, those whose bits it cleared are dropped, and every other reads as it was last written.
+- While the power is on, such a write is refused only if the sectors that would then differ from the disk's, apart from those that it frees, are over the limit. Then nothing changes.
 
-All that's about files is only tested: that a restart shows the original files plus the committed changes, that neighbors and a parent's other contents stay behind, and that a power cut leaves all of a commit or none. The tests compare random days with a plain model, audit the raw bytes after each step, cut the power at each write of a commit, and commit from corrupted sessions. Each start checks the real volume for damage, and some indexes and sums are checked at run time.
+**Proved of a commit** (filter/filter.stet, filter/journal.stet)
+- One that's refused changes nothing. One that succeeds doesn't change what the session reads from any sector that's in use.
+- After one that succeeds, every sector in use is as the plan has it. Wherever the power is cut, and whatever the torn sector is left holding, a restart finds all of the plan or the volume as it was. Cutting the restart short, any number of times, doesn't change which.
+- Beyond its plan, it writes only the journal, and sectors that are free both before it and after.
+
+**Proved of a plan** (filter/commit.stet, filter/placement.stet)
+- An entry whose name isn't on a chosen path is never changed, removed or brought along from the session. So a new parent folder has no other entries. This leaves out the sectors of the chosen files themselves, old and new, and it goes by an entry's name, whichever folder it's in.
+- A file's data, its chain and a new folder go only in sectors that are free, once the chosen paths' old versions have been freed.
+- Each step that adds or removes an entry overwrites no sector in use but the bitmap's and that folder's. It frees only the chosen file's sectors, and folder sectors that have no other entry.
+
+**Only tested**
+- That a committed file has the session's bytes, that a path leads to the right entry, and that a folder's links still reach all of its entries. So the rule that a restart shows exactly the original files plus the committed changes is tested as a whole.
+- That a commit leaves no sector with two owners. The proofs about neighbors' data rely on that.
+- That a valid commit is accepted. The overlay is proved to refuse only what doesn't fit, but choosing places that fit is tested, as is `:volume_full`.
+- The driver's calls for files, how `write_sectors` cuts its bytes into sectors, and `uncommitted`.
+
+The tests compare random days with a plain model, and audit the raw bytes after each step. The days have crowded volumes, two sectors of bitmap, files of over 64 runs, the longest names, and a driver that writes one sector at a time. They cut the power in commits and in restarts, and go on from what's recovered. They accept `:overlay_full` only if a twin with no limit ends up over it, and `:volume_full` only if the step's worst case doesn't fit. Other tests cut the power at each write of a commit and of a restart, and work and commit in corrupted sessions.
+
+**Checked at run time:** each start and restart checks the real volume for damage, including sectors with two owners. A plan that would change the header or the journal panics before anything is written. Some indexes and sums are checked too.
 
 ## Speed and memory
 bench/main.stet uses a volume of 1 GiB. On one core, appending a sale and committing it took about 5 µs, writing one sector 0.5 µs, and committing 200 MiB under a second. A folder is searched from its start, so committing a file in one of 10,000 took 0.5 ms.
@@ -56,4 +75,4 @@ bench/main.stet uses a volume of 1 GiB. On one core, appending a sale and commit
 The limit covers what's held between calls. While a commit runs, it also needs up to about three times the size of what it changes. For a large update, append and commit it in pieces under a temporary name, and then rename it and commit both names.
 
 ## Layout
-block/ has the disk and the overlay, fs/ has the file system, and filter/ has the filter, its commits and their journal.
+block/ has the disk and the overlay, fs/ has the file system, and filter/ has the filter, its commits and their journal. Each keeps its longer lemmas in a proofs/ folder.
