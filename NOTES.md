@@ -12,7 +12,7 @@
 5. The overlay never outgrows its limit, and drops a sector that becomes free or returns to its original bytes.
 6. A write or a commit that's refused changes nothing.
 7. If the power fails during a commit, a restart finds all of that commit or none of it, even if the power fails again during the restart.
-8. A write is refused for lack of room only if its result wouldn't fit.
+8. A write fails with `:overlay_full` only if the sectors that would then be held are over the limit.
 
 ## Other rules
 - A name has 1 to 105 bytes, which is what an entry holds, and can't be `.` or `..`. Names are compared byte for byte, so case and accents matter. Extra slashes in a path are ignored.
