@@ -270,6 +270,31 @@ test "with a small overlay, a step is refused only if it needs more room" (seed:
   _ = run_day(seed, frozen.format(48), Day { overlay_limit: 12, may_run_out: true })
 }
 
+test "a kiosk that commits each change as it goes never has anything left in its overlay" (
+  seed: Int,
+) {
+  var rng = random.new(seed), model = Model {}, kiosk = Filter.start(frozen.format(400), 400)
+  for _ in 0..120 {
+    step = random_step(edit rng, model, 6)
+    next = model.after(step) else continue
+
+    // A file may have moved and kept its bytes, so it's committed even if they're the same.
+    var changed = next.uncommitted()
+    if step is :write(path, _) | :rename(_, path) { changed.push(path) }
+
+    if step is :write(path, _) and model.session.has(path) and rng.chance(0.5) {
+      kiosk.remove(path)
+    }
+
+    take_step(edit kiosk, step)
+    kiosk.commit_all(changed)
+    expect kiosk.overlay_size() == 0
+    model = Model { session: next.session, saved: next.session }
+  }
+
+  expect_match(kiosk, model, [])
+}
+
 // A file that no step touches. It keeps the others near the end of the bitmap's first sector.
 const ballast = "ballast"
 
