@@ -15,7 +15,7 @@ import ../fs/folders { Found, entry_at, is_vacant_at }
 import ../fs/paths { Route }
 import ../fs/view { View }
 import ../fs/volume { removes_only }
-import ./placement { is_taken, only_takes, place_entry, place_file, place_folder }
+import ./placement { can_stay, is_taken, only_takes, place_entry, place_file, place_folder }
 import ./session { Session }
 
 // The chosen files' sectors, as `clear_old_version` and `add_new_version` returned them.
@@ -93,9 +93,8 @@ fn drop_unchanged(edit real: View) {
   real.draft.retain((number, bytes) => disk.get(number) != bytes)
 }
 
-// Removes what the real volume has at a route, unless the session has the same kind of thing there.
-// Then a folder is left alone, and a file keeps its entry. Returns a file's extents, which are
-// freed.
+// Removes what the real volume has at a route. If its entry can stay, a folder is left alone, and a
+// file keeps just the entry. Returns a file's extents, which are freed.
 fn clear_old_version(edit real: View, session: Session, route: Route) -> Extents fails Error {
   claim if succeeds {
     if paths.locate(old real, route) returns some(found) {
@@ -118,10 +117,10 @@ fn clear_old_version(edit real: View, session: Session, route: Route) -> Extents
   }
 
   file = volume.extents_of(real, stored)
-  if current?.entry.is_folder() != stored.entry.is_folder() {
-    volume.delete(edit real, stored, route)
-  } else {
+  if current is some(source) and can_stay(real, session, stored, source) {
     file.release(edit real)
+  } else {
+    volume.delete(edit real, stored, route)
   }
 
   file

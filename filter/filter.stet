@@ -14,7 +14,7 @@ import ../fs/volume { Volume }
 import ./changes { find_changes }
 import ./commit { plan_commit }
 import ./journal { has_recovered, is_decided, is_recoverable, restarts_as }
-import ./session { Session }
+import ./session { Aim, Session }
 
 pub type Filter { layout: Layout, overlay: Overlay }
   claim @layout.disk_size() <= @overlay.disk.sectors.size
@@ -91,23 +91,39 @@ pub fn Filter.commit_all(edit self, chosen: [Text]) fails Error {
   claim if fails and @has_power() { identical(self, old self) }
   claim if succeeds { sees_the_same((old self).seen(), @seen()) }
 
-  // Wherever the power is cut, a restart finds all of the plan or none of it.
-  claim if (old self).plan(chosen) returns draft {
+  // Wherever the power is cut, a restart finds all of one plan or none of it.
+  claim ((old self).plan(chosen, :staying_small) returns draft
+      and restarts_as(@real(), (old self).planned(draft)))
+    or ((old self).plan(chosen, :fitting_now) returns other
+      and restarts_as(@real(), (old self).planned(other)))
+    or (fails and (identical(self, old self) or restarts_as(@real(), (old self).real())))
+
+  @commit_for(chosen, :staying_small) catch :overlay_full | :volume_full {
+    @commit_for(chosen, :fitting_now)
+  }
+}
+
+fn Filter.commit_for(edit self, chosen: [Text], aim: Aim) fails Error {
+  claim if fails and @has_power() { identical(self, old self) }
+  claim if fails :overlay_full | :volume_full { identical(self, old self) }
+  claim if succeeds { sees_the_same((old self).seen(), @seen()) }
+  claim if (old self).plan(chosen, aim) returns draft {
     restarts_as(@real(), (old self).planned(draft))
       or (fails and restarts_as(@real(), (old self).real()))
   } else {
     fails and identical(self, old self)
   }
 
-  draft = @plan(chosen)
+  draft = @plan(chosen, aim)
   @carry_out(draft)
 }
 
 // Returns the sectors of the real volume that a commit has to change.
-fn Filter.plan(self, chosen: [Text]) -> Patch fails Error {
+fn Filter.plan(self, chosen: [Text], aim: Aim) -> Patch fails Error {
   claim if succeeds { @has_power() }
 
-  session = @session()
+  @check_power()
+  session = Session.new(@layout, @overlay, aim)
   var real = @real_view()
   _ = plan_commit(edit real, session, chosen.map(path => Route.parse_below_root(path)))
   take real.draft
@@ -116,6 +132,7 @@ fn Filter.plan(self, chosen: [Text]) -> Patch fails Error {
 fn Filter.carry_out(edit self, take draft: Patch) fails Error {
   require @has_power()
   claim if fails and @has_power() { identical(self, old self) }
+  claim if fails :overlay_full | :volume_full { identical(self, old self) }
   claim if succeeds { @has_power() and sees_the_same((old self).seen(), @seen()) }
   claim restarts_as(@real(), (old self).planned(old draft))
     or (fails and restarts_as(@real(), (old self).real()))

@@ -209,6 +209,16 @@ pub fn place_folder(edit real: View, session: Session, folder: Int) -> Int fails
   placed
 }
 
+// Whether an entry of the real volume can stand for the session's where it is. A file's follows the
+// session's to another place in its folder, or the overlay would go on holding both places.
+pub fn can_stay(real: View, session: Session, stored: Found, source: Found) -> Bool {
+  if stored.entry.is_folder() != source.entry.is_folder() { return false }
+  if stored.entry.is_folder() or session.aim is :fitting_now { return true }
+
+  sector = stored.slot.sector
+  stored.slot == source.slot and chain.next(real, sector) == chain.next(session.view, sector)
+}
+
 // Returns a vacant slot in a folder of the real volume, for one of the session's entries.
 pub fn place_entry(edit real: View, session: Session, folder: Int, source: Found) -> Slot
     fails Error {

@@ -6,7 +6,14 @@ import ../fs/bitmap
 import ../fs/layout { Layout, bitmap_sector_of }
 import ../fs/view { View }
 
-pub type Session { pub readonly view: View, overlay: read Overlay }
+pub type Session { pub readonly view: View, pub readonly aim: Aim, overlay: read Overlay }
+
+// What a commit chooses its places for.
+pub type Aim =
+  // To hold little for the rest of the session, even if that takes a few sectors now.
+  | staying_small
+  // To get this commit in, when there's no room for that.
+  | fitting_now
 
 // What it costs to allocate and overwrite a sector that's free on the real volume, cheapest first.
 pub type Cost =
@@ -18,8 +25,8 @@ pub type Cost =
   // The session still reads the sector from the disk, so the overlay would have to rescue it.
   | rescuing_data
 
-pub fn Session.new(layout: Layout, overlay: Overlay) -> Session {
-  Session { view: View { layout, disk: overlay.disk.sectors, overlay: overlay.held }, overlay }
+pub fn Session.new(layout: Layout, overlay: Overlay, aim: Aim = :staying_small) -> Session {
+  Session { view: View { layout, disk: overlay.disk.sectors, overlay: overlay.held }, aim, overlay }
 }
 
 // Whether the session cares what this sector holds.

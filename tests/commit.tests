@@ -122,3 +122,18 @@ test "a commit can take the overlay's last sector" {
 
   expect kiosk.overlay_size() == limit
 }
+
+test "a file's entry stays in its old slot if there's no room to follow the session's" {
+  // The folder is full, so the session's new entry is in a new sector. The real volume has just the
+  // one free sector, and the log needs it.
+  var disk = factory_disk(17)
+  disk.write_file("app/lock", "")
+  var kiosk = Filter.start(disk, 100)
+  kiosk.remove("app/lock")
+  kiosk.write_file("app/junk", "")
+  kiosk.write_file("app/lock", "")
+  kiosk.remove("app/trailer")
+  kiosk.write_file("log", "uno")
+  expect commit(edit kiosk, ["app/lock", "log"])
+    == original_with([("app/lock", ""), ("log", "uno")])
+}
