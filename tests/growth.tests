@@ -1,6 +1,7 @@
 // What has been committed mustn't pile up in the overlay as a day goes on.
 
 import frozen { Disk, Filter, Volume }
+import random { Rng }
 import ./kiosks { factory_disk, filler }
 
 fn disk_with_posters(count: Int) -> Disk {
@@ -51,4 +52,43 @@ test "nor does it push out more data in each sector of the bitmap, if the overla
   }
 
   expect kiosk.uncommitted("") == ["app/theme"]
+}
+
+// Its folder has vacant slots all through it, and its first free sectors are spread over 12 of the
+// bitmap's 20 sectors. Those between them are allocated to nothing.
+fn worn_disk(edit rng: Rng) -> Disk {
+  var disk = frozen.format(80_000)
+  disk.make_folder("posters")
+  disk.write_file("trailer", filler("trailer", 1 + rng.below(2)))
+  for i in 0..80 { disk.write_file("posters/{i}", "") }
+  for i in 1..80 {
+    if rng.chance(0.3) { disk.remove("posters/{i}") }
+  }
+
+  for number in 1..=12 {
+    var bits = [u8(255); 512]
+    bits[100 + rng.below(400)] = 0
+    disk.write(number, bits)
+  }
+
+  disk
+}
+
+test "uncommitted removals cost a few sectors, however much is committed after them" (seed: Int) {
+  var rng = random.new(seed), disk = worn_disk(edit rng)
+  var kiosk = Filter.start(disk, if rng.chance(0.5) { 19 } else { 100 })
+  (removed, most) = each(
+    // Its entry and two sectors, the entries of the files that take those, and their stand-ins'
+    // bits.
+    ("trailer", 1 + 2 + 2 + 1),
+    // Its slot's sector and its stand-in's. Once the folder is full, a link and a bit as well.
+    ("posters/0", 2 + 2),
+  )
+
+  kiosk.remove(removed)
+  for i in 0..50 {
+    kiosk.write_file("posters/new {i}", filler("new {i}", rng.below(7)))
+    kiosk.commit("posters/new {i}")
+    expect kiosk.overlay_size() <= most
+  }
 }
