@@ -242,7 +242,21 @@ pub fn place_entry(edit real: View, session: Session, folder: Int, source: Found
     return wanted
   }
 
-  if folders.find_vacant(real, folder) is some(slot) { return slot }
+  take_spare_slot(edit real, session, folder)
+}
+
+// Returns a vacant slot for an entry that can't have the session's.
+fn take_spare_slot(edit real: View, session: Session, folder: Int) -> Slot fails Error {
+  proved require folders.is_folder(real, folder)
+  claim if succeeds { has_made_room(old real, real, folder, result) }
+
+  // A driver takes the first vacant slot next, so an entry there would displace the next one too.
+  vacant = match session.aim {
+    :staying_small => folders.find_last_vacant(real, folder)
+    :fitting_now => folders.find_vacant(real, folder)
+  }
+
+  if vacant is some(slot) { return slot }
 
   sector = take_spares(edit real, session, 1)[0]
   folders.link(edit real, sector, after: folder)

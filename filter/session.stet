@@ -20,7 +20,7 @@ pub type Cost =
   | nothing
   // The session has a changed file there, which would have to be moved if it were committed.
   | a_later_move
-  // The overlay is nearly full, and would have to rescue a sector of the bitmap.
+  // Room is short, and the overlay would have to rescue a sector of the bitmap.
   | rescuing_bits
   // The session still reads the sector from the disk, so the overlay would have to rescue it.
   | rescuing_data
@@ -38,8 +38,7 @@ pub fn Session.reads_from_disk(self, number: Int) -> Bool {
 
 // Whether setting this sector's bit on the real volume would take room that the overlay may lack.
 pub fn Session.has_costly_bit(self, number: Int) -> Bool {
-  is_nearly_full = @overlay.limit - @overlay.held.size < @view.layout.bitmap_size()
-  is_nearly_full and not @overlay.held.has(bitmap_sector_of(number))
+  @aim is :fitting_now and not @overlay.held.has(bitmap_sector_of(number))
 }
 
 pub fn Session.cost_of(self, number: Int) -> Cost {

@@ -81,7 +81,7 @@ pub fn find(view: View, folder: Int, name: Str) -> Found? fails Error {
     found.folder == folder and is_found(view, found, name)
   }
 
-  slot = try find_slot(view, folder, bytes => has_name(bytes, name))
+  slot = try find_slot(view, sectors_of(view, folder), bytes => has_name(bytes, name))
   Found { folder, slot, entry: Entry.decode(slot_bytes(view.sector(slot.sector), slot.position)) }
 }
 
@@ -90,7 +90,16 @@ pub fn find_vacant(view: View, folder: Int) -> Slot? fails Error {
     has_slot(view, folder, slot) and is_vacant_at(view, slot.sector, slot.position)
   }
 
-  find_slot(view, folder, is_vacant)
+  find_slot(view, sectors_of(view, folder), is_vacant)
+}
+
+// Returns a vacant slot in the last of a folder's sectors that has one.
+pub fn find_last_vacant(view: View, folder: Int) -> Slot? fails Error {
+  claim if succeeds and result is some(slot) {
+    has_slot(view, folder, slot) and is_vacant_at(view, slot.sector, slot.position)
+  }
+
+  find_slot(view, sectors_of(view, folder).reversed(), is_vacant)
 }
 
 pub fn is_slot_vacant(view: View, slot: Slot) -> Bool {
@@ -99,8 +108,8 @@ pub fn is_slot_vacant(view: View, slot: Slot) -> Bool {
   is_vacant(slot_bytes(view.sector(slot.sector), slot.position))
 }
 
-fn find_slot(view: View, folder: Int, matches: fn([u8]) -> Bool) -> Slot? fails Error {
-  for sector in sectors_of(view, folder) {
+fn find_slot(view: View, sectors: [Int], matches: fn([u8]) -> Bool) -> Slot? {
+  for sector in sectors {
     bytes = view.sector(sector)
     for position in 0..slots_per_sector {
       if matches(slot_bytes(bytes, position)) { return Slot { sector, position } }
