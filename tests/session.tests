@@ -82,3 +82,12 @@ test "a filter doesn't start on a volume whose bitmap is wrong" {
   image[512] ^= u8(1) << each(0..8)
   expect Filter.start(Disk.from_image(image), 10) fails :damaged(_)
 }
+
+test "a store outside the volume is refused too" {
+  // The journal's head is at 200.
+  writes = Map.of_pairs([(each(200, -1, 1000), [u8(1); 512])])
+  var kiosk = new_kiosk(), disk = factory_disk()
+  expect kiosk.store(writes) fails :out_of_range
+  expect disk.store(writes) fails :out_of_range
+  expect kiosk.overlay_size() == 0 and disk.image() == factory_disk().image()
+}
