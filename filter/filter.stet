@@ -20,6 +20,8 @@ pub type Filter { layout: Layout, overlay: Overlay }
   claim @layout.disk_size() <= @overlay.disk.sectors.size
   claim is_recoverable(@real())
   claim if @has_power() { not is_decided(@real()) }
+  // A session has no way into the journal.
+  claim every number, _ in @overlay.held { number < @layout.sector_count }
   // Nothing that a session does reaches the disk, except a commit.
   claim every pub method except [commit, commit_all, restart] {
     @overlay.disk.sectors == old @overlay.disk.sectors
