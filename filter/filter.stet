@@ -211,7 +211,10 @@ pub Filter is Volume {
 // Every write of a session comes through here.
 fn Filter.divert(edit self, writes: Patch) fails Error {
   claim identical(@overlay.disk, old @overlay.disk)
-  claim succeeds == (@has_power() and (old self).needed_for(writes) <= @overlay.limit)
+  claim succeeds
+    == (@has_power()
+      and (every number, _ in writes { 0 <= number < @layout.sector_count })
+      and (old self).needed_for(writes) <= @overlay.limit)
   claim if fails { identical(self, old self) }
 
   // A sector that the writes free is dropped, and any other reads as it was last written.
@@ -226,6 +229,7 @@ fn Filter.divert(edit self, writes: Patch) fails Error {
   }
 
   @check_power()
+  @layout.check_inside(writes)
   freed = @freed_by(writes)
   @overlay.divert(writes, freed)
 }

@@ -1,6 +1,6 @@
 // Where each part of a volume lies. FORMAT.md describes them.
 
-import ../block/sectors { Run, Sector, padded, sector_size }
+import ../block/sectors { Patch, Run, Sector, padded, sector_size }
 import ../errors { Error }
 
 const magic = "FROZENV1"
@@ -44,6 +44,12 @@ pub fn Layout.reserved_area(self) -> Run { Run { start: 0, end: @root() + 1 } }
 
 // The sectors that can be allocated and freed.
 pub fn Layout.data_area(self) -> Run { Run { start: @root() + 1, end: @sector_count } }
+
+pub fn Layout.check_inside(self, writes: Patch) fails Error {
+  for number, _ in writes {
+    if not (0 <= number < @sector_count) { fail :out_of_range }
+  }
+}
 
 // Splits the data area into zones, each of which has its bits in one sector of the bitmap.
 pub fn Layout.zones(self) -> List<Run> {

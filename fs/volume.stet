@@ -27,6 +27,7 @@ pub Disk is Volume {
   }
 
   fn store(edit self, writes: Patch) {
+    @view().layout.check_inside(writes)
     for number, bytes in writes { @write(number, bytes) }
   }
 }
@@ -38,11 +39,8 @@ pub data Item { name: Text, is_folder: Bool, size: Int }
 pub fn format(sector_count: Int) -> Disk fails Error {
   layout = Layout { sector_count: SectorCount.of(sector_count) else fail :out_of_range }
   var disk = Disk.new(layout.disk_size())
-  var view = View { layout, disk: disk.sectors }
-  view.draft[0] = layout.header()
-  bitmap.mark(edit view, layout.reserved_area(), :used)
-  writes = take view.draft
-  disk.store(writes)
+  disk.write(0, layout.header())
+  disk.change((edit view) => bitmap.mark(edit view, layout.reserved_area(), :used))
   disk
 }
 
