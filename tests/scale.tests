@@ -1,6 +1,7 @@
 // Work that's larger than the overlay, on a volume whose bitmap has several sectors.
 
 import frozen { Filter, Volume }
+import sim
 import ./audit { audit }
 import ./kiosks { factory_disk, filler }
 
@@ -38,4 +39,13 @@ test "a log in a removed file's space can still be committed when the overlay is
   kiosk.restart()
   expect kiosk.read_file("app/log") == filler("log", 3).bytes
   expect kiosk.read_file("app/trailer") == filler("trailer", 10).bytes
+}
+
+test "a long file with one changed sector is found without loading it" {
+  var disk = frozen.format(3000)
+  disk.write_file("film", filler("film", 2000))
+  var kiosk = Filter.start(disk, 1)
+  kiosk.write_sectors(1999, filler("patch", 1))
+  expect kiosk.uncommitted("") == ["film"]
+  expect sim.bytes_allocated(() => _ = kiosk.uncommitted("")) < 10_000
 }
