@@ -63,5 +63,5 @@ fn has_same_bytes(real: View, stored: Location, session: Session, current: Locat
   (before, now) = (Extents.load(real, stored), Extents.load(session.view, current))
   var is_untouched = before.runs == now.runs
   for run in now.runs { session.each_changed(run, _ => is_untouched = false) }
-  is_untouched or before.contents(real) == now.contents(session.view)
+  is_untouched or before.has_contents_of(real, now, session.view)
 }

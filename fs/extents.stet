@@ -87,6 +87,25 @@ pub fn Extents.contents(self, view: View) -> List<u8> {
   bytes
 }
 
+// Compares two files a sector at a time, since either may be too long to load.
+pub fn Extents.has_contents_of(self, view: View, other: Extents, other_view: View) -> Bool {
+  if @size != other.size { return false }
+
+  var unread = other.runs.reversed(), left = @size
+  for run in @runs {
+    for number in run.start..run.end {
+      twin = unread.pop() else panic("files of one size have as many sectors")
+      if twin.count() > 1 { unread.push(Run { ..twin, start: twin.start + 1 }) }
+
+      size = min(left, sector_size)
+      if view.sector(number)[..size] != other_view.sector(twin.start)[..size] { return false }
+      left -= size
+    }
+  }
+
+  true
+}
+
 // Replaces everything from the offset on. It writes in place, so that the sectors which stay the
 // same take no room in an overlay.
 pub fn Extents.replace_from(edit self, edit view: View, offset: Int, bytes: [u8]) fails Error {

@@ -38,3 +38,18 @@ test "a file with a wrong size, a stray run or a circular chain is refused" {
   chain.set_next(edit view, location.more, each(location.more, 20))
   expect Extents.load(view, location) fails :damaged(_)
 }
+
+test "two files in different runs are the same just if their bytes are" (size: Length, at: Length) {
+  disk = List.filled(700, blank)
+  var split = fragmented(disk), one = Extents {}, other = Extents {}, rng = random.new(1)
+  var whole = View { layout: split.layout, disk }
+  bytes = rng.bytes(size)
+  one.replace_from(edit split, 0, bytes)
+  other.replace_from(edit whole, 0, bytes)
+
+  // A byte past the end isn't part of the file.
+  changed = each(at, max(size - 1, 0), size)
+  whole.edit_sector(whole.layout.data_area().start + changed / 512)[changed % 512] ^= 1
+  expect one.has_contents_of(split, other, whole) == (changed >= size)
+  expect other.has_contents_of(whole, one, split) == (changed >= size)
+}
