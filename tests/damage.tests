@@ -1,6 +1,6 @@
 // A session can write any bytes to any sector, and that mustn't harm the real volume's other files.
 
-import frozen { Filter, Volume }
+import frozen { Disk, Filter, Volume }
 import random { Rng }
 import ./audit { expect_exact_bitmap, spaces }
 import ./kiosks { factory_disk, filler, new_kiosk, tree }
@@ -118,4 +118,46 @@ test "a new folder whose entry points outside the volume isn't committed" {
   root.store_le32(132, each(200, 1024, 1 << 31))
   kiosk.write_sectors(2, root)
   expect kiosk.commit("ventas") fails :damaged(_)
+}
+
+fn set_link(edit kiosk: Filter, number: Int, link: Int) {
+  var bytes = kiosk.read_sectors(number, 1)
+  bytes.store_le32(0, u32(link))
+  kiosk.write_sectors(number, bytes)
+}
+
+test "a folder that runs on into another isn't listed with that one's entries" {
+  var kiosk = new_kiosk()
+  kiosk.make_folder("ventas")
+  set_link(edit kiosk, 16, 3)
+  expect kiosk.uncommitted("") fails :damaged(_)
+}
+
+// All of its 200,000 sectors are allocated. Its one file is empty, but has a chain of these runs.
+fn disk_with_runs(runs: [(u32, u32)]) -> Disk {
+  var disk = frozen.format(200_000)
+  disk.write_file("film", "")
+  for number in 1..50 { disk.write(number, [255; 512]) }
+
+  var root = copy disk.sectors[50]
+  root.store_le32(4 + 17, 51)
+  disk.write(50, root)
+  for i in 0..runs.size / 63 {
+    var bytes = [u8(0); 512]
+    if i + 1 < runs.size / 63 { bytes.store_le32(0, u32(52 + i)) }
+    bytes.store_le32(4, 63)
+    for position, (start, end) in runs.chunk(i, 63) {
+      bytes.store_le32(8 + 8 * position, start)
+      bytes.store_le32(12 + 8 * position, end)
+    }
+
+    disk.write(51 + i, bytes)
+  }
+
+  disk
+}
+
+test "a file that lists the whole volume again and again doesn't hold up a start" {
+  disk = disk_with_runs(List.filled(63 * 60_000, (u32(51), u32(200_000))))
+  expect Filter.start(disk, 0) fails :damaged(_)
 }
