@@ -133,6 +133,21 @@ test "a folder that runs on into another isn't listed with that one's entries" {
   expect kiosk.uncommitted("") fails :damaged(_)
 }
 
+test "uncommitted refuses any session in which a folder's sector can be reached twice" (seed: Int) {
+  var rng = random.new(seed), kiosk = busy_kiosk()
+  kiosk.make_folder("ventas")
+  for i in 0..rng.below(30) {
+    folder = ["", "app", "app/es", "ventas"][rng.below(4)]
+    kiosk.write_file("{folder}/{i}", "")
+  }
+
+  found = spaces(kiosk.read_sectors(0, kiosk.sector_count()))
+  chains = found.values().filter(space => space.is_folder).map(space => space.chain)
+  (one, other) = (chains[rng.below(chains.size)], chains[rng.below(chains.size)])
+  set_link(edit kiosk, one[one.size - 1], other[rng.below(other.size)])
+  expect kiosk.uncommitted("") fails :damaged(_)
+}
+
 // All of its 200,000 sectors are allocated. Its one file is empty, but has a chain of these runs.
 fn disk_with_runs(runs: [(u32, u32)]) -> Disk {
   var disk = frozen.format(200_000)
@@ -158,6 +173,9 @@ fn disk_with_runs(runs: [(u32, u32)]) -> Disk {
 }
 
 test "a file that lists the whole volume again and again doesn't hold up a start" {
-  disk = disk_with_runs(List.filled(63 * 60_000, (u32(51), u32(200_000))))
+  // Backward runs make the total match the file's size.
+  (start, end) = (u32(51), u32(200_000))
+  second_half = List.filled(63 * 30_000, each((start, end), (end, start)))
+  disk = disk_with_runs(List.filled(63 * 30_000, (start, end)) + second_half)
   expect Filter.start(disk, 0) fails :damaged(_)
 }
