@@ -23,8 +23,10 @@ pub fn find_changes(real: View, session: Session, route: Route) -> List<Text> fa
     if not is_unchanged(real, session, sides) { changed.push(path) }
 
     // The real volume was checked at the start, but a session can write anything.
-    if sides.current is some(:folder(folder)) and not visited.add(folder) {
-      fail :damaged("the folder {path} is in two places")
+    if sides.current is some(:folder(folder)) {
+      for sector in folders.sectors_of(session.view, folder) {
+        if not visited.add(sector) { fail :damaged("the folder {path} shares sector {sector}") }
+      }
     }
 
     var children = Map<Text, Sides>()

@@ -21,13 +21,13 @@ pub fn Extents.load(view: View, location: Location) -> Extents fails Error {
   if location.size > 0 { file.runs.push(location.first) }
   for (start, end) in chain.read_pairs(view, file.index) { file.runs.push(Run { start, end }) }
 
-  for run in file.owned() { bitmap.check_allocated(view, run) }
-
-  count = file.runs.sum(run => run.count())
+  // This comes first, since it limits how many bits a damaged file can have checked.
+  count = file.runs.sum(run => max(run.count(), 0))
   if count != file.sector_count() or count > view.layout.sector_count {
     fail :damaged("a file's size doesn't match its sectors")
   }
 
+  for run in file.owned() { bitmap.check_allocated(view, run) }
   file
 }
 
