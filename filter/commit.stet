@@ -35,6 +35,19 @@ pub fn plan_commit(edit real: View, session: Session, chosen: [Route]) -> ProofO
     has_other_entries_of(old real, real, names_in(chosen), result.added)
   }
 
+  // Those claims leave out the result's sectors, so it mustn't have any but the chosen files'.
+  claim if succeeds {
+    (every file in result.removed {
+      any clear_old_version returned each { each == file }
+    })
+      and every file in result.added {
+        any add_new_version returned each { each == file }
+      }
+  }
+
+  claim before clear_old_version(_, _, route) { chosen.has(route) }
+  claim before add_new_version(_, _, route) { chosen.has(route) }
+
   // In this order, a folder comes before what it holds.
   var routes = chosen.sorted_by(route => route.names[..])
   routes.dedup()

@@ -124,6 +124,12 @@ fn Filter.commit_for(edit self, chosen: [Text], aim: Aim) fails Error {
 fn Filter.plan(self, chosen: [Text], aim: Aim) -> Patch fails Error {
   claim if succeeds { @has_power() }
 
+  // It's just what `plan_commit` made of the real volume, so that function's claims are true of it.
+  claim before plan_commit(start) { identical(start, @real()) }
+  claim if succeeds {
+    any plan_commit(finished) returned _ { identical(finished.draft, result) }
+  }
+
   @check_power()
   session = Session.new(@layout, @overlay, aim)
   var real = @real_view()
