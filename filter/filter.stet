@@ -85,7 +85,16 @@ pub fn Filter.cut_power_after(edit self, bytes: Size) { @overlay.cut_power_after
 
 // Makes the real volume agree with the session about one path: a file's contents, a folder without
 // its contents, or the removal of either. Any folder that the path needs is created, empty.
-pub fn Filter.commit(edit self, path: Str) fails Error { @commit_all([path]) }
+pub fn Filter.commit(edit self, path: Str) fails Error {
+  claim before Filter.commit_all(start, chosen) { identical(start, old self) and chosen == [path] }
+  claim if succeeds {
+    any Filter.commit_all(left) returned _ { identical(left, self) }
+  }
+
+  claim if fails and @has_power() { identical(self, old self) }
+
+  @commit_all([path])
+}
 
 // Commits several paths as one change. To commit a rename, give both the old path and the new.
 pub fn Filter.commit_all(edit self, chosen: [Text]) fails Error {
@@ -200,12 +209,35 @@ spec fn holds_sectors(bytes: [u8], view: View, first: Int, count: Int) -> Bool {
 
 // Writes a whole number of sectors, for a caller that has its own driver.
 pub fn Filter.write_sectors(edit self, first: Int, bytes: [u8]) fails Error {
+  claim if fails { identical(self, old self) }
+  claim if succeeds {
+    every number in 0..@layout.sector_count {
+      if is_in_use((old self).seen(), number) and not is_in_use(@seen(), number) {
+        not @overlay.held.has(number)
+      } else if first <= number < first + bytes.size / 512 {
+        @seen().at(number) == sector_of(bytes, number - first)
+      } else {
+        @seen().at(number) == (old self).seen().at(number)
+      }
+    }
+  }
+
   if bytes.size % sector_size != 0 { fail :out_of_range }
   @check_range(first, bytes.size / sector_size)
 
   var writes = Patch()
-  for i in 0..bytes.size / sector_size { writes[first + i] = padded(bytes.chunk(i, sector_size)) }
+  for i in 0..bytes.size / sector_size {
+    invariant every number: Int { writes.has(number) == (first <= number < first + i) }
+    invariant every number, sector in writes { sector == sector_of(bytes, number - first) }
+
+    writes[first + i] = padded(bytes.chunk(i, sector_size))
+  }
+
   @store(writes)
+}
+
+spec fn sector_of(bytes: [u8], index: Int) -> [u8] {
+  bytes.slice(index * 512, index * 512 + 512) else []
 }
 
 pub Filter is Volume {
