@@ -63,22 +63,25 @@ fn corrupt(edit rng: Rng, edit kiosk: Filter) {
   kiosk.write_sectors(number, bytes)
 }
 
+fn random_step(edit rng: Rng) -> Step {
+  (path, other) = (paths[rng.below(paths.size)], paths[rng.below(paths.size)])
+  match rng.below(12) {
+    0 => :write(path, filler("new", rng.below(4)))
+    1 => :append(path, filler("more", 1))
+    2 => :make_folder(path)
+    3 => :remove(path)
+    4 | 5 => :rename(path, other)
+    6 => :restart
+    7 | 8 => :commit([path, other])
+    else => :commit([path])
+  }
+}
+
 test "a corrupted session can go on working and committing, and harms no other path" (seed: Int) {
   var rng = random.new(seed), kiosk = busy_kiosk()
   for _ in 0..60 {
-    (path, other) = (paths[rng.below(paths.size)], paths[rng.below(paths.size)])
     if rng.chance(0.2) { corrupt(edit rng, edit kiosk) }
-    step: Step = match rng.below(12) {
-      0 => :write(path, filler("new", rng.below(4)))
-      1 => :append(path, filler("more", 1))
-      2 => :make_folder(path)
-      3 => :remove(path)
-      4 | 5 => :rename(path, other)
-      6 => :restart
-      7 | 8 => :commit([path, other])
-      else => :commit([path])
-    }
-
+    step = random_step(edit rng)
     before = copy kiosk.disk()
     chosen: List<Text> = if step is :commit(some_paths) { some_paths } else { [] }
     take_step(edit kiosk, step) catch _ {
@@ -94,6 +97,27 @@ test "a corrupted session can go on working and committing, and harms no other p
       (each, _) => earlier.has(each) or chosen.any(below => "{below}/".starts_with("{each}/"))
     )
     expect_exact_bitmap(kiosk.disk().image())
+  }
+}
+
+test "a corrupted image is refused, or else is safe to work and commit on" (seed: Int) {
+  var rng = random.new(seed), source = busy_kiosk()
+  for _ in 0..=rng.below(4) { corrupt(edit rng, edit source) }
+  seen = source.read_sectors(0, source.sector_count())
+  disk = Disk.from_image(concat([seen, source.disk().image()[seen.size..]]))
+
+  var kiosk = Filter.start(disk, 64) catch :damaged(_) { return }
+  for _ in 0..30 {
+    (step, earlier, session) = (random_step(edit rng), tree(kiosk.disk()), tree(kiosk))
+    take_step(edit kiosk, step) catch error {
+      expect error is not :damaged(_)
+      continue
+    }
+
+    :commit(chosen) = step else continue
+    now = tree(Filter.start(kiosk.disk(), 0))
+    expect tree(kiosk) == session and chosen.all(path => now.get(path) == session.get(path))
+    expect earlier.all((path, contents) => chosen.has(path) or now.get(path) == some(contents))
   }
 }
 

@@ -129,3 +129,11 @@ test "a rewrite needs just the free sectors that the journal lacks" {
   kiosk.commit("film") catch :volume_full {}
   expect kiosk.disk().read_file("film") == filler(if fits { "new" } else { "old" }, 40).bytes
 }
+
+test "a restart with the power on calls off a cut that hasn't come" {
+  var kiosk = new_kiosk()
+  kiosk.cut_power_after(0)
+  kiosk.restart()
+  kiosk.write_file("app/theme", "rosa")
+  expect kiosk.commit("app/theme") succeeds
+}
