@@ -270,6 +270,19 @@ test "with a small overlay, a step is refused only if it needs more room" (seed:
   _ = run_day(seed, frozen.format(48), Day { overlay_limit: 12, may_run_out: true })
 }
 
+// Replaces a file or a folder with a copy of itself, and returns the paths at or below it.
+fn rebuild(edit kiosk: Filter, files: Tree, top: Str) -> List<Text> {
+  paths = files.keys().filter(path => "{path}/".starts_with("{top}/")).sorted()
+  for path in paths {
+    twin = "copy" + path[top.size..]
+    if files[path] is some(bytes) { kiosk.write_file(twin, bytes) } else { kiosk.make_folder(twin) }
+  }
+
+  for path in reverse paths { kiosk.remove(path) }
+  kiosk.rename("copy", top)
+  paths
+}
+
 test "a kiosk that commits each change as it goes never has anything left in its overlay" (
   seed: Int,
 ) {
@@ -290,6 +303,12 @@ test "a kiosk that commits each change as it goes never has anything left in its
     kiosk.commit_all(changed)
     expect kiosk.overlay_size() == 0
     model = Model { session: next.session, saved: next.session }
+
+    if rng.chance(0.1) and rng.choice(model.paths()) is some(top) {
+      rebuilt = rebuild(edit kiosk, model.session, top)
+      kiosk.commit_all(rebuilt)
+      expect kiosk.overlay_size() == 0
+    }
   }
 
   expect_match(kiosk, model, [])
