@@ -209,14 +209,19 @@ pub fn place_folder(edit real: View, session: Session, folder: Int) -> Int fails
   placed
 }
 
-// Whether an entry of the real volume can stand for the session's where it is. A file's follows the
-// session's to another place in its folder, or the overlay would go on holding both places.
-pub fn can_stay(real: View, session: Session, stored: Found, source: Found) -> Bool {
+// Whether an entry of the real volume can stand for the session's where it is. If the session's is
+// somewhere else, it follows, or the overlay would go on holding both places.
+pub fn can_stay(real: View, session: Session, stored: Found, source: Found) -> Bool fails Error {
   if stored.entry.is_folder() != source.entry.is_folder() { return false }
-  if stored.entry.is_folder() or session.aim is :fitting_now { return true }
+  if session.aim is :fitting_now { return true }
 
   sector = stored.slot.sector
-  stored.slot == source.slot and chain.next(real, sector) == chain.next(session.view, sector)
+  is_in_place =
+    stored.slot == source.slot and chain.next(real, sector) == chain.next(session.view, sector)
+  :folder(folder) = stored.entry.node else return is_in_place
+
+  // A folder can't follow while it has contents that are staying.
+  (is_in_place and stored.entry == source.entry) or not folders.entries(real, folder).is_empty()
 }
 
 // Returns a vacant slot in a folder of the real volume, for one of the session's entries.
