@@ -35,19 +35,20 @@ demo/main.stet shows a whole day: `stet build demo/main.stet -o tmp/demo && tmp/
 | `uncommitted(path)` | Lists what a restart would change at or below a path. `commit_all` of that list keeps a whole folder |
 | `restart()` | Forgets the rest |
 | `read_sectors(first, count)`, `write_sectors(first, bytes)` | The block interface, for a driver of your own. FORMAT.md describes the bytes |
+| `store(writes)` | Writes a Map of sectors by their numbers, as one change |
 | `overlay_size()`, `sector_count()`, `disk()` | The sectors held, the volume's size, and the real volume |
 | `cut_power_after(bytes)` | Simulates a power cut in a later commit. If the power is off already, it can cut the next restart short |
 
 A `Filter` and a bare `Disk` both have `read_file`, `write_file`, `append_file`, `make_folder`, `remove`, `rename` and `list`. To keep a volume between runs of your program, save `kiosk.disk().image()` and load it with `Disk.from_image`. Calls fail with an `Error` (errors.stet), such as `:overlay_full` or `:volume_full`. A write or a commit that's refused changes nothing.
 
 ## What's proved, and what's tested
-The proofs cover calls that return or fail with an `Error`. They speak of sectors and folder entries, and not of paths and files' contents. A *plan* is the sectors that a commit has decided to change.
+The proofs cover calls that return or fail with an `Error`. They speak of sectors and folder entries, and not of paths and files' contents. A *plan* is the sectors that a commit has decided to change. If its first plan doesn't fit, it tries a second that spares the room.
 
 **Proved of a session** (filter/filter.stet, block/overlay.stet)
 - Nothing but a commit, or a restart that finishes one, changes the disk. A restart empties the overlay.
-- The overlay never holds more sectors than its limit, or one that's the same as the disk's.
+- The overlay never holds more sectors than its limit, one that's the same as the disk's, or one outside the volume.
 - After a write of sectors, those whose bits it cleared are dropped, and every other reads as it was last written.
-- While the power is on, such a write is refused only if the sectors that would then differ from the disk's, apart from those that it frees, are over the limit. Then nothing changes.
+- While the power is on, a `store` inside the volume is refused only if the sectors that would then differ from the disk's, apart from those that it frees, are over the limit. Then nothing changes.
 
 **Proved of a commit** (filter/filter.stet, filter/journal.stet)
 - One that's refused changes nothing. One that succeeds doesn't change what the session reads from any sector that's in use.
@@ -61,18 +62,19 @@ The proofs cover calls that return or fail with an `Error`. They speak of sector
 
 **Only tested**
 - That a committed file has the session's bytes, that a path leads to the right entry, and that a folder's links still reach all of its entries. So the rule that a restart shows exactly the original files plus the committed changes is tested as a whole.
-- That a commit leaves no sector with two owners. The proofs about neighbors' data rely on that.
+- That a whole commit leaves its neighbors' data alone, and no sector with two owners. The proofs about data cover single steps of a plan, and rely on there being one owner.
+- That committed changes leave the overlay, and that an uncommitted removal's cost doesn't grow once its space has been reused.
 - That a valid commit is accepted. The overlay is proved to refuse only what doesn't fit, but choosing places that fit is tested, as is `:volume_full`.
-- The driver's calls for files, how `write_sectors` cuts its bytes into sectors, and `uncommitted`.
+- The driver's calls for files, that `write_sectors` accepts what `store` would, and `uncommitted`.
 
-The tests compare random days with a plain model, and audit the raw bytes after each step. The days have crowded volumes, two sectors of bitmap, files of over 64 runs, the longest names, and a driver that writes one sector at a time. They cut the power in commits and in restarts, and go on from what's recovered. They accept `:overlay_full` only if a twin with no limit ends up over it, and `:volume_full` only if the step's worst case doesn't fit. Other tests cut the power at each write of a commit and of a restart, and work and commit in corrupted sessions.
+The tests compare random days with a plain model, and audit the raw bytes after each step. The days have crowded volumes, two sectors of bitmap, files of over 64 runs, the longest names, and a driver that writes one sector at a time. They cut the power in commits and in restarts, and go on from what's recovered. They accept `:overlay_full` only if a twin with no limit ends up over it, and `:volume_full` only if the step's worst case doesn't fit. Other tests cut the power at each write of a commit and of a restart, and work and commit in corrupted sessions and images.
 
 **Checked at run time:** each start and restart checks the real volume for damage, including sectors with two owners. A plan that would change the header or the journal panics before anything is written. Some indexes and sums are checked too.
 
 ## Speed and memory
-bench/main.stet uses a volume of 1 GiB. On one core, appending a sale and committing it took about 5 µs, writing one sector 0.5 µs, and committing 200 MiB under a second. A folder is searched from its start, so committing a file in one of 10,000 took 0.5 ms.
+bench/main.stet uses a volume of 1 GiB. On one core, appending a sale and committing it took about 5 µs, writing one sector 0.5 µs, and committing 200 MiB under a second. A folder is searched from its start, so committing a file in one of 10,000 took 0.5 ms. Each append and commit also goes through all of the file's runs. Two logs that grow by turns get a run for each sector, and after 40,000 sales in each, one took 0.3 ms.
 
-The limit covers what's held between calls. While a commit runs, it also needs up to about three times the size of what it changes. For a large update, append and commit it in pieces under a temporary name, and then rename it and commit both names.
+The simulated disk is all in memory, so `format` takes the volume's whole size. The limit covers what's held between calls. While a commit runs, it also needs up to about three times the size of what it changes. For a large update, append and commit it in pieces under a temporary name, and then rename it and commit both names.
 
 ## Layout
 block/ has the disk and the overlay, fs/ has the file system, and filter/ has the filter, its commits and their journal. Each keeps its longer lemmas in a proofs/ folder.

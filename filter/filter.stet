@@ -80,7 +80,7 @@ fn recover(layout: Layout, edit overlay: Overlay) fails Error {
 
 // Simulates a power cut once this many more bytes have reached the disk. From then until a restart,
 // reads, writes and commits fail with :power_lost. Call it while the power is off to cut it again,
-// during that restart or after it.
+// during that restart or after it. A restart with the power on calls the cut off.
 pub fn Filter.cut_power_after(edit self, bytes: Size) { @overlay.cut_power_after(bytes) }
 
 // Makes the real volume agree with the session about one path: a file's contents, a folder without
