@@ -257,6 +257,8 @@ fn find_scratch(planned: View, session: Session, count: Int) -> List<Int> fails 
   runs = bitmap.free_runs(planned, planned.layout.data_area())
   for done, run in runs {
     invariant is_scratch(planned, scratch)
+
+    // The runs are in order, so no sector is taken twice.
     invariant every taken in scratch {
       taken >= area.start or every later in done..runs.size { taken < runs[later].start }
     }

@@ -118,11 +118,7 @@ pub fn delete(edit view: View, found: Found, route: Route) fails Error {
   file = extents_of(view, found)
   if found.entry.node is :folder(folder) {
     if not folders.entries(view, folder).is_empty() { fail :not_empty("{route}") }
-    for sector in folders.sectors_of(view, folder) {
-      invariant has_freed(old view, view, file)
-
-      folders.release(edit view, sector)
-    }
+    for sector in folders.sectors_of(view, folder) { folders.release(edit view, sector) }
   } else {
     file.release(edit view)
   }

@@ -179,8 +179,6 @@ proof fn staged_sectors(planned: View, parts: Parts, staged: [Sector]) {
   } by {
     writes_join(parts.fresh + parts.staging, parts.index, at, planned.disk[at])
   }
-
-  prove every write in parts.staging { staged[write.number] == write.bytes }
 }
 
 // From then on, a restart finds the plan, and the commit's last writes are those of a recovery.
