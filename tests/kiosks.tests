@@ -1,6 +1,7 @@
 // What several files of tests share.
 
 import frozen { Disk, Filter, Volume }
+import random
 
 // Each file's contents by its path. A folder has none.
 pub type Tree = Map<Text, List<u8>?>
@@ -34,4 +35,21 @@ pub fn factory_disk(sector_count: Int = 200) -> Disk {
 
 pub fn new_kiosk(overlay_limit: Size = 100) -> Filter {
   Filter.start(factory_disk(), overlay_limit)
+}
+
+pub fn random_bytes(seed: Int, size: Size) -> List<u8> {
+  var rng = random.new(seed)
+  rng.bytes(size)
+}
+
+pub fn long_trailer() -> List<u8> { random_bytes(-1, 300_000) }
+
+// It uses 592 sectors, of which the trailer has 586.
+pub fn cinema_disk(sector_count: Int = 4096) -> Disk {
+  var disk = frozen.format(sector_count)
+  disk.make_folder("app")
+  disk.write_file("app/trailer", long_trailer())
+  disk.write_file("app/theme", "azul")
+  disk.make_folder("sales")
+  disk
 }
