@@ -1,9 +1,11 @@
 // A removal that isn't committed leaves space that's free in the session, but not on the real
 // volume.
 
-import frozen { Filter, Volume }
-import ./kiosks { cinema_disk, long_trailer, random_bytes, tree }
-import ./steps { Step, take_step }
+import frozen { Disk, Filter, Volume }
+import random { Rng }
+import ./audit { audit }
+import ./kiosks { cinema_disk, filler, long_trailer, random_bytes, tree }
+import ./steps { Step, take_step, take_step_by_sectors }
 
 fn sale(number: Int) -> Text { "boleto {number}".pad_end(45) }
 
@@ -71,4 +73,101 @@ test "without other room, a write takes the removed file's space, but can't be c
   expect kiosk.disk().image() == cinema_disk(600).image()
   kiosk.restart()
   expect tree(kiosk) == tree(cinema_disk(600))
+}
+
+// Its files old/0 to old/8 are in pieces, with gaps between them.
+fn patchy_disk(edit rng: Rng) -> Disk {
+  var disk = frozen.format(1500)
+  for folder in ["old", "new"] { disk.make_folder(folder) }
+  for i in 0..27 {
+    path = "old/{if i < 9 { i } else { rng.below(9) }}"
+    disk.append_file(path, filler("piece {i}", 20)[..1 + rng.below(20 * 512)])
+    disk.append_file("gaps", filler("gap", rng.below(2)))
+  }
+
+  disk.remove("gaps")
+  disk
+}
+
+fn removal_or_shrink(edit rng: Rng, kiosk: Filter, path: Str) -> Step {
+  text = kiosk.read_file(path).utf8_lossy()
+  match rng.below(3) {
+    0 => :remove(path)
+    1 => :write(path, "x")
+    else => :write(path, text[..rng.below(text.size)])
+  }
+}
+
+test "with room, what's committed after uncommitted removals adds nothing to their cost" (
+  seed: Int,
+) {
+  var rng = random.new(seed), kiosk = Filter.start(patchy_disk(edit rng), 64)
+  kiosk.remove("old/0")
+  for i in 1..9 {
+    match rng.below(4) {
+      0 | 1 => take_step(edit kiosk, removal_or_shrink(edit rng, kiosk, "old/{i}"))
+      2 if i < 8 => kiosk.rename("old/{i}", "old/{i + 1}")
+      else => {}
+    }
+  }
+
+  cost = kiosk.overlay_size()
+  var folders: List<Text> = ["", "new"]
+  for i in 0..80 {
+    (folder, text) = (folders[rng.below(folders.size)], filler("new {i}", 6)[..rng.below(6 * 512)])
+    var path = "{folder}/{i}"
+    match rng.below(6) {
+      0 => {
+        kiosk.make_folder(path)
+        folders.push(path)
+      }
+      1 => kiosk.write_file(path, text)
+      2 => {
+        // A download may have a removed file's name.
+        kiosk.write_file("old/0", text)
+        kiosk.rename("old/0", path)
+      }
+      else => {
+        path = "{folder}/log"
+        kiosk.append_file(path, text)
+      }
+    }
+
+    kiosk.commit(path)
+    expect kiosk.overlay_size() <= cost
+  }
+
+  audit(kiosk)
+}
+
+test "writing a file back costs no more than with a driver that doesn't know of the filter" (
+  seed: Int,
+) {
+  var rng = random.new(seed), kiosk = Filter.start(patchy_disk(edit rng), 1500)
+  var folder = "old", names = List.filled_by(9, i => "{i}")
+  rng.shuffle(edit names)
+  for name in names[1..1 + rng.below(9)] {
+    take_step(edit kiosk, removal_or_shrink(edit rng, kiosk, "old/{name}"))
+  }
+
+  // The real volume may know the file by another path.
+  if rng.chance(0.3) {
+    folder = "renamed"
+    kiosk.rename("old", folder)
+  }
+
+  path = if rng.chance(0.3) { "new/moved" } else { "{folder}/{names[0]}" }
+  kiosk.rename("{folder}/{names[0]}", path)
+
+  (original, before) = (kiosk.read_file(path).utf8_lossy(), kiosk.overlay_size())
+  take_step(edit kiosk, removal_or_shrink(edit rng, kiosk, path))
+  var unaware = copy kiosk
+  take_step_by_sectors(edit rng, edit unaware, :write(path, original))
+  kiosk.write_file(path, original)
+  expect kiosk.read_file(path) == original.bytes
+  expect kiosk.overlay_size() <= unaware.overlay_size()
+
+  // Its entry may have moved, which changes two sectors and a bit, but none of its data is held.
+  expect kiosk.overlay_size() <= before + 3
+  audit(kiosk)
 }

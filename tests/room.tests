@@ -2,7 +2,7 @@
 
 import frozen { Filter, Volume }
 import ./audit { Space, bitmap_size, free_sectors, has_vacant_slot, is_marked, spaces }
-import ./steps { Step, parent_of, take_step }
+import ./steps { Step, edit_files, parent_of, session_as_disk, take_step }
 
 // Returns how many sectors a kiosk would hold after a step, if its overlay had no limit.
 pub fn overlay_after(kiosk: Filter, step: Step) -> Int {
@@ -39,7 +39,13 @@ pub fn may_fill_volume(kiosk: Filter, step: Step) -> Bool {
     :commit(paths) => return may_commit_fill(kiosk.disk().image(), session, Set.of(paths))
   }
 
-  needed > free_sectors(session).size
+  needed > free_sectors(session).size and fills_bare_disk(kiosk, step)
+}
+
+fn fills_bare_disk(kiosk: Filter, step: Step) -> Bool {
+  var disk = session_as_disk(kiosk)
+  edit_files(edit disk, step) catch :volume_full { return true }
+  false
 }
 
 fn needed_for_entry(image: [u8], path: Str) -> Int {

@@ -27,17 +27,23 @@ pub fn take_step(edit kiosk: Filter, step: Step) {
 pub fn take_step_by_sectors(edit rng: Rng, edit kiosk: Filter, step: Step) {
   if step is :commit(_) | :restart | :scribble(_, _) { return take_step(edit kiosk, step) }
 
-  seen = kiosk.read_sectors(0, kiosk.sector_count())
-  var scratch = Disk.from_image(concat([seen, kiosk.disk().image()[seen.size..]]))
+  seen = session_as_disk(kiosk)
+  var scratch = copy seen
   edit_files(edit scratch, step)
 
   var numbers = List.filled_by(kiosk.sector_count(), number => number)
-  numbers.retain(number => scratch.sectors[number][..] != seen.chunk(number, 512))
+  numbers.retain(number => scratch.sectors[number] != seen.sectors[number])
   rng.shuffle(edit numbers)
   for number in numbers { kiosk.write_sectors(number, scratch.sectors[number]) }
 }
 
-fn edit_files(edit volume: any Volume, step: Step) {
+// Returns a bare disk with the sectors that the session sees.
+pub fn session_as_disk(kiosk: Filter) -> Disk {
+  seen = kiosk.read_sectors(0, kiosk.sector_count())
+  Disk.from_image(concat([seen, kiosk.disk().image()[seen.size..]]))
+}
+
+pub fn edit_files(edit volume: any Volume, step: Step) {
   match step {
     :write(path, text) => volume.write_file(path, text)
     :append(path, text) => volume.append_file(path, text)
