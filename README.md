@@ -41,6 +41,13 @@ demo/main.stet shows a whole day: `stet build demo/main.stet -o tmp/demo && tmp/
 
 A `Filter` and a bare `Disk` both have `read_file`, `write_file`, `append_file`, `make_folder`, `remove`, `rename` and `list`. To keep a volume between runs of your program, save `kiosk.disk().image()` and load it with `Disk.from_image`. Calls fail with an `Error` (errors.stet), such as `:overlay_full` or `:volume_full`. A write or a commit that's refused changes nothing.
 
+## Removals that aren't committed
+A removal, a shrink or a replacement frees nothing on the real volume until it's committed. So the calls for files keep out of that space, and each such change costs only a few sectors of overlay, however much is written and committed afterward: its folder's, and the bitmap's, which has one for each 2 MiB. A file that's written back with its original bytes returns to its sectors. There are two limits:
+- **The room.** This needs sectors that neither the session nor the real volume uses. A write that doesn't fit in those takes the removed file's space, and stays in the overlay even once it's committed.
+- **Other drivers.** A driver of your own chooses its own sectors, so this doesn't cover it.
+
+`Volume`'s `view`, `last_freed` and `set_last_freed` are for the package's own driver, and you needn't call them.
+
 ## What's proved, and what's tested
 The proofs cover calls that return or fail with an `Error`. They speak of sectors and folder entries, and not of paths and files' contents. A *plan* is the sectors that a commit has decided to change. If its first plan doesn't fit, it tries a second that spares the room.
 
@@ -63,7 +70,7 @@ The proofs cover calls that return or fail with an `Error`. They speak of sector
 **Only tested**
 - That a committed file has the session's bytes, that a path leads to the right entry, and that a folder's links still reach all of its entries. So the rule that a restart shows exactly the original files plus the committed changes is tested as a whole.
 - That a whole commit leaves its neighbors' data alone, and no sector with two owners. The proofs about data cover single steps of a plan, and rely on there being one owner.
-- That committed changes leave the overlay, and that an uncommitted removal's cost doesn't grow once its space has been reused.
+- That committed changes leave the overlay, that an uncommitted removal's cost doesn't grow, and that a file which is written back returns to its sectors.
 - That a valid commit is accepted. The overlay is proved to refuse only what doesn't fit, but choosing places that fit is tested, as is `:volume_full`.
 - The driver's calls for files, that `write_sectors` accepts what `store` would, and `uncommitted`.
 

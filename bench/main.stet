@@ -39,9 +39,9 @@ fn main() {
   timed(edit filter, "commit it", (edit kiosk) => kiosk.commit("app"))
   timed(edit filter, "rewrite it", (edit kiosk) => kiosk.write_file("app", second))
   timed(edit filter, "commit that, through the journal", (edit kiosk) => kiosk.commit("app"))
-  timed(edit filter, "10,000 sales in a removed file's space", (edit kiosk) => {
+  timed(edit filter, "10,000 sales after an uncommitted removal", (edit kiosk) => {
     kiosk.remove("films")
-    sell(edit kiosk, "moved log", 10_000)
+    sell(edit kiosk, "later log", 10_000)
   })
 
   timed(edit filter, "create 10,000 files in one folder", (edit kiosk) => {
@@ -49,7 +49,7 @@ fn main() {
     for i in 0..10_000 { kiosk.write_file("posters/{i}", first.chunk(i, 2000)) }
   })
 
-  timed(edit filter, "commit them all, moving each", (edit kiosk) => {
+  timed(edit filter, "commit them all", (edit kiosk) => {
     kiosk.commit_all(kiosk.uncommitted("posters"))
   })
 

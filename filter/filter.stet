@@ -1,5 +1,5 @@
-// The write filter. It stands between the driver and the disk, and is only ever given sectors. The
-// time from one start to the next is a session.
+// The write filter. It stands between the driver and the disk, and is given changes only as
+// sectors. The time from one start to the next is a session.
 
 import ../block/disk { Disk }
 import ../block/overlay { Overlay }
@@ -10,13 +10,13 @@ import ../fs/check { check_volume }
 import ../fs/layout { Layout }
 import ../fs/paths { Route }
 import ../fs/view { View }
-import ../fs/volume { Volume }
+import ../fs/volume { Freed, Volume }
 import ./changes { find_changes }
 import ./commit { plan_commit }
 import ./journal { has_recovered, is_decided, is_recoverable, restarts_as }
 import ./session { Aim, Session }
 
-pub type Filter { layout: Layout, overlay: Overlay }
+pub type Filter { layout: Layout, overlay: Overlay, driver_note: Freed? = none }
   claim @layout.disk_size() <= @overlay.disk.sectors.size
   claim is_recoverable(@real())
   claim if @has_power() { not is_decided(@real()) }
@@ -55,6 +55,7 @@ pub fn Filter.restart(edit self) fails Error {
   claim @overlay.held.is_empty() and has_recovered((old self).real(), @real())
   claim if succeeds { @has_power() }
 
+  @driver_note = none
   recover(@layout, edit @overlay)
   check_volume(@view())
 }
@@ -244,6 +245,10 @@ pub Filter is Volume {
   fn view(self) -> View { @session().view }
 
   fn store(edit self, writes: Patch) { @divert(writes) }
+
+  fn last_freed(self) -> read Freed? { @driver_note }
+
+  fn set_last_freed(edit self, take freed: Freed?) { @driver_note = freed }
 }
 
 // Every write of a session comes through here.

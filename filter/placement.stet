@@ -1,8 +1,9 @@
 // Chooses where committed things go on the real volume.
 //
 // Each goes where the session has it if it can, because the overlay can then drop its sectors. But
-// the session may have reused the space of a file whose removal was never committed. That file is
-// still on the real volume, so the newcomer is moved to spare sectors.
+// a driver that's short of room, or doesn't know of the filter, may have reused the space of a file
+// whose removal was never committed. That file is still on the real volume, so the newcomer is
+// moved to spare sectors.
 
 import ../block/sectors { Run, add_run, are_forward, blank, covers }
 import ../errors { Error }

@@ -7,6 +7,12 @@ import ./view { View }
 
 pub type State = free | used
 
+// The sectors that an allocation chooses from.
+pub type Pool =
+  | any_free
+  // Those that are also free on the disk, whatever the overlay and the draft say.
+  | free_on_disk
+
 // Whether a sector's bit is set, read from one byte as FORMAT.md describes it.
 pub spec fn is_marked(view: View, number: Int) -> Bool {
   number >= 0 and is_set(view.at(1 + number / 4096), number % 4096)
@@ -187,15 +193,42 @@ fn with_bits(word: u64, first: Int, count: Int, state: State) -> u64 {
   if state is :used { word | mask } else { word & ~mask }
 }
 
-// Takes the first free sectors from `near` on, and then any before it.
-pub fn allocate(edit view: View, count: Int, near: Int = 0) -> List<Run> fails Error {
+// Returns the pool's first sectors in the area, up to `most`. If there are none, the run is empty
+// and at the area's end.
+fn first_run_of(view: View, pool: Pool, area: Run, most: Int) -> Run {
+  require most > 0
+  claim every number in area.start..result.end {
+    is_in_pool(view, pool, number) == (number >= result.start)
+  }
+
+  claim result.start < result.end or result == Run { start: area.end, end: area.end }
+
+  real = view.real()
+  var start = find(view, area, :free)
+  while pool is :free_on_disk {
+    next = find(real, Run { start, end: area.end }, :free)
+    if next == start { break }
+    start = find(view, Run { start: next, end: area.end }, :free)
+  }
+
+  run = first_free_run(view, Run { start, end: min(start + most, area.end) })
+  if pool is :free_on_disk { first_free_run(real, run) } else { run }
+}
+
+spec fn is_in_pool(view: View, pool: Pool, number: Int) -> Bool {
+  not is_marked(view, number)
+    and (pool is :any_free or not is_marked(View { layout: view.layout, disk: view.disk }, number))
+}
+
+// Takes the pool's first sectors from `near` on, and then any before it.
+pub fn allocate(edit view: View, count: Int, near: Int = 0, pool: Pool = :any_free) -> List<Run>
+    fails Error {
   area = view.layout.data_area()
   var runs = List<Run>(), needed = count
   for from in [max(near, area.start), area.start] {
     var at = from
     while needed > 0 and at < area.end {
-      start = find(view, Run { start: at, end: area.end }, :free)
-      run = first_free_run(view, Run { start, end: min(start + needed, area.end) })
+      run = first_run_of(view, pool, Run { start: at, end: area.end }, needed)
       mark(edit view, run, :used)
       add_run(edit runs, run)
       needed -= run.count()
@@ -207,7 +240,17 @@ pub fn allocate(edit view: View, count: Int, near: Int = 0) -> List<Run> fails E
   runs
 }
 
-pub fn allocate_one(edit view: View) -> Int fails Error { allocate(edit view, 1)[0].start }
+// Takes the pool's first sector. But :free_on_disk would stop a thing from going back where it was,
+// so there the wanted sector comes first, if it's free in the view.
+pub fn allocate_one(edit view: View, pool: Pool = :any_free, wanted: Int? = none) -> Int
+    fails Error {
+  if pool is :free_on_disk and wanted is some(number) and not is_used(view, number) {
+    mark(edit view, Run.of_one(number), :used)
+    return number
+  }
+
+  allocate(edit view, 1, pool: pool)[0].start
+}
 
 // Tests a run that was read from the volume. Free sectors are refused because the overlay may have
 // dropped their bytes.

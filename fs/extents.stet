@@ -2,7 +2,7 @@
 
 import ../block/sectors { Run, add_run, covers, padded, sector_size }
 import ../errors { Error }
-import ./bitmap { is_in_use }
+import ./bitmap { Pool, is_in_use }
 import ./chain
 import ./view { View }
 
@@ -107,11 +107,23 @@ pub fn Extents.has_contents_of(self, view: View, other: Extents, other_view: Vie
 }
 
 // Replaces everything from the offset on. It writes in place, so that the sectors which stay the
-// same take no room in an overlay.
-pub fn Extents.replace_from(edit self, edit view: View, offset: Int, bytes: [u8]) fails Error {
+// same take no room in an overlay. For the same reason, a file that grows takes back what it can of
+// one of its earlier versions. The rest comes from the pool.
+pub fn Extents.replace_from(
+  edit self,
+  edit view: View,
+  offset: Int,
+  bytes: [u8],
+  pool: Pool = :any_free,
+  earlier: [Extents] = [],
+) fails Error {
   require 0 <= offset <= @size
 
-  @resize(edit view, offset + bytes.size)
+  first_new = @sector_count()
+  added = bytes[min(first_new * sector_size - offset, bytes.size)..]
+  choices = earlier.map(version => version.remains(view, first_new, added))
+  remains = choices.max_by(each => each.sectors.size) else Remains {}
+  @resize(edit view, offset + bytes.size, pool, remains)
 
   var skipped = offset / sector_size, kept = offset % sector_size, rest = bytes
   for run in @runs {
@@ -128,20 +140,67 @@ pub fn Extents.replace_from(edit self, edit view: View, offset: Int, bytes: [u8]
   }
 }
 
-fn Extents.resize(edit self, edit view: View, size: Size) fails Error {
-  growth = size.ceil_div(sector_size) - @sector_count()
-  if growth >= 0 {
-    for run in bitmap.allocate(edit view, growth, near: @runs.last()?.end else 0) {
-      add_run(edit @runs, run)
+// What a file can take back of an earlier version: some sectors of data, each as its position in
+// the file and its number, and the chain.
+data Remains { sectors: List<(Int, Int)> = [], index: List<Int> = [] }
+
+// Finds this version's sectors that are free and already hold their part of `bytes`, which are to
+// fill a file's sectors from position `first` on.
+fn Extents.remains(self, view: View, first: Int, bytes: [u8]) -> Remains {
+  var sectors = List<(Int, Int)>(), passed = 0
+  end = first + bytes.size.ceil_div(sector_size)
+  for run in @runs {
+    for position in max(first, passed)..min(end, passed + run.count()) {
+      number = run.start + position - passed
+      piece = bytes.chunk_up_to(position - first, sector_size)
+      if not bitmap.is_used(view, number) and view.sector(number).starts_with(piece) {
+        sectors.push((position, number))
+      }
     }
+
+    passed += run.count()
+  }
+
+  if sectors.is_empty() { Remains {} } else { Remains { sectors, index: @index } }
+}
+
+fn Extents.resize(edit self, edit view: View, size: Size, pool: Pool, remains: Remains)
+    fails Error {
+  count = size.ceil_div(sector_size)
+  if count >= @sector_count() {
+    @grow_to(edit view, count, pool, remains)
   } else {
-    @release_last(edit view, -growth)
+    @release_last(edit view, @sector_count() - count)
   }
 
   @size = size
   needed = @index_needed()
-  while @index.size < needed { @index.push(bitmap.allocate_one(edit view)) }
+  while @index.size < needed {
+    @index.push(bitmap.allocate_one(edit view, pool, wanted: remains.index.get(@index.size)))
+  }
+
   for number in @index.split_off(needed) { bitmap.mark(edit view, Run.of_one(number), :free) }
+}
+
+fn Extents.grow_to(edit self, edit view: View, count: Int, pool: Pool, remains: Remains)
+    fails Error {
+  // These are taken first, or the pool might give one out for a gap between them.
+  for (_, number) in remains.sectors { bitmap.mark(edit view, Run.of_one(number), :used) }
+
+  var filled = @sector_count()
+  for (position, number) in remains.sectors {
+    @allocate_last(edit view, position - filled, pool)
+    add_run(edit @runs, Run.of_one(number))
+    filled = position + 1
+  }
+
+  @allocate_last(edit view, count - filled, pool)
+}
+
+fn Extents.allocate_last(edit self, edit view: View, count: Int, pool: Pool) fails Error {
+  for run in bitmap.allocate(edit view, count, near: @runs.last()?.end else 0, pool: pool) {
+    add_run(edit @runs, run)
+  }
 }
 
 fn Extents.release_last(edit self, edit view: View, count: Int) {

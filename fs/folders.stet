@@ -2,7 +2,7 @@
 
 import ../block/sectors { Run, Sector, blank, sector_size }
 import ../errors { Error }
-import ./bitmap { is_in_use }
+import ./bitmap { Pool, is_in_use }
 import ./chain { chain_from, link_size }
 import ./entry { Entry, entry_size, has_name, is_named, is_vacant }
 import ./view { View }
@@ -144,8 +144,8 @@ pub fn entries(view: View, folder: Int) -> List<Entry> fails Error {
   found.sorted_by(each => each.name[..])
 }
 
-pub fn create(edit view: View) -> Int fails Error {
-  folder = bitmap.allocate_one(edit view)
+pub fn create(edit view: View, pool: Pool, wanted: Int?) -> Int fails Error {
+  folder = bitmap.allocate_one(edit view, pool, wanted)
   view.draft[folder] = blank
   folder
 }
@@ -162,11 +162,13 @@ pub fn put(edit view: View, slot: Slot, entry: Entry) {
   slot_bytes(edit bytes, slot.position).copy_from(entry.encode())
 }
 
-// Returns a folder's first vacant slot, and grows the folder if it has none.
-pub fn make_room(edit view: View, folder: Int) -> Slot fails Error {
+// Returns a folder's first vacant slot, and grows the folder if it has none, by the wanted sector
+// if that's free.
+pub fn make_room(edit view: View, folder: Int, pool: Pool = :any_free, wanted: Int? = none) -> Slot
+    fails Error {
   if find_vacant(view, folder) is some(slot) { return slot }
 
-  sector = bitmap.allocate_one(edit view)
+  sector = bitmap.allocate_one(edit view, pool, wanted)
   link(edit view, sector, after: folder)
   Slot { sector, position: 0 }
 }

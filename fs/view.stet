@@ -18,6 +18,9 @@ pub spec fn View.has_base_of(self, other: View) -> Bool {
   @layout == other.layout and @disk == other.disk and identical(@overlay, other.overlay)
 }
 
+// The volume as the disk has it, without the overlay or the draft.
+pub fn View.real(self) -> View { View { layout: @layout, disk: @disk } }
+
 pub fn View.sector(self, number: Int) -> read Sector {
   claim result == @at(number)
 

@@ -1,9 +1,13 @@
-// The file system's driver. It runs on a bare disk or behind a filter, and can't tell which.
+// The file system's driver. It runs on a bare disk or behind a filter.
+//
+// Behind a filter, a removal frees nothing on the real volume until it's committed, and whatever is
+// put in that space would stay in the overlay even after its own commit. So the driver keeps out of
+// it while there's other room, except to put back what was there.
 
 import ../block/disk { Disk }
-import ../block/sectors { Patch }
+import ../block/sectors { Patch, sector_size }
 import ../errors { Error }
-import ./bitmap { is_in_use }
+import ./bitmap { Pool, is_in_use }
 import ./chain { chain_from }
 import ./entry { Entry }
 import ./extents { Extents, Location }
@@ -17,7 +21,15 @@ import ./view { View }
 pub trait Volume {
   view(self) -> View fails Error
   store(edit self, writes: Patch) fails Error
+
+  // The driver's note to itself, which a filter keeps from one call to the next.
+  last_freed(self) -> read Freed? { none }
+  set_last_freed(edit self, take _freed: Freed?) {}
 }
+
+// Where a file or a folder was before it was removed or shrunk. The real volume can't say, if it
+// was renamed first. This is only a hint, since its sectors may have been taken since.
+pub type Freed { path: Text, slot: Slot, file: Extents }
 
 pub Disk is Volume {
   fn view(self) -> View {
@@ -61,20 +73,23 @@ pub fn Volume.list(self, path: Str) -> List<Item> fails Error {
 
 // Creates a file or replaces its contents. Its folder has to exist.
 pub fn Volume.write_file(edit self, path: Str, bytes: [u8]) fails Error {
-  @edit_file(path, (edit view, edit file) => file.replace_from(edit view, 0, bytes))
+  @edit_file(path, bytes, offset_in: _ => 0)
 }
 
 // Adds to the end of a file, which is created if it's missing.
 pub fn Volume.append_file(edit self, path: Str, bytes: [u8]) fails Error {
-  @edit_file(path, (edit view, edit file) => file.replace_from(edit view, file.size, bytes))
+  @edit_file(path, bytes, offset_in: file => file.size)
 }
 
 // Creates one folder. Its parent has to exist.
 pub fn Volume.make_folder(edit self, path: Str) fails Error {
   route = Route.parse_below_root(path)
-  @change((edit view) => {
-    slot = new_slot(edit view, route)
-    folder = folders.create(edit view)
+  freed = @freed_at(route)
+  @change_with_pool((edit view, pool) => {
+    slot = new_slot(edit view, route, pool, wanted: freed?.slot.sector)
+    original = paths.node_at(view.real(), route)
+    wanted: Int? = if original is some(:folder(first)) { first } else { none }
+    folder = folders.create(edit view, pool, wanted)
     folders.put(edit view, slot, Entry { name: route.name(), node: :folder(folder) })
   })
 }
@@ -82,16 +97,20 @@ pub fn Volume.make_folder(edit self, path: Str) fails Error {
 // Removes a file or an empty folder.
 pub fn Volume.remove(edit self, path: Str) fails Error {
   route = Route.parse_below_root(path)
+  var freed: Freed? = none
   @change((edit view) => {
     found = paths.locate(view, route) else fail :missing("{route}")
+    freed = Freed { path: "{route}", slot: found.slot, file: extents_of(view, found) }
     delete(edit view, found, route)
   })
+
+  @set_last_freed(freed)
 }
 
 // Moves a file or a folder. A file replaces any file that's already there.
 pub fn Volume.rename(edit self, old_path: Str, new_path: Str) fails Error {
   (source, target) = (Route.parse_below_root(old_path), Route.parse_below_root(new_path))
-  @change((edit view) => {
+  @change_with_pool((edit view, pool) => {
     moved = paths.locate(view, source) else fail :missing("{source}")
     if target == source { return }
     if target.names.starts_with(source.names) { fail :bad_path(new_path) }
@@ -102,7 +121,8 @@ pub fn Volume.rename(edit self, old_path: Str, new_path: Str) fails Error {
       delete(edit view, replaced, target)
     }
 
-    slot = new_slot(edit view, target)
+    wanted: Int? = if target.parent() == source.parent() { moved.slot.sector } else { none }
+    slot = new_slot(edit view, target, pool, wanted)
     folders.put(edit view, slot, Entry { name: target.name(), node: moved.entry.node })
   })
 }
@@ -184,19 +204,52 @@ fn Volume.change(edit self, operation: fn(edit View) fails Error) fails Error {
   @store(writes)
 }
 
-fn Volume.edit_file(edit self, path: Str, write: fn(edit View, edit Extents) fails Error)
-    fails Error {
+// The same, for an operation that allocates. If it doesn't fit in the real volume's free space, all
+// of it is done again as on a bare disk, so that keeping out is never why it's refused.
+fn Volume.change_with_pool(edit self, operation: fn(edit View, Pool) fails Error) fails Error {
+  pool: Pool = if @view().overlay is none { :any_free } else { :free_on_disk }
+  @change((edit view) => operation(edit view, pool)) catch :volume_full {
+    @change((edit view) => operation(edit view, :any_free))
+  }
+}
+
+fn Volume.edit_file(edit self, path: Str, bytes: [u8], offset_in: fn(Extents) -> Int) fails Error {
   route = Route.parse_below_root(path)
-  @change((edit view) => {
+  freed = @freed_at(route)
+  var shrunk: Freed? = none
+  @change_with_pool((edit view, pool) => {
     var (slot, file) = match paths.locate(view, route) {
       some(found) => (found.slot, load_file(view, found, route))
-      none => (new_slot(edit view, route), Extents {})
+      none => {
+        folder = paths.folder_at(view, route.parent())
+        (folders.make_room(edit view, folder, pool, wanted: freed?.slot.sector), Extents {})
+      }
     }
 
-    write(edit view, edit file)
+    offset = offset_in(file)
+    size = offset + bytes.size
+    if size < file.size { shrunk = Freed { path: "{route}", slot, file } }
+
+    var earlier = List<Extents>()
+    if pool is :free_on_disk and size > file.sector_count() * sector_size {
+      if paths.node_at(view.real(), route) is some(:file(location)) {
+        earlier.push(Extents.load(view.real(), location))
+      }
+
+      if freed is some(last) { earlier.push(last.file) }
+    }
+
+    file.replace_from(edit view, offset, bytes, pool, earlier)
     location = file.store(edit view)
     folders.put(edit view, slot, Entry { name: route.name(), node: :file(location) })
   })
+
+  @set_last_freed(shrunk)
+}
+
+fn Volume.freed_at(self, route: Route) -> Freed? {
+  freed = try @last_freed()
+  if freed.path == "{route}" { freed } else { none }
 }
 
 fn load_file(view: View, found: Found, route: Route) -> Extents fails Error {
@@ -204,8 +257,8 @@ fn load_file(view: View, found: Found, route: Route) -> Extents fails Error {
   Extents.load(view, location)
 }
 
-fn new_slot(edit view: View, route: Route) -> Slot fails Error {
+fn new_slot(edit view: View, route: Route, pool: Pool, wanted: Int?) -> Slot fails Error {
   folder = paths.folder_at(view, route.parent())
   if folders.find(view, folder, route.name()) is not none { fail :exists("{route}") }
-  folders.make_room(edit view, folder)
+  folders.make_room(edit view, folder, pool, wanted)
 }

@@ -2,6 +2,7 @@
 
 import frozen { Filter, Volume }
 import ./kiosks { Tree, factory_disk, filler, new_kiosk, tree }
+import ./unaware { Driver }
 
 // The factory's files, with these files and folders added or replaced.
 fn original_with(files: [(Str, Str)], folders: [Str] = []) -> Tree {
@@ -43,7 +44,7 @@ test "a commit creates the folders that it needs, and nothing else in them" {
 test "a file that reused the space and the slot of a removed one doesn't overwrite it" {
   var kiosk = new_kiosk()
   kiosk.remove("app/trailer")
-  kiosk.write_file("app/log", filler("log", 12))
+  each(Driver.all).run(edit kiosk, :write("app/log", filler("log", 12)))
   expect commit(edit kiosk, ["app/log"]) == original_with([("app/log", filler("log", 12))])
 }
 
@@ -100,7 +101,7 @@ test "a commit can take the real volume's last free sector" {
   var kiosk = Filter.start(factory_disk(24), 100)
   kiosk.remove("app/trailer")
   kiosk.make_folder("ventas")
-  kiosk.write_file("ventas/log", filler("log", 8))
+  each(Driver.all).run(edit kiosk, :write("ventas/log", filler("log", 8)))
   expect kiosk.commit("ventas/log") fails :volume_full
 
   kiosk.write_file("ventas/log", filler("log", 7))

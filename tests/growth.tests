@@ -3,6 +3,7 @@
 import frozen { Disk, Filter, Volume }
 import random { Rng }
 import ./kiosks { factory_disk, filler }
+import ./unaware { Driver }
 
 fn disk_with_posters(count: Int) -> Disk {
   var disk = frozen.format(1000)
@@ -77,9 +78,10 @@ test "nor does it push out more data in each sector of the bitmap, if the overla
 
   for zone in 0..9 { disk.write_file("gap {zone}", "") }
   var kiosk = Filter.start(disk, 18)
+  driver = each(Driver.all)
   kiosk.remove("app/theme")
   for i in 0..9 {
-    kiosk.write_file("gap {i}", filler("update", if i == 0 { 2 } else { 6 }))
+    driver.run(edit kiosk, :write("gap {i}", filler("update", if i == 0 { 2 } else { 6 })))
     kiosk.commit("gap {i}")
   }
 
@@ -117,9 +119,10 @@ test "uncommitted removals cost a few sectors, however much is committed after t
     ("posters/0", 2 + 2),
   )
 
+  driver = each(Driver.all)
   kiosk.remove(removed)
   for i in 0..50 {
-    kiosk.write_file("posters/new {i}", filler("new {i}", rng.below(7)))
+    driver.run(edit kiosk, :write("posters/new {i}", filler("new {i}", rng.below(7))))
     kiosk.commit("posters/new {i}")
     expect kiosk.overlay_size() <= most
   }

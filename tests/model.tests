@@ -334,7 +334,7 @@ const long_files = Day { overlay_limit: 2000, step_count: 40, largest_write: 150
 
 test "long files on a wide, fragmented volume do exactly what the model does" (seed: Int) {
   set_time_limit(120s)
-  _ = run_day(seed, fragmented_disk(6000), long_files)
+  _ = run_day(seed, fragmented_disk(6000), Day { ..long_files, has_own_driver: seed % 2 == 0 })
 }
 
 test "on a wide volume too, a step is refused only if it needs more room" (seed: Int) {

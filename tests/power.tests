@@ -2,18 +2,19 @@
 
 import frozen { Disk, Filter, Volume, sector_size }
 import ./kiosks { factory_disk, filler, new_kiosk, tree }
+import ./unaware { Driver }
 
 // The update overwrites more sectors than the journal's area holds, or one sector of its chain
-// lists.
+// lists. Its new sectors are in the removed trailer's space.
 fn kiosk_with_update() -> Filter {
   var disk = factory_disk()
   disk.write_file("app/program", filler("version 1", 64))
   var kiosk = Filter.start(disk, 100)
   kiosk.write_file("junk", filler("junk", 3))
   kiosk.remove("app/trailer")
-  kiosk.write_file("app/program", filler("version 2", 66))
+  Driver.unaware.run(edit kiosk, :write("app/program", filler("version 2", 66)))
   kiosk.make_folder("ventas")
-  kiosk.write_file("ventas/log", filler("log", 9))
+  Driver.unaware.run(edit kiosk, :write("ventas/log", filler("log", 9)))
   kiosk
 }
 

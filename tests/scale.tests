@@ -4,6 +4,7 @@ import frozen { Filter, Volume }
 import sim
 import ./audit { audit }
 import ./kiosks { factory_disk, filler }
+import ./unaware { Driver }
 
 test "an update far larger than the overlay is committed in pieces, and swapped in without a copy" {
   var kiosk = Filter.start(factory_disk(10_000), 110), update = ""
@@ -30,8 +31,9 @@ test "a log in a removed file's space can still be committed when the overlay is
   // The log and the junk take 8 sectors, and the bitmap and the folder take one each.
   var kiosk = Filter.start(factory_disk(10_000), 10)
   kiosk.remove("app/trailer")
-  kiosk.write_file("app/log", filler("log", 3))
-  kiosk.write_file("app/junk", filler("junk", 5))
+  driver = each(Driver.all)
+  driver.run(edit kiosk, :write("app/log", filler("log", 3)))
+  driver.run(edit kiosk, :write("app/junk", filler("junk", 5)))
   expect kiosk.overlay_size() == 10
 
   kiosk.commit("app/log")
@@ -61,10 +63,10 @@ test "work on a small change to a long file takes far less memory than the file"
   change = each(Change.all)
 
   allocated = sim.bytes_allocated(() => {
-    // With this, a sector that the film gains has to be committed somewhere else.
+    // With this, a sector that the film gains may have to be committed somewhere else.
     if each(false, true) { kiosk.remove("poster") }
     match change {
-      :longer => kiosk.append_file("film", "credits")
+      :longer => each(Driver.all).run(edit kiosk, :append("film", "credits"))
       :patched => kiosk.write_sectors(each(100, 1999), filler("patch", 1))
       :renamed => kiosk.rename("film", "new")
     }
