@@ -68,6 +68,18 @@ test "one uncommitted removal doesn't push every later file out of its slot" {
   expect kiosk.uncommitted("") == ["posters/0"]
 }
 
+test "nor every file that an update swaps in" {
+  var kiosk = Filter.start(disk_with_posters(100), 10)
+  kiosk.remove("posters/0")
+  for i in reverse 1..100 {
+    kiosk.write_file("download", "new {i}")
+    kiosk.rename("download", "posters/{i}")
+    kiosk.commit("posters/{i}")
+  }
+
+  expect kiosk.uncommitted("") == ["posters/0"]
+}
+
 test "nor does it push out more data in each sector of the bitmap, if the overlay is small" {
   // The overlay's limit is under the bitmap's 20 sectors.
   var disk = factory_disk(80_000)
