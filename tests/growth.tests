@@ -139,3 +139,43 @@ test "uncommitted removals cost a few sectors, however much is committed after t
     expect kiosk.overlay_size() <= most
   }
 }
+
+test "that holds for any committed work in the removed files' own folder" (seed: Int) {
+  var rng = random.new(seed), kiosk = Filter.start(disk_with_posters(60), 100)
+  var paths = List.filled_by(60, i => "posters/{i}")
+  rng.shuffle(edit paths)
+  removed = paths.split_off(paths.size - 1 - rng.below(3))
+  for path in removed { kiosk.remove(path) }
+
+  for round in 0..60 {
+    var batch = rng.sample(paths, rng.below(4))
+    for path in batch {
+      match rng.below(3) {
+        0 => kiosk.append_file(path, "more")
+        1 => {
+          kiosk.write_file("download", "new {round}")
+          kiosk.rename("download", path)
+        }
+        else => {
+          kiosk.remove(path)
+          paths.retain(other => other != path)
+        }
+      }
+    }
+
+    for i in 0..rng.below(4) {
+      path = "posters/new {round} {i}"
+      batch.push(path)
+      if rng.chance(0.2) {
+        kiosk.make_folder(path)
+      } else {
+        kiosk.write_file(path, path)
+        paths.push(path)
+      }
+    }
+
+    // Each removal has its slot's sector and a link to its stand-in's, and they share the bitmap.
+    kiosk.commit_all(batch)
+    expect kiosk.overlay_size() <= 2 * removed.size + 1
+  }
+}
