@@ -248,17 +248,23 @@ pub fn place_entry(edit real: View, session: Session, folder: Int, source: Found
     return wanted
   }
 
-  take_spare_slot(edit real, session, folder)
+  take_spare_slot(edit real, session, folder, source)
 }
 
 // Returns a vacant slot for an entry that can't have the session's.
-fn take_spare_slot(edit real: View, session: Session, folder: Int) -> Slot fails Error {
+fn take_spare_slot(edit real: View, session: Session, folder: Int, source: Found) -> Slot
+    fails Error {
   proved require folders.is_folder(real, folder)
   claim if succeeds { has_made_room(old real, real, folder, result) }
 
-  // A driver takes the first vacant slot next, so an entry there would displace the next one too.
   vacant = match session.aim {
-    :staying_small => folders.find_last_vacant(real, folder)
+    :staying_small => {
+      // In another of the session's sectors, it would displace the next entry to be put there, and
+      // so on through the folder. Its own sector differs from the disk's anyway.
+      var others = Set.of(folders.sectors_of(session.view, source.folder))
+      others.swap_remove(source.slot.sector)
+      folders.find_last_vacant(real, folder, left_out: others)
+    }
     :fitting_now => folders.find_vacant(real, folder)
   }
 

@@ -93,13 +93,14 @@ pub fn find_vacant(view: View, folder: Int) -> Slot? fails Error {
   find_slot(view, sectors_of(view, folder), is_vacant)
 }
 
-// Returns a vacant slot in the last of a folder's sectors that has one.
-pub fn find_last_vacant(view: View, folder: Int) -> Slot? fails Error {
+// Returns a vacant slot in the last of a folder's sectors that has one, leaving some sectors out.
+pub fn find_last_vacant(view: View, folder: Int, left_out: Set<Int>) -> Slot? fails Error {
   claim if succeeds and result is some(slot) {
     has_slot(view, folder, slot) and is_vacant_at(view, slot.sector, slot.position)
   }
 
-  find_slot(view, sectors_of(view, folder).reversed(), is_vacant)
+  numbers = sectors_of(view, folder).filter(number => not left_out.has(number))
+  find_slot(view, numbers.reversed(), is_vacant)
 }
 
 pub fn is_slot_vacant(view: View, slot: Slot) -> Bool {
