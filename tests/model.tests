@@ -6,6 +6,8 @@ import ./audit { Space, audit, free_sectors, spaces }
 import ./kiosks { Tree, filler, tree }
 import ./room { may_fill_volume, overlay_after }
 import ./steps { Step, parent_of, take_step, take_step_by_sectors }
+import ./trees { keep_folder }
+import ./unaware { Driver }
 
 data Model { session: Tree = Map(), saved: Tree = Map() }
 
@@ -312,6 +314,48 @@ test "a kiosk that commits each change as it goes never has anything left in its
   }
 
   expect_match(kiosk, model, [])
+}
+
+test "keeping a folder leaves nothing of it in the overlay, whatever was done there" (seed: Int) {
+  var rng = random.new(seed), disk = frozen.format(1000)
+  top = if rng.chance(0.5) { "" } else { "kept" }
+  if top != "" {
+    // With these, the folder's entry may be alone in its sector, or have a vacant slot to move to.
+    neighbors = names[..rng.below(10)]
+    for name in neighbors { disk.write_file(name, name) }
+    disk.make_folder(top)
+    for i in 0..rng.below(6) { disk.write_file("later {i}", "") }
+    for name in rng.sample(neighbors, rng.below(neighbors.size + 1)) { disk.remove(name) }
+  }
+
+  var model = Model {}, kiosk = Filter.start(disk, 1000)
+  driver = Driver.all[rng.below(2)]
+  for _ in 0..200 {
+    step = random_step(edit rng, model, 6)
+    model = model.after(step) else continue
+    if step is :commit(_) | :restart {
+      take_step(edit kiosk, step.inside(top))
+    } else {
+      driver.run(edit kiosk, step.inside(top))
+    }
+
+    if rng.chance(0.15) {
+      files = tree(kiosk)
+      path = rng.choice(files.keys().filter(each => each.starts_with(top))) else continue
+      if rng.chance(0.5) {
+        _ = rebuild(edit kiosk, files, path)
+      } else {
+        kiosk.rename(path, "away")
+        kiosk.rename("away", path)
+      }
+    }
+
+    if rng.chance(0.1) {
+      keep_folder(edit kiosk, top)
+      model.saved = model.session
+      expect kiosk.overlay_size() == 0
+    }
+  }
 }
 
 // A file that no step touches. It keeps the others near the end of the bitmap's first sector.

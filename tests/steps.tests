@@ -14,6 +14,19 @@ pub type Step =
   // Writes to a sector that the session has free, as a driver may before it sets the bit.
   | scribble(Int, Text)
 
+// Returns the same step, taken in a folder and not at the root.
+pub fn Step.inside(self, folder: Str) -> Step {
+  match self {
+    :write(path, text) => :write("{folder}/{path}", text)
+    :append(path, text) => :append("{folder}/{path}", text)
+    :make_folder(path) => :make_folder("{folder}/{path}")
+    :remove(path) => :remove("{folder}/{path}")
+    :rename(source, target) => :rename("{folder}/{source}", "{folder}/{target}")
+    :commit(paths) => :commit(paths.map(path => "{folder}/{path}"))
+    :restart | :scribble(_, _) => self
+  }
+}
+
 pub fn take_step(edit kiosk: Filter, step: Step) {
   match step {
     :commit(paths) => kiosk.commit_all(paths)
