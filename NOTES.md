@@ -5,7 +5,7 @@
 
 ## Rules that must always hold
 1. After a restart, the volume holds exactly the original files plus the committed changes.
-2. Committing one file never carries along a neighbor's edits, and never damages a neighbor.
+2. Committing one file never carries along a neighbor's edits, and never damages a neighbor. Keeping a folder never carries along anything outside it.
 3. A commit that needs an uncommitted parent folder creates only that folder, with none of its other contents.
 4. A commit doesn't change what the running kiosk sees.
 5. The overlay never outgrows its limit, and drops a sector that becomes free or returns to its original bytes.
@@ -22,10 +22,11 @@
 - A name has 1 to 105 bytes, which is what an entry holds, and can't be `.` or `..`. Names are compared byte for byte, so case and accents matter. Extra slashes in a path are ignored.
 - Committing a path that's in neither the session nor the real volume fails with `:missing`, so that a misspelled log isn't silently lost.
 - A commit never removes what wasn't chosen. It's refused if it would remove a folder that still has contents on the real volume, or if a file there stands where a parent folder is needed.
-- Committing only the new name of a renamed file makes a copy, and committing only the old name removes the file.
+- Committing only the new name of a renamed file makes a copy, and committing only the old name removes the file. `commit_tree` commits just the name that's inside its folder.
+- If there's no room to move what was replaced by an equal file or folder, `commit_tree` keeps just what `uncommitted` lists, and the rest stays in the overlay.
 - A removal frees no space on the real volume until it's committed. A write that doesn't fit in the other room may reuse that space, for all of its new sectors. Such a file is committed to other sectors, so its own stay in the overlay until a restart, or until the removal is committed and the file is committed again.
 - A file's original bytes are those on the real volume. If it's removed or shrunk and then written with others, only the sectors that match go back, and the rest are placed as a new file's are.
- stays where it was on the real volume if it keeps any contents there. So a few sectors can stay in the overlay with nothing left to commit.
+ stays where it was on the real volume if it keeps any contents there. So a few sectors can stay in the overlay with nothing left to commit, until `commit_tree` moves the whole folder.
 - A commit may need room in the overlay, to keep a sector that it changes as the session sees it. That's mostly after an uncommitted removal or rename. Without the room, it fails with `:overlay_full`.
 - A commit puts things where the session has them if it can, and needn't pack them or search for the cheapest slot before it refuses. So on a nearly full volume, it can fail with `:volume_full` when a tighter layout would fit. At worst, each new entry takes a sector, and each file needs a chain for a run in every sector.
 - Overwriting more sectors than the journal holds takes about as many free sectors during the commit. Without them, it fails with `:volume_full`.

@@ -32,7 +32,8 @@ demo/main.stet shows a whole day: `stet build demo/main.stet -o tmp/demo && tmp/
 | `Filter.start(disk, overlay_limit)` | Takes over a disk, checks it and starts a session. The limit is in sectors |
 | `commit(path)` | Keeps a file, a folder without its contents, or the removal of either |
 | `commit_all(paths)` | Keeps all of them or none. For a rename, give the old path and the new |
-| `uncommitted(path)` | Lists what a restart would change at or below a path. `commit_all` of that list keeps a whole folder |
+| `commit_tree(path)` | Keeps a whole folder: all that's new, edited or removed at and below a path, or none of it. `""` is the whole volume. What was replaced by an equal file or folder leaves the overlay too |
+| `uncommitted(path)` | Lists what a restart would change at or below a path. A file whose bytes are the same isn't listed |
 | `restart()` | Forgets the rest |
 | `read_sectors(first, count)`, `write_sectors(first, bytes)` | The block interface, for a driver of your own. FORMAT.md describes the bytes |
 | `store(writes)` | Writes a Map of sectors by their numbers, as one change |

@@ -1,5 +1,6 @@
 // Finds the paths where the session and the real volume differ.
 
+import ../block/sectors { Run }
 import ../errors { Error }
 import ../fs/entry { Entry, Node }
 import ../fs/extents { Extents, Location }
@@ -8,19 +9,45 @@ import ../fs/paths { Route }
 import ../fs/view { View }
 import ./session { Session }
 
-// What one path leads to on the real volume, and in the session.
-data Sides { stored: Node? = none, current: Node? = none }
+// What one path leads to on the real volume, and in the session. It has moved if the real volume
+// doesn't have the session's entry for it as it is, or for a folder above it.
+data Sides { stored: Node? = none, current: Node? = none, has_moved: Bool = false }
 
-// Returns the paths at or below the route that were added, removed or edited, sorted.
-pub fn find_changes(real: View, session: Session, route: Route) -> List<Text> fails Error {
-  top = Sides { stored: paths.node_at(real, route), current: paths.node_at(session.view, route) }
+// What counts as a change.
+pub type Comparison =
+  // A path was added, removed or edited.
+  | by_contents
+  // That, or it lies somewhere else. A folder that has moved comes with all that it holds, since a
+  // commit can only move one that it has emptied.
+  | by_sectors
+
+// Returns the paths at or below the route that have changed, sorted.
+pub fn find_changes(
+  real: View,
+  session: Session,
+  route: Route,
+  comparison: Comparison,
+) -> List<Text> fails Error {
+  var top = Sides {
+    stored: paths.node_at(real, route),
+    current: paths.node_at(session.view, route),
+  }
+
   if top == Sides {} { fail :missing("{route}") }
+  if comparison is :by_sectors {
+    top.has_moved = top.stored != top.current or can_follow(real, session, route)
+  }
 
   var changed = List<Text>()
   var visited = Set<Int>()
   var waiting: List<(Text, Sides)> = [("{route}", top)]
   while waiting.pop() is some((path, sides)) {
-    if not is_unchanged(real, session, sides) { changed.push(path) }
+    is_same = match comparison {
+      :by_contents => is_unchanged(real, session, sides)
+      :by_sectors => has_same_sectors(session, sides)
+    }
+
+    if not is_same { changed.push(path) }
 
     // The real volume was checked at the start, but a session can write anything.
     if sides.current is some(:folder(folder)) {
@@ -38,12 +65,40 @@ pub fn find_changes(real: View, session: Session, route: Route) -> List<Text> fa
       children.get_or_insert(child.name, Sides {}).current = child.node
     }
 
+    if comparison is :by_sectors
+        and (sides.stored, sides.current) is (some(:folder(stored)), some(:folder(current))) {
+      for slot in folders.unmatched_slots(session.view, current, real, stored) {
+        children[folders.entry_in(session.view, slot).name].has_moved = true
+      }
+    }
+
     for name, child in children {
-      waiting.push((if path.is_empty() { name } else { "{path}/{name}" }, child))
+      below = Sides { ..child, has_moved: child.has_moved or sides.has_moved }
+      waiting.push((if path.is_empty() { name } else { "{path}/{name}" }, below))
     }
   }
 
   changed.sorted()
+}
+
+// Whether the session has a route's entry somewhere else, where no neighbor is in the way.
+fn can_follow(real: View, session: Session, route: Route) -> Bool fails Error {
+  if route.names.is_empty() { return false }
+  stored = paths.locate(real, route) else return false
+  current = paths.locate(session.view, route) else return false
+
+  slot = current.slot
+  is_blocked = slot != stored.slot
+    and folders.sectors_of(real, stored.folder).has(slot.sector)
+    and not folders.is_slot_vacant(real, slot)
+  not is_blocked
+    and folders.unmatched_slots(session.view, current.folder, real, stored.folder).has(slot)
+}
+
+fn has_same_sectors(session: Session, sides: Sides) -> Bool fails Error {
+  if sides.has_moved or sides.stored != sides.current { return false }
+  some(:file(location)) = sides.current else return true
+  is_untouched(session, Extents.load(session.view, location).owned())
 }
 
 fn entries_of(view: View, node: Node?) -> List<Entry> fails Error {
@@ -63,7 +118,12 @@ fn has_same_bytes(real: View, stored: Location, session: Session, current: Locat
   if stored.size != current.size { return false }
 
   (before, now) = (Extents.load(real, stored), Extents.load(session.view, current))
-  var is_untouched = before.runs == now.runs
-  for run in now.runs { session.each_changed(run, _ => is_untouched = false) }
-  is_untouched or before.has_contents_of(real, now, session.view)
+  (before.runs == now.runs and is_untouched(session, now.runs))
+    or before.has_contents_of(real, now, session.view)
+}
+
+fn is_untouched(session: Session, runs: [Run]) -> Bool {
+  var has_none = true
+  for run in runs { session.each_changed(run, _ => has_none = false) }
+  has_none
 }

@@ -11,7 +11,7 @@ import ../fs/layout { Layout }
 import ../fs/paths { Route }
 import ../fs/view { View }
 import ../fs/volume { Freed, Volume }
-import ./changes { find_changes }
+import ./changes { Comparison, find_changes }
 import ./commit { plan_commit }
 import ./journal { has_recovered, is_decided, is_recoverable, restarts_as }
 import ./session { Aim, Session }
@@ -23,7 +23,7 @@ pub type Filter { layout: Layout, overlay: Overlay, driver_note: Freed? = none }
   // A session has no way into the journal.
   claim every number, _ in @overlay.held { number < @layout.sector_count }
   // Nothing that a session does reaches the disk, except a commit.
-  claim every pub method except [commit, commit_all, restart] {
+  claim every pub method except [commit, commit_all, commit_tree, restart] {
     @overlay.disk.sectors == old @overlay.disk.sectors
   }
 
@@ -115,6 +115,31 @@ pub fn Filter.commit_all(edit self, chosen: [Text]) fails Error {
   }
 }
 
+// Makes the real volume agree with the session at and below a path, as one change. The whole
+// volume's path is "" or "/". What was replaced by an equal file or folder leaves the overlay too.
+pub fn Filter.commit_tree(edit self, path: Str) fails Error {
+  claim if fails and @has_power() { identical(self, old self) }
+  claim if succeeds { sees_the_same((old self).seen(), @seen()) }
+
+  // Wherever the power is cut, a restart finds all of one plan or none of it.
+  claim ((old self).changes(path, :by_sectors) returns chosen
+      and @has_plan_of(old self, chosen, :matching))
+    or ((old self).uncommitted(path) returns changed
+      and (@has_plan_of(old self, changed, :staying_small)
+        or @has_plan_of(old self, changed, :fitting_now)))
+    or (fails and (identical(self, old self) or restarts_as(@real(), (old self).real())))
+
+  // Moving what's equal can take room, and that's no reason to refuse the changes.
+  @commit_for(@changes(path, :by_sectors), :matching) catch :overlay_full | :volume_full {
+    @commit_all(@uncommitted(path))
+  }
+}
+
+// Whether a restart would find all that an earlier filter planned for these paths.
+spec fn Filter.has_plan_of(self, earlier: Filter, chosen: [Text], aim: Aim) -> Bool {
+  earlier.plan(chosen, aim) returns draft and restarts_as(@real(), earlier.planned(draft))
+}
+
 fn Filter.commit_for(edit self, chosen: [Text], aim: Aim) fails Error {
   claim if fails and @has_power() { identical(self, old self) }
   claim if fails :overlay_full | :volume_full { identical(self, old self) }
@@ -174,11 +199,14 @@ spec fn sees_the_same(before: View, after: View) -> Bool {
   }
 }
 
-// Returns the paths at or below this one that a restart would change, sorted. To keep all of a
-// folder, pass them to `commit_all`.
+// Returns the paths at or below this one that a restart would change, sorted.
 pub fn Filter.uncommitted(self, path: Str) -> List<Text> fails Error {
+  @changes(path, :by_contents)
+}
+
+fn Filter.changes(self, path: Str, comparison: Comparison) -> List<Text> fails Error {
   session = @session()
-  find_changes(@real_view(), session, Route.parse(path))
+  find_changes(@real_view(), session, Route.parse(path), comparison)
 }
 
 // The real volume, which a restart would show.

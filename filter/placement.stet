@@ -217,8 +217,9 @@ pub fn can_stay(real: View, session: Session, stored: Found, source: Found) -> B
   if session.aim is :fitting_now { return true }
 
   sector = stored.slot.sector
-  is_in_place =
-    stored.slot == source.slot and chain.next(real, sector) == chain.next(session.view, sector)
+  is_in_place = session.aim is :staying_small
+    and stored.slot == source.slot
+    and chain.next(real, sector) == chain.next(session.view, sector)
   :folder(folder) = stored.entry.node else return is_in_place
 
   // A folder can't follow while it has contents that are staying.
@@ -258,7 +259,7 @@ fn take_spare_slot(edit real: View, session: Session, folder: Int, source: Found
   claim if succeeds { has_made_room(old real, real, folder, result) }
 
   vacant = match session.aim {
-    :staying_small => {
+    :matching | :staying_small => {
       // In another of the session's sectors, it would displace the next entry to be put there, and
       // so on through the folder. Its own sector differs from the disk's anyway.
       var others = Set.of(folders.sectors_of(session.view, source.folder))

@@ -82,7 +82,11 @@ pub fn find(view: View, folder: Int, name: Str) -> Found? fails Error {
   }
 
   slot = try find_slot(view, sectors_of(view, folder), bytes => has_name(bytes, name))
-  Found { folder, slot, entry: Entry.decode(slot_bytes(view.sector(slot.sector), slot.position)) }
+  Found { folder, slot, entry: entry_in(view, slot) }
+}
+
+pub fn entry_in(view: View, slot: Slot) -> Entry fails Error {
+  Entry.decode(slot_bytes(view.sector(slot.sector), slot.position))
 }
 
 pub fn find_vacant(view: View, folder: Int) -> Slot? fails Error {
@@ -143,6 +147,32 @@ pub fn entries(view: View, folder: Int) -> List<Entry> fails Error {
   }
 
   found.sorted_by(each => each.name[..])
+}
+
+// Returns the slots of a folder's entries that another volume's folder doesn't have just as they
+// are: with the same bytes, in the same sector, and with that sector linked in the same order.
+pub fn unmatched_slots(view: View, folder: Int, other: View, other_folder: Int) -> List<Slot>
+    fails Error {
+  var ranks = Map<Int, Int>()
+  for rank, sector in sectors_of(other, other_folder) { ranks[sector] = rank }
+
+  // A folder grows at the front, so it's the sectors at the back that count as being in order.
+  var slots = List<Slot>(), limit = ranks.size
+  for sector in reverse sectors_of(view, folder) {
+    rank = ranks.get(sector) else limit
+    is_in_order = rank < limit
+    limit = min(limit, rank)
+
+    (bytes, twin) = (view.sector(sector), other.sector(sector))
+    for position in 0..slots_per_sector {
+      slot = slot_bytes(bytes, position)
+      if not is_vacant(slot) and not (is_in_order and slot == slot_bytes(twin, position)) {
+        slots.push(Slot { sector, position })
+      }
+    }
+  }
+
+  slots
 }
 
 pub fn create(edit view: View, pool: Pool, wanted: Int?) -> Int fails Error {

@@ -6,7 +6,6 @@ import ./audit { Space, audit, free_sectors, spaces }
 import ./kiosks { Tree, filler, tree }
 import ./room { may_fill_volume, overlay_after }
 import ./steps { Step, parent_of, take_step, take_step_by_sectors }
-import ./trees { keep_folder }
 import ./unaware { Driver }
 
 data Model { session: Tree = Map(), saved: Tree = Map() }
@@ -351,7 +350,7 @@ test "keeping a folder leaves nothing of it in the overlay, whatever was done th
     }
 
     if rng.chance(0.1) {
-      keep_folder(edit kiosk, top)
+      kiosk.commit_tree(top)
       model.saved = model.session
       expect kiosk.overlay_size() == 0
     }

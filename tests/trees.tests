@@ -1,10 +1,7 @@
 // Keeping a whole folder.
 
 import frozen { Filter, Volume }
-import ./kiosks { random_bytes, tree }
-
-// This is the way that README.md gives.
-pub fn keep_folder(edit kiosk: Filter, path: Str) { kiosk.commit_all(kiosk.uncommitted(path)) }
+import ./kiosks { cinema_disk, filler, random_bytes, tree }
 
 test "an update whose files are mostly the same as before leaves nothing held" {
   var disk = frozen.format(4096)
@@ -17,7 +14,7 @@ test "an update whose files are mostly the same as before leaves nothing held" {
     expected["posters/{i}"] = poster
     kiosk.write_file("download", poster)
     kiosk.rename("download", "posters/{i}")
-    keep_folder(edit kiosk, "posters")
+    kiosk.commit_tree("posters")
     expect kiosk.overlay_size() == 0
   }
 
@@ -41,10 +38,80 @@ test "so does one that swaps in folders, each with an unchanged poster" {
     kiosk.write_file("new/times", "new")
     for path in ["f{i}/poster", "f{i}/times", "f{i}"] { kiosk.remove(path) }
     kiosk.rename("new", "f{i}")
-    keep_folder(edit kiosk, "f{i}")
+    kiosk.commit_tree("f{i}")
   }
 
   expect kiosk.overlay_size() == 0
   kiosk.restart()
   expect tree(kiosk) == expected
+}
+
+fn paths_after_restart(kiosk: Filter) -> List<Text> {
+  tree(Filter.start(kiosk.disk(), 0)).keys().sorted()
+}
+
+test "a folder is kept whole or not at all, and nothing outside it is" {
+  var ready = Filter.start(cinema_disk(), 64)
+  ready.make_folder("app/ads")
+  for path in ["app/ads/a", "app2"] { ready.write_file(path, "x") }
+  ready.rename("app/theme", "sales/theme")
+
+  var finished = copy ready
+  finished.commit_tree("app")
+  expect tree(finished) == tree(ready)
+  expect paths_after_restart(finished) == ["app", "app/ads", "app/ads/a", "app/trailer", "sales"]
+
+  write_count = finished.disk().sectors_written - ready.disk().sectors_written
+  ready.cut_power_after(512 * each(0..write_count) + each(0, 3, 200))
+  expect ready.commit_tree("app") fails :power_lost
+  expect ready.commit_tree("app/trailer") fails :power_lost
+  ready.restart()
+  expect tree(ready) == tree(finished.disk()) or tree(ready) == tree(cinema_disk())
+}
+
+test "a tree may be unchanged or removed, but has to be on one side" {
+  var kiosk = Filter.start(cinema_disk(), 64)
+  expect kiosk.commit_tree("nada") fails :missing("nada")
+  expect kiosk.commit_tree("app/..") fails :bad_path("app/..")
+  kiosk.commit_tree(each("", "/", "app", "app/theme"))
+  expect kiosk.disk().image() == cinema_disk().image()
+
+  for path in ["app/trailer", "app/theme", "app"] { kiosk.remove(path) }
+  kiosk.commit_tree("app")
+  expect paths_after_restart(kiosk) == ["sales"]
+}
+
+test "a tree's parents are made without their other contents, and never in a file's place" {
+  var kiosk = Filter.start(cinema_disk(), 64)
+  kiosk.remove("app/theme")
+  for folder in ["app/theme", "app/theme/dark"] {
+    kiosk.make_folder(folder)
+    kiosk.write_file("{folder}/ini", "x")
+  }
+
+  path = each("app/theme/dark", "/app/theme/dark/ini")
+  expect kiosk.commit_tree(path) fails :not_a_folder("app/theme")
+  expect kiosk.disk().image() == cinema_disk().image()
+
+  kiosk.rename("app/theme", "app/skin")
+  kiosk.commit_tree(path.replace("theme", "skin"))
+  expect kiosk.uncommitted("") == ["app/skin/ini", "app/theme"]
+}
+
+test "an equal file that there's no room to move doesn't stop its folder from being kept" {
+  // The copy is one sector before the original, so moving it would overflow the journal.
+  var disk = frozen.format(44)
+  disk.write_file("gap", "x")
+  disk.write_file("film", filler("film", 40))
+  disk.remove("gap")
+
+  var kiosk = Filter.start(disk, 64)
+  kiosk.remove("film")
+  kiosk.write_file("download", filler("film", 40))
+  kiosk.rename("download", "film")
+  expect kiosk.commit("film") fails :volume_full
+
+  if each(false, true) { kiosk.write_file("done", "") }
+  kiosk.commit_tree("")
+  expect tree(kiosk.disk()) == tree(kiosk)
 }
