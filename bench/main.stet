@@ -49,8 +49,13 @@ fn main() {
     for i in 0..10_000 { kiosk.write_file("posters/{i}", first.chunk(i, 2000)) }
   })
 
-  timed(edit filter, "commit them all", (edit kiosk) => {
-    kiosk.commit_all(kiosk.uncommitted("posters"))
+  timed(edit filter, "commit them all", (edit kiosk) => kiosk.commit_tree("posters"))
+  timed(edit filter, "swap in 100, keeping the folder each time", (edit kiosk) => {
+    for i in 0..100 {
+      kiosk.write_file("download", first.chunk(i, 2000))
+      kiosk.rename("download", "posters/{i}")
+      kiosk.commit_tree("posters")
+    }
   })
 
   timed(edit filter, "restart", (edit kiosk) => kiosk.restart())

@@ -4,7 +4,7 @@ import frozen { Disk, Filter, Volume }
 import random { Rng }
 import ./audit { expect_exact_bitmap, spaces }
 import ./kiosks { factory_disk, filler, new_kiosk, tree }
-import ./steps { Step, take_step }
+import ./steps { Step, is_in_tree, take_step }
 
 test "a commit from a corrupted session changes nothing but the chosen path" (seed: Int) {
   var rng = random.new(seed), kiosk = new_kiosk()
@@ -96,6 +96,22 @@ test "a corrupted session can go on working and committing, and harms no other p
     expect now.all(
       (each, _) => earlier.has(each) or chosen.any(below => "{below}/".starts_with("{each}/"))
     )
+    expect_exact_bitmap(kiosk.disk().image())
+  }
+}
+
+test "keeping a folder of a corrupted session harms nothing outside it" (seed: Int) {
+  var rng = random.new(seed), kiosk = busy_kiosk()
+  for _ in 0..60 {
+    if rng.chance(0.2) { corrupt(edit rng, edit kiosk) }
+    take_step(edit kiosk, random_step(edit rng)) catch _ {}
+
+    (top, before) = (paths[rng.below(paths.size)], copy kiosk.disk())
+    kiosk.commit_tree(top) catch _ { expect kiosk.disk().sectors == before.sectors }
+
+    (earlier, now) = (tree(before), tree(Filter.start(kiosk.disk(), 0)))
+    expect earlier.all((each, contents) => is_in_tree(each, top) or now.get(each) == some(contents))
+    expect now.all((each, _) => earlier.has(each) or is_in_tree(each, top) or is_in_tree(top, each))
     expect_exact_bitmap(kiosk.disk().image())
   }
 }

@@ -5,7 +5,7 @@ import random { Rng }
 import ./audit { Space, audit, free_sectors, spaces }
 import ./kiosks { Tree, filler, tree }
 import ./room { may_fill_volume, overlay_after }
-import ./steps { Step, parent_of, take_step, take_step_by_sectors }
+import ./steps { Step, is_in_tree, parent_of, take_step, take_step_by_sectors }
 import ./unaware { Driver }
 
 data Model { session: Tree = Map(), saved: Tree = Map() }
@@ -40,6 +40,10 @@ fn Model.after(self, step: Step) -> Model? {
     :remove(path) => if session.swap_remove(path) is none { return none }
     :rename(source, target) => session = try renamed(session, source, target)
     :commit(paths) => saved = try @committed(paths)
+    :commit_tree(top) => {
+      if top != "" and not @paths().has(top) { return none }
+      saved = try @committed(@paths().filter(path => is_in_tree(path, top)))
+    }
     :restart => session = saved
     :scribble(_, _) => {}
   }
@@ -115,7 +119,7 @@ fn random_step(edit rng: Rng, model: Model, largest_write: Int) -> Step {
   // With only three texts, a sector often matches what's on the disk already.
   most = if rng.chance(0.5) { largest_write } else { 6 }
   text = filler("text {rng.below(3)}", most)[..max(0, 256 * rng.below(2 * most + 1) - rng.below(2))]
-  match rng.below(40) {
+  match rng.below(42) {
     0..=7 => :write(fresh, text)
     8..=10 => :write(known, text)
     11..=14 => :append(known, text)
@@ -125,6 +129,8 @@ fn random_step(edit rng: Rng, model: Model, largest_write: Int) -> Step {
     30..=37 =>
       :commit(rng.sample(model.uncommitted(), min(1 + rng.below(3), model.uncommitted().size)))
     38 => :commit([known, fresh, known])
+    39 => :commit_tree(parent_of(known) else known)
+    40 => :commit_tree([known, known, fresh, ""][rng.below(4)])
     else => if rng.chance(0.5) { :restart } else { :commit(model.uncommitted()) }
   }
 }
@@ -223,7 +229,9 @@ fn run_day(seed: Int, disk: Disk, day: Day) -> List<Space> {
           for path in paths {
             if placed.get(path) is some(space) { committed.push(space) }
           }
+        }
 
+        if written > 0 {
           recovered = after_power_cuts(edit rng, before, step, written)
           found = tree(recovered)
           expect found == earlier or found == model.saved
@@ -247,7 +255,7 @@ fn run_day(seed: Int, disk: Disk, day: Day) -> List<Space> {
       }
     }
 
-    expect written == 0 or (outcome is :done and step is :commit(_))
+    expect written == 0 or (outcome is :done and step.is_commit())
     expect kiosk.overlay_size() <= day.overlay_limit
     expect_match(kiosk, model, scribbled)
   }
@@ -332,7 +340,7 @@ test "keeping a folder leaves nothing of it in the overlay, whatever was done th
   for _ in 0..200 {
     step = random_step(edit rng, model, 6)
     model = model.after(step) else continue
-    if step is :commit(_) | :restart {
+    if step.is_commit() or step is :restart {
       take_step(edit kiosk, step.inside(top))
     } else {
       driver.run(edit kiosk, step.inside(top))

@@ -15,6 +15,7 @@ pub fn overlay_after(kiosk: Filter, step: Step) -> Int {
   }
 
   expect twin.overlay_size() == kiosk.overlay_size()
+  twin.set_last_freed(kiosk.last_freed())
 
   take_step(edit twin, step)
   twin.overlay_size()
@@ -37,6 +38,8 @@ pub fn may_fill_volume(kiosk: Filter, step: Step) -> Bool {
     }
     :remove(_) | :restart | :scribble(_, _) => 0
     :commit(paths) => return may_commit_fill(kiosk.disk().image(), session, Set.of(paths))
+    :commit_tree(path) =>
+      return may_commit_fill(kiosk.disk().image(), session, Set.of(kiosk.uncommitted(path)))
   }
 
   needed > free_sectors(session).size and fills_bare_disk(kiosk, step)

@@ -10,9 +10,12 @@ pub type Step =
   | remove(Text)
   | rename(Text, Text)
   | commit(List<Text>)
+  | commit_tree(Text)
   | restart
   // Writes to a sector that the session has free, as a driver may before it sets the bit.
   | scribble(Int, Text)
+
+pub fn Step.is_commit(self) -> Bool { self is :commit(_) | :commit_tree(_) }
 
 // Returns the same step, taken in a folder and not at the root.
 pub fn Step.inside(self, folder: Str) -> Step {
@@ -23,6 +26,7 @@ pub fn Step.inside(self, folder: Str) -> Step {
     :remove(path) => :remove("{folder}/{path}")
     :rename(source, target) => :rename("{folder}/{source}", "{folder}/{target}")
     :commit(paths) => :commit(paths.map(path => "{folder}/{path}"))
+    :commit_tree(path) => :commit_tree("{folder}/{path}")
     :restart | :scribble(_, _) => self
   }
 }
@@ -30,6 +34,7 @@ pub fn Step.inside(self, folder: Str) -> Step {
 pub fn take_step(edit kiosk: Filter, step: Step) {
   match step {
     :commit(paths) => kiosk.commit_all(paths)
+    :commit_tree(path) => kiosk.commit_tree(path)
     :restart => kiosk.restart()
     :scribble(number, text) => kiosk.write_sectors(number, text)
     else => edit_files(edit kiosk, step)
@@ -38,7 +43,7 @@ pub fn take_step(edit kiosk: Filter, step: Step) {
 
 // Takes a step as a caller with a driver of its own would, one sector at a time and in any order.
 pub fn take_step_by_sectors(edit rng: Rng, edit kiosk: Filter, step: Step) {
-  if step is :commit(_) | :restart | :scribble(_, _) { return take_step(edit kiosk, step) }
+  if step.is_commit() or step is :restart | :scribble(_, _) { return take_step(edit kiosk, step) }
 
   seen = session_as_disk(kiosk)
   var scratch = copy seen
@@ -63,8 +68,10 @@ pub fn edit_files(edit volume: any Volume, step: Step) {
     :make_folder(path) => volume.make_folder(path)
     :remove(path) => volume.remove(path)
     :rename(source, target) => volume.rename(source, target)
-    :commit(_) | :restart | :scribble(_, _) => panic("{step} needs a filter")
+    :commit(_) | :commit_tree(_) | :restart | :scribble(_, _) => panic("{step} needs a filter")
   }
 }
 
 pub fn parent_of(path: Str) -> Str? { path[..try path.find_last('/')] }
+
+pub fn is_in_tree(path: Str, top: Str) -> Bool { top == "" or "{path}/".starts_with("{top}/") }
