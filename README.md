@@ -50,7 +50,7 @@ A removal, a shrink or a replacement frees nothing on the real volume until it's
 `Volume`'s `view`, `last_freed` and `set_last_freed` are for the package's own driver, and you needn't call them.
 
 ## What's proved, and what's tested
-The proofs cover calls that return or fail with an `Error`. They speak of sectors and folder entries, and not of paths and files' contents. A *plan* is the sectors that a commit has decided to change. If its first plan doesn't fit, it tries a second that spares the room.
+The proofs cover calls that return or fail with an `Error`. They speak of sectors and folder entries, and not of where paths lead or of files' contents. A *plan* is the sectors that a commit has decided to change. If its first plan doesn't fit, it tries one or two more that spare the room.
 
 **Proved of a session** (filter/filter.stet, block/overlay.stet)
 - Nothing but a commit, or a restart that finishes one, changes the disk. A restart empties the overlay.
@@ -68,19 +68,23 @@ The proofs cover calls that return or fail with an `Error`. They speak of sector
 - A file's data, its chain and a new folder go only in sectors that are free, once the chosen paths' old versions have been freed.
 - Each step that adds or removes an entry overwrites no sector in use but the bitmap's and that folder's. It frees only the chosen file's sectors, and folder sectors that have no other entry.
 
+**Proved of two searches** (filter/changes.stet, fs/bitmap.stet)
+- Every path that `commit_tree` chooses, or `uncommitted` lists, is the one that was asked for or below it.
+- The driver's search for room finds the first sectors that are free both in the session and on the real volume, and finds none only if there are none. How the driver uses it is only tested.
+
 **Only tested**
 - That a committed file has the session's bytes, that a path leads to the right entry, and that a folder's links still reach all of its entries. So the rule that a restart shows exactly the original files plus the committed changes is tested as a whole.
 - That a whole commit leaves its neighbors' data alone, and no sector with two owners. The proofs about data cover single steps of a plan, and rely on there being one owner.
 - That committed changes leave the overlay, that an uncommitted removal's cost doesn't grow, and that a file which is written back returns to its sectors.
 - That a valid commit is accepted. The overlay is proved to refuse only what doesn't fit, but choosing places that fit is tested, as is `:volume_full`.
-- The driver's calls for files, that `write_sectors` accepts what `store` would, and `uncommitted`.
+- The driver's calls for files, that `write_sectors` accepts what `store` would, and that `uncommitted` and `commit_tree` find every change.
 
 The tests compare random days with a plain model, and audit the raw bytes after each step. The days have crowded volumes, two sectors of bitmap, files of over 64 runs, the longest names, and a driver that writes one sector at a time. They cut the power in commits and in restarts, and go on from what's recovered. They accept `:overlay_full` only if a twin with no limit ends up over it, and `:volume_full` only if the step's worst case doesn't fit. Other tests cut the power at each write of a commit and of a restart, and work and commit in corrupted sessions and images.
 
 **Checked at run time:** each start and restart checks the real volume for damage, including sectors with two owners. A plan that would change the header or the journal panics before anything is written. Some indexes and sums are checked too.
 
 ## Speed and memory
-bench/main.stet uses a volume of 1 GiB. On one core, appending a sale and committing it took about 5 µs, writing one sector 0.5 µs, and committing 200 MiB under a second. A folder is searched from its start, so committing a file in one of 10,000 took 0.5 ms. Each append and commit also goes through all of the file's runs. Two logs that grow by turns get a run for each sector, and after 40,000 sales in each, one took 0.3 ms.
+bench/main.stet uses a volume of 1 GiB. On one core, appending a sale and committing it took about 5 µs, writing one sector 0.5 µs, and committing 200 MiB under a second. A folder is searched from its start, so committing a file in one of 10,000 took 0.5 ms. `commit_tree` looks at every entry below its path, so there it took 4 ms. It also commits again all that a folder holds, each time, if the folder can't have the session's place, as after a rename whose old name isn't committed. Each append and commit also goes through all of the file's runs. Two logs that grow by turns get a run for each sector, and after 40,000 sales in each, one took 0.3 ms.
 
 The simulated disk is all in memory, so `format` takes the volume's whole size. The limit covers what's held between calls. While a commit runs, it also needs up to about three times the size of what it changes. For a large update, append and commit it in pieces under a temporary name, and then rename it and commit both names.
 

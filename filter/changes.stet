@@ -28,6 +28,11 @@ pub fn find_changes(
   route: Route,
   comparison: Comparison,
 ) -> List<Text> fails Error {
+  // Nothing outside a folder is listed, not even a neighbor whose name begins with the folder's.
+  claim if succeeds {
+    every path in result { is_in_tree(path, "{route}") }
+  }
+
   var top = Sides {
     stored: paths.node_at(real, route),
     current: paths.node_at(session.view, route),
@@ -42,6 +47,9 @@ pub fn find_changes(
   var visited = Set<Int>()
   var waiting: List<(Text, Sides)> = [("{route}", top)]
   while waiting.pop() is some((path, sides)) {
+    invariant every each in changed { is_in_tree(each, "{route}") }
+    invariant every each in waiting { is_in_tree(each.0, "{route}") }
+
     is_same = match comparison {
       :by_contents => is_unchanged(real, session, sides)
       :by_sectors => has_same_sectors(session, sides)
@@ -79,6 +87,10 @@ pub fn find_changes(
   }
 
   changed.sorted()
+}
+
+spec fn is_in_tree(path: [u8], top: [u8]) -> Bool {
+  top.is_empty() or path == top or (path.starts_with(top) and path.get(top.size) == '/')
 }
 
 // Whether the session has a route's entry somewhere else, where no neighbor is in the way.
