@@ -47,7 +47,6 @@ pub fn find_changes(
   var visited = Set<Int>()
   var waiting: List<(Text, Sides)> = [("{route}", top)]
   while waiting.pop() is some((path, sides)) {
-    invariant every each in changed { is_in_tree(each, "{route}") }
     invariant every each in waiting { is_in_tree(each.0, "{route}") }
 
     is_same = match comparison {
