@@ -26,7 +26,7 @@
 - If there's no room to move what was replaced by an equal file or folder, `commit_tree` keeps just what `uncommitted` lists, and the rest stays in the overlay.
 - A removal frees no space on the real volume until it's committed. A write that doesn't fit in the other room may reuse that space, for all of its new sectors. Such a file is committed to other sectors, so its own stay in the overlay until a restart, or until the removal is committed and the file is committed again.
 - A file's original bytes are those on the real volume. If it's removed or shrunk and then written with others, only the sectors that match go back, and the rest are placed as a new file's are.
- stays where it was on the real volume if it keeps any contents there. So a few sectors can stay in the overlay with nothing left to commit, until `commit_tree` moves the whole folder.
+- A folder that the session replaced stays where it was on the real volume if it keeps any contents there. So a few sectors can stay in the overlay with nothing left to commit, until `commit_tree` moves the whole folder.
 - A commit may need room in the overlay, to keep a sector that it changes as the session sees it. That's mostly after an uncommitted removal or rename. Without the room, it fails with `:overlay_full`.
 - A commit puts things where the session has them if it can, and needn't pack them or search for the cheapest slot before it refuses. So on a nearly full volume, it can fail with `:volume_full` when a tighter layout would fit. At worst, each new entry takes a sector, and each file needs a chain for a run in every sector.
 - Overwriting more sectors than the journal holds takes about as many free sectors during the commit. Without them, it fails with `:volume_full`.

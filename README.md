@@ -69,7 +69,7 @@ The proofs cover calls that return or fail with an `Error`. They speak of sector
 - Each step that adds or removes an entry overwrites no sector in use but the bitmap's and that folder's. It frees only the chosen file's sectors, and folder sectors that have no other entry.
 
 **Proved of two searches** (filter/changes.stet, fs/bitmap.stet)
-- Every path that `commit_tree` chooses, or `uncommitted` lists, is the one that was asked for or below it.
+- The search for changes, which `commit_tree` and `uncommitted` use, returns only paths at or below the one that it's given. That a whole `commit_tree` leaves the rest alone is only tested.
 - The driver's search for room finds the first sectors that are free both in the session and on the real volume, and finds none only if there are none. How the driver uses it is only tested.
 
 **Only tested**
