@@ -1,23 +1,29 @@
 # Notes
 
 ## Open questions
-- **Does "no write newly fails with `:volume_full`" compare single writes, or whole days?** Taken as single writes, as rule 10 has it. Over a day, keeping out of a removed file's space can split a file that would have been in one piece. Its chain then takes a sector, so the volume can be full a few sectors sooner. Ruling that out would mean moving other files.
+None.
 
 ## Rules that must always hold
-1. After a restart, the volume holds exactly the original files plus the committed changes.
+1. After a restart, the volume holds exactly the original files plus the committed changes, which include those of kept calls.
 2. Committing one file never carries along a neighbor's edits, and never damages a neighbor. Keeping a folder never carries along anything outside it.
 3. A commit that needs an uncommitted parent folder creates only that folder, with none of its other contents.
 4. A commit doesn't change what the running kiosk sees.
 5. The overlay never outgrows its limit, and drops a sector that becomes free or returns to its original bytes.
 6. A write or a commit that's refused changes nothing.
-7. If the power fails during a commit, a restart finds all of that commit or none of it, even if the power fails again during the restart.
-8. A write fails with `:overlay_full` only if the sectors that would then be held are over the limit.
+7. If the power fails during a commit or a kept call, a restart finds all of it or none, even if the power fails again during the restart.
+8. A write fails with `:overlay_full` only if the sectors that would then be held are over the limit. For a kept call, those are the ones left once its commit is done.
 9. While the volume has room that neither the session nor the real volume uses, an uncommitted removal, shrink or replacement costs a few sectors of overlay, however much the package's own calls write and commit afterward. So a kiosk that commits each sale can sell all day.
-10. A write fails with `:volume_full` only if it would on a bare disk with the session's sectors.
+10. A write that isn't kept fails with `:volume_full` only if that one write would on a bare disk with the session's sectors. A kept one also fails if its commit would.
 11. A file that's removed or shrunk, and at once written back under the same path with its original bytes, returns to its sectors.
+12. Once a kept call has succeeded, a restart keeps its change at the kept paths, and it never carries along a change to anything else.
+13. A kept call that's refused changes neither the running kiosk nor the real volume.
+14. While the volume has room, a kiosk can go on selling into a kept log, however much junk fills the overlay.
 
 ## Other rules
-- A change is kept only once it's committed, so a kiosk commits its log after each sale.
+- A kept call commits its kept paths even if it changes nothing itself, as when it appends no bytes or renames a path to itself.
+- A path that's kept doesn't count as above a kept path, even if the list has another inside it.
+- Only a folder is refused a rename from or to a path above a kept one, even a rename to itself. The error names that path. A source that doesn't exist is still `:missing`.
+- Keeping out of a removed file's space can split a file, whose chain then takes a sector. So over a day, the volume can fill a few sectors sooner than a bare disk would.
 - The volume has the package's own file system. It can't read a FAT or NTFS image.
 - A name has 1 to 105 bytes, which is what an entry holds, and can't be `.` or `..`. Names are compared byte for byte, so case and accents matter. Extra slashes in a path are ignored.
 - Committing a path that's in neither the session nor the real volume fails with `:missing`, so that a misspelled log isn't silently lost.
