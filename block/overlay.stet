@@ -57,19 +57,33 @@ pub fn Overlay.divert(edit self, writes: Patch, freed: Set<Int>) fails Error {
 
 // Writes to the disk itself, in order, without changing what the session sees in any sector that's
 // held or in use. If the power fails, the session is over, and nothing stays held.
-pub fn Overlay.pass_through(edit self, writes: [Write], in_use: Set<Int>) fails Error {
-  claim (fails :overlay_full) == ((old self).needed_to_pass(writes, in_use) > @limit)
+//
+// In the same step, it can take a pending change of the session's, as `divert` would. That needs no
+// room for the sectors that the disk catches up with.
+pub fn Overlay.pass_through(
+  edit self,
+  writes: [Write],
+  in_use: Set<Int>,
+  pending: Patch = Map(),
+  freed: Set<Int> = Set(),
+) fails Error {
+  claim (fails :overlay_full)
+    == ((old self).needed_to_pass(writes, in_use, pending, freed) > @limit)
   claim if fails :overlay_full { identical(self, old self) }
 
   claim if succeeds {
     every number in 0..@disk.sectors.size {
-      if in_use.has(number) or (old @held).has(number) {
-        @sector(number) == (old self).sector(number)
+      if freed.has(number) {
+        not @held.has(number)
+      } else if in_use.has(number) or (old @held).has(number) or pending.has(number) {
+        @sector(number) == (pending.get(number) else (old self).sector(number))
       }
     }
   }
 
-  claim every number, _ in @held { (old @held).has(number) or in_use.has(number) }
+  claim every number, _ in @held {
+    (old @held).has(number) or in_use.has(number) or pending.has(number)
+  }
 
   // A power cut leaves the writes before it, in their order.
   claim (fails :overlay_full)
@@ -86,18 +100,19 @@ pub fn Overlay.pass_through(edit self, writes: [Write], in_use: Set<Int>) fails 
     fails :overlay_full or (fails :power_lost and not @disk.has_power())
   }
 
-  (dropped, rescued) = @effect_of_passing(writes, in_use)
+  (dropped, rescued) = @effect_of_passing(writes, in_use, pending, freed)
   proof size_after_change(
     @held,
     dropped,
     rescued,
     @disk.sectors.size,
-    at => @must_keep(writes, in_use, at),
+    at => @must_keep(writes, in_use, pending, freed, at),
   )
   if @held.size - dropped.size + rescued.size > @limit { fail :overlay_full }
 
   drop_all(edit @held, dropped)
   rescue_all(edit @held, rescued, @disk.sectors)
+  hold_all(edit @held, Set.of(pending.keys().filter(number => @held.has(number))), pending)
   @disk.write_all(writes) catch error {
     @held = Map()
     fail error
@@ -151,22 +166,30 @@ fn Overlay.effect_of_diverting(
 
 // Returns the sectors that `pass_through` has to drop, as the disk catches up with them, and those
 // to rescue, as the disk moves away from them. If one is written twice, the later write decides.
-fn Overlay.effect_of_passing(self, writes: [Write], in_use: Set<Int>) -> (Set<Int>, Set<Int>) {
-  var dropped = Set<Int>(), rescued = Set<Int>()
+fn Overlay.effect_of_passing(
+  self,
+  writes: [Write],
+  in_use: Set<Int>,
+  pending: Patch,
+  freed: Set<Int>,
+) -> (Set<Int>, Set<Int>) {
+  var (dropped, _, rescued) = @effect_of_diverting(pending, freed)
   for done, write in writes {
     invariant every at: Int {
-      dropped.has(at) == (@held.has(at) and not @would_differ(writes[..done], at))
-        and rescued.has(at)
-          == (not @held.has(at) and in_use.has(at) and @would_differ(writes[..done], at))
+      stays = @must_keep(writes[..done], in_use, pending, freed, at)
+      dropped.has(at) == (@held.has(at) and not stays)
+        and rescued.has(at) == (not @held.has(at) and stays)
     }
 
     number = write.number
-    if write.bytes == @sector(number) {
+    if freed.has(number) { continue }
+
+    if write.bytes == (pending.get(number) else @sector(number)) {
       rescued.swap_remove(number)
       if @held.has(number) { dropped.add(number) }
     } else if @held.has(number) {
       dropped.swap_remove(number)
-    } else if in_use.has(number) {
+    } else if in_use.has(number) or pending.has(number) {
       rescued.add(number)
     }
   }
@@ -185,18 +208,35 @@ spec fn Overlay.must_hold(self, writes: Patch, freed: Set<Int>, at: Int) -> Bool
     and (writes.get(at) else @sector(at)) != @disk.sectors[at]
 }
 
-// How many of the sectors that are held or in use would be unlike the disk's after writes to it.
-pub spec fn Overlay.needed_to_pass(self, writes: [Write], in_use: Set<Int>) -> Int {
-  range_list(0, @disk.sectors.size).count(at => @must_keep(writes, in_use, at))
+// How many of the sectors that are held, pending or in use would be unlike the disk's after writes
+// to it, apart from the freed ones.
+pub spec fn Overlay.needed_to_pass(
+  self,
+  writes: [Write],
+  in_use: Set<Int>,
+  pending: Patch,
+  freed: Set<Int>,
+) -> Int {
+  range_list(0, @disk.sectors.size).count(at => @must_keep(writes, in_use, pending, freed, at))
 }
 
-spec fn Overlay.must_keep(self, writes: [Write], in_use: Set<Int>, at: Int) -> Bool {
-  (@held.has(at) or in_use.has(at)) and @would_differ(writes, at)
+spec fn Overlay.must_keep(
+  self,
+  writes: [Write],
+  in_use: Set<Int>,
+  pending: Patch,
+  freed: Set<Int>,
+  at: Int,
+) -> Bool {
+  (@held.has(at) or in_use.has(at) or pending.has(at))
+    and not freed.has(at)
+    and @would_differ(writes, pending, at)
 }
 
-// Whether these writes would leave a sector of the disk unlike what the session sees now.
-spec fn Overlay.would_differ(self, writes: [Write], at: Int) -> Bool {
-  0 <= at < @disk.sectors.size and after_writes(writes, at, @disk.sectors[at]) != @sector(at)
+// Whether these writes would leave a sector of the disk unlike what the session is to see.
+spec fn Overlay.would_differ(self, writes: [Write], pending: Patch, at: Int) -> Bool {
+  0 <= at < @disk.sectors.size
+    and after_writes(writes, at, @disk.sectors[at]) != (pending.get(at) else @sector(at))
 }
 
 fn drop_all(edit held: Patch, numbers: Set<Int>) {

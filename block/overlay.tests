@@ -41,3 +41,16 @@ test "passing writes through doesn't change what the session sees" {
   expect overlay.disk.sectors == ["cero", "otro", "dos", "tres"].map(text => padded(text))
   expect overlay.held == patch([(1, "uno"), (2, "")])
 }
+
+test "a pending change needs room only for what the disk doesn't catch up with" {
+  var overlay = Overlay.new(Disk.new(4), 1)
+  overlay.divert(patch([(0, "cero")]), Set())
+  pending = patch([(1, "uno"), (2, "dos"), (3, "tres")])
+  writes = [write(1, "uno"), write(2, "dos"), write(each(0, 3), "otro")]
+
+  expect overlay.pass_through(writes, Set(), pending) fails :overlay_full
+  expect overlay.disk.sectors_written == 0 and overlay.held == patch([(0, "cero")])
+
+  overlay.pass_through(writes, Set(), pending, freed: Set.of([0]))
+  expect overlay.disk.sectors_written == 3 and overlay.held == patch([(3, "tres")])
+}
