@@ -7,6 +7,7 @@ import ../block/sectors { Patch, padded, sector_size }
 import ../errors { Error }
 import ../fs/bitmap { is_in_use }
 import ../fs/check { check_volume }
+import ../fs/kept { Keeping, KeptPaths }
 import ../fs/layout { Layout }
 import ../fs/paths { Route }
 import ../fs/view { View }
@@ -16,7 +17,7 @@ import ./commit { plan_commit }
 import ./journal { has_recovered, is_decided, is_recoverable, restarts_as }
 import ./session { Aim, Session }
 
-pub type Filter { layout: Layout, overlay: Overlay, driver_note: Freed? = none }
+pub type Filter { layout: Layout, overlay: Overlay, kept: KeptPaths, driver_note: Freed? = none }
   claim @layout.disk_size() <= @overlay.disk.sectors.size
   claim is_recoverable(@real())
   claim if @has_power() { not is_decided(@real()) }
@@ -32,8 +33,15 @@ spec fn Filter.real(self) -> View { View { layout: @layout, disk: @overlay.disk.
 
 spec fn Filter.seen(self) -> View { View { ..@real(), overlay: @overlay.held } }
 
-// Starts a session on a disk. The overlay holds at most `overlay_limit` sectors.
-pub fn Filter.start(take disk: Disk, overlay_limit: Size) -> Filter fails Error {
+spec fn Filter.seen_with(self, writes: Patch) -> View { View { ..@seen(), draft: writes } }
+
+spec fn Filter.is_inside(self, writes: Patch) -> Bool {
+  every number, _ in writes { 0 <= number < @layout.sector_count }
+}
+
+// Starts a session on a disk. The overlay holds at most `overlay_limit` sectors. A call for files
+// that names a `kept` path, or one below it, commits that path as it changes it.
+pub fn Filter.start(take disk: Disk, overlay_limit: Size, kept: [Text] = []) -> Filter fails Error {
   claim if succeeds {
     result.overlay.limit == overlay_limit and result.overlay.held.is_empty() and result.has_power()
   }
@@ -42,11 +50,12 @@ pub fn Filter.start(take disk: Disk, overlay_limit: Size) -> Filter fails Error 
     has_recovered(View { layout: result.layout, disk: (old disk).sectors }, result.real())
   }
 
+  kept_paths = KeptPaths.parse(kept)
   layout = Layout.of_disk(disk.sectors)
   var overlay = Overlay.new(disk, overlay_limit)
   recover(layout, edit overlay)
   check_volume(View { layout, disk: overlay.disk.sectors })
-  Filter { layout, overlay }
+  Filter { layout, overlay, kept: kept_paths }
 }
 
 // Forgets every change that wasn't committed, finishes any commit that a power cut interrupted, and
@@ -135,28 +144,42 @@ pub fn Filter.commit_tree(edit self, path: Str) fails Error {
   }
 }
 
+// Makes a kept call's writes, and commits these routes as `commit_tree` would, as one change.
+fn Filter.write_through(edit self, writes: Patch, routes: [Route]) fails Error {
+  @check_power()
+  @layout.check_inside(writes)
+  moved = @changes_after(writes, routes, :by_sectors)
+  @commit_for(moved, :matching, writes) catch :overlay_full | :volume_full {
+    changed = @changes_after(writes, routes, :by_contents)
+    @commit_for(changed, :staying_small, writes) catch :overlay_full | :volume_full {
+      @commit_for(changed, :fitting_now, writes)
+    }
+  }
+}
+
 // Whether a restart would find all that an earlier filter planned for these paths.
 spec fn Filter.has_plan_of(self, earlier: Filter, chosen: [Text], aim: Aim) -> Bool {
   earlier.plan(chosen, aim) returns draft and restarts_as(@real(), earlier.planned(draft))
 }
 
-fn Filter.commit_for(edit self, chosen: [Text], aim: Aim) fails Error {
+fn Filter.commit_for(edit self, chosen: [Text], aim: Aim, pending: Patch = Map()) fails Error {
+  proved require @is_inside(pending)
   claim if fails and @has_power() { identical(self, old self) }
   claim if fails :overlay_full | :volume_full { identical(self, old self) }
-  claim if succeeds { sees_the_same((old self).seen(), @seen()) }
-  claim if (old self).plan(chosen, aim) returns draft {
+  claim if succeeds { sees_the_same((old self).seen_with(pending), @seen()) }
+  claim if (old self).plan(chosen, aim, pending) returns draft {
     restarts_as(@real(), (old self).planned(draft))
       or (fails and restarts_as(@real(), (old self).real()))
   } else {
     fails and identical(self, old self)
   }
 
-  draft = @plan(chosen, aim)
-  @carry_out(draft)
+  draft = @plan(chosen, aim, pending)
+  @carry_out(draft, pending)
 }
 
 // Returns the sectors of the real volume that a commit has to change.
-fn Filter.plan(self, chosen: [Text], aim: Aim) -> Patch fails Error {
+fn Filter.plan(self, chosen: [Text], aim: Aim, pending: Patch = Map()) -> Patch fails Error {
   claim if succeeds { @has_power() }
 
   // It's just what `plan_commit` made of the real volume, so that function's claims are true of it.
@@ -166,28 +189,38 @@ fn Filter.plan(self, chosen: [Text], aim: Aim) -> Patch fails Error {
   }
 
   @check_power()
-  session = Session.new(@layout, @overlay, aim)
+  session = Session.new(@layout, @overlay, aim, pending)
   var real = @real_view()
   _ = plan_commit(edit real, session, chosen.map(path => Route.parse_below_root(path)))
   take real.draft
 }
 
-fn Filter.carry_out(edit self, take draft: Patch) fails Error {
+fn Filter.carry_out(edit self, take draft: Patch, pending: Patch) fails Error {
   require @has_power()
+  proved require @is_inside(pending)
   claim if fails and @has_power() { identical(self, old self) }
   claim if fails :overlay_full | :volume_full { identical(self, old self) }
-  claim if succeeds { @has_power() and sees_the_same((old self).seen(), @seen()) }
+  claim if succeeds {
+    @has_power() and sees_the_same((old self).seen_with(pending), @seen())
+  }
+
   claim restarts_as(@real(), (old self).planned(old draft))
     or (fails and restarts_as(@real(), (old self).real()))
 
-  session = Session.new(@layout, @overlay)
+  session = Session.new(@layout, @overlay, pending: pending)
   writes = journal.safe_writes(View { ..@real_view(), draft }, session)
   in_use = Set.of(writes.map(write => write.number).filter(number => session.is_using(number)))
-  prove every write in writes { in_use.has(write.number) == is_in_use(@seen(), write.number) }
+  prove every write in writes {
+    in_use.has(write.number) == is_in_use(@seen_with(pending), write.number)
+  }
+
+  freed = @freed_by(pending)
   spec before = self
-  @overlay.pass_through(writes, in_use)
+  @overlay.pass_through(writes, in_use, pending, freed)
   prove every at in 0..@layout.sector_count {
-    if is_in_use(before.seen(), at) { @overlay.sector(at) == before.overlay.sector(at) }
+    if is_in_use(before.seen_with(pending), at) {
+      @overlay.sector(at) == (pending.get(at) else before.overlay.sector(at))
+    }
   }
 }
 
@@ -207,6 +240,19 @@ pub fn Filter.uncommitted(self, path: Str) -> List<Text> fails Error {
 fn Filter.changes(self, path: Str, comparison: Comparison) -> List<Text> fails Error {
   session = @session()
   find_changes(@real_view(), session, Route.parse(path), comparison)
+}
+
+// Returns what would have changed at or below these routes, once the writes were made.
+fn Filter.changes_after(self, writes: Patch, routes: [Route], comparison: Comparison) -> List<Text>
+    fails Error {
+  session = Session.new(@layout, @overlay, pending: writes)
+  var changed = List<Text>()
+  for route in routes {
+    // A name that's on neither side needs no commit.
+    changed += find_changes(@real_view(), session, route, comparison) catch :missing(_) { continue }
+  }
+
+  changed
 }
 
 // The real volume, which a restart would show.
@@ -274,12 +320,19 @@ pub Filter is Volume {
 
   fn store(edit self, writes: Patch) { @divert(writes) }
 
+  fn store_call(edit self, writes: Patch, named: [Route]) {
+    routes = named.filter(route => @kept.keeping(route) is :kept)
+    if routes.is_empty() { @divert(writes) } else { @write_through(writes, routes) }
+  }
+
+  fn keeping(self, route: Route) -> Keeping { @kept.keeping(route) }
+
   fn last_freed(self) -> read Freed? { @driver_note }
 
   fn set_last_freed(edit self, take freed: Freed?) { @driver_note = freed }
 }
 
-// Every write of a session comes through here.
+// Every write of a session that isn't kept comes through here.
 fn Filter.divert(edit self, writes: Patch) fails Error {
   claim identical(@overlay.disk, old @overlay.disk)
   claim succeeds

@@ -1,7 +1,7 @@
 // What a commit needs to know of the running session.
 
 import ../block/overlay { Overlay }
-import ../block/sectors { Run }
+import ../block/sectors { Patch, Run }
 import ../fs/bitmap
 import ../fs/layout { Layout, bitmap_sector_of }
 import ../fs/view { View }
@@ -27,20 +27,33 @@ pub type Cost =
   // The session still reads the sector from the disk, so the overlay would have to rescue it.
   | rescuing_data
 
-pub fn Session.new(layout: Layout, overlay: Overlay, aim: Aim = :staying_small) -> Session {
-  Session { view: View { layout, disk: overlay.disk.sectors, overlay: overlay.held }, aim, overlay }
+// A kept call's writes are pending while its commit is planned, since they may not fit in the
+// overlay. The commit sees the session as if they were there.
+pub fn Session.new(
+  layout: Layout,
+  overlay: Overlay,
+  aim: Aim = :staying_small,
+  take pending: Patch = Map(),
+) -> Session {
+  view = View { layout, disk: overlay.disk.sectors, overlay: overlay.held, draft: pending }
+  Session { view, aim, overlay }
+}
+
+fn Session.has_changed(self, number: Int) -> Bool {
+  bytes = @view.draft.get(number) else return @overlay.held.has(number)
+  bytes != @view.disk[number]
 }
 
 // Whether the session cares what this sector holds.
 pub fn Session.is_using(self, number: Int) -> Bool { bitmap.is_used(@view, number) }
 
 pub fn Session.reads_from_disk(self, number: Int) -> Bool {
-  @is_using(number) and not @overlay.held.has(number)
+  @is_using(number) and not @has_changed(number)
 }
 
 // Whether setting this sector's bit on the real volume would take room that the overlay may lack.
 pub fn Session.has_costly_bit(self, number: Int) -> Bool {
-  @aim is :fitting_now and not @overlay.held.has(bitmap_sector_of(number))
+  @aim is :fitting_now and not @has_changed(bitmap_sector_of(number))
 }
 
 pub fn Session.cost_of(self, number: Int) -> Cost {
@@ -58,13 +71,17 @@ pub fn Session.cost_of(self, number: Int) -> Cost {
 // Visits the sectors of a run that differ from the disk's. It searches the run or the overlay,
 // whichever is smaller, so a long log with a short new tail is quick to commit.
 pub fn Session.each_changed(self, run: Run, visit: fn(Int)) {
-  if run.count() <= @overlay.held.size {
+  if run.count() <= @overlay.held.size + @view.draft.size {
     for number in run.start..run.end {
-      if @overlay.held.has(number) { visit(number) }
+      if @has_changed(number) { visit(number) }
     }
   } else {
     for number, _ in @overlay.held {
-      if run.start <= number < run.end { visit(number) }
+      if run.start <= number < run.end and not @view.draft.has(number) { visit(number) }
+    }
+
+    for number, _ in @view.draft {
+      if run.start <= number < run.end and @has_changed(number) { visit(number) }
     }
   }
 }

@@ -12,6 +12,7 @@ import ./chain { chain_from }
 import ./entry { Entry }
 import ./extents { Extents, Location }
 import ./folders { Found, Slot, entry_at, is_vacant_at }
+import ./kept { Keeping }
 import ./layout { Layout, SectorCount }
 import ./paths { Route }
 import ./view { View }
@@ -21,6 +22,10 @@ import ./view { View }
 pub trait Volume {
   view(self) -> View fails Error
   store(edit self, writes: Patch) fails Error
+
+  // Stores the sectors of a call that named these paths. A filter commits those that it keeps.
+  store_call(edit self, writes: Patch, _named: [Route]) fails Error { @store(writes) }
+  keeping(self, _route: Route) -> Keeping { :ordinary }
 
   // The driver's note to itself, which a filter keeps from one call to the next.
   last_freed(self) -> read Freed? { none }
@@ -52,7 +57,7 @@ pub fn format(sector_count: Int) -> Disk fails Error {
   layout = Layout { sector_count: SectorCount.of(sector_count) else fail :out_of_range }
   var disk = Disk.new(layout.disk_size())
   disk.write(0, layout.header())
-  disk.change((edit view) => bitmap.mark(edit view, layout.reserved_area(), :used))
+  disk.change([], (edit view) => bitmap.mark(edit view, layout.reserved_area(), :used))
   disk
 }
 
@@ -85,7 +90,7 @@ pub fn Volume.append_file(edit self, path: Str, bytes: [u8]) fails Error {
 pub fn Volume.make_folder(edit self, path: Str) fails Error {
   route = Route.parse_below_root(path)
   freed = @freed_at(route)
-  @change_with_pool((edit view, pool) => {
+  @change_with_pool([route], (edit view, pool) => {
     slot = new_slot(edit view, route, pool, wanted: freed?.slot.sector)
     original = paths.node_at(view.real(), route)
     wanted: Int? = if original is some(:folder(first)) { first } else { none }
@@ -98,7 +103,7 @@ pub fn Volume.make_folder(edit self, path: Str) fails Error {
 pub fn Volume.remove(edit self, path: Str) fails Error {
   route = Route.parse_below_root(path)
   var freed: Freed? = none
-  @change((edit view) => {
+  @change([route], (edit view) => {
     found = paths.locate(view, route) else fail :missing("{route}")
     freed = Freed { path: "{route}", slot: found.slot, file: extents_of(view, found) }
     delete(edit view, found, route)
@@ -110,8 +115,15 @@ pub fn Volume.remove(edit self, path: Str) fails Error {
 // Moves a file or a folder. A file replaces any file that's already there.
 pub fn Volume.rename(edit self, old_path: Str, new_path: Str) fails Error {
   (source, target) = (Route.parse_below_root(old_path), Route.parse_below_root(new_path))
-  @change_with_pool((edit view, pool) => {
+
+  // Moving a folder there would change a kept path that the call doesn't name.
+  var above_kept: Str? = none
+  if @keeping(target) is :above_kept { above_kept = new_path }
+  if @keeping(source) is :above_kept { above_kept = old_path }
+
+  @change_with_pool([source, target], (edit view, pool) => {
     moved = paths.locate(view, source) else fail :missing("{source}")
+    if moved.entry.is_folder() and above_kept is some(path) { fail :bad_path(path) }
     if target == source { return }
     if target.names.starts_with(source.names) { fail :bad_path(new_path) }
 
@@ -197,27 +209,33 @@ pub spec fn removes_only(before: View, after: View, found: Found, file: Extents)
 }
 
 // Runs an operation on a draft, and stores what it wrote if it succeeds.
-fn Volume.change(edit self, operation: fn(edit View) fails Error) fails Error {
-  var view = @view()
-  operation(edit view)
-  writes = take view.draft
-  @store(writes)
+fn Volume.change(edit self, named: [Route], operation: fn(edit View) fails Error) fails Error {
+  @store_call(@draft(operation), named)
 }
 
 // The same, for an operation that allocates. If it doesn't fit in the real volume's free space, all
 // of it is done again as on a bare disk, so that keeping out is never why it's refused.
-fn Volume.change_with_pool(edit self, operation: fn(edit View, Pool) fails Error) fails Error {
+fn Volume.change_with_pool(edit self, named: [Route], operation: fn(edit View, Pool) fails Error)
+    fails Error {
   pool: Pool = if @view().overlay is none { :any_free } else { :free_on_disk }
-  @change((edit view) => operation(edit view, pool)) catch :volume_full {
-    @change((edit view) => operation(edit view, :any_free))
+  writes = @draft((edit view) => operation(edit view, pool)) catch :volume_full {
+    @draft((edit view) => operation(edit view, :any_free))
   }
+
+  @store_call(writes, named)
+}
+
+fn Volume.draft(self, operation: fn(edit View) fails Error) -> Patch fails Error {
+  var view = @view()
+  operation(edit view)
+  take view.draft
 }
 
 fn Volume.edit_file(edit self, path: Str, bytes: [u8], offset_in: fn(Extents) -> Int) fails Error {
   route = Route.parse_below_root(path)
   freed = @freed_at(route)
   var shrunk: Freed? = none
-  @change_with_pool((edit view, pool) => {
+  @change_with_pool([route], (edit view, pool) => {
     var (slot, file) = match paths.locate(view, route) {
       some(found) => (found.slot, load_file(view, found, route))
       none => {

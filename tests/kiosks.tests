@@ -53,3 +53,5 @@ pub fn cinema_disk(sector_count: Int = 4096) -> Disk {
   disk.make_folder("sales")
   disk
 }
+
+pub fn sale(number: Int) -> Text { "boleto {number}".pad_end(45) }

@@ -4,10 +4,8 @@
 import frozen { Disk, Filter, Volume }
 import random { Rng }
 import ./audit { audit }
-import ./kiosks { cinema_disk, filler, long_trailer, random_bytes, tree }
+import ./kiosks { cinema_disk, filler, long_trailer, random_bytes, sale, tree }
 import ./steps { Step, take_step, take_step_by_sectors }
-
-fn sale(number: Int) -> Text { "boleto {number}".pad_end(45) }
 
 const ways_to_lose_the_trailer: List<Step> = [
   :remove("app/trailer"),

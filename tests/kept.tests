@@ -1,0 +1,196 @@
+// Kept paths, whose writes go straight through.
+
+import frozen { Filter, Volume }
+import ./audit { audit, spaces }
+import ./kiosks { cinema_disk, filler, long_trailer, random_bytes, sale, tree }
+import ./steps { Step, take_step }
+
+fn kiosk_keeping(kept: [Text]) -> Filter { Filter.start(cinema_disk(), 64, kept) }
+
+fn names_in(kiosk: Filter, folder: Str) -> List<Text> { kiosk.list(folder).map(item => item.name) }
+
+fn fill_overlay(edit kiosk: Filter) {
+  loop {
+    kiosk.append_file("app/cache", filler("cache", 1)) catch :overlay_full { return }
+  }
+}
+
+test "a full overlay doesn't stop the sales, and nor does having none" {
+  limit = each(64, 0)
+  var kiosk = Filter.start(cinema_disk(), overlay_limit: limit, kept: ["sales"])
+  var expected = tree(kiosk), log = ""
+  fill_overlay(edit kiosk)
+  expect kiosk.overlay_size() == limit
+
+  for number in 0..10_000 {
+    log += sale(number)
+    kiosk.append_file("sales/log", sale(number))
+  }
+
+  for number in 0..500 {
+    expected["sales/{number}"] = sale(number).into_bytes()
+    kiosk.write_file("sales/{number}", sale(number))
+  }
+
+  expect kiosk.uncommitted("").join(" ") == if limit == 0 { "" } else { "app/cache" }
+  audit(kiosk)
+  kiosk.restart()
+  expected["sales/log"] = copy log.bytes
+  expect log.size == 450_000 and tree(kiosk) == expected
+}
+
+test "a download far larger than the overlay waits for approval once it's renamed out" {
+  var kiosk = kiosk_keeping(["downloads"])
+  update = random_bytes(1, 1_000_000)
+  kiosk.make_folder("downloads")
+  kiosk.write_file("downloads/trailer", update)
+  expect kiosk.overlay_size() == 0
+
+  kiosk.rename("downloads/trailer", "app/trailer")
+  expect kiosk.uncommitted("") == ["app/trailer"] and kiosk.read_file("app/trailer") == update
+
+  is_approved = each(false, true)
+  if is_approved {
+    kiosk.commit("app/trailer")
+    expect kiosk.overlay_size() == 0
+  }
+
+  kiosk.restart()
+  expect kiosk.read_file("app/trailer") == if is_approved { update } else { long_trailer() }
+  expect kiosk.list("downloads").is_empty()
+}
+
+test "a path is kept by whole names, and a rename into it carries nothing else" {
+  var kiosk = kiosk_keeping(["app/prices"]), expected = tree(kiosk)
+  kiosk.write_file("app/theme", "rosa")
+  kiosk.write_file("app/prices2", "x")
+  kiosk.write_file("app/prices.tmp", "95")
+  kiosk.rename("app/prices.tmp", "app/prices")
+  kiosk.restart()
+  expected["app/prices"] = copy "95".bytes
+  expect tree(kiosk) == expected
+}
+
+test "a kept log's parents are made without their junk, and the list outlasts a restart" {
+  var kiosk = kiosk_keeping(["var/log/sales"])
+  for folder in ["var", "var/log"] { kiosk.make_folder(folder) }
+  kiosk.write_file("var/junk", "junk")
+  kiosk.append_file("var/log/sales", sale(1))
+
+  before = copy kiosk
+  expect kiosk.rename("var", "old") fails :bad_path("var")
+  expect_unchanged(kiosk, before)
+
+  kiosk.restart()
+  expect names_in(kiosk, "var") == ["log"] and names_in(kiosk, "var/log") == ["sales"]
+  kiosk.append_file("var/log/sales", sale(2))
+  kiosk.restart()
+  expect kiosk.read_file("var/log/sales") == concat([sale(1), sale(2)])
+}
+
+fn expect_unchanged(kiosk: Filter, before: Filter) {
+  count = kiosk.sector_count()
+  expect kiosk.read_sectors(0, count) == before.read_sectors(0, count)
+  expect kiosk.overlay_size() == before.overlay_size()
+  expect kiosk.disk().sectors == before.disk().sectors
+}
+
+test "wherever the power is cut, a restart finds all of a kept call or none of it" {
+  var ready = kiosk_keeping(["sales"])
+  for number in 0..1000 { ready.append_file("sales/log", sale(number)) }
+  (step, name, size) = each(
+    (Step.rename("sales/log", "sales/log.1"), "log.1", 45_000),
+    (Step.append("sales/log", "x".repeat(2000)), "log", 47_000),
+  )
+
+  var finished = copy ready
+  take_step(edit finished, step)
+  expect finished.disk().list("sales") == [frozen.Item { name, is_folder: false, size }]
+
+  torn_at = each(0, 3, 200, 511)
+  for whole in 0..finished.disk().sectors_written - ready.disk().sectors_written {
+    var kiosk = copy ready
+    kiosk.cut_power_after(512 * whole + torn_at)
+    expect take_step(edit kiosk, step) fails :power_lost
+    expect kiosk.append_file("sales/log", "late") fails :power_lost
+    kiosk.restart()
+    expect tree(kiosk) == tree(ready) or tree(kiosk) == tree(finished)
+  }
+}
+
+test "a kept write that the real volume has no room for changes neither side" {
+  var kiosk = Filter.start(cinema_disk(600), 64, kept: ["sales"])
+  kiosk.remove("app/trailer")
+  before = copy kiosk
+  expect kiosk.write_file("sales/big", random_bytes(1, 20_000)) fails :volume_full
+  expect_unchanged(kiosk, before)
+  expect kiosk.write_file("junk", random_bytes(1, 20_000)) succeeds
+}
+
+test "a write of sectors goes through only with its own file's next kept call" {
+  var disk = cinema_disk()
+  for name in ["a", "b"] { disk.write_file("sales/{name}", name) }
+  var kiosk = Filter.start(disk, 64, kept: ["sales"])
+  number = spaces(disk.image())["sales/b"].sectors()[0]
+  var sector = copy disk.sectors[number]
+  sector[0] = 'X'
+  if each(false, true) {
+    kiosk.write_sectors(number, sector)
+  } else {
+    kiosk.store(Map.of_pairs([(number, sector)]))
+  }
+
+  kiosk.append_file("sales/a", "1")
+  expect kiosk.uncommitted("") == ["sales/b"]
+
+  expected = each("b", "X2", "X")
+  if expected != "b" { kiosk.append_file("sales/b", expected[1..]) }
+  kiosk.restart()
+  expect kiosk.read_file("sales/a") == "a1".bytes and kiosk.read_file("sales/b") == expected.bytes
+}
+
+test "a folder that's renamed in is copied, and one that's renamed out is gone" {
+  var kiosk = kiosk_keeping(["/sales/", "sales", "sales/log"])
+  kiosk.rename("app", "sales/app")
+  kiosk.restart()
+  for folder in ["app", "sales/app"] {
+    expect kiosk.read_file("{folder}/trailer") == long_trailer()
+    expect kiosk.read_file("{folder}/theme") == "azul".bytes
+  }
+
+  kiosk.rename("sales/app", "old")
+  kiosk.remove("sales")
+  kiosk.restart()
+  expect tree(kiosk) == tree(cinema_disk()).filter((path, _) => path != "sales")
+}
+
+test "an invalid path fails the start" {
+  expect kiosk_keeping(["", "sales/../app"]) fails :bad_path("sales/../app")
+}
+
+test "the root keeps everything, and a path inside another adds nothing" {
+  var kiosk = Filter.start(cinema_disk(), 0, kept: ["app/a/b", each("", "/"), "old/a"])
+  kiosk.rename("app", "old")
+  kiosk.write_file("old/theme", "rosa")
+  expect tree(kiosk.disk()) == tree(kiosk)
+}
+
+test "a file can be renamed to or from a path above a kept one, but a folder can't" {
+  var kiosk = kiosk_keeping(["var/log", "app/prices"])
+  expect kiosk.rename("sales", "/var") fails :bad_path("/var")
+  expect kiosk.rename("app", each("app", "old", "app/prices")) fails :bad_path("app")
+  expect kiosk.rename("var", "old") fails :missing("var")
+  kiosk.rename("app/theme", "var")
+  kiosk.rename("var", "theme")
+  kiosk.rename("sales", "va")
+  expect kiosk.disk().sectors == cinema_disk().sectors
+}
+
+test "a rename out of a kept path needs room for the new name" {
+  var kiosk = kiosk_keeping(["sales"])
+  kiosk.append_file("sales/log", sale(1))
+  fill_overlay(edit kiosk)
+  before = copy kiosk
+  expect kiosk.rename("sales/log", "sent") fails :overlay_full
+  expect_unchanged(kiosk, before)
+}
