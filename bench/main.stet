@@ -12,9 +12,11 @@ fn timed<E>(edit kiosk: Filter, label: Str, work: fn(edit Filter) fails E) fails
   Console.print("{label.pad_end(48)}{elapsed.pad_start(9)}, {kiosk.overlay_size()} sectors held")
 }
 
+fn sale(ticket: Int) -> Text { "boleto {ticket.zero_pad(8)}, sala 4, asiento F12, $90.00\n" }
+
 fn sell(edit kiosk: Filter, log: Str, count: Int) {
   for ticket in 0..count {
-    kiosk.append_file(log, "boleto {ticket.zero_pad(8)}, sala 4, asiento F12, $90.00\n")
+    kiosk.append_file(log, sale(ticket))
     kiosk.commit(log)
   }
 }
@@ -22,7 +24,7 @@ fn sell(edit kiosk: Filter, log: Str, count: Int) {
 fn main() {
   var rng = random.new(1), disk = frozen.format(1024 * mebibyte / sector_size)
   disk.write_file("films", rng.bytes(400 * mebibyte))
-  var filter = Filter.start(disk, 256 * mebibyte / sector_size)
+  var filter = Filter.start(disk, 256 * mebibyte / sector_size, kept: ["kept log", "update"])
   (first, second) = (rng.bytes(200 * mebibyte), rng.bytes(200 * mebibyte))
 
   timed(
@@ -30,6 +32,16 @@ fn main() {
     "100,000 sales, each committed",
     (edit kiosk) => sell(edit kiosk, "log", 100_000),
   )
+  timed(edit filter, "100,000 kept sales", (edit kiosk) => {
+    for ticket in 0..100_000 { kiosk.append_file("kept log", sale(ticket)) }
+  })
+
+  timed(
+    edit filter,
+    "write a kept file of 200 MiB",
+    (edit kiosk) => kiosk.write_file("update", second),
+  )
+  timed(edit filter, "remove it", (edit kiosk) => kiosk.remove("update"))
   timed(edit filter, "write a new file of 200 MiB", (edit kiosk) => kiosk.write_file("app", first))
   timed(edit filter, "read it", (edit kiosk) => {
     if kiosk.read_file("app") != first { panic("the file changed") }

@@ -144,17 +144,29 @@ pub fn Filter.commit_tree(edit self, path: Str) fails Error {
   }
 }
 
-// Makes a kept call's writes, and commits these routes as `commit_tree` would, as one change.
-fn Filter.write_through(edit self, writes: Patch, routes: [Route]) fails Error {
+// Makes a kept call's writes, and commits its kept routes as `commit_tree` would, as one change.
+fn Filter.write_through(edit self, writes: Patch, routes: [Route], is_rename: Bool) fails Error {
   @check_power()
   @layout.check_inside(writes)
-  moved = @changes_after(writes, routes, :by_sectors)
-  @commit_for(moved, :matching, writes) catch :overlay_full | :volume_full {
+  (chosen, aim) = @first_choice(writes, routes, is_rename)
+  @commit_for(chosen, aim, writes) catch :overlay_full | :volume_full {
     changed = @changes_after(writes, routes, :by_contents)
     @commit_for(changed, :staying_small, writes) catch :overlay_full | :volume_full {
       @commit_for(changed, :fitting_now, writes)
     }
   }
+}
+
+// Returns the paths and the aim of a kept call's first plan.
+fn Filter.first_choice(self, writes: Patch, routes: [Route], is_rename: Bool) -> (List<Text>, Aim)
+    fails Error {
+  // Only a rename can put a tree where a file was. Searching for one, and putting the entry back
+  // afresh, would double the time of a sale in a large folder.
+  if not is_rename and routes is [route] and paths.node_at(@real_view(), route) is some(:file(_)) {
+    return (["{route}"], :staying_small)
+  }
+
+  (@changes_after(writes, routes, :by_sectors), :matching)
 }
 
 // Whether a restart would find all that an earlier filter planned for these paths.
@@ -322,7 +334,11 @@ pub Filter is Volume {
 
   fn store_call(edit self, writes: Patch, named: [Route]) {
     routes = named.filter(route => @kept.keeping(route) is :kept)
-    if routes.is_empty() { @divert(writes) } else { @write_through(writes, routes) }
+    if routes.is_empty() {
+      @divert(writes)
+    } else {
+      @write_through(writes, routes, is_rename: named.size > 1)
+    }
   }
 
   fn keeping(self, route: Route) -> Keeping { @kept.keeping(route) }

@@ -1,6 +1,7 @@
 // Kept paths, whose writes go straight through.
 
 import frozen { Filter, Volume }
+import sim
 import ./audit { audit, spaces }
 import ./kiosks { cinema_disk, filler, long_trailer, random_bytes, sale, tree }
 import ./steps { Step, take_step }
@@ -193,4 +194,18 @@ test "a rename out of a kept path needs room for the new name" {
   before = copy kiosk
   expect kiosk.rename("sales/log", "sent") fails :overlay_full
   expect_unchanged(kiosk, before)
+}
+
+test "a kept sale is about as much work as an append and its commit, in a large folder too" {
+  var disk = cinema_disk()
+  for i in 0..each(0, 1000) { disk.write_file("sales/{i}", sale(i)) }
+  disk.write_file("sales/log", filler("log", 500) + sale(0))
+  var kept = Filter.start(disk, 64, kept: ["sales"]), plain = Filter.start(disk, 64)
+
+  by_hand = sim.bytes_allocated(() => {
+    plain.append_file("sales/log", sale(1))
+    plain.commit("sales/log")
+  })
+
+  expect sim.bytes_allocated(() => kept.append_file("sales/log", sale(1))) < by_hand * 3 / 2
 }
