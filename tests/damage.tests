@@ -34,14 +34,14 @@ test "a commit from a corrupted session changes nothing but the chosen path" (se
 }
 
 // It has a folder of two sectors, a folder in a folder, and a file with a chain.
-fn busy_kiosk() -> Filter {
+fn busy_kiosk(kept: [Text] = []) -> Filter {
   var disk = factory_disk(64)
   disk.make_folder("app/es")
   for i in 0..3 {
     for path in ["app/es/log", "app/films"] { disk.append_file(path, filler("{path} {i}", 1)) }
   }
 
-  Filter.start(disk, 64)
+  Filter.start(disk, 64, kept)
 }
 
 const paths: List<Text> = [
@@ -112,6 +112,33 @@ test "keeping a folder of a corrupted session harms nothing outside it" (seed: I
     (earlier, now) = (tree(before), tree(Filter.start(kiosk.disk(), 0)))
     expect earlier.all((each, contents) => is_in_tree(each, top) or now.get(each) == some(contents))
     expect now.all((each, _) => earlier.has(each) or is_in_tree(each, top) or is_in_tree(top, each))
+    expect_exact_bitmap(kiosk.disk().image())
+  }
+}
+
+test "a kept call in a corrupted session harms nothing outside the kept paths that it names" (
+  seed: Int,
+) {
+  kept: List<Text> = ["app/es", "app/films", "log"]
+  var rng = random.new(seed), kiosk = busy_kiosk(kept)
+  for _ in 0..60 {
+    if rng.chance(0.2) { corrupt(edit rng, edit kiosk) }
+    (step, before) = (random_step(edit rng), copy kiosk)
+    take_step(edit kiosk, step) catch _ {
+      expect kiosk.disk().sectors == before.disk().sectors
+      expect kiosk.read_sectors(0, 64) == before.read_sectors(0, 64)
+    }
+
+    if step.is_commit() { continue }
+    tops = step.kept_paths(kept)
+    (earlier, now) = (tree(before.disk()), tree(Filter.start(kiosk.disk(), 0)))
+    expect earlier.all(
+      (each, contents) => tops.any(top => is_in_tree(each, top)) or now.get(each) == some(contents)
+    )
+    expect now.all(
+      (each, _) => earlier.has(each)
+        or tops.any(top => is_in_tree(each, top) or is_in_tree(top, each))
+    )
     expect_exact_bitmap(kiosk.disk().image())
   }
 }

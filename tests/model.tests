@@ -8,7 +8,7 @@ import ./room { may_fill_volume, overlay_after }
 import ./steps { Step, is_in_tree, parent_of, take_step, take_step_by_sectors }
 import ./unaware { Driver }
 
-data Model { session: Tree = Map(), saved: Tree = Map() }
+data Model { session: Tree = Map(), saved: Tree = Map(), kept: List<Text> = [] }
 
 fn is_file(files: Tree, path: Str) -> Bool { files.get(path) is some(some(_)) }
 
@@ -24,6 +24,24 @@ fn has_no_orphans(files: Tree) -> Bool {
 
 // Returns the state after a step, or none if the step should be refused.
 fn Model.after(self, step: Step) -> Model? {
+  if step is :rename(source, target) and is_folder(@session, source) {
+    if @is_above_kept(source) or @is_above_kept(target) { return none }
+  }
+
+  changed = try @after_plain(step)
+  tops = step.kept_paths(@kept)
+  if tops.is_empty() { return changed }
+  changed.after_plain(
+    :commit(changed.paths().filter(path => tops.any(top => is_in_tree(path, top))))
+  )
+}
+
+fn Model.is_above_kept(self, path: Str) -> Bool {
+  @kept.any(top => is_in_tree(top, path)) and not @kept.any(top => is_in_tree(path, top))
+}
+
+// What `after` would return if no path were kept.
+fn Model.after_plain(self, step: Step) -> Model? {
   var session = copy @session, saved = copy @saved
   match step {
     :write(path, text) | :append(path, text) => {
@@ -49,7 +67,11 @@ fn Model.after(self, step: Step) -> Model? {
   }
 
   if session.any((path, _) => path.split('/').any(name => name.size > 105)) { return none }
-  if has_no_orphans(session) and has_no_orphans(saved) { Model { session, saved } } else { none }
+  if has_no_orphans(session) and has_no_orphans(saved) {
+    Model { session, saved, kept: @kept }
+  } else {
+    none
+  }
 }
 
 fn renamed(files: Tree, source: Str, target: Str) -> Tree? {
@@ -199,12 +221,14 @@ data Day {
   has_own_driver: Bool = false,
   step_count: Int = 120,
   largest_write: Int = 6,
+  kept: List<Text> = [],
 }
 
 // Returns where each file or folder that was committed went.
 fn run_day(seed: Int, disk: Disk, day: Day) -> List<Space> {
-  var rng = random.new(seed), model = Model { session: tree(disk), saved: tree(disk) }
-  var kiosk = Filter.start(disk, day.overlay_limit), committed = List<Space>()
+  var rng = random.new(seed)
+  var model = Model { session: tree(disk), saved: tree(disk), kept: day.kept }
+  var kiosk = Filter.start(disk, day.overlay_limit, day.kept), committed = List<Space>()
   var scribbled = List<Int>()
   for _ in 0..day.step_count {
     step = random_scribble(edit rng, kiosk) else random_step(edit rng, model, day.largest_write)
@@ -240,22 +264,23 @@ fn run_day(seed: Int, disk: Disk, day: Day) -> List<Space> {
           if rng.chance(0.15) {
             expect_match(kiosk, model, scribbled)
             kiosk = recovered
-            model = Model { session: found, saved: found }
+            model = Model { session: found, saved: found, kept: day.kept }
           }
         }
       }
       :refused => expect model.after(step) is none
       :volume_full => {
         expect day.may_run_out
-        expect model.after(step) is none or may_fill_volume(before, step)
+        expect model.after(step) is none or may_fill_volume(before, step, day.kept)
       }
       :overlay_full => {
         expect day.may_run_out
-        expect overlay_after(before, step) > day.overlay_limit
+        expect overlay_after(before, step, day.kept) > day.overlay_limit
       }
     }
 
-    expect written == 0 or (outcome is :done and step.is_commit())
+    is_kept = not step.kept_paths(day.kept).is_empty()
+    expect written == 0 or (outcome is :done and (step.is_commit() or is_kept))
     expect kiosk.overlay_size() <= day.overlay_limit
     expect_match(kiosk, model, scribbled)
   }
@@ -277,6 +302,39 @@ test "on a crowded volume, a step is refused only if it needs more room" (seed: 
 
 test "with a small overlay, a step is refused only if it needs more room" (seed: Int) {
   _ = run_day(seed, frozen.format(48), Day { overlay_limit: 12, may_run_out: true })
+}
+
+// Some of these exist and some don't, and one is inside another.
+const kept_paths: List<Text> = [
+  "n1", "n1/n/n", "n2", "año", "n3/n0", "n3/n1", "n3/n2", "n/n0", "n/n1", "n/n/n",
+]
+
+fn disk_with_folders(sector_count: Int) -> Disk {
+  var disk = frozen.format(sector_count)
+  for folder in ["n1", "n3"] { disk.make_folder(folder) }
+  disk
+}
+
+test "a kiosk with kept paths does exactly what the model does" (seed: Int) {
+  _ = run_day(seed, disk_with_folders(400), Day { overlay_limit: 400, kept: kept_paths })
+}
+
+test "a kept call is refused only if it or its commit needs more room" (seed: Int) {
+  (sector_count, overlay_limit) = [(32, 32), (48, 12), (100, 4)][seed.floor_mod(3)]
+  day = Day { overlay_limit, may_run_out: true, kept: kept_paths }
+  _ = run_day(seed, disk_with_folders(sector_count), day)
+}
+
+test "a kiosk that keeps its whole volume needs no overlay" (seed: Int) {
+  var rng = random.new(seed), model = Model { kept: [""] }
+  var kiosk = Filter.start(frozen.format(400), 0, model.kept)
+  for _ in 0..200 {
+    step = random_step(edit rng, model, 6)
+    model = model.after(step) else continue
+    take_step(edit kiosk, step)
+  }
+
+  expect_match(kiosk, model, [])
 }
 
 // Replaces a file or a folder with a copy of itself, and returns the paths at or below it.
@@ -393,6 +451,11 @@ test "on a wide volume too, a step is refused only if it needs more room" (seed:
   (sector_count, overlay_limit) = [(4300, 300), (4400, 10), (4400, 100)][seed.floor_mod(3)]
   day = Day { ..long_files, overlay_limit, may_run_out: true }
   _ = run_day(seed, fragmented_disk(sector_count), day)
+}
+
+test "long files that are kept, or renamed in and out, do what the model does" (seed: Int) {
+  set_time_limit(120s)
+  _ = run_day(seed, fragmented_disk(6000), Day { ..long_files, step_count: 20, kept: kept_paths })
 }
 
 test "days of long files do commit one with over 64 runs, in both sectors of the bitmap" {

@@ -2,11 +2,15 @@
 
 import frozen { Filter, Volume }
 import ./audit { Space, bitmap_size, free_sectors, has_vacant_slot, is_marked, spaces }
-import ./steps { Step, edit_files, parent_of, session_as_disk, take_step }
+import ./steps { Step, edit_files, is_in_tree, parent_of, session_as_disk, take_step }
 
 // Returns how many sectors a kiosk would hold after a step, if its overlay had no limit.
-pub fn overlay_after(kiosk: Filter, step: Step) -> Int {
-  var twin = Filter.start(kiosk.disk(), kiosk.sector_count())
+pub fn overlay_after(kiosk: Filter, step: Step, kept: [Text]) -> Int {
+  twin_after(kiosk, step, kept).overlay_size()
+}
+
+fn twin_after(kiosk: Filter, step: Step, kept: [Text]) -> Filter {
+  var twin = Filter.start(kiosk.disk(), kiosk.sector_count(), kept)
 
   // The first write drops any scribble on a removed file's sectors, since it also clears their
   // bits.
@@ -18,11 +22,23 @@ pub fn overlay_after(kiosk: Filter, step: Step) -> Int {
   twin.set_last_freed(kiosk.last_freed())
 
   take_step(edit twin, step)
-  twin.overlay_size()
+  twin
 }
 
-// Whether a valid step could need more sectors than are free.
-pub fn may_fill_volume(kiosk: Filter, step: Step) -> Bool {
+// Whether a valid step, or the commit of its kept paths, could need more sectors than are free.
+pub fn may_fill_volume(kiosk: Filter, step: Step, kept: [Text]) -> Bool {
+  if may_step_fill(kiosk, step) { return true }
+  tops = step.kept_paths(kept)
+  if tops.is_empty() { return false }
+
+  twin = twin_after(kiosk, step, kept: [])
+  may_step_fill(
+    twin,
+    :commit(twin.uncommitted("").filter(path => tops.any(top => is_in_tree(path, top)))),
+  )
+}
+
+fn may_step_fill(kiosk: Filter, step: Step) -> Bool {
   session = kiosk.read_sectors(0, kiosk.sector_count())
   needed = match step {
     :write(path, text) => needed_for_file(session, path, text.size)

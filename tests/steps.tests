@@ -17,6 +17,17 @@ pub type Step =
 
 pub fn Step.is_commit(self) -> Bool { self is :commit(_) | :commit_tree(_) }
 
+// Returns the kept paths that a call for files names.
+pub fn Step.kept_paths(self, kept: [Text]) -> List<Text> {
+  named: List<Text> = match self {
+    :write(path, _) | :append(path, _) | :make_folder(path) | :remove(path) => [path]
+    :rename(source, target) => [source, target]
+    :commit(_) | :commit_tree(_) | :restart | :scribble(_, _) => []
+  }
+
+  named.filter(path => kept.any(top => is_in_tree(path, top)))
+}
+
 // Returns the same step, taken in a folder and not at the root.
 pub fn Step.inside(self, folder: Str) -> Step {
   match self {
