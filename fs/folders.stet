@@ -12,6 +12,12 @@ const slots_per_sector = (sector_size - link_size) / entry_size
 // A place for one entry.
 pub data Slot { sector: Int, position: Int } where 0 <= position < slots_per_sector
 
+// Where a new entry goes.
+pub type SlotChoice =
+  | first_vacant
+  // A new sector at the folder's end. That shares no bytes with the other entries, not even a link.
+  | own_sector
+
 // An entry, and where it is.
 pub data Found { folder: Int, slot: Slot, entry: Entry }
 
@@ -193,14 +199,23 @@ pub fn put(edit view: View, slot: Slot, entry: Entry) {
   slot_bytes(edit bytes, slot.position).copy_from(entry.encode())
 }
 
-// Returns a folder's first vacant slot, and grows the folder if it has none, by the wanted sector
-// if that's free.
-pub fn make_room(edit view: View, folder: Int, pool: Pool = :any_free, wanted: Int? = none) -> Slot
-    fails Error {
-  if find_vacant(view, folder) is some(slot) { return slot }
+// Returns a vacant slot in a folder. If the folder has to grow, it's by the wanted sector if that's
+// free.
+pub fn make_room(
+  edit view: View,
+  folder: Int,
+  pool: Pool = :any_free,
+  wanted: Int? = none,
+  choice: SlotChoice = :first_vacant,
+) -> Slot fails Error {
+  var after = folder
+  match choice {
+    :first_vacant => if find_vacant(view, folder) is some(slot) { return slot }
+    :own_sector => after = sectors_of(view, folder).last() else panic("a folder has a sector")
+  }
 
   sector = bitmap.allocate_one(edit view, pool, wanted)
-  link(edit view, sector, after: folder)
+  link(edit view, sector, after)
   Slot { sector, position: 0 }
 }
 

@@ -11,7 +11,7 @@ import ./bitmap { Pool, is_in_use }
 import ./chain { chain_from }
 import ./entry { Entry }
 import ./extents { Extents, Location }
-import ./folders { Found, Slot, entry_at, is_vacant_at }
+import ./folders { Found, Slot, SlotChoice, entry_at, is_vacant_at }
 import ./kept { Keeping }
 import ./layout { Layout, SectorCount }
 import ./paths { Route }
@@ -90,8 +90,8 @@ pub fn Volume.append_file(edit self, path: Str, bytes: [u8]) fails Error {
 pub fn Volume.make_folder(edit self, path: Str) fails Error {
   route = Route.parse_below_root(path)
   freed = @freed_at(route)
-  @change_with_pool([route], (edit view, pool) => {
-    slot = new_slot(edit view, route, pool, wanted: freed?.slot.sector)
+  @change_with_pool([route], (edit view, pool, choice) => {
+    slot = new_slot(edit view, route, pool, choice, wanted: freed?.slot.sector)
     original = paths.node_at(view.real(), route)
     wanted: Int? = if original is some(:folder(first)) { first } else { none }
     folder = folders.create(edit view, pool, wanted)
@@ -121,7 +121,7 @@ pub fn Volume.rename(edit self, old_path: Str, new_path: Str) fails Error {
   if @keeping(target) is :above_kept { above_kept = new_path }
   if @keeping(source) is :above_kept { above_kept = old_path }
 
-  @change_with_pool([source, target], (edit view, pool) => {
+  @change_with_pool([source, target], (edit view, pool, choice) => {
     moved = paths.locate(view, source) else fail :missing("{source}")
     if moved.entry.is_folder() and above_kept is some(path) { fail :bad_path(path) }
     if target == source { return }
@@ -134,7 +134,7 @@ pub fn Volume.rename(edit self, old_path: Str, new_path: Str) fails Error {
     }
 
     wanted: Int? = if target.parent() == source.parent() { moved.slot.sector } else { none }
-    slot = new_slot(edit view, target, pool, wanted)
+    slot = new_slot(edit view, target, pool, choice, wanted)
     folders.put(edit view, slot, Entry { name: target.name(), node: moved.entry.node })
   })
 }
@@ -215,14 +215,24 @@ fn Volume.change(edit self, named: [Route], operation: fn(edit View) fails Error
 
 // The same, for an operation that allocates. If it doesn't fit in the real volume's free space, all
 // of it is done again as on a bare disk, so that keeping out is never why it's refused.
-fn Volume.change_with_pool(edit self, named: [Route], operation: fn(edit View, Pool) fails Error)
-    fails Error {
+fn Volume.change_with_pool(
+  edit self,
+  named: [Route],
+  operation: fn(edit View, Pool, SlotChoice) fails Error,
+) fails Error {
   pool: Pool = if @view().overlay is none { :any_free } else { :free_on_disk }
-  writes = @draft((edit view) => operation(edit view, pool)) catch :volume_full {
-    @draft((edit view) => operation(edit view, :any_free))
+  writes = @draft((edit view) => operation(edit view, pool, :first_vacant)) catch :volume_full {
+    @draft((edit view) => operation(edit view, :any_free, :first_vacant))
   }
 
-  @store_call(writes, named)
+  @store_call(writes, named) catch :overlay_full {
+    if not named.any(route => @keeping(route) is :kept) { fail :overlay_full }
+
+    // Among uncommitted entries, a kept one can leave a sector that differs on the two sides.
+    @change(named, (edit view) => operation(edit view, pool, :own_sector)) catch :volume_full {
+      fail :overlay_full
+    }
+  }
 }
 
 fn Volume.draft(self, operation: fn(edit View) fails Error) -> Patch fails Error {
@@ -235,12 +245,12 @@ fn Volume.edit_file(edit self, path: Str, bytes: [u8], offset_in: fn(Extents) ->
   route = Route.parse_below_root(path)
   freed = @freed_at(route)
   var shrunk: Freed? = none
-  @change_with_pool([route], (edit view, pool) => {
+  @change_with_pool([route], (edit view, pool, choice) => {
     var (slot, file) = match paths.locate(view, route) {
       some(found) => (found.slot, load_file(view, found, route))
       none => {
         folder = paths.folder_at(view, route.parent())
-        (folders.make_room(edit view, folder, pool, wanted: freed?.slot.sector), Extents {})
+        (folders.make_room(edit view, folder, pool, freed?.slot.sector, choice), Extents {})
       }
     }
 
@@ -275,8 +285,9 @@ fn load_file(view: View, found: Found, route: Route) -> Extents fails Error {
   Extents.load(view, location)
 }
 
-fn new_slot(edit view: View, route: Route, pool: Pool, wanted: Int?) -> Slot fails Error {
+fn new_slot(edit view: View, route: Route, pool: Pool, choice: SlotChoice, wanted: Int?) -> Slot
+    fails Error {
   folder = paths.folder_at(view, route.parent())
   if folders.find(view, folder, route.name()) is not none { fail :exists("{route}") }
-  folders.make_room(edit view, folder, pool, wanted)
+  folders.make_room(edit view, folder, pool, wanted, choice)
 }
