@@ -152,7 +152,9 @@ fn Filter.write_through(edit self, writes: Patch, routes: [Route], is_rename: Bo
   @commit_for(chosen, aim, writes) catch :overlay_full | :volume_full {
     changed = @changes_after(writes, routes, :by_contents)
     @commit_for(changed, :staying_small, writes) catch :overlay_full | :volume_full {
-      @commit_for(changed, :fitting_now, writes)
+      @commit_for(changed, :fitting_now, writes) catch :overlay_full {
+        @commit_for(changed, :sparing_overlay, writes) catch :volume_full { fail :overlay_full }
+      }
     }
   }
 }

@@ -214,7 +214,7 @@ pub fn place_folder(edit real: View, session: Session, folder: Int) -> Int fails
 // somewhere else, it follows, or the overlay would go on holding both places.
 pub fn can_stay(real: View, session: Session, stored: Found, source: Found) -> Bool fails Error {
   if stored.entry.is_folder() != source.entry.is_folder() { return false }
-  if session.aim is :fitting_now { return true }
+  if session.aim is :fitting_now | :sparing_overlay { return true }
 
   sector = stored.slot.sector
   is_in_place = session.aim is :staying_small
@@ -232,7 +232,8 @@ pub fn place_entry(edit real: View, session: Session, folder: Int, source: Found
   claim if succeeds { has_made_room(old real, real, folder, result) }
 
   wanted = source.slot
-  linked = Set.of(folders.sectors_of(real, folder))
+  numbers = folders.sectors_of(real, folder)
+  linked = Set.of(numbers)
   if linked.has(wanted.sector) and folders.is_slot_vacant(real, wanted) { return wanted }
 
   if take_if_free(edit real, wanted.sector) {
@@ -243,6 +244,13 @@ pub fn place_entry(edit real: View, session: Session, folder: Int, source: Found
 
       if sector == wanted.sector { break }
       if linked.has(sector) { after = sector }
+    }
+
+    // The real volume may end with sectors that the session has removed. If this one came before
+    // those, its link would differ.
+    if session.aim is :sparing_overlay
+        and chain.next(session.view, wanted.sector) == chain.no_link {
+      after = numbers[numbers.size - 1]
     }
 
     folders.link(edit real, wanted.sector, after)
@@ -258,6 +266,7 @@ fn take_spare_slot(edit real: View, session: Session, folder: Int, source: Found
   proved require folders.is_folder(real, folder)
   claim if succeeds { has_made_room(old real, real, folder, result) }
 
+  var after = folder
   vacant = match session.aim {
     :matching | :staying_small => {
       // In another of the session's sectors, it would displace the next entry to be put there, and
@@ -267,12 +276,18 @@ fn take_spare_slot(edit real: View, session: Session, folder: Int, source: Found
       folders.find_last_vacant(real, folder, left_out: others)
     }
     :fitting_now => folders.find_vacant(real, folder)
+    :sparing_overlay => {
+      // A new sector needs no room, if the one that links to it needn't be rescued.
+      numbers = folders.sectors_of(real, folder)
+      after = numbers.first_where(number => not session.reads_from_disk(number)) else folder
+      none
+    }
   }
 
   if vacant is some(slot) { return slot }
 
   sector = take_spares(edit real, session, 1)[0]
-  folders.link(edit real, sector, after: folder)
+  folders.link(edit real, sector, after)
   Slot { sector, position: 0 }
 }
 

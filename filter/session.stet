@@ -16,6 +16,8 @@ pub type Aim =
   | staying_small
   // To get this commit in, when there's no room for that.
   | fitting_now
+  // To get a kept call past a full overlay, even if that takes more of the volume.
+  | sparing_overlay
 
 // What it costs to allocate and overwrite a sector that's free on the real volume, cheapest first.
 pub type Cost =
@@ -53,7 +55,7 @@ pub fn Session.reads_from_disk(self, number: Int) -> Bool {
 
 // Whether setting this sector's bit on the real volume would take room that the overlay may lack.
 pub fn Session.has_costly_bit(self, number: Int) -> Bool {
-  @aim is :fitting_now and not @has_changed(bitmap_sector_of(number))
+  @aim is :fitting_now | :sparing_overlay and not @has_changed(bitmap_sector_of(number))
 }
 
 pub fn Session.cost_of(self, number: Int) -> Cost {

@@ -1,13 +1,15 @@
 // Junk that fills the overlay mustn't stop the sales, even if it's in the kept log's own folder.
 
 import frozen { Filter, Volume }
+import random { Rng }
 import ./audit { audit }
 import ./kiosks { filler, sale, tree }
+import ./steps { Step, edit_files, take_step }
 
 // Takes every sector of the overlay that's left.
-fn top_up(edit kiosk: Filter) {
+fn top_up(edit kiosk: Filter, cache: Str = "cache") {
   loop {
-    kiosk.append_file("cache", filler("cache", 1)) catch :overlay_full { return }
+    kiosk.append_file(cache, filler("cache", 1)) catch :overlay_full { return }
   }
 }
 
@@ -36,4 +38,70 @@ test "removing a kept file can need a sector, if the junk beside it keeps its pl
   kiosk.write_file("junk 1", "")
   kiosk.remove("log")
   expect kiosk.overlay_size() == 20
+}
+
+test "the first sale fits after an uncommitted removal from the folder that it or its parent joins" {
+  // The root's chain is its first sector, the one with 8 to 11, and the one with 4 to 7.
+  var disk = frozen.format(200)
+  for i in 0..12 { disk.write_file("{i}", "") }
+
+  (log, removed) = each(("log", 4), ("var/log", 1))
+  var kiosk = Filter.start(disk, 20, kept: [log]), expected = tree(disk)
+  for i in 4..4 + removed { kiosk.remove("{i}") }
+  if log == "var/log" {
+    kiosk.make_folder("var")
+    kiosk.write_file("var/junk", "")
+    expected["var"] = none
+  } else {
+    for i in 0..4 { kiosk.write_file("junk {i}", "") }
+  }
+
+  top_up(edit kiosk, cache: "8")
+  kiosk.append_file(log, sale(1))
+  expected[log] = sale(1).into_bytes()
+  expect tree(kiosk.disk()) == expected
+  audit(kiosk)
+}
+
+const logs: List<Text> = ["var/log/sales", "var/log/refunds", "var/snacks", "vouchers"]
+const folders: List<Text> = ["", "var", "var/log"]
+
+fn random_junk(edit rng: Rng, places: [Text], prefix: Str) -> Step {
+  paths = List.filled_by(2, _ => "{places[rng.below(places.size)]}/{prefix} {rng.below(14)}")
+  match rng.below(8) {
+    0..=2 => :write(paths[0], filler("junk", rng.below(3)))
+    3 => :make_folder(paths[0])
+    4 => :rename(paths[0], paths[1])
+    else => :remove(paths[0])
+  }
+}
+
+test "whatever junk fills the overlay, a kiosk can start a kept log and sell into it" (seed: Int) {
+  var rng = random.new(seed), disk = frozen.format([600, 5000][rng.below(2)])
+  installed = 1 + rng.below(3)
+  for folder in folders[1..installed] { disk.make_folder(folder) }
+  disk.write_file("cache", "")
+  for _ in 0..rng.below(150) {
+    edit_files(edit disk, random_junk(edit rng, folders[..installed], "old")) catch _ {}
+  }
+
+  var kiosk = Filter.start(disk, 8 + rng.below(40), kept: logs)
+  for folder in folders[installed..] { kiosk.make_folder(folder) }
+  for path in logs {
+    for _ in 0..rng.below(150) {
+      step = random_junk(edit rng, folders, ["old", "new"][rng.below(2)])
+      take_step(edit kiosk, step) catch _ {}
+    }
+
+    var log = ""
+    for number in 0..30 {
+      top_up(edit kiosk)
+      log += sale(number)
+      kiosk.append_file(path, sale(number))
+    }
+
+    expect kiosk.disk().read_file(path) == log.bytes
+  }
+
+  audit(kiosk)
 }
