@@ -88,7 +88,7 @@ pub fn find_changes(
   changed.sorted()
 }
 
-spec fn is_in_tree(path: [u8], top: [u8]) -> Bool {
+pub spec fn is_in_tree(path: [u8], top: [u8]) -> Bool {
   top.is_empty() or path == top or (path.starts_with(top) and path.get(top.size) == '/')
 }
 

@@ -12,7 +12,7 @@ import ../fs/layout { Layout }
 import ../fs/paths { Route }
 import ../fs/view { View }
 import ../fs/volume { Freed, Volume }
-import ./changes { Comparison, find_changes }
+import ./changes { Comparison, find_changes, is_in_tree }
 import ./commit { plan_commit }
 import ./journal { has_recovered, is_decided, is_recoverable, restarts_as }
 import ./session { Aim, Session }
@@ -23,10 +23,11 @@ pub type Filter { layout: Layout, overlay: Overlay, kept: KeptPaths, driver_note
   claim if @has_power() { not is_decided(@real()) }
   // A session has no way into the journal.
   claim every number, _ in @overlay.held { number < @layout.sector_count }
-  // Nothing that a session does reaches the disk, except a commit.
-  claim every pub method except [commit, commit_all, commit_tree, restart] {
+  // Nothing that a session does reaches the disk, except a commit or a kept call.
+  claim every pub method except [commit, commit_all, commit_tree, restart, store_call] {
     @overlay.disk.sectors == old @overlay.disk.sectors
   }
+  claim every pub method { @kept == old @kept }
 
 // The real volume, and the one that the session sees.
 spec fn Filter.real(self) -> View { View { layout: @layout, disk: @overlay.disk.sectors } }
@@ -34,6 +35,8 @@ spec fn Filter.real(self) -> View { View { layout: @layout, disk: @overlay.disk.
 spec fn Filter.seen(self) -> View { View { ..@real(), overlay: @overlay.held } }
 
 spec fn Filter.seen_with(self, writes: Patch) -> View { View { ..@seen(), draft: writes } }
+
+pub spec fn Filter.keeps_nothing(self) -> Bool { @kept.paths.is_empty() }
 
 spec fn Filter.is_inside(self, writes: Patch) -> Bool {
   every number, _ in writes { 0 <= number < @layout.sector_count }
@@ -48,6 +51,10 @@ pub fn Filter.start(take disk: Disk, overlay_limit: Size, kept: [Text] = []) -> 
 
   claim if succeeds {
     has_recovered(View { layout: result.layout, disk: (old disk).sectors }, result.real())
+  }
+
+  claim if succeeds {
+    KeptPaths.parse(kept) returns parsed and result.kept == parsed
   }
 
   kept_paths = KeptPaths.parse(kept)
@@ -132,10 +139,10 @@ pub fn Filter.commit_tree(edit self, path: Str) fails Error {
 
   // Wherever the power is cut, a restart finds all of one plan or none of it.
   claim ((old self).changes(path, :by_sectors) returns chosen
-      and @has_plan_of(old self, chosen, :matching))
+      and @has_plan_of(old self, chosen, :matching, Map()))
     or ((old self).uncommitted(path) returns changed
-      and (@has_plan_of(old self, changed, :staying_small)
-        or @has_plan_of(old self, changed, :fitting_now)))
+      and (@has_plan_of(old self, changed, :staying_small, Map())
+        or @has_plan_of(old self, changed, :fitting_now, Map())))
     or (fails and (identical(self, old self) or restarts_as(@real(), (old self).real())))
 
   // Moving what's equal can take room, and that's no reason to refuse the changes.
@@ -146,6 +153,16 @@ pub fn Filter.commit_tree(edit self, path: Str) fails Error {
 
 // Makes a kept call's writes, and commits its kept routes as `commit_tree` would, as one change.
 fn Filter.write_through(edit self, writes: Patch, routes: [Route], is_rename: Bool) fails Error {
+  claim if fails and @has_power() { identical(self, old self) }
+  claim if succeeds { sees_the_same((old self).seen_with(writes), @seen()) }
+
+  // Wherever the power is cut, a restart finds all of one plan or none of it.
+  claim ((old self).first_choice(writes, routes, is_rename) returns first
+      and @has_plan_of(old self, first.0, first.1, writes))
+    or ((old self).changes_after(writes, routes, :by_contents) returns listed
+      and any other: Aim { @has_plan_of(old self, listed, other, writes) })
+    or (fails and (identical(self, old self) or restarts_as(@real(), (old self).real())))
+
   @check_power()
   @layout.check_inside(writes)
   (chosen, aim) = @first_choice(writes, routes, is_rename)
@@ -172,8 +189,14 @@ fn Filter.first_choice(self, writes: Patch, routes: [Route], is_rename: Bool) ->
 }
 
 // Whether a restart would find all that an earlier filter planned for these paths.
-spec fn Filter.has_plan_of(self, earlier: Filter, chosen: [Text], aim: Aim) -> Bool {
-  earlier.plan(chosen, aim) returns draft and restarts_as(@real(), earlier.planned(draft))
+spec fn Filter.has_plan_of(
+  self,
+  earlier: Filter,
+  chosen: [Text],
+  aim: Aim,
+  pending: Patch,
+) -> Bool {
+  earlier.plan(chosen, aim, pending) returns draft and restarts_as(@real(), earlier.planned(draft))
 }
 
 fn Filter.commit_for(edit self, chosen: [Text], aim: Aim, pending: Patch = Map()) fails Error {
@@ -259,6 +282,12 @@ fn Filter.changes(self, path: Str, comparison: Comparison) -> List<Text> fails E
 // Returns what would have changed at or below these routes, once the writes were made.
 fn Filter.changes_after(self, writes: Patch, routes: [Route], comparison: Comparison) -> List<Text>
     fails Error {
+  claim if succeeds {
+    every path in result {
+      any route in routes { is_in_tree(path, "{route}") }
+    }
+  }
+
   session = Session.new(@layout, @overlay, pending: writes)
   var changed = List<Text>()
   for route in routes {
@@ -335,6 +364,23 @@ pub Filter is Volume {
   fn store(edit self, writes: Patch) { @divert(writes) }
 
   fn store_call(edit self, writes: Patch, named: [Route]) {
+    // A call that names no kept path is an ordinary write.
+    claim if not any route in named { (old @kept).keeps(route) } {
+      identical(@overlay.disk, old @overlay.disk) and succeeds == (old self).can_divert(writes)
+    } else if succeeds {
+      any Filter.write_through(left) returned _ { identical(left, self) }
+    }
+
+    claim if fails and @has_power() { identical(self, old self) }
+    claim if succeeds { sees_the_same((old self).seen_with(writes), @seen()) }
+
+    // It commits nothing outside the kept paths that it names.
+    claim before Filter.commit_for(_, chosen) {
+      every path in chosen {
+        any route in named { (old @kept).keeps(route) and is_in_tree(path, "{route}") }
+      }
+    }
+
     routes = named.filter(route => @kept.keeping(route) is :kept)
     if routes.is_empty() {
       @divert(writes)
@@ -353,10 +399,7 @@ pub Filter is Volume {
 // Every write of a session that isn't kept comes through here.
 fn Filter.divert(edit self, writes: Patch) fails Error {
   claim identical(@overlay.disk, old @overlay.disk)
-  claim succeeds
-    == (@has_power()
-      and (every number, _ in writes { 0 <= number < @layout.sector_count })
-      and (old self).needed_for(writes) <= @overlay.limit)
+  claim succeeds == (old self).can_divert(writes)
   claim if fails { identical(self, old self) }
 
   // A sector that the writes free is dropped, and any other reads as it was last written.
@@ -374,6 +417,10 @@ fn Filter.divert(edit self, writes: Patch) fails Error {
   @layout.check_inside(writes)
   freed = @freed_by(writes)
   @overlay.divert(writes, freed)
+}
+
+spec fn Filter.can_divert(self, writes: Patch) -> Bool {
+  @has_power() and @is_inside(writes) and @needed_for(writes) <= @overlay.limit
 }
 
 spec fn Filter.is_freed(self, writes: Patch, number: Int) -> Bool {

@@ -15,10 +15,21 @@ pub type Keeping =
   | ordinary
 
 pub fn KeptPaths.parse(listed: [Text]) -> KeptPaths fails Error {
+  claim if succeeds { result.paths.size == listed.size }
+
   KeptPaths { paths: listed.map(path => Route.parse(path).names.map(name => copy name)) }
 }
 
+// Whether a route begins with all of some listed path's names.
+pub spec fn KeptPaths.keeps(self, route: Route) -> Bool {
+  any names in @paths {
+    names.size <= route.names.size and every depth, name in names { route.names[depth] == name }
+  }
+}
+
 pub fn KeptPaths.keeping(self, route: Route) -> Keeping {
+  claim (result is :kept) == @keeps(route)
+
   var keeping = Keeping.ordinary
   for names in @paths {
     if not are_on_one_branch(names, route.names) { continue }
