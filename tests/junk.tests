@@ -53,7 +53,7 @@ test "the first sale fits after an uncommitted removal from the folder that it o
     kiosk.write_file("var/junk", "")
     expected["var"] = none
   } else {
-    for i in 0..4 { kiosk.write_file("junk {i}", "") }
+    for name in ["0", "junk 1", "junk 2", "junk 3", "junk 4"] { kiosk.write_file(name, "junk") }
   }
 
   top_up(edit kiosk, cache: "8")
