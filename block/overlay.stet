@@ -130,7 +130,8 @@ pub fn Overlay.restart(edit self) {
 }
 
 // Returns the sectors that `divert` has to drop, those to update, and those to add.
-fn Overlay.effect_of_diverting(
+// It's inline since a call makes writing one sector measurably slower.
+inline fn Overlay.effect_of_diverting(
   self,
   writes: Patch,
   freed: Set<Int>,

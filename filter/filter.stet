@@ -436,7 +436,8 @@ spec fn Filter.needed_for(self, writes: Patch) -> Int {
 
 // Returns the sectors whose bits these writes clear, of those that the overlay would hold. One that
 // was free already isn't among them, since a driver may write a file's data before its bits.
-fn Filter.freed_by(self, writes: Patch) -> Set<Int> {
+// It's inline since a call makes writing one sector measurably slower.
+inline fn Filter.freed_by(self, writes: Patch) -> Set<Int> {
   claim every at: Int {
     result.has(at) == (@is_freed(writes, at) and (@overlay.held.has(at) or writes.has(at)))
   }

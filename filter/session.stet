@@ -41,9 +41,13 @@ pub fn Session.new(
   Session { view, aim, overlay }
 }
 
-fn Session.has_changed(self, number: Int) -> Bool {
-  bytes = @view.draft.get(number) else return @overlay.held.has(number)
-  bytes != @view.disk[number]
+// A commit may ask this of every sector of a long log, and mostly nothing is pending.
+inline fn Session.has_changed(self, number: Int) -> Bool {
+  if not @view.draft.is_empty() and @view.draft.get(number) is some(bytes) {
+    return bytes != @view.disk[number]
+  }
+
+  @overlay.held.has(number)
 }
 
 // Whether the session cares what this sector holds.
