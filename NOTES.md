@@ -1,7 +1,7 @@
 # Notes
 
 ## Open questions
-None.
+- **Does rule 14 cover a log that was renamed in from elsewhere on the real volume?** Taken as no, until its old name's removal is committed. The real volume then has a copy, and the kiosk's sectors still belong to the old name, so a sale can need room in the overlay. Ruling that out would mean moving the running kiosk's file, which a commit never does.
 
 ## Rules that must always hold
 1. After a restart, the volume holds exactly the original files plus the committed changes, which include those of kept calls.
@@ -21,6 +21,7 @@ None.
 
 ## Other rules
 - A kept call commits its kept paths even if it changes nothing itself, as when it appends no bytes or renames a path to itself.
+- If the overlay is too full for a kept call's new entry to share a folder's sector, the entry gets a sector of its own. If the volume has none to spare, the error is still `:overlay_full`.
 - A path that's kept doesn't count as above a kept path, even if the list has another inside it.
 - Only a folder is refused a rename from or to a path above a kept one, even a rename to itself. The error names that path. A source that doesn't exist is still `:missing`.
 - Keeping out of a removed file's space can split a file, whose chain then takes a sector. So over a day, the volume can fill a few sectors sooner than a bare disk would.
