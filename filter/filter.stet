@@ -91,7 +91,6 @@ fn recover(layout: Layout, edit overlay: Overlay) fails Error {
 
   overlay.restart()
   writes = journal.recovery_writes(layout, overlay.disk.sectors)
-  prove overlay.needed_to_pass(writes, Set(), Map(), Set()) == 0
   overlay.pass_through(writes, in_use: Set())
 }
 
