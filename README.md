@@ -91,7 +91,7 @@ The proofs cover calls that return or fail with an `Error`. They speak of sector
 - After one that succeeds, every sector in use is as the plan has it. Wherever the power is cut, and whatever the torn sector is left holding, a restart finds all of the plan or the volume as it was. Cutting the restart short, any number of times, doesn't change which.
 - Beyond its plan, it writes only the journal, and sectors that are free both before it and after.
 
-**Proved of a kept call** (filter/filter.stet, fs/kept.stet, proved.stet)
+**Proved of a kept call** (filter/filter.stet, fs/kept.stet, block/overlay.stet, proved.stet)
 - One that's refused changes neither the running kiosk nor the real volume. After one that succeeds, the session reads each sector in use as the driver left it.
 - A path is kept just when it begins with all of a listed path's names, and nothing changes the list. A call chooses to commit only paths at or below the kept ones that the driver says it named.
 - What's proved here of a commit's plan holds for its plan too. So after it succeeds, a restart finds all of the plan, and wherever the power is cut, all or none.
@@ -126,4 +126,4 @@ A kept sale took as long as an append and its commit, and about 15% longer in a 
 The simulated disk is all in memory, so `format` takes the volume's whole size. The limit covers what's held between calls. While a commit runs, it also needs up to about three times the size of what it changes, and a kept call up to five. For a large update, write it to a kept path, in pieces if memory is short, and then rename it and commit the new name.
 
 ## Layout
-block/ has the disk and the overlay, fs/ has the file system, and filter/ has the filter, its commits and their journal. Each keeps its longer lemmas in a proofs/ folder.
+block/ has the disk and the overlay, fs/ has the file system, and filter/ has the filter, its commits and their journal. Each keeps its longer lemmas in a proofs/ folder. proved.stet has the claims about whole calls for files.
