@@ -1,7 +1,7 @@
 # Notes
 
 ## Open questions
-- **Does rule 14 cover a log that was renamed in from elsewhere on the real volume?** Taken as no, until its old name's removal is committed. The real volume then has a copy, and the kiosk's sectors still belong to the old name, so a sale can need room in the overlay. Ruling that out would mean moving the running kiosk's file, which a commit never does.
+- **May `remove_tree` take a folder that isn't kept, but has a kept file or folder in it?** Taken as no, so it fails with `:bad_path`, as that folder's rename does. The ticket makes it an uncommitted change, but that clashes with rule 12. Once the folder was made again, the next sale would commit a new log over the real one, and lose every earlier sale though nobody committed their removal. To clear such a folder, remove its kept paths first.
 
 ## Rules that must always hold
 1. After a restart, the volume holds exactly the original files plus the committed changes, which include those of kept calls.
@@ -11,19 +11,22 @@
 5. The overlay never outgrows its limit, and drops a sector that becomes free or returns to its original bytes.
 6. A write or a commit that's refused changes nothing.
 7. If the power fails during a commit or a kept call, a restart finds all of it or none, even if the power fails again during the restart.
-8. A write fails with `:overlay_full` only if the sectors that would then be held are over the limit. For a kept call, those are the ones left once its commit is done.
+8. A write or a removal fails with `:overlay_full` only if the sectors that would then be held are over the limit. For a kept call, those are the ones left once its commit is done.
 9. While the volume has room that neither the session nor the real volume uses, an uncommitted removal, shrink or replacement costs a few sectors of overlay, however much the package's own calls write and commit afterward. So a kiosk that commits each sale can sell all day.
 10. A write that isn't kept fails with `:volume_full` only if that one write would on a bare disk with the session's sectors. A kept one also fails if its commit would.
 11. A file that's removed or shrunk, and at once written back under the same path with its original bytes, returns to its sectors.
 12. Once a kept call has succeeded, a restart keeps its change at the kept paths, and it never carries along a change to anything else.
 13. A kept call that's refused changes neither the running kiosk nor the real volume.
-14. While the volume has room, a kiosk can go on selling into a kept log, however much junk fills the overlay.
+14. While the volume has room, a kiosk can go on selling into a kept log, however much junk fills the overlay. A log that was renamed in from the real volume can need room until both names are committed.
+15. A folder is removed whole or not at all, and nothing outside it changes.
+16. Every sector that a removed folder and its contents took is free afterward, just as if each had been removed by itself.
 
 ## Other rules
 - A kept call commits its kept paths even if it changes nothing itself, as when it appends no bytes or renames a path to itself.
 - If the overlay is too full for a kept call's new entry to share a folder's sector, the entry gets a sector of its own. If the volume has none to spare, the error is still `:overlay_full`.
 - A path that's kept doesn't count as above a kept path, even if the list has another inside it.
 - Only a folder is refused a rename from or to a path above a kept one, even a rename to itself. The error names that path. A source that doesn't exist is still `:missing`.
+- `remove_tree` is refused above a kept path only while that path exists in the running kiosk. Otherwise it's an ordinary change there.
 - Keeping out of a removed file's space can split a file, whose chain then takes a sector. So over a day, the volume can fill a few sectors sooner than a bare disk would.
 - The volume has the package's own file system. It can't read a FAT or NTFS image.
 - A name has 1 to 105 bytes, which is what an entry holds, and can't be `.` or `..`. Names are compared byte for byte, so case and accents matter. Extra slashes in a path are ignored.
