@@ -17,9 +17,15 @@ pub fn check_volume(view: View) fails Error {
     fail :damaged("its header, bitmap or root folder is marked as free")
   }
 
-  var owned = BitSet.new(), waiting: List<Int> = [view.layout.root()]
+  _ = runs_of_tree(view, view.layout.root())
+}
+
+// Returns the sectors of a folder and of all that it holds. It fails if it meets one twice, so a
+// folder that leads back to itself, or to one above it, is refused.
+pub fn runs_of_tree(view: View, top: Int) -> List<Run> fails Error {
+  var owned = Tally {}, waiting: List<Int> = [top]
   while waiting.pop() is some(folder) {
-    add_owned(edit owned, folders.sectors_of(view, folder).map(Run.of_one))
+    owned.add(folders.sectors_of(view, folder).map(Run.of_one))
 
     entries = folders.entries(view, folder)
     for position, entry in entries {
@@ -28,17 +34,24 @@ pub fn check_volume(view: View) fails Error {
       }
 
       match entry.node {
-        :file(location) => add_owned(edit owned, Extents.load(view, location).owned())
+        :file(location) => owned.add(Extents.load(view, location).owned())
         :folder(inner) => waiting.push(inner)
       }
     }
   }
+
+  take owned.runs
 }
 
-fn add_owned(edit owned: BitSet, runs: [Run]) fails Error {
+// The sectors that have been met so far, in both forms.
+type Tally { runs: List<Run> = [], bits: BitSet = BitSet.new() }
+
+fn Tally.add(edit self, runs: [Run]) fails Error {
   for run in runs {
-    if owned.add_range(run.start, run.end) < run.count() {
+    if @bits.add_range(run.start, run.end) < run.count() {
       fail :damaged("two things share the space at sector {run.start}")
     }
   }
+
+  @runs.extend(runs)
 }

@@ -9,6 +9,7 @@ import ../block/sectors { Patch, sector_size }
 import ../errors { Error }
 import ./bitmap { Pool, is_in_use }
 import ./chain { chain_from }
+import ./check { runs_of_tree }
 import ./entry { Entry }
 import ./extents { Extents, Location }
 import ./folders { Found, Slot, SlotChoice, entry_at, is_vacant_at }
@@ -102,14 +103,16 @@ pub fn Volume.make_folder(edit self, path: Str) fails Error {
 // Removes a file or an empty folder.
 pub fn Volume.remove(edit self, path: Str) fails Error {
   route = Route.parse_below_root(path)
-  var freed: Freed? = none
-  @change([route], (edit view) => {
-    found = paths.locate(view, route) else fail :missing("{route}")
-    freed = Freed { path: "{route}", slot: found.slot, file: extents_of(view, found) }
-    delete(edit view, found, route)
-  })
+  @remove_by(route, (edit view, found) => delete(edit view, found, route))
+}
 
-  @set_last_freed(freed)
+// Removes a file, or a folder with all that it holds, as one change.
+pub fn Volume.remove_tree(edit self, path: Str) fails Error {
+  route = Route.parse_below_root(path)
+  @remove_by(route, (edit view, found) => match found.entry.node {
+    :file(_) => delete(edit view, found, route)
+    :folder(folder) => delete_tree(edit view, found, folder)
+  })
 }
 
 // Moves a file or a folder. A file replaces any file that's already there.
@@ -158,6 +161,13 @@ pub fn delete(edit view: View, found: Found, route: Route) fails Error {
   spec released = view
   folders.remove(edit view, found)
   proof removal_follows(old view, released, view, found, file)
+}
+
+// Removes a folder's entry, and frees its sectors and those of all that it holds. It writes none of
+// them, so only the bitmap and the parent folder change.
+fn delete_tree(edit view: View, found: Found, folder: Int) fails Error {
+  Extents { runs: runs_of_tree(view, folder) }.release(edit view)
+  folders.remove(edit view, found)
 }
 
 // Whether all that has changed is that this file's sectors, or some with no entries, are free.
@@ -273,6 +283,18 @@ fn Volume.edit_file(edit self, path: Str, bytes: [u8], offset_in: fn(Extents) ->
   })
 
   @set_last_freed(shrunk)
+}
+
+fn Volume.remove_by(edit self, route: Route, removal: fn(edit View, Found) fails Error)
+    fails Error {
+  var freed: Freed? = none
+  @change([route], (edit view) => {
+    found = paths.locate(view, route) else fail :missing("{route}")
+    freed = Freed { path: "{route}", slot: found.slot, file: extents_of(view, found) }
+    removal(edit view, found)
+  })
+
+  @set_last_freed(freed)
 }
 
 fn Volume.freed_at(self, route: Route) -> Freed? {

@@ -3,7 +3,7 @@
 import frozen { Disk, Filter, Volume }
 import random { Rng }
 import ./audit { expect_exact_bitmap, spaces }
-import ./kiosks { factory_disk, filler, new_kiosk, tree }
+import ./kiosks { expect_unchanged, factory_disk, filler, new_kiosk, tree }
 import ./steps { Step, is_in_tree, take_step }
 
 test "a commit from a corrupted session changes nothing but the chosen path" (seed: Int) {
@@ -245,4 +245,21 @@ test "a file that lists the whole volume again and again doesn't hold up a start
   second_half = List.filled(63 * 30_000, each((start, end), (end, start)))
   disk = disk_with_runs(List.filled(63 * 30_000, (start, end)) + second_half)
   expect Filter.start(disk, 0) fails :damaged(_)
+}
+
+test "a tree that leads back to itself, or to a folder above it, isn't removed" {
+  var kiosk = new_kiosk()
+  for folder in ["app/es", "app/es/mx"] { kiosk.make_folder(folder) }
+  found = spaces(kiosk.read_sectors(0, kiosk.sector_count()))
+
+  // These are where the entries for es and mx say that their folders begin.
+  (folder, offset) = each(("app", 4 + 3 * 127 + 1), ("app/es", 4 + 1))
+  number = found[folder].chain[0]
+  var bytes = kiosk.read_sectors(number, 1)
+  bytes.store_le32(offset, u32(found[each("", "app", folder)].chain[0]))
+  kiosk.write_sectors(number, bytes)
+
+  before = copy kiosk
+  expect kiosk.remove_tree("app/es") fails :damaged(_)
+  expect_unchanged(kiosk, before)
 }

@@ -3,18 +3,13 @@
 import frozen { Filter, Volume }
 import sim
 import ./audit { audit, spaces }
-import ./kiosks { cinema_disk, filler, long_trailer, random_bytes, sale, tree }
+import ./kiosks {
+  cinema_disk, expect_unchanged, fill_overlay, filler, long_trailer, names_in, random_bytes, sale,
+  tree,
+}
 import ./steps { Step, take_step }
 
 fn kiosk_keeping(kept: [Text]) -> Filter { Filter.start(cinema_disk(), 64, kept) }
-
-fn names_in(kiosk: Filter, folder: Str) -> List<Text> { kiosk.list(folder).map(item => item.name) }
-
-fn fill_overlay(edit kiosk: Filter) {
-  loop {
-    kiosk.append_file("app/cache", filler("cache", 1)) catch :overlay_full { return }
-  }
-}
 
 test "a full overlay doesn't stop the sales, and nor does having none" {
   limit = each(64, 0)
@@ -87,13 +82,6 @@ test "a kept log's parents are made without their junk, and the list outlasts a 
   kiosk.append_file("var/log/sales", sale(2))
   kiosk.restart()
   expect kiosk.read_file("var/log/sales") == concat([sale(1), sale(2)])
-}
-
-fn expect_unchanged(kiosk: Filter, before: Filter) {
-  count = kiosk.sector_count()
-  expect kiosk.read_sectors(0, count) == before.read_sectors(0, count)
-  expect kiosk.overlay_size() == before.overlay_size()
-  expect kiosk.disk().sectors == before.disk().sectors
 }
 
 test "wherever the power is cut, a restart finds all of a kept call or none of it" {

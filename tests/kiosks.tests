@@ -55,3 +55,20 @@ pub fn cinema_disk(sector_count: Int = 4096) -> Disk {
 }
 
 pub fn sale(number: Int) -> Text { "boleto {number}".pad_end(45) }
+
+pub fn names_in(kiosk: Filter, folder: Str) -> List<Text> {
+  kiosk.list(folder).map(item => item.name)
+}
+
+pub fn fill_overlay(edit kiosk: Filter, cache: Str = "app/cache") {
+  loop {
+    kiosk.append_file(cache, filler("cache", 1)) catch :overlay_full { return }
+  }
+}
+
+pub fn expect_unchanged(kiosk: Filter, before: Filter) {
+  count = kiosk.sector_count()
+  expect kiosk.read_sectors(0, count) == before.read_sectors(0, count)
+  expect kiosk.overlay_size() == before.overlay_size()
+  expect kiosk.disk().sectors == before.disk().sectors
+}

@@ -1,0 +1,156 @@
+// Removing a folder with all that it holds.
+
+import frozen { Disk, Filter, Volume }
+import ./audit { audit, expect_exact_bitmap }
+import ./kiosks {
+  cinema_disk, expect_unchanged, fill_overlay, filler, long_trailer, names_in, random_bytes, sale,
+  tree,
+}
+
+fn start(disk: Disk, overlay_limit: Size = 64) -> Filter {
+  Filter.start(disk, overlay_limit, kept: ["sales"])
+}
+
+test "a restart brings a removed tree back, unless that's committed" {
+  var kiosk = start(cinema_disk())
+  kiosk.remove_tree("app")
+  expect names_in(kiosk, "") == ["sales"] and kiosk.overlay_size() == 2
+  expect kiosk.uncommitted("") == ["app", "app/theme", "app/trailer"]
+  audit(kiosk)
+
+  is_committed = each(false, true)
+  if is_committed {
+    kiosk.commit_tree("app")
+    expect kiosk.overlay_size() == 0
+  }
+
+  kiosk.restart()
+  expect tree(kiosk) == tree(cinema_disk()).filter((path, _) => path == "sales" or not is_committed)
+}
+
+test "a kiosk can clear the cache that filled its overlay" {
+  var kiosk = start(cinema_disk())
+  for folder in ["cache", "cache/a", "cache/a/b"] { kiosk.make_folder(folder) }
+  for path in ["cache/a/1", "cache2"] { kiosk.write_file(path, "x") }
+  fill_overlay(edit kiosk, "cache/a/b/big")
+
+  kiosk.remove_tree("/cache/")
+  expect kiosk.overlay_size() == 3 and kiosk.uncommitted("") == ["cache2"]
+  expect kiosk.read_file("cache2") == "x".bytes
+  audit(kiosk)
+}
+
+test "a large folder's removal needs room only for its parent and the bitmap" {
+  var disk = cinema_disk()
+  disk.make_folder("posters")
+  for i in 0..1000 { disk.write_file("posters/{i}", "x") }
+
+  var roomy = start(disk, 2), cramped = start(disk, 1)
+  roomy.remove_tree("posters")
+  expect roomy.overlay_size() == 2 and tree(roomy) == tree(cinema_disk())
+  audit(roomy)
+
+  expect cramped.remove_tree("posters") fails :overlay_full
+  expect cramped.overlay_size() == 0 and tree(cramped) == tree(disk)
+}
+
+test "a kept tree is removed past a full overlay, and whole or not at all if the power is cut" {
+  var ready = start(cinema_disk())
+  for folder in ["sales/jan", "sales/jan/2"] { ready.make_folder(folder) }
+  for number in 0..500 { ready.write_file("sales/jan/2/{number}", sale(number)) }
+  ready.write_file("sales/feb", sale(500))
+  fill_overlay(edit ready)
+
+  var finished = copy ready
+  finished.remove_tree("sales/jan")
+  audit(finished)
+  finished.restart()
+  before = tree(ready.disk())
+  after = before.filter((path, _) => not path.starts_with("sales/jan"))
+  expect names_in(finished, "sales") == ["feb"] and tree(finished) == after
+
+  for whole in 0..finished.disk().sectors_written - ready.disk().sectors_written {
+    for torn_at in [0, 3, 200, 511] {
+      var kiosk = copy ready
+      kiosk.cut_power_after(512 * whole + torn_at)
+      expect kiosk.remove_tree("sales/jan") fails :power_lost
+      expect kiosk.remove_tree("app") fails :power_lost
+      kiosk.restart()
+      expect [before, after].has(tree(kiosk))
+      audit(kiosk)
+    }
+  }
+}
+
+test "a kept tree is removed from a full volume, with no overlay" {
+  var kiosk = start(cinema_disk(1000), 0)
+  for day in 0..1000 {
+    kiosk.make_folder("sales/{day}") catch :volume_full { break }
+    kiosk.write_file("sales/{day}/log", sale(day)) catch :volume_full { break }
+  }
+
+  expect kiosk.write_file("sales/0/more", sale(0)) fails :volume_full
+  kiosk.remove_tree("sales")
+  expect tree(kiosk.disk()) == tree(cinema_disk()).filter((path, _) => path != "sales")
+  audit(kiosk)
+}
+
+test "a path that's missing or invalid is refused, and remove still refuses a folder's contents" {
+  var kiosk = start(cinema_disk())
+  missing = each("nada", "app/nada", "app/theme/nada", "sales/nada")
+  expect kiosk.remove_tree(missing) fails :missing(missing)
+  for path in ["", "/", "app/../sales"] { expect kiosk.remove_tree(path) fails :bad_path(path) }
+  expect kiosk.remove("app") fails :not_empty("app")
+  expect_unchanged(kiosk, start(cinema_disk()))
+
+  kiosk.remove_tree("app/theme")
+  expect names_in(kiosk, "app") == ["trailer"]
+}
+
+test "on a file or an empty folder, it does what remove does" {
+  var kiosk = start(cinema_disk())
+  kiosk.make_folder("empty")
+  kiosk.rename("app/trailer", "moved")
+  var twin = copy kiosk
+  path = each("moved", "app/theme", "empty", "sales")
+  kiosk.remove_tree(path)
+  twin.remove(path)
+  expect_unchanged(kiosk, twin)
+  expect kiosk.last_freed() == twin.last_freed()
+}
+
+test "a tree that's removed and written back returns to its sectors" {
+  var kiosk = start(cinema_disk())
+  kiosk.remove_tree("app")
+  kiosk.make_folder("app")
+  kiosk.write_file("app/trailer", long_trailer())
+  kiosk.write_file("app/theme", "azul")
+  expect kiosk.overlay_size() == 0
+}
+
+test "on a bare disk, a removed tree's space can be used again" {
+  var disk = cinema_disk()
+  big = random_bytes(1, 2_000_000)
+  expect disk.write_file("big", big) fails :volume_full
+  disk.remove_tree("app")
+  disk.write_file("big", big)
+  expect names_in(start(disk), "") == ["big", "sales"]
+}
+
+test "a tree of any depth is freed, with its files' chains" {
+  var disk = frozen.format(60_000)
+  disk.make_folder("top")
+  for i in 0..70 {
+    for path in ["top/a", "top/b"] { disk.append_file(path, filler("{path} {i}", 1)) }
+  }
+
+  for _ in 0..50_000 {
+    disk.make_folder("outer")
+    disk.rename("top", "outer/top")
+    disk.rename("outer", "top")
+  }
+
+  disk.remove_tree("top")
+  expect disk.list("").is_empty()
+  expect_exact_bitmap(disk.image())
+}
