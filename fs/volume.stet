@@ -106,9 +106,14 @@ pub fn Volume.remove(edit self, path: Str) fails Error {
   @remove_by(route, (edit view, found) => delete(edit view, found, route))
 }
 
-// Removes a file, or a folder with all that it holds, as one change.
+// Removes a file, or a folder with all that it holds, as one change. A folder that isn't kept is
+// refused while anything in it is.
 pub fn Volume.remove_tree(edit self, path: Str) fails Error {
   route = Route.parse_below_root(path)
+
+  // That removal wouldn't be committed, yet the kept path's next call would make it final.
+  if @holds_kept_path(route) { fail :bad_path(path) }
+
   @remove_by(route, (edit view, found) => match found.entry.node {
     :file(_) => delete(edit view, found, route)
     :folder(folder) => delete_tree(edit view, found, folder)
@@ -295,6 +300,19 @@ fn Volume.remove_by(edit self, route: Route, removal: fn(edit View, Found) fails
   })
 
   @set_last_freed(freed)
+}
+
+// Whether a route that isn't kept leads to a folder with something kept in it. This goes no deeper
+// than the listed paths do.
+fn Volume.holds_kept_path(self, route: Route) -> Bool fails Error {
+  if @keeping(route) is not :above_kept { return false }
+
+  view = @view()
+  some(:folder(folder)) = paths.node_at(view, route) else return false
+  folders.entries(view, folder).any(child => {
+    inner = Route { names: route.names + [child.name[..]] }
+    @keeping(inner) is :kept or @holds_kept_path(inner)
+  })
 }
 
 fn Volume.freed_at(self, route: Route) -> Freed? {

@@ -154,3 +154,47 @@ test "a tree of any depth is freed, with its files' chains" {
   expect disk.list("").is_empty()
   expect_exact_bitmap(disk.image())
 }
+
+fn kiosk_with_log_in_var(kept: Text) -> Filter {
+  var kiosk = Filter.start(cinema_disk(), 64, kept: [kept])
+  for folder in ["var", "var/log", "var/tmp"] { kiosk.make_folder(folder) }
+  kiosk.write_file("var/tmp/junk", "junk")
+  kiosk.append_file("var/log/sales", sale(1))
+  kiosk
+}
+
+test "clearing a folder above a kept log never loses a sale that was kept" {
+  var kiosk = kiosk_with_log_in_var(kept: each("var/log", "var/log/sales"))
+  kiosk.remove_tree("var") catch _ {}
+  for folder in ["var", "var/log"] {
+    kiosk.make_folder(folder) catch :exists(_) {}
+  }
+
+  kiosk.append_file("var/log/sales", sale(2))
+  kiosk.restart()
+  expect kiosk.read_file("var/log/sales") == concat([sale(1), sale(2)])
+}
+
+test "a folder above a kept path is refused just while that path exists" {
+  kept = each("var/log", "var/log/sales")
+  var kiosk = kiosk_with_log_in_var(kept)
+  before = copy kiosk
+  expect kiosk.remove_tree("/var") fails :bad_path("/var")
+  expect_unchanged(kiosk, before)
+
+  kiosk.remove_tree(kept)
+  kiosk.write_file("var/log2", "junk")
+  saved = tree(kiosk.disk())
+  kiosk.remove_tree("var")
+  expect kiosk.remove_tree("var") fails :missing("var")
+  kiosk.write_file("var", "junk")
+  kiosk.remove_tree("var")
+  kiosk.restart()
+  expect saved.has("var") and tree(kiosk) == saved
+}
+
+test "a kept folder is removed with any listed path inside it" {
+  var kiosk = Filter.start(cinema_disk(), 0, kept: ["app/theme", "app"])
+  kiosk.remove_tree("app")
+  expect tree(kiosk.disk()).keys() == ["sales"]
+}
