@@ -65,7 +65,7 @@ fn corrupt(edit rng: Rng, edit kiosk: Filter) {
 
 fn random_step(edit rng: Rng) -> Step {
   (path, other) = (paths[rng.below(paths.size)], paths[rng.below(paths.size)])
-  match rng.below(12) {
+  match rng.below(13) {
     0 => :write(path, filler("new", rng.below(4)))
     1 => :append(path, filler("more", 1))
     2 => :make_folder(path)
@@ -73,6 +73,7 @@ fn random_step(edit rng: Rng) -> Step {
     4 | 5 => :rename(path, other)
     6 => :restart
     7 | 8 => :commit([path, other])
+    9 => :remove_tree(path)
     else => :commit([path])
   }
 }

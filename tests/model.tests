@@ -28,6 +28,10 @@ fn Model.after(self, step: Step) -> Model? {
     if @is_above_kept(source) or @is_above_kept(target) { return none }
   }
 
+  if step is :remove_tree(top) and @is_above_kept(top) {
+    if @kept.any(path => is_in_tree(path, top) and @session.has(path)) { return none }
+  }
+
   changed = try @after_plain(step)
   tops = step.kept_paths(@kept)
   if tops.is_empty() { return changed }
@@ -56,6 +60,10 @@ fn Model.after_plain(self, step: Step) -> Model? {
     }
     :make_folder(path) => if session.put(path, none) is not none { return none }
     :remove(path) => if session.swap_remove(path) is none { return none }
+    :remove_tree(top) => {
+      if not session.has(top) { return none }
+      session.retain((path, _) => not is_in_tree(path, top))
+    }
     :rename(source, target) => session = try renamed(session, source, target)
     :commit(paths) => saved = try @committed(paths)
     :commit_tree(top) => {
@@ -141,7 +149,7 @@ fn random_step(edit rng: Rng, model: Model, largest_write: Int) -> Step {
   // With only three texts, a sector often matches what's on the disk already.
   most = if rng.chance(0.5) { largest_write } else { 6 }
   text = filler("text {rng.below(3)}", most)[..max(0, 256 * rng.below(2 * most + 1) - rng.below(2))]
-  match rng.below(42) {
+  match rng.below(44) {
     0..=7 => :write(fresh, text)
     8..=10 => :write(known, text)
     11..=14 => :append(known, text)
@@ -153,6 +161,8 @@ fn random_step(edit rng: Rng, model: Model, largest_write: Int) -> Step {
     38 => :commit([known, fresh, known])
     39 => :commit_tree(parent_of(known) else known)
     40 => :commit_tree([known, known, fresh, ""][rng.below(4)])
+    41 => :remove_tree(parent_of(known) else known)
+    42 => :remove_tree([known, known, fresh][rng.below(3)])
     else => if rng.chance(0.5) { :restart } else { :commit(model.uncommitted()) }
   }
 }
@@ -420,6 +430,27 @@ test "keeping a folder leaves nothing of it in the overlay, whatever was done th
       model.saved = model.session
       expect kiosk.overlay_size() == 0
     }
+  }
+}
+
+test "removing a tree leaves the same volume as removing each path in it" (seed: Int) {
+  var rng = random.new(seed), model = Model {}, kiosk = Filter.start(frozen.format(1000), 1000)
+  for _ in 0..300 {
+    step = random_step(edit rng, model, 6)
+    if step is :remove_tree(_) | :restart { continue }
+    model = model.after(step) else continue
+    take_step(edit kiosk, step)
+  }
+
+  for top in model.session.keys().filter(path => is_folder(model.session, path)) {
+    var at_once = copy kiosk, by_hand = copy kiosk
+    at_once.remove_tree(top)
+    for path in reverse model.session.keys().sorted() {
+      if is_in_tree(path, top) { by_hand.remove(path) }
+    }
+
+    expect at_once.read_sectors(0, 1000) == by_hand.read_sectors(0, 1000)
+    expect at_once.overlay_size() == by_hand.overlay_size()
   }
 }
 

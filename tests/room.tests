@@ -52,7 +52,7 @@ fn may_step_fill(kiosk: Filter, step: Step) -> Bool {
     } else {
       needed_for_entry(session, target)
     }
-    :remove(_) | :restart | :scribble(_, _) => 0
+    :remove(_) | :remove_tree(_) | :restart | :scribble(_, _) => 0
     :commit(paths) => return may_commit_fill(kiosk.disk().image(), session, Set.of(paths))
     :commit_tree(path) =>
       return may_commit_fill(kiosk.disk().image(), session, Set.of(kiosk.uncommitted(path)))

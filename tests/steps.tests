@@ -8,6 +8,7 @@ pub type Step =
   | append(Text, Text)
   | make_folder(Text)
   | remove(Text)
+  | remove_tree(Text)
   | rename(Text, Text)
   | commit(List<Text>)
   | commit_tree(Text)
@@ -20,7 +21,11 @@ pub fn Step.is_commit(self) -> Bool { self is :commit(_) | :commit_tree(_) }
 // Returns the kept paths that a call for files names.
 pub fn Step.kept_paths(self, kept: [Text]) -> List<Text> {
   named: List<Text> = match self {
-    :write(path, _) | :append(path, _) | :make_folder(path) | :remove(path) => [path]
+    :write(path, _)
+      | :append(path, _)
+      | :make_folder(path)
+      | :remove(path)
+      | :remove_tree(path) => [path]
     :rename(source, target) => [source, target]
     :commit(_) | :commit_tree(_) | :restart | :scribble(_, _) => []
   }
@@ -35,6 +40,7 @@ pub fn Step.inside(self, folder: Str) -> Step {
     :append(path, text) => :append("{folder}/{path}", text)
     :make_folder(path) => :make_folder("{folder}/{path}")
     :remove(path) => :remove("{folder}/{path}")
+    :remove_tree(path) => :remove_tree("{folder}/{path}")
     :rename(source, target) => :rename("{folder}/{source}", "{folder}/{target}")
     :commit(paths) => :commit(paths.map(path => "{folder}/{path}"))
     :commit_tree(path) => :commit_tree("{folder}/{path}")
@@ -78,6 +84,7 @@ pub fn edit_files(edit volume: any Volume, step: Step) {
     :append(path, text) => volume.append_file(path, text)
     :make_folder(path) => volume.make_folder(path)
     :remove(path) => volume.remove(path)
+    :remove_tree(path) => volume.remove_tree(path)
     :rename(source, target) => volume.rename(source, target)
     :commit(_) | :commit_tree(_) | :restart | :scribble(_, _) => panic("{step} needs a filter")
   }
