@@ -10,6 +10,7 @@ pub type Call =
   | append(Text, List<u8>)
   | make_folder(Text)
   | remove(Text)
+  | remove_tree(Text)
   | rename(Text, Text)
 
 pub fn make_call(edit kiosk: Filter, call: Call) fails Error {
@@ -23,6 +24,7 @@ pub fn make_call(edit kiosk: Filter, call: Call) fails Error {
     :append(path, bytes) => kiosk.append_file(path, bytes)
     :make_folder(path) => kiosk.make_folder(path)
     :remove(path) => kiosk.remove(path)
+    :remove_tree(path) => kiosk.remove_tree(path)
     :rename(source, target) => kiosk.rename(source, target)
   }
 }

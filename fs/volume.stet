@@ -9,7 +9,7 @@ import ../block/sectors { Patch, sector_size }
 import ../errors { Error }
 import ./bitmap { Pool, is_in_use }
 import ./chain { chain_from }
-import ./check { runs_of_tree }
+import ./check { runs_of_tree, tree_owns }
 import ./entry { Entry }
 import ./extents { Extents, Location }
 import ./folders { Found, Slot, SlotChoice, entry_at, is_vacant_at }
@@ -171,8 +171,35 @@ pub fn delete(edit view: View, found: Found, route: Route) fails Error {
 // Removes a folder's entry, and frees its sectors and those of all that it holds. It writes none of
 // them, so only the bitmap and the parent folder change.
 fn delete_tree(edit view: View, found: Found, folder: Int) fails Error {
-  Extents { runs: runs_of_tree(view, folder) }.release(edit view)
+  spec is_there = folders.is_found(old view, found, found.entry.name)
+  spec slot = found.slot
+
+  // The entry is gone, and no other entry or data that's still in use has changed.
+  claim if succeeds and is_there {
+    not is_in_use(view, slot.sector) or is_vacant_at(view, slot.sector, slot.position)
+  }
+
+  claim if succeeds and is_there {
+    runs_of_tree(old view, folder) returns runs
+      and removes_only(old view, view, found, Extents { runs })
+  }
+
+  // All of the tree's sectors are freed, and no other, except perhaps the one that had its entry.
+  claim if succeeds and is_there {
+    every number in view.layout.root() + 1..view.layout.sector_count {
+      if tree_owns(old view, :folder(folder), number) {
+        not is_in_use(view, number)
+      } else {
+        number == slot.sector or is_in_use(view, number) == is_in_use(old view, number)
+      }
+    }
+  }
+
+  tree = Extents { runs: runs_of_tree(view, folder) }
+  tree.release(edit view)
+  spec released = view
   folders.remove(edit view, found)
+  proof removal_follows(old view, released, view, found, tree)
 }
 
 // Whether all that has changed is that this file's sectors, or some with no entries, are free.
@@ -302,17 +329,24 @@ fn Volume.remove_by(edit self, route: Route, removal: fn(edit View, Found) fails
   @set_last_freed(freed)
 }
 
-// Whether a route that isn't kept leads to a folder with something kept in it. This goes no deeper
-// than the listed paths do.
+// Whether a route that isn't kept leads to a folder with something kept in it.
 fn Volume.holds_kept_path(self, route: Route) -> Bool fails Error {
   if @keeping(route) is not :above_kept { return false }
+  if paths.node_at(@view(), route) is not some(:folder(_)) { return false }
 
-  view = @view()
-  some(:folder(folder)) = paths.node_at(view, route) else return false
-  folders.entries(view, folder).any(child => {
-    inner = Route { names: route.names + [child.name[..]] }
-    @keeping(inner) is :kept or @holds_kept_path(inner)
-  })
+  var waiting: List<Text> = ["{route}"]
+  while waiting.pop() is some(folder) {
+    for item in @list(folder) {
+      path = "{folder}/{item.name}"
+      match @keeping(Route.parse(path)) {
+        :kept => return true
+        :above_kept => if item.is_folder { waiting.push(path) }
+        :ordinary => {}
+      }
+    }
+  }
+
+  false
 }
 
 fn Volume.freed_at(self, route: Route) -> Freed? {
