@@ -8,10 +8,6 @@ proof fn tree_is_its_parts(view: View, folder: Int, entries: [Entry]) {
         or any entry in entries { tree_owns(view, entry.node, number) })
   }
 
-  prove every number in chain_from(view, folder) {
-    owns_within(view, :folder(folder), number, Depth { levels: 0 })
-  }
-
   prove every number: Int {
     every depth: Depth {
       every entry in entries {
