@@ -40,7 +40,9 @@ demo/main.stet shows a whole day: `stet build demo/main.stet -o tmp/demo && tmp/
 | `overlay_size()`, `sector_count()`, `disk()` | The sectors held, the volume's size, and the real volume |
 | `cut_power_after(bytes)` | Simulates a power cut in a later commit or kept call. If the power is off already, it can cut the next restart short |
 
-A `Filter` and a bare `Disk` both have `read_file`, `write_file`, `append_file`, `make_folder`, `remove`, `rename` and `list`. To keep a volume between runs of your program, save `kiosk.disk().image()` and load it with `Disk.from_image`. Calls fail with an `Error` (errors.stet), such as `:overlay_full` or `:volume_full`. A write or a commit that's refused changes nothing.
+A `Filter` and a bare `Disk` both have `read_file`, `write_file`, `append_file`, `make_folder`, `remove`, `remove_tree`, `rename` and `list`. To keep a volume between runs of your program, save `kiosk.disk().image()` and load it with `Disk.from_image`. Calls fail with an `Error` (errors.stet), such as `:overlay_full` or `:volume_full`. A write or a commit that's refused changes nothing.
+
+`remove` takes a file or an empty folder. `remove_tree` also takes a folder with all that it holds, at any depth, in one step. Only what's held once it's done counts toward the limit, so a kiosk with a full overlay can clear the cache that filled it. Unless its path is kept, a restart undoes it until you commit it, as by `commit_tree(path)`.
 
 ## Kept paths
 ```stet
@@ -55,7 +57,9 @@ Console.print(kiosk.read_file("sales/today.log").utf8_lossy())  // F12,90
 
 Each path keeps itself and all below it, by whole names, whether or not it exists. `""` keeps the whole volume. The list lasts through restarts, but isn't stored on the volume, so give it to each `start`.
 
-A `write_file`, `append_file`, `make_folder`, `remove` or `rename` that names a kept path is a *kept call*. In one step, it changes the running kiosk and commits the kept paths that it names, as `commit_tree` would. If either would be refused, neither happens, so it can fail with `:volume_full` where an ordinary write would fit. `write_sectors` and `store` are never kept. What they changed in a kept file goes through with that file's next kept call or commit.
+A `write_file`, `append_file`, `make_folder`, `remove`, `remove_tree` or `rename` that names a kept path is a *kept call*. In one step, it changes the running kiosk and commits the kept paths that it names, as `commit_tree` would. If either would be refused, neither happens, so it can fail with `:volume_full` where an ordinary write would fit. `write_sectors` and `store` are never kept. What they changed in a kept file goes through with that file's next kept call or commit.
+
+`remove_tree` of a folder that isn't kept fails with `:bad_path` while something in it is, since the next sale there would replace the real log with a new one. Remove the kept paths first.
 
 | A rename | What's committed |
 |-|-|
@@ -102,6 +106,11 @@ The proofs cover calls that return or fail with an `Error`. They speak of sector
 - A file's data, its chain and a new folder go only in sectors that are free, once the chosen paths' old versions have been freed.
 - Each step that adds or removes an entry overwrites no sector in use but the bitmap's and that folder's. It frees only the chosen file's sectors, and folder sectors that have no other entry.
 
+**Proved of `remove_tree`** (fs/volume.stet, fs/check.stet, proved.stet)
+- On a `Filter`, one that's refused changes nothing. If its path is kept, what's proved of a kept call holds for it.
+- Given a folder's entry, the driver removes that entry, and frees every sector of the folder and of all below it, at any depth. It frees no other, except the sector that had the entry, if that had no other.
+- In the sectors that stay in use, it changes no other entry, and overwrites none but the bitmap's and the parent folder's.
+
 **Proved of two searches** (filter/changes.stet, fs/bitmap.stet)
 - The search for changes, which `commit_tree` and `uncommitted` use, returns only paths at or below the one that it's given. That a whole `commit_tree` leaves the rest alone is only tested.
 - The driver's search for room finds the first sectors that are free both in the session and on the real volume, and finds none only if there are none. How the driver uses it is only tested.
@@ -112,16 +121,19 @@ The proofs cover calls that return or fail with an `Error`. They speak of sector
 - That committed changes leave the overlay, that an uncommitted removal's cost doesn't grow, and that a file which is written back returns to its sectors.
 - That a valid commit is accepted. The overlay is proved to refuse only what doesn't fit, but choosing places that fit is tested, as is `:volume_full`.
 - That a kept call names the right paths and its plan has all of their changes, and so that a restart keeps just its change. Also that a valid one is accepted, that sales go on with a full overlay, and which renames are refused.
-- The driver's calls for files, that `write_sectors` accepts what `store` would, and that `uncommitted` and `commit_tree` find every change.
+- That `remove_tree` reads each entry and each file's runs rightly, stores just what the driver worked out, and leaves the same volume as removing each path would. Also that a valid one is accepted, that one above a kept path is refused, and that a commit of it removes all of the tree from the real volume.
+- The rest of the driver's calls for files, that `write_sectors` accepts what `store` would, and that `uncommitted` and `commit_tree` find every change.
 
 The tests compare random days with a plain model, and audit the raw bytes after each step. The days have crowded volumes, two sectors of bitmap, files of over 64 runs, the longest names, kept paths, and a driver that writes one sector at a time. They cut the power in commits, kept calls and restarts, and go on from what's recovered. They accept `:overlay_full` only if a twin with no limit ends up over it, and `:volume_full` only if the step's worst case doesn't fit. Other tests cut the power at each write of a commit and of a restart, and work and commit in corrupted sessions and images.
 
-**Checked at run time:** each start and restart checks the real volume for damage, including sectors with two owners. A plan that would change the header or the journal panics before anything is written. Some indexes and sums are checked too.
+**Checked at run time:** each start and restart checks the real volume for damage, including sectors with two owners. `remove_tree` checks its folder in the same way. A plan that would change the header or the journal panics before anything is written. Some indexes and sums are checked too.
 
 ## Speed and memory
 bench/main.stet uses a volume of 1 GiB. On one core, appending a sale and committing it took about 5 µs, writing one sector 0.5 µs, and committing 200 MiB under a second. A folder is searched from its start, so committing a file in one of 10,000 took 0.5 ms. `commit_tree` looks at every entry below its path, so there it took 4 ms. It also commits again all that a folder holds, each time, if the folder can't have the session's place, as after a rename whose old name isn't committed. Each append and commit also goes through all of the file's runs. Two logs that grow by turns get a run for each sector, and after 40,000 sales in each, one took 0.3 ms.
 
 A kept sale took as long as an append and its commit, and about 15% longer in a folder of 10,000. A new receipt there took 40% longer, and renaming that whole folder between kept paths took 20 s. Writing a kept file of 200 MiB took under a second. A file that was renamed in is compared in full with its copy on each call, until both names are committed.
+
+`remove_tree` of a folder of 10,000 files took 3 ms. If it's kept or committed, each entry is searched for on the real volume, which took 0.5 s there, 8 s for 30,000 files in one folder, and 5 s for 500,000 in 1,000 folders.
 
 The simulated disk is all in memory, so `format` takes the volume's whole size. The limit covers what's held between calls. While a commit runs, it also needs up to about three times the size of what it changes, and a kept call up to five. For a large update, write it to a kept path, in pieces if memory is short, and then rename it and commit the new name.
 

@@ -70,6 +70,8 @@ fn main() {
     }
   })
 
+  timed(edit filter, "remove that folder", (edit kiosk) => kiosk.remove_tree("posters"))
+  timed(edit filter, "commit its removal", (edit kiosk) => kiosk.commit_tree("posters"))
   timed(edit filter, "restart", (edit kiosk) => kiosk.restart())
   timed(edit filter, "1,000,000 writes of one sector", (edit kiosk) => {
     for i in 0..1_000_000 {
