@@ -251,13 +251,13 @@ test "a file that lists the whole volume again and again doesn't hold up a start
 test "a tree that leads back to itself, or to a folder above it, isn't removed" {
   var kiosk = new_kiosk()
   for folder in ["app/es", "app/es/mx"] { kiosk.make_folder(folder) }
-  found = spaces(kiosk.read_sectors(0, kiosk.sector_count()))
 
-  // These are where the entries for es and mx say that their folders begin.
-  (folder, offset) = each(("app", 4 + 3 * 127 + 1), ("app/es", 4 + 1))
-  number = found[folder].chain[0]
+  // These are where the entries for es and mx say that their folders begin. The root is in sector
+  // 2, app is in 3 and es is in 16.
+  (number, offset) = each((3, 4 + 3 * 127 + 1), (16, 4 + 1))
   var bytes = kiosk.read_sectors(number, 1)
-  bytes.store_le32(offset, u32(found[each("", "app", folder)].chain[0]))
+  expect bytes.load_le32(offset) == if number == 3 { 16 } else { 17 }
+  bytes.store_le32(offset, u32(each(2, 3, number)))
   kiosk.write_sectors(number, bytes)
 
   before = copy kiosk
