@@ -107,7 +107,7 @@ The proofs cover calls that return or fail with an `Error`. They speak of sector
 - Each step that adds or removes an entry overwrites no sector in use but the bitmap's and that folder's. It frees only the chosen file's sectors, and folder sectors that have no other entry.
 
 **Proved of `remove_tree`** (fs/volume.stet, fs/check.stet, proved.stet)
-- On a `Filter`, one that's refused changes nothing. If its path is kept, what's proved of a kept call holds for it.
+- On a `Filter`, one that's refused changes nothing.
 - Given a folder's entry, the driver removes that entry, and frees every sector of the folder and of all below it, at any depth. It frees no other, except the sector that had the entry, if that had no other.
 - In the sectors that stay in use, it changes no other entry, and overwrites none but the bitmap's and the parent folder's.
 
@@ -121,7 +121,7 @@ The proofs cover calls that return or fail with an `Error`. They speak of sector
 - That committed changes leave the overlay, that an uncommitted removal's cost doesn't grow, and that a file which is written back returns to its sectors.
 - That a valid commit is accepted. The overlay is proved to refuse only what doesn't fit, but choosing places that fit is tested, as is `:volume_full`.
 - That a kept call names the right paths and its plan has all of their changes, and so that a restart keeps just its change. Also that a valid one is accepted, that sales go on with a full overlay, and which renames are refused.
-- That `remove_tree` reads each entry and each file's runs rightly, stores just what the driver worked out, and leaves the same volume as removing each path would. Also that a valid one is accepted, that one above a kept path is refused, and that a commit of it removes all of the tree from the real volume.
+- That `remove_tree` reads each entry and each file's runs rightly, stores just what the driver worked out, and leaves the same volume as removing each path would. Also that a valid one is accepted, that it's a kept call at a kept path and is refused above one, and that a commit of it removes all of the tree from the real volume.
 - The rest of the driver's calls for files, that `write_sectors` accepts what `store` would, and that `uncommitted` and `commit_tree` find every change.
 
 The tests compare random days with a plain model, and audit the raw bytes after each step. The days have crowded volumes, two sectors of bitmap, files of over 64 runs, the longest names, kept paths, and a driver that writes one sector at a time. They cut the power in commits, kept calls and restarts, and go on from what's recovered. They accept `:overlay_full` only if a twin with no limit ends up over it, and `:volume_full` only if the step's worst case doesn't fit. Other tests cut the power at each write of a commit and of a restart, and work and commit in corrupted sessions and images.
