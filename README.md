@@ -82,51 +82,51 @@ A removal, a shrink or a replacement frees nothing on the real volume until it's
 `Volume`'s `view`, `store_call`, `keeping`, `last_freed` and `set_last_freed` are for the package's own driver, and you needn't call them.
 
 ## What's proved, and what's tested
-The proofs cover calls that return or fail with an `Error`. They speak of sectors and folder entries, and not of where paths lead or of files' contents. A *plan* is the sectors that a commit has decided to change. If its first plan doesn't fit, it tries a few more that spare the room.
+The proofs are about sectors and folder entries. **That a restart shows exactly the original files plus the committed changes is only tested.** A commit first works out a *plan*, which is the sectors that it will change. It's proved that a plan is written safely, and that it stays within some bounds, but not that it has all of your changes. The proofs say nothing of a call that panics.
+
+The *driver* is the code behind the calls for files, and a *session* lasts from one start or restart to the next.
 
 **Proved of a session** (filter/filter.stet, block/overlay.stet)
-- Nothing but a commit, a kept call, or a restart that finishes one, changes the disk. Without a list, no call is kept. A restart empties the overlay.
+- Nothing changes the disk but a commit, a kept call, or a start or restart that finishes one. Without a list of kept paths, no call is kept. A restart empties the overlay.
 - The overlay never holds more sectors than its limit, one that's the same as the disk's, or one outside the volume.
-- After a write of sectors, those whose bits it cleared are dropped, and every other reads as it was last written.
+- After a write of sectors, those that it marked as free are dropped from the overlay, and every other reads as it was last written.
 - While the power is on, a `store` inside the volume is refused only if the sectors that would then differ from the disk's, apart from those that it frees, are over the limit. Then nothing changes.
 
-**Proved of a commit** (filter/filter.stet, filter/journal.stet)
-- One that's refused changes nothing. One that succeeds doesn't change what the session reads from any sector that's in use.
-- After one that succeeds, every sector in use is as the plan has it. Wherever the power is cut, and whatever the torn sector is left holding, a restart finds all of the plan or the volume as it was. Cutting the restart short, any number of times, doesn't change which.
+**Proved of a commit or a kept call** (filter/filter.stet, filter/journal.stet, block/overlay.stet, proved.stet)
+- One that's refused changes neither the running kiosk nor the real volume.
+- After one that succeeds, a restart finds all of its plan. Wherever the power is cut, and whatever the torn sector is left holding, a restart finds all of the plan or the volume as it was. Cutting the restart short, any number of times, doesn't change which.
 - Beyond its plan, it writes only the journal, and sectors that are free both before it and after.
+- A commit doesn't change what the session reads from any sector that's in use. After a kept call, the session reads those sectors as the driver wrote them.
+- The overlay refuses a plan only if the sectors left held afterward would be over the limit. A few plans are tried, so a call can be refused though some other plan would fit.
 
-**Proved of a kept call** (filter/filter.stet, fs/kept.stet, block/overlay.stet, proved.stet)
-- One that's refused changes neither the running kiosk nor the real volume. After one that succeeds, the session reads each sector in use as the driver left it.
-- A path is kept just when it begins with all of a listed path's names, and nothing changes the list. A call chooses to commit only paths at or below the kept ones that the driver says it named.
-- What's proved here of a commit's plan holds for its plan too. So after it succeeds, a restart finds all of the plan, and wherever the power is cut, all or none.
-- The overlay refuses its plan only if the sectors left held afterward would be over the limit.
+**Proved of which paths are chosen** (fs/kept.stet, filter/filter.stet, filter/changes.stet)
+- A path is kept just when it begins with all of a listed path's names, and nothing changes the list.
+- A kept call chooses to commit only paths at or below the kept ones that the driver says it named.
+- The search for changes, which `commit_tree` and `uncommitted` use, returns only paths at or below the one that it's given.
 
 **Proved of a plan** (filter/commit.stet, filter/placement.stet)
-- An entry whose name isn't on a chosen path is never changed, removed or brought along from the session. So a new parent folder has no other entries. This leaves out the sectors of the chosen files themselves, old and new, and it goes by an entry's name, whichever folder it's in.
-- A file's data, its chain and a new folder go only in sectors that are free, once the chosen paths' old versions have been freed.
-- Each step that adds or removes an entry overwrites no sector in use but the bitmap's and that folder's. It frees only the chosen file's sectors, and folder sectors that have no other entry.
+- It leaves a neighbor's entry as it is, and brings none along from the session, even into a new parent folder. This is proved only for a neighbor whose name appears nowhere in the chosen paths. So for a commit of `sales/log`, it covers `sales/junk`, but `app/log` is only tested.
+- A file's data, the list of its runs and a new folder go only in sectors that are marked as free, once the chosen paths' old versions have been freed.
+- Each step that adds or removes an entry overwrites no sector in use but the bitmap's and that folder's.
+- A step that removes an entry frees only that file's sectors, and sectors that read as having no other entry. A neighbor's data can read that way too, so it's only tested that none is freed.
 
-**Proved of `remove_tree`** (fs/volume.stet, fs/check.stet, proved.stet)
-- On a `Filter`, one that's refused changes nothing.
-- Given a folder's entry, the driver removes that entry, and frees every sector of the folder and of all below it, at any depth. It frees no other, except the sector that had the entry, if that had no other.
-- In the sectors that stay in use, it changes no other entry, and overwrites none but the bitmap's and the parent folder's.
-
-**Proved of two searches** (filter/changes.stet, fs/bitmap.stet)
-- The search for changes, which `commit_tree` and `uncommitted` use, returns only paths at or below the one that it's given. That a whole `commit_tree` leaves the rest alone is only tested.
-- The driver's search for room finds the first sectors that are free both in the session and on the real volume, and finds none only if there are none. How the driver uses it is only tested.
+**Proved of the driver** (fs/volume.stet, fs/check.stet, fs/bitmap.stet, proved.stet)
+- On a `Filter`, a call for files that's refused changes nothing. That includes `remove_tree`.
+- Once `remove_tree` has found a folder's entry, it removes that entry, and frees every sector of the folder and of all below it, at any depth. It frees no other, except the sector that had the entry, if that's left empty.
+- In the sectors that stay in use, `remove_tree` changes no other entry, and overwrites none but the bitmap's and the parent folder's.
+- The search for room finds the first sectors that are free both in the session and on the real volume, and finds none only if there are none.
 
 **Only tested**
-- That a committed file has the session's bytes, that a path leads to the right entry, and that a folder's links still reach all of its entries. So the rule that a restart shows exactly the original files plus the committed changes is tested as a whole.
-- That a whole commit leaves its neighbors' data alone, and no sector with two owners. The proofs about data cover single steps of a plan, and rely on there being one owner.
-- That committed changes leave the overlay, that an uncommitted removal's cost doesn't grow, and that a file which is written back returns to its sectors.
-- That a valid commit is accepted. The overlay is proved to refuse only what doesn't fit, but choosing places that fit is tested, as is `:volume_full`.
-- That a kept call names the right paths and its plan has all of their changes, and so that a restart keeps just its change. Also that a valid one is accepted, that sales go on with a full overlay, and which renames are refused.
-- That `remove_tree` reads each entry and each file's runs rightly, stores just what the driver worked out, and leaves the same volume as removing each path would. Also that a valid one is accepted, that it's a kept call at a kept path and is refused above one, and that a commit of it removes all of the tree from the real volume.
-- The rest of the driver's calls for files, that `write_sectors` accepts what `store` would, and that `uncommitted` and `commit_tree` find every change.
+- **Paths and files.** That a path is split into the right names and leads to the right entry, that entries and files' runs are read rightly, and that a folder's links reach all of its own entries and no others. The rules above about plans and the driver rely on these.
+- **That a commit has the right changes.** That the plan is made for the paths that you gave, that a committed file has the session's bytes, and that `uncommitted`, `commit_tree` and kept calls find every change.
+- **That a whole commit leaves the rest alone.** That covers its neighbors' data, all that's outside a `commit_tree` or a kept call's paths, and that no sector ends up with two owners.
+- **That valid calls are accepted.** That covers `write_sectors`, when a call fails with `:volume_full`, and that sales go on with a full overlay. REVIEWS.md has a case where they don't.
+- **That the overlay stays small.** Committed changes leave it, a file that's written back returns to its sectors, and an uncommitted removal's cost doesn't grow. REVIEWS.md has a case where it does.
+- **The rest of the driver.** That covers which paths each call names as kept, which renames and removals are refused above a kept path, and how the search for room is used. It also covers that `remove_tree` stores what it worked out and leaves the same volume as removing each path would, and that committing it removes the whole tree.
 
 The tests compare random days with a plain model, and audit the raw bytes after each step. The days have crowded volumes, two sectors of bitmap, files of over 64 runs, the longest names, kept paths, and a driver that writes one sector at a time. They cut the power in commits, kept calls and restarts, and go on from what's recovered. They accept `:overlay_full` only if a twin with no limit ends up over it, and `:volume_full` only if the step's worst case doesn't fit. Other tests cut the power at each write of a commit and of a restart, and work and commit in corrupted sessions and images.
 
-**Checked at run time:** each start and restart checks the real volume for damage, including sectors with two owners. `remove_tree` checks its folder in the same way. A plan that would change the header or the journal panics before anything is written. Some indexes and sums are checked too.
+**Checked at run time:** each start and restart checks the real volume's folders and bitmap for damage, including sectors with two owners. It can't detect damage to a file's contents. `remove_tree` checks its folder in the same way. A plan that would change the header or the journal panics before anything is written. Some indexes and sums are checked too.
 
 ## Speed and memory
 bench/main.stet uses a volume of 1 GiB. On one core, appending a sale and committing it took about 5 µs, writing one sector 0.5 µs, and committing 200 MiB under a second. A folder is searched from its start, so committing a file in one of 10,000 took 0.5 ms. `commit_tree` looks at every entry below its path, so there it took 4 ms. It also commits again all that a folder holds, each time, if the folder can't have the session's place, as after a rename whose old name isn't committed. Each append and commit also goes through all of the file's runs. Two logs that grow by turns get a run for each sector, and after 40,000 sales in each, one took 0.3 ms.
