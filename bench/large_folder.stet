@@ -6,7 +6,7 @@ const receipt_count = 30_000
 
 fn sale(number: Int) -> Text { "boleto {number}".pad_end(45) }
 
-type Wrong { what: Text }
+data Wrong { what: Text }
 
 fn check(is_right: Bool, what: Str) {
   if not is_right { fail Wrong { what } }
