@@ -9,13 +9,15 @@ part proofs/commit
 import ../errors { Error }
 import ../fs/bitmap { is_in_use }
 import ../fs/chain { chain_from }
-import ../fs/entry { Entry, is_named }
-import ../fs/extents { Extents, Location }
+import ../fs/entry { Entry, Node, is_named }
+import ../fs/extents { Extents }
 import ../fs/folders { Found, entry_at, is_vacant_at }
 import ../fs/paths { Route }
 import ../fs/view { View }
-import ../fs/volume { removes_only }
-import ./placement { can_stay, is_taken, only_takes, place_entry, place_file, place_folder }
+import ../fs/volume
+import ./batches { Batch, Target, gather, names_in }
+import ./entries { Newcomer, can_stay, place_entries }
+import ./placement { place_file, place_folder }
 import ./session { Session }
 
 // The chosen files' sectors, as `clear_old_version` and `add_new_version` returned them.
@@ -41,47 +43,30 @@ pub fn plan_commit(edit real: View, session: Session, chosen: [Route]) -> ProofO
       any clear_old_version returned each { each == file }
     })
       and every file in result.added {
-        any add_new_version returned each { each == file }
+        any place_file returned each { each == file }
       }
   }
 
-  claim before clear_old_version(_, _, route) { chosen.has(route) }
-  claim before add_new_version(_, _, route) { chosen.has(route) }
+  claim before clear_old_version(_, _, target) { not target.is_chosen or chosen.has(target.route) }
 
-  // In this order, a folder comes before what it holds.
-  var routes = chosen.sorted_by(route => route.names[..])
-  routes.dedup()
-  spec names = names_in(chosen)
-  prove every route in routes { chosen.has(route) }
-  prove every route in routes {
-    every name in route.names { names.has(name) }
-  }
+  batches = gather(real, session.view, chosen)
+  spec var versions = Versions { removed: [], added: [] }
 
   // All old versions go first, since any new one may want their space, as it does after a rename.
-  var previous = List.filled(routes.size, Extents {})
-  spec var versions = Versions { removed: [], added: [] }
-  for i, route in reverse routes {
-    // Both claims hold after each path, of the versions that have been handled so far.
-    invariant versions.agree(old real, real, names)
+  var previous = List.filled(batches.size, List<Extents>())
+  for at, batch in reverse batches { previous[at] = clear_folder(edit real, session, batch) }
 
-    spec earlier = real
-    previous[i] = clear_old_version(edit real, session, route)
-    proof removal_is_added(old real, earlier, real, names, versions, route.name(), previous[i])
-    spec versions.removed += [previous[i]]
-  }
-
-  for i, route in routes {
-    spec earlier = real
-    file = add_new_version(edit real, session, route, previous[i])
-    proof addition_is_added(old real, earlier, real, names, versions, route.names, file)
-    spec versions.added += [file]
+  // A folder may have moved, or be new, so its parent's batch says where it is.
+  var homes: List<Int?> = List.filled(batches.size, none)
+  homes[0] = real.layout.root()
+  for at, batch in batches {
+    folder = homes[at] else continue
+    fill_folder(edit real, session, folder, batch, previous[at], edit homes)
   }
 
   drop_unchanged(edit real)
   proof_only(versions)
 }
-
-pub spec fn names_in(routes: [Route]) -> [Str] { routes.flat_map(route => route.names) }
 
 // Whether a volume has each entry that another has under some other name than these, in the same
 // place. The sectors of these files hold data, and are left out.
@@ -106,153 +91,86 @@ fn drop_unchanged(edit real: View) {
   real.draft.retain((number, bytes) => disk.get(number) != bytes)
 }
 
-// Removes what the real volume has at a route. If its entry can stay, a folder is left alone, and a
-// file keeps just the entry. Returns a file's extents, which are freed.
-fn clear_old_version(edit real: View, session: Session, route: Route) -> Extents fails Error {
-  claim if succeeds {
-    if paths.locate(old real, route) returns some(found) {
-      removes_only(old real, real, found, result)
-        and volume.extents_of(old real, found) returns file
-        and result == file
-    } else {
-      identical(real, old real) and result == Extents {}
-    }
-  }
+// Removes what the real volume has at a batch's chosen paths, apart from the entries that can stay.
+// Returns each target's extents, if they were freed.
+fn clear_folder(edit real: View, session: Session, batch: Batch) -> List<Extents> fails Error {
+  claim if succeeds { clears_only(old real, real, batch.names(), result) }
+  claim if succeeds and batch.stored is some(folder) { overwrites_only(old real, real, folder) }
 
-  claim if succeeds {
-    route.names.size > 0 and clears_only(old real, real, route.name(), result)
-  }
+  var previous = List.filled(batch.targets.size, Extents {})
+  if not batch.targets.any(target => target.is_chosen) { return previous }
 
-  current = paths.locate(session.view, route)
-  stored = paths.locate(real, route) else {
-    if current is none { fail :missing("{route}") }
-    return Extents {}
-  }
+  var emptied = Set<Int>()
+  for i, found in reverse batch.find_in(real, batch.stored) {
+    target = batch.targets[i]
+    if not target.is_chosen { continue }
 
-  file = volume.extents_of(real, stored)
-  if current is some(source) and can_stay(real, session, stored, source) {
-    file.release(edit real)
-  } else {
-    volume.delete(edit real, stored, route)
-  }
-
-  file
-}
-
-// Adds what the session has at a route, and any folders that it needs. Returns a file's sectors.
-fn add_new_version(edit real: View, session: Session, route: Route, previous: Extents) -> Extents
-    fails Error {
-  claim if succeeds {
-    adds_only(old real, real, route.names, result) and is_new(old real, real, result)
-  }
-
-  source = paths.locate(session.view, route) else return Extents {}
-  :file(location) = source.entry.node else {
-    _ = add_folders(edit real, session, route)
-    return Extents {}
-  }
-
-  parent = add_folders(edit real, session, route.parent())
-  spec with_folders = real
-  file = add_file(edit real, session, parent, source, location, previous)
-  proof name_is_among(old real, with_folders, route.parent().names, route.names)
-  proof additions_join(old real, with_folders, real, route.names, source.entry.name, file)
-  file
-}
-
-// Walks down a route of folders in the session and the real volume together, and adds those that
-// are missing. Returns the last, on the real volume.
-fn add_folders(edit real: View, session: Session, route: Route) -> Int fails Error {
-  claim if succeeds { adds_only(old real, real, route.names, Extents {}) }
-
-  var source_folder = real.layout.root(), real_folder = real.layout.root()
-  for depth, name in route.names {
-    source =
-      folders.find(session.view, source_folder, name) else panic("the route was just followed")
-    :folder(inner) = source.entry.node else panic("the route led through folders")
-    source_folder = inner
-    spec earlier = real
-    real_folder = match folders.find(real, real_folder, name)?.entry.node {
-      some(:folder(existing)) => existing
-      // Replacing this file would commit its removal, which nobody chose.
-      some(:file(_)) => fail :not_a_folder("{route.prefix(depth + 1)}")
-      none => add_folder(edit real, session, real_folder, source, inner)
+    stored = found else {
+      if target.current is none { fail :missing("{target.route}") }
+      continue
     }
 
-    proof additions_join(old real, earlier, real, route.names, name, Extents {})
+    stays = target.current is some(source) and can_stay(real, session, stored, source)
+    previous[i] = clear_old_version(edit real, stored, target, stays)
+    if not stays and folders.vacate(edit real, stored.slot) { emptied.add(stored.slot.sector) }
   }
 
-  real_folder
+  if not emptied.is_empty() and batch.stored is some(folder) {
+    folders.drop_emptied(edit real, folder, emptied)
+  }
+
+  previous
 }
 
-fn add_folder(edit real: View, session: Session, parent: Int, source: Found, folder: Int) -> Int
+// Frees what an entry leads to, unless it's a folder that stays. Returns a file's extents.
+fn clear_old_version(edit real: View, stored: Found, target: Target, stays: Bool) -> Extents
     fails Error {
-  proved require folders.is_folder(real, parent)
-  claim if succeeds { adds_only(old real, real, [source.entry.name], Extents {}) }
-  claim if succeeds { overwrites_only(old real, real, parent) }
-
-  placed = place_folder(edit real, session, folder)
-  proof folder_is_kept(old real, real, parent)
-  slot = place_entry(edit real, session, parent, source)
-  spec with_room = real
-  folders.put(edit real, slot, Entry { name: source.entry.name, node: :folder(placed) })
-  proof bitmap.bitmap_is_kept(with_room, real)
-  placed
+  if stays and stored.entry.is_folder() { return Extents {} }
+  volume.release(edit real, stored, target.route)
 }
 
-// Copies a file of the session into a folder of the real volume, and returns where it went.
-fn add_file(
+// Adds what the session has at a batch's chosen paths to a real folder, and the folders that lead
+// to others. It notes in `homes` where those are.
+fn fill_folder(
   edit real: View,
   session: Session,
-  parent: Int,
-  source: Found,
-  location: Location,
-  previous: Extents,
-) -> Extents fails Error {
-  claim if succeeds {
-    adds_only(old real, real, [source.entry.name], result) and is_new(old real, real, result)
-  }
+  folder: Int,
+  batch: Batch,
+  previous: [Extents],
+  edit homes: List<Int?>,
+) fails Error {
+  claim if succeeds { overwrites_only(old real, real, folder) }
 
-  claim if succeeds { overwrites_only(old real, real, parent) }
+  source_folder = batch.current else return
+  if batch.targets.all(target => target.current is none) { return }
 
-  name = source.entry.name
-  stored = folders.find(real, parent, name)
-  file = place_file(edit real, session, Extents.load(session.view, location), previous)
-  spec with_data = real
-  placed = file.store(edit real)
-  proof bitmap.bitmap_is_kept(with_data, real)
-  prove only_takes(old real, real)
-  proof folder_is_kept(old real, real, parent)
-  slot = stored?.slot else { place_entry(edit real, session, parent, source) }
-  spec with_room = real
-  folders.put(edit real, slot, Entry { name, node: :file(placed) })
-  proof bitmap.bitmap_is_kept(with_room, real)
-  file
-}
-
-// Whether all that's new is this file's sectors, and entries with these names. Every sector stays
-// in use, every entry with another name stays as it is, and a folder's new sectors hold nothing
-// else.
-spec fn adds_only(before: View, after: View, names: [Str], file: Extents) -> Bool {
-  after.has_base_of(before) and every number in before.layout.root()..before.layout.sector_count {
-    if is_in_use(before, number) {
-      is_in_use(after, number) and every position in 0..4 {
-        entry_at(after, number, position) == entry_at(before, number, position)
-          or (is_open_to(before, number, position, names)
-            and is_open_to(after, number, position, names))
+  var newcomers = List<Newcomer>()
+  for i, stored in batch.find_in(real, folder) {
+    target = batch.targets[i]
+    source = target.current else continue
+    node: Node = match (source.entry.node, stored?.entry.node) {
+      (:file(_), _) if not target.is_chosen => continue
+      (:file(location), _) => {
+        file = place_file(edit real, session, Extents.load(session.view, location), previous[i])
+        :file(file.store(edit real))
       }
-    } else {
-      not is_in_use(after, number)
-        or file.owns(number)
-        or every position in 0..4 { is_open_to(after, number, position, names) }
+      // Replacing this file would commit its removal, which nobody chose.
+      (:folder(_), some(:file(_))) => fail :not_a_folder("{target.route}")
+      (:folder(_), some(existing)) => existing
+      (:folder(first), none) => :folder(place_folder(edit real, session, first))
+    }
+
+    if node is :folder(home) and target.below is some(below) { homes[below] = home }
+
+    entry = Entry { name: source.entry.name, node }
+    match stored {
+      some(staying) => if staying.entry != entry { folders.put(edit real, staying.slot, entry) }
+      none => newcomers.push(Newcomer { entry, wanted: source.slot })
     }
   }
-}
 
-// Whether each of a file's sectors was free, and is now in use.
-spec fn is_new(before: View, after: View, file: Extents) -> Bool {
-  every number: Int {
-    if file.owns(number) { is_taken(before, after, number) }
+  if not newcomers.is_empty() {
+    place_entries(edit real, session, folder, source_folder, newcomers)
   }
 }
 

@@ -9,8 +9,7 @@ import ../block/sectors { Run, add_run, are_forward, blank, covers }
 import ../errors { Error }
 import ../fs/bitmap { is_in_use }
 import ../fs/extents { Extents }
-import ../fs/chain { chain_from }
-import ../fs/folders { Found, Slot, entry_at, is_vacant_at }
+import ../fs/folders
 import ../fs/view { View }
 import ./session { Cost, Session }
 
@@ -210,108 +209,6 @@ pub fn place_folder(edit real: View, session: Session, folder: Int) -> Int fails
   placed
 }
 
-// Whether an entry of the real volume can stand for the session's where it is. If the session's is
-// somewhere else, it follows, or the overlay would go on holding both places.
-pub fn can_stay(real: View, session: Session, stored: Found, source: Found) -> Bool fails Error {
-  if stored.entry.is_folder() != source.entry.is_folder() { return false }
-  if session.aim is :fitting_now | :sparing_overlay { return true }
-
-  sector = stored.slot.sector
-  is_in_place = session.aim is :staying_small
-    and stored.slot == source.slot
-    and chain.next(real, sector) == chain.next(session.view, sector)
-  :folder(folder) = stored.entry.node else return is_in_place
-
-  // A folder can't follow while it has contents that are staying.
-  (is_in_place and stored.entry == source.entry) or not folders.entries(real, folder).is_empty()
-}
-
-// Returns a vacant slot in a folder of the real volume, for one of the session's entries.
-pub fn place_entry(edit real: View, session: Session, folder: Int, source: Found) -> Slot
-    fails Error {
-  claim if succeeds { has_made_room(old real, real, folder, result) }
-
-  wanted = source.slot
-  numbers = folders.sectors_of(real, folder)
-  linked = Set.of(numbers)
-  if linked.has(wanted.sector) and folders.is_slot_vacant(real, wanted) { return wanted }
-
-  if take_if_free(edit real, wanted.sector) {
-    // With the links in the session's order, the two chains match once all of it is committed.
-    var after = folder
-    for sector in folders.sectors_of(session.view, source.folder) {
-      invariant chain_from(old real, folder).has(after)
-
-      if sector == wanted.sector { break }
-      if linked.has(sector) { after = sector }
-    }
-
-    // The real volume may end with sectors that the session has removed. If this one came before
-    // those, its link would differ.
-    if session.aim is :sparing_overlay
-        and chain.next(session.view, wanted.sector) == chain.no_link {
-      after = numbers[numbers.size - 1]
-    }
-
-    folders.link(edit real, wanted.sector, after)
-    return wanted
-  }
-
-  take_spare_slot(edit real, session, folder, source)
-}
-
-// Returns a vacant slot for an entry that can't have the session's.
-fn take_spare_slot(edit real: View, session: Session, folder: Int, source: Found) -> Slot
-    fails Error {
-  proved require folders.is_folder(real, folder)
-  claim if succeeds { has_made_room(old real, real, folder, result) }
-
-  var after = folder
-  vacant = match session.aim {
-    :matching | :staying_small => {
-      // In another of the session's sectors, it would displace the next entry to be put there, and
-      // so on through the folder. Its own sector differs from the disk's anyway.
-      var others = Set.of(folders.sectors_of(session.view, source.folder))
-      others.swap_remove(source.slot.sector)
-      folders.find_last_vacant(real, folder, left_out: others)
-    }
-    :fitting_now => folders.find_vacant(real, folder)
-    :sparing_overlay => {
-      // A new sector needs no room, if the one that links to it needn't be rescued.
-      numbers = folders.sectors_of(real, folder)
-      after = numbers.first_where(number => not session.reads_from_disk(number)) else folder
-      none
-    }
-  }
-
-  if vacant is some(slot) { return slot }
-
-  sector = take_spares(edit real, session, 1)[0]
-  folders.link(edit real, sector, after)
-  Slot { sector, position: 0 }
-}
-
-// Whether the slot is vacant, and all that changed to make it is that the folder gained a sector.
-pub spec fn has_made_room(before: View, after: View, folder: Int, slot: Slot) -> Bool {
-  after.has_base_of(before)
-    and slot.sector >= before.layout.root()
-    and is_vacant_at(after, slot.sector, slot.position)
-    and (is_taken(before, after, slot.sector)
-      or (chain_from(before, folder).has(slot.sector) and is_in_use(before, slot.sector)))
-    and every number in before.layout.root()..before.layout.sector_count {
-      if is_in_use(before, number) {
-        is_in_use(after, number)
-          and (chain_from(before, folder).has(number) or after.at(number) == before.at(number))
-          and every position in 0..4 {
-            entry_at(after, number, position) == entry_at(before, number, position)
-          }
-      } else {
-        not is_in_use(after, number)
-          or every position in 0..4 { is_vacant_at(after, number, position) }
-      }
-    }
-}
-
 // Every sector that a commit allocates is taken here.
 fn take_run(edit real: View, run: Run) {
   require real.layout.root() < run.start <= run.end <= real.layout.sector_count
@@ -324,7 +221,7 @@ fn take_run(edit real: View, run: Run) {
   bitmap.mark(edit real, run, :used)
 }
 
-fn take_if_free(edit real: View, number: Int) -> Bool {
+pub fn take_if_free(edit real: View, number: Int) -> Bool {
   claim only_takes(old real, real)
   claim every at: Int { is_taken(old real, real, at) == (result and at == number) }
 
@@ -356,7 +253,7 @@ spec fn took(before: View, after: View, numbers: [Int]) -> Bool {
 
 // Takes the free sectors that cost the session least. Among equals it takes the last ones first,
 // since a driver fills a volume from the start, and so is slowest to want those.
-fn take_spares(edit real: View, session: Session, count: Int) -> List<Int> fails Error {
+pub fn take_spares(edit real: View, session: Session, count: Int) -> List<Int> fails Error {
   claim only_takes(old real, real)
   claim if succeeds { result.size == count and took(old real, real, result) }
 

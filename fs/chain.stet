@@ -68,6 +68,14 @@ pub fn set_next(edit view: View, number: Int, link: Int) {
   view.edit_sector(number).store_le32(0, u32(link))
 }
 
+// Makes a chain of these sectors, in this order. It writes only those whose links change.
+pub fn link_all(edit view: View, numbers: [Int]) {
+  for i, number in numbers {
+    link = numbers.get(i + 1) else no_link
+    if next(view, number) != link { set_next(edit view, number, link) }
+  }
+}
+
 // Returns the numbers of a chain's sectors, in order.
 pub fn follow(view: View, first: Int) -> List<Int> fails Error {
   require first >= 0

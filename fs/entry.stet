@@ -50,6 +50,9 @@ pub fn has_name(bytes: [u8], name: Str) -> Bool {
   bytes[name_size_at] == name.size and bytes[name_at..].starts_with(name) and not is_vacant(bytes)
 }
 
+// Returns the bytes of an entry's name, or none if its size is impossible.
+pub fn name_in(bytes: [u8]) -> [u8]? { bytes.slice(name_at, name_at + Int(bytes[name_size_at])) }
+
 pub fn Entry.encode(self) -> [u8; entry_size] {
   claim is_named(result, @name)
 
@@ -92,7 +95,7 @@ pub fn Entry.decode(bytes: [u8]) -> Entry fails Error {
 }
 
 fn decode_name(bytes: [u8]) -> Str? {
-  stored = try bytes.slice(name_at, name_at + Int(bytes[name_size_at]))
+  stored = try name_in(bytes)
   name = try stored.utf8()
   if is_name(name) { name } else { none }
 }

@@ -4,7 +4,7 @@ import ../block/sectors { Run, Sector, blank, sector_size }
 import ../errors { Error }
 import ./bitmap { Pool, is_in_use }
 import ./chain { chain_from, link_size }
-import ./entry { Entry, entry_size, has_name, is_named, is_vacant }
+import ./entry { Entry, entry_size, has_name, is_named, is_vacant, name_in }
 import ./view { View }
 
 const slots_per_sector = (sector_size - link_size) / entry_size
@@ -91,11 +91,32 @@ pub fn find(view: View, folder: Int, name: Str) -> Found? fails Error {
   Found { folder, slot, entry: entry_in(view, slot) }
 }
 
+// Returns what `find` would for each of some sorted names, in one search.
+pub fn find_each(view: View, folder: Int, names: [Str]) -> List<Found?> fails Error {
+  if names is [name] { return [find(view, folder, name)] }
+
+  var found: List<Found?> = names.map(_ => none)
+  for sector in sectors_of(view, folder) {
+    bytes = view.sector(sector)
+    for position in 0..slots_per_sector {
+      stored = slot_bytes(bytes, position)
+      name = name_in(stored) else continue
+      at = names.partition_point(each => each.bytes < name)
+      if at < names.size and has_name(stored, names[at]) and found[at] is none {
+        slot = Slot { sector, position }
+        found[at] = Found { folder, slot, entry: entry_in(view, slot) }
+      }
+    }
+  }
+
+  found
+}
+
 pub fn entry_in(view: View, slot: Slot) -> Entry fails Error {
   Entry.decode(slot_bytes(view.sector(slot.sector), slot.position))
 }
 
-pub fn find_vacant(view: View, folder: Int) -> Slot? fails Error {
+fn find_vacant(view: View, folder: Int) -> Slot? fails Error {
   claim if succeeds and result is some(slot) {
     has_slot(view, folder, slot) and is_vacant_at(view, slot.sector, slot.position)
   }
@@ -103,15 +124,7 @@ pub fn find_vacant(view: View, folder: Int) -> Slot? fails Error {
   find_slot(view, sectors_of(view, folder), is_vacant)
 }
 
-// Returns a vacant slot in the last of a folder's sectors that has one, leaving some sectors out.
-pub fn find_last_vacant(view: View, folder: Int, left_out: Set<Int>) -> Slot? fails Error {
-  claim if succeeds and result is some(slot) {
-    has_slot(view, folder, slot) and is_vacant_at(view, slot.sector, slot.position)
-  }
-
-  numbers = sectors_of(view, folder).filter(number => not left_out.has(number))
-  find_slot(view, numbers.reversed(), is_vacant)
-}
+pub fn vacant_slot_in(view: View, sector: Int) -> Slot? { find_slot(view, [sector], is_vacant) }
 
 pub fn is_slot_vacant(view: View, slot: Slot) -> Bool {
   claim result == is_vacant_at(view, slot.sector, slot.position)
@@ -220,7 +233,7 @@ pub fn make_room(
 }
 
 // Empties a newly allocated sector, and adds it to a folder's chain.
-pub fn link(edit view: View, sector: Int, after: Int) {
+fn link(edit view: View, sector: Int, after: Int) {
   require sector != after
   claim view.has_base_of(old view)
   claim every number: Int {
@@ -296,7 +309,7 @@ pub spec fn Slot.is_at(self, sector: Int, position: Int) -> Bool {
 }
 
 // Returns whether that was the sector's last entry.
-fn vacate(edit view: View, slot: Slot) -> Bool {
+pub fn vacate(edit view: View, slot: Slot) -> Bool {
   claim differs_only_in(old view, view, slot.sector)
   claim chain.link_in(view.at(slot.sector)) == chain.link_in((old view).at(slot.sector))
   claim is_vacant_at(view, slot.sector, slot.position) and result == is_unused(view, slot.sector)
@@ -312,6 +325,19 @@ fn vacate(edit view: View, slot: Slot) -> Bool {
   }
 
   true
+}
+
+// Unlinks and frees those of a folder's sectors that `vacate` has emptied, apart from its first.
+pub fn drop_emptied(edit view: View, folder: Int, emptied: Set<Int>) fails Error {
+  var last = folder
+  for sector in sectors_of(view, folder) {
+    if sector != folder and emptied.has(sector) {
+      chain.set_next(edit view, last, chain.next(view, sector))
+      release(edit view, sector)
+    } else {
+      last = sector
+    }
+  }
 }
 
 // Frees a folder's sector, and takes back the draft's changes to it.

@@ -148,11 +148,24 @@ pub fn Volume.rename(edit self, old_path: Str, new_path: Str) fails Error {
 }
 
 // Removes the entry that was found at a route, and frees its sectors.
-pub fn delete(edit view: View, found: Found, route: Route) fails Error {
+fn delete(edit view: View, found: Found, route: Route) fails Error {
   claim if succeeds
       and folders.is_folder(old view, found.folder)
       and folders.has_slot(old view, found.folder, found.slot) {
     extents_of(old view, found) returns file and removes_only(old view, view, found, file)
+  }
+
+  file = release(edit view, found, route)
+  spec released = view
+  folders.remove(edit view, found)
+  proof removal_follows(old view, released, view, found, file)
+}
+
+// Frees the sectors of the file or the empty folder that was found at a route, and returns a
+// file's.
+pub fn release(edit view: View, found: Found, route: Route) -> Extents fails Error {
+  claim if succeeds {
+    extents_of(old view, found) returns file and result == file and has_freed(old view, view, file)
   }
 
   file = extents_of(view, found)
@@ -163,9 +176,7 @@ pub fn delete(edit view: View, found: Found, route: Route) fails Error {
     file.release(edit view)
   }
 
-  spec released = view
-  folders.remove(edit view, found)
-  proof removal_follows(old view, released, view, found, file)
+  file
 }
 
 // Removes a folder's entry, and frees its sectors and those of all that it holds. It writes none of

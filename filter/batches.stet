@@ -1,0 +1,81 @@
+// Groups a commit's paths by their folders. A folder can only be searched from its start, so a
+// commit handles all of a folder's paths at once.
+
+import ../errors { Error }
+import ../fs/folders { Found }
+import ../fs/paths { Route }
+import ../fs/view { View }
+
+// A path that was chosen, or that leads to one.
+pub data Target {
+  route: Route,
+  is_chosen: Bool = false,
+  // The session's entry for it.
+  current: Found? = none,
+  // The position of the batch that has the paths inside it.
+  below: Int? = none,
+}
+
+// The targets in one folder, sorted by name, and where that folder begins on each side.
+pub data Batch { targets: List<Target> = [], stored: Int? = none, current: Int? = none }
+
+pub spec fn names_in(routes: [Route]) -> [Str] { routes.flat_map(route => route.names) }
+
+// The root's batch comes first, and each other comes after its parent's.
+pub fn gather(real: View, session: View, chosen: [Route]) -> List<Batch> fails Error {
+  from chosen
+
+  var batches = group(chosen)
+  batches[0].stored = real.layout.root()
+  batches[0].current = real.layout.root()
+  for at in 0..batches.size {
+    current = batches[at].find_in(session, batches[at].current)
+    for i, found in take current { batches[at].targets[i].current = found }
+    if batches[at].targets.all(target => target.below is none) { continue }
+
+    for i, stored in batches[at].find_in(real, batches[at].stored) {
+      below = batches[at].targets[i].below else continue
+      batches[below].stored = folder_of(stored)
+      batches[below].current = folder_of(batches[at].targets[i].current)
+    }
+  }
+
+  batches
+}
+
+fn group(chosen: [Route]) -> List<Batch> {
+  var batches: List<Batch> = [Batch {}]
+  for route in chosen.sorted_by(each => each.names[..]) {
+    var at = 0
+    for depth, name in route.names {
+      if batches[at].targets.last()?.route.name() != name {
+        batches[at].targets.push(Target { route: route.prefix(depth + 1) })
+      }
+
+      last = batches[at].targets.size - 1
+      if depth == route.names.size - 1 {
+        batches[at].targets[last].is_chosen = true
+      } else if batches[at].targets[last].below is some(below) {
+        at = below
+      } else {
+        batches[at].targets[last].below = batches.size
+        at = batches.size
+        batches.push(Batch {})
+      }
+    }
+  }
+
+  batches
+}
+
+// Returns each target's entry in a folder, which may not exist.
+pub fn Batch.find_in(self, view: View, folder: Int?) -> List<Found?> fails Error {
+  first = folder else return @targets.map(_ => none)
+  folders.find_each(view, first, @names())
+}
+
+pub fn Batch.names(self) -> List<Str> { @targets.map(target => target.route.name()) }
+
+fn folder_of(found: Found?) -> Int? {
+  if found?.entry.node is some(:folder(first)) { first } else { none }
+}

@@ -1,0 +1,126 @@
+// Chooses the slots of committed entries, and the order of their folder's sectors. As with data,
+// each goes where the session has it if it can.
+
+import ../block/sectors { blank }
+import ../errors { Error }
+import ../fs/chain
+import ../fs/entry { Entry }
+import ../fs/folders { Found, Slot }
+import ../fs/view { View }
+import ./placement { take_if_free, take_spares }
+import ./session { Session }
+
+// An entry for the real volume, and the slot that the session has for it.
+pub data Newcomer { entry: Entry, wanted: Slot }
+
+// Whether an entry of the real volume can stand for the session's where it is. If the session's is
+// somewhere else, it follows, or the overlay would go on holding both places.
+pub fn can_stay(real: View, session: Session, stored: Found, source: Found) -> Bool fails Error {
+  if stored.entry.is_folder() != source.entry.is_folder() { return false }
+  if session.aim is :fitting_now | :sparing_overlay { return true }
+
+  sector = stored.slot.sector
+  is_in_place = session.aim is :staying_small
+    and stored.slot == source.slot
+    and chain.next(real, sector) == chain.next(session.view, sector)
+  :folder(folder) = stored.entry.node else return is_in_place
+
+  // A folder can't follow while it has contents that are staying.
+  (is_in_place and stored.entry == source.entry) or not folders.entries(real, folder).is_empty()
+}
+
+// Adds entries to a folder of the real volume, which stands for the session's `source`.
+pub fn place_entries(
+  edit real: View,
+  session: Session,
+  folder: Int,
+  source: Int,
+  newcomers: [Newcomer],
+) fails Error {
+  numbers = folders.sectors_of(real, folder)
+  var owned = Set.of(numbers), homeless = List<Newcomer>()
+  for newcomer in newcomers {
+    wanted = newcomer.wanted
+    if not owned.has(wanted.sector) and take_if_free(edit real, wanted.sector) {
+      real.draft[wanted.sector] = blank
+      owned.add(wanted.sector)
+    }
+
+    if owned.has(wanted.sector) and folders.is_slot_vacant(real, wanted) {
+      folders.put(edit real, wanted, newcomer.entry)
+    } else {
+      homeless.push(newcomer)
+    }
+  }
+
+  if not homeless.is_empty() { place_homeless(edit real, session, edit owned, homeless) }
+  if owned.size > numbers.size {
+    added = owned.keys()[numbers.size..]
+    chain.link_all(edit real, in_order(session, source, numbers, added))
+  }
+}
+
+// Adds the entries that can't have the session's slots. `owned` has the folder's sectors, and gains
+// any that are taken for it.
+fn place_homeless(edit real: View, session: Session, edit owned: Set<Int>, homeless: [Newcomer])
+    fails Error {
+  // The last of these is filled first.
+  var choices: List<Int> = match session.aim {
+    // In another of the session's sectors, an entry would displace the next to be put there, and so
+    // on through the folder.
+    :matching | :staying_small => owned.keys().filter(number => not session.is_using(number))
+    :fitting_now => owned.keys().reversed()
+    :sparing_overlay => []
+  }
+
+  for newcomer in homeless {
+    // Its own sector differs from the disk's anyway.
+    own = newcomer.wanted.sector
+    is_own_open = session.aim is :matching | :staying_small and owned.has(own)
+    beside = if is_own_open { folders.vacant_slot_in(real, own) } else { none }
+    slot = beside else pop_until_vacant(real, edit choices) else {
+      sector = take_spares(edit real, session, 1)[0]
+      real.draft[sector] = blank
+      owned.add(sector)
+      choices.push(sector)
+      Slot { sector, position: 0 }
+    }
+
+    folders.put(edit real, slot, newcomer.entry)
+  }
+}
+
+// Drops the full sectors from the end of a list, and returns a vacant slot in the last that's left.
+fn pop_until_vacant(real: View, edit numbers: List<Int>) -> Slot? {
+  loop {
+    if folders.vacant_slot_in(real, try numbers.last()) is some(slot) { return slot }
+    _ = numbers.pop()
+  }
+}
+
+// Returns a real folder's sectors, and those that it gains, in the order of the session's `source`,
+// so that the two chains match once all of it is committed. The first sector stays first.
+fn in_order(session: Session, source: Int, numbers: [Int], added: [Int]) -> List<Int> fails Error {
+  var ranks = Map<Int, Int>()
+  for rank, number in folders.sectors_of(session.view, source) { ranks[number] = rank }
+
+  var spares_after = 0, next_rank = ranks.size
+  if session.aim is :sparing_overlay {
+    // A new sector needs no room, if the one that links to it needn't be rescued.
+    spares_after = numbers.find_where(number => not session.reads_from_disk(number)) else 0
+
+    // The real volume may end with sectors that the session has removed. If the session's last came
+    // before those, its link would differ.
+    next_rank -= 1
+  }
+
+  spares = added.filter(number => not ranks.has(number))
+  matching = added.filter(number => ranks.has(number))
+  var rest = numbers[1..=spares_after] + spares + numbers[spares_after + 1..]
+
+  // A sector that the session lacks stays with the one after it.
+  for number in reverse rest { next_rank = ranks.get_or_insert(number, next_rank) }
+  rest += matching
+  rest.sort_by_int(number => ranks[number])
+  [numbers[0]] + rest
+}
