@@ -1,7 +1,7 @@
 # Notes
 
 ## Open questions
-- **May `remove_tree` take a folder that isn't kept, but has a kept file or folder in it?** Taken as no, so it fails with `:bad_path`, as that folder's rename does. The ticket makes it an uncommitted change, but that clashes with rule 12. Once the folder was made again, the next sale would commit a new log over the real one, and lose every earlier sale though nobody committed their removal. To clear such a folder, remove its kept paths first.
+None.
 
 ## Rules that must always hold
 1. After a restart, the volume holds exactly the original files plus the committed changes, which include those of kept calls.
@@ -12,7 +12,7 @@
 6. A write or a commit that's refused changes nothing.
 7. If the power fails during a commit or a kept call, a restart finds all of it or none, even if the power fails again during the restart.
 8. A write or a removal fails with `:overlay_full` only if the sectors that would then be held are over the limit. For a kept call, those are the ones left once its commit is done.
-9. While the volume has room that neither the session nor the real volume uses, an uncommitted removal, shrink or replacement costs a few sectors of overlay, however much the package's own calls write and commit afterward. So a kiosk that commits each sale can sell all day.
+9. While the volume has room that neither the session nor the real volume uses, an uncommitted removal, shrink or replacement costs a few sectors of overlay, however much the package's own calls write and commit afterward. So a kiosk that commits each sale can sell all day. If a removed tree's folders are made again and committed, each one that still has old contents on the real volume counts as an uncommitted removal of its own, and may cost two sectors until `commit_tree` clears it.
 10. A write that isn't kept fails with `:volume_full` only if that one write would on a bare disk with the session's sectors. A kept one also fails if its commit would.
 11. A file that's removed or shrunk, and at once written back under the same path with its original bytes, returns to its sectors.
 12. Once a kept call has succeeded, a restart keeps its change at the kept paths, and it never carries along a change to anything else.
@@ -36,7 +36,6 @@
 - If there's no room to move what was replaced by an equal file or folder, `commit_tree` keeps just what `uncommitted` lists, and the rest stays in the overlay.
 - A removal frees no space on the real volume until it's committed. A write that doesn't fit in the other room may reuse that space, for all of its new sectors. Such a file is committed to other sectors, so its own stay in the overlay until a restart, or until the removal is committed and the file is committed again.
 - A file's original bytes are those on the real volume. If it's removed or shrunk and then written with others, only the sectors that match go back, and the rest are placed as a new file's are.
-- A folder that the session replaced stays where it was on the real volume if it keeps any contents there. So a few sectors can stay in the overlay with nothing left to commit, until `commit_tree` moves the whole folder.
 - A commit may need room in the overlay, to keep a sector that it changes as the session sees it. That's mostly after an uncommitted removal or rename. Without the room, it fails with `:overlay_full`.
 - A commit puts things where the session has them if it can, and needn't pack them or search for the cheapest slot before it refuses. So on a nearly full volume, it can fail with `:volume_full` when a tighter layout would fit. At worst, each new entry takes a sector, and each file needs a chain for a run in every sector.
 - Overwriting more sectors than the journal holds takes about as many free sectors during the commit. Without them, it fails with `:volume_full`.

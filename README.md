@@ -75,7 +75,8 @@ Only the sectors that a kept call leaves held count toward the limit. So a kept 
 - **On a crowded volume,** a write that only fits in the space of an uncommitted removal stays held, as the next section says.
 
 ## Removals that aren't committed
-A removal, a shrink or a replacement frees nothing on the real volume until it's committed. So the calls for files keep out of that space, and each such change costs only a few sectors of overlay, however much is written and committed afterward: its folder's, and the bitmap's, which has one for each 2 MiB. A file that's written back with its original bytes returns to its sectors. There are two limits:
+A removal, a shrink or a replacement frees nothing on the real volume until it's committed. So the calls for files keep out of that space, and each such change costs only a few sectors of overlay, however much is written and committed afterward: its folder's, and the bitmap's, which has one for each 2 MiB. A file that's written back with its original bytes returns to its sectors. There are three limits:
+- **Folders that are made again.** After a `remove_tree`, you may make its folders again and commit them. Each one that still has old contents on the real volume then counts as an uncommitted removal of its own, and may cost two sectors. `commit_tree` of the top folder clears them all, by committing the removals.
 - **The room.** This needs sectors that neither the session nor the real volume uses. A write that doesn't fit in those takes the removed file's space, and stays in the overlay even once it's committed.
 - **Other drivers.** A driver of your own chooses its own sectors, so this doesn't cover it.
 

@@ -16,7 +16,7 @@ import ../fs/paths { Route }
 import ../fs/view { View }
 import ../fs/volume
 import ./batches { Batch, Target, gather, names_in }
-import ./entries { Newcomer, can_stay, place_entries }
+import ./entries { Newcomer, can_stay, is_out_of_order, move_folder, place_entries, reorder }
 import ./placement { place_file, place_folder }
 import ./session { Session }
 
@@ -53,7 +53,7 @@ pub fn plan_commit(edit real: View, session: Session, chosen: [Route]) -> ProofO
   spec var versions = Versions { removed: [], added: [] }
 
   // All old versions go first, since any new one may want their space, as it does after a rename.
-  var previous = List.filled(batches.size, List<Extents>())
+  var previous = List.filled(batches.size, List<Leftover>())
   for at, batch in reverse batches { previous[at] = clear_folder(edit real, session, batch) }
 
   // A folder may have moved, or be new, so its parent's batch says where it is.
@@ -91,27 +91,36 @@ fn drop_unchanged(edit real: View) {
   real.draft.retain((number, bytes) => disk.get(number) != bytes)
 }
 
-// Removes what the real volume has at a batch's chosen paths, apart from the entries that can stay.
-// Returns each target's extents, if they were freed.
-fn clear_folder(edit real: View, session: Session, batch: Batch) -> List<Extents> fails Error {
-  claim if succeeds { clears_only(old real, real, batch.names(), result) }
+// What a path's new version may take over from its old one: a file's sectors, which have been
+// freed, or the first sector of a folder that has been taken out of its parent.
+data Leftover { file: Extents = Extents {}, folder: Int? = none }
+
+// Removes what the real volume has at a batch's targets, apart from the entries that can stay.
+fn clear_folder(edit real: View, session: Session, batch: Batch) -> List<Leftover> fails Error {
+  claim if succeeds {
+    clears_only(old real, real, batch.names(), result.map(leftover => leftover.file))
+  }
+
   claim if succeeds and batch.stored is some(folder) { overwrites_only(old real, real, folder) }
 
-  var previous = List.filled(batch.targets.size, Extents {})
-  if not batch.targets.any(target => target.is_chosen) { return previous }
-
-  var emptied = Set<Int>()
+  var previous = List.filled(batch.targets.size, Leftover {}), emptied = Set<Int>()
   for i, found in reverse batch.find_in(real, batch.stored) {
     target = batch.targets[i]
-    if not target.is_chosen { continue }
-
     stored = found else {
-      if target.current is none { fail :missing("{target.route}") }
+      if target.is_chosen and target.current is none { fail :missing("{target.route}") }
       continue
     }
 
-    stays = target.current is some(source) and can_stay(real, session, stored, source)
-    previous[i] = clear_old_version(edit real, stored, target, stays)
+    stays = target.current is some(source) and can_stay(session, stored, source)
+    if (stored.entry.node, target.current?.entry.node) is (:folder(first), some(:folder(source))) {
+      // Moving it keeps no change, so it needn't have been chosen.
+      if not stays { previous[i].folder = trim_folder(edit real, first, source) }
+    } else if target.is_chosen {
+      previous[i].file = clear_old_version(edit real, stored, target)
+    } else {
+      continue
+    }
+
     if not stays and folders.vacate(edit real, stored.slot) { emptied.add(stored.slot.sector) }
   }
 
@@ -122,11 +131,19 @@ fn clear_folder(edit real: View, session: Session, batch: Batch) -> List<Extents
   previous
 }
 
-// Frees what an entry leads to, unless it's a folder that stays. Returns a file's extents.
-fn clear_old_version(edit real: View, stored: Found, target: Target, stays: Bool) -> Extents
-    fails Error {
-  if stays and stored.entry.is_folder() { return Extents {} }
+// Frees a file or an empty folder, and returns a file's extents.
+fn clear_old_version(edit real: View, stored: Found, target: Target) -> Extents fails Error {
   volume.release(edit real, stored, target.route)
+}
+
+// Frees a folder's first sector if that's empty, and isn't where the session's `source` begins.
+// Returns the first that's left.
+fn trim_folder(edit real: View, first: Int, source: Int) -> Int? {
+  if first == source or not folders.has_no_entries(real, first) { return first }
+
+  next = chain.next(real, first)
+  folders.release(edit real, first)
+  if next == chain.no_link { none } else { next }
 }
 
 // Adds what the session has at a batch's chosen paths to a real folder, and the folders that lead
@@ -136,7 +153,7 @@ fn fill_folder(
   session: Session,
   folder: Int,
   batch: Batch,
-  previous: [Extents],
+  previous: [Leftover],
   edit homes: List<Int?>,
 ) fails Error {
   claim if succeeds { overwrites_only(old real, real, folder) }
@@ -144,31 +161,39 @@ fn fill_folder(
   source_folder = batch.current else return
   if batch.targets.all(target => target.current is none) { return }
 
-  var newcomers = List<Newcomer>()
+  var newcomers = List<Newcomer>(), is_misordered = false
   for i, stored in batch.find_in(real, folder) {
     target = batch.targets[i]
     source = target.current else continue
     node: Node = match (source.entry.node, stored?.entry.node) {
       (:file(_), _) if not target.is_chosen => continue
       (:file(location), _) => {
-        file = place_file(edit real, session, Extents.load(session.view, location), previous[i])
+        file =
+          place_file(edit real, session, Extents.load(session.view, location), previous[i].file)
         :file(file.store(edit real))
       }
       // Replacing this file would commit its removal, which nobody chose.
       (:folder(_), some(:file(_))) => fail :not_a_folder("{target.route}")
       (:folder(_), some(existing)) => existing
-      (:folder(first), none) => :folder(place_folder(edit real, session, first))
+      (:folder(wanted), none) => :folder(match previous[i].folder {
+        some(first) => move_folder(edit real, session, first, wanted)
+        none => place_folder(edit real, session, wanted)
+      })
     }
 
     if node is :folder(home) and target.below is some(below) { homes[below] = home }
 
     entry = Entry { name: source.entry.name, node }
     match stored {
-      some(staying) => if staying.entry != entry { folders.put(edit real, staying.slot, entry) }
+      some(staying) => {
+        if staying.entry != entry { folders.put(edit real, staying.slot, entry) }
+        is_misordered = is_misordered or is_out_of_order(real, session, staying.slot.sector)
+      }
       none => newcomers.push(Newcomer { entry, wanted: source.slot })
     }
   }
 
+  if is_misordered { reorder(edit real, session, folder, source_folder) }
   if not newcomers.is_empty() {
     place_entries(edit real, session, folder, source_folder, newcomers)
   }

@@ -3,6 +3,7 @@
 
 import ../block/sectors { blank }
 import ../errors { Error }
+import ../fs/bitmap
 import ../fs/chain
 import ../fs/entry { Entry }
 import ../fs/folders { Found, Slot }
@@ -15,18 +16,41 @@ pub data Newcomer { entry: Entry, wanted: Slot }
 
 // Whether an entry of the real volume can stand for the session's where it is. If the session's is
 // somewhere else, it follows, or the overlay would go on holding both places.
-pub fn can_stay(real: View, session: Session, stored: Found, source: Found) -> Bool fails Error {
+pub fn can_stay(session: Session, stored: Found, source: Found) -> Bool {
   if stored.entry.is_folder() != source.entry.is_folder() { return false }
-  if session.aim is :fitting_now | :sparing_overlay { return true }
+  if session.aim is not :staying_small { return true }
 
-  sector = stored.slot.sector
-  is_in_place = session.aim is :staying_small
-    and stored.slot == source.slot
-    and chain.next(real, sector) == chain.next(session.view, sector)
-  :folder(folder) = stored.entry.node else return is_in_place
+  stored.slot == source.slot and (not stored.entry.is_folder() or stored.entry == source.entry)
+}
 
-  // A folder can't follow while it has contents that are staying.
-  (is_in_place and stored.entry == source.entry) or not folders.entries(real, folder).is_empty()
+// Has a real folder that begins at `first` begin where the session's `source` does, if it can, and
+// returns where it then begins. No entry moves, since a folder begins wherever its links do.
+pub fn move_folder(edit real: View, session: Session, first: Int, source: Int) -> Int fails Error {
+  if first == source { return first }
+
+  numbers = folders.sectors_of(real, first)
+  _ = folders.sectors_of(session.view, source)
+  if not numbers.has(source) {
+    if not take_if_free(edit real, source) { return first }
+    real.draft[source] = blank
+  }
+
+  rest = numbers.filter(number => number != source)
+  chain.link_all(edit real, in_order(session, source, [source] + rest, added: []))
+  source
+}
+
+// Whether a sector that a folder has on both sides is followed by a different such sector on each.
+// The session may have freed it, and then taken it back for another place in the chain.
+pub fn is_out_of_order(real: View, session: Session, sector: Int) -> Bool {
+  session.aim is :staying_small
+    and next_shared(real, session.view, sector) != next_shared(session.view, real, sector)
+}
+
+fn next_shared(view: View, other: View, sector: Int) -> Int {
+  var at = chain.next(view, sector)
+  while at != chain.no_link and not bitmap.is_used(other, at) { at = chain.next(view, at) }
+  at
 }
 
 // Adds entries to a folder of the real volume, which stands for the session's `source`.
@@ -38,7 +62,7 @@ pub fn place_entries(
   newcomers: [Newcomer],
 ) fails Error {
   numbers = folders.sectors_of(real, folder)
-  var owned = Set.of(numbers), homeless = List<Newcomer>()
+  var owned = Set.of(numbers), homeless = List<Newcomer>(), is_misordered = false
   for newcomer in newcomers {
     wanted = newcomer.wanted
     if not owned.has(wanted.sector) and take_if_free(edit real, wanted.sector) {
@@ -48,16 +72,22 @@ pub fn place_entries(
 
     if owned.has(wanted.sector) and folders.is_slot_vacant(real, wanted) {
       folders.put(edit real, wanted, newcomer.entry)
+      is_misordered = is_misordered or is_out_of_order(real, session, wanted.sector)
     } else {
       homeless.push(newcomer)
     }
   }
 
   if not homeless.is_empty() { place_homeless(edit real, session, edit owned, homeless) }
-  if owned.size > numbers.size {
+  if owned.size > numbers.size or is_misordered {
     added = owned.keys()[numbers.size..]
     chain.link_all(edit real, in_order(session, source, numbers, added))
   }
+}
+
+// Links a real folder's sectors in the order of the session's `source`.
+pub fn reorder(edit real: View, session: Session, folder: Int, source: Int) fails Error {
+  chain.link_all(edit real, in_order(session, source, folders.sectors_of(real, folder), added: []))
 }
 
 // Adds the entries that can't have the session's slots. `owned` has the folder's sectors, and gains
@@ -68,7 +98,7 @@ fn place_homeless(edit real: View, session: Session, edit owned: Set<Int>, homel
   var choices: List<Int> = match session.aim {
     // In another of the session's sectors, an entry would displace the next to be put there, and so
     // on through the folder.
-    :matching | :staying_small => owned.keys().filter(number => not session.is_using(number))
+    :staying_small => owned.keys().filter(number => not session.is_using(number))
     :fitting_now => owned.keys().reversed()
     :sparing_overlay => []
   }
@@ -76,7 +106,7 @@ fn place_homeless(edit real: View, session: Session, edit owned: Set<Int>, homel
   for newcomer in homeless {
     // Its own sector differs from the disk's anyway.
     own = newcomer.wanted.sector
-    is_own_open = session.aim is :matching | :staying_small and owned.has(own)
+    is_own_open = session.aim is :staying_small and owned.has(own)
     beside = if is_own_open { folders.vacant_slot_in(real, own) } else { none }
     slot = beside else pop_until_vacant(real, edit choices) else {
       sector = take_spares(edit real, session, 1)[0]

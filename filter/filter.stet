@@ -138,14 +138,14 @@ pub fn Filter.commit_tree(edit self, path: Str) fails Error {
 
   // Wherever the power is cut, a restart finds all of one plan or none of it.
   claim ((old self).changes(path, :by_sectors) returns chosen
-      and @has_plan_of(old self, chosen, :matching, Map()))
+      and @has_plan_of(old self, chosen, :staying_small, Map()))
     or ((old self).uncommitted(path) returns changed
       and (@has_plan_of(old self, changed, :staying_small, Map())
         or @has_plan_of(old self, changed, :fitting_now, Map())))
     or (fails and (identical(self, old self) or restarts_as(@real(), (old self).real())))
 
   // Moving what's equal can take room, and that's no reason to refuse the changes.
-  @commit_for(@changes(path, :by_sectors), :matching) catch :overlay_full | :volume_full {
+  @commit_for(@changes(path, :by_sectors), :staying_small) catch :overlay_full | :volume_full {
     @commit_all(@uncommitted(path))
   }
 }
@@ -157,15 +157,15 @@ fn Filter.write_through(edit self, writes: Patch, routes: [Route], is_rename: Bo
 
   // Wherever the power is cut, a restart finds all of one plan or none of it.
   claim ((old self).first_choice(writes, routes, is_rename) returns first
-      and @has_plan_of(old self, first.0, first.1, writes))
+      and @has_plan_of(old self, first, :staying_small, writes))
     or ((old self).changes_after(writes, routes, :by_contents) returns listed
       and any other: Aim { @has_plan_of(old self, listed, other, writes) })
     or (fails and (identical(self, old self) or restarts_as(@real(), (old self).real())))
 
   @check_power()
   @layout.check_inside(writes)
-  (chosen, aim) = @first_choice(writes, routes, is_rename)
-  @commit_for(chosen, aim, writes) catch :overlay_full | :volume_full {
+  chosen = @first_choice(writes, routes, is_rename)
+  @commit_for(chosen, :staying_small, writes) catch :overlay_full | :volume_full {
     changed = @changes_after(writes, routes, :by_contents)
     @commit_for(changed, :staying_small, writes) catch :overlay_full | :volume_full {
       @commit_for(changed, :fitting_now, writes) catch :overlay_full {
@@ -175,16 +175,16 @@ fn Filter.write_through(edit self, writes: Patch, routes: [Route], is_rename: Bo
   }
 }
 
-// Returns the paths and the aim of a kept call's first plan.
-fn Filter.first_choice(self, writes: Patch, routes: [Route], is_rename: Bool) -> (List<Text>, Aim)
+// Returns the paths of a kept call's first plan.
+fn Filter.first_choice(self, writes: Patch, routes: [Route], is_rename: Bool) -> List<Text>
     fails Error {
-  // Only a rename can put a tree where a file was. Searching for one, and putting the entry back
-  // afresh, would double the time of a sale in a large folder.
+  // Only a rename can put a tree where a file was. Searching for one would slow a sale in a large
+  // folder.
   if not is_rename and routes is [route] and paths.node_at(@real_view(), route) is some(:file(_)) {
-    return (["{route}"], :staying_small)
+    return ["{route}"]
   }
 
-  (@changes_after(writes, routes, :by_sectors), :matching)
+  @changes_after(writes, routes, :by_sectors)
 }
 
 // Whether a restart would find all that an earlier filter planned for these paths.

@@ -10,8 +10,6 @@ pub type Session { pub readonly view: View, pub readonly aim: Aim, overlay: read
 
 // What a commit chooses its places for.
 pub type Aim =
-  // To lay a whole tree out as the session has it, by putting back every chosen entry afresh.
-  | matching
   // To hold little for the rest of the session, even if that takes a few sectors now.
   | staying_small
   // To get this commit in, when there's no room for that.

@@ -318,8 +318,14 @@ pub fn vacate(edit view: View, slot: Slot) -> Bool {
       or entry_at(view, slot.sector, other) == entry_at(old view, slot.sector, other)
   }
 
-  edit bytes = view.edit_sector(slot.sector)
-  slot_bytes(edit bytes, slot.position).fill(0)
+  slot_bytes(edit view.edit_sector(slot.sector), slot.position).fill(0)
+  has_no_entries(view, slot.sector)
+}
+
+pub fn has_no_entries(view: View, sector: Int) -> Bool {
+  claim result == is_unused(view, sector)
+
+  bytes = view.sector(sector)
   for position in 0..slots_per_sector {
     if not is_vacant(slot_bytes(bytes, position)) { return false }
   }
