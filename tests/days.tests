@@ -1,6 +1,6 @@
 // A kiosk that commits each change that it makes has to be able to go on all day.
 
-import frozen { Filter, Volume }
+import frozen { Disk, Filter, Volume }
 import random { Rng }
 import ./audit { audit }
 import ./kiosks { sale, tree }
@@ -13,6 +13,84 @@ fn expect_all_kept(edit kiosk: Filter) {
   seen = tree(kiosk)
   kiosk.restart()
   expect tree(kiosk) == seen
+}
+
+fn disk_with_receipts() -> Disk {
+  var disk = frozen.format(4096)
+  disk.make_folder("sales")
+  for n in 0..1000 { disk.write_file("sales/{n}", sale(n)) }
+  disk
+}
+
+fn expect_receipts(kiosk: Filter, folder: Str, first: Int) {
+  expect kiosk.list(folder).size == 1000
+  for n in first..first + 1000 { expect kiosk.read_file("{folder}/{n}") == sale(n).bytes }
+}
+
+test "it can move each committed sale into a kept folder, and then commit the old name" {
+  var disk = frozen.format(4096)
+  for folder in ["pending", "sales"] { disk.make_folder(folder) }
+
+  var kiosk = Filter.start(disk, 64, kept: ["sales"])
+  for n in 0..1000 {
+    kiosk.write_file("pending/{n}", sale(n))
+    kiosk.commit("pending/{n}")
+    kiosk.rename("pending/{n}", "sales/{n}")
+    kiosk.commit("pending/{n}")
+    expect kiosk.overlay_size() <= 8
+  }
+
+  expect_all_kept(edit kiosk)
+  expect kiosk.list("pending").is_empty()
+  expect_receipts(kiosk, "sales", 0)
+}
+
+test "it can keep the latest receipts, committing each new one before the old one's removal" {
+  var kiosk = Filter.start(disk_with_receipts(), 64)
+  for n in 0..1000 {
+    kiosk.remove("sales/{n}")
+    kiosk.write_file("sales/{n + 1000}", sale(n + 1000))
+    kiosk.commit("sales/{n + 1000}")
+    kiosk.commit("sales/{n}")
+    expect kiosk.overlay_size() <= 8
+  }
+
+  expect_all_kept(edit kiosk)
+  expect_receipts(kiosk, "sales", 1000)
+}
+
+// Cuts the power at each write of the commit of an archived receipt's old name.
+fn expect_receipt_to_survive(ready: Filter, n: Int) {
+  var finished = copy ready
+  finished.commit("sales/{n}")
+  for whole in 0..finished.disk().sectors_written - ready.disk().sectors_written {
+    for torn_at in [0, 3, 200] {
+      var kiosk = copy ready
+      kiosk.cut_power_after(512 * whole + torn_at)
+      expect kiosk.commit("sales/{n}") fails :power_lost
+      kiosk.restart()
+      expect kiosk.read_file("archive/{n}") == sale(n).bytes
+      expect (kiosk.read_file("sales/{n}") == sale(n).bytes) catch :missing(_) { true }
+    }
+  }
+}
+
+test "it can archive receipts, committing each new name first, and a power cut loses none" {
+  var disk = disk_with_receipts()
+  disk.make_folder("archive")
+
+  var kiosk = Filter.start(disk, 64)
+  for n in 0..1000 {
+    kiosk.rename("sales/{n}", "archive/{n}")
+    kiosk.commit("archive/{n}")
+    if n < 9 or n > 994 { expect_receipt_to_survive(kiosk, n) }
+    kiosk.commit("sales/{n}")
+    expect kiosk.overlay_size() <= 8
+  }
+
+  expect_all_kept(edit kiosk)
+  expect kiosk.list("sales").is_empty()
+  expect_receipts(kiosk, "archive", 0)
 }
 
 // It has removed 300 folders at once, and committed only the new folder above them.

@@ -63,6 +63,25 @@ test "the first sale fits after an uncommitted removal from the folder that it o
   audit(kiosk)
 }
 
+test "a folder that was renamed in needs no room once both names are committed" {
+  var disk = frozen.format(4096)
+  disk.make_folder("incoming")
+  for i, name in ["log", "prices"] { disk.write_file("incoming/{name}", sale(i)) }
+
+  var kiosk = Filter.start(disk, 64, kept: ["sales"])
+  kiosk.rename("incoming", "sales")
+  kiosk.commit_tree("incoming")
+  top_up(edit kiosk)
+  kiosk.append_file("sales/log", sale(2))
+  kiosk.write_file("sales/new", sale(3))
+
+  kiosk.restart()
+  expect tree(kiosk).keys().sorted() == ["sales", "sales/log", "sales/new", "sales/prices"]
+  expect kiosk.read_file("sales/log") == concat([sale(0), sale(2)])
+  expect kiosk.read_file("sales/prices") == sale(1).bytes
+  expect kiosk.read_file("sales/new") == sale(3).bytes
+}
+
 const logs: List<Text> = ["var/log/sales", "var/log/refunds", "var/snacks", "vouchers"]
 const folders: List<Text> = ["", "var", "var/log"]
 
