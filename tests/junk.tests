@@ -124,3 +124,43 @@ test "whatever junk fills the overlay, a kiosk can start a kept log and sell int
 
   audit(kiosk)
 }
+
+test "whatever was renamed in takes sales past a full overlay, once both names are committed" (
+  seed: Int,
+) {
+  var rng = random.new(seed), disk = frozen.format([600, 5000][rng.below(2)])
+  disk.write_file("cache", "")
+  places: List<Text> = ["", "in", "in/a", "in/a/b"]
+  for folder in places[1..] { disk.make_folder(folder) }
+  for _ in 0..rng.below(150) {
+    edit_files(edit disk, random_junk(edit rng, places, "old")) catch _ {}
+  }
+
+  var kiosk = Filter.start(disk, 8 + rng.below(60), kept: ["sales"])
+  for _ in 0..rng.below(20) {
+    take_step(edit kiosk, random_junk(edit rng, [""], "new")) catch _ {}
+  }
+
+  kiosk.rename(places[1 + rng.below(3)], "sales") catch :overlay_full { return }
+
+  var old_paths = kiosk.uncommitted("in")
+  if rng.chance(0.5) {
+    if rng.chance(0.5) { top_up(edit kiosk) }
+    kiosk.commit_tree("in")
+  } else {
+    // A folder has to come after what it held.
+    rng.shuffle(edit old_paths)
+    for path in old_paths.sorted_by(each => -each.count("/")) {
+      kiosk.commit(path) catch :overlay_full { return }
+    }
+  }
+
+  for path, contents in tree(kiosk).filter((each, _) => each.starts_with("sales")) {
+    log = if contents is none { "{path}/log" } else { path }
+    top_up(edit kiosk)
+    kiosk.append_file(log, sale(1))
+    expect kiosk.disk().read_file(log) == concat([contents else [], sale(1)])
+  }
+
+  audit(kiosk)
+}

@@ -391,6 +391,49 @@ test "a kiosk that commits each change as it goes never has anything left in its
   expect_match(kiosk, model, [])
 }
 
+// Returns the paths that a step changed or wrote. A file may have moved and kept its bytes.
+fn touched_by(step: Step, before: Model, after: Model) -> List<Text> {
+  var paths = Model { session: after.session, saved: before.session }.uncommitted()
+  if step is :write(path, _) | :rename(_, path) { paths.push(path) }
+  paths
+}
+
+test "so does one that commits a path at a time, in any order, and some of them late" (seed: Int) {
+  var rng = random.new(seed), disk = disk_with_folders(1000)
+  disk.write_file(ballast, "old")
+  kept: List<Text> = if rng.chance(0.5) { kept_paths } else { [] }
+  var kiosk = Filter.start(disk, 1000, kept), waiting = List<Text>()
+
+  // This is never committed, and holds one sector.
+  kiosk.write_file(ballast, "new")
+  var model = Model { session: tree(kiosk), saved: tree(disk), kept }
+  for _ in 0..200 {
+    step = random_step(edit rng, model, 3)
+    if step.is_commit() or step is :restart { continue }
+    next = model.after(step) else continue
+    take_step(edit kiosk, step)
+    for path in touched_by(step, model, next) { waiting.push_unique(path) }
+    waiting.retain(path => not step.kept_paths(kept).any(top => is_in_tree(path, top)))
+    model = next
+
+    // A folder's removal may have to wait for that of its contents.
+    left = [0, 0, 1, 3, 20][rng.below(5)]
+    while waiting.size > left {
+      path = waiting[rng.below(waiting.size)]
+      if model.paths().has(path) {
+        model = model.after(:commit([path])) else continue
+        kiosk.commit(path)
+      }
+
+      waiting.retain(other => other != path)
+    }
+
+    if waiting.is_empty() { expect kiosk.overlay_size() == 1 }
+  }
+
+  expect_match(kiosk, model, [])
+}
+
 test "keeping a folder leaves nothing of it in the overlay, whatever was done there" (seed: Int) {
   var rng = random.new(seed), disk = frozen.format(1000)
   top = if rng.chance(0.5) { "" } else { "kept" }
