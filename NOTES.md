@@ -20,6 +20,7 @@ None.
 14. While the volume has room, a kiosk can go on selling into a kept log, however much junk fills the overlay. A log that was renamed in from the real volume can need room until both names are committed.
 15. A folder is removed whole or not at all, and nothing outside it changes.
 16. Every sector that a removed folder and its contents took is free afterward, just as if each had been removed by itself.
+17. While the volume has room, a kiosk that commits each change that it makes can go on all day with a few sectors held, in whichever order it commits the paths.
 
 ## Other rules
 - A kept call commits its kept paths even if it changes nothing itself, as when it appends no bytes or renames a path to itself.
@@ -34,8 +35,9 @@ None.
 - A commit never removes what wasn't chosen. It's refused if it would remove a folder that still has contents on the real volume, or if a file there stands where a parent folder is needed.
 - Committing only the new name of a renamed file makes a copy, and committing only the old name removes the file. `commit_tree` commits just the name that's inside its folder.
 - If there's no room to move what was replaced by an equal file or folder, `commit_tree` keeps just what `uncommitted` lists, and the rest stays in the overlay.
-- A removal frees no space on the real volume until it's committed. A write that doesn't fit in the other room may reuse that space, for all of its new sectors. Such a file is committed to other sectors, so its own stay in the overlay until a restart, or until the removal is committed and the file is committed again.
+- A removal frees no space on the real volume until it's committed. A write that doesn't fit in the other room may reuse that space, for all of its new sectors. Such a file is committed to other sectors, so its own stay in the overlay until a restart, or until the removal is committed.
 - A file's original bytes are those on the real volume. If it's removed or shrunk and then written with others, only the sectors that match go back, and the rest are placed as a new file's are.
+- What's committed while its place is taken goes elsewhere on the real volume. The commit that frees the place moves it there, unless it has changed since. If there's no room for that, a later commit does. So a commit may move a file that wasn't chosen, though it never changes one.
 - A commit may need room in the overlay, to keep a sector that it changes as the session sees it. That's mostly after an uncommitted removal or rename. Without the room, it fails with `:overlay_full`.
 - A commit puts things where the session has them if it can, and needn't pack them or search for the cheapest slot before it refuses. So on a nearly full volume, it can fail with `:volume_full` when a tighter layout would fit. At worst, each new entry takes a sector, and each file needs a chain for a run in every sector.
 - Overwriting more sectors than the journal holds takes about as many free sectors during the commit. Without them, it fails with `:volume_full`.

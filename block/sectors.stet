@@ -42,6 +42,28 @@ pub fn add_run(edit runs: List<Run>, run: Run) {
   }
 }
 
+// Returns the parts of some runs that none of the others covers. No two of the others may overlap.
+pub fn runs_outside(runs: [Run], others: [Run]) -> List<Run> {
+  // Two versions of a long log differ only at the end.
+  var shared = 0
+  while shared < min(runs.size, others.size) and runs[shared] == others[shared] { shared += 1 }
+
+  covering = others[shared..].sorted_by(run => run.start)
+  var outside = List<Run>()
+  for run in runs[shared..] {
+    var start = run.start
+    for other in covering[covering.partition_point(each => each.end <= run.start)..] {
+      if other.start >= run.end { break }
+      if other.start > start { outside.push(Run { start, end: other.start }) }
+      start = other.end
+    }
+
+    if start < run.end { outside.push(Run { start, end: run.end }) }
+  }
+
+  outside
+}
+
 // Returns a sector that begins with these bytes, and has zeros after them.
 pub fn padded(bytes: [u8]) -> Sector {
   require bytes.size <= sector_size

@@ -2,9 +2,11 @@
 // commit handles all of a folder's paths at once.
 
 import ../errors { Error }
+import ../fs/extents { Extents }
 import ../fs/folders { Found }
 import ../fs/paths { Route }
 import ../fs/view { View }
+import ../fs/volume { extents_of }
 
 // A path that was chosen, or that leads to one.
 pub data Target {
@@ -12,6 +14,8 @@ pub data Target {
   is_chosen: Bool = false,
   // The session's entry for it.
   current: Found? = none,
+  // The session's sectors for it, if it's a file that was chosen.
+  file: Extents = Extents {},
   // The position of the batch that has the paths inside it.
   below: Int? = none,
 }
@@ -30,7 +34,12 @@ pub fn gather(real: View, session: View, chosen: [Route]) -> List<Batch> fails E
   batches[0].current = real.layout.root()
   for at in 0..batches.size {
     current = batches[at].find_in(session, batches[at].current)
-    for i, found in take current { batches[at].targets[i].current = found }
+    for i, found in take current {
+      edit target = batches[at].targets[i]
+      if target.is_chosen and found is some(source) { target.file = extents_of(session, source) }
+      target.current = found
+    }
+
     if batches[at].targets.all(target => target.below is none) { continue }
 
     for i, stored in batches[at].find_in(real, batches[at].stored) {

@@ -7,6 +7,7 @@ import ../fs/extents { Extents, Location }
 import ../fs/folders
 import ../fs/paths { Route }
 import ../fs/view { View }
+import ./batches { gather }
 import ./session { Session }
 
 // What one path leads to on the real volume, and in the session. It has moved if the real volume
@@ -86,6 +87,22 @@ pub fn find_changes(
   }
 
   changed.sorted()
+}
+
+// Returns those of the routes that a restart would leave as they are.
+pub fn keep_unchanged(real: View, session: Session, routes: [Route]) -> List<Text> fails Error {
+  var unchanged = List<Text>()
+  for batch in gather(real, session.view, routes) {
+    for i, stored in batch.find_in(real, batch.stored) {
+      target = batch.targets[i]
+      sides = Sides { stored: stored?.entry.node, current: target.current?.entry.node }
+      if target.is_chosen and is_unchanged(real, session, sides) {
+        unchanged.push("{target.route}")
+      }
+    }
+  }
+
+  unchanged
 }
 
 pub spec fn is_in_tree(path: [u8], top: [u8]) -> Bool {

@@ -6,11 +6,12 @@
 
 part proofs/commit
 
+import ../block/sectors { Run, runs_outside }
 import ../errors { Error }
 import ../fs/bitmap { is_in_use }
 import ../fs/chain { chain_from }
 import ../fs/entry { Entry, Node, is_named }
-import ../fs/extents { Extents }
+import ../fs/extents { Extents, Location }
 import ../fs/folders { Found, entry_at, is_vacant_at }
 import ../fs/paths { Route }
 import ../fs/view { View }
@@ -19,13 +20,18 @@ import ./batches { Batch, Target, gather, names_in }
 import ./entries { Newcomer, can_stay, is_out_of_order, move_folder, place_entries, reorder }
 import ./placement { place_file, place_folder }
 import ./session { Session }
+import ./strays { Moves, sector_place }
 
-// The chosen files' sectors, as `clear_old_version` and `add_new_version` returned them.
+// The chosen files' sectors, as `volume.release` and `place_file` returned them.
 pub spec data Versions { removed: List<Extents>, added: List<Extents> }
 
-// Leaves the plan in the draft of `real`.
-pub fn plan_commit(edit real: View, session: Session, chosen: [Route]) -> ProofOnly<Versions>
-    fails Error {
+// Leaves the plan in the draft of `real`, and notes in `moves` what it does to places.
+pub fn plan_commit(
+  edit real: View,
+  session: Session,
+  chosen: [Route],
+  edit moves: Moves,
+) -> ProofOnly<Versions> fails Error {
   proved require real.overlay is none
 
   // No neighbor's entry is lost or changed, and none comes along from the session.
@@ -40,28 +46,30 @@ pub fn plan_commit(edit real: View, session: Session, chosen: [Route]) -> ProofO
   // Those claims leave out the result's sectors, so it mustn't have any but the chosen files'.
   claim if succeeds {
     (every file in result.removed {
-      any clear_old_version returned each { each == file }
+      any volume.release returned each { each == file }
     })
       and every file in result.added {
         any place_file returned each { each == file }
       }
   }
 
-  claim before clear_old_version(_, _, target) { not target.is_chosen or chosen.has(target.route) }
+  claim before volume.release(_, _, route) { chosen.has(route) }
 
   batches = gather(real, session.view, chosen)
   spec var versions = Versions { removed: [], added: [] }
 
   // All old versions go first, since any new one may want their space, as it does after a rename.
-  var previous = List.filled(batches.size, List<Leftover>())
-  for at, batch in reverse batches { previous[at] = clear_folder(edit real, session, batch) }
+  var leftovers = List.filled(batches.size, List<Leftover>())
+  for at, batch in reverse batches {
+    leftovers[at] = clear_folder(edit real, session, batch, edit moves)
+  }
 
   // A folder may have moved, or be new, so its parent's batch says where it is.
   var homes: List<Int?> = List.filled(batches.size, none)
   homes[0] = real.layout.root()
   for at, batch in batches {
     folder = homes[at] else continue
-    fill_folder(edit real, session, folder, batch, previous[at], edit homes)
+    fill_folder(edit real, session, folder, batch, leftovers[at], edit homes, edit moves)
   }
 
   drop_unchanged(edit real)
@@ -96,14 +104,19 @@ fn drop_unchanged(edit real: View) {
 data Leftover { file: Extents = Extents {}, folder: Int? = none }
 
 // Removes what the real volume has at a batch's targets, apart from the entries that can stay.
-fn clear_folder(edit real: View, session: Session, batch: Batch) -> List<Leftover> fails Error {
+fn clear_folder(
+  edit real: View,
+  session: Session,
+  batch: Batch,
+  edit moves: Moves,
+) -> List<Leftover> fails Error {
   claim if succeeds {
     clears_only(old real, real, batch.names(), result.map(leftover => leftover.file))
   }
 
   claim if succeeds and batch.stored is some(folder) { overwrites_only(old real, real, folder) }
 
-  var previous = List.filled(batch.targets.size, Leftover {}), emptied = Set<Int>()
+  var leftovers = List.filled(batch.targets.size, Leftover {}), emptied = Set<Int>()
   for i, found in reverse batch.find_in(real, batch.stored) {
     target = batch.targets[i]
     stored = found else {
@@ -112,34 +125,38 @@ fn clear_folder(edit real: View, session: Session, batch: Batch) -> List<Leftove
     }
 
     stays = target.current is some(source) and can_stay(session, stored, source)
-    if (stored.entry.node, target.current?.entry.node) is (:folder(first), some(:folder(source))) {
+    if (stored.entry.node, target.current?.entry.node) is (:folder(first), some(:folder(wanted))) {
       // Moving it keeps no change, so it needn't have been chosen.
-      if not stays { previous[i].folder = trim_folder(edit real, first, source) }
+      if stays { continue }
+      leftovers[i].folder = trim_folder(edit real, first, wanted)
     } else if target.is_chosen {
-      previous[i].file = clear_old_version(edit real, stored, target)
+      leftovers[i].file = volume.release(edit real, stored, target.route)
+      moves.freed += runs_outside(leftovers[i].file.owned(), target.file.owned())
+      if stays { continue }
     } else {
       continue
     }
 
-    if not stays and folders.vacate(edit real, stored.slot) { emptied.add(stored.slot.sector) }
+    if stored.entry.node is :folder(first) and leftovers[i].folder != first {
+      moves.freed.push(Run.of_one(first))
+    }
+
+    moves.vacated.push(stored.slot)
+    if folders.vacate(edit real, stored.slot) { emptied.add(stored.slot.sector) }
   }
 
   if not emptied.is_empty() and batch.stored is some(folder) {
     folders.drop_emptied(edit real, folder, emptied)
+    moves.freed += emptied.keys().map(Run.of_one)
   }
 
-  previous
+  leftovers
 }
 
-// Frees a file or an empty folder, and returns a file's extents.
-fn clear_old_version(edit real: View, stored: Found, target: Target) -> Extents fails Error {
-  volume.release(edit real, stored, target.route)
-}
-
-// Frees a folder's first sector if that's empty, and isn't where the session's `source` begins.
-// Returns the first that's left.
-fn trim_folder(edit real: View, first: Int, source: Int) -> Int? {
-  if first == source or not folders.has_no_entries(real, first) { return first }
+// Frees a folder's first sector if that's empty, and isn't the one that the session has. Returns
+// the first that's left.
+fn trim_folder(edit real: View, first: Int, wanted: Int) -> Int? {
+  if first == wanted or not folders.has_no_entries(real, first) { return first }
 
   next = chain.next(real, first)
   folders.release(edit real, first)
@@ -153,8 +170,9 @@ fn fill_folder(
   session: Session,
   folder: Int,
   batch: Batch,
-  previous: [Leftover],
+  leftovers: [Leftover],
   edit homes: List<Int?>,
+  edit moves: Moves,
 ) fails Error {
   claim if succeeds { overwrites_only(old real, real, folder) }
 
@@ -167,36 +185,58 @@ fn fill_folder(
     source = target.current else continue
     node: Node = match (source.entry.node, stored?.entry.node) {
       (:file(_), _) if not target.is_chosen => continue
-      (:file(location), _) => {
-        file =
-          place_file(edit real, session, Extents.load(session.view, location), previous[i].file)
-        :file(file.store(edit real))
-      }
+      (:file(_), _) => :file(add_file(edit real, session, target, leftovers[i].file, edit moves))
       // Replacing this file would commit its removal, which nobody chose.
       (:folder(_), some(:file(_))) => fail :not_a_folder("{target.route}")
-      (:folder(_), some(existing)) => existing
-      (:folder(wanted), none) => :folder(match previous[i].folder {
-        some(first) => move_folder(edit real, session, first, wanted)
-        none => place_folder(edit real, session, wanted)
-      })
+      (:folder(wanted), some(:folder(first))) => {
+        if first != wanted { moves.put_off.push("{target.route}") }
+        :folder(first)
+      }
+      (:folder(wanted), none) => {
+        first = match leftovers[i].folder {
+          some(left) => move_folder(edit real, session, left, wanted)
+          none => place_folder(edit real, session, wanted)
+        }
+
+        if first != wanted { moves.missed.push((sector_place(wanted), "{target.route}")) }
+        :folder(first)
+      }
     }
 
-    if node is :folder(home) and target.below is some(below) { homes[below] = home }
+    if node is :folder(first) and target.below is some(below) { homes[below] = first }
 
     entry = Entry { name: source.entry.name, node }
-    match stored {
-      some(staying) => {
-        if staying.entry != entry { folders.put(edit real, staying.slot, entry) }
-        is_misordered = is_misordered or is_out_of_order(real, session, staying.slot.sector)
-      }
-      none => newcomers.push(Newcomer { entry, wanted: source.slot })
+    if stored is some(staying) {
+      if staying.entry != entry { folders.put(edit real, staying.slot, entry) }
+      if staying.slot != source.slot { moves.put_off.push("{target.route}") }
+      is_misordered = is_misordered or is_out_of_order(real, session, staying.slot.sector)
+    } else {
+      newcomers.push(Newcomer { route: target.route, entry, wanted: source.slot })
     }
   }
 
   if is_misordered { reorder(edit real, session, folder, source_folder) }
   if not newcomers.is_empty() {
-    place_entries(edit real, session, folder, source_folder, newcomers)
+    place_entries(edit real, session, folder, source_folder, newcomers, edit moves)
   }
+}
+
+// Copies a file of the session to the real volume, and returns what its entry should say there.
+fn add_file(
+  edit real: View,
+  session: Session,
+  target: Target,
+  previous: Extents,
+  edit moves: Moves,
+) -> Location fails Error {
+  placed = place_file(edit real, session, target.file, previous)
+  if placed != target.file {
+    for run in runs_outside(target.file.owned(), placed.owned()) {
+      moves.missed.push((sector_place(run.start), "{target.route}"))
+    }
+  }
+
+  placed.store(edit real)
 }
 
 spec fn is_open_to(view: View, sector: Int, position: Int, names: [Str]) -> Bool {

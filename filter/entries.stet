@@ -7,12 +7,14 @@ import ../fs/bitmap
 import ../fs/chain
 import ../fs/entry { Entry }
 import ../fs/folders { Found, Slot }
+import ../fs/paths { Route }
 import ../fs/view { View }
 import ./placement { take_if_free, take_spares }
 import ./session { Session }
+import ./strays { Moves, slot_place }
 
 // An entry for the real volume, and the slot that the session has for it.
-pub data Newcomer { entry: Entry, wanted: Slot }
+pub data Newcomer { route: read Route, entry: Entry, wanted: Slot }
 
 // Whether an entry of the real volume can stand for the session's where it is. If the session's is
 // somewhere else, it follows, or the overlay would go on holding both places.
@@ -60,6 +62,7 @@ pub fn place_entries(
   folder: Int,
   source: Int,
   newcomers: [Newcomer],
+  edit moves: Moves,
 ) fails Error {
   numbers = folders.sectors_of(real, folder)
   var owned = Set.of(numbers), homeless = List<Newcomer>(), is_misordered = false
@@ -75,6 +78,7 @@ pub fn place_entries(
       is_misordered = is_misordered or is_out_of_order(real, session, wanted.sector)
     } else {
       homeless.push(newcomer)
+      moves.missed.push((slot_place(wanted), "{newcomer.route}"))
     }
   }
 

@@ -12,12 +12,19 @@ import ../fs/layout { Layout }
 import ../fs/paths { Route }
 import ../fs/view { View }
 import ../fs/volume { Freed, Volume }
-import ./changes { Comparison, find_changes, is_in_tree }
+import ./changes { Comparison, find_changes, is_in_tree, keep_unchanged }
 import ./commit { plan_commit }
 import ./journal { has_recovered, is_decided, is_recoverable, restarts_as }
 import ./session { Aim, Session }
+import ./strays { Moves, Strays }
 
-pub type Filter { layout: Layout, overlay: Overlay, kept: KeptPaths, driver_note: Freed? = none }
+pub type Filter {
+  layout: Layout,
+  overlay: Overlay,
+  kept: KeptPaths,
+  strays: Strays = Strays.new(),
+  driver_note: Freed? = none,
+}
   claim @layout.disk_size() <= @overlay.disk.sectors.size
   claim is_recoverable(@real())
   claim if @has_power() { not is_decided(@real()) }
@@ -71,6 +78,7 @@ pub fn Filter.restart(edit self) fails Error {
   claim @overlay.held.is_empty() and has_recovered((old self).real(), @real())
   claim if succeeds { @has_power() }
 
+  @strays = Strays.new()
   @driver_note = none
   recover(@layout, edit @overlay)
   check_volume(@view())
@@ -119,10 +127,8 @@ pub fn Filter.commit_all(edit self, chosen: [Text]) fails Error {
   claim if succeeds { sees_the_same((old self).seen(), @seen()) }
 
   // Wherever the power is cut, a restart finds all of one plan or none of it.
-  claim ((old self).plan(chosen, :staying_small) returns draft
-      and restarts_as(@real(), (old self).planned(draft)))
-    or ((old self).plan(chosen, :fitting_now) returns other
-      and restarts_as(@real(), (old self).planned(other)))
+  claim @has_plan_of(old self, chosen, :staying_small, Map())
+    or @has_plan_of(old self, chosen, :fitting_now, Map())
     or (fails and (identical(self, old self) or restarts_as(@real(), (old self).real())))
 
   @commit_for(chosen, :staying_small) catch :overlay_full | :volume_full {
@@ -187,7 +193,8 @@ fn Filter.first_choice(self, writes: Patch, routes: [Route], is_rename: Bool) ->
   @changes_after(writes, routes, :by_sectors)
 }
 
-// Whether a restart would find all that an earlier filter planned for these paths.
+// Whether a restart would find all that an earlier filter planned for these paths, alone or with
+// the strays that they free.
 spec fn Filter.has_plan_of(
   self,
   earlier: Filter,
@@ -195,7 +202,10 @@ spec fn Filter.has_plan_of(
   aim: Aim,
   pending: Patch,
 ) -> Bool {
-  earlier.plan(chosen, aim, pending) returns draft and restarts_as(@real(), earlier.planned(draft))
+  earlier.plan(chosen, aim, pending) returns plain
+    and (restarts_as(@real(), earlier.planned(plain.draft))
+      or (earlier.plan_with_strays(chosen, pending, plain.moves) returns some(wider)
+        and restarts_as(@real(), earlier.planned(wider.draft))))
 }
 
 fn Filter.commit_for(edit self, chosen: [Text], aim: Aim, pending: Patch = Map()) fails Error {
@@ -203,32 +213,69 @@ fn Filter.commit_for(edit self, chosen: [Text], aim: Aim, pending: Patch = Map()
   claim if fails and @has_power() { identical(self, old self) }
   claim if fails :overlay_full | :volume_full { identical(self, old self) }
   claim if succeeds { sees_the_same((old self).seen_with(pending), @seen()) }
-  claim if (old self).plan(chosen, aim, pending) returns draft {
-    restarts_as(@real(), (old self).planned(draft))
-      or (fails and restarts_as(@real(), (old self).real()))
-  } else {
-    fails and identical(self, old self)
+  claim @has_plan_of(old self, chosen, aim, pending)
+    or (fails and (identical(self, old self) or restarts_as(@real(), (old self).real())))
+
+  var plan = @plan(chosen, aim, pending)
+
+  // Moving strays can take room, and the session may have damaged them. Neither is a reason to
+  // refuse the chosen paths.
+  var is_settled = aim is :staying_small
+  if is_settled {
+    {
+      if @plan_with_strays(chosen, pending, plan.moves) is some(wider) {
+        @carry_out(wider.draft, pending)
+        @strays.update(wider.moves, is_settled)
+        return
+      }
+    } catch :overlay_full | :volume_full | :damaged(_) {
+      is_settled = false
+    }
   }
 
-  draft = @plan(chosen, aim, pending)
-  @carry_out(draft, pending)
+  @carry_out(take plan.draft, pending)
+  @strays.update(take plan.moves, is_settled)
 }
 
-// Returns the sectors of the real volume that a commit has to change.
-fn Filter.plan(self, chosen: [Text], aim: Aim, pending: Patch = Map()) -> Patch fails Error {
+// The sectors of the real volume that a commit has to change, and what that does to its places.
+data Plan { draft: Patch, moves: Moves }
+
+fn Filter.plan(self, chosen: [Text], aim: Aim, pending: Patch = Map()) -> Plan fails Error {
   claim if succeeds { @has_power() }
 
   // It's just what `plan_commit` made of the real volume, so that function's claims are true of it.
   claim before plan_commit(start) { identical(start, @real()) }
   claim if succeeds {
-    any plan_commit(finished) returned _ { identical(finished.draft, result) }
+    any plan_commit(finished) returned _ { identical(finished.draft, result.draft) }
   }
 
   @check_power()
   session = Session.new(@layout, @overlay, aim, pending)
-  var real = @real_view()
-  _ = plan_commit(edit real, session, chosen.map(path => Route.parse_below_root(path)))
-  take real.draft
+  var real = @real_view(), moves = Moves {}
+  _ = plan_commit(edit real, session, chosen.map(path => Route.parse_below_root(path)), edit moves)
+  Plan { draft: take real.draft, moves }
+}
+
+// Plans the chosen paths again, along with the strays that their moves free, and those that these
+// free in turn. It takes only strays that are unchanged, so committing them just moves them.
+// Returns none if there aren't any.
+fn Filter.plan_with_strays(self, chosen: [Text], pending: Patch, moves: Moves) -> Plan?
+    fails Error {
+  var freed = @strays.freed_by(moves)
+  if freed.is_empty() { return none }
+
+  session = Session.new(@layout, @overlay, pending: pending)
+  var paths = copy chosen, tried = Set.of(chosen), wider: Plan? = none
+  loop {
+    untried = freed.filter(path => tried.add(path))
+    unchanged = keep_unchanged(@real_view(), session, untried.map(path => Route.parse(path)))
+    if unchanged.is_empty() { return wider }
+
+    paths += unchanged
+    plan = @plan(paths, :staying_small, pending)
+    freed = @strays.freed_by(plan.moves)
+    wider = plan
+  }
 }
 
 fn Filter.carry_out(edit self, take draft: Patch, pending: Patch) fails Error {
