@@ -82,6 +82,23 @@ test "a folder that was renamed in needs no room once both names are committed" 
   expect kiosk.read_file("sales/new") == sale(3).bytes
 }
 
+test "the first sale fits beside a folder that the installer also made, and removed" {
+  var disk = frozen.format(4096)
+  for name in ["cache", "a", "b", "c"] { disk.write_file(name, "") }
+  disk.make_folder("tmp")
+  disk.remove("tmp")
+
+  var kiosk = Filter.start(disk, 64, kept: ["log"]), expected = tree(disk)
+  kiosk.make_folder("tmp")
+  top_up(edit kiosk)
+  kiosk.append_file("log", sale(1))
+  audit(kiosk)
+
+  kiosk.restart()
+  expected["log"] = sale(1).into_bytes()
+  expect tree(kiosk) == expected
+}
+
 const logs: List<Text> = ["var/log/sales", "var/log/refunds", "var/snacks", "vouchers"]
 const folders: List<Text> = ["", "var", "var/log"]
 
