@@ -2,7 +2,7 @@
 
 import frozen { Filter, Volume }
 import random { Rng }
-import ./audit { audit }
+import ./audit { audit, free_sectors }
 import ./kiosks { filler, sale, tree }
 import ./steps { Step, edit_files, take_step }
 
@@ -179,5 +179,49 @@ test "whatever was renamed in takes sales past a full overlay, once both names a
     expect kiosk.disk().read_file(log) == concat([contents else [], sale(1)])
   }
 
+  audit(kiosk)
+}
+
+test "a kept log can be started, though the junk has the same bytes as the disk's free sectors" (
+  seed: Int,
+) {
+  var rng = random.new(seed), disk = frozen.format([600, 5000][rng.below(2)])
+  disk.write_file("cache", "")
+  for i in 0..rng.below(9) { disk.write_file("{i}", "") }
+  installed = 1 + rng.below(3)
+  for folder in folders[1..installed] { disk.make_folder(folder) }
+
+  var steps = List.filled_by(rng.below(30), _ => random_junk(edit rng, folders, "new"))
+  for folder in reverse folders[installed..] {
+    steps.insert(rng.below(1 + steps.size / 2), :make_folder(folder))
+  }
+
+  for folder in folders[installed..] { steps.push(:make_folder(folder)) }
+
+  // The free sectors are left as if all of that had been done before, and undone.
+  var earlier = copy disk
+  for step in steps {
+    edit_files(edit earlier, step) catch _ {}
+  }
+
+  for number in free_sectors(disk.image()) { disk.write(number, earlier.sectors[number]) }
+
+  var kiosk = Filter.start(disk, 20 + rng.below(20), kept: logs)
+  for step in steps {
+    take_step(edit kiosk, step) catch _ {}
+  }
+
+  for path in rng.sample(logs, logs.size) {
+    var log = ""
+    for number in 0..13 {
+      top_up(edit kiosk)
+      log += sale(number)
+      kiosk.append_file(path, sale(number))
+    }
+
+    expect kiosk.disk().read_file(path) == log.bytes
+  }
+
+  expect tree(kiosk.disk()).all((path, _) => not path.contains("new"))
   audit(kiosk)
 }
