@@ -17,7 +17,7 @@ None.
 11. A file that's removed or shrunk, and at once written back under the same path with its original bytes, returns to its sectors.
 12. Once a kept call has succeeded, a restart keeps its change at the kept paths, and it never carries along a change to anything else.
 13. A kept call that's refused changes neither the running kiosk nor the real volume.
-14. While the volume has room, a kiosk can go on selling into a kept log, however much junk fills the overlay. A log that was renamed in from the real volume can need room until both names are committed.
+14. While the volume has room, a kiosk can start a kept log and go on selling into it, however much junk fills the overlay. What was renamed in from the real volume can need room only until both names are committed.
 15. A folder is removed whole or not at all, and nothing outside it changes.
 16. Every sector that a removed folder and its contents took is free afterward, just as if each had been removed by itself.
 17. While the volume has room, a kiosk that commits each change that it makes can go on all day with a few sectors held, in whichever order it commits the paths.

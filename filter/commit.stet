@@ -72,6 +72,7 @@ pub fn plan_commit(
     fill_folder(edit real, session, folder, batch, leftovers[at], edit homes, edit moves)
   }
 
+  if session.aim is :sparing_overlay { pass_links(edit real, session) }
   drop_unchanged(edit real)
   proof_only(versions)
 }
@@ -87,6 +88,15 @@ pub spec fn has_other_entries_of(view: View, other: View, names: [Str], files: [
             and entry_at(view, number, position) == entry_at(other, number, position))
       }
     }
+  }
+}
+
+// A kept call may link its entry's sector to an uncommitted one that the session reads from a free
+// sector of the disk. Changing that link on the disk too saves holding the sector. It stays free,
+// and gains nothing else.
+fn pass_links(edit real: View, session: Session) {
+  for number in session.relinked() {
+    if not bitmap.is_used(real, number) { real.draft[number] = session.view.sector(number) }
   }
 }
 
@@ -195,7 +205,7 @@ fn fill_folder(
       (:folder(wanted), none) => {
         first = match leftovers[i].folder {
           some(left) => move_folder(edit real, session, left, wanted)
-          none => place_folder(edit real, session, wanted)
+          none => place_folder(edit real, session, wanted, target.is_chosen)
         }
 
         if first != wanted { moves.missed.push((sector_place(wanted), "{target.route}")) }
@@ -211,7 +221,7 @@ fn fill_folder(
       if staying.slot != source.slot { moves.put_off.push("{target.route}") }
       is_misordered = is_misordered or is_out_of_order(real, session, staying.slot.sector)
     } else {
-      newcomers.push(Newcomer { route: target.route, entry, wanted: source.slot })
+      newcomers.push(Newcomer { target, entry, wanted: source.slot })
     }
   }
 

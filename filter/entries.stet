@@ -7,14 +7,14 @@ import ../fs/bitmap
 import ../fs/chain
 import ../fs/entry { Entry }
 import ../fs/folders { Found, Slot }
-import ../fs/paths { Route }
 import ../fs/view { View }
+import ./batches { Target }
 import ./placement { take_if_free, take_spares }
 import ./session { Session }
 import ./strays { Moves, slot_place }
 
 // An entry for the real volume, and the slot that the session has for it.
-pub data Newcomer { route: read Route, entry: Entry, wanted: Slot }
+pub data Newcomer { target: read Target, entry: Entry, wanted: Slot }
 
 // Whether an entry of the real volume can stand for the session's where it is. If the session's is
 // somewhere else, it follows, or the overlay would go on holding both places.
@@ -68,7 +68,8 @@ pub fn place_entries(
   var owned = Set.of(numbers), homeless = List<Newcomer>(), is_misordered = false
   for newcomer in newcomers {
     wanted = newcomer.wanted
-    if not owned.has(wanted.sector) and take_if_free(edit real, wanted.sector) {
+    may_take = newcomer.target.is_chosen or not session.must_spare(wanted.sector)
+    if may_take and not owned.has(wanted.sector) and take_if_free(edit real, wanted.sector) {
       real.draft[wanted.sector] = blank
       owned.add(wanted.sector)
     }
@@ -78,7 +79,7 @@ pub fn place_entries(
       is_misordered = is_misordered or is_out_of_order(real, session, wanted.sector)
     } else {
       homeless.push(newcomer)
-      moves.missed.push((slot_place(wanted), "{newcomer.route}"))
+      moves.missed.push((slot_place(wanted), "{newcomer.target.route}"))
     }
   }
 

@@ -195,7 +195,8 @@ fn keep_earlier_moves(
 }
 
 // Makes an empty folder on the real volume, to stand for one of the session's.
-pub fn place_folder(edit real: View, session: Session, folder: Int) -> Int fails Error {
+pub fn place_folder(edit real: View, session: Session, folder: Int, is_chosen: Bool) -> Int
+    fails Error {
   claim only_takes(old real, real)
   claim if succeeds {
     real.at(result) == blank
@@ -203,7 +204,9 @@ pub fn place_folder(edit real: View, session: Session, folder: Int) -> Int fails
   }
 
   // The session's number can't be trusted until `sectors_of` has checked it.
-  preferred = folders.sectors_of(session.view, folder)
+  var preferred = folders.sectors_of(session.view, folder)
+  if not is_chosen and session.must_spare(folder) { preferred.clear() }
+
   placed = take_sectors(edit real, session, 1, preferred)[0]
   real.draft[placed] = blank
   placed

@@ -1,8 +1,9 @@
 // What a commit needs to know of the running session.
 
 import ../block/overlay { Overlay }
-import ../block/sectors { Patch, Run }
+import ../block/sectors { Patch, Run, blank }
 import ../fs/bitmap
+import ../fs/chain { link_size }
 import ../fs/layout { Layout, bitmap_sector_of }
 import ../fs/view { View }
 
@@ -58,6 +59,21 @@ pub fn Session.reads_from_disk(self, number: Int) -> Bool {
 // Whether setting this sector's bit on the real volume would take room that the overlay may lack.
 pub fn Session.has_costly_bit(self, number: Int) -> Bool {
   @aim is :fitting_now | :sparing_overlay and not @has_changed(bitmap_sector_of(number))
+}
+
+// Whether a new parent folder should do without this sector of the session's, for its entry or as
+// its first. An uncommitted sector isn't held if a free one of the disk happens to have its bytes,
+// and then a version without the other entries would need room.
+pub fn Session.must_spare(self, number: Int) -> Bool {
+  @aim is :sparing_overlay and not @overlay.held.has(number) and @view.disk[number] != blank
+}
+
+// Returns the sectors in which a kept call changes just the link, and which aren't held.
+pub fn Session.relinked(self) -> List<Int> {
+  @view.draft.keys().filter(number => {
+    not @overlay.held.has(number)
+      and @view.draft[number][link_size..] == @view.disk[number][link_size..]
+  })
 }
 
 pub fn Session.cost_of(self, number: Int) -> Cost {
