@@ -93,6 +93,21 @@ test "it can archive receipts, committing each new name first, and a power cut l
   expect_receipts(kiosk, "archive", 0)
 }
 
+test "it can rename a marker over an equal one, with commit_tree or in a kept folder" {
+  var disk = frozen.format(100)
+  for name in ["new", "done"] { disk.write_file(name, "") }
+
+  is_kept = each(false, true)
+  var kiosk = Filter.start(disk, 64, kept: if is_kept { [""] } else { [] })
+  kiosk.rename("new", "done")
+  if not is_kept {
+    for path in ["done", "new"] { kiosk.commit_tree(path) }
+  }
+
+  expect kiosk.overlay_size() == 0
+  expect_all_kept(edit kiosk)
+}
+
 // It has removed 300 folders at once, and committed only the new folder above them.
 fn kiosk_after_clearing(overlay_limit: Size) -> Filter {
   var disk = frozen.format(4096)
