@@ -130,7 +130,7 @@ The tests compare random days with a plain model, and audit the raw bytes after 
 **Checked at run time:** each start and restart checks the real volume's folders and bitmap for damage, including sectors with two owners. It can't detect damage to a file's contents. `remove_tree` checks its folder in the same way. A plan that would change the header or the journal panics before anything is written. Some indexes and sums are checked too.
 
 ## Speed and memory
-bench/main.stet uses a volume of 1 GiB. On one core, appending a sale and committing it took about 5 µs, writing one sector 0.5 µs, and committing 200 MiB under a second. A folder is searched from its start, so committing a file in one of 10,000 took 0.5 ms. `commit_tree` looks at every entry below its path, so there it took 4 ms. It also commits again all that a folder holds, each time, if the folder can't have the session's place, as after a rename whose old name isn't committed. Each append and commit also goes through all of the file's runs. Two logs that grow by turns get a run for each sector, and after 40,000 sales in each, one took 0.3 ms.
+bench/main.stet uses a volume of 1 GiB. On one core, appending a sale and committing it took about 5 µs, writing one sector 0.5 µs, and committing 200 MiB under a second. A folder is searched from its start, so committing a file in one of 10,000 took 0.5 ms. `commit_tree` looks at every entry below its path, so there it took 4 ms. It also commits again each entry that can't have the session's place, as after a rename whose old name isn't committed. Each append and commit also goes through all of the file's runs. Two logs that grow by turns get a run for each sector, and after 40,000 sales in each, one took 0.3 ms.
 
 A kept sale took as long as an append and its commit, and about 15% longer in a folder of 10,000. A new receipt there took 40% longer, and renaming that whole folder between kept paths took 20 s. Writing a kept file of 200 MiB took under a second. A file that was renamed in is compared in full with its copy on each call, until both names are committed.
 

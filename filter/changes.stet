@@ -11,15 +11,14 @@ import ./batches { gather }
 import ./session { Session }
 
 // What one path leads to on the real volume, and in the session. It has moved if the real volume
-// doesn't have the session's entry for it as it is, or for a folder above it.
+// doesn't have the session's entry for it as it is.
 data Sides { stored: Node? = none, current: Node? = none, has_moved: Bool = false }
 
 // What counts as a change.
 pub type Comparison =
   // A path was added, removed or edited.
   | by_contents
-  // That, or it lies somewhere else. A folder that has moved comes with all that it holds, since a
-  // commit can only move one that it has emptied.
+  // That, or it lies somewhere else.
   | by_sectors
 
 // Returns the paths at or below the route that have changed, sorted.
@@ -40,9 +39,7 @@ pub fn find_changes(
   }
 
   if top == Sides {} { fail :missing("{route}") }
-  if comparison is :by_sectors {
-    top.has_moved = top.stored != top.current or can_follow(real, session, route)
-  }
+  if comparison is :by_sectors { top.has_moved = has_moved(real, session, route) }
 
   var changed = List<Text>()
   var visited = Set<Int>()
@@ -81,8 +78,7 @@ pub fn find_changes(
     }
 
     for name, child in children {
-      below = Sides { ..child, has_moved: child.has_moved or sides.has_moved }
-      waiting.push((if path.is_empty() { name } else { "{path}/{name}" }, below))
+      waiting.push((if path.is_empty() { name } else { "{path}/{name}" }, child))
     }
   }
 
@@ -109,18 +105,12 @@ pub spec fn is_in_tree(path: [u8], top: [u8]) -> Bool {
   top.is_empty() or path == top or (path.starts_with(top) and path.get(top.size) == '/')
 }
 
-// Whether the session has a route's entry somewhere else, where no neighbor is in the way.
-fn can_follow(real: View, session: Session, route: Route) -> Bool fails Error {
+// Whether both sides have an entry for a route, but not just the same one in the same place.
+fn has_moved(real: View, session: Session, route: Route) -> Bool fails Error {
   if route.names.is_empty() { return false }
   stored = paths.locate(real, route) else return false
   current = paths.locate(session.view, route) else return false
-
-  slot = current.slot
-  is_blocked = slot != stored.slot
-    and folders.sectors_of(real, stored.folder).has(slot.sector)
-    and not folders.is_slot_vacant(real, slot)
-  not is_blocked
-    and folders.unmatched_slots(session.view, current.folder, real, stored.folder).has(slot)
+  folders.unmatched_slots(session.view, current.folder, real, stored.folder).has(current.slot)
 }
 
 fn has_same_sectors(session: Session, sides: Sides) -> Bool fails Error {
