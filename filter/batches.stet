@@ -7,8 +7,9 @@ import ../fs/folders { Found }
 import ../fs/paths { Route }
 import ../fs/view { View }
 import ../fs/volume { extents_of }
+import ./session { Session }
 
-// A path that was chosen, or that leads to one.
+// A path that was chosen, or a folder above one that may have to be made or moved.
 pub data Target {
   route: Route,
   is_chosen: Bool = false,
@@ -18,6 +19,7 @@ pub data Target {
   file: Extents = Extents {},
   // The position of the batch that has the paths inside it.
   below: Int? = none,
+  is_in_place: Bool = false,
 }
 
 // The targets in one folder, sorted by name, and where that folder begins on each side.
@@ -26,17 +28,20 @@ pub data Batch { targets: List<Target> = [], stored: Int? = none, current: Int? 
 pub spec fn names_in(routes: [Route]) -> [Str] { routes.flat_map(route => route.names) }
 
 // The root's batch comes first, and each other comes after its parent's.
-pub fn gather(real: View, session: View, chosen: [Route]) -> List<Batch> fails Error {
+pub fn gather(real: View, session: Session, chosen: [Route]) -> List<Batch> fails Error {
   from chosen
 
   var batches = group(chosen)
   batches[0].stored = real.layout.root()
   batches[0].current = real.layout.root()
   for at in 0..batches.size {
-    current = batches[at].find_in(session, batches[at].current)
+    current = batches[at].find_in(session.view, batches[at].current)
     for i, found in take current {
       edit target = batches[at].targets[i]
-      if target.is_chosen and found is some(source) { target.file = extents_of(session, source) }
+      if target.is_chosen and found is some(source) {
+        target.file = extents_of(session.view, source)
+      }
+
       target.current = found
     }
 
@@ -46,7 +51,12 @@ pub fn gather(real: View, session: View, chosen: [Route]) -> List<Batch> fails E
       below = batches[at].targets[i].below else continue
       batches[below].stored = folder_of(stored)
       batches[below].current = folder_of(batches[at].targets[i].current)
+      batches[at].targets[i].is_in_place =
+        is_in_place(real, session, stored, batches[at].targets[i].current)
     }
+
+    // Most often, the folders above a path need nothing done.
+    batches[at].targets.retain(target => target.is_chosen or not target.is_in_place)
   }
 
   batches
@@ -54,15 +64,17 @@ pub fn gather(real: View, session: View, chosen: [Route]) -> List<Batch> fails E
 
 fn group(chosen: [Route]) -> List<Batch> {
   var batches: List<Batch> = [Batch {}]
-  for route in chosen.sorted_by(each => each.names[..]) {
+  var sorted = chosen.map(route => route.names[..])
+  sorted.sort()
+  for names in sorted {
     var at = 0
-    for depth, name in route.names {
+    for depth, name in names {
       if batches[at].targets.last()?.route.name() != name {
-        batches[at].targets.push(Target { route: route.prefix(depth + 1) })
+        batches[at].targets.push(Target { route: Route { names: names[..=depth] } })
       }
 
       last = batches[at].targets.size - 1
-      if depth == route.names.size - 1 {
+      if depth == names.size - 1 {
         batches[at].targets[last].is_chosen = true
       } else if batches[at].targets[last].below is some(below) {
         at = below
@@ -80,10 +92,19 @@ fn group(chosen: [Route]) -> List<Batch> {
 // Returns each target's entry in a folder, which may not exist.
 pub fn Batch.find_in(self, view: View, folder: Int?) -> List<Found?> fails Error {
   first = folder else return @targets.map(_ => none)
+  if @targets is [target] { return [folders.find(view, first, target.route.name())] }
   folders.find_each(view, first, @names())
 }
 
 pub fn Batch.names(self) -> List<Str> { @targets.map(target => target.route.name()) }
+
+// Whether both sides have the same entry in the same place.
+fn is_in_place(real: View, session: Session, stored: Found?, current: Found?) -> Bool {
+  (some(one), some(other)) = (stored, current) else return false
+  one.slot == other.slot
+    and one.entry == other.entry
+    and not session.is_out_of_order(real, one.slot.sector)
+}
 
 fn folder_of(found: Found?) -> Int? {
   if found?.entry.node is some(:folder(first)) { first } else { none }

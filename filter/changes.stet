@@ -88,7 +88,7 @@ pub fn find_changes(
 // Returns those of the routes that a restart would leave as they are.
 pub fn keep_unchanged(real: View, session: Session, routes: [Route]) -> List<Text> fails Error {
   var unchanged = List<Text>()
-  for batch in gather(real, session.view, routes) {
+  for batch in gather(real, session, routes) {
     for i, stored in batch.find_in(real, batch.stored) {
       target = batch.targets[i]
       sides = Sides { stored: stored?.entry.node, current: target.current?.entry.node }

@@ -6,7 +6,7 @@
 
 part proofs/commit
 
-import ../block/sectors { Run, runs_outside }
+import ../block/sectors { Run }
 import ../errors { Error }
 import ../fs/bitmap { is_in_use }
 import ../fs/chain { chain_from }
@@ -17,7 +17,7 @@ import ../fs/paths { Route }
 import ../fs/view { View }
 import ../fs/volume
 import ./batches { Batch, Target, gather, names_in }
-import ./entries { Newcomer, can_stay, is_out_of_order, move_folder, place_entries, reorder }
+import ./entries { Newcomer, can_stay, move_folder, place_entries, reorder }
 import ./placement { place_file, place_folder }
 import ./session { Session }
 import ./strays { Moves, sector_place }
@@ -55,7 +55,7 @@ pub fn plan_commit(
 
   claim before volume.release(_, _, route) { chosen.has(route) }
 
-  batches = gather(real, session.view, chosen)
+  batches = gather(real, session, chosen)
   spec var versions = Versions { removed: [], added: [] }
 
   // All old versions go first, since any new one may want their space, as it does after a rename.
@@ -65,8 +65,7 @@ pub fn plan_commit(
   }
 
   // A folder may have moved, or be new, so its parent's batch says where it is.
-  var homes: List<Int?> = List.filled(batches.size, none)
-  homes[0] = real.layout.root()
+  var homes = batches.map(batch => batch.stored)
   for at, batch in batches {
     folder = homes[at] else continue
     fill_folder(edit real, session, folder, batch, leftovers[at], edit homes, edit moves)
@@ -126,6 +125,8 @@ fn clear_folder(
 
   claim if succeeds and batch.stored is some(folder) { overwrites_only(old real, real, folder) }
 
+  if batch.targets.is_empty() { return [] }
+
   var leftovers = List.filled(batch.targets.size, Leftover {}), emptied = Set<Int>()
   for i, found in reverse batch.find_in(real, batch.stored) {
     target = batch.targets[i]
@@ -141,7 +142,7 @@ fn clear_folder(
       leftovers[i].folder = trim_folder(edit real, first, wanted)
     } else if target.is_chosen {
       leftovers[i].file = volume.release(edit real, stored, target.route)
-      moves.freed += runs_outside(leftovers[i].file.owned(), target.file.owned())
+      moves.freed += leftovers[i].file.outside(target.file)
       if stays { continue }
     } else {
       continue
@@ -219,7 +220,7 @@ fn fill_folder(
     if stored is some(staying) {
       if staying.entry != entry { folders.put(edit real, staying.slot, entry) }
       if staying.slot != source.slot { moves.put_off.push("{target.route}") }
-      is_misordered = is_misordered or is_out_of_order(real, session, staying.slot.sector)
+      is_misordered = is_misordered or session.is_out_of_order(real, staying.slot.sector)
     } else {
       newcomers.push(Newcomer { target, entry, wanted: source.slot })
     }
@@ -240,10 +241,8 @@ fn add_file(
   edit moves: Moves,
 ) -> Location fails Error {
   placed = place_file(edit real, session, target.file, previous)
-  if placed != target.file {
-    for run in runs_outside(target.file.owned(), placed.owned()) {
-      moves.missed.push((sector_place(run.start), "{target.route}"))
-    }
+  for run in target.file.outside(placed) {
+    moves.missed.push((sector_place(run.start), "{target.route}"))
   }
 
   placed.store(edit real)

@@ -3,7 +3,6 @@
 
 import ../block/sectors { blank }
 import ../errors { Error }
-import ../fs/bitmap
 import ../fs/chain
 import ../fs/entry { Entry }
 import ../fs/folders { Found, Slot }
@@ -42,19 +41,6 @@ pub fn move_folder(edit real: View, session: Session, first: Int, source: Int) -
   source
 }
 
-// Whether a sector that a folder has on both sides is followed by a different such sector on each.
-// The session may have freed it, and then taken it back for another place in the chain.
-pub fn is_out_of_order(real: View, session: Session, sector: Int) -> Bool {
-  session.aim is :staying_small
-    and next_shared(real, session.view, sector) != next_shared(session.view, real, sector)
-}
-
-fn next_shared(view: View, other: View, sector: Int) -> Int {
-  var at = chain.next(view, sector)
-  while at != chain.no_link and not bitmap.is_used(other, at) { at = chain.next(view, at) }
-  at
-}
-
 // Adds entries to a folder of the real volume, which stands for the session's `source`.
 pub fn place_entries(
   edit real: View,
@@ -76,7 +62,7 @@ pub fn place_entries(
 
     if owned.has(wanted.sector) and folders.is_slot_vacant(real, wanted) {
       folders.put(edit real, wanted, newcomer.entry)
-      is_misordered = is_misordered or is_out_of_order(real, session, wanted.sector)
+      is_misordered = is_misordered or session.is_out_of_order(real, wanted.sector)
     } else {
       homeless.push(newcomer)
       moves.missed.push((slot_place(wanted), "{newcomer.target.route}"))

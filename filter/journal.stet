@@ -141,6 +141,7 @@ pub fn safe_writes(planned: View, session: Session) -> List<Write> fails Error {
   scratch = find_scratch(planned, session, index_size + targets.size)
   pairs = List.filled_by(targets.size, i => (targets[i], scratch[index_size + i]))
 
+  writes.reserve(2 * targets.size + index_size + 2)
   add_copies(edit writes, planned, targets, scratch[index_size..])
   spec staging = writes[fresh.size..]
   index = chain.write_pairs(pairs, scratch[..index_size])

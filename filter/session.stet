@@ -88,6 +88,18 @@ pub fn Session.cost_of(self, number: Int) -> Cost {
   }
 }
 
+// Whether a sector that a folder has on both sides is followed by a different such sector on each.
+// The session may have freed it, and then taken it back for another place in the chain.
+pub fn Session.is_out_of_order(self, real: View, sector: Int) -> Bool {
+  @aim is :staying_small and next_shared(real, @view, sector) != next_shared(@view, real, sector)
+}
+
+fn next_shared(view: View, other: View, sector: Int) -> Int {
+  var at = chain.next(view, sector)
+  while at != chain.no_link and not bitmap.is_used(other, at) { at = chain.next(view, at) }
+  at
+}
+
 // Visits the sectors of a run that differ from the disk's. It searches the run or the overlay,
 // whichever is smaller, so a long log with a short new tail is quick to commit.
 pub fn Session.each_changed(self, run: Run, visit: fn(Int)) {

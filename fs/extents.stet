@@ -1,6 +1,6 @@
 // Where a file's bytes lie, and how to read, write and resize them.
 
-import ../block/sectors { Run, add_run, covers, padded, sector_size }
+import ../block/sectors { Run, add_run, covers, padded, runs_outside, sector_size }
 import ../errors { Error }
 import ./bitmap { Pool, is_in_use }
 import ./chain
@@ -57,6 +57,12 @@ pub fn Extents.owned(self) -> List<Run> {
   claim every number: Int { covers(result, number) == @owns(number) }
 
   @runs + @index.map(Run.of_one)
+}
+
+// Returns the sectors that this file takes up and the other doesn't.
+pub fn Extents.outside(self, other: Extents) -> List<Run> {
+  if @runs == other.runs and @index == other.index { return [] }
+  runs_outside(@owned(), other.owned())
 }
 
 pub fn Extents.release(self, edit view: View) {

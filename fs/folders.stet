@@ -93,8 +93,6 @@ pub fn find(view: View, folder: Int, name: Str) -> Found? fails Error {
 
 // Returns what `find` would for each of some sorted names, in one search.
 pub fn find_each(view: View, folder: Int, names: [Str]) -> List<Found?> fails Error {
-  if names is [name] { return [find(view, folder, name)] }
-
   var found: List<Found?> = names.map(_ => none)
   for sector in sectors_of(view, folder) {
     bytes = view.sector(sector)
