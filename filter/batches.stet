@@ -12,6 +12,7 @@ import ./session { Session }
 // A path that was chosen, or a folder above one that may have to be made or moved.
 pub data Target {
   route: Route,
+  name: Str,
   is_chosen: Bool = false,
   // The session's entry for it.
   current: Found? = none,
@@ -27,9 +28,19 @@ pub data Batch { targets: List<Target> = [], stored: Int? = none, current: Int? 
 
 pub spec fn names_in(routes: [Route]) -> [Str] { routes.flat_map(route => route.names) }
 
+// Whether each target has a name from these routes, and is one of them if it counts as chosen.
+pub spec fn Batch.is_for(self, chosen: [Route]) -> Bool {
+  every target in @targets {
+    names_in(chosen).has(target.name) and (not target.is_chosen or chosen.has(target.route))
+  }
+}
+
 // The root's batch comes first, and each other comes after its parent's.
 pub fn gather(real: View, session: Session, chosen: [Route]) -> List<Batch> fails Error {
   from chosen
+  claim if succeeds {
+    every batch in result { batch.is_for(chosen) }
+  }
 
   var batches = group(chosen)
   batches[0].stored = real.layout.root()
@@ -63,20 +74,28 @@ pub fn gather(real: View, session: Session, chosen: [Route]) -> List<Batch> fail
 }
 
 fn group(chosen: [Route]) -> List<Batch> {
+  claim every batch in result { batch.is_for(chosen) }
+
   var batches: List<Batch> = [Batch {}]
   var sorted = chosen.map(route => route.names[..])
   sorted.sort()
   for names in sorted {
     var at = 0
     for depth, name in names {
-      if batches[at].targets.last()?.route.name() != name {
-        batches[at].targets.push(Target { route: Route { names: names[..=depth] } })
+      // In this order, a chosen folder is met before the paths inside it.
+      is_chosen = depth == names.size - 1
+      if batches[at].targets.last()?.name != name {
+        batches[at].targets.push(Target {
+          route: Route { names: names[..=depth] },
+          name,
+          is_chosen,
+        })
       }
 
+      if is_chosen { break }
+
       last = batches[at].targets.size - 1
-      if depth == names.size - 1 {
-        batches[at].targets[last].is_chosen = true
-      } else if batches[at].targets[last].below is some(below) {
+      if batches[at].targets[last].below is some(below) {
         at = below
       } else {
         batches[at].targets[last].below = batches.size
@@ -91,12 +110,26 @@ fn group(chosen: [Route]) -> List<Batch> {
 
 // Returns each target's entry in a folder, which may not exist.
 pub fn Batch.find_in(self, view: View, folder: Int?) -> List<Found?> fails Error {
+  claim if succeeds {
+    result.size == @targets.size and every i, each in result {
+      if each is some(found) {
+        folder == found.folder and folders.is_found(view, found, @targets[i].name)
+      }
+    }
+  }
+
+  claim if succeeds and folder is some(first) { folders.is_folder(view, first) }
+
   first = folder else return @targets.map(_ => none)
-  if @targets is [target] { return [folders.find(view, first, target.route.name())] }
-  folders.find_each(view, first, @names())
+  if @targets is [target] { return [folders.find(view, first, target.name)] }
+  folders.find_each(view, first, @targets.map(target => target.name))
 }
 
-pub fn Batch.names(self) -> List<Str> { @targets.map(target => target.route.name()) }
+pub spec fn Batch.names(self) -> [Str] {
+  claim every target in @targets { result.has(target.name) }
+
+  @targets.map(target => target.name)
+}
 
 // Whether both sides have the same entry in the same place.
 fn is_in_place(real: View, session: Session, stored: Found?, current: Found?) -> Bool {

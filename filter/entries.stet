@@ -1,19 +1,24 @@
 // Chooses the slots of committed entries, and the order of their folder's sectors. As with data,
 // each goes where the session has it if it can.
 
-import ../block/sectors { blank }
+part proofs/entries
+
 import ../errors { Error }
-import ../fs/chain
+import ../fs/bitmap { is_in_use }
+import ../fs/chain { chain_from }
 import ../fs/entry { Entry }
 import ../fs/folders { Found, Slot }
 import ../fs/view { View }
 import ./batches { Target }
-import ./placement { take_if_free, take_spares }
+import ./neighbors { additions_join, adds_only, entry_is_added, only_relinks, overwrites_only }
+import ./placement { take_blank, take_blank_spare }
 import ./session { Session }
 import ./strays { Moves, slot_place }
 
 // An entry for the real volume, and the slot that the session has for it.
 pub data Newcomer { target: read Target, entry: Entry, wanted: Slot }
+
+pub spec fn names_of(newcomers: [Newcomer]) -> [Str] { newcomers.map(each => each.entry.name[..]) }
 
 // Whether an entry of the real volume can stand for the session's where it is. If the session's is
 // somewhere else, it follows, or the overlay would go on holding both places.
@@ -27,41 +32,58 @@ pub fn can_stay(session: Session, stored: Found, source: Found) -> Bool {
 // Has a real folder that begins at `first` begin where the session's `source` does, if it can, and
 // returns where it then begins. No entry moves, since a folder begins wherever its links do.
 pub fn move_folder(edit real: View, session: Session, first: Int, source: Int) -> Int fails Error {
+  claim if succeeds {
+    adds_only(old real, real, [], [])
+      and overwrites_only(old real, real, chain_from(old real, first))
+  }
+
   if first == source { return first }
 
   numbers = folders.sectors_of(real, first)
   _ = folders.sectors_of(session.view, source)
   if not numbers.has(source) {
-    if not take_if_free(edit real, source) { return first }
-    real.draft[source] = blank
+    if not take_blank(edit real, source) { return first }
   }
 
   rest = numbers.filter(number => number != source)
-  chain.link_all(edit real, in_order(session, source, [source] + rest, added: []))
+  relink(edit real, session, source, [source] + rest, added: [])
   source
 }
 
-// Adds entries to a folder of the real volume, which stands for the session's `source`.
+// Adds entries to a folder of the real volume, which stands for the session's `source`, and puts
+// its sectors in order if they aren't.
 pub fn place_entries(
   edit real: View,
   session: Session,
   folder: Int,
   source: Int,
   newcomers: [Newcomer],
+  was_misordered: Bool,
   edit moves: Moves,
 ) fails Error {
+  claim if succeeds {
+    adds_only(old real, real, names_of(newcomers), [])
+      and overwrites_only(old real, real, chain_from(old real, folder))
+  }
+
   numbers = folders.sectors_of(real, folder)
-  var owned = Set.of(numbers), homeless = List<Newcomer>(), is_misordered = false
+  var owned = Set.of(numbers), homeless = List<Newcomer>(), is_misordered = was_misordered
+  spec names = names_of(newcomers)
   for newcomer in newcomers {
+    invariant has_grown(old real, real, names, numbers, owned)
+    invariant every each in homeless { names.has(each.entry.name) }
+
     wanted = newcomer.wanted
     may_take = newcomer.target.is_chosen or not session.must_spare(wanted.sector)
-    if may_take and not owned.has(wanted.sector) and take_if_free(edit real, wanted.sector) {
-      real.draft[wanted.sector] = blank
+    if may_take and not owned.has(wanted.sector) and take_blank(edit real, wanted.sector) {
       owned.add(wanted.sector)
     }
 
+    prove has_grown(old real, real, names, numbers, owned)
     if owned.has(wanted.sector) and folders.is_slot_vacant(real, wanted) {
+      spec with_room = real
       folders.put(edit real, wanted, newcomer.entry)
+      proof entry_is_added(old real, with_room, real, names, [], wanted, newcomer.entry.name)
       is_misordered = is_misordered or session.is_out_of_order(real, wanted.sector)
     } else {
       homeless.push(newcomer)
@@ -69,22 +91,30 @@ pub fn place_entries(
     }
   }
 
-  if not homeless.is_empty() { place_homeless(edit real, session, edit owned, homeless) }
+  if not homeless.is_empty() {
+    spec (earlier, had) = (real, owned)
+    place_homeless(edit real, session, edit owned, homeless)
+    proof growths_join(old real, earlier, real, names, names_of(homeless), numbers, had, owned)
+  }
+
   if owned.size > numbers.size or is_misordered {
     added = owned.keys()[numbers.size..]
-    chain.link_all(edit real, in_order(session, source, numbers, added))
+    prove every number in numbers + added { owned.has(number) }
+    spec filled = real
+    relink(edit real, session, source, numbers, added)
+    proof relinking_follows(old real, filled, real, names, numbers, owned, numbers + added)
   }
-}
-
-// Links a real folder's sectors in the order of the session's `source`.
-pub fn reorder(edit real: View, session: Session, folder: Int, source: Int) fails Error {
-  chain.link_all(edit real, in_order(session, source, folders.sectors_of(real, folder), added: []))
 }
 
 // Adds the entries that can't have the session's slots. `owned` has the folder's sectors, and gains
 // any that are taken for it.
 fn place_homeless(edit real: View, session: Session, edit owned: Set<Int>, homeless: [Newcomer])
     fails Error {
+  proved require every number in owned { number >= real.layout.root() and is_in_use(real, number) }
+  claim if succeeds {
+    has_grown(old real, real, names_of(homeless), (old owned).keys(), owned)
+  }
+
   // The last of these is filled first.
   var choices: List<Int> = match session.aim {
     // In another of the session's sectors, an entry would displace the next to be put there, and so
@@ -94,34 +124,58 @@ fn place_homeless(edit real: View, session: Session, edit owned: Set<Int>, homel
     :sparing_overlay => []
   }
 
+  spec names = names_of(homeless)
   for newcomer in homeless {
+    invariant has_grown(old real, real, names, (old owned).keys(), owned)
+    invariant every number in choices { owned.has(number) }
+
     // Its own sector differs from the disk's anyway.
     own = newcomer.wanted.sector
     is_own_open = session.aim is :staying_small and owned.has(own)
     beside = if is_own_open { folders.vacant_slot_in(real, own) } else { none }
     slot = beside else pop_until_vacant(real, edit choices) else {
-      sector = take_spares(edit real, session, 1)[0]
-      real.draft[sector] = blank
+      sector = take_blank_spare(edit real, session)
       owned.add(sector)
       choices.push(sector)
       Slot { sector, position: 0 }
     }
 
+    prove has_grown(old real, real, names, (old owned).keys(), owned)
+    spec with_room = real
     folders.put(edit real, slot, newcomer.entry)
+    proof entry_is_added(old real, with_room, real, names, [], slot, newcomer.entry.name)
   }
 }
 
 // Drops the full sectors from the end of a list, and returns a vacant slot in the last that's left.
 fn pop_until_vacant(real: View, edit numbers: List<Int>) -> Slot? {
+  claim every number in numbers { (old numbers).has(number) }
+  claim if result is some(slot) {
+    numbers.has(slot.sector) and folders.is_vacant_at(real, slot.sector, slot.position)
+  }
+
   loop {
     if folders.vacant_slot_in(real, try numbers.last()) is some(slot) { return slot }
     _ = numbers.pop()
   }
 }
 
-// Returns a real folder's sectors, and those that it gains, in the order of the session's `source`,
+// Links a real folder's sectors, and those that it gains, in the order of the session's `source`,
 // so that the two chains match once all of it is committed. The first sector stays first.
+fn relink(edit real: View, session: Session, source: Int, numbers: [Int], added: [Int])
+    fails Error {
+  proved require every number in numbers + added { number >= real.layout.root() }
+  claim if succeeds { only_relinks(old real, real, numbers + added) }
+
+  chain.link_all(edit real, in_order(session, source, numbers, added))
+  proof bitmap.bitmap_is_kept(old real, real)
+}
+
 fn in_order(session: Session, source: Int, numbers: [Int], added: [Int]) -> List<Int> fails Error {
+  claim if succeeds {
+    every number in result { numbers.has(number) or added.has(number) }
+  }
+
   var ranks = Map<Int, Int>()
   for rank, number in folders.sectors_of(session.view, source) { ranks[number] = rank }
 

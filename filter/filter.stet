@@ -213,8 +213,12 @@ fn Filter.commit_for(edit self, chosen: [Text], aim: Aim, pending: Patch = Map()
   claim if fails and @has_power() { identical(self, old self) }
   claim if fails :overlay_full | :volume_full { identical(self, old self) }
   claim if succeeds { sees_the_same((old self).seen_with(pending), @seen()) }
-  claim @has_plan_of(old self, chosen, aim, pending)
-    or (fails and (identical(self, old self) or restarts_as(@real(), (old self).real())))
+  claim if (old self).plan(chosen, aim, pending) returns _ {
+    @has_plan_of(old self, chosen, aim, pending)
+      or (fails and restarts_as(@real(), (old self).real()))
+  } else {
+    fails and identical(self, old self)
+  }
 
   var plan = @plan(chosen, aim, pending)
 
@@ -261,12 +265,22 @@ fn Filter.plan(self, chosen: [Text], aim: Aim, pending: Patch = Map()) -> Plan f
 // Returns none if there aren't any.
 fn Filter.plan_with_strays(self, chosen: [Text], pending: Patch, moves: Moves) -> Plan?
     fails Error {
+  claim before Filter.plan(_, planned) {
+    every path in planned {
+      chosen.has(path) or any keep_unchanged returned listed { listed.has(path) }
+    }
+  }
+
   var freed = @strays.freed_by(moves)
   if freed.is_empty() { return none }
 
   session = Session.new(@layout, @overlay, pending: pending)
   var paths = copy chosen, tried = Set.of(chosen), wider: Plan? = none
   loop {
+    invariant every path in paths {
+      chosen.has(path) or any keep_unchanged returned listed { listed.has(path) }
+    }
+
     untried = freed.filter(path => tried.add(path))
     unchanged = keep_unchanged(@real_view(), session, untried.map(path => Route.parse(path)))
     if unchanged.is_empty() { return wider }

@@ -197,19 +197,40 @@ fn keep_earlier_moves(
 // Makes an empty folder on the real volume, to stand for one of the session's.
 pub fn place_folder(edit real: View, session: Session, folder: Int, is_chosen: Bool) -> Int
     fails Error {
-  claim only_takes(old real, real)
-  claim if succeeds {
-    real.at(result) == blank
-      and every number: Int { is_taken(old real, real, number) == (number == result) }
-  }
+  claim if succeeds { took_blank(old real, real, result) }
 
   // The session's number can't be trusted until `sectors_of` has checked it.
-  var preferred = folders.sectors_of(session.view, folder)
-  if not is_chosen and session.must_spare(folder) { preferred.clear() }
+  _ = folders.sectors_of(session.view, folder)
+  may_take = is_chosen or not session.must_spare(folder)
+  if may_take and take_blank(edit real, folder) {
+    folder
+  } else {
+    take_blank_spare(edit real, session)
+  }
+}
 
-  placed = take_sectors(edit real, session, 1, preferred)[0]
-  real.draft[placed] = blank
-  placed
+// Takes a sector for a folder if it's free, and empties it.
+pub fn take_blank(edit real: View, number: Int) -> Bool {
+  claim if result { took_blank(old real, real, number) } else { identical(real, old real) }
+
+  if not take_if_free(edit real, number) { return false }
+  real.draft[number] = blank
+  true
+}
+
+pub fn take_blank_spare(edit real: View, session: Session) -> Int fails Error {
+  claim if succeeds { took_blank(old real, real, result) }
+
+  spare = take_spares(edit real, session, 1)[0]
+  real.draft[spare] = blank
+  spare
+}
+
+// Whether all that has changed is that this sector was taken, and is blank.
+pub spec fn took_blank(before: View, after: View, sector: Int) -> Bool {
+  only_takes(before, after)
+    and after.at(sector) == blank
+    and every number: Int { is_taken(before, after, number) == (number == sector) }
 }
 
 // Every sector that a commit allocates is taken here.
@@ -224,9 +245,10 @@ fn take_run(edit real: View, run: Run) {
   bitmap.mark(edit real, run, :used)
 }
 
-pub fn take_if_free(edit real: View, number: Int) -> Bool {
+fn take_if_free(edit real: View, number: Int) -> Bool {
   claim only_takes(old real, real)
   claim every at: Int { is_taken(old real, real, at) == (result and at == number) }
+  claim result or identical(real, old real)
 
   if bitmap.is_used(real, number) { return false }
   take_run(edit real, Run.of_one(number))
@@ -256,7 +278,7 @@ spec fn took(before: View, after: View, numbers: [Int]) -> Bool {
 
 // Takes the free sectors that cost the session least. Among equals it takes the last ones first,
 // since a driver fills a volume from the start, and so is slowest to want those.
-pub fn take_spares(edit real: View, session: Session, count: Int) -> List<Int> fails Error {
+fn take_spares(edit real: View, session: Session, count: Int) -> List<Int> fails Error {
   claim only_takes(old real, real)
   claim if succeeds { result.size == count and took(old real, real, result) }
 

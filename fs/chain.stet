@@ -70,6 +70,11 @@ pub fn set_next(edit view: View, number: Int, link: Int) {
 
 // Makes a chain of these sectors, in this order. It writes only those whose links change.
 pub fn link_all(edit view: View, numbers: [Int]) {
+  claim view.has_base_of(old view) and every number: Int {
+    view.at(number)[4..] == (old view).at(number)[4..]
+      and (numbers.has(number) or view.at(number) == (old view).at(number))
+  }
+
   for i, number in numbers {
     link = numbers.get(i + 1) else no_link
     if next(view, number) != link { set_next(edit view, number, link) }

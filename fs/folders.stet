@@ -93,6 +93,12 @@ pub fn find(view: View, folder: Int, name: Str) -> Found? fails Error {
 
 // Returns what `find` would for each of some sorted names, in one search.
 pub fn find_each(view: View, folder: Int, names: [Str]) -> List<Found?> fails Error {
+  claim if succeeds {
+    is_folder(view, folder) and result.size == names.size and every i, each in result {
+      if each is some(found) { found.folder == folder and is_found(view, found, names[i]) }
+    }
+  }
+
   var found: List<Found?> = names.map(_ => none)
   for sector in sectors_of(view, folder) {
     bytes = view.sector(sector)
@@ -122,7 +128,13 @@ fn find_vacant(view: View, folder: Int) -> Slot? fails Error {
   find_slot(view, sectors_of(view, folder), is_vacant)
 }
 
-pub fn vacant_slot_in(view: View, sector: Int) -> Slot? { find_slot(view, [sector], is_vacant) }
+pub fn vacant_slot_in(view: View, sector: Int) -> Slot? {
+  claim if result is some(slot) {
+    slot.sector == sector and is_vacant_at(view, sector, slot.position)
+  }
+
+  find_slot(view, [sector], is_vacant)
+}
 
 pub fn is_slot_vacant(view: View, slot: Slot) -> Bool {
   claim result == is_vacant_at(view, slot.sector, slot.position)
@@ -200,6 +212,7 @@ pub fn create(edit view: View, pool: Pool, wanted: Int?) -> Int fails Error {
 
 pub fn put(edit view: View, slot: Slot, entry: Entry) {
   claim differs_only_in(old view, view, slot.sector)
+  claim chain.link_in(view.at(slot.sector)) == chain.link_in((old view).at(slot.sector))
   claim is_named(entry_at(view, slot.sector, slot.position), entry.name)
   claim every other in 0..4 {
     other == slot.position
@@ -333,14 +346,41 @@ pub fn has_no_entries(view: View, sector: Int) -> Bool {
 
 // Unlinks and frees those of a folder's sectors that `vacate` has emptied, apart from its first.
 pub fn drop_emptied(edit view: View, folder: Int, emptied: Set<Int>) fails Error {
+  proved require every sector in emptied { is_unused(view, sector) }
+  claim if succeeds {
+    is_folder(old view, folder) and has_unlinked(old view, view, folder)
+  }
+
   var last = folder
   for sector in sectors_of(view, folder) {
+    invariant has_unlinked(old view, view, folder)
+    invariant last >= view.layout.root() and chain_from(old view, folder).has(last)
+
     if sector != folder and emptied.has(sector) {
       chain.set_next(edit view, last, chain.next(view, sector))
       release(edit view, sector)
     } else {
       last = sector
     }
+  }
+}
+
+// Whether all that has changed is this folder's links, and that sectors with no entries are free.
+pub spec fn has_unlinked(before: View, after: View, folder: Int) -> Bool {
+  after.has_base_of(before) and every number in before.layout.root()..before.layout.sector_count {
+    if is_in_use(after, number) {
+      is_in_use(before, number)
+        and (chain_from(before, folder).has(number) or after.at(number) == before.at(number))
+        and has_same_entries(before, after, number)
+    } else {
+      not is_in_use(before, number) or is_unused(before, number)
+    }
+  }
+}
+
+pub spec fn has_same_entries(before: View, after: View, sector: Int) -> Bool {
+  every position in 0..4 {
+    entry_at(after, sector, position) == entry_at(before, sector, position)
   }
 }
 

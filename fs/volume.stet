@@ -214,7 +214,7 @@ fn delete_tree(edit view: View, found: Found, folder: Int) fails Error {
 }
 
 // Whether all that has changed is that this file's sectors, or some with no entries, are free.
-spec fn has_freed(before: View, after: View, file: Extents) -> Bool {
+pub spec fn has_freed(before: View, after: View, file: Extents) -> Bool {
   bitmap.only_frees(before, after)
     and every number in before.layout.root()..before.layout.sector_count {
       is_in_use(after, number)
