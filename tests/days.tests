@@ -2,8 +2,8 @@
 
 import frozen { Disk, Filter, Volume }
 import random { Rng }
-import ./audit { audit }
-import ./kiosks { sale, tree }
+import ./audit { audit, spaces }
+import ./kiosks { fill_overlay, sale, tree }
 import ./steps { Step, edit_files }
 
 // Ends a day, and checks that a restart finds all that the kiosk saw.
@@ -200,6 +200,61 @@ test "a folder that's replaced leaves nothing held, though it's committed apart 
 
   rng.shuffle(edit paths)
   for path in paths { kiosk.commit(path) }
+  expect kiosk.overlay_size() == 0
+  expect_all_kept(edit kiosk)
+}
+
+// It has archived a receipt, and committed only the new name. That's a copy on the real volume.
+fn kiosk_with_copy() -> Filter {
+  var disk = frozen.format(100)
+  for folder in ["sales", "archive"] { disk.make_folder(folder) }
+  disk.write_file("sales/0", sale(0))
+
+  var kiosk = Filter.start(disk, 64)
+  kiosk.rename("sales/0", "archive/0")
+  kiosk.commit("archive/0")
+  kiosk
+}
+
+test "freeing a copy's place keeps nothing that was done to it since" {
+  var kiosk = kiosk_with_copy()
+  match each(0..5) {
+    0 => kiosk.write_file("archive/0", sale(1))
+    1 => kiosk.remove("archive/0")
+    2 => kiosk.rename("archive", "moved")
+    3 => {
+      kiosk.remove("archive/0")
+      kiosk.make_folder("archive/0")
+    }
+    else => {
+      // Its folder now leads off the disk.
+      number = spaces(kiosk.disk().image())["archive"].chain[0]
+      var bytes = kiosk.read_sectors(number, 1)
+      bytes.store_le32(0, 9999)
+      kiosk.write_sectors(number, bytes)
+    }
+  }
+
+  kiosk.commit("sales/0")
+  kiosk.restart()
+  expect tree(kiosk).keys().sorted() == ["archive", "archive/0", "sales"]
+  expect kiosk.read_file("archive/0") == sale(0).bytes
+}
+
+test "a copy that there's no room to move doesn't stop the commit, and moves with a later one" {
+  var disk = frozen.format(100)
+  disk.make_folder("old")
+  for name in ["a", "b"] { disk.write_file("old/{name}", name) }
+
+  // Alone in the folder's first sector, new/a would leave that unlike the session's.
+  var kiosk = Filter.start(disk, 10)
+  kiosk.rename("old", "new")
+  kiosk.commit("new/a")
+  fill_overlay(edit kiosk, "cache")
+  kiosk.commit_tree("old")
+
+  kiosk.remove("cache")
+  kiosk.commit("new/b")
   expect kiosk.overlay_size() == 0
   expect_all_kept(edit kiosk)
 }
