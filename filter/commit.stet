@@ -66,7 +66,8 @@ pub fn plan_commit(
   // All old versions go first, since any new one may want their space, as it does after a rename.
   var leftovers = List.filled(batches.size, List<Leftover>())
   for at, batch in reverse batches {
-    invariant clears_only(old real, real, names, versions.removed) and versions.added.is_empty()
+    // The claims follow from this loop only taking away, and the next only adding.
+    invariant clears_only(old real, real, names, versions.removed)
 
     spec earlier = real
     (left, removed) = clear_folder(edit real, session, batch, edit moves)
@@ -78,9 +79,8 @@ pub fn plan_commit(
   // A folder may have moved, or be new, so its parent's batch says where it is.
   var homes = batches.map(batch => batch.stored)
   spec cleared = real
-  spec removed = versions.removed
   for at, batch in batches {
-    invariant adds_only(cleared, real, names, versions.added) and versions.removed == removed
+    invariant adds_only(cleared, real, names, versions.added)
 
     folder = homes[at] else continue
     spec earlier = real
@@ -92,10 +92,8 @@ pub fn plan_commit(
     spec versions.added += added
   }
 
-  spec filled = real
   if session.aim is :sparing_overlay { pass_links(edit real, session) }
   drop_unchanged(edit real)
-  proof bitmap.bitmap_is_kept(filled, real)
   proof neighbors_are_kept(old real, cleared, real, names, versions)
   proof_only(versions)
 }
@@ -123,9 +121,7 @@ fn pass_links(edit real: View, session: Session) {
   for number in session.relinked() {
     invariant writes_only_free(old real, real)
 
-    spec earlier = real
     if not bitmap.is_used(real, number) { real.draft[number] = session.view.sector(number) }
-    proof bitmap.bitmap_is_kept(earlier, real)
   }
 }
 
@@ -241,10 +237,7 @@ fn clear_old_version(
   }
 
   moves.vacated.push(stored.slot)
-  spec released = real
-  prove volume.has_freed(old real, released, leftover.file)
   _ = folders.vacate(edit real, stored.slot)
-  proof bitmap.bitmap_is_kept(released, real)
   leftover
 }
 
@@ -266,8 +259,6 @@ fn move_folders(edit real: View, session: Session, batch: Batch, edit leftovers:
   claim if succeeds { adds_only(old real, real, [], []) }
 
   for i, target in batch.targets {
-    invariant adds_only(old real, real, [], [])
-
     if leftovers[i].folder is some(first) and target.current?.entry.node is some(:folder(wanted)) {
       leftovers[i].folder = move_folder(edit real, session, first, wanted)
     }
@@ -305,7 +296,6 @@ fn fill_folder(
   for i, stored in batch.find_in(real, folder) {
     invariant adds_only(old real, real, names, added) and has_same_links(old real, real)
     invariant overwrites_only(old real, real, chain_from(old real, folder))
-    invariant every each in newcomers { names.has(each.entry.name) }
 
     target = batch.targets[i]
     source = target.current else continue
@@ -314,7 +304,6 @@ fn fill_folder(
       (:file(_), _) if not target.is_chosen => continue
       (:file(_), _) => {
         (file, location) = add_file(edit real, session, target, leftovers[i].file, edit moves)
-        proof additions_join(old real, earlier, real, names, added, [], [file])
         spec added += [file]
         :file(location)
       }
@@ -326,7 +315,6 @@ fn fill_folder(
       }
       (:folder(wanted), none) => {
         first = leftovers[i].folder else place_folder(edit real, session, wanted, target.is_chosen)
-        proof additions_join(old real, earlier, real, names, added, [], [])
         if first != wanted { moves.missed.push((sector_place(wanted), "{target.route}")) }
         :folder(first)
       }

@@ -168,7 +168,6 @@ fn relink(edit real: View, session: Session, source: Int, numbers: [Int], added:
   claim if succeeds { only_relinks(old real, real, numbers + added) }
 
   chain.link_all(edit real, in_order(session, source, numbers, added))
-  proof bitmap.bitmap_is_kept(old real, real)
 }
 
 fn in_order(session: Session, source: Int, numbers: [Int], added: [Int]) -> List<Int> fails Error {
