@@ -1,7 +1,7 @@
 # Notes
 
 ## Open questions
-None.
+- **Does rule 17 cover a large folder's rename, if its paths are committed one at a time in a scattered order?** Taken as only once they're all committed. Until then, each of the folder's sectors that's partly committed is held, as after any uncommitted rename. So such a commit can fail with `:overlay_full`, where the folder's own order or `commit_tree` would fit.
 
 ## Rules that must always hold
 1. After a restart, the volume holds exactly the original files plus the committed changes, which include those of kept calls.
@@ -32,6 +32,7 @@ None.
 - The volume has the package's own file system. It can't read a FAT or NTFS image.
 - A name has 1 to 105 bytes, which is what an entry holds, and can't be `.` or `..`. Names are compared byte for byte, so case and accents matter. Extra slashes in a path are ignored.
 - Committing a path that's in neither the session nor the real volume fails with `:missing`, so that a misspelled log isn't silently lost.
+- For rule 17, replacing a file with an equal one is a change to commit, though `uncommitted` doesn't list it.
 - A commit never removes what wasn't chosen. It's refused if it would remove a folder that still has contents on the real volume, or if a file there stands where a parent folder is needed.
 - Committing only the new name of a renamed file makes a copy, and committing only the old name removes the file. `commit_tree` commits just the name that's inside its folder.
 - If there's no room to move what was replaced by an equal file or folder, `commit_tree` keeps just what `uncommitted` lists, and the rest stays in the overlay.

@@ -44,6 +44,9 @@ A `Filter` and a bare `Disk` both have `read_file`, `write_file`, `append_file`,
 
 `remove` takes a file or an empty folder. `remove_tree` also takes a folder with all that it holds, at any depth, in one step. Only what's held once it's done counts toward the limit, so a kiosk with a full overlay can clear the cache that filled it. Unless its path is kept, a restart undoes it until you commit it, as by `commit_tree(path)`.
 
+## The order of commits
+Commit a change's paths in any order. If you commit a new name before the old one, a power cut between the two can't lose the file. The real volume has a copy meanwhile, since the old name still has the file's place. The commit that frees that place also moves the copy there, so the overlay can drop what it held. A commit may therefore move files and folders that you didn't choose, but it keeps none of their changes.
+
 ## Kept paths
 ```stet
 var kiosk = Filter.start(frozen.format(2048), overlay_limit: 64, kept: ["sales", "downloads"])
@@ -103,13 +106,14 @@ The *driver* is the code behind the calls for files, and a *session* lasts from 
 **Proved of which paths are chosen** (fs/kept.stet, filter/filter.stet, filter/changes.stet)
 - A path is kept just when it begins with all of a listed path's names, and nothing changes the list.
 - A kept call chooses to commit only paths at or below the kept ones that the driver says it named.
+- The only paths that are added to the chosen ones, to be moved, are those that a check returned as unchanged. That the check is right is only tested.
 - The search for changes, which `commit_tree` and `uncommitted` use, returns only paths at or below the one that it's given.
 
-**Proved of a plan** (filter/commit.stet, filter/placement.stet)
-- It leaves a neighbor's entry as it is, and brings none along from the session, even into a new parent folder. This is proved only for a neighbor whose name appears nowhere in the chosen paths. So for a commit of `sales/log`, it covers `sales/junk`, but `app/log` is only tested.
+**Proved of a plan** (filter/commit.stet, filter/entries.stet, filter/placement.stet)
+- It leaves a neighbor's entry as it is, and brings none along from the session, even into a new parent folder. This is proved only for a neighbor whose name appears nowhere in the paths that are chosen or moved. So for a commit of `sales/log`, it covers `sales/junk`, but `app/log` is only tested.
 - A file's data, the list of its runs and a new folder go only in sectors that are marked as free, once the chosen paths' old versions have been freed.
-- Each step that adds or removes an entry overwrites no sector in use but the bitmap's and that folder's.
-- A step that removes an entry frees only that file's sectors, and sectors that read as having no other entry. A neighbor's data can read that way too, so it's only tested that none is freed.
+- Each step that moves a folder, or adds or removes its entries, overwrites no sector that stays in use but the bitmap's and that folder's.
+- A step that removes entries frees only those files' sectors, and sectors that read as having no other entry. A neighbor's data can read that way too, so it's only tested that none is freed.
 
 **Proved of the driver** (fs/volume.stet, fs/check.stet, fs/bitmap.stet, proved.stet)
 - On a `Filter`, a call for files that's refused changes nothing. That includes `remove_tree`.
@@ -120,23 +124,23 @@ The *driver* is the code behind the calls for files, and a *session* lasts from 
 **Only tested**
 - **Paths and files.** That a path is split into the right names and leads to the right entry, that entries and files' runs are read rightly, and that a folder's links reach all of its own entries and no others. The rules above about plans and the driver rely on these.
 - **That a commit has the right changes.** That the plan is made for the paths that you gave, that a committed file has the session's bytes, and that `uncommitted`, `commit_tree` and kept calls find every change.
-- **That a whole commit leaves the rest alone.** That covers its neighbors' data, all that's outside a `commit_tree` or a kept call's paths, and that no sector ends up with two owners.
-- **That valid calls are accepted.** That covers `write_sectors`, when a call fails with `:volume_full`, and that sales go on with a full overlay. REVIEWS.md has a case where they don't.
-- **That the overlay stays small.** Committed changes leave it, a file that's written back returns to its sectors, and an uncommitted removal's cost doesn't grow. REVIEWS.md has a case where it does.
+- **That a whole commit leaves the rest alone.** That covers its neighbors' data, all that's outside a `commit_tree` or a kept call's paths, that a file or a folder that's moved keeps its contents, and that no sector ends up with two owners.
+- **That valid calls are accepted.** That covers `write_sectors`, when a call fails with `:volume_full`, and that sales go on with a full overlay.
+- **That the overlay stays small.** Committed changes leave it in whichever order they're committed, a file that's written back returns to its sectors, and an uncommitted removal's cost doesn't grow.
 - **The rest of the driver.** That covers which paths each call names as kept, which renames and removals are refused above a kept path, and how the search for room is used. It also covers that `remove_tree` stores what it worked out and leaves the same volume as removing each path would, and that committing it removes the whole tree.
 
-The tests compare random days with a plain model, and audit the raw bytes after each step. The days have crowded volumes, two sectors of bitmap, files of over 64 runs, the longest names, kept paths, and a driver that writes one sector at a time. They cut the power in commits, kept calls and restarts, and go on from what's recovered. They accept `:overlay_full` only if a twin with no limit ends up over it, and `:volume_full` only if the step's worst case doesn't fit. Other tests cut the power at each write of a commit and of a restart, and work and commit in corrupted sessions and images.
+The tests compare random days with a plain model, and audit the raw bytes after each step. The days have crowded volumes, two sectors of bitmap, files of over 64 runs, the longest names, kept paths, and a driver that writes one sector at a time. They cut the power in commits, kept calls and restarts, and go on from what's recovered. They accept `:overlay_full` only if a twin with no limit ends up over it, and `:volume_full` only if the step's worst case doesn't fit. Some days commit each path by itself, in any order, and expect nothing to be left held. Other tests cut the power at each write of a commit and of a restart, and work and commit in corrupted sessions and images.
 
 **Checked at run time:** each start and restart checks the real volume's folders and bitmap for damage, including sectors with two owners. It can't detect damage to a file's contents. `remove_tree` checks its folder in the same way. A plan that would change the header or the journal panics before anything is written. Some indexes and sums are checked too.
 
 ## Speed and memory
 bench/main.stet uses a volume of 1 GiB. On one core, appending a sale and committing it took about 5 µs, writing one sector 0.5 µs, and committing 200 MiB under a second. A folder is searched from its start, so committing a file in one of 10,000 took 0.5 ms. `commit_tree` looks at every entry below its path, so there it took 4 ms. It also commits again each entry that can't have the session's place, as after a rename whose old name isn't committed. Each append and commit also goes through all of the file's runs. Two logs that grow by turns get a run for each sector, and after 40,000 sales in each, one took 0.3 ms.
 
-A kept sale took as long as an append and its commit, and about 15% longer in a folder of 10,000. A new receipt there took 40% longer, and renaming that whole folder between kept paths took 20 s. Writing a kept file of 200 MiB took under a second. A file that was renamed in is compared in full with its copy on each call, until both names are committed.
+A kept sale took as long as an append and its commit, and about 15% longer in a folder of 10,000. A new receipt there took 40% longer. Writing a kept file of 200 MiB took under a second. A file that was renamed in is compared in full with its copy on each call, until both names are committed.
 
-`remove_tree` of a folder of 10,000 files took 3 ms. If it's kept or committed, each entry is searched for on the real volume, which took 0.5 s there, 8 s for 30,000 files in one folder, and 5 s for 500,000 in 1,000 folders.
+`remove_tree` of a folder of 10,000 files took 3 ms. A commit searches each folder only a few times, however many of its paths are chosen. In bench/large_folder.stet, renaming a kept folder of 30,000 files took under 0.1 s, and so did removing it. With 500,000 in 1,000 folders, each took under 2 s. Renaming a folder into a kept path copies it, which took 0.2 s for the 30,000 but 16 s for the 500,000, since each file's copy searches the bitmap for room.
 
-The simulated disk is all in memory, so `format` takes the volume's whole size. The limit covers what's held between calls. While a commit runs, it also needs up to about three times the size of what it changes, and a kept call up to five. For a large update, write it to a kept path, in pieces if memory is short, and then rename it and commit the new name.
+The simulated disk is all in memory, so `format` takes the volume's whole size. The limit covers the sectors that are held between calls. Besides those, the filter notes the path of each thing that was committed out of place, until a restart or a commit frees that place. While a commit runs, it also needs up to about three times the size of what it changes, and a kept call up to five. For a large update, write it to a kept path, in pieces if memory is short, and then rename it and commit the new name.
 
 ## Layout
 block/ has the disk and the overlay, fs/ has the file system, and filter/ has the filter, its commits and their journal. Each keeps its longer lemmas in a proofs/ folder. proved.stet has the claims about whole calls for files.

@@ -1,5 +1,7 @@
 # Reviews
 
+Of the bugs below, only the second review's third is still open. The first review's bug 1 is fixed where the new receipts have the old names, and is otherwise a limit in NOTES.md's rule 9.
+
 ## 2027-01-08, of ab07abc
 I found three bugs. None of them loses a committed change or carries along a neighbor's.
 

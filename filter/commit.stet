@@ -1,8 +1,9 @@
 // Works out what has to change on the real volume for some paths to be as the session has them.
 //
 // A sector of a folder or of the bitmap is shared by many files, so it's never copied from the
-// session. The plan starts from the real volume's own, and edits only the chosen paths' entries and
-// bits. All that crosses over is names, sizes and the chosen files' data.
+// session. The plan starts from the real volume's own, and edits only the entries and bits of the
+// chosen paths, and of the folders above them. All that crosses over is names, sizes and the chosen
+// files' data.
 
 part proofs/commit
 
