@@ -164,6 +164,11 @@ fn clear_folder(
     }
   }
 
+  // Each version that it clears is the one with a target's name in this folder.
+  claim before clear_old_version(_, _, target, stored) {
+    batch.stored == stored.folder and folders.is_found(old real, stored, target.name)
+  }
+
   spec var removed = List<Extents>()
   if batch.targets.is_empty() { return ([], proof_only(removed)) }
 
