@@ -1,26 +1,22 @@
 # Notes
 
-## Open questions
-- **Does rule 17 cover a large folder's rename, if its paths are committed one at a time in a scattered order?** Taken as only once they're all committed. Until then, each of the folder's sectors that's partly committed is held, as after any uncommitted rename. So such a commit can fail with `:overlay_full`, where the folder's own order or `commit_tree` would fit.
-
 ## Rules that must always hold
-1. After a restart, the volume holds exactly the original files plus the committed changes, which include those of kept calls.
-2. Committing one file never carries along a neighbor's edits, and never damages a neighbor. Keeping a folder never carries along anything outside it.
-3. A commit that needs an uncommitted parent folder creates only that folder, with none of its other contents.
-4. A commit doesn't change what the running kiosk sees.
-5. The overlay never outgrows its limit, and drops a sector that becomes free or returns to its original bytes.
-6. A write or a commit that's refused changes nothing.
-7. If the power fails during a commit or a kept call, a restart finds all of it or none, even if the power fails again during the restart.
-8. A write or a removal fails with `:overlay_full` only if the sectors that would then be held are over the limit. For a kept call, those are the ones left once its commit is done.
-9. While the volume has room that neither the session nor the real volume uses, an uncommitted removal, shrink or replacement costs a few sectors of overlay, however much the package's own calls write and commit afterward. So a kiosk that commits each sale can sell all day. If a removed tree's folders are made again and committed, each one that still has old contents on the real volume counts as an uncommitted removal of its own, and may cost two sectors until `commit_tree` clears it.
-10. A write that isn't kept fails with `:volume_full` only if that one write would on a bare disk with the session's sectors. A kept one also fails if its commit would.
-11. A file that's removed or shrunk, and at once written back under the same path with its original bytes, returns to its sectors.
-12. Once a kept call has succeeded, a restart keeps its change at the kept paths, and it never carries along a change to anything else.
-13. A kept call that's refused changes neither the running kiosk nor the real volume.
-14. While the volume has room, a kiosk can start a kept log and go on selling into it, however much junk fills the overlay. What was renamed in from the real volume can need room only until both names are committed.
-15. A folder is removed whole or not at all, and nothing outside it changes.
-16. Every sector that a removed folder and its contents took is free afterward, just as if each had been removed by itself.
-17. While the volume has room, a kiosk that commits each change that it makes can go on all day with a few sectors held, in whichever order it commits the paths.
+Tickets cite these by number, so each has the one that it was first given. Rule 12 is now part of 1 and 2, 13 is part of 6, and 16 is part of 15.
+
+- **Rule 1.** After a restart, the volume holds exactly the original files plus the committed changes. Those include each successful kept call's changes at its kept paths.
+- **Rule 2.** Committing one file never carries along a neighbor's edits, and never damages a neighbor. Committing a tree never carries along anything outside it, and a kept call nothing but the kept paths that it names.
+- **Rule 3.** A commit that needs an uncommitted parent folder creates only that folder, with none of its other contents.
+- **Rule 4.** A commit doesn't change what the running kiosk sees.
+- **Rule 5.** The overlay never outgrows its limit, and drops a sector that becomes free or returns to its original bytes.
+- **Rule 6.** A write, a commit or a kept call that's refused changes neither the running kiosk nor the real volume.
+- **Rule 7.** If the power fails during a commit or a kept call, a restart finds all of it or none, even if the power fails again during the restart.
+- **Rule 8.** A write or a removal fails with `:overlay_full` only if the sectors that would then be held are over the limit. For a kept call, those are the ones left once its commit is done.
+- **Rule 9.** While the volume has room that neither the session nor the real volume uses, an uncommitted removal, shrink or replacement costs a few sectors of overlay, however much the package's own calls write and commit afterward. So a kiosk that commits each sale can sell all day. If a removed tree's folders are made again and committed, each one that still has old contents on the real volume counts as an uncommitted removal of its own, and may cost two sectors until `commit_tree` clears it.
+- **Rule 10.** A write that isn't kept fails with `:volume_full` only if that one write would on a bare disk with the session's sectors. A kept one also fails if its commit would.
+- **Rule 11.** A file that's removed or shrunk, and at once written back under the same path with its original bytes, returns to its sectors.
+- **Rule 14.** While the volume has room, a kiosk can start a kept log and go on selling into it, however much junk fills the overlay. What was renamed in from the real volume can need room only until both names are committed.
+- **Rule 15.** A folder is removed whole or not at all, and nothing outside it changes. Every sector that it and its contents took is free afterward, just as if each had been removed by itself.
+- **Rule 17.** While the volume has room, a kiosk that commits each change that it makes can go on all day with a few sectors held, in whichever order it commits the paths. Replacing a file with an equal one is such a change, though `uncommitted` doesn't list it. A renamed folder is the exception: committing its paths one at a time, in a scattered order, can fail with `:overlay_full`, and `commit_tree` is the way to commit it.
 
 ## Other rules
 - A kept call commits its kept paths even if it changes nothing itself, as when it appends no bytes or renames a path to itself.
@@ -32,7 +28,6 @@
 - The volume has the package's own file system. It can't read a FAT or NTFS image.
 - A name has 1 to 105 bytes, which is what an entry holds, and can't be `.` or `..`. Names are compared byte for byte, so case and accents matter. Extra slashes in a path are ignored.
 - Committing a path that's in neither the session nor the real volume fails with `:missing`, so that a misspelled log isn't silently lost.
-- For rule 17, replacing a file with an equal one is a change to commit, though `uncommitted` doesn't list it.
 - A commit never removes what wasn't chosen. It's refused if it would remove a folder that still has contents on the real volume, or if a file there stands where a parent folder is needed.
 - Committing only the new name of a renamed file makes a copy, and committing only the old name removes the file. `commit_tree` commits just the name that's inside its folder.
 - If there's no room to move what was replaced by an equal file or folder, `commit_tree` keeps just what `uncommitted` lists, and the rest stays in the overlay.
