@@ -84,6 +84,22 @@ test "a kept log's parents are made without their junk, and the list outlasts a 
   expect kiosk.read_file("var/log/sales") == concat([sale(1), sale(2)])
 }
 
+test "a kept log can't be started where a file stands for its folder, until that's committed" {
+  var disk = frozen.format(4096)
+  disk.write_file("var", sale(0))
+
+  var kiosk = Filter.start(disk, 64, kept: ["var/log"])
+  kiosk.remove("var")
+  kiosk.make_folder("var")
+  expect kiosk.append_file("var/log", sale(1)) fails :not_a_folder("var")
+  expect kiosk.list("var").is_empty()
+
+  kiosk.commit("var")
+  kiosk.append_file("var/log", sale(1))
+  kiosk.restart()
+  expect kiosk.read_file("var/log") == sale(1).bytes
+}
+
 test "wherever the power is cut, a restart finds all of a kept call or none of it" {
   var ready = kiosk_keeping(["sales"])
   for number in 0..1000 { ready.append_file("sales/log", sale(number)) }
