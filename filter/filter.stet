@@ -1,5 +1,8 @@
 // The write filter. It stands between the driver and the disk, and is given changes only as
-// sectors. The time from one start to the next is a session.
+// sectors. The time from one start to the next is a session. This file has the session's sectors,
+// commits.stet has the calls that commit, and tries.stet chooses their plans.
+
+part commits, tries
 
 import ../block/disk { Disk }
 import ../block/overlay { Overlay }
@@ -13,7 +16,7 @@ import ../fs/paths { Route }
 import ../fs/view { View }
 import ../fs/volume { Freed, Volume }
 import ./changes { Comparison, find_changes, is_in_tree, keep_unchanged }
-import ./commit { plan_commit }
+import ./plan as commit { plan_commit }
 import ./journal { has_recovered, is_decided, is_recoverable, restarts_as }
 import ./session { Aim, Session }
 import ./strays { Moves, Strays }
@@ -106,257 +109,6 @@ fn recover(layout: Layout, edit overlay: Overlay) fails Error {
 // reads, writes and commits fail with :power_lost. Call it while the power is off to cut it again,
 // during that restart or after it. A restart with the power on calls the cut off.
 pub fn Filter.cut_power_after(edit self, bytes: Size) { @overlay.cut_power_after(bytes) }
-
-// Makes the real volume agree with the session about one path: a file's contents, a folder without
-// its contents, or the removal of either. Any folder that the path needs is created, empty.
-pub fn Filter.commit(edit self, path: Str) fails Error {
-  claim before Filter.commit_all(start, chosen) { identical(start, old self) and chosen == [path] }
-  claim if succeeds {
-    any Filter.commit_all(left) returned _ { identical(left, self) }
-  }
-
-  claim if fails and @has_power() { identical(self, old self) }
-
-  @commit_all([path])
-}
-
-// Commits several paths as one change. To commit a rename, give both the old path and the new.
-pub fn Filter.commit_all(edit self, chosen: [Text]) fails Error {
-  // A commit that's refused changes nothing.
-  claim if fails and @has_power() { identical(self, old self) }
-  claim if succeeds { sees_the_same((old self).seen(), @seen()) }
-
-  // Wherever the power is cut, a restart finds all of one plan or none of it.
-  claim @has_plan_of(old self, chosen, :staying_small, Map())
-    or @has_plan_of(old self, chosen, :fitting_now, Map())
-    or (fails and (identical(self, old self) or restarts_as(@real(), (old self).real())))
-
-  @commit_for(chosen, :staying_small) catch :overlay_full | :volume_full {
-    @commit_for(chosen, :fitting_now)
-  }
-}
-
-// Makes the real volume agree with the session at and below a path, as one change. The whole
-// volume's path is "" or "/". What was replaced by an equal file or folder leaves the overlay too.
-pub fn Filter.commit_tree(edit self, path: Str) fails Error {
-  claim if fails and @has_power() { identical(self, old self) }
-  claim if succeeds { sees_the_same((old self).seen(), @seen()) }
-
-  // Wherever the power is cut, a restart finds all of one plan or none of it.
-  claim ((old self).changes(path, :by_sectors) returns chosen
-      and @has_plan_of(old self, chosen, :staying_small, Map()))
-    or ((old self).uncommitted(path) returns changed
-      and (@has_plan_of(old self, changed, :staying_small, Map())
-        or @has_plan_of(old self, changed, :fitting_now, Map())))
-    or (fails and (identical(self, old self) or restarts_as(@real(), (old self).real())))
-
-  // Moving what's equal can take room, and that's no reason to refuse the changes.
-  @commit_for(@changes(path, :by_sectors), :staying_small) catch :overlay_full | :volume_full {
-    @commit_all(@uncommitted(path))
-  }
-}
-
-// Makes a kept call's writes, and commits its kept routes as `commit_tree` would, as one change.
-fn Filter.write_through(edit self, writes: Patch, routes: [Route], is_rename: Bool) fails Error {
-  claim if fails and @has_power() { identical(self, old self) }
-  claim if succeeds { sees_the_same((old self).seen_with(writes), @seen()) }
-
-  // Wherever the power is cut, a restart finds all of one plan or none of it.
-  claim ((old self).first_choice(writes, routes, is_rename) returns first
-      and @has_plan_of(old self, first, :staying_small, writes))
-    or ((old self).changes_after(writes, routes, :by_contents) returns listed
-      and any other: Aim { @has_plan_of(old self, listed, other, writes) })
-    or (fails and (identical(self, old self) or restarts_as(@real(), (old self).real())))
-
-  @check_power()
-  @layout.check_inside(writes)
-  chosen = @first_choice(writes, routes, is_rename)
-  @commit_for(chosen, :staying_small, writes) catch :overlay_full | :volume_full {
-    changed = @changes_after(writes, routes, :by_contents)
-    @commit_for(changed, :staying_small, writes) catch :overlay_full | :volume_full {
-      @commit_for(changed, :fitting_now, writes) catch :overlay_full {
-        @commit_for(changed, :sparing_overlay, writes) catch :volume_full { fail :overlay_full }
-      }
-    }
-  }
-}
-
-// Returns the paths of a kept call's first plan.
-fn Filter.first_choice(self, writes: Patch, routes: [Route], is_rename: Bool) -> List<Text>
-    fails Error {
-  // Only a rename can put a tree where a file was. Searching for one would slow a sale in a large
-  // folder.
-  if not is_rename and routes is [route] and paths.node_at(@real_view(), route) is some(:file(_)) {
-    return ["{route}"]
-  }
-
-  @changes_after(writes, routes, :by_sectors)
-}
-
-// Whether a restart would find all that an earlier filter planned for these paths, alone or with
-// the strays that they free.
-spec fn Filter.has_plan_of(
-  self,
-  earlier: Filter,
-  chosen: [Text],
-  aim: Aim,
-  pending: Patch,
-) -> Bool {
-  earlier.plan(chosen, aim, pending) returns plain
-    and (restarts_as(@real(), earlier.planned(plain.draft))
-      or (earlier.plan_with_strays(chosen, pending, plain.moves) returns some(wider)
-        and restarts_as(@real(), earlier.planned(wider.draft))))
-}
-
-fn Filter.commit_for(edit self, chosen: [Text], aim: Aim, pending: Patch = Map()) fails Error {
-  proved require @is_inside(pending)
-  claim if fails and @has_power() { identical(self, old self) }
-  claim if fails :overlay_full | :volume_full { identical(self, old self) }
-  claim if succeeds { sees_the_same((old self).seen_with(pending), @seen()) }
-  claim if (old self).plan(chosen, aim, pending) returns _ {
-    @has_plan_of(old self, chosen, aim, pending)
-      or (fails and restarts_as(@real(), (old self).real()))
-  } else {
-    fails and identical(self, old self)
-  }
-
-  var plan = @plan(chosen, aim, pending)
-
-  // Moving strays can take room, and the session may have damaged them. Neither is a reason to
-  // refuse the chosen paths.
-  var is_settled = aim is :staying_small
-  if is_settled {
-    {
-      if @plan_with_strays(chosen, pending, plan.moves) is some(wider) {
-        @carry_out(wider.draft, pending)
-        @strays.update(wider.moves, is_settled)
-        return
-      }
-    } catch :overlay_full | :volume_full | :damaged(_) {
-      is_settled = false
-    }
-  }
-
-  @carry_out(take plan.draft, pending)
-  @strays.update(take plan.moves, is_settled)
-}
-
-// The sectors of the real volume that a commit has to change, and what that does to its places.
-data Plan { draft: Patch, moves: Moves }
-
-fn Filter.plan(self, chosen: [Text], aim: Aim, pending: Patch = Map()) -> Plan fails Error {
-  claim if succeeds { @has_power() }
-
-  // It's just what `plan_commit` made of the real volume, so that function's claims are true of it.
-  claim before plan_commit(start) { identical(start, @real()) }
-  claim if succeeds {
-    any plan_commit(finished) returned _ { identical(finished.draft, result.draft) }
-  }
-
-  @check_power()
-  session = Session.new(@layout, @overlay, aim, pending)
-  var real = @real_view(), moves = Moves {}
-  _ = plan_commit(edit real, session, chosen.map(path => Route.parse_below_root(path)), edit moves)
-  Plan { draft: take real.draft, moves }
-}
-
-// Plans the chosen paths again, along with the strays that their moves free, and those that these
-// free in turn. It takes only strays that are unchanged, so committing them just moves them.
-// Returns none if there aren't any.
-fn Filter.plan_with_strays(self, chosen: [Text], pending: Patch, moves: Moves) -> Plan?
-    fails Error {
-  claim before Filter.plan(_, planned) {
-    every path in planned {
-      chosen.has(path) or any keep_unchanged returned listed { listed.has(path) }
-    }
-  }
-
-  var freed = @strays.freed_by(moves)
-  if freed.is_empty() { return none }
-
-  session = Session.new(@layout, @overlay, pending: pending)
-  var paths = copy chosen, tried = Set.of(chosen), wider: Plan? = none
-  loop {
-    invariant every path in paths {
-      chosen.has(path) or any keep_unchanged returned listed { listed.has(path) }
-    }
-
-    untried = freed.filter(path => tried.add(path))
-    unchanged = keep_unchanged(@real_view(), session, untried.map(path => Route.parse(path)))
-    if unchanged.is_empty() { return wider }
-
-    paths += unchanged
-    plan = @plan(paths, :staying_small, pending)
-    freed = @strays.freed_by(plan.moves)
-    wider = plan
-  }
-}
-
-fn Filter.carry_out(edit self, take draft: Patch, pending: Patch) fails Error {
-  require @has_power()
-  proved require @is_inside(pending)
-  claim if fails and @has_power() { identical(self, old self) }
-  claim if fails :overlay_full | :volume_full { identical(self, old self) }
-  claim if succeeds {
-    @has_power() and sees_the_same((old self).seen_with(pending), @seen())
-  }
-
-  claim restarts_as(@real(), (old self).planned(old draft))
-    or (fails and restarts_as(@real(), (old self).real()))
-
-  session = Session.new(@layout, @overlay, pending: pending)
-  writes = journal.safe_writes(View { ..@real_view(), draft }, session)
-  in_use = Set.of(writes.map(write => write.number).filter(number => session.is_using(number)))
-  prove every write in writes {
-    in_use.has(write.number) == is_in_use(@seen_with(pending), write.number)
-  }
-
-  freed = @freed_by(pending)
-  spec before = self
-  @overlay.pass_through(writes, in_use, pending, freed)
-  prove every at in 0..@layout.sector_count {
-    if is_in_use(before.seen_with(pending), at) {
-      @overlay.sector(at) == (pending.get(at) else before.overlay.sector(at))
-    }
-  }
-}
-
-spec fn Filter.planned(self, draft: Patch) -> View { View { ..@real(), draft } }
-
-spec fn sees_the_same(before: View, after: View) -> Bool {
-  every number in 0..before.layout.sector_count {
-    if is_in_use(before, number) { after.at(number) == before.at(number) }
-  }
-}
-
-// Returns the paths at or below this one that a restart would change, sorted.
-pub fn Filter.uncommitted(self, path: Str) -> List<Text> fails Error {
-  @changes(path, :by_contents)
-}
-
-fn Filter.changes(self, path: Str, comparison: Comparison) -> List<Text> fails Error {
-  session = @session()
-  find_changes(@real_view(), session, Route.parse(path), comparison)
-}
-
-// Returns what would have changed at or below these routes, once the writes were made.
-fn Filter.changes_after(self, writes: Patch, routes: [Route], comparison: Comparison) -> List<Text>
-    fails Error {
-  claim if succeeds {
-    every path in result {
-      any route in routes { is_in_tree(path, "{route}") }
-    }
-  }
-
-  session = Session.new(@layout, @overlay, pending: writes)
-  var changed = List<Text>()
-  for route in routes {
-    // A name that's on neither side needs no commit.
-    changed += find_changes(@real_view(), session, route, comparison) catch :missing(_) { continue }
-  }
-
-  changed
-}
 
 // The real volume, which a restart would show.
 pub fn Filter.disk(self) -> read Disk { @overlay.disk }

@@ -1,4 +1,4 @@
-part of commit
+part of plan
 
 // Whether no link has changed in a sector that's in use throughout.
 spec fn has_same_links(before: View, after: View) -> Bool {

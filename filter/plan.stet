@@ -5,7 +5,7 @@
 // chosen paths, and of the folders above them. All that crosses over is names, sizes and the chosen
 // files' data.
 
-part proofs/commit
+part proofs/plan
 
 import ../block/sectors { Run }
 import ../errors { Error }
