@@ -57,22 +57,22 @@ pub fn Filter.commit_tree(edit self, path: Str) fails Error {
 }
 
 // Makes a kept call's writes, and commits its kept routes as `commit_tree` would, as one change.
-fn Filter.write_through(edit self, writes: Patch, routes: [Route], is_rename: Bool) fails Error {
+fn Filter.write_through(edit self, writes: Patch, call: Call) fails Error {
   claim if fails and @has_power() { identical(self, old self) }
   claim if succeeds { sees_the_same((old self).seen_with(writes), @seen()) }
 
   // Wherever the power is cut, a restart finds all of one plan or none of it.
-  claim ((old self).first_choice(writes, routes, is_rename) returns first
+  claim ((old self).first_choice(writes, call) returns first
       and @has_plan_of(old self, first, :staying_small, writes))
-    or ((old self).changes_after(writes, routes, :by_contents) returns listed
+    or ((old self).changes_after(writes, call.routes, :by_contents) returns listed
       and any other: Aim { @has_plan_of(old self, listed, other, writes) })
     or (fails and (identical(self, old self) or restarts_as(@real(), (old self).real())))
 
   @check_power()
   @layout.check_inside(writes)
-  chosen = @first_choice(writes, routes, is_rename)
+  chosen = @first_choice(writes, call)
   @commit_for(chosen, :staying_small, writes) catch :overlay_full | :volume_full {
-    changed = @changes_after(writes, routes, :by_contents)
+    changed = @changes_after(writes, call.routes, :by_contents)
     @commit_for(changed, :staying_small, writes) catch :overlay_full | :volume_full {
       @commit_for(changed, :fitting_now, writes) catch :overlay_full {
         @commit_for(changed, :sparing_overlay, writes) catch :volume_full { fail :overlay_full }

@@ -14,7 +14,7 @@ import ../fs/kept { Keeping, KeptPaths }
 import ../fs/layout { Layout }
 import ../fs/paths { Route }
 import ../fs/view { View }
-import ../fs/volume { Freed, Volume }
+import ../fs/volume { Call, Freed, Volume }
 import ./changes { Comparison, find_changes, is_in_tree, keep_unchanged }
 import ./plan as commit { plan_commit }
 import ./journal { has_recovered, is_decided, is_recoverable, restarts_as }
@@ -175,9 +175,9 @@ pub Filter is Volume {
 
   fn store(edit self, writes: Patch) { @divert(writes) }
 
-  fn store_call(edit self, writes: Patch, named: [Route]) {
+  fn store_call(edit self, writes: Patch, call: Call) {
     // A call that names no kept path is an ordinary write.
-    claim if not any route in named { (old @kept).keeps(route) } {
+    claim if not any route in call.routes { (old @kept).keeps(route) } {
       identical(@overlay.disk, old @overlay.disk) and succeeds == (old self).can_divert(writes)
     } else if succeeds {
       any Filter.write_through(left) returned _ { identical(left, self) }
@@ -189,15 +189,15 @@ pub Filter is Volume {
     // It commits nothing outside the kept paths that it names.
     claim before Filter.commit_for(_, chosen) {
       every path in chosen {
-        any route in named { (old @kept).keeps(route) and is_in_tree(path, "{route}") }
+        any route in call.routes { (old @kept).keeps(route) and is_in_tree(path, "{route}") }
       }
     }
 
-    routes = named.filter(route => @kept.keeping(route) is :kept)
+    routes = call.routes.filter(route => @kept.keeping(route) is :kept)
     if routes.is_empty() {
       @divert(writes)
     } else {
-      @write_through(writes, routes, is_rename: named.size > 1)
+      @write_through(writes, Call { ..call, routes })
     }
   }
 

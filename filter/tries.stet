@@ -3,15 +3,16 @@
 part of filter
 
 // Returns the paths of a kept call's first plan.
-fn Filter.first_choice(self, writes: Patch, routes: [Route], is_rename: Bool) -> List<Text>
-    fails Error {
+fn Filter.first_choice(self, writes: Patch, call: Call) -> List<Text> fails Error {
   // Only a rename can put a tree where a file was. Searching for one would slow a sale in a large
   // folder.
-  if not is_rename and routes is [route] and paths.node_at(@real_view(), route) is some(:file(_)) {
+  if not call.is_rename
+      and call.routes is [route]
+      and paths.node_at(@real_view(), route) is some(:file(_)) {
     return ["{route}"]
   }
 
-  @changes_after(writes, routes, :by_sectors)
+  @changes_after(writes, call.routes, :by_sectors)
 }
 
 // Whether a restart would find all that an earlier filter planned for these paths, alone or with

@@ -24,14 +24,17 @@ pub trait Volume {
   view(self) -> View fails Error
   store(edit self, writes: Patch) fails Error
 
-  // Stores the sectors of a call that named these paths. A filter commits those that it keeps.
-  store_call(edit self, writes: Patch, _named: [Route]) fails Error { @store(writes) }
+  // Stores the sectors of a call for files. A filter commits the kept paths that the call names.
+  store_call(edit self, writes: Patch, _call: Call) fails Error { @store(writes) }
   keeping(self, _route: Route) -> Keeping { :ordinary }
 
   // The driver's note to itself, which a filter keeps from one call to the next.
   last_freed(self) -> read Freed? { none }
   set_last_freed(edit self, take _freed: Freed?) {}
 }
+
+// What a filter is told of a call for files, besides its writes.
+pub data Call { routes: [Route], is_rename: Bool = false }
 
 // Where a file or a folder was before it was removed or shrunk. The real volume can't say, if it
 // was renamed first. This is only a hint, since its sectors may have been taken since.
@@ -58,7 +61,7 @@ pub fn format(sector_count: Int) -> Disk fails Error {
   layout = Layout { sector_count: SectorCount.of(sector_count) else fail :out_of_range }
   var disk = Disk.new(layout.disk_size())
   disk.write(0, layout.header())
-  disk.change([], (edit view) => bitmap.mark(edit view, layout.reserved_area(), :used))
+  disk.store(disk.draft((edit view) => bitmap.mark(edit view, layout.reserved_area(), :used)))
   disk
 }
 
@@ -91,7 +94,7 @@ pub fn Volume.append_file(edit self, path: Str, bytes: [u8]) fails Error {
 pub fn Volume.make_folder(edit self, path: Str) fails Error {
   route = Route.parse_below_root(path)
   freed = @freed_at(route)
-  @change_with_pool([route], (edit view, pool, choice) => {
+  @change_with_pool(Call { routes: [route] }, (edit view, pool, choice) => {
     slot = new_slot(edit view, route, pool, choice, wanted: freed?.slot.sector)
     original = paths.node_at(view.real(), route)
     wanted: Int? = if original is some(:folder(first)) { first } else { none }
@@ -129,7 +132,8 @@ pub fn Volume.rename(edit self, old_path: Str, new_path: Str) fails Error {
   if @keeping(target) is :above_kept { above_kept = new_path }
   if @keeping(source) is :above_kept { above_kept = old_path }
 
-  @change_with_pool([source, target], (edit view, pool, choice) => {
+  call = Call { routes: [source, target], is_rename: true }
+  @change_with_pool(call, (edit view, pool, choice) => {
     moved = paths.locate(view, source) else fail :missing("{source}")
     if moved.entry.is_folder() and above_kept is some(path) { fail :bad_path(path) }
     if target == source { return }
@@ -262,15 +266,15 @@ pub spec fn removes_only(before: View, after: View, found: Found, file: Extents)
 }
 
 // Runs an operation on a draft, and stores what it wrote if it succeeds.
-fn Volume.change(edit self, named: [Route], operation: fn(edit View) fails Error) fails Error {
-  @store_call(@draft(operation), named)
+fn Volume.change(edit self, call: Call, operation: fn(edit View) fails Error) fails Error {
+  @store_call(@draft(operation), call)
 }
 
 // The same, for an operation that allocates. If it doesn't fit in the real volume's free space, all
 // of it is done again as on a bare disk, so that keeping out is never why it's refused.
 fn Volume.change_with_pool(
   edit self,
-  named: [Route],
+  call: Call,
   operation: fn(edit View, Pool, SlotChoice) fails Error,
 ) fails Error {
   pool: Pool = if @view().overlay is none { :any_free } else { :free_on_disk }
@@ -278,11 +282,11 @@ fn Volume.change_with_pool(
     @draft((edit view) => operation(edit view, :any_free, :first_vacant))
   }
 
-  @store_call(writes, named) catch :overlay_full {
-    if not named.any(route => @keeping(route) is :kept) { fail :overlay_full }
+  @store_call(writes, call) catch :overlay_full {
+    if not call.routes.any(route => @keeping(route) is :kept) { fail :overlay_full }
 
     // Among uncommitted entries, a kept one can leave a sector that differs on the two sides.
-    @change(named, (edit view) => operation(edit view, pool, :own_sector)) catch :volume_full {
+    @change(call, (edit view) => operation(edit view, pool, :own_sector)) catch :volume_full {
       fail :overlay_full
     }
   }
@@ -298,7 +302,7 @@ fn Volume.edit_file(edit self, path: Str, bytes: [u8], offset_in: fn(Extents) ->
   route = Route.parse_below_root(path)
   freed = @freed_at(route)
   var shrunk: Freed? = none
-  @change_with_pool([route], (edit view, pool, choice) => {
+  @change_with_pool(Call { routes: [route] }, (edit view, pool, choice) => {
     var (slot, file) = match paths.locate(view, route) {
       some(found) => (found.slot, load_file(view, found, route))
       none => {
@@ -331,7 +335,7 @@ fn Volume.edit_file(edit self, path: Str, bytes: [u8], offset_in: fn(Extents) ->
 fn Volume.remove_by(edit self, route: Route, removal: fn(edit View, Found) fails Error)
     fails Error {
   var freed: Freed? = none
-  @change([route], (edit view) => {
+  @change(Call { routes: [route] }, (edit view) => {
     found = paths.locate(view, route) else fail :missing("{route}")
     freed = Freed { path: "{route}", slot: found.slot, file: extents_of(view, found) }
     removal(edit view, found)
