@@ -25,15 +25,9 @@ pub fn Filter.commit_all(edit self, chosen: [Text]) fails Error {
   // A commit that's refused changes nothing.
   claim if fails and @has_power() { identical(self, old self) }
   claim if succeeds { sees_the_same((old self).seen(), @seen()) }
+  claim @has_all_or_none(old self, :paths(chosen), Map(), succeeds)
 
-  // Wherever the power is cut, a restart finds all of one plan or none of it.
-  claim @has_plan_of(old self, chosen, :staying_small, Map())
-    or @has_plan_of(old self, chosen, :fitting_now, Map())
-    or (fails and (identical(self, old self) or restarts_as(@real(), (old self).real())))
-
-  @commit_for(chosen, :staying_small) catch :overlay_full | :volume_full {
-    @commit_for(chosen, :fitting_now)
-  }
+  @commit_first_fit(:paths(chosen))
 }
 
 // Makes the real volume agree with the session at and below a path, as one change. The whole
@@ -41,44 +35,20 @@ pub fn Filter.commit_all(edit self, chosen: [Text]) fails Error {
 pub fn Filter.commit_tree(edit self, path: Str) fails Error {
   claim if fails and @has_power() { identical(self, old self) }
   claim if succeeds { sees_the_same((old self).seen(), @seen()) }
+  claim @has_all_or_none(old self, :tree(path), Map(), succeeds)
 
-  // Wherever the power is cut, a restart finds all of one plan or none of it.
-  claim ((old self).changes(path, :by_sectors) returns chosen
-      and @has_plan_of(old self, chosen, :staying_small, Map()))
-    or ((old self).uncommitted(path) returns changed
-      and (@has_plan_of(old self, changed, :staying_small, Map())
-        or @has_plan_of(old self, changed, :fitting_now, Map())))
-    or (fails and (identical(self, old self) or restarts_as(@real(), (old self).real())))
-
-  // Moving what's equal can take room, and that's no reason to refuse the changes.
-  @commit_for(@changes(path, :by_sectors), :staying_small) catch :overlay_full | :volume_full {
-    @commit_all(@uncommitted(path))
-  }
+  @commit_first_fit(:tree(path))
 }
 
 // Makes a kept call's writes, and commits its kept routes as `commit_tree` would, as one change.
 fn Filter.write_through(edit self, writes: Patch, call: Call) fails Error {
   claim if fails and @has_power() { identical(self, old self) }
   claim if succeeds { sees_the_same((old self).seen_with(writes), @seen()) }
-
-  // Wherever the power is cut, a restart finds all of one plan or none of it.
-  claim ((old self).first_choice(writes, call) returns first
-      and @has_plan_of(old self, first, :staying_small, writes))
-    or ((old self).changes_after(writes, call.routes, :by_contents) returns listed
-      and any other: Aim { @has_plan_of(old self, listed, other, writes) })
-    or (fails and (identical(self, old self) or restarts_as(@real(), (old self).real())))
+  claim @has_all_or_none(old self, :kept_call(call), writes, succeeds)
 
   @check_power()
   @layout.check_inside(writes)
-  chosen = @first_choice(writes, call)
-  @commit_for(chosen, :staying_small, writes) catch :overlay_full | :volume_full {
-    changed = @changes_after(writes, call.routes, :by_contents)
-    @commit_for(changed, :staying_small, writes) catch :overlay_full | :volume_full {
-      @commit_for(changed, :fitting_now, writes) catch :overlay_full {
-        @commit_for(changed, :sparing_overlay, writes) catch :volume_full { fail :overlay_full }
-      }
-    }
-  }
+  @commit_first_fit(:kept_call(call), writes)
 }
 
 fn Filter.carry_out(edit self, take draft: Patch, pending: Patch) fails Error {

@@ -1,18 +1,85 @@
-// Chooses the plan for a commit.
+// Chooses the plan for a commit. The plan that leaves least in the overlay can need room that isn't
+// there, so a commit has several tries. It carries out the first that fits, and one that doesn't
+// changes nothing. In order, they are:
+//
+// 1. For a tree or a kept call, all that has changed or just lies somewhere else, :staying_small.
+// 2. The paths that were given, or else only those that have changed, :staying_small.
+// 3. The same paths, :fitting_now.
+// 4. For a kept call that the overlay refused, the same paths, :sparing_overlay.
+// 5. If the overlay refuses that too, the driver makes the call again with a sector of its own for
+//    the new entry, and the tries start over. That's `store_or_redo`, in fs/volume.stet.
+//
+// Each of the first two is tried with the strays that it frees, and then without them.
 
 part of filter
 
-// Returns the paths of a kept call's first plan.
-fn Filter.first_choice(self, writes: Patch, call: Call) -> List<Text> fails Error {
-  // Only a rename can put a tree where a file was. Searching for one would slow a sale in a large
-  // folder.
-  if not call.is_rename
-      and call.routes is [route]
-      and paths.node_at(@real_view(), route) is some(:file(_)) {
-    return ["{route}"]
+// What a commit was asked for. A kept call has only its kept routes here.
+type Request = paths([Text]) | tree(Str) | kept_call(Call)
+
+// Goes through tries 1 to 4. `pending` has a kept call's writes.
+fn Filter.commit_first_fit(edit self, request: Request, pending: Patch = Map()) fails Error {
+  proved require @is_inside(pending)
+  claim if fails and @has_power() { identical(self, old self) }
+  claim if succeeds { sees_the_same((old self).seen_with(pending), @seen()) }
+  claim @has_all_or_none(old self, request, pending, succeeds)
+
+  if @widest_choice(request, pending) is some(widest) {
+    if @try_commit(widest, :staying_small, pending) { return }
   }
 
-  @changes_after(writes, call.routes, :by_sectors)
+  needed = @needed_choice(request, pending)
+  if @try_commit(needed, :staying_small, pending) { return }
+
+  @commit_for(needed, :fitting_now, pending) catch :overlay_full {
+    // This only spends the volume to spare the overlay. If the volume has nothing to spend, it's
+    // still the overlay that stopped the call, so that's the error.
+    if request is :kept_call(_) and @try_commit(needed, :sparing_overlay, pending) { return }
+    fail :overlay_full
+  }
+}
+
+// Returns the paths of the first try, if the request has one. They include what was replaced by an
+// equal file or folder, so that it leaves the overlay too.
+fn Filter.widest_choice(self, request: Request, pending: Patch) -> List<Text>? fails Error {
+  match request {
+    :paths(_) => none
+    :tree(path) => @changes(path, :by_sectors)
+    // Only a rename can put a tree where a file was. Searching for one would slow a sale in a large
+    // folder.
+    :kept_call(Call { routes: [route], is_rename: false }) if @has_real_file(route) => ["{route}"]
+    :kept_call(call) => @changes_after(pending, call.routes, :by_sectors)
+  }
+}
+
+// Returns the paths of the later tries, which the request can't do without.
+fn Filter.needed_choice(self, request: Request, pending: Patch) -> List<Text> fails Error {
+  match request {
+    :paths(chosen) => chosen
+    :tree(path) => @changes(path, :by_contents)
+    :kept_call(call) => @changes_after(pending, call.routes, :by_contents)
+  }
+}
+
+fn Filter.has_real_file(self, route: Route) -> Bool fails Error {
+  paths.node_at(@real_view(), route) is some(:file(_))
+}
+
+// Whether a restart would find all of one try's plan, or else none of a commit that didn't finish.
+// That has to be so wherever the power is cut.
+spec fn Filter.has_all_or_none(
+  self,
+  earlier: Filter,
+  request: Request,
+  pending: Patch,
+  is_finished: Bool,
+) -> Bool {
+  (earlier.widest_choice(request, pending) returns some(widest)
+      and @has_plan_of(earlier, widest, :staying_small, pending))
+    or (earlier.needed_choice(request, pending) returns needed
+      and (@has_plan_of(earlier, needed, :staying_small, pending)
+        or @has_plan_of(earlier, needed, :fitting_now, pending)
+        or (request is :kept_call(_) and @has_plan_of(earlier, needed, :sparing_overlay, pending))))
+    or (not is_finished and (identical(self, earlier) or restarts_as(@real(), earlier.real())))
 }
 
 // Whether a restart would find all that an earlier filter planned for these paths, alone or with
@@ -30,7 +97,15 @@ spec fn Filter.has_plan_of(
         and restarts_as(@real(), earlier.planned(wider.draft))))
 }
 
-fn Filter.commit_for(edit self, chosen: [Text], aim: Aim, pending: Patch = Map()) fails Error {
+// Makes one try, and returns whether there was room for it.
+fn Filter.try_commit(edit self, chosen: [Text], aim: Aim, pending: Patch) -> Bool fails Error {
+  proved require @is_inside(pending)
+
+  @commit_for(chosen, aim, pending) catch :overlay_full | :volume_full { return false }
+  true
+}
+
+fn Filter.commit_for(edit self, chosen: [Text], aim: Aim, pending: Patch) fails Error {
   proved require @is_inside(pending)
   claim if fails and @has_power() { identical(self, old self) }
   claim if fails :overlay_full | :volume_full { identical(self, old self) }
@@ -66,7 +141,7 @@ fn Filter.commit_for(edit self, chosen: [Text], aim: Aim, pending: Patch = Map()
 // The sectors of the real volume that a commit has to change, and what that does to its places.
 data Plan { draft: Patch, moves: Moves }
 
-fn Filter.plan(self, chosen: [Text], aim: Aim, pending: Patch = Map()) -> Plan fails Error {
+fn Filter.plan(self, chosen: [Text], aim: Aim, pending: Patch) -> Plan fails Error {
   claim if succeeds { @has_power() }
 
   // It's just what `plan_commit` made of the real volume, so that function's claims are true of it.

@@ -282,13 +282,24 @@ fn Volume.change_with_pool(
     @draft((edit view) => operation(edit view, :any_free, :first_vacant))
   }
 
+  @store_or_redo(writes, call, (edit view) => operation(edit view, pool, :own_sector))
+}
+
+// Stores a call's writes. Among uncommitted entries, a kept one can leave a sector that differs on
+// the two sides, so a kept call that the overlay refuses is redone with a sector of its own for its
+// entry. This is the last of the tries that filter/tries.stet lists.
+fn Volume.store_or_redo(
+  edit self,
+  writes: Patch,
+  call: Call,
+  in_own_sector: fn(edit View) fails Error,
+) fails Error {
   @store_call(writes, call) catch :overlay_full {
     if not call.routes.any(route => @keeping(route) is :kept) { fail :overlay_full }
 
-    // Among uncommitted entries, a kept one can leave a sector that differs on the two sides.
-    @change(call, (edit view) => operation(edit view, pool, :own_sector)) catch :volume_full {
-      fail :overlay_full
-    }
+    // The sector is only wanted to spare the overlay. If the volume doesn't have it, it's still the
+    // overlay that stopped the call, so that's the error.
+    @change(call, in_own_sector) catch :volume_full { fail :overlay_full }
   }
 }
 
