@@ -34,13 +34,23 @@ pub fn Strays.freed_by(self, moves: Moves) -> List<Text> {
   @due.keys() + @places_in(moves).filter_map(place => @waiting.get(place))
 }
 
-// Notes a plan that has been carried out. It's settled if it moved the strays that it freed.
-pub fn Strays.update(edit self, take moves: Moves, is_settled: Bool) {
-  if is_settled { @due.clear() }
+// Notes a plan that has been carried out, and that moved every stray that it could.
+pub fn Strays.settle(edit self, take moves: Moves) {
+  @due.clear()
+  for place in @places_in(moves) { _ = @waiting.remove(place) }
+  @add_new(moves)
+}
+
+// Notes a plan that has been carried out without the strays that it freed, which are now due.
+pub fn Strays.put_off(edit self, take moves: Moves) {
   for place in @places_in(moves) {
-    if @waiting.remove(place) is some(path) and not is_settled { @due.add(path) }
+    if @waiting.remove(place) is some(path) { @due.add(path) }
   }
 
+  @add_new(moves)
+}
+
+fn Strays.add_new(edit self, take moves: Moves) {
   @due.extend(moves.put_off)
   for (place, path) in take moves.missed { _ = @waiting.put(place, path) }
 }

@@ -118,24 +118,42 @@ fn Filter.commit_for(edit self, chosen: [Text], aim: Aim, pending: Patch) fails 
   }
 
   var plan = @plan(chosen, aim, pending)
+  stray_try = if aim is :staying_small {
+    @try_strays(chosen, pending, plan.moves)
+  } else {
+    :not_now
+  }
+
+  if stray_try is :committed { return }
+
+  @carry_out(take plan.draft, pending)
+  if stray_try is :none_to_move {
+    @strays.settle(take plan.moves)
+  } else {
+    @strays.put_off(take plan.moves)
+  }
+}
+
+// What came of trying to commit the chosen paths along with the strays that they free. Only the
+// first has changed anything.
+type StrayTry = committed | none_to_move | not_now
+
+fn Filter.try_strays(edit self, chosen: [Text], pending: Patch, moves: Moves) -> StrayTry
+    fails Error {
+  require @has_power()
+  proved require @is_inside(pending)
 
   // Moving strays can take room, and the session may have damaged them. Neither is a reason to
   // refuse the chosen paths.
-  var is_settled = aim is :staying_small
-  if is_settled {
-    {
-      if @plan_with_strays(chosen, pending, plan.moves) is some(wider) {
-        @carry_out(wider.draft, pending)
-        @strays.update(wider.moves, is_settled)
-        return
-      }
-    } catch :overlay_full | :volume_full | :damaged(_) {
-      is_settled = false
-    }
+  {
+    var wider = @plan_with_strays(chosen, pending, moves) else return :none_to_move
+    @carry_out(take wider.draft, pending)
+    @strays.settle(take wider.moves)
+  } catch :overlay_full | :volume_full | :damaged(_) {
+    return :not_now
   }
 
-  @carry_out(take plan.draft, pending)
-  @strays.update(take plan.moves, is_settled)
+  :committed
 }
 
 // The sectors of the real volume that a commit has to change, and what that does to its places.
