@@ -109,7 +109,7 @@ The *driver* is the code behind the calls for files, and a *session* lasts from 
 - The only paths that are added to the chosen ones, to be moved, are those that a check returned as unchanged. That the check is right is only tested.
 - The search for changes, which `commit_tree` and `uncommitted` use, returns only paths at or below the one that it's given.
 
-**Proved of a plan** (filter/plan.stet, filter/entries.stet, filter/placement.stet)
+**Proved of a plan** (filter/plan.stet and its parts, filter/entries.stet, filter/placement.stet)
 - It leaves a neighbor's entry as it is, and brings none along from the session, even into a new parent folder. This is proved only for a neighbor whose name appears nowhere in the paths that are chosen or moved. So for a commit of `sales/log`, it covers `sales/junk`, but `app/log` is only tested.
 - A file's data, the list of its runs and a new folder go only in sectors that are marked as free, once the chosen paths' old versions have been freed.
 - Each step that moves a folder, or adds or removes its entries, overwrites no sector that stays in use but the bitmap's and that folder's.

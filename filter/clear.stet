@@ -1,0 +1,120 @@
+// The first half of a plan, which takes the old versions off the real volume.
+
+part of plan
+
+// What a path's new version may take over from its old one: a file's sectors, which have been
+// freed, or the first sector of a folder that has been taken out of its parent.
+data Leftover { file: Extents = Extents {}, folder: Int? = none }
+
+// Removes what the real volume has at a batch's targets, apart from the entries that can stay.
+fn clear_folder(
+  edit real: View,
+  session: Session,
+  batch: Batch,
+  edit moves: Moves,
+) -> (List<Leftover>, ProofOnly<List<Extents>>) fails Error {
+  claim if succeeds { clears_only(old real, real, batch.names(), result.1) }
+  claim if succeeds and batch.stored is some(folder) {
+    overwrites_only(old real, real, chain_from(old real, folder))
+  }
+
+  claim if succeeds {
+    every file in result.1 {
+      any clear_old_version returned each { each.file == file }
+    }
+  }
+
+  // Each version that it clears is the one with a target's name in this folder.
+  claim before clear_old_version(_, _, target, stored) {
+    batch.stored == stored.folder and folders.is_found(old real, stored, target.name)
+  }
+
+  spec var removed = List<Extents>()
+  if batch.targets.is_empty() { return ([], proof_only(removed)) }
+
+  var leftovers = List.filled(batch.targets.size, Leftover {})
+  earlier_count = moves.vacated.size
+  spec names = batch.names()
+  for i, found in reverse batch.find_in(real, batch.stored) {
+    invariant clears_only(old real, real, names, removed) and has_same_links(old real, real)
+    invariant if batch.stored is some(folder) {
+      overwrites_only(old real, real, chain_from(old real, folder))
+    }
+
+    target = batch.targets[i]
+    stored = found else {
+      if target.is_chosen and target.current is none { fail :missing("{target.route}") }
+      continue
+    }
+
+    prove names.has(target.name)
+      and is_open_to(old real, stored.slot.sector, stored.slot.position, names)
+    spec earlier = real
+    leftovers[i] = clear_old_version(edit real, session, target, stored, edit moves)
+    proof entry_is_cleared(old real, earlier, real, names, removed, stored.slot, leftovers[i].file)
+    spec removed += [leftovers[i].file]
+  }
+
+  touched = moves.vacated[earlier_count..].map(slot => slot.sector)
+  emptied = Set.of(touched.filter(sector => folders.has_no_entries(real, sector)))
+  if not emptied.is_empty() and batch.stored is some(folder) {
+    spec vacated = real
+    folders.drop_emptied(edit real, folder, emptied)
+    proof folders.links_are_kept(old real, vacated, folder)
+    proof removals_join(old real, vacated, real, names, removed, [], [])
+    moves.freed += emptied.keys().map(Run.of_one)
+  }
+
+  (leftovers, proof_only(removed))
+}
+
+// Removes a target's old version. If its entry can stay, a folder is left alone, and a file keeps
+// just the entry.
+fn clear_old_version(
+  edit real: View,
+  session: Session,
+  target: Target,
+  stored: Found,
+  edit moves: Moves,
+) -> Leftover fails Error {
+  proved require stored.slot.sector >= real.layout.root()
+  claim if succeeds { takes_out_only(old real, real, stored.slot, result.file) }
+  claim if succeeds {
+    result.file == Extents {}
+      or (volume.extents_of(old real, stored) returns file and result.file == file)
+  }
+
+  var leftover = Leftover {}
+  stays = target.current is some(source) and can_stay(session, stored, source)
+  if (stored.entry.node, target.current?.entry.node) is (:folder(first), some(:folder(wanted))) {
+    // Moving it keeps no change, so it needn't have been chosen.
+    if not stays { leftover.folder = trim_folder(edit real, first, wanted) }
+  } else if target.is_chosen {
+    leftover.file = volume.release(edit real, stored, target.route)
+    moves.freed += leftover.file.outside(target.file)
+  } else {
+    return leftover
+  }
+
+  if stays { return leftover }
+
+  if stored.entry.node is :folder(first) and leftover.folder != first {
+    moves.freed.push(Run.of_one(first))
+  }
+
+  moves.vacated.push(stored.slot)
+  _ = folders.vacate(edit real, stored.slot)
+  leftover
+}
+
+// Frees a folder's first sector if that's empty, and isn't the one that the session has. Returns
+// the first that's left.
+fn trim_folder(edit real: View, first: Int, wanted: Int) -> Int? {
+  claim volume.has_freed(old real, real, Extents {})
+
+  if first == wanted or not folders.has_no_entries(real, first) { return first }
+
+  next = chain.next(real, first)
+  folders.release(edit real, first)
+  if next == chain.no_link { none } else { next }
+}

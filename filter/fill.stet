@@ -1,0 +1,124 @@
+// The second half of a plan, which adds the session's versions to the real volume.
+
+part of plan
+
+// Moves the folders that `clear_folder` took out of their parent, and notes where they now begin.
+fn move_folders(edit real: View, session: Session, batch: Batch, edit leftovers: [Leftover])
+    fails Error {
+  claim if succeeds { adds_only(old real, real, [], []) }
+
+  for i, target in batch.targets {
+    if leftovers[i].folder is some(first) and target.current?.entry.node is some(:folder(wanted)) {
+      leftovers[i].folder = move_folder(edit real, session, first, wanted)
+    }
+  }
+}
+
+// Adds what the session has at a batch's chosen paths to a real folder, and the folders that lead
+// to others. It notes in `homes` where those are.
+fn fill_folder(
+  edit real: View,
+  session: Session,
+  folder: Int,
+  batch: Batch,
+  leftovers: [Leftover],
+  edit homes: List<Int?>,
+  edit moves: Moves,
+) -> ProofOnly<List<Extents>> fails Error {
+  claim if succeeds {
+    adds_only(old real, real, batch.names(), result)
+      and overwrites_only(old real, real, chain_from(old real, folder))
+  }
+
+  claim if succeeds {
+    every file in result {
+      any add_file returned each { each.0 == file }
+    }
+  }
+
+  spec var added = List<Extents>()
+  source_folder = batch.current else return proof_only(added)
+  if batch.targets.all(target => target.current is none) { return proof_only(added) }
+
+  var newcomers = List<Newcomer>(), is_misordered = false
+  spec names = batch.names()
+  for i, stored in batch.find_in(real, folder) {
+    invariant adds_only(old real, real, names, added) and has_same_links(old real, real)
+    invariant overwrites_only(old real, real, chain_from(old real, folder))
+
+    target = batch.targets[i]
+    source = target.current else continue
+    spec earlier = real
+    node: Node = match (source.entry.node, stored?.entry.node) {
+      (:file(_), _) if not target.is_chosen => continue
+      (:file(_), _) => {
+        (file, location) = add_file(edit real, session, target, leftovers[i].file, edit moves)
+        spec added += [file]
+        :file(location)
+      }
+      // Replacing this file would commit its removal, which nobody chose.
+      (:folder(_), some(:file(_))) => fail :not_a_folder("{target.route}")
+      (:folder(wanted), some(:folder(first))) => {
+        if first != wanted { moves.put_off.push("{target.route}") }
+        :folder(first)
+      }
+      (:folder(wanted), none) => {
+        first = leftovers[i].folder else place_folder(edit real, session, wanted, target.is_chosen)
+        if first != wanted { moves.missed.push((sector_place(wanted), "{target.route}")) }
+        :folder(first)
+      }
+    }
+
+    prove adds_only(old real, real, names, added) and only_takes(earlier, real)
+    if node is :folder(first) and target.below is some(below) { homes[below] = first }
+
+    entry = Entry { name: target.name, node }
+    prove names.has(entry.name)
+    if stored is some(staying) {
+      if staying.entry != entry {
+        spec with_data = real
+        folders.put(edit real, staying.slot, entry)
+        proof entry_is_added(old real, with_data, real, names, added, staying.slot, entry.name)
+      }
+
+      if staying.slot != source.slot { moves.put_off.push("{target.route}") }
+      is_misordered = is_misordered or session.is_out_of_order(real, staying.slot.sector)
+    } else {
+      newcomers.push(Newcomer { target, entry, wanted: source.slot })
+    }
+  }
+
+  if not newcomers.is_empty() or is_misordered {
+    spec with_data = real
+    proof chain.chain_is_unique(real, folder, chain_from(old real, folder))
+    place_entries(edit real, session, folder, source_folder, newcomers, is_misordered, edit moves)
+    proof additions_join(old real, with_data, real, names, added, names_of(newcomers), [])
+  }
+
+  proof_only(added)
+}
+
+// Copies a file of the session to the real volume. Returns where it went, and what its entry should
+// say there.
+fn add_file(
+  edit real: View,
+  session: Session,
+  target: Target,
+  previous: Extents,
+  edit moves: Moves,
+) -> (Extents, Location) fails Error {
+  claim if succeeds {
+    only_takes(old real, real)
+      and every number: Int { result.0.owns(number) == is_taken(old real, real, number) }
+  }
+
+  placed = place_file(edit real, session, target.file, previous)
+  for run in target.file.outside(placed) {
+    moves.missed.push((sector_place(run.start), "{target.route}"))
+  }
+
+  spec with_data = real
+  location = placed.store(edit real)
+  proof bitmap.bitmap_is_kept(with_data, real)
+  (placed, location)
+}
