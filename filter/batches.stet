@@ -20,7 +20,6 @@ pub data Target {
   file: Extents = Extents {},
   // The position of the batch that has the paths inside it.
   below: Int? = none,
-  is_in_place: Bool = false,
 }
 
 // The targets in one folder, sorted by name, and where that folder begins on each side.
@@ -46,31 +45,35 @@ pub fn gather(real: View, session: Session, chosen: [Route]) -> List<Batch> fail
   batches[0].stored = real.layout.root()
   batches[0].current = real.layout.root()
   for at in 0..batches.size {
-    current = batches[at].find_in(session.view, batches[at].current)
-    for i, found in take current {
-      edit target = batches[at].targets[i]
-      if target.is_chosen and found is some(source) {
-        target.file = extents_of(session.view, source)
-      }
-
-      target.current = found
-    }
-
+    batches[at].look_up_in(session)
     if batches[at].targets.all(target => target.below is none) { continue }
 
-    for i, stored in batches[at].find_in(real, batches[at].stored) {
-      below = batches[at].targets[i].below else continue
-      batches[below].stored = folder_of(stored)
-      batches[below].current = folder_of(batches[at].targets[i].current)
-      batches[at].targets[i].is_in_place =
-        is_in_place(real, session, stored, batches[at].targets[i].current)
-    }
+    stored = batches[at].find_in(real, batches[at].stored)
+    targets = replace(edit batches[at].targets, [])
+    for i, target in take targets {
+      if target.below is some(below) {
+        batches[below].stored = folder_of(stored[i])
+        batches[below].current = folder_of(target.current)
+      }
 
-    // Most often, the folders above a path need nothing done.
-    batches[at].targets.retain(target => target.is_chosen or not target.is_in_place)
+      // Most often, the folders above a path need nothing done.
+      if target.is_chosen or not is_in_place(real, session, stored[i], target.current) {
+        batches[at].targets.push(target)
+      }
+    }
   }
 
   batches
+}
+
+// Fills in what the session has for each target.
+fn Batch.look_up_in(edit self, session: Session) fails Error {
+  current = @find_in(session.view, @current)
+  for i, found in take current {
+    edit target = @targets[i]
+    if target.is_chosen and found is some(source) { target.file = extents_of(session.view, source) }
+    target.current = found
+  }
 }
 
 fn group(chosen: [Route]) -> List<Batch> {

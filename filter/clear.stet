@@ -20,7 +20,7 @@ fn clear_folder(
 
   claim if succeeds {
     every file in result.1 {
-      any clear_old_version returned each { each.file == file }
+      any clear_old_version returned each { each.leftover.file == file }
     }
   }
 
@@ -33,7 +33,7 @@ fn clear_folder(
   if batch.targets.is_empty() { return ([], proof_only(removed)) }
 
   var leftovers = List.filled(batch.targets.size, Leftover {})
-  earlier_count = moves.vacated.size
+  var vacated_in = List<Int>()
   spec names = batch.names()
   for i, found in reverse batch.find_in(real, batch.stored) {
     invariant clears_only(old real, real, names, removed) and has_same_links(old real, real)
@@ -50,13 +50,14 @@ fn clear_folder(
     prove names.has(target.name)
       and is_open_to(old real, stored.slot.sector, stored.slot.position, names)
     spec earlier = real
-    leftovers[i] = clear_old_version(edit real, session, target, stored, edit moves)
+    cleared = clear_old_version(edit real, session, target, stored, edit moves)
+    if cleared.is_vacated { vacated_in.push(stored.slot.sector) }
+    leftovers[i] = take cleared.leftover
     proof entry_is_cleared(old real, earlier, real, names, removed, stored.slot, leftovers[i].file)
     spec removed += [leftovers[i].file]
   }
 
-  touched = moves.vacated[earlier_count..].map(slot => slot.sector)
-  emptied = Set.of(touched.filter(sector => folders.has_no_entries(real, sector)))
+  emptied = Set.of(vacated_in.filter(sector => folders.has_no_entries(real, sector)))
   if not emptied.is_empty() and batch.stored is some(folder) {
     spec vacated = real
     folders.drop_emptied(edit real, folder, emptied)
@@ -68,6 +69,9 @@ fn clear_folder(
   (leftovers, proof_only(removed))
 }
 
+// What `clear_old_version` left, and whether it took the entry out of its slot.
+data Cleared { leftover: Leftover, is_vacated: Bool = false }
+
 // Removes a target's old version. If its entry can stay, a folder is left alone, and a file keeps
 // just the entry.
 fn clear_old_version(
@@ -76,12 +80,15 @@ fn clear_old_version(
   target: Target,
   stored: Found,
   edit moves: Moves,
-) -> Leftover fails Error {
+) -> Cleared fails Error {
   proved require stored.slot.sector >= real.layout.root()
-  claim if succeeds { takes_out_only(old real, real, stored.slot, result.file) }
   claim if succeeds {
-    result.file == Extents {}
-      or (volume.extents_of(old real, stored) returns file and result.file == file)
+    takes_out_only(old real, real, stored.slot, result.leftover.file)
+  }
+
+  claim if succeeds {
+    result.leftover.file == Extents {}
+      or (volume.extents_of(old real, stored) returns file and result.leftover.file == file)
   }
 
   var leftover = Leftover {}
@@ -93,10 +100,10 @@ fn clear_old_version(
     leftover.file = volume.release(edit real, stored, target.route)
     moves.freed += leftover.file.outside(target.file)
   } else {
-    return leftover
+    return Cleared { leftover }
   }
 
-  if stays { return leftover }
+  if stays { return Cleared { leftover } }
 
   if stored.entry.node is :folder(first) and leftover.folder != first {
     moves.freed.push(Run.of_one(first))
@@ -104,7 +111,7 @@ fn clear_old_version(
 
   moves.vacated.push(stored.slot)
   _ = folders.vacate(edit real, stored.slot)
-  leftover
+  Cleared { leftover, is_vacated: true }
 }
 
 // Frees a folder's first sector if that's empty, and isn't the one that the session has. Returns

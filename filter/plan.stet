@@ -50,7 +50,7 @@ pub fn plan_commit(
   // Those claims leave out the result's sectors, so it mustn't have any but the chosen files'.
   claim if succeeds {
     (every file in result.removed {
-      any clear_old_version returned each { each.file == file }
+      any clear_old_version returned each { each.leftover.file == file }
     })
       and every file in result.added {
         any add_file returned each { each.0 == file }
