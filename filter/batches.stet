@@ -20,9 +20,16 @@ pub data Target {
   file: Extents = Extents {},
   // The position of the batch that has the paths inside it.
   below: Int? = none,
+  // What its old version left, once the plan has cleared that.
+  leftover: Leftover = Leftover {},
 }
 
-// The targets in one folder, sorted by name, and where that folder begins on each side.
+// What a path's new version may take over from its old one: a file's sectors, which have been
+// freed, or the first sector of a folder that has been taken out of its parent.
+pub data Leftover { file: Extents = Extents {}, folder: Int? = none }
+
+// The targets in one folder, sorted by name, and where that folder begins on each side. The plan
+// updates `stored` if it moves or makes the folder.
 pub data Batch { targets: List<Target> = [], stored: Int? = none, current: Int? = none }
 
 pub spec fn names_in(routes: [Route]) -> [Str] { routes.flat_map(route => route.names) }
@@ -31,6 +38,14 @@ pub spec fn names_in(routes: [Route]) -> [Str] { routes.flat_map(route => route.
 pub spec fn Batch.is_for(self, chosen: [Route]) -> Bool {
   every target in @targets {
     names_in(chosen).has(target.name) and (not target.is_chosen or chosen.has(target.route))
+  }
+}
+
+// Whether two batches are for the same paths in the same folder, whatever their leftovers.
+pub spec fn Batch.has_targets_of(self, other: Batch) -> Bool {
+  @stored == other.stored and @targets.size == other.targets.size and every i, target in @targets {
+    twin = other.targets[i]
+    target.route == twin.route and target.name == twin.name and target.is_chosen == twin.is_chosen
   }
 }
 

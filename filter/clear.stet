@@ -2,40 +2,40 @@
 
 part of plan
 
-// What a path's new version may take over from its old one: a file's sectors, which have been
-// freed, or the first sector of a folder that has been taken out of its parent.
-data Leftover { file: Extents = Extents {}, folder: Int? = none }
-
-// Removes what the real volume has at a batch's targets, apart from the entries that can stay.
+// Removes what the real volume has at a batch's targets, apart from the entries that can stay, and
+// gives each target its leftover.
 fn clear_folder(
   edit real: View,
   session: Session,
-  batch: Batch,
+  edit batch: Batch,
   edit moves: Moves,
-) -> (List<Leftover>, ProofOnly<List<Extents>>) fails Error {
-  claim if succeeds { clears_only(old real, real, batch.names(), result.1) }
+) -> ProofOnly<List<Extents>> fails Error {
+  from constants
+  claim batch.has_targets_of(old batch)
+  claim if succeeds { clears_only(old real, real, (old batch).names(), result) }
   claim if succeeds and batch.stored is some(folder) {
     overwrites_only(old real, real, chain_from(old real, folder))
   }
 
   claim if succeeds {
-    every file in result.1 {
+    every file in result {
       any clear_old_version returned each { each.leftover.file == file }
     }
   }
 
   // Each version that it clears is the one with a target's name in this folder.
   claim before clear_old_version(_, _, target, stored) {
-    batch.stored == stored.folder and folders.is_found(old real, stored, target.name)
+    old batch.stored == stored.folder and folders.is_found(old real, stored, target.name)
   }
 
   spec var removed = List<Extents>()
-  if batch.targets.is_empty() { return ([], proof_only(removed)) }
+  if batch.targets.is_empty() { return proof_only(removed) }
 
-  var leftovers = List.filled(batch.targets.size, Leftover {})
   var vacated_in = List<Int>()
   spec names = batch.names()
-  for i, found in reverse batch.find_in(real, batch.stored) {
+  old_versions = batch.find_in(real, batch.stored)
+  for i, found in reverse old_versions {
+    invariant batch.has_targets_of(old batch)
     invariant clears_only(old real, real, names, removed) and has_same_links(old real, real)
     invariant if batch.stored is some(folder) {
       overwrites_only(old real, real, chain_from(old real, folder))
@@ -52,9 +52,10 @@ fn clear_folder(
     spec earlier = real
     cleared = clear_old_version(edit real, session, target, stored, edit moves)
     if cleared.is_vacated { vacated_in.push(stored.slot.sector) }
-    leftovers[i] = take cleared.leftover
-    proof entry_is_cleared(old real, earlier, real, names, removed, stored.slot, leftovers[i].file)
-    spec removed += [leftovers[i].file]
+    spec file = cleared.leftover.file
+    proof entry_is_cleared(old real, earlier, real, names, removed, stored.slot, file)
+    spec removed += [file]
+    batch.targets[i].leftover = take cleared.leftover
   }
 
   emptied = Set.of(vacated_in.filter(sector => folders.has_no_entries(real, sector)))
@@ -66,7 +67,7 @@ fn clear_folder(
     moves.freed += emptied.keys().map(Run.of_one)
   }
 
-  (leftovers, proof_only(removed))
+  proof_only(removed)
 }
 
 // What `clear_old_version` left, and whether it took the entry out of its slot.

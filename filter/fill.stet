@@ -3,44 +3,47 @@
 part of plan
 
 // Moves the folders that `clear_folder` took out of their parent, and notes where they now begin.
-fn move_folders(edit real: View, session: Session, batch: Batch, edit leftovers: [Leftover])
-    fails Error {
+fn move_folders(edit real: View, session: Session, edit batch: Batch) fails Error {
+  from constants
+  claim batch.has_targets_of(old batch)
   claim if succeeds { adds_only(old real, real, [], []) }
 
-  for i, target in batch.targets {
-    if leftovers[i].folder is some(first) and target.current?.entry.node is some(:folder(wanted)) {
-      leftovers[i].folder = move_folder(edit real, session, first, wanted)
-    }
+  for edit target in batch.targets {
+    first = target.leftover.folder else continue
+    some(:folder(wanted)) = target.current?.entry.node else continue
+    target.leftover.folder = move_folder(edit real, session, first, wanted)
   }
 }
 
-// Adds what the session has at a batch's chosen paths to a real folder, and the folders that lead
-// to others. It notes in `homes` where those are.
+// Where the real folder of the batch at this position begins, now that its parent is filled.
+data Home { batch: Int, first: Int }
+
+// Adds what the session has at a batch's chosen paths to its real folder, and the folders that lead
+// to others. Returns where those folders are.
 fn fill_folder(
   edit real: View,
   session: Session,
-  folder: Int,
   batch: Batch,
-  leftovers: [Leftover],
-  edit homes: List<Int?>,
   edit moves: Moves,
-) -> ProofOnly<List<Extents>> fails Error {
-  claim if succeeds {
-    adds_only(old real, real, batch.names(), result)
-      and overwrites_only(old real, real, chain_from(old real, folder))
+) -> (List<Home>, ProofOnly<List<Extents>>) fails Error {
+  claim if succeeds { adds_only(old real, real, batch.names(), result.1) }
+  claim if succeeds and batch.stored is some(folder) {
+    overwrites_only(old real, real, chain_from(old real, folder))
   }
 
   claim if succeeds {
-    every file in result {
+    every file in result.1 {
       any add_file returned each { each.0 == file }
     }
   }
 
   spec var added = List<Extents>()
-  source_folder = batch.current else return proof_only(added)
-  if batch.targets.all(target => target.current is none) { return proof_only(added) }
+  (some(folder), some(source_folder)) =
+    (batch.stored, batch.current) else return ([], proof_only(added))
 
-  var newcomers = List<Newcomer>(), is_misordered = false
+  if batch.targets.all(target => target.current is none) { return ([], proof_only(added)) }
+
+  var homes = List<Home>(), newcomers = List<Newcomer>(), is_misordered = false
   spec names = batch.names()
   for i, stored in batch.find_in(real, folder) {
     invariant adds_only(old real, real, names, added) and has_same_links(old real, real)
@@ -52,7 +55,7 @@ fn fill_folder(
     node: Node = match (source.entry.node, stored?.entry.node) {
       (:file(_), _) if not target.is_chosen => continue
       (:file(_), _) => {
-        (file, location) = add_file(edit real, session, target, leftovers[i].file, edit moves)
+        (file, location) = add_file(edit real, session, target, edit moves)
         spec added += [file]
         :file(location)
       }
@@ -63,14 +66,17 @@ fn fill_folder(
         :folder(first)
       }
       (:folder(wanted), none) => {
-        first = leftovers[i].folder else place_folder(edit real, session, wanted, target.is_chosen)
+        first =
+          target.leftover.folder else place_folder(edit real, session, wanted, target.is_chosen)
         if first != wanted { moves.missed.push((sector_place(wanted), "{target.route}")) }
         :folder(first)
       }
     }
 
     prove adds_only(old real, real, names, added) and only_takes(earlier, real)
-    if node is :folder(first) and target.below is some(below) { homes[below] = first }
+    if node is :folder(first) and target.below is some(below) {
+      homes.push(Home { batch: below, first })
+    }
 
     entry = Entry { name: target.name, node }
     prove names.has(entry.name)
@@ -95,7 +101,7 @@ fn fill_folder(
     proof additions_join(old real, with_data, real, names, added, names_of(newcomers), [])
   }
 
-  proof_only(added)
+  (homes, proof_only(added))
 }
 
 // Copies a file of the session to the real volume. Returns where it went, and what its entry should
@@ -104,7 +110,6 @@ fn add_file(
   edit real: View,
   session: Session,
   target: Target,
-  previous: Extents,
   edit moves: Moves,
 ) -> (Extents, Location) fails Error {
   claim if succeeds {
@@ -112,7 +117,7 @@ fn add_file(
       and every number: Int { result.0.owns(number) == is_taken(old real, real, number) }
   }
 
-  placed = place_file(edit real, session, target.file, previous)
+  placed = place_file(edit real, session, target.file, target.leftover.file)
   for run in target.file.outside(placed) {
     moves.missed.push((sector_place(run.start), "{target.route}"))
   }

@@ -17,7 +17,7 @@ import ../fs/folders { Found, Slot, entry_at, is_vacant_at }
 import ../fs/paths { Route }
 import ../fs/view { View }
 import ../fs/volume
-import ./batches { Batch, Target, gather, names_in }
+import ./batches { Batch, Leftover, Target, gather, names_in }
 import ./entries { Newcomer, can_stay, move_folder, names_of, place_entries }
 import ./neighbors {
   additions_join, adds_only, clears_only, entry_is_added, is_data, is_open_to, overwrites_only,
@@ -60,37 +60,38 @@ pub fn plan_commit(
   claim before volume.release(_, _, route) { chosen.has(route) }
   claim before add_file(_, _, target) { chosen.has(target.route) }
 
-  batches = gather(real, session, chosen)
+  var batches = gather(real, session, chosen)
   spec names = names_in(chosen)
   spec var versions = Versions { removed: [], added: [] }
 
   // All old versions go first, since any new one may want their space, as it does after a rename.
-  var leftovers = List.filled(batches.size, List<Leftover>())
-  for at, batch in reverse batches {
+  for at in reverse 0..batches.size {
     // The claims follow from this loop only taking away, and the next only adding.
     invariant clears_only(old real, real, names, versions.removed)
+    invariant every batch in batches { batch.is_for(chosen) }
 
-    spec earlier = real
-    (left, removed) = clear_folder(edit real, session, batch, edit moves)
-    leftovers[at] = left
-    proof removals_join(old real, earlier, real, names, versions.removed, batch.names(), removed)
+    spec (earlier, own_names) = (real, batches[at].names())
+    removed = clear_folder(edit real, session, edit batches[at], edit moves)
+    proof removals_join(old real, earlier, real, names, versions.removed, own_names, removed)
     spec versions.removed += removed
   }
 
-  // A folder may have moved, or be new, so its parent's batch says where it is.
-  var homes = batches.map(batch => batch.stored)
   spec cleared = real
-  for at, batch in batches {
+  for at in 0..batches.size {
     invariant adds_only(cleared, real, names, versions.added)
+    invariant every batch in batches { batch.is_for(chosen) }
 
-    folder = homes[at] else continue
+    if batches[at].stored is none { continue }
+
     spec earlier = real
-    move_folders(edit real, session, batch, edit leftovers[at])
+    move_folders(edit real, session, edit batches[at])
     proof additions_join(cleared, earlier, real, names, versions.added, [], [])
     spec moved = real
-    added = fill_folder(edit real, session, folder, batch, leftovers[at], edit homes, edit moves)
-    proof additions_join(cleared, moved, real, names, versions.added, batch.names(), added)
+    (homes, added) = fill_folder(edit real, session, batches[at], edit moves)
+    proof additions_join(cleared, moved, real, names, versions.added, batches[at].names(), added)
     spec versions.added += added
+
+    for home in homes { batches[home.batch].stored = home.first }
   }
 
   if session.aim is :sparing_overlay { pass_links(edit real, session) }
