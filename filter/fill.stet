@@ -51,43 +51,29 @@ fn fill_folder(
 
     target = batch.targets[i]
     source = target.current else continue
+    if not (target.is_chosen or source.entry.is_folder()) { continue }
+
     spec earlier = real
-    node: Node = match (source.entry.node, stored?.entry.node) {
-      (:file(_), _) if not target.is_chosen => continue
-      (:file(_), _) => {
-        (file, location) = add_file(edit real, session, target, edit moves)
-        spec added += [file]
-        :file(location)
-      }
-      // Replacing this file would commit its removal, which nobody chose.
-      (:folder(_), some(:file(_))) => fail :not_a_folder("{target.route}")
-      (:folder(wanted), some(:folder(first))) => {
-        if first != wanted { moves.put_off.push("{target.route}") }
-        :folder(first)
-      }
-      (:folder(wanted), none) => {
-        first =
-          target.leftover.folder else place_folder(edit real, session, wanted, target.is_chosen)
-        if first != wanted { moves.missed.push((sector_place(wanted), "{target.route}")) }
-        :folder(first)
-      }
+    node: Node = if source.entry.node is :folder(wanted) {
+      first = add_folder(edit real, session, target, wanted, stored, edit moves)
+      if target.below is some(below) { homes.push(Home { batch: below, first }) }
+      :folder(first)
+    } else {
+      (file, location) = add_file(edit real, session, target, edit moves)
+      spec added += [file]
+      :file(location)
     }
 
     prove adds_only(old real, real, names, added) and only_takes(earlier, real)
-    if node is :folder(first) and target.below is some(below) {
-      homes.push(Home { batch: below, first })
-    }
-
     entry = Entry { name: target.name, node }
     prove names.has(entry.name)
     if stored is some(staying) {
-      if staying.entry != entry {
-        spec with_data = real
-        folders.put(edit real, staying.slot, entry)
-        proof entry_is_added(old real, with_data, real, names, added, staying.slot, entry.name)
+      spec with_data = real
+      update_entry(edit real, target, staying, entry, edit moves)
+      proof if staying.entry != entry {
+        entry_is_added(old real, with_data, real, names, added, staying.slot, entry.name)
       }
 
-      if staying.slot != source.slot { moves.put_off.push("{target.route}") }
       is_misordered = is_misordered or session.is_out_of_order(real, staying.slot.sector)
     } else {
       newcomers.push(Newcomer { target, entry, wanted: source.slot })
@@ -126,4 +112,39 @@ fn add_file(
   location = placed.store(edit real)
   proof bitmap.bitmap_is_kept(with_data, real)
   (placed, location)
+}
+
+// Returns where the real folder begins that stands for the session's at `wanted`. It's the one that
+// has stayed, or that was taken out to be moved, or else a new and empty one.
+fn add_folder(
+  edit real: View,
+  session: Session,
+  target: Target,
+  wanted: Int,
+  staying: Found?,
+  edit moves: Moves,
+) -> Int fails Error {
+  claim if succeeds {
+    identical(real, old real) or took_blank(old real, real, result)
+  }
+
+  match staying?.entry.node {
+    // Replacing this file would commit its removal, which nobody chose.
+    some(:file(_)) => fail :not_a_folder("{target.route}")
+    some(:folder(first)) => {
+      if first != wanted { moves.put_off.push("{target.route}") }
+      first
+    }
+    none => {
+      first = target.leftover.folder else place_folder(edit real, session, wanted, target.is_chosen)
+      if first != wanted { moves.missed.push((sector_place(wanted), "{target.route}")) }
+      first
+    }
+  }
+}
+
+// Brings an entry that has stayed in its slot up to date.
+fn update_entry(edit real: View, target: Target, staying: Found, entry: Entry, edit moves: Moves) {
+  if staying.entry != entry { folders.put(edit real, staying.slot, entry) }
+  if target.current?.slot != staying.slot { moves.put_off.push("{target.route}") }
 }

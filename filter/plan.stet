@@ -22,7 +22,7 @@ import ./entries { Newcomer, can_stay, move_folder, names_of, place_entries }
 import ./neighbors {
   additions_join, adds_only, clears_only, entry_is_added, is_data, is_open_to, overwrites_only,
 }
-import ./placement { is_taken, only_takes, place_file, place_folder }
+import ./placement { is_taken, only_takes, place_file, place_folder, took_blank }
 import ./session { Session }
 import ./strays { Moves, sector_place }
 
