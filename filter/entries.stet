@@ -178,23 +178,54 @@ fn in_order(session: Session, source: Int, numbers: [Int], added: [Int]) -> List
   var ranks = Map<Int, Int>()
   for rank, number in folders.sectors_of(session.view, source) { ranks[number] = rank }
 
-  var spares_after = 0, next_rank = ranks.size
-  if session.aim is :sparing_overlay {
-    // A new sector needs no room, if the one that links to it needn't be rescued.
-    spares_after = numbers.find_where(number => not session.reads_from_disk(number)) else 0
-
-    // The real volume may end with sectors that the session has removed. If the session's last came
-    // before those, its link would differ.
-    next_rank -= 1
+  matching = added.filter(number => ranks.has(number))
+  spares = added.filter(number => not ranks.has(number))
+  rest = match session.aim {
+    :staying_small | :fitting_now => {
+      past_the_last = ranks.size
+      sort_by_rank(spares + numbers[1..], matching, ranks, past_the_last)
+    }
+    :sparing_overlay => sort_sparingly(session, numbers, spares, matching, ranks)
   }
 
-  spares = added.filter(number => not ranks.has(number))
-  matching = added.filter(number => ranks.has(number))
-  var rest = numbers[1..=spares_after] + spares + numbers[spares_after + 1..]
-
-  // A sector that the session lacks stays with the one after it.
-  for number in reverse rest { next_rank = ranks.get_or_insert(number, next_rank) }
-  rest += matching
-  rest.sort_by_int(number => ranks[number])
   [numbers[0]] + rest
+}
+
+// Orders a folder's sectors after its first, so that few of them have to be rescued.
+fn sort_sparingly(
+  session: Session,
+  numbers: [Int],
+  spares: [Int],
+  matching: [Int],
+  take ranks: Map<Int, Int>,
+) -> List<Int> {
+  claim every number in result {
+    numbers.has(number) or spares.has(number) or matching.has(number)
+  }
+
+  // A spare needs no room, if the sector that links to it needn't be rescued.
+  linker = numbers.find_where(number => not session.reads_from_disk(number)) else 0
+  linked = numbers[1..=linker] + spares + numbers[linker + 1..]
+
+  // The real volume may end with sectors that the session has removed. If the session's last came
+  // before those, its link would differ.
+  last_rank = ranks.size - 1
+  sort_by_rank(linked, matching, ranks, last_rank)
+}
+
+// Sorts a chain's sectors, and the matching ones that join it, by their ranks in the session's. One
+// that the session lacks stays with the one after it, or has `end_rank` if there's none.
+fn sort_by_rank(
+  take linked: List<Int>,
+  matching: [Int],
+  take ranks: Map<Int, Int>,
+  end_rank: Int,
+) -> List<Int> {
+  claim every number in result { (old linked).has(number) or matching.has(number) }
+
+  var next_rank = end_rank
+  for number in reverse linked { next_rank = ranks.get_or_insert(number, next_rank) }
+  linked += matching
+  linked.sort_by_int(number => ranks[number])
+  linked
 }
