@@ -32,7 +32,7 @@ pub data Leftover { file: Extents = Extents {}, folder: Int? = none }
 // updates `stored` if it moves or makes the folder.
 pub data Batch { targets: List<Target> = [], stored: Int? = none, current: Int? = none }
 
-pub spec fn names_in(routes: [Route]) -> [Str] { routes.flat_map(route => route.names) }
+pub spec fn names_in(routes: [Route]) -> [Str] { routes.flat_map(route => route.names()) }
 
 // Whether each target has a name from these routes, and is one of them if it counts as chosen.
 pub spec fn Batch.is_for(self, chosen: [Route]) -> Bool {
@@ -95,19 +95,16 @@ fn group(chosen: [Route]) -> List<Batch> {
   claim every batch in result { batch.is_for(chosen) }
 
   var batches: List<Batch> = [Batch {}]
-  var sorted = chosen.map(route => route.names[..])
+  var sorted = List.filled_by(chosen.size, i => (chosen[i].names(), i))
   sorted.sort()
-  for names in sorted {
+  for (names, i) in sorted {
     var at = 0
     for depth, name in names {
       // In this order, a chosen folder is met before the paths inside it.
       is_chosen = depth == names.size - 1
       if batches[at].targets.last()?.name != name {
-        batches[at].targets.push(Target {
-          route: Route { names: names[..=depth] },
-          name,
-          is_chosen,
-        })
+        route = if is_chosen { chosen[i] } else { Route.of_names(names[..=depth]) }
+        batches[at].targets.push(Target { route, name, is_chosen })
       }
 
       if is_chosen { break }

@@ -5,7 +5,7 @@ import ../errors { Error }
 import ../fs/entry { Entry, Node }
 import ../fs/extents { Extents, Location }
 import ../fs/folders
-import ../fs/paths { Route }
+import ../fs/paths { Route, is_in_tree }
 import ../fs/view { View }
 import ./batches { gather }
 import ./session { Session }
@@ -27,10 +27,10 @@ pub fn find_changes(
   session: Session,
   route: Route,
   comparison: Comparison,
-) -> List<Text> fails Error {
+) -> List<Route> fails Error {
   // Nothing outside a folder is listed, not even a neighbor whose name begins with the folder's.
   claim if succeeds {
-    every path in result { is_in_tree(path, "{route}") }
+    every each in result { is_in_tree(each.path, route.path) }
   }
 
   var top = Sides {
@@ -41,23 +41,23 @@ pub fn find_changes(
   if top == Sides {} { fail :missing("{route}") }
   if comparison is :by_sectors { top.has_moved = has_moved(real, session, route) }
 
-  var changed = List<Text>()
+  var changed = List<Route>()
   var visited = Set<Int>()
-  var waiting: List<(Text, Sides)> = [("{route}", top)]
-  while waiting.pop() is some((path, sides)) {
-    invariant every each in waiting { is_in_tree(each.0, "{route}") }
+  var waiting: List<(Route, Sides)> = [(route, top)]
+  while waiting.pop() is some((here, sides)) {
+    invariant every each in waiting { is_in_tree(each.0.path, route.path) }
 
     is_same = match comparison {
       :by_contents => is_unchanged(real, session, sides)
       :by_sectors => has_same_sectors(session, sides)
     }
 
-    if not is_same { changed.push(path) }
+    if not is_same { changed.push(here) }
 
     // The real volume was checked at the start, but a session can write anything.
     if sides.current is some(:folder(folder)) {
       for sector in folders.sectors_of(session.view, folder) {
-        if not visited.add(sector) { fail :damaged("the folder {path} shares sector {sector}") }
+        if not visited.add(sector) { fail :damaged("the folder {here} shares sector {sector}") }
       }
     }
 
@@ -77,37 +77,29 @@ pub fn find_changes(
       }
     }
 
-    for name, child in children {
-      waiting.push((if path.is_empty() { name } else { "{path}/{name}" }, child))
-    }
+    for name, child in children { waiting.push((here.child(name), child)) }
   }
 
   changed.sorted()
 }
 
 // Returns those of the routes that a restart would leave as they are.
-pub fn keep_unchanged(real: View, session: Session, routes: [Route]) -> List<Text> fails Error {
-  var unchanged = List<Text>()
+pub fn keep_unchanged(real: View, session: Session, routes: [Route]) -> List<Route> fails Error {
+  var unchanged = List<Route>()
   for batch in gather(real, session, routes) {
     for i, stored in batch.find_in(real, batch.stored) {
       target = batch.targets[i]
       sides = Sides { stored: stored?.entry.node, current: target.current?.entry.node }
-      if target.is_chosen and is_unchanged(real, session, sides) {
-        unchanged.push("{target.route}")
-      }
+      if target.is_chosen and is_unchanged(real, session, sides) { unchanged.push(target.route) }
     }
   }
 
   unchanged
 }
 
-pub spec fn is_in_tree(path: [u8], top: [u8]) -> Bool {
-  top.is_empty() or path == top or (path.starts_with(top) and path.get(top.size) == '/')
-}
-
 // Whether both sides have an entry for a route, but not just the same one in the same place.
 fn has_moved(real: View, session: Session, route: Route) -> Bool fails Error {
-  if route.names.is_empty() { return false }
+  if route.is_root() { return false }
   stored = paths.locate(real, route) else return false
   current = paths.locate(session.view, route) else return false
   folders.unmatched_slots(session.view, current.folder, real, stored.folder).has(current.slot)

@@ -4,7 +4,9 @@ part of filter
 
 // Returns the paths at or below this one that a restart would change, sorted.
 pub fn Filter.uncommitted(self, path: Str) -> List<Text> fails Error {
-  @changes(path, :by_contents)
+  var listed = List<Text>()
+  for route in take @changes(path, :by_contents) { listed.push(route.into_path()) }
+  listed
 }
 
 // Makes the real volume agree with the session about one path: a file's contents, a folder without

@@ -87,7 +87,7 @@ pub fn place_entries(
       is_misordered = is_misordered or session.is_out_of_order(real, wanted.sector)
     } else {
       homeless.push(newcomer)
-      moves.missed.push((slot_place(wanted), "{newcomer.target.route}"))
+      moves.missed.push((slot_place(wanted), newcomer.target.route))
     }
   }
 

@@ -105,7 +105,7 @@ fn add_file(
 
   placed = place_file(edit real, session, target.file, target.leftover.file)
   for run in target.file.outside(placed) {
-    moves.missed.push((sector_place(run.start), "{target.route}"))
+    moves.missed.push((sector_place(run.start), target.route))
   }
 
   spec with_data = real
@@ -132,12 +132,12 @@ fn add_folder(
     // Replacing this file would commit its removal, which nobody chose.
     some(:file(_)) => fail :not_a_folder("{target.route}")
     some(:folder(first)) => {
-      if first != wanted { moves.put_off.push("{target.route}") }
+      if first != wanted { moves.put_off.push(target.route) }
       first
     }
     none => {
       first = target.leftover.folder else place_folder(edit real, session, wanted, target.is_chosen)
-      if first != wanted { moves.missed.push((sector_place(wanted), "{target.route}")) }
+      if first != wanted { moves.missed.push((sector_place(wanted), target.route)) }
       first
     }
   }
@@ -146,5 +146,5 @@ fn add_folder(
 // Brings an entry that has stayed in its slot up to date.
 fn update_entry(edit real: View, target: Target, staying: Found, entry: Entry, edit moves: Moves) {
   if staying.entry != entry { folders.put(edit real, staying.slot, entry) }
-  if target.current?.slot != staying.slot { moves.put_off.push("{target.route}") }
+  if target.current?.slot != staying.slot { moves.put_off.push(target.route) }
 }

@@ -12,10 +12,10 @@ import ../fs/bitmap { is_in_use }
 import ../fs/check { check_volume }
 import ../fs/kept { Keeping, KeptPaths }
 import ../fs/layout { Layout }
-import ../fs/paths { Route }
+import ../fs/paths { Route, is_in_tree }
 import ../fs/view { View }
 import ../fs/volume { Call, Freed, Volume }
-import ./changes { Comparison, find_changes, is_in_tree, keep_unchanged }
+import ./changes { Comparison, find_changes, keep_unchanged }
 import ./plan as commit { plan_commit }
 import ./journal { has_recovered, is_decided, is_recoverable, restarts_as }
 import ./session { Aim, Session }
@@ -46,7 +46,7 @@ spec fn Filter.seen(self) -> View { View { ..@real(), overlay: @overlay.held } }
 
 spec fn Filter.seen_with(self, writes: Patch) -> View { View { ..@seen(), draft: writes } }
 
-pub spec fn Filter.keeps_nothing(self) -> Bool { @kept.paths.is_empty() }
+pub spec fn Filter.keeps_nothing(self) -> Bool { @kept.routes.is_empty() }
 
 spec fn Filter.is_inside(self, writes: Patch) -> Bool {
   every number, _ in writes { 0 <= number < @layout.sector_count }
@@ -188,8 +188,10 @@ pub Filter is Volume {
 
     // It commits nothing outside the kept paths that it names.
     claim before Filter.commit_for(_, chosen) {
-      every path in chosen {
-        any route in call.routes { (old @kept).keeps(route) and is_in_tree(path, "{route}") }
+      every each in chosen {
+        any route in call.routes {
+          (old @kept).keeps(route) and is_in_tree(each.path, route.path)
+        }
       }
     }
 

@@ -5,6 +5,7 @@
 import sorted { SortedMap }
 import ../block/sectors { Run }
 import ../fs/folders { Slot }
+import ../fs/paths { Route }
 
 // A slot of a sector, or with a position of -1, the sector itself.
 pub type Place = (Int, Int)
@@ -19,18 +20,18 @@ pub data Moves {
   freed: List<Run> = [],
   vacated: List<Slot> = [],
   // Each place that a path couldn't have.
-  missed: List<(Place, Text)> = [],
+  missed: List<(Place, Route)> = [],
   // The paths that were left out of place to save room.
-  put_off: List<Text> = [],
+  put_off: List<Route> = [],
 }
 
 // The strays that are `due` wait for nothing but room.
-pub type Strays { waiting: SortedMap<Place, Text> = SortedMap.new(), due: Set<Text> = Set() }
+pub type Strays { waiting: SortedMap<Place, Route> = SortedMap.new(), due: Set<Route> = Set() }
 
 pub fn Strays.new() -> Strays { Strays {} }
 
 // Returns the strays that may be able to go home along with these moves.
-pub fn Strays.freed_by(self, moves: Moves) -> List<Text> {
+pub fn Strays.freed_by(self, moves: Moves) -> List<Route> {
   @due.keys() + @places_in(moves).filter_map(place => @waiting.get(place))
 }
 
@@ -44,7 +45,7 @@ pub fn Strays.settle(edit self, take moves: Moves) {
 // Notes a plan that has been carried out without the strays that it freed, which are now due.
 pub fn Strays.put_off(edit self, take moves: Moves) {
   for place in @places_in(moves) {
-    if @waiting.remove(place) is some(path) { @due.add(path) }
+    if @waiting.remove(place) is some(route) { @due.add(route) }
   }
 
   @add_new(moves)
@@ -52,7 +53,7 @@ pub fn Strays.put_off(edit self, take moves: Moves) {
 
 fn Strays.add_new(edit self, take moves: Moves) {
   @due.extend(moves.put_off)
-  for (place, path) in take moves.missed { _ = @waiting.put(place, path) }
+  for (place, route) in take moves.missed { _ = @waiting.put(place, route) }
 }
 
 // Returns the places that these moves give up, of those that a stray waits for.

@@ -23,6 +23,7 @@ fn Filter.commit_first_fit(edit self, request: Request, pending: Patch = Map()) 
   claim if succeeds { sees_the_same((old self).seen_with(pending), @seen()) }
   claim @has_all_or_none(old self, request, pending, succeeds)
 
+  @check_power()
   if @widest_choice(request, pending) is some(widest) {
     if @try_commit(widest, :staying_small, pending) { return }
   }
@@ -40,21 +41,21 @@ fn Filter.commit_first_fit(edit self, request: Request, pending: Patch = Map()) 
 
 // Returns the paths of the first try, if the request has one. They include what was replaced by an
 // equal file or folder, so that it leaves the overlay too.
-fn Filter.widest_choice(self, request: Request, pending: Patch) -> List<Text>? fails Error {
+fn Filter.widest_choice(self, request: Request, pending: Patch) -> List<Route>? fails Error {
   match request {
     :paths(_) => none
     :tree(path) => @changes(path, :by_sectors)
     // Only a rename can put a tree where a file was. Searching for one would slow a sale in a large
     // folder.
-    :kept_call(Call { routes: [route], is_rename: false }) if @has_real_file(route) => ["{route}"]
+    :kept_call(Call { routes: [route], is_rename: false }) if @has_real_file(route) => [route]
     :kept_call(call) => @changes_after(pending, call.routes, :by_sectors)
   }
 }
 
 // Returns the paths of the later tries, which the request can't do without.
-fn Filter.needed_choice(self, request: Request, pending: Patch) -> List<Text> fails Error {
+fn Filter.needed_choice(self, request: Request, pending: Patch) -> List<Route> fails Error {
   match request {
-    :paths(chosen) => chosen
+    :paths(chosen) => chosen.map(path => Route.parse_below_root(path))
     :tree(path) => @changes(path, :by_contents)
     :kept_call(call) => @changes_after(pending, call.routes, :by_contents)
   }
@@ -87,7 +88,7 @@ spec fn Filter.has_all_or_none(
 spec fn Filter.has_plan_of(
   self,
   earlier: Filter,
-  chosen: [Text],
+  chosen: [Route],
   aim: Aim,
   pending: Patch,
 ) -> Bool {
@@ -98,14 +99,14 @@ spec fn Filter.has_plan_of(
 }
 
 // Makes one try, and returns whether there was room for it.
-fn Filter.try_commit(edit self, chosen: [Text], aim: Aim, pending: Patch) -> Bool fails Error {
+fn Filter.try_commit(edit self, chosen: [Route], aim: Aim, pending: Patch) -> Bool fails Error {
   proved require @is_inside(pending)
 
   @commit_for(chosen, aim, pending) catch :overlay_full | :volume_full { return false }
   true
 }
 
-fn Filter.commit_for(edit self, chosen: [Text], aim: Aim, pending: Patch) fails Error {
+fn Filter.commit_for(edit self, chosen: [Route], aim: Aim, pending: Patch) fails Error {
   proved require @is_inside(pending)
   claim if fails and @has_power() { identical(self, old self) }
   claim if fails :overlay_full | :volume_full { identical(self, old self) }
@@ -138,7 +139,7 @@ fn Filter.commit_for(edit self, chosen: [Text], aim: Aim, pending: Patch) fails 
 // first has changed anything.
 type StrayTry = committed | none_to_move | not_now
 
-fn Filter.try_strays(edit self, chosen: [Text], pending: Patch, moves: Moves) -> StrayTry
+fn Filter.try_strays(edit self, chosen: [Route], pending: Patch, moves: Moves) -> StrayTry
     fails Error {
   require @has_power()
   proved require @is_inside(pending)
@@ -159,7 +160,7 @@ fn Filter.try_strays(edit self, chosen: [Text], pending: Patch, moves: Moves) ->
 // The sectors of the real volume that a commit has to change, and what that does to its places.
 data Plan { draft: Patch, moves: Moves }
 
-fn Filter.plan(self, chosen: [Text], aim: Aim, pending: Patch) -> Plan fails Error {
+fn Filter.plan(self, chosen: [Route], aim: Aim, pending: Patch) -> Plan fails Error {
   claim if succeeds { @has_power() }
 
   // It's just what `plan_commit` made of the real volume, so that function's claims are true of it.
@@ -171,18 +172,18 @@ fn Filter.plan(self, chosen: [Text], aim: Aim, pending: Patch) -> Plan fails Err
   @check_power()
   session = Session.new(@layout, @overlay, aim, pending)
   var real = @real_view(), moves = Moves {}
-  _ = plan_commit(edit real, session, chosen.map(path => Route.parse_below_root(path)), edit moves)
+  _ = plan_commit(edit real, session, chosen, edit moves)
   Plan { draft: take real.draft, moves }
 }
 
 // Plans the chosen paths again, along with the strays that their moves free, and those that these
 // free in turn. It takes only strays that are unchanged, so committing them just moves them.
 // Returns none if there aren't any.
-fn Filter.plan_with_strays(self, chosen: [Text], pending: Patch, moves: Moves) -> Plan?
+fn Filter.plan_with_strays(self, chosen: [Route], pending: Patch, moves: Moves) -> Plan?
     fails Error {
   claim before Filter.plan(_, planned) {
-    every path in planned {
-      chosen.has(path) or any keep_unchanged returned listed { listed.has(path) }
+    every route in planned {
+      chosen.has(route) or any keep_unchanged returned listed { listed.has(route) }
     }
   }
 
@@ -190,39 +191,39 @@ fn Filter.plan_with_strays(self, chosen: [Text], pending: Patch, moves: Moves) -
   if freed.is_empty() { return none }
 
   session = Session.new(@layout, @overlay, pending: pending)
-  var paths = copy chosen, tried = Set.of(chosen), wider: Plan? = none
+  var routes = copy chosen, tried = Set.of(chosen), wider: Plan? = none
   loop {
-    invariant every path in paths {
-      chosen.has(path) or any keep_unchanged returned listed { listed.has(path) }
+    invariant every route in routes {
+      chosen.has(route) or any keep_unchanged returned listed { listed.has(route) }
     }
 
-    untried = freed.filter(path => tried.add(path))
-    unchanged = keep_unchanged(@real_view(), session, untried.map(path => Route.parse(path)))
+    untried = freed.filter(route => tried.add(route))
+    unchanged = keep_unchanged(@real_view(), session, untried)
     if unchanged.is_empty() { return wider }
 
-    paths += unchanged
-    plan = @plan(paths, :staying_small, pending)
+    routes += unchanged
+    plan = @plan(routes, :staying_small, pending)
     freed = @strays.freed_by(plan.moves)
     wider = plan
   }
 }
 
-fn Filter.changes(self, path: Str, comparison: Comparison) -> List<Text> fails Error {
+fn Filter.changes(self, path: Str, comparison: Comparison) -> List<Route> fails Error {
   session = @session()
   find_changes(@real_view(), session, Route.parse(path), comparison)
 }
 
 // Returns what would have changed at or below these routes, once the writes were made.
-fn Filter.changes_after(self, writes: Patch, routes: [Route], comparison: Comparison) -> List<Text>
+fn Filter.changes_after(self, writes: Patch, routes: [Route], comparison: Comparison) -> List<Route>
     fails Error {
   claim if succeeds {
-    every path in result {
-      any route in routes { is_in_tree(path, "{route}") }
+    every each in result {
+      any route in routes { is_in_tree(each.path, route.path) }
     }
   }
 
   session = Session.new(@layout, @overlay, pending: writes)
-  var changed = List<Text>()
+  var changed = List<Route>()
   for route in routes {
     // A name that's on neither side needs no commit.
     changed += find_changes(@real_view(), session, route, comparison) catch :missing(_) { continue }

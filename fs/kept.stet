@@ -1,10 +1,9 @@
 // The paths whose changes are committed as they're made.
 
 import ../errors { Error }
-import ./paths { Route }
+import ./paths { Route, is_in_tree }
 
-// Each path is held as its names.
-pub type KeptPaths { pub readonly paths: List<List<Text>> }
+pub type KeptPaths { pub readonly routes: List<Route> }
 
 // How a path stands toward the kept ones.
 pub type Keeping =
@@ -15,36 +14,24 @@ pub type Keeping =
   | ordinary
 
 pub fn KeptPaths.parse(listed: [Text]) -> KeptPaths fails Error {
-  claim if succeeds { result.paths.size == listed.size }
+  claim if succeeds { result.routes.size == listed.size }
 
-  KeptPaths { paths: listed.map(path => Route.parse(path).names.map(name => copy name)) }
+  KeptPaths { routes: listed.map(path => Route.parse(path)) }
 }
 
 // Whether a route begins with all of some listed path's names.
 pub spec fn KeptPaths.keeps(self, route: Route) -> Bool {
-  any names in @paths {
-    names.size <= route.names.size and every depth, name in names { route.names[depth] == name }
-  }
+  any top in @routes { is_in_tree(route.path, top.path) }
 }
 
 pub fn KeptPaths.keeping(self, route: Route) -> Keeping {
   claim (result is :kept) == @keeps(route)
 
   var keeping = Keeping.ordinary
-  for names in @paths {
-    if not are_on_one_branch(names, route.names) { continue }
-    if names.size <= route.names.size { return :kept }
-    keeping = :above_kept
+  for listed in @routes {
+    if route.is_within(listed) { return :kept }
+    if listed.is_within(route) { keeping = :above_kept }
   }
 
   keeping
-}
-
-// Whether either path begins with all of the other's names.
-fn are_on_one_branch(one: [Text], other: [Str]) -> Bool {
-  for depth in 0..min(one.size, other.size) {
-    if one[depth] != other[depth] { return false }
-  }
-
-  true
 }

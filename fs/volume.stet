@@ -38,7 +38,7 @@ pub data Call { routes: [Route], is_rename: Bool = false }
 
 // Where a file or a folder was before it was removed or shrunk. The real volume can't say, if it
 // was renamed first. This is only a hint, since its sectors may have been taken since.
-pub type Freed { path: Text, slot: Slot, file: Extents }
+pub type Freed { route: Route, slot: Slot, file: Extents }
 
 pub Disk is Volume {
   fn view(self) -> View {
@@ -137,7 +137,7 @@ pub fn Volume.rename(edit self, old_path: Str, new_path: Str) fails Error {
     moved = paths.locate(view, source) else fail :missing("{source}")
     if moved.entry.is_folder() and above_kept is some(path) { fail :bad_path(path) }
     if target == source { return }
-    if target.names.starts_with(source.names) { fail :bad_path(new_path) }
+    if target.is_within(source) { fail :bad_path(new_path) }
 
     folders.remove(edit view, moved)
     if paths.locate(view, target) is some(replaced) {
@@ -324,7 +324,7 @@ fn Volume.edit_file(edit self, path: Str, bytes: [u8], offset_in: fn(Extents) ->
 
     offset = offset_in(file)
     size = offset + bytes.size
-    if size < file.size { shrunk = Freed { path: "{route}", slot, file } }
+    if size < file.size { shrunk = Freed { route, slot, file } }
 
     var earlier = List<Extents>()
     if pool is :free_on_disk and size > file.sector_count() * sector_size {
@@ -348,7 +348,7 @@ fn Volume.remove_by(edit self, route: Route, removal: fn(edit View, Found) fails
   var freed: Freed? = none
   @change(Call { routes: [route] }, (edit view) => {
     found = paths.locate(view, route) else fail :missing("{route}")
-    freed = Freed { path: "{route}", slot: found.slot, file: extents_of(view, found) }
+    freed = Freed { route, slot: found.slot, file: extents_of(view, found) }
     removal(edit view, found)
   })
 
@@ -360,13 +360,13 @@ fn Volume.holds_kept_path(self, route: Route) -> Bool fails Error {
   if @keeping(route) is not :above_kept { return false }
   if paths.node_at(@view(), route) is not some(:folder(_)) { return false }
 
-  var waiting: List<Text> = ["{route}"]
+  var waiting: List<Route> = [route]
   while waiting.pop() is some(folder) {
-    for item in @list(folder) {
-      path = "{folder}/{item.name}"
-      match @keeping(Route.parse(path)) {
+    for item in @list(folder.path) {
+      child = folder.child(item.name)
+      match @keeping(child) {
         :kept => return true
-        :above_kept => if item.is_folder { waiting.push(path) }
+        :above_kept => if item.is_folder { waiting.push(child) }
         :ordinary => {}
       }
     }
@@ -377,7 +377,7 @@ fn Volume.holds_kept_path(self, route: Route) -> Bool fails Error {
 
 fn Volume.freed_at(self, route: Route) -> Freed? {
   freed = try @last_freed()
-  if freed.path == "{route}" { freed } else { none }
+  if freed.route == route { freed } else { none }
 }
 
 fn load_file(view: View, found: Found, route: Route) -> Extents fails Error {
