@@ -13,7 +13,7 @@ import ./batches { Target }
 import ./neighbors { additions_join, adds_only, entry_is_added, only_relinks, overwrites_only }
 import ./placement { take_blank, take_blank_spare }
 import ./session { Session }
-import ./strays { Moves, slot_place }
+import ./strays { Moves }
 
 // An entry for the real volume, and the slot that the session has for it.
 pub data Newcomer { target: read Target, entry: Entry, wanted: Slot }
@@ -87,7 +87,7 @@ pub fn place_entries(
       is_misordered = is_misordered or session.is_out_of_order(real, wanted.sector)
     } else {
       homeless.push(newcomer)
-      moves.missed.push((slot_place(wanted), newcomer.target.route))
+      moves.missed_slots.push((wanted, newcomer.target.route))
     }
   }
 

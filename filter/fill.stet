@@ -104,9 +104,7 @@ fn add_file(
   }
 
   placed = place_file(edit real, session, target.file, target.leftover.file)
-  for run in target.file.outside(placed) {
-    moves.missed.push((sector_place(run.start), target.route))
-  }
+  for run in target.file.outside(placed) { moves.missed_sectors.push((run.start, target.route)) }
 
   spec with_data = real
   location = placed.store(edit real)
@@ -137,7 +135,7 @@ fn add_folder(
     }
     none => {
       first = target.leftover.folder else place_folder(edit real, session, wanted, target.is_chosen)
-      if first != wanted { moves.missed.push((sector_place(wanted), target.route)) }
+      if first != wanted { moves.missed_sectors.push((wanted, target.route)) }
       first
     }
   }

@@ -24,7 +24,7 @@ import ./neighbors {
 }
 import ./placement { is_taken, only_takes, place_file, place_folder, took_blank }
 import ./session { Session }
-import ./strays { Moves, sector_place }
+import ./strays { Moves }
 
 // The chosen files' sectors, as `clear_old_version` and `add_file` returned them.
 pub spec data Versions { removed: List<Extents>, added: List<Extents> }

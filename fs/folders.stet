@@ -12,6 +12,8 @@ const slots_per_sector = (sector_size - link_size) / entry_size
 // A place for one entry.
 pub data Slot { sector: Int, position: Int } where 0 <= position < slots_per_sector
 
+Slot is Ordered
+
 // Where a new entry goes.
 pub type SlotChoice =
   | first_vacant
