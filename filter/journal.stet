@@ -160,14 +160,14 @@ pub fn safe_writes(planned: View, session: Session) -> List<Write> fails Error {
 fn split_draft(planned: View) -> (List<Write>, List<Int>) {
   claim splits(planned, result.0, result.1)
 
-  current = View { layout: planned.layout, disk: planned.disk }
+  real = planned.real()
   var fresh = List<Write>(), targets = List<Int>()
   for number, bytes in planned.draft {
     if not (bitmap_start <= number < planned.layout.sector_count) {
       panic("a plan changes neither the header nor the journal")
     }
 
-    if bitmap.is_used(current, number) {
+    if bitmap.is_used(real, number) {
       targets.push(number)
     } else {
       fresh.push(Write { number, bytes })
@@ -250,8 +250,8 @@ fn find_scratch(planned: View, session: Session, count: Int) -> List<Int> fails 
     fails :volume_full
   }
 
-  current = View { layout: planned.layout, disk: planned.disk }
-  area = current.layout.journal_area()
+  real = planned.real()
+  area = real.layout.journal_area()
   var scratch = List.filled_by(min(count, area.count()), i => area.start + i)
   if scratch.size == count { return scratch }
 
@@ -267,7 +267,7 @@ fn find_scratch(planned: View, session: Session, count: Int) -> List<Int> fails 
     for number in run.start..run.end {
       invariant every taken in scratch { taken >= area.start or taken < number }
 
-      if bitmap.is_used(current, number) or session.reads_from_disk(number) { continue }
+      if bitmap.is_used(real, number) or session.reads_from_disk(number) { continue }
 
       scratch.push(number)
       if scratch.size == count { return scratch }
