@@ -62,7 +62,7 @@ fn main() {
   })
 
   timed(edit filter, "commit them all", (edit kiosk) => kiosk.commit_tree("posters"))
-  timed(edit filter, "swap in 100, keeping the folder each time", (edit kiosk) => {
+  timed(edit filter, "swap in 100, committing the folder each time", (edit kiosk) => {
     for i in 0..100 {
       kiosk.write_file("download", first.chunk(i, 2000))
       kiosk.rename("download", "posters/{i}")

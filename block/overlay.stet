@@ -106,7 +106,7 @@ pub fn Overlay.pass_through(
     dropped,
     rescued,
     @disk.sectors.size,
-    at => @must_keep(writes, in_use, pending, freed, at),
+    at => @must_hold_after(writes, in_use, pending, freed, at),
   )
   if @held.size - dropped.size + rescued.size > @limit { fail :overlay_full }
 
@@ -177,7 +177,7 @@ fn Overlay.effect_of_passing(
   var (dropped, _, rescued) = @effect_of_diverting(pending, freed)
   for done, write in writes {
     invariant every at: Int {
-      stays = @must_keep(writes[..done], in_use, pending, freed, at)
+      stays = @must_hold_after(writes[..done], in_use, pending, freed, at)
       dropped.has(at) == (@held.has(at) and not stays)
         and rescued.has(at) == (not @held.has(at) and stays)
     }
@@ -218,10 +218,11 @@ pub spec fn Overlay.needed_to_pass(
   pending: Patch,
   freed: Set<Int>,
 ) -> Int {
-  range_list(0, @disk.sectors.size).count(at => @must_keep(writes, in_use, pending, freed, at))
+  range_list(0, @disk.sectors.size)
+    .count(at => @must_hold_after(writes, in_use, pending, freed, at))
 }
 
-spec fn Overlay.must_keep(
+spec fn Overlay.must_hold_after(
   self,
   writes: [Write],
   in_use: Set<Int>,

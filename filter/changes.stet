@@ -12,7 +12,7 @@ import ./session { Session }
 
 // What one path leads to on the real volume, and in the session. It has moved if the real volume
 // doesn't have the session's entry for it as it is.
-data Sides { stored: Node? = none, current: Node? = none, has_moved: Bool = false }
+data Sides { stored: Node? = none, seen: Node? = none, has_moved: Bool = false }
 
 // What counts as a change.
 pub type Comparison =
@@ -33,10 +33,7 @@ pub fn find_changes(
     every each in result { is_in_tree(each.path, route.path) }
   }
 
-  var top = Sides {
-    stored: paths.node_at(real, route),
-    current: paths.node_at(session.view, route),
-  }
+  var top = Sides { stored: paths.node_at(real, route), seen: paths.node_at(session.view, route) }
 
   if top == Sides {} { fail :missing("{route}") }
   if comparison is :by_sectors { top.has_moved = has_moved(real, session, route) }
@@ -55,7 +52,7 @@ pub fn find_changes(
     if not is_same { changed.push(here) }
 
     // The real volume was checked at the start, but a session can write anything.
-    if sides.current is some(:folder(folder)) {
+    if sides.seen is some(:folder(folder)) {
       for sector in folders.sectors_of(session.view, folder) {
         if not visited.add(sector) { fail :damaged("the folder {here} shares sector {sector}") }
       }
@@ -66,13 +63,13 @@ pub fn find_changes(
       children[child.name] = Sides { stored: child.node }
     }
 
-    for child in entries_of(session.view, sides.current) {
-      children.get_or_insert(child.name, Sides {}).current = child.node
+    for child in entries_of(session.view, sides.seen) {
+      children.get_or_insert(child.name, Sides {}).seen = child.node
     }
 
     if comparison is :by_sectors
-        and (sides.stored, sides.current) is (some(:folder(stored)), some(:folder(current))) {
-      for slot in folders.unmatched_slots(session.view, current, real, stored) {
+        and (sides.stored, sides.seen) is (some(:folder(stored)), some(:folder(seen))) {
+      for slot in folders.unmatched_slots(session.view, seen, real, stored) {
         children[folders.entry_in(session.view, slot).name].has_moved = true
       }
     }
@@ -84,13 +81,13 @@ pub fn find_changes(
 }
 
 // Returns those of the routes that a restart would leave as they are.
-pub fn keep_unchanged(real: View, session: Session, routes: [Route]) -> List<Route> fails Error {
+pub fn unchanged_among(real: View, session: Session, routes: [Route]) -> List<Route> fails Error {
   var unchanged = List<Route>()
   for batch in gather(real, session, routes) {
     for i, stored in batch.find_in(real, batch.stored) {
       target = batch.targets[i]
-      sides = Sides { stored: stored?.entry.node, current: target.current?.entry.node }
-      if target.is_chosen and is_unchanged(real, session, sides) { unchanged.push(target.route) }
+      sides = Sides { stored: stored?.entry.node, seen: target.seen?.entry.node }
+      if target.is_included and is_unchanged(real, session, sides) { unchanged.push(target.route) }
     }
   }
 
@@ -101,13 +98,13 @@ pub fn keep_unchanged(real: View, session: Session, routes: [Route]) -> List<Rou
 fn has_moved(real: View, session: Session, route: Route) -> Bool fails Error {
   if route.is_root() { return false }
   stored = paths.locate(real, route) else return false
-  current = paths.locate(session.view, route) else return false
-  folders.unmatched_slots(session.view, current.folder, real, stored.folder).has(current.slot)
+  seen = paths.locate(session.view, route) else return false
+  folders.unmatched_slots(session.view, seen.folder, real, stored.folder).has(seen.slot)
 }
 
 fn has_same_sectors(session: Session, sides: Sides) -> Bool fails Error {
-  if sides.has_moved or sides.stored != sides.current { return false }
-  some(:file(location)) = sides.current else return true
+  if sides.has_moved or sides.stored != sides.seen { return false }
+  some(:file(location)) = sides.seen else return true
   is_untouched(session, Extents.load(session.view, location).owned())
 }
 
@@ -116,18 +113,18 @@ fn entries_of(view: View, node: Node?) -> List<Entry> fails Error {
 }
 
 fn is_unchanged(real: View, session: Session, sides: Sides) -> Bool fails Error {
-  match (sides.stored, sides.current) {
+  match (sides.stored, sides.seen) {
     (some(:folder(_)), some(:folder(_))) => true
-    (some(:file(stored)), some(:file(current))) => has_same_bytes(real, stored, session, current)
+    (some(:file(stored)), some(:file(seen))) => has_same_bytes(real, stored, session, seen)
     else => false
   }
 }
 
-fn has_same_bytes(real: View, stored: Location, session: Session, current: Location) -> Bool
+fn has_same_bytes(real: View, stored: Location, session: Session, seen: Location) -> Bool
     fails Error {
-  if stored.size != current.size { return false }
+  if stored.size != seen.size { return false }
 
-  (before, now) = (Extents.load(real, stored), Extents.load(session.view, current))
+  (before, now) = (Extents.load(real, stored), Extents.load(session.view, seen))
   (before.runs == now.runs and is_untouched(session, now.runs))
     or before.has_contents_of(real, now, session.view)
 }

@@ -43,7 +43,7 @@ fn clear_folder(
 
     target = batch.targets[i]
     stored = found else {
-      if target.is_chosen and target.current is none { fail :missing("{target.route}") }
+      if target.is_included and target.seen is none { fail :missing("{target.route}") }
       continue
     }
 
@@ -62,7 +62,7 @@ fn clear_folder(
   if not emptied.is_empty() and batch.stored is some(folder) {
     spec vacated = real
     folders.drop_emptied(edit real, folder, emptied)
-    proof folders.links_are_kept(old real, vacated, folder)
+    proof folders.links_are_unchanged(old real, vacated, folder)
     proof removals_join(old real, vacated, real, names, removed, [], [])
     moves.freed += emptied.keys().map(Run.of_one)
   }
@@ -93,11 +93,11 @@ fn clear_old_version(
   }
 
   var leftover = Leftover {}
-  stays = target.current is some(source) and can_stay(session, stored, source)
-  if (stored.entry.node, target.current?.entry.node) is (:folder(first), some(:folder(wanted))) {
-    // Moving it keeps no change, so it needn't have been chosen.
+  stays = target.seen is some(source) and can_stay(session, stored, source)
+  if (stored.entry.node, target.seen?.entry.node) is (:folder(first), some(:folder(wanted))) {
+    // Moving it commits no change, so it needn't be included.
     if not stays { leftover.folder = trim_folder(edit real, first, wanted) }
-  } else if target.is_chosen {
+  } else if target.is_included {
     leftover.file = volume.release(edit real, stored, target.route)
     moves.freed += leftover.file.outside(target.file)
   } else {

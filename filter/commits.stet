@@ -72,7 +72,7 @@ fn Filter.carry_out(edit self, take draft: Patch, pending: Patch) fails Error {
     in_use.has(write.number) == is_in_use(@seen_with(pending), write.number)
   }
 
-  freed = @freed_by(pending)
+  freed = @sectors_freed_by(pending)
   spec before = self
   @overlay.pass_through(writes, in_use, pending, freed)
   prove every at in 0..@layout.sector_count {

@@ -74,7 +74,7 @@ pub fn place_entries(
     invariant every each in homeless { names.has(each.entry.name) }
 
     wanted = newcomer.wanted
-    may_take = newcomer.target.is_chosen or not session.must_spare(wanted.sector)
+    may_take = newcomer.target.is_included or not session.must_spare(wanted.sector)
     if may_take and not owned.has(wanted.sector) and take_blank(edit real, wanted.sector) {
       owned.add(wanted.sector)
     }

@@ -10,7 +10,7 @@ fn move_folders(edit real: View, session: Session, edit batch: Batch) fails Erro
 
   for edit target in batch.targets {
     first = target.leftover.folder else continue
-    some(:folder(wanted)) = target.current?.entry.node else continue
+    some(:folder(wanted)) = target.seen?.entry.node else continue
     target.leftover.folder = move_folder(edit real, session, first, wanted)
   }
 }
@@ -18,8 +18,8 @@ fn move_folders(edit real: View, session: Session, edit batch: Batch) fails Erro
 // Where the real folder of the batch at this position begins, now that its parent is filled.
 data Home { batch: Int, first: Int }
 
-// Adds what the session has at a batch's chosen paths to its real folder, and the folders that lead
-// to others. Returns where those folders are.
+// Adds what the session has at a batch's included paths to its real folder, and the folders that
+// lead to others. Returns where those folders are.
 fn fill_folder(
   edit real: View,
   session: Session,
@@ -39,9 +39,9 @@ fn fill_folder(
 
   spec var added = List<Extents>()
   (some(folder), some(source_folder)) =
-    (batch.stored, batch.current) else return ([], proof_only(added))
+    (batch.stored, batch.seen) else return ([], proof_only(added))
 
-  if batch.targets.all(target => target.current is none) { return ([], proof_only(added)) }
+  if batch.targets.all(target => target.seen is none) { return ([], proof_only(added)) }
 
   var homes = List<Home>(), newcomers = List<Newcomer>(), is_misordered = false
   spec names = batch.names()
@@ -50,8 +50,8 @@ fn fill_folder(
     invariant overwrites_only(old real, real, chain_from(old real, folder))
 
     target = batch.targets[i]
-    source = target.current else continue
-    if not (target.is_chosen or source.entry.is_folder()) { continue }
+    source = target.seen else continue
+    if not (target.is_included or source.entry.is_folder()) { continue }
 
     spec earlier = real
     node: Node = if source.entry.node is :folder(wanted) {
@@ -108,7 +108,7 @@ fn add_file(
 
   spec with_data = real
   location = placed.store(edit real)
-  proof bitmap.bitmap_is_kept(with_data, real)
+  proof bitmap.bitmap_is_unchanged(with_data, real)
   (placed, location)
 }
 
@@ -134,7 +134,8 @@ fn add_folder(
       first
     }
     none => {
-      first = target.leftover.folder else place_folder(edit real, session, wanted, target.is_chosen)
+      first =
+        target.leftover.folder else place_folder(edit real, session, wanted, target.is_included)
       if first != wanted { moves.missed_sectors.push((wanted, target.route)) }
       first
     }
@@ -144,5 +145,5 @@ fn add_folder(
 // Brings an entry that has stayed in its slot up to date.
 fn update_entry(edit real: View, target: Target, staying: Found, entry: Entry, edit moves: Moves) {
   if staying.entry != entry { folders.put(edit real, staying.slot, entry) }
-  if target.current?.slot != staying.slot { moves.put_off.push(target.route) }
+  if target.seen?.slot != staying.slot { moves.put_off.push(target.route) }
 }

@@ -15,7 +15,7 @@ import ../fs/layout { Layout }
 import ../fs/paths { Route, is_in_tree }
 import ../fs/view { View }
 import ../fs/volume { Call, Freed, Volume }
-import ./changes { Comparison, find_changes, keep_unchanged }
+import ./changes { Comparison, find_changes, unchanged_among }
 import ./plan as commit { plan_commit }
 import ./journal { has_recovered, is_decided, is_recoverable, restarts_as }
 import ./session { Aim, Session }
@@ -229,7 +229,7 @@ fn Filter.divert(edit self, writes: Patch) fails Error {
 
   @check_power()
   @layout.check_inside(writes)
-  freed = @freed_by(writes)
+  freed = @sectors_freed_by(writes)
   @overlay.divert(writes, freed)
 }
 
@@ -251,7 +251,7 @@ spec fn Filter.needed_for(self, writes: Patch) -> Int {
 // Returns the sectors whose bits these writes clear, of those that the overlay would hold. One that
 // was free already isn't among them, since a driver may write a file's data before its bits.
 // It's inline since a call makes writing one sector measurably slower.
-inline fn Filter.freed_by(self, writes: Patch) -> Set<Int> {
+inline fn Filter.sectors_freed_by(self, writes: Patch) -> Set<Int> {
   claim every at: Int {
     result.has(at) == (@is_freed(writes, at) and (@overlay.held.has(at) or writes.has(at)))
   }

@@ -54,9 +54,9 @@ pub fn place_file(edit real: View, session: Session, file: Extents, previous: Ex
       and every number: Int { result.owns(number) == is_taken(old real, real, number) }
   }
 
-  var pieces = keep_in_place(edit real, file.runs)
+  var pieces = take_in_place(edit real, file.runs)
   if pieces.any(piece => piece.target is none) {
-    pieces = keep_earlier_moves(edit real, session, pieces, previous)
+    pieces = retake_earlier_moves(edit real, session, pieces, previous)
   }
 
   var spares = take_spares(edit real, session, pieces.sum(piece => piece.homeless_count()))
@@ -119,7 +119,7 @@ spec fn fills(before: View, reserved: View, after: View) -> Bool {
 }
 
 // Takes each part of the runs that's free on the real volume.
-fn keep_in_place(edit real: View, runs: [Run]) -> List<Piece> {
+fn take_in_place(edit real: View, runs: [Run]) -> List<Piece> {
   require runs.all(run => run.start > real.layout.root())
   claim took_for(old real, real, result)
 
@@ -146,7 +146,7 @@ fn keep_in_place(edit real: View, runs: [Run]) -> List<Piece> {
 
 // Takes back each sector that an earlier commit moved and that's still right. Without this, a log
 // that had to be moved would be written out in full after every sale.
-fn keep_earlier_moves(
+fn retake_earlier_moves(
   edit real: View,
   session: Session,
   pieces: [Piece],
@@ -195,13 +195,13 @@ fn keep_earlier_moves(
 }
 
 // Makes an empty folder on the real volume, to stand for one of the session's.
-pub fn place_folder(edit real: View, session: Session, folder: Int, is_chosen: Bool) -> Int
+pub fn place_folder(edit real: View, session: Session, folder: Int, is_included: Bool) -> Int
     fails Error {
   claim if succeeds { took_blank(old real, real, result) }
 
   // The session's number can't be trusted until `sectors_of` has checked it.
   _ = folders.sectors_of(session.view, folder)
-  may_take = is_chosen or not session.must_spare(folder)
+  may_take = is_included or not session.must_spare(folder)
   if may_take and take_blank(edit real, folder) {
     folder
   } else {

@@ -1,9 +1,10 @@
 // Works out what has to change on the real volume for some paths to be as the session has them.
+// A plan includes the paths that were chosen for a commit, and any strays that move with them.
 //
 // A sector of a folder or of the bitmap is shared by many files, so it's never copied from the
 // session. The plan starts from the real volume's own, and edits only the entries and bits of the
-// chosen paths, and of the folders above them. All that crosses over is names, sizes and the chosen
-// files' data.
+// included paths, and of the folders above them. All that crosses over is names, sizes and the
+// included files' data.
 
 part clear, fill, proofs/plan
 
@@ -26,28 +27,28 @@ import ./placement { is_taken, only_takes, place_file, place_folder, took_blank 
 import ./session { Session }
 import ./strays { Moves }
 
-// The chosen files' sectors, as `clear_old_version` and `add_file` returned them.
+// The included files' sectors, as `clear_old_version` and `add_file` returned them.
 pub spec data Versions { removed: List<Extents>, added: List<Extents> }
 
 // Leaves the plan in the draft of `real`, and notes in `moves` what it does to places.
 pub fn plan_commit(
   edit real: View,
   session: Session,
-  chosen: [Route],
+  included: [Route],
   edit moves: Moves,
 ) -> ProofOnly<Versions> fails Error {
   proved require real.overlay is none
 
   // No neighbor's entry is lost or changed, and none comes along from the session.
   claim if succeeds {
-    has_other_entries_of(real, old real, names_in(chosen), result.removed)
+    has_other_entries_of(real, old real, names_in(included), result.removed)
   }
 
   claim if succeeds {
-    has_other_entries_of(old real, real, names_in(chosen), result.added)
+    has_other_entries_of(old real, real, names_in(included), result.added)
   }
 
-  // Those claims leave out the result's sectors, so it mustn't have any but the chosen files'.
+  // Those claims leave out the result's sectors, so it mustn't have any but the included files'.
   claim if succeeds {
     (every file in result.removed {
       any clear_old_version returned each { each.leftover.file == file }
@@ -57,18 +58,18 @@ pub fn plan_commit(
       }
   }
 
-  claim before volume.release(_, _, route) { chosen.has(route) }
-  claim before add_file(_, _, target) { chosen.has(target.route) }
+  claim before volume.release(_, _, route) { included.has(route) }
+  claim before add_file(_, _, target) { included.has(target.route) }
 
-  var batches = gather(real, session, chosen)
-  spec names = names_in(chosen)
+  var batches = gather(real, session, included)
+  spec names = names_in(included)
   spec var versions = Versions { removed: [], added: [] }
 
   // All old versions go first, since any new one may want their space, as it does after a rename.
   for at in reverse 0..batches.size {
     // The claims follow from this loop only taking away, and the next only adding.
     invariant clears_only(old real, real, names, versions.removed)
-    invariant every batch in batches { batch.is_for(chosen) }
+    invariant every batch in batches { batch.is_for(included) }
 
     spec (earlier, own_names) = (real, batches[at].names())
     removed = clear_folder(edit real, session, edit batches[at], edit moves)
@@ -79,7 +80,7 @@ pub fn plan_commit(
   spec cleared = real
   for at in 0..batches.size {
     invariant adds_only(cleared, real, names, versions.added)
-    invariant every batch in batches { batch.is_for(chosen) }
+    invariant every batch in batches { batch.is_for(included) }
 
     if batches[at].stored is none { continue }
 
@@ -96,7 +97,7 @@ pub fn plan_commit(
 
   if session.aim is :sparing_overlay { pass_links(edit real, session) }
   drop_unchanged(edit real)
-  proof neighbors_are_kept(old real, cleared, real, names, versions)
+  proof neighbors_are_unchanged(old real, cleared, real, names, versions)
   proof_only(versions)
 }
 

@@ -29,7 +29,7 @@ pub type Strays {
 pub fn Strays.new() -> Strays { Strays {} }
 
 // Returns the strays that may be able to go home along with these moves.
-pub fn Strays.freed_by(self, moves: Moves) -> List<Route> { @due.keys() + @waiting_for(moves) }
+pub fn Strays.movable_with(self, moves: Moves) -> List<Route> { @due.keys() + @waiting_for(moves) }
 
 // Notes a plan that has been carried out, and that moved every stray that it could.
 pub fn Strays.settle(edit self, take moves: Moves) {

@@ -160,7 +160,7 @@ fn Filter.try_strays(edit self, chosen: [Route], pending: Patch, moves: Moves) -
 // The sectors of the real volume that a commit has to change, and what that does to its places.
 data Plan { draft: Patch, moves: Moves }
 
-fn Filter.plan(self, chosen: [Route], aim: Aim, pending: Patch) -> Plan fails Error {
+fn Filter.plan(self, included: [Route], aim: Aim, pending: Patch) -> Plan fails Error {
   claim if succeeds { @has_power() }
 
   // It's just what `plan_commit` made of the real volume, so that function's claims are true of it.
@@ -172,7 +172,7 @@ fn Filter.plan(self, chosen: [Route], aim: Aim, pending: Patch) -> Plan fails Er
   @check_power()
   session = Session.new(@layout, @overlay, aim, pending)
   var real = @real_view(), moves = Moves {}
-  _ = plan_commit(edit real, session, chosen, edit moves)
+  _ = plan_commit(edit real, session, included, edit moves)
   Plan { draft: take real.draft, moves }
 }
 
@@ -183,27 +183,27 @@ fn Filter.plan_with_strays(self, chosen: [Route], pending: Patch, moves: Moves) 
     fails Error {
   claim before Filter.plan(_, planned) {
     every route in planned {
-      chosen.has(route) or any keep_unchanged returned listed { listed.has(route) }
+      chosen.has(route) or any unchanged_among returned listed { listed.has(route) }
     }
   }
 
-  var freed = @strays.freed_by(moves)
-  if freed.is_empty() { return none }
+  var movable = @strays.movable_with(moves)
+  if movable.is_empty() { return none }
 
   session = Session.new(@layout, @overlay, pending: pending)
-  var routes = copy chosen, tried = Set.of(chosen), wider: Plan? = none
+  var included = copy chosen, tried = Set.of(chosen), wider: Plan? = none
   loop {
-    invariant every route in routes {
-      chosen.has(route) or any keep_unchanged returned listed { listed.has(route) }
+    invariant every route in included {
+      chosen.has(route) or any unchanged_among returned listed { listed.has(route) }
     }
 
-    untried = freed.filter(route => tried.add(route))
-    unchanged = keep_unchanged(@real_view(), session, untried)
+    untried = movable.filter(route => tried.add(route))
+    unchanged = unchanged_among(@real_view(), session, untried)
     if unchanged.is_empty() { return wider }
 
-    routes += unchanged
-    plan = @plan(routes, :staying_small, pending)
-    freed = @strays.freed_by(plan.moves)
+    included += unchanged
+    plan = @plan(included, :staying_small, pending)
+    movable = @strays.movable_with(plan.moves)
     wider = plan
   }
 }

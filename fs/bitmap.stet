@@ -347,7 +347,7 @@ proof fn word_has_bits(bits: Sector, offset: Int) {
   } by bits
 }
 
-pub proof fn bitmap_is_kept(before: View, after: View) {
+pub proof fn bitmap_is_unchanged(before: View, after: View) {
   require after.has_base_of(before),
     every number in 1..before.layout.root() { after.at(number) == before.at(number) }
   claim every number: Int { is_in_use(after, number) == is_in_use(before, number) }

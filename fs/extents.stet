@@ -131,15 +131,15 @@ pub fn Extents.replace_from(
   remains = choices.max_by(each => each.sectors.size) else Remains {}
   @resize(edit view, offset + bytes.size, pool, remains)
 
-  var skipped = offset / sector_size, kept = offset % sector_size, rest = bytes
+  var skipped = offset / sector_size, head_size = offset % sector_size, rest = bytes
   for run in @runs {
     for number in run.start + skipped..run.end {
-      piece = rest.first_items(sector_size - kept)
-      var sector = padded(view.sector(number)[..kept])
-      sector[kept..kept + piece.size].copy_from(piece)
+      piece = rest.first_items(sector_size - head_size)
+      var sector = padded(view.sector(number)[..head_size])
+      sector[head_size..head_size + piece.size].copy_from(piece)
       view.draft[number] = sector
       rest = rest[piece.size..]
-      kept = 0
+      head_size = 0
     }
 
     skipped -= min(skipped, run.count())

@@ -276,13 +276,13 @@ pub fn remove(edit view: View, found: Found) fails Error {
   spec vacated = view
   numbers = sectors_of(view, found.folder)
   proof if sector >= view.layout.root() {
-    bitmap.bitmap_is_kept(old view, view)
-    links_are_kept(old view, view, found.folder)
+    bitmap.bitmap_is_unchanged(old view, view)
+    links_are_unchanged(old view, view, found.folder)
   }
 
   position = numbers.find(sector) else panic("an entry is in the folder where it was found")
   chain.set_next(edit view, numbers[position - 1], chain.next(view, sector))
-  proof bitmap.bitmap_is_kept(vacated, view)
+  proof bitmap.bitmap_is_unchanged(vacated, view)
   prove every number in view.layout.root()..view.layout.sector_count {
     every slot in 0..4 {
       entry_at(view, number, slot) == entry_at(vacated, number, slot)
@@ -399,7 +399,7 @@ pub fn release(edit view: View, sector: Int) {
 }
 
 // If a folder is whole now, and no link in use has changed, then it had the same sectors before.
-pub proof fn links_are_kept(before: View, after: View, folder: Int) {
+pub proof fn links_are_unchanged(before: View, after: View, folder: Int) {
   require is_folder(after, folder), after.has_base_of(before)
   require every number in before.layout.root()..before.layout.sector_count {
     if is_in_use(after, number) {

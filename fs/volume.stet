@@ -236,7 +236,7 @@ proof fn removal_follows(before: View, released: View, after: View, found: Found
   }
 
   if folders.is_folder(released, found.folder) {
-    folders.links_are_kept(before, released, found.folder)
+    folders.links_are_unchanged(before, released, found.folder)
   }
 }
 

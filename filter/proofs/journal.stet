@@ -46,7 +46,7 @@ proof fn recovery_can_be_cut(layout: Layout, disk: [Sector], done: Int, left: [S
     if at != head and every pair in pairs { pair.0 != at } { left[at] == disk[at] }
   }
 
-  chain.chain_is_kept(before, after, layout.journal_area().start, numbers)
+  chain.chain_is_unchanged(before, after, layout.journal_area().start, numbers)
   prove replay(after) == copies
 
   if is_decided(after) {

@@ -57,7 +57,7 @@ proof fn removals_join(
   claim clears_only(first, third, names, files + more)
 }
 
-proof fn neighbors_are_kept(
+proof fn neighbors_are_unchanged(
   first: View,
   second: View,
   third: View,

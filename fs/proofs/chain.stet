@@ -34,7 +34,7 @@ proof fn links_lead_through(view: View, first: Int, numbers: [Int], most: Int) {
 }
 
 // A chain and its pairs depend on no sectors but its own.
-pub proof fn chain_is_kept(before: View, after: View, first: Int, numbers: [Int]) {
+pub proof fn chain_is_unchanged(before: View, after: View, first: Int, numbers: [Int]) {
   require is_chain(before, first, numbers), after.disk.size == before.disk.size
   require every number in numbers { after.at(number) == before.at(number) }
   claim is_chain(after, first, numbers) and chain_from(after, first) == numbers
