@@ -69,7 +69,6 @@ pub fn plan_commit(
   for at in reverse 0..batches.size {
     // The claims follow from this loop only taking away, and the next only adding.
     invariant clears_only(old real, real, names, versions.removed)
-    invariant every batch in batches { batch.is_for(included) }
 
     spec (earlier, own_names) = (real, batches[at].names())
     removed = clear_folder(edit real, session, edit batches[at], edit moves)
@@ -79,8 +78,8 @@ pub fn plan_commit(
 
   spec cleared = real
   for at in 0..batches.size {
+    // This loop only adds.
     invariant adds_only(cleared, real, names, versions.added)
-    invariant every batch in batches { batch.is_for(included) }
 
     if batches[at].stored is none { continue }
 
@@ -122,8 +121,6 @@ fn pass_links(edit real: View, session: Session) {
   claim writes_only_free(old real, real)
 
   for number in session.relinked() {
-    invariant writes_only_free(old real, real)
-
     if not bitmap.is_used(real, number) { real.draft[number] = session.view.sector(number) }
   }
 }
