@@ -49,8 +49,6 @@ pub fn find_changes(
       :by_sectors => has_same_sectors(session, sides)
     }
 
-    if not is_same { changed.push(here) }
-
     // The real volume was checked at the start, but a session can write anything.
     if sides.seen is some(:folder(folder)) {
       for sector in folders.sectors_of(session.view, folder) {
@@ -75,6 +73,7 @@ pub fn find_changes(
     }
 
     for name, child in children { waiting.push((here.child(name), child)) }
+    if not is_same { changed.push(here) }
   }
 
   changed.sorted()
