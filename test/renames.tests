@@ -1,7 +1,7 @@
 // A rename changes two paths, and each is committed by itself. README.md warns of what that means.
 
 import frozen { Disk, Filter, Volume }
-import ./kiosks { Tree, names_in, random_bytes, sale, tree }
+import ./support/kiosks { Tree, names_in, random_bytes, sale, tree }
 
 // Installs these folders, and then a sale in each of these files.
 fn disk_with(folders: [Str], files: [Str]) -> Disk {

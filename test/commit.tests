@@ -1,8 +1,8 @@
 // What a commit keeps, and what it leaves behind.
 
 import frozen { Filter, Volume }
-import ./kiosks { Tree, factory_disk, filler, new_kiosk, tree }
-import ./unaware { Driver }
+import ./support/kiosks { Tree, factory_disk, filler, new_kiosk, tree }
+import ./support/unaware { Driver }
 
 // The factory's files, with these files and folders added or replaced.
 fn original_with(files: [(Str, Str)], folders: [Str] = []) -> Tree {

@@ -2,12 +2,12 @@
 
 import frozen { Filter, Volume }
 import sim
-import ./audit { audit, spaces }
-import ./kiosks {
+import ./support/audit { audit, spaces }
+import ./support/kiosks {
   cinema_disk, expect_unchanged, fill_overlay, filler, long_trailer, names_in, random_bytes, sale,
   tree,
 }
-import ./steps { Step, take_step }
+import ./support/steps { Step, take_step }
 
 fn kiosk_keeping(kept: [Text]) -> Filter { Filter.start(cinema_disk(), 64, kept) }
 

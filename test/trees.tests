@@ -1,7 +1,7 @@
 // Keeping a whole folder.
 
 import frozen { Filter, Volume }
-import ./kiosks { cinema_disk, filler, random_bytes, tree }
+import ./support/kiosks { cinema_disk, filler, random_bytes, tree }
 
 test "an update whose files are mostly the same as before leaves nothing held" {
   var disk = frozen.format(4096)

@@ -1,8 +1,8 @@
 // Power cuts in the middle of a commit.
 
 import frozen { Disk, Filter, Volume, sector_size }
-import ./kiosks { factory_disk, filler, new_kiosk, tree }
-import ./unaware { Driver }
+import ./support/kiosks { factory_disk, filler, new_kiosk, tree }
+import ./support/unaware { Driver }
 
 // The update overwrites more sectors than the journal's area holds, or one sector of its chain
 // lists. Its new sectors are in the removed trailer's space.

@@ -3,9 +3,9 @@
 
 import frozen { Disk, Filter, Volume }
 import random { Rng }
-import ./audit { audit }
-import ./kiosks { cinema_disk, filler, long_trailer, random_bytes, sale, tree }
-import ./steps { Step, take_step, take_step_by_sectors }
+import ./support/audit { audit }
+import ./support/kiosks { cinema_disk, filler, long_trailer, random_bytes, sale, tree }
+import ./support/steps { Step, take_step, take_step_by_sectors }
 
 const ways_to_lose_the_trailer: List<Step> = [
   :remove("app/trailer"),

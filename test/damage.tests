@@ -2,9 +2,9 @@
 
 import frozen { Disk, Filter, Volume }
 import random { Rng }
-import ./audit { expect_exact_bitmap, spaces }
-import ./kiosks { expect_unchanged, factory_disk, filler, new_kiosk, tree }
-import ./steps { Step, is_in_tree, take_step }
+import ./support/audit { expect_exact_bitmap, spaces }
+import ./support/kiosks { expect_unchanged, factory_disk, filler, new_kiosk, tree }
+import ./support/steps { Step, is_in_tree, take_step }
 
 test "a commit from a corrupted session changes nothing but the chosen path" (seed: Int) {
   var rng = random.new(seed), kiosk = new_kiosk()

@@ -2,9 +2,9 @@
 
 import frozen { Filter, Volume }
 import random { Rng }
-import ./audit { audit, free_sectors }
-import ./kiosks { filler, sale, tree }
-import ./steps { Step, edit_files, take_step }
+import ./support/audit { audit, free_sectors }
+import ./support/kiosks { filler, sale, tree }
+import ./support/steps { Step, edit_files, take_step }
 
 // Takes every sector of the overlay that's left.
 fn top_up(edit kiosk: Filter, cache: Str = "cache") {

@@ -1,7 +1,7 @@
 // A session's writes, and what the overlay keeps of them.
 
 import frozen { Disk, Filter, Volume }
-import ./kiosks { factory_disk, filler, new_kiosk, tree }
+import ./support/kiosks { factory_disk, filler, new_kiosk, tree }
 
 test "a session sees its changes, and a restart forgets them" {
   var kiosk = new_kiosk()

@@ -2,8 +2,8 @@
 // package's driver with the filter hidden from it, and so is quick even on a large volume.
 
 import frozen { Filter, Volume }
-import ../block/sectors { Patch }
-import ../fs/view { View }
+import ../../block/sectors { Patch }
+import ../../fs/view { View }
 import ./steps { Step, edit_files }
 
 type Hidden { kiosk: Filter }

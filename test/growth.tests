@@ -2,8 +2,8 @@
 
 import frozen { Disk, Filter, Volume }
 import random { Rng }
-import ./kiosks { factory_disk, filler }
-import ./unaware { Driver }
+import ./support/kiosks { factory_disk, filler }
+import ./support/unaware { Driver }
 
 fn disk_with_posters(count: Int) -> Disk {
   var disk = frozen.format(1000)

@@ -1,8 +1,8 @@
 // Removing a folder with all that it holds.
 
 import frozen { Disk, Filter, Volume }
-import ./audit { audit, expect_exact_bitmap }
-import ./kiosks {
+import ./support/audit { audit, expect_exact_bitmap }
+import ./support/kiosks {
   cinema_disk, expect_unchanged, fill_overlay, filler, long_trailer, names_in, random_bytes, sale,
   tree,
 }

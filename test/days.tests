@@ -2,9 +2,9 @@
 
 import frozen { Disk, Filter, Volume }
 import random { Rng }
-import ./audit { audit, spaces }
-import ./kiosks { fill_overlay, sale, tree }
-import ./steps { Step, edit_files }
+import ./support/audit { audit, spaces }
+import ./support/kiosks { fill_overlay, sale, tree }
+import ./support/steps { Step, edit_files }
 
 // Ends a day, and checks that a restart finds all that the kiosk saw.
 fn expect_all_kept(edit kiosk: Filter) {

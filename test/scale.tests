@@ -2,9 +2,9 @@
 
 import frozen { Filter, Volume }
 import sim
-import ./audit { audit }
-import ./kiosks { factory_disk, filler }
-import ./unaware { Driver }
+import ./support/audit { audit }
+import ./support/kiosks { factory_disk, filler }
+import ./support/unaware { Driver }
 
 test "an update far larger than the overlay is committed in pieces, and swapped in without a copy" {
   var kiosk = Filter.start(factory_disk(10_000), 110), update = ""

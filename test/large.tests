@@ -2,9 +2,9 @@
 
 import frozen { Filter, Volume }
 import sim
-import ./audit { audit }
-import ./kiosks { sale }
-import ./steps { Step, take_step }
+import ./support/audit { audit }
+import ./support/kiosks { sale }
+import ./support/steps { Step, take_step }
 
 // What was done beforehand, and the step that's measured. The receipts begin in old/today.
 data Job { kept: List<Text> = [], before: List<Step> = [], step: Step }

@@ -2,11 +2,11 @@
 
 import frozen { Disk, Error, Filter, Volume }
 import random { Rng }
-import ./audit { Space, audit, free_sectors, spaces }
-import ./kiosks { Tree, filler, tree }
-import ./room { may_fill_volume, overlay_after }
-import ./steps { Step, is_in_tree, parent_of, take_step, take_step_by_sectors }
-import ./unaware { Driver }
+import ./support/audit { Space, audit, free_sectors, spaces }
+import ./support/kiosks { Tree, filler, tree }
+import ./support/room { may_fill_volume, overlay_after }
+import ./support/steps { Step, is_in_tree, parent_of, take_step, take_step_by_sectors }
+import ./support/unaware { Driver }
 
 data Model { session: Tree = Map(), saved: Tree = Map(), kept: List<Text> = [] }
 
