@@ -7,6 +7,7 @@ import ./support/kiosks {
   cinema_disk, expect_unchanged, fill_overlay, filler, long_trailer, names_in, random_bytes, sale,
   tree,
 }
+import ./support/model { is_folder }
 import ./support/steps { Step, take_step }
 
 fn kiosk_keeping(kept: [Text]) -> Filter { Filter.start(cinema_disk(), 64, kept) }
