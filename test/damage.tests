@@ -4,7 +4,7 @@ import frozen { Disk, Filter, Volume }
 import random { Rng }
 import ./support/audit { expect_exact_bitmap, spaces }
 import ./support/kiosks { expect_unchanged, factory_disk, filler, new_kiosk, tree }
-import ./support/steps { Step, is_in_tree, take_step }
+import ./support/steps { Step, is_in_tree, session_as_disk, take_step }
 
 test "a commit from a corrupted session changes nothing but the chosen path" (seed: Int) {
   var rng = random.new(seed), kiosk = new_kiosk()
@@ -78,6 +78,21 @@ fn random_step(edit rng: Rng) -> Step {
   }
 }
 
+// Expects a commit to have changed only the paths that its chosen ones cover. All that may appear
+// besides those is the folders above them.
+fn expect_no_other_harm(before: Disk, after: Disk, chosen: [Text], covers: fn(Str, Str) -> Bool) {
+  (earlier, now) = (tree(before), tree(Filter.start(after, 0)))
+  for path, contents in earlier {
+    expect chosen.any(top => covers(path, top)) or now.get(path) == some(contents)
+  }
+
+  for path, _ in now {
+    expect earlier.has(path) or chosen.any(top => covers(path, top) or is_in_tree(top, path))
+  }
+
+  expect_exact_bitmap(after.image())
+}
+
 test "a corrupted session can go on working and committing, and harms no other path" (seed: Int) {
   var rng = random.new(seed), kiosk = busy_kiosk()
   for _ in 0..60 {
@@ -91,13 +106,7 @@ test "a corrupted session can go on working and committing, and harms no other p
 
     _ = kiosk.uncommitted("") catch :damaged(_) { [] }
 
-    // All that may appear besides the chosen paths is the folders above them.
-    (earlier, now) = (tree(before), tree(kiosk.disk()))
-    expect earlier.all((each, contents) => chosen.has(each) or now.get(each) == some(contents))
-    expect now.all(
-      (each, _) => earlier.has(each) or chosen.any(below => "{below}/".starts_with("{each}/"))
-    )
-    expect_exact_bitmap(kiosk.disk().image())
+    expect_no_other_harm(before, kiosk.disk(), chosen, covers: (path, top) => path == top)
   }
 }
 
@@ -110,10 +119,7 @@ test "keeping a folder of a corrupted session harms nothing outside it" (seed: I
     (top, before) = (paths[rng.below(paths.size)], copy kiosk.disk())
     kiosk.commit_tree(top) catch _ { expect kiosk.disk().sectors == before.sectors }
 
-    (earlier, now) = (tree(before), tree(Filter.start(kiosk.disk(), 0)))
-    expect earlier.all((each, contents) => is_in_tree(each, top) or now.get(each) == some(contents))
-    expect now.all((each, _) => earlier.has(each) or is_in_tree(each, top) or is_in_tree(top, each))
-    expect_exact_bitmap(kiosk.disk().image())
+    expect_no_other_harm(before, kiosk.disk(), [top], covers: is_in_tree)
   }
 }
 
@@ -131,26 +137,15 @@ test "a kept call in a corrupted session harms nothing outside the kept paths th
     }
 
     if step.is_commit() { continue }
-    tops = step.kept_paths(kept)
-    (earlier, now) = (tree(before.disk()), tree(Filter.start(kiosk.disk(), 0)))
-    expect earlier.all(
-      (each, contents) => tops.any(top => is_in_tree(each, top)) or now.get(each) == some(contents)
-    )
-    expect now.all(
-      (each, _) => earlier.has(each)
-        or tops.any(top => is_in_tree(each, top) or is_in_tree(top, each))
-    )
-    expect_exact_bitmap(kiosk.disk().image())
+    expect_no_other_harm(before.disk(), kiosk.disk(), step.kept_paths(kept), covers: is_in_tree)
   }
 }
 
 test "a corrupted image is refused, or else is safe to work and commit on" (seed: Int) {
   var rng = random.new(seed), source = busy_kiosk()
   for _ in 0..=rng.below(4) { corrupt(edit rng, edit source) }
-  seen = source.read_sectors(0, source.sector_count())
-  disk = Disk.from_image(concat([seen, source.disk().image()[seen.size..]]))
 
-  var kiosk = Filter.start(disk, 64) catch :damaged(_) { return }
+  var kiosk = Filter.start(session_as_disk(source), 64) catch :damaged(_) { return }
   for _ in 0..30 {
     (step, earlier, session) = (random_step(edit rng), tree(kiosk.disk()), tree(kiosk))
     take_step(edit kiosk, step) catch error {

@@ -3,20 +3,13 @@
 import frozen { Filter, Volume }
 import random { Rng }
 import ./support/audit { audit, free_sectors }
-import ./support/kiosks { filler, sale, tree }
+import ./support/kiosks { fill_overlay, filler, sale, tree }
 import ./support/steps { Step, edit_files, take_step }
-
-// Takes every sector of the overlay that's left.
-fn top_up(edit kiosk: Filter, cache: Str = "cache") {
-  loop {
-    kiosk.append_file(cache, filler("cache", 1)) catch :overlay_full { return }
-  }
-}
 
 test "the first sale fits, however many junk files are beside the log" {
   var kiosk = Filter.start(frozen.format(200), 20, kept: ["log", "sales"])
   for i in 0..each(0..13) { kiosk.write_file("junk {i}", "junk") }
-  top_up(edit kiosk)
+  fill_overlay(edit kiosk, "cache")
   expect kiosk.overlay_size() == 20
 
   kiosk.append_file("log", sale(1))
@@ -32,7 +25,7 @@ test "removing a kept file can need a sector, if the junk beside it keeps its pl
   for name in ["cache", "a", "b", "c"] { disk.write_file(name, "") }
   var kiosk = Filter.start(disk, 20, kept: ["log", "sales"])
   for name in ["log", "junk 1", "junk 2", "junk 3", "sales"] { kiosk.write_file(name, "x") }
-  top_up(edit kiosk)
+  fill_overlay(edit kiosk, "cache")
   expect kiosk.remove("log") fails :overlay_full
 
   kiosk.write_file("junk 1", "")
@@ -56,7 +49,7 @@ test "the first sale fits after an uncommitted removal from the folder that it o
     for name in ["0", "junk 1", "junk 2", "junk 3", "junk 4"] { kiosk.write_file(name, "junk") }
   }
 
-  top_up(edit kiosk, cache: "8")
+  fill_overlay(edit kiosk, cache: "8")
   kiosk.append_file(log, sale(1))
   expected[log] = sale(1).into_bytes()
   expect tree(kiosk.disk()) == expected
@@ -71,7 +64,7 @@ test "a folder that was renamed in needs no room once both names are committed" 
   var kiosk = Filter.start(disk, 64, kept: ["sales"])
   kiosk.rename("incoming", "sales")
   kiosk.commit_tree("incoming")
-  top_up(edit kiosk)
+  fill_overlay(edit kiosk, "cache")
   kiosk.append_file("sales/log", sale(2))
   kiosk.write_file("sales/new", sale(3))
 
@@ -90,7 +83,7 @@ test "the first sale fits beside a folder that the installer also made, and remo
 
   var kiosk = Filter.start(disk, 64, kept: ["log"]), expected = tree(disk)
   kiosk.make_folder("tmp")
-  top_up(edit kiosk)
+  fill_overlay(edit kiosk, "cache")
   kiosk.append_file("log", sale(1))
   audit(kiosk)
 
@@ -131,7 +124,7 @@ test "whatever junk fills the overlay, a kiosk can start a kept log and sell int
 
     var log = ""
     for number in 0..30 {
-      top_up(edit kiosk)
+      fill_overlay(edit kiosk, "cache")
       log += sale(number)
       kiosk.append_file(path, sale(number))
     }
@@ -162,7 +155,7 @@ test "whatever was renamed in takes sales past a full overlay, once both names a
 
   var old_paths = kiosk.uncommitted("in")
   if rng.chance(0.5) {
-    if rng.chance(0.5) { top_up(edit kiosk) }
+    if rng.chance(0.5) { fill_overlay(edit kiosk, "cache") }
     kiosk.commit_tree("in")
   } else {
     // A folder has to come after what it held.
@@ -174,7 +167,7 @@ test "whatever was renamed in takes sales past a full overlay, once both names a
 
   for path, contents in tree(kiosk).filter((each, _) => each.starts_with("sales")) {
     log = if contents is none { "{path}/log" } else { path }
-    top_up(edit kiosk)
+    fill_overlay(edit kiosk, "cache")
     kiosk.append_file(log, sale(1))
     expect kiosk.disk().read_file(log) == concat([contents else [], sale(1)])
   }
@@ -214,7 +207,7 @@ test "a kept log can be started, though the junk has the same bytes as the disk'
   for path in rng.sample(logs, logs.size) {
     var log = ""
     for number in 0..13 {
-      top_up(edit kiosk)
+      fill_overlay(edit kiosk, "cache")
       log += sale(number)
       kiosk.append_file(path, sale(number))
     }

@@ -61,6 +61,13 @@ fn rebuild(edit kiosk: Filter, files: Tree, top: Str) -> List<Text> {
   paths
 }
 
+// Returns the paths that a step changed or wrote. A file may have moved with the same bytes.
+fn touched_by(step: Step, before: Model, after: Model) -> List<Text> {
+  var paths = Model { session: after.session, saved: before.session }.uncommitted()
+  if step is :write(path, _) | :rename(_, path) { paths.push(path) }
+  paths
+}
+
 test "a kiosk that commits each change as it goes never has anything left in its overlay" (
   seed: Int,
 ) {
@@ -69,16 +76,12 @@ test "a kiosk that commits each change as it goes never has anything left in its
     step = random_step(edit rng, model, 6)
     next = model.after(step) else continue
 
-    // A file may have moved and kept its bytes, so it's committed even if they're the same.
-    var changed = next.uncommitted()
-    if step is :write(path, _) | :rename(_, path) { changed.push(path) }
-
     if step is :write(path, _) and model.session.has(path) and rng.chance(0.5) {
       kiosk.remove(path)
     }
 
     take_step(edit kiosk, step)
-    kiosk.commit_all(changed)
+    kiosk.commit_all(touched_by(step, model, next))
     expect kiosk.overlay_size() == 0
     model = Model { session: next.session, saved: next.session }
 
@@ -90,13 +93,6 @@ test "a kiosk that commits each change as it goes never has anything left in its
   }
 
   expect_match(kiosk, model, [])
-}
-
-// Returns the paths that a step changed or wrote. A file may have moved and kept its bytes.
-fn touched_by(step: Step, before: Model, after: Model) -> List<Text> {
-  var paths = Model { session: after.session, saved: before.session }.uncommitted()
-  if step is :write(path, _) | :rename(_, path) { paths.push(path) }
-  paths
 }
 
 test "so does one that commits a path at a time, in any order, and some of them late" (seed: Int) {

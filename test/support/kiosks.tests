@@ -60,6 +60,7 @@ pub fn names_in(kiosk: Filter, folder: Str) -> List<Text> {
   kiosk.list(folder).map(item => item.name)
 }
 
+// Takes every sector of the overlay that's left.
 pub fn fill_overlay(edit kiosk: Filter, cache: Str = "app/cache") {
   loop {
     kiosk.append_file(cache, filler("cache", 1)) catch :overlay_full { return }
