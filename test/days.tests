@@ -3,6 +3,7 @@
 import frozen { Disk, Filter, Volume }
 import random { Rng }
 import ./support/audit { audit, spaces }
+import ./support/cuts { cut_each_write, tears }
 import ./support/kiosks { fill_overlay, sale, tree }
 import ./support/steps { Step, edit_files }
 
@@ -61,17 +62,11 @@ test "it can keep the latest receipts, committing each new one before the old on
 
 // Cuts the power at each write of the commit of an archived receipt's old name.
 fn expect_receipt_to_survive(ready: Filter, n: Int) {
-  var finished = copy ready
-  finished.commit("sales/{n}")
-  for whole in 0..finished.disk().sectors_written - ready.disk().sectors_written {
-    for torn_at in [0, 3, 200] {
-      var kiosk = copy ready
-      kiosk.cut_power_after(512 * whole + torn_at)
-      expect kiosk.commit("sales/{n}") fails :power_lost
-      kiosk.restart()
+  for torn_at in tears {
+    cut_each_write(ready, :commit(["sales/{n}"]), torn_at, kiosk => {
       expect kiosk.read_file("archive/{n}") == sale(n).bytes
       expect (kiosk.read_file("sales/{n}") == sale(n).bytes) catch :missing(_) { true }
-    }
+    })
   }
 }
 

@@ -7,8 +7,6 @@ import ./support/kiosks {
   cinema_disk, expect_unchanged, fill_overlay, filler, long_trailer, names_in, random_bytes, sale,
   tree,
 }
-import ./support/model { is_folder }
-import ./support/steps { Step, take_step }
 
 fn kiosk_keeping(kept: [Text]) -> Filter { Filter.start(cinema_disk(), 64, kept) }
 
@@ -99,29 +97,6 @@ test "a kept log can't be started where a file stands for its folder, until that
   kiosk.append_file("var/log", sale(1))
   kiosk.restart()
   expect kiosk.read_file("var/log") == sale(1).bytes
-}
-
-test "wherever the power is cut, a restart finds all of a kept call or none of it" {
-  var ready = kiosk_keeping(["sales"])
-  for number in 0..1000 { ready.append_file("sales/log", sale(number)) }
-  (step, name, size) = each(
-    (Step.rename("sales/log", "sales/log.1"), "log.1", 45_000),
-    (Step.append("sales/log", "x".repeat(2000)), "log", 47_000),
-  )
-
-  var finished = copy ready
-  take_step(edit finished, step)
-  expect finished.disk().list("sales") == [frozen.Item { name, is_folder: false, size }]
-
-  torn_at = each(0, 3, 200, 511)
-  for whole in 0..finished.disk().sectors_written - ready.disk().sectors_written {
-    var kiosk = copy ready
-    kiosk.cut_power_after(512 * whole + torn_at)
-    expect take_step(edit kiosk, step) fails :power_lost
-    expect kiosk.append_file("sales/log", "late") fails :power_lost
-    kiosk.restart()
-    expect tree(kiosk) == tree(ready) or tree(kiosk) == tree(finished)
-  }
 }
 
 test "a kept write that the real volume has no room for changes neither side" {

@@ -1,7 +1,13 @@
-// Power cuts in the middle of a commit.
+// Power cuts in the middle of a commit, a kept call or a restart, and the journal that they need.
 
 import frozen { Disk, Filter, Volume, sector_size }
-import ./support/kiosks { factory_disk, filler, new_kiosk, tree }
+import ./support/audit { audit }
+import ./support/cuts { after_step, expect_all_or_none, tears }
+import ./support/kiosks {
+  cinema_disk, factory_disk, fill_overlay, filler, names_in, new_kiosk, sale, tree,
+}
+import ./support/model { is_folder }
+import ./support/steps { Step }
 import ./support/unaware { Driver }
 
 // The update overwrites more sectors than the journal's area holds, or one sector of its chain
@@ -21,26 +27,52 @@ fn kiosk_with_update() -> Filter {
 const update: List<Text> = ["app/program", "app/trailer", "ventas/log"]
 
 test "wherever the power is cut, a restart finds all of a commit or none of it" {
-  ready = kiosk_with_update()
-  var finished = copy ready
-  finished.commit_all(update)
-  (before, after) = (tree(ready.disk()), tree(finished.disk()))
-  write_count = finished.disk().sectors_written - ready.disk().sectors_written
+  expect_all_or_none(kiosk_with_update(), :commit(update), each(tears))
+}
 
-  torn_at = each(0, 3, 200)
-  var is_decided = false
-  for whole in 0..write_count {
-    var kiosk = copy ready
-    kiosk.cut_power_after(whole * sector_size + torn_at)
-    expect kiosk.commit_all(update) fails :power_lost
-    kiosk.restart()
+test "wherever the power is cut, a restart finds all of a commit_tree or none of it" {
+  var ready = Filter.start(cinema_disk(), 64)
+  ready.make_folder("app/ads")
+  for path in ["app/ads/a", "app2"] { ready.write_file(path, "x") }
+  ready.rename("app/theme", "sales/theme")
 
-    found = tree(kiosk)
-    is_decided = is_decided or found != before
-    expect found == if is_decided { after } else { before }
-  }
+  var finished = after_step(ready, :commit_tree("app"))
+  expect tree(finished) == tree(ready) and tree(ready.disk()) == tree(cinema_disk())
+  finished.restart()
+  expect tree(finished).keys().sorted() == ["app", "app/ads", "app/ads/a", "app/trailer", "sales"]
 
-  expect is_decided
+  expect_all_or_none(ready, :commit_tree("app"), each(tears))
+}
+
+test "wherever the power is cut, a restart finds all of a kept call or none of it" {
+  var ready = Filter.start(cinema_disk(), 64, kept: ["sales"])
+  for number in 0..1000 { ready.append_file("sales/log", sale(number)) }
+  (step, name, size) = each(
+    (Step.rename("sales/log", "sales/log.1"), "log.1", 45_000),
+    (Step.append("sales/log", "x".repeat(2000)), "log", 47_000),
+  )
+
+  finished = after_step(ready, step)
+  expect finished.disk().list("sales") == [frozen.Item { name, is_folder: false, size }]
+  expect tree(ready.disk()) == tree(ready) and tree(finished.disk()) == tree(finished)
+
+  expect_all_or_none(ready, step, each(tears))
+}
+
+test "a kept tree is removed past a full overlay, and whole or not at all if the power is cut" {
+  var ready = Filter.start(cinema_disk(), 64, kept: ["sales"])
+  for folder in ["sales/jan", "sales/jan/2"] { ready.make_folder(folder) }
+  for number in 0..500 { ready.write_file("sales/jan/2/{number}", sale(number)) }
+  ready.write_file("sales/feb", sale(500))
+  fill_overlay(edit ready)
+
+  var finished = after_step(ready, :remove_tree("sales/jan"))
+  audit(finished)
+  finished.restart()
+  expect names_in(finished, "sales") == ["feb"]
+  expect tree(finished) == tree(ready.disk()).filter((path, _) => not path.starts_with("sales/jan"))
+
+  expect_all_or_none(ready, :remove_tree("sales/jan"), each(tears))
 }
 
 test "a restart that's itself cut short, again and again, still finishes the commit" {

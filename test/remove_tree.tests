@@ -54,34 +54,6 @@ test "a large folder's removal needs room only for its parent and the bitmap" {
   expect cramped.overlay_size() == 0 and tree(cramped) == tree(disk)
 }
 
-test "a kept tree is removed past a full overlay, and whole or not at all if the power is cut" {
-  var ready = start(cinema_disk())
-  for folder in ["sales/jan", "sales/jan/2"] { ready.make_folder(folder) }
-  for number in 0..500 { ready.write_file("sales/jan/2/{number}", sale(number)) }
-  ready.write_file("sales/feb", sale(500))
-  fill_overlay(edit ready)
-
-  var finished = copy ready
-  finished.remove_tree("sales/jan")
-  audit(finished)
-  finished.restart()
-  before = tree(ready.disk())
-  after = before.filter((path, _) => not path.starts_with("sales/jan"))
-  expect names_in(finished, "sales") == ["feb"] and tree(finished) == after
-
-  for whole in 0..finished.disk().sectors_written - ready.disk().sectors_written {
-    for torn_at in [0, 3, 200, 511] {
-      var kiosk = copy ready
-      kiosk.cut_power_after(512 * whole + torn_at)
-      expect kiosk.remove_tree("sales/jan") fails :power_lost
-      expect kiosk.remove_tree("app") fails :power_lost
-      kiosk.restart()
-      expect [before, after].has(tree(kiosk))
-      audit(kiosk)
-    }
-  }
-}
-
 test "a kept tree is removed from a full volume, with no overlay" {
   var kiosk = start(cinema_disk(1000), 0)
   for day in 0..1000 {

@@ -46,29 +46,6 @@ test "so does one that swaps in folders, each with an unchanged poster" {
   expect tree(kiosk) == expected
 }
 
-fn paths_after_restart(kiosk: Filter) -> List<Text> {
-  tree(Filter.start(kiosk.disk(), 0)).keys().sorted()
-}
-
-test "a folder is kept whole or not at all, and nothing outside it is" {
-  var ready = Filter.start(cinema_disk(), 64)
-  ready.make_folder("app/ads")
-  for path in ["app/ads/a", "app2"] { ready.write_file(path, "x") }
-  ready.rename("app/theme", "sales/theme")
-
-  var finished = copy ready
-  finished.commit_tree("app")
-  expect tree(finished) == tree(ready)
-  expect paths_after_restart(finished) == ["app", "app/ads", "app/ads/a", "app/trailer", "sales"]
-
-  write_count = finished.disk().sectors_written - ready.disk().sectors_written
-  ready.cut_power_after(512 * each(0..write_count) + each(0, 3, 200))
-  expect ready.commit_tree("app") fails :power_lost
-  expect ready.commit_tree("app/trailer") fails :power_lost
-  ready.restart()
-  expect tree(ready) == tree(finished.disk()) or tree(ready) == tree(cinema_disk())
-}
-
 test "a tree may be unchanged or removed, but has to be on one side" {
   var kiosk = Filter.start(cinema_disk(), 64)
   expect kiosk.commit_tree("nada") fails :missing("nada")
@@ -78,7 +55,8 @@ test "a tree may be unchanged or removed, but has to be on one side" {
 
   for path in ["app/trailer", "app/theme", "app"] { kiosk.remove(path) }
   kiosk.commit_tree("app")
-  expect paths_after_restart(kiosk) == ["sales"]
+  kiosk.restart()
+  expect tree(kiosk).keys() == ["sales"]
 }
 
 test "a tree's parents are made without their other contents, and never in a file's place" {
