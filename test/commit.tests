@@ -1,7 +1,8 @@
 // What a commit keeps, and what it leaves behind.
 
 import frozen { Filter, Volume }
-import ./support/kiosks { Tree, factory_disk, filler, new_kiosk, tree }
+import ./support/audit { spaces }
+import ./support/kiosks { Tree, factory_disk, filler, new_kiosk, sale, tree }
 import ./support/unaware { Driver }
 
 // The factory's files, with these files and folders added or replaced.
@@ -137,4 +138,41 @@ test "a file's entry stays in its old slot if there's no room to follow the sess
   kiosk.write_file("log", "uno")
   expect commit(edit kiosk, ["app/lock", "log"])
     == original_with([("app/lock", ""), ("log", "uno")])
+}
+
+// It has archived a receipt, and committed only the new name. That's a copy on the real volume.
+fn kiosk_with_copy() -> Filter {
+  var disk = frozen.format(100)
+  for folder in ["sales", "archive"] { disk.make_folder(folder) }
+  disk.write_file("sales/0", sale(0))
+
+  var kiosk = Filter.start(disk, 64)
+  kiosk.rename("sales/0", "archive/0")
+  kiosk.commit("archive/0")
+  kiosk
+}
+
+test "freeing a copy's place keeps nothing that was done to it since" {
+  var kiosk = kiosk_with_copy()
+  match each(0..5) {
+    0 => kiosk.write_file("archive/0", sale(1))
+    1 => kiosk.remove("archive/0")
+    2 => kiosk.rename("archive", "moved")
+    3 => {
+      kiosk.remove("archive/0")
+      kiosk.make_folder("archive/0")
+    }
+    else => {
+      // Its folder now leads off the disk.
+      number = spaces(kiosk.disk().image())["archive"].chain[0]
+      var bytes = kiosk.read_sectors(number, 1)
+      bytes.store_le32(0, 9999)
+      kiosk.write_sectors(number, bytes)
+    }
+  }
+
+  kiosk.commit("sales/0")
+  kiosk.restart()
+  expect tree(kiosk).keys().sorted() == ["archive", "archive/0", "sales"]
+  expect kiosk.read_file("archive/0") == sale(0).bytes
 }

@@ -1,7 +1,6 @@
 // The driver, on a bare disk.
 
 import frozen { Disk, Item, Volume }
-import ./support/model { is_folder }
 
 test "files and folders are written, listed and read" {
   var disk = frozen.format(100)

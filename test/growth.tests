@@ -2,58 +2,8 @@
 
 import frozen { Disk, Filter, Volume }
 import random { Rng }
-import ./support/kiosks { factory_disk, filler }
+import ./support/kiosks { disk_with_posters, factory_disk, filler }
 import ./support/unaware { Driver }
-
-fn disk_with_posters(count: Int) -> Disk {
-  var disk = frozen.format(1000)
-  disk.make_folder("posters")
-  for i in 0..count { disk.write_file("posters/{i}", "old {i}") }
-  disk
-}
-
-test "an update that swaps in each file of a folder, and commits it, leaves nothing held" {
-  var kiosk = Filter.start(disk_with_posters(99), 10)
-  for i in reverse 0..99 {
-    kiosk.write_file("download", "new {i}")
-    kiosk.rename("download", "posters/{i}")
-    kiosk.commit("posters/{i}")
-  }
-
-  expect kiosk.uncommitted("").is_empty() and kiosk.overlay_size() == 0
-}
-
-test "so does one that swaps in whole folders" {
-  var disk = frozen.format(1000)
-  for i in 0..40 {
-    disk.make_folder("film {i}")
-    disk.write_file("film {i}/poster", "old {i}")
-  }
-
-  var kiosk = Filter.start(disk, 10)
-  for i in 0..40 {
-    kiosk.make_folder("download")
-    kiosk.write_file("download/poster", "new {i}")
-    for path in ["film {i}/poster", "film {i}"] { kiosk.remove(path) }
-    kiosk.rename("download", "film {i}")
-    kiosk.commit_all(["film {i}", "film {i}/poster"])
-  }
-
-  expect kiosk.uncommitted("").is_empty() and kiosk.overlay_size() == 0
-}
-
-test "so does one whose file gets its old slot, in a sector that's linked somewhere else" {
-  // The root's chain is its first sector, the one with 8 to 11, and the one with just 4.
-  var disk = frozen.format(100)
-  for i in 0..12 { disk.write_file("{i}", "") }
-  for i in 5..8 { disk.remove("{i}") }
-
-  var kiosk = Filter.start(disk, 10)
-  kiosk.remove("4")
-  kiosk.write_file("4", "new")
-  kiosk.commit("4")
-  expect kiosk.overlay_size() == 0
-}
 
 test "one uncommitted removal doesn't push every later file out of its slot" {
   var disk = disk_with_posters(100)

@@ -6,7 +6,6 @@ import ./support/cuts { after_step, expect_all_or_none, tears }
 import ./support/kiosks {
   cinema_disk, factory_disk, fill_overlay, filler, names_in, new_kiosk, sale, tree,
 }
-import ./support/model { is_folder }
 import ./support/steps { Step }
 import ./support/unaware { Driver }
 

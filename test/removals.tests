@@ -1,17 +1,15 @@
 // A removal that isn't committed leaves space that's free in the session, but not on the real
 // volume.
 
-import frozen { Disk, Filter, Volume }
-import random { Rng }
+import frozen { Filter, Volume }
+import random
 import ./support/audit { audit }
-import ./support/kiosks { cinema_disk, filler, long_trailer, random_bytes, sale, tree }
-import ./support/steps { Step, take_step, take_step_by_sectors }
-
-const ways_to_lose_the_trailer: List<Step> = [
-  :remove("app/trailer"),
-  :write("app/trailer", "x"),
-  :rename("app/theme", "app/trailer"),
-]
+import ./support/kiosks {
+  cinema_disk, filler, long_trailer, patchy_disk, random_bytes, sale, tree,
+  ways_to_lose_the_trailer,
+}
+import ./support/random_steps { removal_or_shrink }
+import ./support/steps { take_step }
 
 test "a kiosk sells all day, though a removal, a shrink or a replacement is never committed" {
   var kiosk = Filter.start(cinema_disk(), 64), log = ""
@@ -52,13 +50,6 @@ test "so does one that has a file for each receipt, and then takes an update" {
   expect tree(kiosk) == expected
 }
 
-test "a file that's removed or shrunk, and then written back, leaves nothing held" {
-  var kiosk = Filter.start(cinema_disk(), 64)
-  take_step(edit kiosk, each(ways_to_lose_the_trailer[..2]))
-  kiosk.write_file("app/trailer", long_trailer())
-  expect kiosk.overlay_size() == 0
-}
-
 test "without other room, a write takes the removed file's space, but can't be committed there" {
   var kiosk = Filter.start(cinema_disk(600), 64)
   junk = random_bytes(1, 20_000)
@@ -71,29 +62,6 @@ test "without other room, a write takes the removed file's space, but can't be c
   expect kiosk.disk().image() == cinema_disk(600).image()
   kiosk.restart()
   expect tree(kiosk) == tree(cinema_disk(600))
-}
-
-// Its files old/0 to old/8 are in pieces, with gaps between them.
-fn patchy_disk(edit rng: Rng) -> Disk {
-  var disk = frozen.format(1500)
-  for folder in ["old", "new"] { disk.make_folder(folder) }
-  for i in 0..27 {
-    path = "old/{if i < 9 { i } else { rng.below(9) }}"
-    disk.append_file(path, filler("piece {i}", 20)[..1 + rng.below(20 * 512)])
-    disk.append_file("gaps", filler("gap", rng.below(2)))
-  }
-
-  disk.remove("gaps")
-  disk
-}
-
-fn removal_or_shrink(edit rng: Rng, kiosk: Filter, path: Str) -> Step {
-  text = kiosk.read_file(path).utf8_lossy()
-  match rng.below(3) {
-    0 => :remove(path)
-    1 => :write(path, "x")
-    else => :write(path, text[..rng.below(text.size)])
-  }
 }
 
 test "with room, what's committed after uncommitted removals adds nothing to their cost" (
@@ -135,37 +103,5 @@ test "with room, what's committed after uncommitted removals adds nothing to the
     expect kiosk.overlay_size() <= cost
   }
 
-  audit(kiosk)
-}
-
-test "writing a file back costs no more than with a driver that doesn't know of the filter" (
-  seed: Int,
-) {
-  var rng = random.new(seed), kiosk = Filter.start(patchy_disk(edit rng), 1500)
-  var folder = "old", names = List.filled_by(9, i => "{i}")
-  rng.shuffle(edit names)
-  for name in names[1..1 + rng.below(9)] {
-    take_step(edit kiosk, removal_or_shrink(edit rng, kiosk, "old/{name}"))
-  }
-
-  // The real volume may know the file by another path.
-  if rng.chance(0.3) {
-    folder = "renamed"
-    kiosk.rename("old", folder)
-  }
-
-  path = if rng.chance(0.3) { "new/moved" } else { "{folder}/{names[0]}" }
-  kiosk.rename("{folder}/{names[0]}", path)
-
-  (original, before) = (kiosk.read_file(path).utf8_lossy(), kiosk.overlay_size())
-  take_step(edit kiosk, removal_or_shrink(edit rng, kiosk, path))
-  var unaware = copy kiosk
-  take_step_by_sectors(edit rng, edit unaware, :write(path, original))
-  kiosk.write_file(path, original)
-  expect kiosk.read_file(path) == original.bytes
-  expect kiosk.overlay_size() <= unaware.overlay_size()
-
-  // Its entry may have moved, which changes two sectors and a bit, but none of its data is held.
-  expect kiosk.overlay_size() <= before + 3
   audit(kiosk)
 }

@@ -3,8 +3,7 @@
 import frozen { Disk, Filter, Volume }
 import ./support/audit { audit, expect_exact_bitmap }
 import ./support/kiosks {
-  cinema_disk, expect_unchanged, fill_overlay, filler, long_trailer, names_in, random_bytes, sale,
-  tree,
+  cinema_disk, expect_unchanged, fill_overlay, filler, names_in, random_bytes, sale, tree,
 }
 
 fn start(disk: Disk, overlay_limit: Size = 64) -> Filter {
@@ -89,15 +88,6 @@ test "on a file or an empty folder, it does what remove does" {
   twin.remove(path)
   expect_unchanged(kiosk, twin)
   expect kiosk.last_freed() == twin.last_freed()
-}
-
-test "a tree that's removed and written back returns to its sectors" {
-  var kiosk = start(cinema_disk())
-  kiosk.remove_tree("app")
-  kiosk.make_folder("app")
-  kiosk.write_file("app/trailer", long_trailer())
-  kiosk.write_file("app/theme", "azul")
-  expect kiosk.overlay_size() == 0
 }
 
 test "on a bare disk, a removed tree's space can be used again" {

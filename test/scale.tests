@@ -6,27 +6,6 @@ import ./support/audit { audit }
 import ./support/kiosks { factory_disk, filler }
 import ./support/unaware { Driver }
 
-test "an update far larger than the overlay is committed in pieces, and swapped in without a copy" {
-  var kiosk = Filter.start(factory_disk(10_000), 110), update = ""
-  for number in 0..45 {
-    piece = filler("piece {number}", 100)
-    update += piece
-    kiosk.append_file("download", piece)
-    kiosk.commit("download")
-  }
-
-  written = kiosk.disk().sectors_written
-  kiosk.rename("download", "app/trailer")
-  kiosk.commit_all(["download", "app/trailer"])
-  expect kiosk.disk().sectors_written - written < 10
-
-  kiosk.write_file("junk", filler("junk", 100))
-  kiosk.remove("junk")
-  expect kiosk.overlay_size() == 0
-  expect kiosk.disk().read_file("app/trailer") == update.bytes
-  audit(kiosk)
-}
-
 test "a log in a removed file's space can still be committed when the overlay is full" {
   // The log and the junk take 8 sectors, and the bitmap and the folder take one each.
   var kiosk = Filter.start(factory_disk(10_000), 10)

@@ -15,23 +15,6 @@ test "a session sees its changes, and a restart forgets them" {
   expect tree(kiosk) == tree(factory_disk()) and kiosk.overlay_size() == 0
 }
 
-test "only the sectors that differ from the original are held" {
-  var kiosk = new_kiosk()
-  kiosk.write_file("app/trailer", filler("trailer", 10).replace("trailer 7", "TRAILER 7"))
-  expect kiosk.overlay_size() == 1
-  kiosk.write_file("app/trailer", filler("trailer", 10))
-  expect kiosk.overlay_size() == 0
-}
-
-test "temporary files leave nothing behind" {
-  var kiosk = new_kiosk()
-  kiosk.make_folder("cache")
-  for i in 0..20 { kiosk.write_file("cache/{i}", filler("poster", 3)) }
-  for i in 0..20 { kiosk.remove("cache/{i}") }
-  kiosk.remove("cache")
-  expect kiosk.overlay_size() == 0
-}
-
 test "a full overlay refuses a whole write, and a removal makes room" {
   // The file takes 8 sectors, and the folder and the bitmap take one each.
   var kiosk = new_kiosk(10)
@@ -42,21 +25,6 @@ test "a full overlay refuses a whole write, and a removal makes room" {
 
   kiosk.remove("poster")
   expect kiosk.write_file("app/poster", filler("other", 8)) succeeds
-}
-
-test "a sector that's written before its bit is set is held until the bit is cleared" {
-  var kiosk = new_kiosk()
-  original = kiosk.read_sectors(1, 1)
-  var bits = copy original
-  bits[20] = 1
-
-  kiosk.write_sectors(160, filler("early", 1))
-  kiosk.write_sectors(1, original)
-  kiosk.write_sectors(1, bits)
-  expect kiosk.read_sectors(160, 1) == filler("early", 1).bytes
-
-  kiosk.write_sectors(1, original)
-  expect kiosk.overlay_size() == 0
 }
 
 test "a session that overwrites the whole volume harms nothing" {

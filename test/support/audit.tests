@@ -1,7 +1,6 @@
 // Checks of a volume's raw bytes, written from FORMAT.md without any of the package's code.
 
 import frozen { Filter }
-import ./model { is_folder }
 
 fn sector(image: [u8], number: Int) -> [u8] { image.chunk(number, 512) }
 

@@ -1,7 +1,9 @@
 // What several files of tests share.
 
 import frozen { Disk, Filter, Volume }
-import random
+import random { Rng }
+import ./audit { audit }
+import ./steps { Step }
 
 // Each file's contents by its path. A folder has none.
 pub type Tree = Map<Text, List<u8>?>
@@ -72,4 +74,40 @@ pub fn expect_unchanged(kiosk: Filter, before: Filter) {
   expect kiosk.read_sectors(0, count) == before.read_sectors(0, count)
   expect kiosk.overlay_size() == before.overlay_size()
   expect kiosk.disk().sectors == before.disk().sectors
+}
+
+pub fn disk_with_posters(count: Int) -> Disk {
+  var disk = frozen.format(1000)
+  disk.make_folder("posters")
+  for i in 0..count { disk.write_file("posters/{i}", "old {i}") }
+  disk
+}
+
+// Its files old/0 to old/8 are in pieces, with gaps between them.
+pub fn patchy_disk(edit rng: Rng) -> Disk {
+  var disk = frozen.format(1500)
+  for folder in ["old", "new"] { disk.make_folder(folder) }
+  for i in 0..27 {
+    path = "old/{if i < 9 { i } else { rng.below(9) }}"
+    disk.append_file(path, filler("piece {i}", 20)[..1 + rng.below(20 * 512)])
+    disk.append_file("gaps", filler("gap", rng.below(2)))
+  }
+
+  disk.remove("gaps")
+  disk
+}
+
+pub const ways_to_lose_the_trailer: List<Step> = [
+  :remove("app/trailer"),
+  :write("app/trailer", "x"),
+  :rename("app/theme", "app/trailer"),
+]
+
+// Ends a day, and checks that a restart finds all that the kiosk saw.
+pub fn expect_all_kept(edit kiosk: Filter) {
+  expect kiosk.uncommitted("").is_empty()
+  audit(kiosk)
+  seen = tree(kiosk)
+  kiosk.restart()
+  expect tree(kiosk) == seen
 }

@@ -3,7 +3,7 @@
 import frozen { Disk, Filter, Volume }
 import random { Rng }
 import ./audit { free_sectors }
-import ./kiosks { filler }
+import ./kiosks { Tree, filler }
 import ./model { Model, is_folder }
 import ./steps { Step, parent_of }
 
@@ -77,4 +77,26 @@ pub fn random_scribble(edit rng: Rng, kiosk: Filter) -> Step? {
   free = free_in(kiosk)
   number = try rng.choice(free.first_items(6) + free.last_items(2))
   Step.scribble(number, filler("text {rng.below(3)}", 1))
+}
+
+pub fn removal_or_shrink(edit rng: Rng, kiosk: Filter, path: Str) -> Step {
+  text = kiosk.read_file(path).utf8_lossy()
+  match rng.below(3) {
+    0 => :remove(path)
+    1 => :write(path, "x")
+    else => :write(path, text[..rng.below(text.size)])
+  }
+}
+
+// Replaces a file or a folder with a copy of itself, and returns the paths at or below it.
+pub fn rebuild(edit kiosk: Filter, files: Tree, top: Str) -> List<Text> {
+  paths = files.keys().filter(path => "{path}/".starts_with("{top}/")).sorted()
+  for path in paths {
+    twin = "copy" + path[top.size..]
+    if files[path] is some(bytes) { kiosk.write_file(twin, bytes) } else { kiosk.make_folder(twin) }
+  }
+
+  for path in reverse paths { kiosk.remove(path) }
+  kiosk.rename("copy", top)
+  paths
 }
