@@ -2,37 +2,12 @@
 
 import frozen { Filter, Volume }
 import sim
-import ./support/audit { audit, spaces }
+import ./support/audit { spaces }
 import ./support/kiosks {
-  cinema_disk, expect_unchanged, fill_overlay, filler, long_trailer, names_in, random_bytes, sale,
-  tree,
+  cinema_disk, expect_unchanged, filler, long_trailer, names_in, random_bytes, sale, tree,
 }
 
 fn kiosk_keeping(kept: [Text]) -> Filter { Filter.start(cinema_disk(), 64, kept) }
-
-test "a full overlay doesn't stop the sales, and nor does having none" {
-  limit = each(64, 0)
-  var kiosk = Filter.start(cinema_disk(), overlay_limit: limit, kept: ["sales"])
-  var expected = tree(kiosk), log = ""
-  fill_overlay(edit kiosk)
-  expect kiosk.overlay_size() == limit
-
-  for number in 0..10_000 {
-    log += sale(number)
-    kiosk.append_file("sales/log", sale(number))
-  }
-
-  for number in 0..500 {
-    expected["sales/{number}"] = sale(number).into_bytes()
-    kiosk.write_file("sales/{number}", sale(number))
-  }
-
-  expect kiosk.uncommitted("").join(" ") == if limit == 0 { "" } else { "app/cache" }
-  audit(kiosk)
-  kiosk.restart()
-  expected["sales/log"] = copy log.bytes
-  expect log.size == 450_000 and tree(kiosk) == expected
-}
 
 test "a download far larger than the overlay waits for approval once it's renamed out" {
   var kiosk = kiosk_keeping(["downloads"])
@@ -165,15 +140,6 @@ test "a file can be renamed to or from a path above a kept one, but a folder can
   kiosk.rename("var", "theme")
   kiosk.rename("sales", "va")
   expect kiosk.disk().sectors == cinema_disk().sectors
-}
-
-test "a rename out of a kept path needs room for the new name" {
-  var kiosk = kiosk_keeping(["sales"])
-  kiosk.append_file("sales/log", sale(1))
-  fill_overlay(edit kiosk)
-  before = copy kiosk
-  expect kiosk.rename("sales/log", "sent") fails :overlay_full
-  expect_unchanged(kiosk, before)
 }
 
 test "a kept sale is about as much work as an append and its commit, in a large folder too" {

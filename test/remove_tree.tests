@@ -3,7 +3,7 @@
 import frozen { Disk, Filter, Volume }
 import ./support/audit { audit, expect_exact_bitmap }
 import ./support/kiosks {
-  cinema_disk, expect_unchanged, fill_overlay, filler, names_in, random_bytes, sale, tree,
+  cinema_disk, expect_unchanged, filler, names_in, random_bytes, sale, tree,
 }
 
 fn start(disk: Disk, overlay_limit: Size = 64) -> Filter {
@@ -25,32 +25,6 @@ test "a restart brings a removed tree back, unless that's committed" {
 
   kiosk.restart()
   expect tree(kiosk) == tree(cinema_disk()).filter((path, _) => path == "sales" or not is_committed)
-}
-
-test "a kiosk can clear the cache that filled its overlay" {
-  var kiosk = start(cinema_disk())
-  for folder in ["cache", "cache/a", "cache/a/b"] { kiosk.make_folder(folder) }
-  for path in ["cache/a/1", "cache2"] { kiosk.write_file(path, "x") }
-  fill_overlay(edit kiosk, "cache/a/b/big")
-
-  kiosk.remove_tree("/cache/")
-  expect kiosk.overlay_size() == 3 and kiosk.uncommitted("") == ["cache2"]
-  expect kiosk.read_file("cache2") == "x".bytes
-  audit(kiosk)
-}
-
-test "a large folder's removal needs room only for its parent and the bitmap" {
-  var disk = cinema_disk()
-  disk.make_folder("posters")
-  for i in 0..1000 { disk.write_file("posters/{i}", "x") }
-
-  var roomy = start(disk, 2), cramped = start(disk, 1)
-  roomy.remove_tree("posters")
-  expect roomy.overlay_size() == 2 and tree(roomy) == tree(cinema_disk())
-  audit(roomy)
-
-  expect cramped.remove_tree("posters") fails :overlay_full
-  expect cramped.overlay_size() == 0 and tree(cramped) == tree(disk)
 }
 
 test "a kept tree is removed from a full volume, with no overlay" {

@@ -2,25 +2,8 @@
 
 import frozen { Filter, Volume }
 import sim
-import ./support/audit { audit }
 import ./support/kiosks { factory_disk, filler }
 import ./support/unaware { Driver }
-
-test "a log in a removed file's space can still be committed when the overlay is full" {
-  // The log and the junk take 8 sectors, and the bitmap and the folder take one each.
-  var kiosk = Filter.start(factory_disk(10_000), 10)
-  kiosk.remove("app/trailer")
-  driver = each(Driver.all)
-  driver.run(edit kiosk, :write("app/log", filler("log", 3)))
-  driver.run(edit kiosk, :write("app/junk", filler("junk", 5)))
-  expect kiosk.overlay_size() == 10
-
-  kiosk.commit("app/log")
-  audit(kiosk)
-  kiosk.restart()
-  expect kiosk.read_file("app/log") == filler("log", 3).bytes
-  expect kiosk.read_file("app/trailer") == filler("trailer", 10).bytes
-}
 
 test "a long file with one changed sector is found without loading it" {
   var disk = frozen.format(3000)

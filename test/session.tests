@@ -15,18 +15,6 @@ test "a session sees its changes, and a restart forgets them" {
   expect tree(kiosk) == tree(factory_disk()) and kiosk.overlay_size() == 0
 }
 
-test "a full overlay refuses a whole write, and a removal makes room" {
-  // The file takes 8 sectors, and the folder and the bitmap take one each.
-  var kiosk = new_kiosk(10)
-  kiosk.write_file("poster", filler("poster", 8))
-  before = tree(kiosk)
-  expect kiosk.write_file("poster", filler("other", 9)) fails :overlay_full
-  expect tree(kiosk) == before
-
-  kiosk.remove("poster")
-  expect kiosk.write_file("app/poster", filler("other", 8)) succeeds
-}
-
 test "a session that overwrites the whole volume harms nothing" {
   var kiosk = new_kiosk(200)
   kiosk.write_sectors(0, filler("wiped", kiosk.sector_count()))

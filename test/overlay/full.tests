@@ -1,10 +1,87 @@
-// Junk that fills the overlay mustn't stop the sales, even if it's in the kept log's own folder.
+// A full overlay refuses only what needs more room (rule 8), and doesn't stop the sales, even if
+// the junk that fills it is in the kept log's own folder (rule 14).
 
 import frozen { Filter, Volume }
 import random { Rng }
-import ./support/audit { audit, free_sectors }
-import ./support/kiosks { fill_overlay, filler, sale, tree }
-import ./support/steps { Step, edit_files, take_step }
+import ../support/audit { audit, free_sectors }
+import ../support/kiosks {
+  cinema_disk, expect_unchanged, factory_disk, fill_overlay, filler, new_kiosk, sale, tree,
+}
+import ../support/steps { Step, edit_files, take_step }
+import ../support/unaware { Driver }
+
+test "a full overlay refuses a whole write, and a removal makes room" {
+  // The file takes 8 sectors, and the folder and the bitmap take one each.
+  var kiosk = new_kiosk(10)
+  kiosk.write_file("poster", filler("poster", 8))
+  before = tree(kiosk)
+  expect kiosk.write_file("poster", filler("other", 9)) fails :overlay_full
+  expect tree(kiosk) == before
+
+  kiosk.remove("poster")
+  expect kiosk.write_file("app/poster", filler("other", 8)) succeeds
+}
+
+test "a kiosk can clear the cache that filled its overlay" {
+  var kiosk = Filter.start(cinema_disk(), 64, kept: ["sales"])
+  for folder in ["cache", "cache/a", "cache/a/b"] { kiosk.make_folder(folder) }
+  for path in ["cache/a/1", "cache2"] { kiosk.write_file(path, "x") }
+  fill_overlay(edit kiosk, "cache/a/b/big")
+
+  kiosk.remove_tree("/cache/")
+  expect kiosk.overlay_size() == 3 and kiosk.uncommitted("") == ["cache2"]
+  expect kiosk.read_file("cache2") == "x".bytes
+  audit(kiosk)
+}
+
+test "a log in a removed file's space can still be committed when the overlay is full" {
+  // The log and the junk take 8 sectors, and the bitmap and the folder take one each.
+  var kiosk = Filter.start(factory_disk(10_000), 10)
+  kiosk.remove("app/trailer")
+  driver = each(Driver.all)
+  driver.run(edit kiosk, :write("app/log", filler("log", 3)))
+  driver.run(edit kiosk, :write("app/junk", filler("junk", 5)))
+  expect kiosk.overlay_size() == 10
+
+  kiosk.commit("app/log")
+  audit(kiosk)
+  kiosk.restart()
+  expect kiosk.read_file("app/log") == filler("log", 3).bytes
+  expect kiosk.read_file("app/trailer") == filler("trailer", 10).bytes
+}
+
+test "a rename out of a kept path needs room for the new name" {
+  var kiosk = Filter.start(cinema_disk(), 64, kept: ["sales"])
+  kiosk.append_file("sales/log", sale(1))
+  fill_overlay(edit kiosk)
+  before = copy kiosk
+  expect kiosk.rename("sales/log", "sent") fails :overlay_full
+  expect_unchanged(kiosk, before)
+}
+
+test "a full overlay doesn't stop the sales, and nor does having none" {
+  limit = each(64, 0)
+  var kiosk = Filter.start(cinema_disk(), overlay_limit: limit, kept: ["sales"])
+  var expected = tree(kiosk), log = ""
+  fill_overlay(edit kiosk)
+  expect kiosk.overlay_size() == limit
+
+  for number in 0..10_000 {
+    log += sale(number)
+    kiosk.append_file("sales/log", sale(number))
+  }
+
+  for number in 0..500 {
+    expected["sales/{number}"] = sale(number).into_bytes()
+    kiosk.write_file("sales/{number}", sale(number))
+  }
+
+  expect kiosk.uncommitted("").join(" ") == if limit == 0 { "" } else { "app/cache" }
+  audit(kiosk)
+  kiosk.restart()
+  expected["sales/log"] = copy log.bytes
+  expect log.size == 450_000 and tree(kiosk) == expected
+}
 
 test "the first sale fits, however many junk files are beside the log" {
   var kiosk = Filter.start(frozen.format(200), 20, kept: ["log", "sales"])
