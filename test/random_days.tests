@@ -1,13 +1,10 @@
 // Random days at a kiosk, compared with the model.
 
-import frozen { Disk, Filter, Volume }
-import random
+import frozen { Disk, Volume }
 import ./support/audit { Space }
 import ./support/day { Day, run_day }
 import ./support/kiosks { filler }
-import ./support/model { Model, is_folder }
-import ./support/random_steps { ballast, disk_with_folders, kept_paths, random_step }
-import ./support/steps { is_in_tree, take_step }
+import ./support/random_steps { ballast, disk_with_folders, kept_paths }
 
 test "a kiosk with plenty of room does exactly what the model does" (seed: Int) {
   _ = run_day(seed, frozen.format(400), Day { overlay_limit: 400 })
@@ -33,27 +30,6 @@ test "a kept call is refused only if it or its commit needs more room" (seed: In
   (sector_count, overlay_limit) = [(32, 32), (48, 12), (100, 4)][seed.floor_mod(3)]
   day = Day { overlay_limit, may_run_out: true, kept: kept_paths }
   _ = run_day(seed, disk_with_folders(sector_count), day)
-}
-
-test "removing a tree leaves the same volume as removing each path in it" (seed: Int) {
-  var rng = random.new(seed), model = Model {}, kiosk = Filter.start(frozen.format(1000), 1000)
-  for _ in 0..300 {
-    step = random_step(edit rng, model, 6)
-    if step is :remove_tree(_) | :restart { continue }
-    model = model.after(step) else continue
-    take_step(edit kiosk, step)
-  }
-
-  for top in model.session.keys().filter(path => is_folder(model.session, path)) {
-    var at_once = copy kiosk, by_hand = copy kiosk
-    at_once.remove_tree(top)
-    for path in reverse model.session.keys().sorted() {
-      if is_in_tree(path, top) { by_hand.remove(path) }
-    }
-
-    expect at_once.read_sectors(0, 1000) == by_hand.read_sectors(0, 1000)
-    expect at_once.overlay_size() == by_hand.overlay_size()
-  }
 }
 
 // The first free sectors are 140 single ones, and the bitmap's second sector begins among them.

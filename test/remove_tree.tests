@@ -1,10 +1,14 @@
 // Removing a folder with all that it holds.
 
 import frozen { Disk, Filter, Volume }
+import random
 import ./support/audit { audit, expect_exact_bitmap }
 import ./support/kiosks {
   cinema_disk, expect_unchanged, filler, names_in, random_bytes, sale, tree,
 }
+import ./support/model { Model, is_folder }
+import ./support/random_steps { random_step }
+import ./support/steps { is_in_tree, take_step }
 
 fn start(disk: Disk, overlay_limit: Size = 64) -> Filter {
   Filter.start(disk, overlay_limit, kept: ["sales"])
@@ -133,4 +137,25 @@ test "a kept folder is removed with any listed path inside it" {
   var kiosk = Filter.start(cinema_disk(), 0, kept: ["app/theme", "app"])
   kiosk.remove_tree("app")
   expect tree(kiosk.disk()).keys() == ["sales"]
+}
+
+test "removing a tree leaves the same volume as removing each path in it" (seed: Int) {
+  var rng = random.new(seed), model = Model {}, kiosk = Filter.start(frozen.format(1000), 1000)
+  for _ in 0..300 {
+    step = random_step(edit rng, model, 6)
+    if step is :remove_tree(_) | :restart { continue }
+    model = model.after(step) else continue
+    take_step(edit kiosk, step)
+  }
+
+  for top in model.session.keys().filter(path => is_folder(model.session, path)) {
+    var at_once = copy kiosk, by_hand = copy kiosk
+    at_once.remove_tree(top)
+    for path in reverse model.session.keys().sorted() {
+      if is_in_tree(path, top) { by_hand.remove(path) }
+    }
+
+    expect at_once.read_sectors(0, 1000) == by_hand.read_sectors(0, 1000)
+    expect at_once.overlay_size() == by_hand.overlay_size()
+  }
 }

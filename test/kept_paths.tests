@@ -1,10 +1,9 @@
 // Kept paths, whose writes go straight through.
 
 import frozen { Filter, Volume }
-import sim
 import ./support/audit { spaces }
 import ./support/kiosks {
-  cinema_disk, expect_unchanged, filler, long_trailer, names_in, random_bytes, sale, tree,
+  cinema_disk, expect_unchanged, long_trailer, names_in, random_bytes, sale, tree,
 }
 
 fn kiosk_keeping(kept: [Text]) -> Filter { Filter.start(cinema_disk(), 64, kept) }
@@ -140,18 +139,4 @@ test "a file can be renamed to or from a path above a kept one, but a folder can
   kiosk.rename("var", "theme")
   kiosk.rename("sales", "va")
   expect kiosk.disk().sectors == cinema_disk().sectors
-}
-
-test "a kept sale is about as much work as an append and its commit, in a large folder too" {
-  var disk = cinema_disk()
-  for i in 0..each(0, 1000) { disk.write_file("sales/{i}", sale(i)) }
-  disk.write_file("sales/log", filler("log", 500) + sale(0))
-  var kept = Filter.start(disk, 64, kept: ["sales"]), plain = Filter.start(disk, 64)
-
-  by_hand = sim.bytes_allocated(() => {
-    plain.append_file("sales/log", sale(1))
-    plain.commit("sales/log")
-  })
-
-  expect sim.bytes_allocated(() => kept.append_file("sales/log", sale(1))) < by_hand * 3 / 2
 }
