@@ -1,4 +1,4 @@
-// What a commit keeps, and what it leaves behind.
+// What a commit takes, and what it leaves behind.
 
 import frozen { Filter, Volume }
 import ./support/audit { spaces }
@@ -80,7 +80,7 @@ test "a commit makes room in a full overlay, and later edits are still forgotten
   expect tree(kiosk) == original_with([("ventas/log", filler("log", 7))], ["ventas"])
 }
 
-test "all of a folder's changes can be listed and kept, and nothing outside it is" {
+test "all of a folder's changes can be listed and committed, and nothing outside it is" {
   var kiosk = new_kiosk()
   kiosk.write_file("apple", "junk")
   kiosk.write_file("app/theme", "rosa")
@@ -152,7 +152,7 @@ fn kiosk_with_copy() -> Filter {
   kiosk
 }
 
-test "freeing a copy's place keeps nothing that was done to it since" {
+test "freeing a copy's place commits nothing that was done to the copy since" {
   var kiosk = kiosk_with_copy()
   match each(0..5) {
     0 => kiosk.write_file("archive/0", sale(1))

@@ -1,9 +1,9 @@
-// Keeping a whole folder.
+// Committing a whole folder.
 
 import frozen { Filter, Volume }
 import ./support/kiosks { cinema_disk, filler, tree }
 
-test "a tree may be unchanged or removed, but has to be on one side" {
+test "commit_tree takes a tree that's unchanged or removed, but not one that's on neither side" {
   var kiosk = Filter.start(cinema_disk(), 64)
   expect kiosk.commit_tree("nada") fails :missing("nada")
   expect kiosk.commit_tree("app/..") fails :bad_path("app/..")
@@ -33,7 +33,7 @@ test "a tree's parents are made without their other contents, and never in a fil
   expect kiosk.uncommitted("") == ["app/skin/ini", "app/theme"]
 }
 
-test "an equal file that there's no room to move doesn't stop its folder from being kept" {
+test "an equal file that there's no room to move doesn't stop its tree's commit" {
   // The copy is one sector before the original, so moving it would overflow the journal.
   var disk = frozen.format(44)
   disk.write_file("gap", "x")

@@ -110,7 +110,7 @@ test "a corrupted session can go on working and committing, and harms no other p
   }
 }
 
-test "keeping a folder of a corrupted session harms nothing outside it" (seed: Int) {
+test "committing a tree of a corrupted session harms nothing outside it" (seed: Int) {
   var rng = random.new(seed), kiosk = busy_kiosk()
   for _ in 0..60 {
     if rng.chance(0.2) { corrupt(edit rng, edit kiosk) }

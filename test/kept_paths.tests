@@ -119,11 +119,11 @@ test "a folder that's renamed in is copied, and one that's renamed out is gone" 
   expect tree(kiosk) == tree(cinema_disk()).filter((path, _) => path != "sales")
 }
 
-test "an invalid path fails the start" {
+test "an invalid kept path fails the start" {
   expect kiosk_keeping(["", "sales/../app"]) fails :bad_path("sales/../app")
 }
 
-test "the root keeps everything, and a path inside another adds nothing" {
+test "with the root kept, everything is, and a kept path inside another adds nothing" {
   var kiosk = Filter.start(cinema_disk(), 0, kept: ["app/a/b", each("", "/"), "old/a"])
   kiosk.rename("app", "old")
   kiosk.write_file("old/theme", "rosa")

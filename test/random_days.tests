@@ -10,7 +10,7 @@ test "a kiosk with plenty of room does exactly what the model does" (seed: Int) 
   _ = run_day(seed, frozen.format(400), Day { overlay_limit: 400 })
 }
 
-test "so does one whose driver writes a sector at a time, in any order" (seed: Int) {
+test "a driver that writes a sector at a time, in any order, does what the model does" (seed: Int) {
   _ = run_day(seed, frozen.format(400), Day { overlay_limit: 400, has_own_driver: true })
 }
 
@@ -52,7 +52,7 @@ test "long files on a wide, fragmented volume do exactly what the model does" (s
   _ = run_day(seed, fragmented_disk(6000), Day { ..long_files, has_own_driver: seed % 2 == 0 })
 }
 
-test "on a wide volume too, a step is refused only if it needs more room" (seed: Int) {
+test "on a wide, fragmented volume, a step is refused only if it needs more room" (seed: Int) {
   set_time_limit(120s)
   (sector_count, overlay_limit) = [(4300, 300), (4400, 10), (4400, 100)][seed.floor_mod(3)]
   day = Day { ..long_files, overlay_limit, may_run_out: true }

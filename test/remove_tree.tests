@@ -44,7 +44,7 @@ test "a kept tree is removed from a full volume, with no overlay" {
   audit(kiosk)
 }
 
-test "a path that's missing or invalid is refused, and remove still refuses a folder's contents" {
+test "remove_tree refuses a missing or invalid path, and remove a folder with contents" {
   var kiosk = start(cinema_disk())
   missing = each("nada", "app/nada", "app/theme/nada", "sales/nada")
   expect kiosk.remove_tree(missing) fails :missing(missing)
@@ -56,7 +56,7 @@ test "a path that's missing or invalid is refused, and remove still refuses a fo
   expect names_in(kiosk, "app") == ["trailer"]
 }
 
-test "on a file or an empty folder, it does what remove does" {
+test "on a file or an empty folder, remove_tree does what remove does" {
   var kiosk = start(cinema_disk())
   kiosk.make_folder("empty")
   kiosk.rename("app/trailer", "moved")
@@ -115,7 +115,7 @@ test "clearing a folder above a kept log never loses a sale that was kept" {
   expect kiosk.read_file("var/log/sales") == concat([sale(1), sale(2)])
 }
 
-test "a folder above a kept path is refused just while that path exists" {
+test "remove_tree refuses a folder above a kept path just while that path exists" {
   kept = each("var/log", "var/log/sales")
   var kiosk = kiosk_with_log_in_var(kept)
   before = copy kiosk

@@ -1,4 +1,4 @@
-// A session's writes, and what the overlay keeps of them.
+// A session's reads and writes, which a restart forgets.
 
 import frozen { Disk, Filter, Volume }
 import ./support/kiosks { factory_disk, filler, new_kiosk, tree }
@@ -39,7 +39,7 @@ test "a filter doesn't start on a volume whose bitmap is wrong" {
   expect Filter.start(Disk.from_image(image), 10) fails :damaged(_)
 }
 
-test "a store outside the volume is refused too" {
+test "a store outside the volume is refused, by a filter or a bare disk" {
   // The journal's head is at 200.
   writes = Map.of_pairs([(each(200, -1, 1000), [u8(1); 512])])
   var kiosk = new_kiosk(), disk = factory_disk()

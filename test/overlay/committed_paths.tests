@@ -6,7 +6,7 @@ import ../support/audit { audit }
 import ../support/cuts { cut_each_write, tears }
 import ../support/day { expect_match }
 import ../support/kiosks {
-  disk_with_posters, expect_all_kept, factory_disk, fill_overlay, filler, sale, tree,
+  disk_with_posters, expect_all_committed, factory_disk, fill_overlay, filler, sale, tree,
 }
 import ../support/model { Model }
 import ../support/random_steps { ballast, disk_with_folders, kept_paths, random_step, rebuild }
@@ -23,7 +23,7 @@ test "an update that swaps in each file of a folder, and commits it, leaves noth
   expect kiosk.uncommitted("").is_empty() and kiosk.overlay_size() == 0
 }
 
-test "so does one that swaps in whole folders" {
+test "an update that swaps in whole folders, and commits their paths, leaves nothing held" {
   var disk = frozen.format(1000)
   for i in 0..40 {
     disk.make_folder("film {i}")
@@ -42,7 +42,7 @@ test "so does one that swaps in whole folders" {
   expect kiosk.uncommitted("").is_empty() and kiosk.overlay_size() == 0
 }
 
-test "so does one whose file gets its old slot, in a sector that's linked somewhere else" {
+test "a committed file leaves nothing held if it gets its old slot, in a relinked sector" {
   // The root's chain is its first sector, the one with 8 to 11, and the one with just 4.
   var disk = frozen.format(100)
   for i in 0..12 { disk.write_file("{i}", "") }
@@ -88,7 +88,7 @@ fn expect_receipts(kiosk: Filter, folder: Str, first: Int) {
   for n in first..first + 1000 { expect kiosk.read_file("{folder}/{n}") == sale(n).bytes }
 }
 
-test "it can move each committed sale into a kept folder, and then commit the old name" {
+test "a kiosk can move each committed sale into a kept folder, and then commit the old name" {
   var disk = frozen.format(4096)
   for folder in ["pending", "sales"] { disk.make_folder(folder) }
 
@@ -101,12 +101,12 @@ test "it can move each committed sale into a kept folder, and then commit the ol
     expect kiosk.overlay_size() <= 8
   }
 
-  expect_all_kept(edit kiosk)
+  expect_all_committed(edit kiosk)
   expect kiosk.list("pending").is_empty()
   expect_receipts(kiosk, "sales", 0)
 }
 
-test "it can keep the latest receipts, committing each new one before the old one's removal" {
+test "a kiosk can replace its oldest receipt all day, committing the new one first" {
   var kiosk = Filter.start(disk_with_receipts(), 64)
   for n in 0..1000 {
     kiosk.remove("sales/{n}")
@@ -116,7 +116,7 @@ test "it can keep the latest receipts, committing each new one before the old on
     expect kiosk.overlay_size() <= 8
   }
 
-  expect_all_kept(edit kiosk)
+  expect_all_committed(edit kiosk)
   expect_receipts(kiosk, "sales", 1000)
 }
 
@@ -130,7 +130,7 @@ fn expect_receipt_to_survive(ready: Filter, n: Int) {
   }
 }
 
-test "it can archive receipts, committing each new name first, and a power cut loses none" {
+test "a kiosk can archive receipts, committing each new name first, and a power cut loses none" {
   var disk = disk_with_receipts()
   disk.make_folder("archive")
 
@@ -143,7 +143,7 @@ test "it can archive receipts, committing each new name first, and a power cut l
     expect kiosk.overlay_size() <= 8
   }
 
-  expect_all_kept(edit kiosk)
+  expect_all_committed(edit kiosk)
   expect kiosk.list("sales").is_empty()
   expect_receipts(kiosk, "archive", 0)
 }
@@ -193,7 +193,7 @@ test "a folder that's replaced leaves nothing held, though it's committed apart 
   rng.shuffle(edit paths)
   for path in paths { kiosk.commit(path) }
   expect kiosk.overlay_size() == 0
-  expect_all_kept(edit kiosk)
+  expect_all_committed(edit kiosk)
 }
 
 test "a copy that there's no room to move doesn't stop the commit, and moves with a later one" {
@@ -211,7 +211,7 @@ test "a copy that there's no room to move doesn't stop the commit, and moves wit
   kiosk.remove("cache")
   kiosk.commit("new/b")
   expect kiosk.overlay_size() == 0
-  expect_all_kept(edit kiosk)
+  expect_all_committed(edit kiosk)
 }
 
 // Returns the paths that a step changed or wrote. A file may have moved with the same bytes.
@@ -248,7 +248,9 @@ test "a kiosk that commits each change as it goes never has anything left in its
   expect_match(kiosk, model, [])
 }
 
-test "so does one that commits a path at a time, in any order, and some of them late" (seed: Int) {
+test "committing a path at a time, in any order and some of them late, leaves none of them held" (
+  seed: Int,
+) {
   var rng = random.new(seed), disk = disk_with_folders(1000)
   disk.write_file(ballast, "old")
   kept: List<Text> = if rng.chance(0.5) { kept_paths } else { [] }

@@ -4,13 +4,13 @@
 import frozen { Filter, Volume }
 import random
 import ../support/day { expect_match }
-import ../support/kiosks { expect_all_kept, random_bytes, tree }
+import ../support/kiosks { expect_all_committed, random_bytes, tree }
 import ../support/model { Model }
 import ../support/random_steps { random_step, rebuild, tricky_names }
 import ../support/steps { take_step }
 import ../support/unaware { Driver }
 
-test "an update whose files are mostly the same as before leaves nothing held" {
+test "commit_tree leaves nothing held of an update whose files are mostly the same as before" {
   var disk = frozen.format(4096)
   disk.make_folder("posters")
   for i in 0..100 { disk.write_file("posters/{i}", random_bytes(i, 4000)) }
@@ -29,7 +29,7 @@ test "an update whose files are mostly the same as before leaves nothing held" {
   expect tree(kiosk) == expected
 }
 
-test "so does one that swaps in folders, each with an unchanged poster" {
+test "commit_tree leaves nothing held of a folder that's swapped in with an unchanged poster" {
   var disk = frozen.format(4096)
   for i in 0..100 {
     disk.make_folder("f{i}")
@@ -53,7 +53,7 @@ test "so does one that swaps in folders, each with an unchanged poster" {
   expect tree(kiosk) == expected
 }
 
-test "it can rename a marker over an equal one, with commit_tree or in a kept folder" {
+test "renaming a marker over an equal one leaves nothing held after commit_tree or a kept call" {
   var disk = frozen.format(100)
   for name in ["new", "done"] { disk.write_file(name, "") }
 
@@ -65,12 +65,12 @@ test "it can rename a marker over an equal one, with commit_tree or in a kept fo
   }
 
   expect kiosk.overlay_size() == 0
-  expect_all_kept(edit kiosk)
+  expect_all_committed(edit kiosk)
 }
 
-test "keeping a folder leaves nothing of it in the overlay, whatever was done there" (seed: Int) {
+test "commit_tree leaves nothing of a folder in the overlay, whatever was done there" (seed: Int) {
   var rng = random.new(seed), disk = frozen.format(1000)
-  top = if rng.chance(0.5) { "" } else { "kept" }
+  top = if rng.chance(0.5) { "" } else { "tree" }
   if top != "" {
     // With these, the folder's entry may be alone in its sector, or have a vacant slot to move to.
     neighbors = tricky_names[..rng.below(10)]

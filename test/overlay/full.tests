@@ -96,7 +96,7 @@ test "the first sale fits, however many junk files are beside the log" {
   expect tree(kiosk.disk()).keys().sorted() == ["log", "sales", "sales/log"]
 }
 
-test "removing a kept file can need a sector, if the junk beside it keeps its place in the folder" {
+test "removing a kept file can need a sector, if the junk beside it holds its place in the folder" {
   // The root's chain is its first sector, the one with just sales, and the log's.
   var disk = frozen.format(200)
   for name in ["cache", "a", "b", "c"] { disk.write_file(name, "") }

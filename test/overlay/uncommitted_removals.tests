@@ -5,8 +5,8 @@ import frozen { Disk, Filter, Volume }
 import random { Rng }
 import ../support/audit { audit }
 import ../support/kiosks {
-  cinema_disk, disk_with_posters, expect_all_kept, factory_disk, filler, long_trailer, patchy_disk,
-  random_bytes, sale, tree, ways_to_lose_the_trailer,
+  cinema_disk, disk_with_posters, expect_all_committed, factory_disk, filler, long_trailer,
+  patchy_disk, random_bytes, sale, tree, ways_to_lose_the_trailer,
 }
 import ../support/random_steps { removal_or_shrink }
 import ../support/steps { take_step }
@@ -29,7 +29,7 @@ test "a kiosk sells all day, though a removal, a shrink or a replacement is neve
   expect log.size == 450_000 and kiosk.read_file("sales/log") == log.bytes
 }
 
-test "so does one that has a file for each receipt, and then takes an update" {
+test "a kiosk commits a file for each receipt and then an update, after an uncommitted removal" {
   var kiosk = Filter.start(cinema_disk(), 64), expected = tree(kiosk)
   kiosk.remove("app/trailer")
   for number in 0..500 {
@@ -120,7 +120,7 @@ test "one uncommitted removal doesn't push every later file out of its slot" {
   expect kiosk.uncommitted("") == ["posters/0"]
 }
 
-test "nor every file that an update swaps in" {
+test "one uncommitted removal doesn't push every file that an update swaps in out of its slot" {
   var kiosk = Filter.start(disk_with_posters(100), 10)
   kiosk.remove("posters/0")
   for i in reverse 1..100 {
@@ -132,7 +132,7 @@ test "nor every file that an update swaps in" {
   expect kiosk.uncommitted("") == ["posters/0"]
 }
 
-test "nor does it push out more data in each sector of the bitmap, if the overlay is small" {
+test "one uncommitted removal doesn't push data out of place in each sector of the bitmap" {
   // The overlay's limit is under the bitmap's 20 sectors.
   var disk = factory_disk(80_000)
   for zone in 0..9 {
@@ -192,7 +192,9 @@ test "uncommitted removals cost a few sectors, however much is committed after t
   }
 }
 
-test "that holds for any committed work in the removed files' own folder" (seed: Int) {
+test "uncommitted removals cost a few sectors, whatever is committed in their own folder" (
+  seed: Int,
+) {
   var rng = random.new(seed), kiosk = Filter.start(disk_with_posters(60), 100)
   var paths = List.filled_by(60, i => "posters/{i}")
   rng.shuffle(edit paths)
@@ -270,20 +272,20 @@ fn sell_in_new_folder(edit kiosk: Filter, n: Int, name: Str) {
   kiosk.commit("sales/{n}/{name}")
 }
 
-test "it can sell into folders with the old names, after removing their whole tree" {
+test "a kiosk can sell into folders with the old names, after removing their whole tree" {
   var kiosk = kiosk_after_clearing(64)
   for n in 0..300 {
     sell_in_new_folder(edit kiosk, n, "old")
     expect kiosk.overlay_size() <= 8
   }
 
-  expect_all_kept(edit kiosk)
+  expect_all_committed(edit kiosk)
   for n in 0..300 {
     expect kiosk.read_file("sales/{n}/old") == sale(1000 + n).bytes
   }
 }
 
-test "each of those folders that keeps an old receipt costs two sectors, until commit_tree" {
+test "a folder that's made again over an old receipt costs two sectors, until commit_tree" {
   var kiosk = kiosk_after_clearing(4096)
   for n in 0..300 {
     sell_in_new_folder(edit kiosk, n, "new")
@@ -292,5 +294,5 @@ test "each of those folders that keeps an old receipt costs two sectors, until c
 
   kiosk.commit_tree("sales")
   expect kiosk.overlay_size() == 0
-  expect_all_kept(edit kiosk)
+  expect_all_committed(edit kiosk)
 }

@@ -1,4 +1,4 @@
-// What several files of tests share.
+// The disks, kiosks and checks that several files of tests share.
 
 import frozen { Disk, Filter, Volume }
 import random { Rng }
@@ -104,7 +104,7 @@ pub const ways_to_lose_the_trailer: List<Step> = [
 ]
 
 // Ends a day, and checks that a restart finds all that the kiosk saw.
-pub fn expect_all_kept(edit kiosk: Filter) {
+pub fn expect_all_committed(edit kiosk: Filter) {
   expect kiosk.uncommitted("").is_empty()
   audit(kiosk)
   seen = tree(kiosk)

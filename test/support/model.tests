@@ -45,13 +45,13 @@ fn Model.after_plain(self, step: Step) -> Model? {
   match step {
     :write(path, text) | :append(path, text) => {
       if is_folder(session, path) { return none }
-      kept: List<u8> = if step is :append(_, _) and session.get(path) is some(some(bytes)) {
+      start: List<u8> = if step is :append(_, _) and session.get(path) is some(some(bytes)) {
         bytes
       } else {
         []
       }
 
-      session[path] = concat([kept, text])
+      session[path] = concat([start, text])
     }
     :make_folder(path) => if session.put(path, none) is not none { return none }
     :remove(path) => if session.swap_remove(path) is none { return none }

@@ -85,16 +85,16 @@ fn needed_for_file(image: [u8], path: Str, size: Int) -> Int {
 }
 
 fn may_commit_fill(real: [u8], session: [u8], chosen: Set<Text>) -> Bool {
-  (stored, current) = (spaces(real), spaces(session))
+  (stored, seen) = (spaces(real), spaces(session))
   var freed = 0, taken = 0, edited_folders = Set<Text>(), new_entries = List<Text>()
   for path in chosen {
     edited_folders.add(parent_of(path) else "")
-    if stored.get(path) is some(space) and not (space.is_folder and is_folder(current, path)) {
+    if stored.get(path) is some(space) and not (space.is_folder and is_folder(seen, path)) {
       freed += space.sectors().size
     }
   }
 
-  for path, space in current {
+  for path, space in seen {
     if not chosen.any(each => "{each}/".starts_with("{path}/")) or path.is_empty() { continue }
 
     if stored.get(path)?.is_folder != space.is_folder {
