@@ -4,6 +4,12 @@ part of filter
 
 // Returns the paths at or below this one that a restart would change, sorted.
 pub fn Filter.uncommitted(self, path: Str) -> List<Text> fails Error {
+  claim if succeeds {
+    @changes(path, :by_contents) returns routes
+      and result.size == routes.size
+      and every i, route in routes { result[i] == route.path }
+  }
+
   var listed = List<Text>()
   for route in take @changes(path, :by_contents) { listed.push(route.into_path()) }
   listed
@@ -22,7 +28,8 @@ pub fn Filter.commit(edit self, path: Str) fails Error {
   @commit_all([path])
 }
 
-// Commits several paths as one change. To commit a rename, give both the old path and the new.
+// Commits several paths as one change. To commit a committed file's rename, give both the old path
+// and the new. A folder's also needs the paths inside it, which `commit_tree` finds.
 pub fn Filter.commit_all(edit self, chosen: [Text]) fails Error {
   // A commit that's refused changes nothing.
   claim if fails and @has_power() { identical(self, old self) }

@@ -55,10 +55,14 @@ fn Filter.widest_choice(self, request: Request, pending: Patch) -> List<Route>? 
 // Returns the paths of the later tries, which the request can't do without.
 fn Filter.needed_choice(self, request: Request, pending: Patch) -> List<Route> fails Error {
   match request {
-    :paths(chosen) => chosen.map(path => Route.parse_below_root(path))
+    :paths(given) => parse_each(given)
     :tree(path) => @changes(path, :by_contents)
     :kept_call(call) => @changes_after(pending, call.routes, :by_contents)
   }
+}
+
+fn parse_each(given: [Text]) -> List<Route> fails Error {
+  given.map(path => Route.parse_below_root(path))
 }
 
 fn Filter.has_real_file(self, route: Route) -> Bool fails Error {
@@ -74,13 +78,26 @@ spec fn Filter.has_all_or_none(
   pending: Patch,
   is_finished: Bool,
 ) -> Bool {
-  (earlier.widest_choice(request, pending) returns some(widest)
-      and @has_plan_of(earlier, widest, :staying_small, pending))
-    or (earlier.needed_choice(request, pending) returns needed
-      and (@has_plan_of(earlier, needed, :staying_small, pending)
-        or @has_plan_of(earlier, needed, :fitting_now, pending)
-        or (request is :kept_call(_) and @has_plan_of(earlier, needed, :sparing_overlay, pending))))
+  @has_plan_for(earlier, request, pending)
     or (not is_finished and (identical(self, earlier) or restarts_as(@real(), earlier.real())))
+}
+
+// This spells out each request's plans, so that it checks which paths the tries are given.
+spec fn Filter.has_plan_for(self, earlier: Filter, request: Request, pending: Patch) -> Bool {
+  match request {
+    :paths(given) => parse_each(given) returns chosen
+      and (@has_plan_of(earlier, chosen, :staying_small, pending)
+        or @has_plan_of(earlier, chosen, :fitting_now, pending))
+    :tree(path) => (earlier.changes(path, :by_sectors) returns widest
+        and @has_plan_of(earlier, widest, :staying_small, pending))
+      or (earlier.changes(path, :by_contents) returns changed
+        and (@has_plan_of(earlier, changed, :staying_small, pending)
+          or @has_plan_of(earlier, changed, :fitting_now, pending)))
+    :kept_call(call) => (earlier.widest_choice(request, pending) returns some(widest)
+        and @has_plan_of(earlier, widest, :staying_small, pending))
+      or (earlier.changes_after(pending, call.routes, :by_contents) returns changed
+        and any aim: Aim { @has_plan_of(earlier, changed, aim, pending) })
+  }
 }
 
 // Whether a restart would find all that an earlier filter planned for these paths, alone or with
